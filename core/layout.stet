@@ -95,3 +95,15 @@ pub fn Layout.ground_at(self, x: Int, y: Int) -> Ground {
   plan = @plan else return if is_inside { :floor } else { :drain }
   plan.cells[if is_inside { (y + 1) * plan.stride + x + 1 } else { 0 }]
 }
+
+// Whether a rectangle is on the board and has neither a wall nor a drain.
+internal fn Layout.is_all_floor(self, left: Int, top: Int, width: Size, height: Size) -> Bool {
+  if not (@has_cell(left, top) and @has_cell(left + width - 1, top + height - 1)) { return false }
+  plan = @plan else return true
+  for y in top..top + height {
+    start = (y + 1) * plan.stride + left + 1
+    if plan.cells[start..start + width].any(ground => ground != :floor) { return false }
+  }
+
+  true
+}
