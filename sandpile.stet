@@ -4,9 +4,85 @@
 pub module
 
 import ./core/layout
+import ./core/pile { Load, Pile }
 import ./core/plan
+import ./core/planes
+import ./core/tiling { Tiling }
 
 pub type Ground = plan.Ground
 pub type Edge = layout.Edge
 pub type Layout = layout.Layout
 pub type LayoutProblem = layout.LayoutProblem
+pub type Avalanche = pile.Avalanche
+
+pub data Drop { x: Int, y: Int, chips: Int }
+
+// Why a move was refused. The board is left as it was.
+pub type MoveProblem =
+  | off_board(Int, Int)
+  | on_wall(Int, Int)
+  | negative_chips
+  | too_many_chips  // The chips that were ever added to a board have to fit in an Int.
+
+MoveProblem is Shown {
+  fn text(self) -> Text {
+    match self {
+      :off_board(x, y) => "({x}, {y}) is off the board"
+      :on_wall(x, y) => "({x}, {y}) is a wall"
+      :negative_chips => "a number of chips can't be negative"
+      :too_many_chips => "a board can't be given more than 2^63 - 1 chips in all"
+    }
+  }
+}
+
+// A board is always settled, since each move runs its avalanche to the end.
+pub type Board {
+  pub readonly layout: Layout,
+  pile: Pile,
+  pub readonly added: Int,
+  pub readonly drained: Int,
+}
+
+// A board with no chips.
+pub fn Board.new(take layout: Layout) -> Board {
+  pile = Pile.new(Frozen.of(Tiling.new(layout)))
+  Board { layout, pile, added: 0, drained: 0 }
+}
+
+// From 0 to 3. A wall, a drain or a place off the board has none.
+pub fn Board.chips_at(self, x: Int, y: Int) -> Int {
+  claim 0 <= result <= 3
+
+  if @layout.has_cell(x, y) { @pile.chips_at(x, y) } else { 0 }
+}
+
+// Drops chips on one cell. Any that are dropped on a drain fall straight through.
+pub fn Board.drop(edit self, x: Int, y: Int, chips: Int = 1) -> ignorable Avalanche
+    fails MoveProblem {
+  @drop_all([Drop { x, y, chips }])
+}
+
+// Makes several drops as one move, which is faster than making them in turn.
+pub fn Board.drop_all(edit self, drops: [Drop]) -> ignorable Avalanche fails MoveProblem {
+  var load = Load.new(), added = @added, fallen = 0
+  for drop in drops {
+    Drop { x, y, chips } = drop
+    if not @layout.has_cell(x, y) { fail :off_board(x, y) }
+    if chips < 0 { fail :negative_chips }
+    added = added.checked_add(chips) else fail :too_many_chips
+    match @layout.ground_at(x, y) {
+      :wall => fail :on_wall(x, y)
+      :drain => fallen += chips
+      :floor => {
+        place = @pile.tiling.place_of(x, y)
+        planes.add_to_cell(edit load.counts(place.tile, place.color), place.row, place.lane, chips)
+      }
+    }
+  }
+
+  var avalanche = @pile.settle(load)
+  avalanche.drained += fallen
+  @added = added
+  @drained += avalanche.drained
+  avalanche
+}

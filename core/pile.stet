@@ -1,0 +1,184 @@
+// Holds a board's chips, and settles them after more are poured in.
+//
+// The two colors topple in turn. Each turn visits only the tiles that are awake, which are those
+// that something was thrown into or out of, and works only as wide as those throws are.
+
+import ./planes { Plane, blank }
+import ./tiling { Color, Tiling }
+import ./topple { Half, Inflow }
+
+// Chips that are about to be poured in. For each color, it has the counts for some of the tiles.
+pub type Load { halves: [Map<Int, List<Plane>>; 2] = [Map(), Map()] }
+
+pub fn Load.new() -> Load { Load {} }
+
+// The counts for one half of a tile, to be added to. They must be 0 wherever there's no floor.
+pub fn Load.counts(edit self, tile: Size, color: Color) -> edit List<Plane> {
+  @halves[color].get_or_insert(tile, [])
+}
+
+// What a move set off.
+pub data Avalanche {
+  // A tall heap can topple more often than an Int can count.
+  topplings: i128 = 0,
+
+  // How many different cells toppled.
+  area: Int = 0,
+
+  // How many chips fell off.
+  drained: Int = 0,
+}
+
+pub type Pile {
+  pub readonly tiling: Frozen<Tiling>,
+  halves: List<[Half; 2]>,
+
+  // The rest is empty between moves. It's kept so that a small move needn't allocate for every
+  // tile. `thrown` has each color's last throws, with one more item for the outside of the board.
+  thrown: [List<List<Plane>>; 2],
+  alarms: Alarms,
+  visit_of: List<Size?>,
+}
+
+// The tiles that the next turn has to visit, and how wide each has to work. A quiet one has 0.
+type Alarms { awake: List<Size>, widths: List<u8> }
+
+// A tile that this move has reached.
+type Visit { tile: Size, toppled: [Plane; 2] }
+
+type Move { visits: List<Visit> = [], avalanche: Avalanche = Avalanche {} }
+
+pub fn Pile.new(take tiling: Frozen<Tiling>) -> Pile {
+  count = tiling.tiles.size
+  Pile {
+    tiling,
+    halves: List.filled(count, [Half {}; 2]),
+    thrown: [List.filled(count + 1, List<Plane>()), List.filled(count + 1, List<Plane>())],
+    alarms: Alarms { awake: [], widths: List.filled(count, u8(0)) },
+    visit_of: List<Size?>.filled(count, none),
+  }
+}
+
+pub fn Pile.chips_at(self, x: Size, y: Size) -> Int {
+  claim 0 <= result <= 3
+
+  place = @tiling.place_of(x, y)
+  half = @halves[place.tile][place.color]
+  Int((half.ones[place.row] >> place.lane) & 1) + 2 * Int((half.twos[place.row] >> place.lane) & 1)
+}
+
+// Pours in a load, and topples until no cell has four chips. The board and the load together must
+// have no more chips than an Int can count.
+pub fn Pile.settle(edit self, load: Load) -> Avalanche {
+  var move = Move {}, tiles = List<Size>(), widths = List<u8>(), turn = 0
+  while turn < 2 or not @alarms.awake.is_empty() {
+    color = turn % 2
+
+    // Each color gets its chips in its first turn.
+    if turn < 2 {
+      for tile, _ in load.halves[color] { @alarms.wake(tile, 1) }
+    }
+
+    @alarms.ring(edit tiles, edit widths)
+    for at, tile in tiles {
+      visit = @visit(edit move, tile)
+      @gather(tile, color, widths[at])
+      if turn < 2 and load.halves[color].get(tile) is some(counts) { @pour(tile, color, counts) }
+      @throw(tile, color, edit move.visits[visit].toppled[color], edit move.avalanche)
+    }
+
+    turn += 1
+  }
+
+  @finish(move)
+}
+
+fn Alarms.wake(edit self, tile: Size, width: Int) {
+  edit wanted = @widths.get(tile) else return  // Nothing happens outside the board.
+  if wanted == 0 { @awake.push(tile) }
+  wanted = max(wanted, u8(width))
+}
+
+// Hands over the tiles that are awake, and starts afresh for the next turn.
+fn Alarms.ring(edit self, edit tiles: List<Size>, edit widths: List<u8>) {
+  tiles.clear()
+  widths.clear()
+  swap(edit tiles, edit @awake)
+  for tile in tiles { widths.push(replace(edit @widths[tile], 0)) }
+}
+
+// Returns the position of a tile's visit, which starts if this is the first time in the move.
+fn Pile.visit(edit self, edit move: Move, tile: Size) -> Size {
+  if @visit_of[tile] is some(at) { return at }
+  at = move.visits.size
+  move.visits.push(Visit { tile, toppled: [blank; 2] })
+  @visit_of[tile] = at
+  at
+}
+
+fn Pile.gather(edit self, tile: Size, color: Color, width: Size) {
+  around = @tiling.tiles[tile]
+  terrain = @tiling.terrain(tile, color)
+  @thrown.edit_two(color, 1 - color, (edit own, edit other) => {
+    own[tile].grow_to(width, blank)
+    inflow = Inflow {
+      here: other[tile],
+      north: other[around.north],
+      south: other[around.south],
+      west: other[around.west],
+      east: other[around.east],
+    }
+
+    topple.gather(edit @halves[tile][color], edit own[tile], inflow, terrain, color)
+  })
+}
+
+// Adds chips to a half that has gathered and not yet thrown.
+fn Pile.pour(edit self, tile: Size, color: Color, more: [Plane]) {
+  edit half = @halves[tile][color]
+  edit thrown = @thrown[color][tile]
+  var counts: List<Plane> = [half.ones, half.twos]
+  counts.extend(thrown)
+  planes.add(edit counts, more)
+  half = Half { ones: counts[0], twos: counts[1] }
+  thrown = counts.split_off(2)
+}
+
+// Counts a half's throws, narrows its lanes to fit them, and wakes the tiles that they land in.
+fn Pile.throw(edit self, tile: Size, color: Color, edit toppled: Plane, edit avalanche: Avalanche) {
+  around = @tiling.tiles[tile]
+  terrain = @tiling.terrain(tile, color)
+  var width = 0, topplings = 0
+  for at, plane in @thrown[color][tile] {
+    tally = topple.tally(plane, edit toppled, terrain)
+    if tally.topplings == 0 { continue }
+    width = at + 1
+    topplings += tally.topplings << at
+    avalanche.drained += tally.drained << at
+    if tally.north { @alarms.wake(around.north, width) }
+    if tally.south { @alarms.wake(around.south, width) }
+    if tally.west { @alarms.wake(around.west, width) }
+    if tally.east { @alarms.wake(around.east, width) }
+  }
+
+  avalanche.topplings += topplings
+  @thrown[color][tile].truncate(width)
+
+  // The other color's last throws also keep the tile awake. Its next turn takes back what hit a
+  // wall and clears the rest, so that no neighbor gathers them twice.
+  width = max(width, @thrown[1 - color][tile].size)
+  if width > 0 { @alarms.wake(tile, width) }
+}
+
+fn Pile.finish(edit self, take move: Move) -> Avalanche {
+  var avalanche = move.avalanche
+  for visit in move.visits {
+    @visit_of[visit.tile] = none
+    for color in 0..2 {
+      @thrown[color][visit.tile] = []  // This frees the lanes.
+      avalanche.area += planes.count(visit.toppled[color])
+    }
+  }
+
+  avalanche
+}

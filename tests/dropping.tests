@@ -1,0 +1,45 @@
+import sandpile { Avalanche, Board, Drop, Layout }
+import ./model { Model, cells_of, expect_same }
+
+test "four chips topple once" {
+  var board = Board.new(Layout.rectangle(3, 3))
+  expect board.drop(1, 1, 3) == Avalanche {}
+  expect board.drop(1, 1).topplings == 1
+  expect cells_of(board) == [0, 1, 0, 1, 0, 1, 0, 1, 0]
+}
+
+test "a chip bounces off a wall and falls down a drain" {
+  var board = Board.new(Layout.parse("..o", :wall))
+  expect board.drop(1, 0, 4).drained == 1
+  expect cells_of(board) == [1, 2, 0]
+  expect board.drop(2, 0, 9) == Avalanche { drained: 9 }
+}
+
+test "a heap spreads across the corner of four tiles" {
+  layout = Layout.rectangle(140, 76)
+  var board = Board.new(layout), model = Model.new(layout)
+  drops = [Drop { x: each(127, 128), y: each(63, 64), chips: 1500 }]
+  expect board.drop_all(drops) == model.drop_all(drops, 1)
+  expect_same(board, model)
+}
+
+test "the tallest heap that an Int can count settles" {
+  layout = Layout.parse("....\n.#..\n...o", :wall)
+  var board = Board.new(layout), model = Model.new(layout)
+  drops = [Drop { x: 0, y: 0, chips: Int.max_value() }]
+  avalanche = board.drop_all(drops)
+  expect avalanche == model.drop_all(drops, 1) and avalanche.topplings > Int.max_value()
+  expect_same(board, model)
+  expect board.drop(0, 0) fails :too_many_chips
+}
+
+test "a move that's refused changes nothing" {
+  var board = Board.new(Layout.parse("..#"))
+  good = Drop { x: 0, y: 0, chips: 7 }
+  expect board.drop_all([good, Drop { x: 3, y: 0, chips: 1 }]) fails :off_board(3, 0)
+  expect board.drop_all([good, Drop { x: 0, y: -1, chips: 1 }]) fails :off_board(0, -1)
+  expect board.drop_all([good, Drop { x: 2, y: 0, chips: 1 }]) fails :on_wall(2, 0)
+  expect board.drop_all([good, Drop { x: 1, y: 0, chips: -1 }]) fails :negative_chips
+  expect board.drop_all([good, Drop { x: 1, y: 0, chips: Int.max_value() }]) fails :too_many_chips
+  expect_same(board, Model.new(board.layout))
+}

@@ -1,0 +1,70 @@
+// The plain version, written from the spec's words. It has a number for each cell, and topples one
+// cell at a time, in an order that a seed picks.
+
+import random
+import sandpile { Avalanche, Board, Drop, Layout }
+
+pub data Model { layout: Layout, cells: List<Int>, added: Int = 0, drained: Int = 0 }
+
+pub fn Model.new(take layout: Layout) -> Model {
+  cells = List.filled(layout.width * layout.height, 0)
+  Model { layout, cells }
+}
+
+pub fn Model.drop_all(edit self, drops: [Drop], seed: Int) -> Avalanche {
+  var avalanche = Avalanche {}, unstable = List<(Int, Int)>(), toppled = Set<(Int, Int)>()
+  for drop in drops {
+    @added += drop.chips
+    @land(drop.x, drop.y, drop.chips, edit unstable, edit avalanche)
+  }
+
+  var order = random.new(seed)
+  while not unstable.is_empty() {
+    (x, y) = unstable.swap_remove(order.below(unstable.size))
+    times = @cells[y * @layout.width + x] / 4
+    @cells[y * @layout.width + x] -= 4 * times
+    avalanche.topplings += times
+    toppled.add((x, y))
+    for (to_x, to_y) in [(x - 1, y), (x + 1, y), (x, y - 1), (x, y + 1)] {
+      if @layout.ground_at(to_x, to_y) == :wall {
+        @land(x, y, times, edit unstable, edit avalanche)
+      } else {
+        @land(to_x, to_y, times, edit unstable, edit avalanche)
+      }
+    }
+  }
+
+  avalanche.area = toppled.size
+  @drained += avalanche.drained
+  avalanche
+}
+
+fn Model.land(
+  edit self,
+  x: Int,
+  y: Int,
+  chips: Int,
+  edit unstable: List<(Int, Int)>,
+  edit avalanche: Avalanche,
+) {
+  if @layout.ground_at(x, y) == :drain {
+    avalanche.drained += chips
+    return
+  }
+
+  edit cell = @cells[y * @layout.width + x]
+  if cell < 4 <= cell + chips { unstable.push((x, y)) }
+  cell += chips
+}
+
+pub fn cells_of(board: Board) -> List<Int> {
+  width = board.layout.width
+  List.filled_by(width * board.layout.height, at => board.chips_at(at % width, at / width))
+}
+
+pub fn expect_same(board: Board, model: Model) {
+  cells = cells_of(board)
+  expect cells == model.cells
+  expect board.added == model.added and board.drained == model.drained
+  expect cells.sum() + board.drained == board.added
+}
