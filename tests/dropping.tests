@@ -1,5 +1,7 @@
+import random
 import sandpile { Avalanche, Board, Drop, Layout }
 import ./model { Model, cells_of, expect_same }
+import ./worlds { World }
 
 test "four chips topple once" {
   var board = Board.new(Layout.rectangle(3, 3))
@@ -42,4 +44,29 @@ test "a move that's refused changes nothing" {
   expect board.drop_all([good, Drop { x: 1, y: 0, chips: -1 }]) fails :negative_chips
   expect board.drop_all([good, Drop { x: 1, y: 0, chips: Int.max_value() }]) fails :too_many_chips
   expect_same(board, Model.new(board.layout))
+}
+
+test "it settles as the model does, in whatever order the model topples" (seed: u32, order: u32) {
+  var rng = random.new(seed)
+  world = World.new(edit rng)
+  var board = Board.new(world.layout), model = Model.new(world.layout)
+  for max_bits in [12, 3, 3, 6] {
+    drops = world.drops(edit rng, max_bits)
+    expect board.drop_all(drops) == model.drop_all(drops, order)
+  }
+
+  expect_same(board, model)
+}
+
+test "tall heaps settle the same together as one by one, last first" (seed: u32) {
+  var rng = random.new(seed)
+  world = World.new(edit rng)
+  drops = world.drops(edit rng, 40)
+  var together = Board.new(world.layout), apart = Board.new(world.layout), topplings: i128 = 0
+  for drop in reverse drops {
+    topplings += apart.drop(drop.x, drop.y, drop.chips).topplings
+  }
+
+  expect together.drop_all(drops).topplings == topplings
+  expect cells_of(together) == cells_of(apart) and together.drained == apart.drained
 }
