@@ -129,7 +129,12 @@ fn Pile.gather(edit self, tile: Size, color: Color, width: Size) {
       east: other[around.east],
     }
 
-    topple.gather(edit @halves[tile][color], edit own[tile], inflow, terrain, color)
+    edit half = @halves[tile][color]
+    if width == 1 and terrain.walls is none {
+      topple.gather_narrow(edit half, edit own[tile][0], inflow, terrain, color)
+    } else {
+      topple.gather(edit half, edit own[tile], inflow, terrain, color)
+    }
   })
 }
 

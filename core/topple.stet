@@ -74,11 +74,7 @@ pub simd fn gather(
       var west = zeros, east = zeros
       if at < inflow.west.size { west = band_of(inflow.west[at], top) }
       if at < inflow.east.size { east = band_of(inflow.east[at], top) }
-      for k in 0..band {
-        from_west = (partner[k] <<% 1) | (west[k] >> 63)
-        from_east = (partner[k] >> 1) | (east[k] <<% 63)
-        side[k] = if u64.wrap(k ^ color) & 1 == 0 { from_west } else { from_east }
-      }
+      for k in 0..band { side[k] = side_of(partner[k], west[k], east[k], k, color) }
 
       // A wall throws nothing, so its place is free for the cell's own last throw.
       if terrain.walls is some(walls) {
@@ -109,6 +105,39 @@ pub simd fn gather(
   }
 }
 
+// Does what `gather` does for a width of 1, which is most of a game's work, without its branches.
+pub simd fn gather_narrow(
+  edit half: Half,
+  edit thrown: Plane,
+  inflow: Inflow,
+  terrain: Terrain,
+  color: Color,
+) {
+  (here, west, east) = (lowest(inflow.here), lowest(inflow.west), lowest(inflow.east))
+  (north, south) = (lowest(inflow.north)[plane_rows - 1], lowest(inflow.south)[0])
+  for row in 0..plane_rows {
+    above = if row == 0 { north } else { here[row - 1] }
+    below = if row == plane_rows - 1 { south } else { here[row + 1] }
+    side = side_of(here[row], west[row], east[row], row, color)
+    (vertical, first_carry) = add_bits(above, below, half.ones[row])
+    (ones, second_carry) = add_bits(here[row], side, vertical)
+    (twos, fours) = add_bits(first_carry, second_carry, half.twos[row])
+    floor = terrain.floor[row]
+    (half.ones[row], half.twos[row], thrown[row]) = (ones & floor, twos & floor, fours & floor)
+  }
+}
+
+inline fn lowest(counts: [Plane]) -> read Plane {
+  if counts.is_empty() { blank } else { counts[0] }
+}
+
+// Moves a row over by one lane, to line up the neighbors that aren't partners.
+inline fn side_of(here: u64, west: u64, east: u64, row: Int, color: Color) -> u64 {
+  from_west = (here <<% 1) | (west >> 63)
+  from_east = (here >> 1) | (east <<% 63)
+  if u64.wrap(row ^ color) & 1 == 0 { from_west } else { from_east }
+}
+
 inline fn band_of(plane: Plane, top: Int) -> Band {
   require 0 <= top <= plane_rows - band
 
@@ -130,30 +159,24 @@ pub data Tally { topplings: Int, drained: Int, north: Bool, south: Bool, west: B
 
 // Counts one plane of throws, and marks its cells in `toppled`.
 pub simd fn tally(thrown: Plane, edit toppled: Plane, terrain: Terrain) -> Tally {
-  var counts = zeros, lanes = zeros, spilled = zeros
+  var topplings: u64 = 0, drained: u64 = 0
+  for word in thrown { topplings = topplings +% u64(word.count_ones()) }
+  for spill in terrain.spills {
+    for row in 0..plane_rows {
+      drained = drained +% u64((thrown[row] & spill[row]).count_ones())
+    }
+  }
+
+  var lanes = zeros, used: u64 = 0
   for top in 0..plane_rows by band {
     rows = band_of(thrown, top)
     for k in 0..band {
-      counts[k] = counts[k] +% u64(rows[k].count_ones())
       lanes[k] |= rows[k]
       toppled[top + k] |= rows[k]
     }
   }
 
-  for spill in terrain.spills {
-    for top in 0..plane_rows by band {
-      for k in 0..band {
-        spilled[k] = spilled[k] +% u64((thrown[top + k] & spill[top + k]).count_ones())
-      }
-    }
-  }
-
-  var topplings: u64 = 0, drained: u64 = 0, used: u64 = 0
-  for k in 0..band {
-    topplings = topplings +% counts[k]
-    drained = drained +% spilled[k]
-    used |= lanes[k]
-  }
+  for word in lanes { used |= word }
 
   Tally {
     topplings: Int(topplings),

@@ -1,3 +1,4 @@
+import random
 import ./planes
 import ./tiling { Walls }
 
@@ -52,4 +53,35 @@ test "a tally counts a chip for each drain beside a cell" {
   }) == Tally { topplings: 1, drained: 2, north: false, south: true, west: true, east: false }
 
   expect toppled == corner
+}
+
+fn noise(edit rng: random.Rng) -> Plane {
+  var plane = blank
+  for edit word in plane {
+    word = (u64(rng.below(1 << 32)) << 32) | u64(rng.below(1 << 32))
+  }
+
+  plane
+}
+
+test "the narrow loop agrees with the general one" (seed: u32, color: Color) {
+  var rng = random.new(seed), throws = List<List<Plane>>()
+  for _ in 0..5 {
+    throws.push(if rng.below(4) == 0 { [] } else { [noise(edit rng)] })
+  }
+
+  inflow = Inflow {
+    here: throws[0],
+    north: throws[1],
+    south: throws[2],
+    west: throws[3],
+    east: throws[4],
+  }
+
+  terrain = Terrain { floor: noise(edit rng), walls: none, spills: [] }
+  var half = Half { ones: noise(edit rng), twos: noise(edit rng) }, thrown = [noise(edit rng)]
+  var narrow_half = copy half, narrow_thrown = copy thrown[0]
+  gather(edit half, edit thrown, inflow, terrain, color)
+  gather_narrow(edit narrow_half, edit narrow_thrown, inflow, terrain, color)
+  expect narrow_half == half and narrow_thrown == thrown[0]
 }
