@@ -4,7 +4,7 @@
 pub module
 
 import ./core/layout
-import ./core/pile { Load, Pile }
+import ./core/pile { Load, Patch, Pile }
 import ./core/plan
 import ./core/planes
 import ./core/tiling { Tiling }
@@ -41,13 +41,21 @@ pub type Board {
   pile: Pile,
   pub readonly added: Int,
   pub readonly drained: Int,
+  history: Deque<PastMove> = Deque(),
+  undo_limit: Size? = none,
 }
+
+// What it takes to undo a move. The totals are those from before it.
+type PastMove { patch: Patch, added: Int, drained: Int }
 
 // A board with no chips.
 pub fn Board.new(take layout: Layout) -> Board {
   pile = Pile.new(Frozen.of(Tiling.new(layout)))
   Board { layout, pile, added: 0, drained: 0 }
 }
+
+// How many chips are on the board now.
+pub fn Board.chips(self) -> Int { @pile.chips }
 
 // From 0 to 3. A wall, a drain or a place off the board has none.
 pub fn Board.chips_at(self, x: Int, y: Int) -> Int {
@@ -80,9 +88,47 @@ pub fn Board.drop_all(edit self, drops: [Drop]) -> ignorable Avalanche fails Mov
     }
   }
 
-  var avalanche = @pile.settle(load)
-  avalanche.drained += fallen
+  @play(load, added, fallen)
+}
+
+// Makes a move that brings the chips added up to `added`, of which `fallen` went straight down
+// drains.
+fn Board.play(edit self, load: Load, added: Int, fallen: Int) -> Avalanche {
+  claim @pile.chips + @drained == @added
+  claim @added == added and @drained == old @drained + result.drained
+
+  (settled, patch) = @pile.settle(load)
+  avalanche = Avalanche { ..settled, drained: settled.drained + fallen }
+  @history.push_back(PastMove { patch, added: @added, drained: @drained })
+  @forget_old_moves()
   @added = added
   @drained += avalanche.drained
+
+  // The three are counted apart: on the cells, at the drains and from the caller's numbers.
+  if @pile.chips + @drained != @added { panic("an avalanche lost or made chips") }
   avalanche
+}
+
+// Takes back the last move and its whole avalanche. Returns false if there's none to take back.
+pub fn Board.undo(edit self) -> Bool {
+  last = @history.pop_back() else return false
+  @pile.restore(last.patch)
+  @added = last.added
+  @drained = last.drained
+  true
+}
+
+// How many moves can be undone.
+pub fn Board.undo_count(self) -> Size { @history.size }
+
+// Keeps only this many moves for undo, from now on. A new board has no limit. A move is kept as the
+// words that it changed, so a long simulation should set a limit.
+pub fn Board.set_undo_limit(edit self, moves: Size?) {
+  @undo_limit = moves
+  @forget_old_moves()
+}
+
+fn Board.forget_old_moves(edit self) {
+  limit = @undo_limit else return
+  while @history.size > limit { @history.pop_front() }
 }

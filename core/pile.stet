@@ -3,7 +3,7 @@
 // The two colors topple in turn. Each turn visits only the tiles that are awake, which are those
 // that something was thrown into or out of, and works only as wide as those throws are.
 
-import ./planes { Plane, blank }
+import ./planes { Plane, blank, plane_rows }
 import ./tiling { Color, Tiling }
 import ./topple { Half, Inflow }
 
@@ -29,8 +29,15 @@ pub data Avalanche {
   drained: Int = 0,
 }
 
+// The words that a move changed, as they were before it.
+pub type Patch { rows: List<SavedRow> = [], chips: Int }
+
+// `at` counts rows through all the halves of all the tiles.
+type SavedRow { at: Size, ones: u64, twos: u64 }
+
 pub type Pile {
   pub readonly tiling: Frozen<Tiling>,
+  pub readonly chips: Int,
   halves: List<[Half; 2]>,
 
   // The rest is empty between moves. It's kept so that a small move needn't allocate for every
@@ -44,7 +51,7 @@ pub type Pile {
 type Alarms { awake: List<Size>, widths: List<u8> }
 
 // A tile that this move has reached.
-type Visit { tile: Size, toppled: [Plane; 2] }
+type Visit { tile: Size, before: [Half; 2], toppled: [Plane; 2] }
 
 type Move { visits: List<Visit> = [], avalanche: Avalanche = Avalanche {} }
 
@@ -52,6 +59,7 @@ pub fn Pile.new(take tiling: Frozen<Tiling>) -> Pile {
   count = tiling.tiles.size
   Pile {
     tiling,
+    chips: 0,
     halves: List.filled(count, [Half {}; 2]),
     thrown: [List.filled(count + 1, List<Plane>()), List.filled(count + 1, List<Plane>())],
     alarms: Alarms { awake: [], widths: List.filled(count, u8(0)) },
@@ -69,7 +77,7 @@ pub fn Pile.chips_at(self, x: Size, y: Size) -> Int {
 
 // Pours in a load, and topples until no cell has four chips. The board and the load together must
 // have no more chips than an Int can count.
-pub fn Pile.settle(edit self, load: Load) -> Avalanche {
+pub fn Pile.settle(edit self, load: Load) -> (Avalanche, Patch) {
   var move = Move {}, tiles = List<Size>(), widths = List<u8>(), turn = 0
   while turn < 2 or not @alarms.awake.is_empty() {
     color = turn % 2
@@ -111,7 +119,7 @@ fn Alarms.ring(edit self, edit tiles: List<Size>, edit widths: List<u8>) {
 fn Pile.visit(edit self, edit move: Move, tile: Size) -> Size {
   if @visit_of[tile] is some(at) { return at }
   at = move.visits.size
-  move.visits.push(Visit { tile, toppled: [blank; 2] })
+  move.visits.push(Visit { tile, before: @halves[tile], toppled: [blank; 2] })
   @visit_of[tile] = at
   at
 }
@@ -175,15 +183,40 @@ fn Pile.throw(edit self, tile: Size, color: Color, edit toppled: Plane, edit ava
   if width > 0 { @alarms.wake(tile, width) }
 }
 
-fn Pile.finish(edit self, take move: Move) -> Avalanche {
-  var avalanche = move.avalanche
+// Measures what the move did to the tiles that it reached, and lets them go quiet.
+fn Pile.finish(edit self, take move: Move) -> (Avalanche, Patch) {
+  var avalanche = move.avalanche, patch = Patch { chips: @chips }
   for visit in move.visits {
     @visit_of[visit.tile] = none
     for color in 0..2 {
       @thrown[color][visit.tile] = []  // This frees the lanes.
       avalanche.area += planes.count(visit.toppled[color])
+      before = visit.before[color]
+      after = @halves[visit.tile][color]
+      @chips += after.chips() - before.chips()
+      patch.save((2 * visit.tile + color) * plane_rows, before, after)
     }
   }
 
-  avalanche
+  (avalanche, patch)
+}
+
+fn Patch.save(edit self, start: Size, before: Half, after: Half) {
+  for row in 0..plane_rows {
+    (ones, twos) = (before.ones[row], before.twos[row])
+    if (ones ^ after.ones[row]) | (twos ^ after.twos[row]) != 0 {
+      @rows.push(SavedRow { at: start + row, ones, twos })
+    }
+  }
+}
+
+// Takes back the latest move that hasn't been taken back yet, given its patch.
+pub fn Pile.restore(edit self, patch: Patch) {
+  for saved in patch.rows {
+    edit half = @halves[saved.at / (2 * plane_rows)][saved.at / plane_rows % 2]
+    half.ones[saved.at % plane_rows] = saved.ones
+    half.twos[saved.at % plane_rows] = saved.twos
+  }
+
+  @chips = patch.chips
 }

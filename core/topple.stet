@@ -10,6 +10,8 @@ import ./tiling { Color, Terrain }
 // The chips that rest on half of a tile, from 0 to 3 in each cell.
 pub data Half { ones: Plane = blank, twos: Plane = blank }
 
+pub fn Half.chips(self) -> Int { planes.count(@ones) + 2 * planes.count(@twos) }
+
 // What the other color threw, in this tile and the four around it. A missing plane is all zeros.
 pub data Inflow { here: [Plane], north: [Plane], south: [Plane], west: [Plane], east: [Plane] }
 

@@ -66,5 +66,5 @@ pub fn expect_same(board: Board, model: Model) {
   cells = cells_of(board)
   expect cells == model.cells
   expect board.added == model.added and board.drained == model.drained
-  expect cells.sum() + board.drained == board.added
+  expect cells.sum() == board.chips() and board.chips() + board.drained == board.added
 }
