@@ -22,6 +22,7 @@ pub type MoveProblem =
   | off_board(Int, Int)
   | on_wall(Int, Int)
   | negative_chips
+  | different_layout
   | too_many_chips  // The chips that were ever added to a board have to fit in an Int.
 
 MoveProblem is Shown {
@@ -30,6 +31,7 @@ MoveProblem is Shown {
       :off_board(x, y) => "({x}, {y}) is off the board"
       :on_wall(x, y) => "({x}, {y}) is a wall"
       :negative_chips => "a number of chips can't be negative"
+      :different_layout => "boards can only be added if they have the same layout"
       :too_many_chips => "a board can't be given more than 2^63 - 1 chips in all"
     }
   }
@@ -64,6 +66,11 @@ pub fn Board.chips_at(self, x: Int, y: Int) -> Int {
   if @layout.has_cell(x, y) { @pile.chips_at(x, y) } else { 0 }
 }
 
+// Whether two boards have the same layout and the same chips in each cell, however they got there.
+pub fn Board.has_same_pattern(self, other: Board) -> Bool {
+  @layout == other.layout and @pile.has_same_chips(other.pile)
+}
+
 // Drops chips on one cell. Any that are dropped on a drain fall straight through.
 pub fn Board.drop(edit self, x: Int, y: Int, chips: Int = 1) -> ignorable Avalanche
     fails MoveProblem {
@@ -89,6 +96,23 @@ pub fn Board.drop_all(edit self, drops: [Drop]) -> ignorable Avalanche fails Mov
   }
 
   @play(load, added, fallen)
+}
+
+// Drops the same number of chips on every floor cell, as one move.
+pub fn Board.drop_everywhere(edit self, chips: Int) -> ignorable Avalanche fails MoveProblem {
+  if chips < 0 { fail :negative_chips }
+  tiles = @pile.tiling
+  added = Int.of(i128(chips) * tiles.floor_cells + @added) else fail :too_many_chips
+  load =
+    Load.by_halves(tiles, (tile, color) => planes.uniform(tiles.terrain(tile, color).floor, chips))
+  @play(load, added, 0)
+}
+
+// Adds the chips that are on another board, cell by cell, as one move.
+pub fn Board.add(edit self, other: Board) -> ignorable Avalanche fails MoveProblem {
+  if other.layout != @layout { fail :different_layout }
+  added = @added.checked_add(other.chips()) else fail :too_many_chips
+  @play(other.pile.as_load(), added, 0)
 }
 
 // Makes a move that brings the chips added up to `added`, of which `fallen` went straight down

@@ -17,6 +17,19 @@ pub fn Load.counts(edit self, tile: Size, color: Color) -> edit List<Plane> {
   @halves[color].get_or_insert(tile, [])
 }
 
+// A load for the whole board. `counts_for` gives each half's counts, or an empty list for none.
+pub fn Load.by_halves(tiling: Tiling, counts_for: fn(Size, Color) -> List<Plane>) -> Load {
+  var load = Load {}
+  for tile in 0..tiling.tiles.size {
+    for color in 0..2 {
+      counts = counts_for(tile, color)
+      if not counts.is_empty() { load.halves[color][tile] = counts }
+    }
+  }
+
+  load
+}
+
 // What a move set off.
 pub data Avalanche {
   // A tall heap can topple more often than an Int can count.
@@ -74,6 +87,16 @@ pub fn Pile.chips_at(self, x: Size, y: Size) -> Int {
   half = @halves[place.tile][place.color]
   Int((half.ones[place.row] >> place.lane) & 1) + 2 * Int((half.twos[place.row] >> place.lane) & 1)
 }
+
+// The chips that are here, as a load for a pile with the same tiling.
+pub fn Pile.as_load(self) -> Load {
+  Load.by_halves(@tiling, (tile, color) => {
+    half = @halves[tile][color]
+    if half == Half {} { [] } else { [half.ones, half.twos] }
+  })
+}
+
+pub fn Pile.has_same_chips(self, other: Pile) -> Bool { @halves == other.halves }
 
 // Pours in a load, and topples until no cell has four chips. The board and the load together must
 // have no more chips than an Int can count.

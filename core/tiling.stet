@@ -37,6 +37,7 @@ pub data Tile {
 pub type Tiling {
   columns: Size,
   pub readonly tiles: List<Tile>,
+  pub readonly floor_cells: Int,
   terrains: List<Terrain>,  // Halves that have the same ground share one.
 }
 
@@ -70,7 +71,10 @@ pub fn Tiling.new(layout: Layout) -> Tiling {
     }
   }
 
-  Tiling { columns, tiles, terrains: known.keys() }
+  terrains = known.keys()
+  floors = terrains.map(terrain => planes.count(terrain.floor))
+  floor_cells = tiles.sum(tile => floors[tile.terrain[0]] + floors[tile.terrain[1]])
+  Tiling { columns, tiles, floor_cells, terrains }
 }
 
 // Works out the terrain for one half of the tile that starts at `left` and `top`.

@@ -57,6 +57,18 @@ fn Model.land(
   cell += chips
 }
 
+// A drop for each floor cell.
+pub fn drops_by_cell(layout: Layout, chips_at: fn(Int, Int) -> Int) -> List<Drop> {
+  var drops = List<Drop>()
+  for y in 0..layout.height {
+    for x in 0..layout.width {
+      if layout.ground_at(x, y) == :floor { drops.push(Drop { x, y, chips: chips_at(x, y) }) }
+    }
+  }
+
+  drops
+}
+
 pub fn cells_of(board: Board) -> List<Int> {
   width = board.layout.width
   List.filled_by(width * board.layout.height, at => board.chips_at(at % width, at / width))

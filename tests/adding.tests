@@ -1,0 +1,51 @@
+import random
+import sandpile { Board, Layout }
+import ./model { Model, cells_of, drops_by_cell, expect_same }
+import ./worlds { World }
+
+test "adding a board drops its chips cell by cell, and can be undone" (seed: u32) {
+  var rng = random.new(seed)
+  world = World.new(edit rng)
+  var board = Board.new(world.layout)
+  var other = Board.new(world.layout)
+  var model = Model.new(world.layout)
+  chips = rng.below(10)
+  expect board.drop_everywhere(chips)
+    == model.drop_all(drops_by_cell(world.layout, (_, _) => chips), seed)
+  other.drop_all(world.drops(edit rng, 12))
+
+  before = board
+  drops = drops_by_cell(world.layout, (x, y) => other.chips_at(x, y))
+  expect board.add(other) == model.drop_all(drops, seed)
+  expect_same(board, model)
+
+  other.add(before)
+  expect other.has_same_pattern(board)
+  expect board.undo() and board.has_same_pattern(before)
+}
+
+test "a board can be added to itself" {
+  var board = Board.new(Layout.rectangle(2, 1))
+  board.drop(0, 0, 3)
+  board.add(board)
+  expect cells_of(board) == [2, 1] and board.added == 6
+}
+
+test "boards that differ by a chip or a wall don't have the same pattern" {
+  var board = Board.new(Layout.rectangle(2, 1))
+  expect not board.has_same_pattern(Board.new(Layout.parse(".#")))
+  board.drop(1, 0)
+  expect not board.has_same_pattern(Board.new(board.layout))
+}
+
+test "a whole-board move that's refused changes nothing" {
+  var board = Board.new(Layout.parse("..o")), other = Board.new(board.layout)
+  other.drop(0, 0, 2)
+  board.drop(2, 0, Int.max_value() - 1)
+  expect board.add(Board.new(Layout.parse("..#"))) fails :different_layout
+  expect board.add(Board.new(Layout.parse("..o", :wall))) fails :different_layout
+  expect board.add(other) fails :too_many_chips
+  expect board.drop_everywhere(1) fails :too_many_chips
+  expect board.drop_everywhere(-1) fails :negative_chips
+  expect cells_of(board) == [0, 0, 0] and board.undo_count() == 1
+}
