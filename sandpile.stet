@@ -56,6 +56,30 @@ pub fn Board.new(take layout: Layout) -> Board {
   Board { layout, pile, added: 0, drained: 0 }
 }
 
+// The identity: the one recurring board that leaves every recurring board unchanged when it's added
+// to it. Its own chips count as added, and it has no moves to undo. The time that this takes grows
+// with the square of the number of cells.
+pub fn Board.identity(take layout: Layout) -> Board {
+  // Taking the settled form of 6 chips on every cell away from those 6 leaves a board that adds
+  // nothing. It has at least 3 chips on each cell, so what it settles to is recurring.
+  var pile = Pile.new(Frozen.of(Tiling.new(layout)))
+  _ = pile.settle(Load.everywhere(pile.tiling, 6))
+  pile.invert()
+  _ = pile.settle(Load.everywhere(pile.tiling, 3))
+  added = pile.chips
+  Board { layout, pile, added, drained: 0 }
+}
+
+// Whether this pattern can come back after more chips are dropped on every cell. The recurring
+// boards are the ones that turn up again and again in a long game of random drops.
+pub fn Board.is_recurring(self) -> Bool {
+  // This is Dhar's burning test: if each drain gives a chip back to each cell beside it, every cell
+  // of a recurring board topples once.
+  var pile = copy @pile
+  (avalanche, _) = pile.settle(Load.from_drains(pile.tiling))
+  avalanche.area == pile.tiling.floor_cells
+}
+
 // How many chips are on the board now.
 pub fn Board.chips(self) -> Int { @pile.chips }
 
@@ -101,11 +125,8 @@ pub fn Board.drop_all(edit self, drops: [Drop]) -> ignorable Avalanche fails Mov
 // Drops the same number of chips on every floor cell, as one move.
 pub fn Board.drop_everywhere(edit self, chips: Int) -> ignorable Avalanche fails MoveProblem {
   if chips < 0 { fail :negative_chips }
-  tiles = @pile.tiling
-  added = Int.of(i128(chips) * tiles.floor_cells + @added) else fail :too_many_chips
-  load =
-    Load.by_halves(tiles, (tile, color) => planes.uniform(tiles.terrain(tile, color).floor, chips))
-  @play(load, added, 0)
+  added = Int.of(i128(chips) * @pile.tiling.floor_cells + @added) else fail :too_many_chips
+  @play(Load.everywhere(@pile.tiling, chips), added, 0)
 }
 
 // Adds the chips that are on another board, cell by cell, as one move.

@@ -17,8 +17,22 @@ pub fn Load.counts(edit self, tile: Size, color: Color) -> edit List<Plane> {
   @halves[color].get_or_insert(tile, [])
 }
 
+// The same number of chips for every floor cell.
+pub fn Load.everywhere(tiling: Tiling, chips: Int) -> Load {
+  Load.by_halves(tiling, (tile, color) => planes.uniform(tiling.terrain(tile, color).floor, chips))
+}
+
+// A chip for each floor cell from each drain beside it.
+pub fn Load.from_drains(tiling: Tiling) -> Load {
+  Load.by_halves(tiling, (tile, color) => {
+    var counts = List<Plane>()
+    for spill in tiling.terrain(tile, color).spills { planes.add(edit counts, [spill]) }
+    counts
+  })
+}
+
 // A load for the whole board. `counts_for` gives each half's counts, or an empty list for none.
-pub fn Load.by_halves(tiling: Tiling, counts_for: fn(Size, Color) -> List<Plane>) -> Load {
+fn Load.by_halves(tiling: Tiling, counts_for: fn(Size, Color) -> List<Plane>) -> Load {
   var load = Load {}
   for tile in 0..tiling.tiles.size {
     for color in 0..2 {
@@ -94,6 +108,20 @@ pub fn Pile.as_load(self) -> Load {
     half = @halves[tile][color]
     if half == Half {} { [] } else { [half.ones, half.twos] }
   })
+}
+
+// Gives each floor cell the chips that it lacked to hold 3, in place of those that it had.
+pub fn Pile.invert(edit self) {
+  for tile, edit halves in @halves {
+    for color, edit half in halves {
+      for row, floor in @tiling.terrain(tile, color).floor {
+        half.ones[row] ^= floor
+        half.twos[row] ^= floor
+      }
+    }
+  }
+
+  @chips = 3 * @tiling.floor_cells - @chips
 }
 
 pub fn Pile.has_same_chips(self, other: Pile) -> Bool { @halves == other.halves }
