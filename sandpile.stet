@@ -14,6 +14,7 @@ pub type Edge = layout.Edge
 pub type Layout = layout.Layout
 pub type LayoutProblem = layout.LayoutProblem
 pub type Avalanche = pile.Avalanche
+pub type Bounds = pile.Bounds
 
 pub data Drop { x: Int, y: Int, chips: Int }
 
@@ -88,6 +89,24 @@ pub fn Board.chips_at(self, x: Int, y: Int) -> Int {
   claim 0 <= result <= 3
 
   if @layout.has_cell(x, y) { @pile.chips_at(x, y) } else { 0 }
+}
+
+// Draws a line for each row, with a digit for a floor cell's chips, o for a drain and # for a wall.
+pub fn Board.drawing(self) -> Text {
+  var drawing = ""
+  for y in 0..@layout.height {
+    for x in 0..@layout.width {
+      match @layout.ground_at(x, y) {
+        :floor => drawing.add_int(@chips_at(x, y))
+        :drain => drawing.push('o')
+        :wall => drawing.push('#')
+      }
+    }
+
+    drawing.push('\n')
+  }
+
+  drawing
 }
 
 // Whether two boards have the same layout and the same chips in each cell, however they got there.

@@ -4,7 +4,7 @@
 // that something was thrown into or out of, and works only as wide as those throws are.
 
 import ./planes { Plane, blank, plane_rows }
-import ./tiling { Color, Tiling }
+import ./tiling { Color, Tile, Tiling, column_of }
 import ./topple { Half, Inflow }
 
 // Chips that are about to be poured in. For each color, it has the counts for some of the tiles.
@@ -54,7 +54,13 @@ pub data Avalanche {
 
   // How many chips fell off.
   drained: Int = 0,
+
+  // The smallest rectangle that has every cell that toppled, or none if none did.
+  bounds: Bounds? = none,
 }
+
+// All four sides are included.
+pub data Bounds { left: Int, top: Int, right: Int, bottom: Int }
 
 // The words that a move changed, as they were before it.
 pub type Patch { rows: List<SavedRow> = [], chips: Int }
@@ -241,7 +247,7 @@ fn Pile.finish(edit self, take move: Move) -> (Avalanche, Patch) {
     @visit_of[visit.tile] = none
     for color in 0..2 {
       @thrown[color][visit.tile] = []  // This frees the lanes.
-      avalanche.area += planes.count(visit.toppled[color])
+      measure(edit avalanche, @tiling.tiles[visit.tile], color, visit.toppled[color])
       before = visit.before[color]
       after = @halves[visit.tile][color]
       @chips += after.chips() - before.chips()
@@ -250,6 +256,26 @@ fn Pile.finish(edit self, take move: Move) -> (Avalanche, Patch) {
   }
 
   (avalanche, patch)
+}
+
+// Adds the cells of one half that toppled to an avalanche's area and bounds.
+fn measure(edit avalanche: Avalanche, tile: Tile, color: Color, toppled: Plane) {
+  area = planes.count(toppled)
+  if area == 0 { return }
+  avalanche.area += area
+  for row, lanes in toppled {
+    if lanes == 0 { continue }
+    left = tile.x + column_of(color, row, lanes.trailing_zeros())
+    right = tile.x + column_of(color, row, lanes.bit_width() - 1)
+    y = tile.y + row
+    so_far = avalanche.bounds else Bounds { left, top: y, right, bottom: y }
+    avalanche.bounds = Bounds {
+      left: min(so_far.left, left),
+      top: min(so_far.top, y),
+      right: max(so_far.right, right),
+      bottom: max(so_far.bottom, y),
+    }
+  }
 }
 
 fn Patch.save(edit self, start: Size, before: Half, after: Half) {

@@ -1,5 +1,5 @@
 import random
-import sandpile { Avalanche, Board, Drop, Layout }
+import sandpile { Avalanche, Board, Bounds, Drop, Layout }
 import ./model { Model, cells_of, expect_same }
 import ./worlds { World }
 
@@ -8,6 +8,14 @@ test "four chips topple once" {
   expect board.drop(1, 1, 3) == Avalanche {}
   expect board.drop(1, 1).topplings == 1
   expect cells_of(board) == [0, 1, 0, 1, 0, 1, 0, 1, 0]
+}
+
+test "an avalanche is measured, and its board drawn" {
+  var board = Board.new(Layout.parse("....\n....\n#..o"))
+  board.drop(2, 1, 3)
+  bounds = Bounds { left: 1, top: 1, right: 2, bottom: 1 }
+  expect board.drop(1, 1, 7) == Avalanche { topplings: 3, area: 2, drained: 0, bounds }
+  expect board.drawing() == "0210\n2011\n#21o\n"
 }
 
 test "a chip bounces off a wall and falls down a drain" {

@@ -2,7 +2,7 @@
 // cell at a time, in an order that a seed picks.
 
 import random
-import sandpile { Avalanche, Board, Drop, Layout }
+import sandpile { Avalanche, Board, Bounds, Drop, Layout }
 
 pub data Model { layout: Layout, cells: List<Int>, added: Int = 0, drained: Int = 0 }
 
@@ -35,8 +35,14 @@ pub fn Model.drop_all(edit self, drops: [Drop], seed: Int) -> Avalanche {
   }
 
   avalanche.area = toppled.size
+  avalanche.bounds = bounds_of(toppled.keys())
   @drained += avalanche.drained
   avalanche
+}
+
+fn bounds_of(cells: [(Int, Int)]) -> Bounds? {
+  (xs, ys) = (cells.map(cell => cell.0), cells.map(cell => cell.1))
+  Bounds { left: try xs.min(), top: try ys.min(), right: try xs.max(), bottom: try ys.max() }
 }
 
 fn Model.land(
