@@ -1,0 +1,11 @@
+#!/bin/sh
+# The other tests run vector code a lane at a time. This runs the real instructions, at full size,
+# with and without AVX-512.
+set -e
+work=$(mktemp -d)
+trap 'rm -rf "$work"' EXIT
+
+stet build bench/main.stet -o "$work/wide"
+"$work/wide"
+stet build bench/main.stet --no-avx512 -o "$work/narrow"
+"$work/narrow"
