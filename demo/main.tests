@@ -1,0 +1,11 @@
+import system { FakeLog, FakeStdout }
+
+test "the tour runs to its end" {
+  var stdout = FakeStdout.new()
+  code = with Console = edit stdout, Log = FakeLog.new() { main() }
+  printed = stdout.out.utf8_lossy()
+  expect code == 0
+  expect printed.contains("Adding it changes nothing: true\n")
+  expect printed.contains("full again:\n333333333\n333###333\n3333o3333\n333333333\n")
+  expect printed.ends_with("chips at (3, 0) could never reach a drain\n")
+}
