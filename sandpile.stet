@@ -117,11 +117,15 @@ pub fn Board.has_same_pattern(self, other: Board) -> Bool {
 // Drops chips on one cell. Any that are dropped on a drain fall straight through.
 pub fn Board.drop(edit self, x: Int, y: Int, chips: Int = 1) -> ignorable Avalanche
     fails MoveProblem {
+  claim if fails { identical(self, old self) } else { @is_balanced() }
+
   @drop_all([Drop { x, y, chips }])
 }
 
 // Makes several drops as one move, which is faster than making them in turn.
 pub fn Board.drop_all(edit self, drops: [Drop]) -> ignorable Avalanche fails MoveProblem {
+  claim if fails { identical(self, old self) } else { @is_balanced() }
+
   var load = Load.new(), added = @added, fallen = 0
   for drop in drops {
     Drop { x, y, chips } = drop
@@ -143,6 +147,8 @@ pub fn Board.drop_all(edit self, drops: [Drop]) -> ignorable Avalanche fails Mov
 
 // Drops the same number of chips on every floor cell, as one move.
 pub fn Board.drop_everywhere(edit self, chips: Int) -> ignorable Avalanche fails MoveProblem {
+  claim if fails { identical(self, old self) } else { @is_balanced() }
+
   if chips < 0 { fail :negative_chips }
   added = Int.of(i128(chips) * @pile.tiling.floor_cells + @added) else fail :too_many_chips
   @play(Load.everywhere(@pile.tiling, chips), added, 0)
@@ -150,6 +156,8 @@ pub fn Board.drop_everywhere(edit self, chips: Int) -> ignorable Avalanche fails
 
 // Adds the chips that are on another board, cell by cell, as one move.
 pub fn Board.add(edit self, other: Board) -> ignorable Avalanche fails MoveProblem {
+  claim if fails { identical(self, old self) } else { @is_balanced() }
+
   if other.layout != @layout { fail :different_layout }
   added = @added.checked_add(other.chips()) else fail :too_many_chips
   @play(other.pile.as_load(), added, 0)
@@ -158,7 +166,7 @@ pub fn Board.add(edit self, other: Board) -> ignorable Avalanche fails MoveProbl
 // Makes a move that brings the chips added up to `added`, of which `fallen` went straight down
 // drains.
 fn Board.play(edit self, load: Load, added: Int, fallen: Int) -> Avalanche {
-  claim @pile.chips + @drained == @added
+  claim @is_balanced()
   claim @added == added and @drained == old @drained + result.drained
 
   (settled, patch) = @pile.settle(load)
@@ -172,6 +180,8 @@ fn Board.play(edit self, load: Load, added: Int, fallen: Int) -> Avalanche {
   if @pile.chips + @drained != @added { panic("an avalanche lost or made chips") }
   avalanche
 }
+
+spec fn Board.is_balanced(self) -> Bool { @pile.chips + @drained == @added }
 
 // Takes back the last move and its whole avalanche. Returns false if there's none to take back.
 pub fn Board.undo(edit self) -> Bool {

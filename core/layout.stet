@@ -28,6 +28,7 @@ const max_cells = 1 << 48
 
 // A plain rectangle has no plan, so that a huge one takes no memory for each cell.
 pub type Layout { pub readonly width: Size, pub readonly height: Size, plan: Frozen<Plan>? }
+  claim if @plan is some(plan) { plan.has_no_trap() }
 
 Layout is Equal
 

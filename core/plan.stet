@@ -33,6 +33,12 @@ spec fn Plan.holds_in(self, marked: [Bool], at: Int) -> Bool {
   @is_wall(at) or is_marked(marked, at)
 }
 
+pub spec fn Plan.has_no_trap(self) -> Bool {
+  every trap: [Bool] {
+    if @is_trap(trap) { not trap.has(true) }
+  }
+}
+
 // Whether the marks include every trap.
 spec fn Plan.covers_traps(self, marked: [Bool]) -> Bool {
   every trap: [Bool] {
@@ -63,11 +69,7 @@ pub fn Plan.first_trapped(self) -> Int? {
     any trap: [Bool] { @is_trap(trap) and is_marked(trap, at) }
   }
 
-  claim if result is none {
-    every trap: [Bool] {
-      if @is_trap(trap) { not trap.has(true) }
-    }
-  }
+  claim if result is none { @has_no_trap() }
 
   trapped = @trapped_cells()
   trapped.find(true)
