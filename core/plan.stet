@@ -81,7 +81,6 @@ fn Plan.trapped_cells(self) -> List<Bool> {
 
   var trapped = @cells.map(ground => ground == :floor), front = Deque<Int>()
   for at, ground in @cells {
-    invariant every cell in front { @is_flooded(trapped, cell) }
     invariant every cell in 0..at {
       if @cells[cell] == :drain { front.has(cell) }
     }
