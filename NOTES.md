@@ -16,3 +16,16 @@
 6. A move that's refused changes nothing.
 7. Billions of topplings finish, and a small avalanche on a huge board costs only the tiles that it
    reaches.
+
+## Other rules
+- Chips that are dropped on a drain count as added and as drained.
+- A drop on a wall or off the board is refused, even of 0 chips, and it refuses the whole of a
+  `drop_all`.
+- The chips ever added to a board must fit in an Int. A move that would pass that is refused.
+- Adding a board adds the chips that are on it now, and not those that it has drained.
+- Layouts are the same only if their size, edge and cells all are, even where walls hide the edge.
+- A move that adds no chips is still a move to undo. A refused one isn't.
+- The identity starts with its own chips as added, none drained, and nothing to undo.
+- `chips_at` is 0 on a wall, on a drain and off the board.
+- A layout with no floor is allowed. Its one board is recurring.
+- `:no_way_out` names the first trapped cell in reading order.
