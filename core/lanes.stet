@@ -1,0 +1,153 @@
+// The form that chips take while they topple, in which one vector works on 512 cells.
+//
+// A tile is 32 by 32 cells, colored like a checkerboard, so that a cell's neighbors all have the
+// other color. A plane has a bit for each cell of one color. Word n has those of rows 2n and 2n +
+// 1, each at the bit for its column. So three of a cell's neighbors are in its own word of the
+// other color: those to its left and right, and its partner in the other row. The fourth, its outer
+// neighbor, is in the word before or after.
+//
+// A list of planes is a count for each cell, lowest bit first. Its size is the width of the lanes.
+
+import ./grid { Bitmap, no_cells, side }
+
+pub const words = side / 2
+
+pub type Plane = [u32; words]
+pub type Color = Int where 0 <= it <= 1
+
+pub const blank: Plane = [0; words]
+pub const full: Plane = [u32.max_value(); words]
+
+// The bits of a word that are for cells in the upper of its two rows.
+pub inline fn upper_cells(color: Color) -> u32 {
+  if color == 0 { 0x5555_5555 } else { 0xaaaa_aaaa }
+}
+
+// Takes the bits of `mask` from one word, and the rest from another.
+pub inline fn choose(mask: u32, chosen: u32, other: u32) -> u32 {
+  (chosen & mask) | (other & ~mask)
+}
+
+// A plane for each color.
+pub inline fn split(cells: Bitmap) -> [Plane; 2] {
+  var upper = blank, lower = blank, even = blank, odd = blank
+  for k in 0..words { upper[k] = cells[2 * k] }
+  for k in 0..words { lower[k] = cells[2 * k + 1] }
+  for k in 0..words {
+    even[k] = choose(upper_cells(0), upper[k], lower[k])
+    odd[k] = choose(upper_cells(1), upper[k], lower[k])
+  }
+
+  [even, odd]
+}
+
+// The opposite of `split`.
+pub inline fn join(even: Plane, odd: Plane) -> Bitmap {
+  var cells = no_cells
+  for k in 0..words {
+    cells[2 * k] = choose(upper_cells(0), even[k], odd[k])
+    cells[2 * k + 1] = choose(upper_cells(1), even[k], odd[k])
+  }
+
+  cells
+}
+
+// Adds three bits in each of 32 lanes, and returns the sums and the carries.
+pub inline fn add_bits(a: u32, b: u32, c: u32) -> (u32, u32) {
+  claim every lane in 0..32 {
+    bit(a, lane) + bit(b, lane) + bit(c, lane) == bit(result.0, lane) + 2 * bit(result.1, lane)
+  }
+
+  (a ^ b ^ c, (a & b) | (a & c) | (b & c))
+}
+
+spec fn bit(word: u32, lane: Int) -> Int {
+  require 0 <= lane < 32
+
+  Int((word >> lane) & 1)
+}
+
+pub inline fn add_planes(a: Plane, b: Plane, c: Plane) -> (Plane, Plane) {
+  var sums = blank, carries = blank
+  for k in 0..words { (sums[k], carries[k]) = add_bits(a[k], b[k], c[k]) }
+  (sums, carries)
+}
+
+pub inline fn both(a: Plane, b: Plane) -> Plane {
+  var cells = blank
+  for k in 0..words { cells[k] = a[k] & b[k] }
+  cells
+}
+
+pub inline fn either(a: Plane, b: Plane) -> Plane {
+  var cells = blank
+  for k in 0..words { cells[k] = a[k] | b[k] }
+  cells
+}
+
+// A bit for each word that has any of the bits of `mask`.
+pub inline fn words_with(plane: Plane, mask: u32) -> u32 {
+  var found: u32 = 0
+  for k in 0..words {
+    found |= if plane[k] & mask != 0 { u32(1) << k } else { 0 }
+  }
+
+  found
+}
+
+pub inline fn is_blank(plane: Plane) -> Bool { words_with(plane, u32.max_value()) == 0 }
+
+// Counts the cells that are set.
+pub inline fn count(plane: Plane) -> Int {
+  var total: u32 = 0
+  for k in 0..words { total = total +% u32(plane[k].count_ones()) }
+  Int(total)
+}
+
+// Adds `more` to each cell's count, and widens the lanes if they need it.
+pub simd fn add(edit counts: List<Plane>, more: [Plane]) {
+  counts.grow_to(more.size, blank)
+  var carry = blank
+  for at in 0..more.size {
+    (counts[at], carry) = add_planes(counts[at], more[at], carry)
+  }
+
+  for edit plane in counts[more.size..] {
+    if is_blank(carry) { return }
+    (plane, carry) = add_planes(plane, blank, carry)
+  }
+
+  if not is_blank(carry) { counts.push(carry) }
+}
+
+// Narrows the lanes to fit the largest count.
+pub inline fn trim(edit counts: List<Plane>) {
+  while counts.last() is some(top) and is_blank(top) { counts.pop() }
+}
+
+// The plane of a tile's cell, with only that cell set. Its color is that of x + y.
+pub inline fn only(x: Size, y: Size) -> Plane {
+  var plane = blank
+  for k in 0..words {
+    plane[k] = if u32(k) == u32(y % side / 2) { u32(1) << (x % side) } else { 0 }
+  }
+
+  plane
+}
+
+// Returns counts of `chips` in the given cells, and of 0 in the others.
+pub fn uniform(cells: Plane, chips: Int) -> List<Plane> {
+  require chips >= 0
+
+  List.filled_by(u64(chips).bit_width(), at => if (chips >> at) & 1 == 1 { cells } else { blank })
+}
+
+// The count of one of a tile's cells, given the planes of its color.
+pub fn count_at(counts: [Plane], x: Size, y: Size) -> i128 {
+  var total: i128 = 0
+  for plane in reverse counts {
+    total = 2 * total + ((plane[y % side / 2] >> (x % side)) & 1)
+  }
+
+  total
+}
