@@ -1,6 +1,7 @@
 // The shape of a board: its size, its walls and its drains. Only a layout that can be played can be
 // built.
 
+import ./grid { Block, empty, side }
 import ./plan { Ground, Plan }
 
 // What lies beyond a board's outermost cells.
@@ -107,4 +108,43 @@ internal fn Layout.is_all_floor(self, left: Int, top: Int, width: Size, height: 
   }
 
   true
+}
+
+// The ground of the block whose first cell is at `left` and `top`, which may be off the board. Its
+// first bitmap has the floor, and its second the walls.
+internal simd fn Layout.ground_from(self, left: Int, top: Int) -> Block {
+  var ground = empty
+  if @ground_at(-1, -1) == :wall { ground[1] = [u32.max_value(); side] }
+  (first, end) = (max(-left, 0), min(@width - left, side))
+  if first >= end { return ground }
+  inside = (u32.max_value() >> (side - (end - first))) << first
+  for row in max(-top, 0)..min(@height - top, side) {
+    plan = @plan else {
+      ground[0][row] = inside
+      continue
+    }
+
+    start = (top + row + 1) * plan.stride + left + 1
+    cells = plan.cells[start + first..start + end]
+    ground[0][row] = marks(cells, :floor) << first
+    ground[1][row] = (ground[1][row] & ~inside) | (marks(cells, :wall) << first)
+  }
+
+  ground
+}
+
+// A bit for each of the cells that has this ground.
+inline fn marks(cells: [Ground], ground: Ground) -> u32 {
+  require cells.size <= side
+
+  var found: u32 = 0
+  if cells.size == side {  // This case is one vector instruction.
+    for k in 0..side {
+      found |= if cells[k] == ground { u32(1) << k } else { 0 }
+    }
+  } else {
+    for k, cell in cells { found |= u32(cell == ground) << k }
+  }
+
+  found
 }
