@@ -106,23 +106,24 @@ pub inline fn count(plane: Plane) -> Int {
 
 // Adds `more` to each cell's count, and widens the lanes if they need it.
 pub simd fn add(edit counts: List<Plane>, more: [Plane]) {
-  counts.grow_to(more.size, blank)
+  add_by(edit counts, more.size, at => more[at])
+}
+
+// The same, for counts that are `width` wide, and are worked out a plane at a time.
+pub inline fn add_by(edit counts: List<Plane>, width: Size, more: fn(Size) -> Plane) {
+  counts.grow_to(width, blank)
   var carry = blank
-  for at in 0..more.size {
-    (counts[at], carry) = add_planes(counts[at], more[at], carry)
+  for at in 0..width {
+    (counts[at], carry) = add_planes(counts[at], more(at), carry)
   }
 
-  for edit plane in counts[more.size..] {
-    if is_blank(carry) { return }
-    (plane, carry) = add_planes(plane, blank, carry)
-  }
-
+  for edit plane in counts[width..] { (plane, carry) = add_planes(plane, blank, carry) }
   if not is_blank(carry) { counts.push(carry) }
 }
 
-// Narrows the lanes to fit the largest count.
-pub inline fn trim(edit counts: List<Plane>) {
-  while counts.last() is some(top) and is_blank(top) { counts.pop() }
+// Narrows the lanes to fit the largest count, but to no less than `keep` planes.
+pub inline fn trim(edit counts: List<Plane>, keep: Size = 0) {
+  while counts.size > keep and is_blank(counts[counts.size - 1]) { counts.pop() }
 }
 
 // The plane of a tile's cell, with only that cell set. Its color is that of x + y.
