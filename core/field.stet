@@ -1,0 +1,345 @@
+// Gives tiles their turns until a move has settled. It holds only the tiles that the move has
+// reached, and asks for each one as chips first fall into it.
+//
+// Tiles take turns in the order that they were woken. A tile wakes its neighbors before itself, so
+// they always read its outflow before its next turn replaces that.
+
+import hint
+import ./grid { Block }
+import ./lanes { Color, Plane, blank }
+import ./terrain as ground { Terrain }
+import ./turns { Half, Inflow, Outflow, Side, Tall, Tile, no_outflow }
+
+// A tile's column and row. A frame of tiles around the board counts too, so either may be -1.
+pub data Place { column: Int, row: Int }
+
+// A tile that the move has reached.
+pub data Visit { place: Place, terrain: Size, is_smooth: Bool, talls: Box<[Tall; 2]>? = none }
+
+// What's known of every tile. `slot` is its position among the visits, or 0 if it isn't open. A
+// tile is in the queue if it has news, unless it's closed, which leaves it with news for good.
+data Post { slot: u32 = 0, news: u32 = 0 }
+
+// The lowest four bits of the news are the sides that chips are coming from.
+const own_throws: u32 = 1 << 4
+
+// The same five bits are repeated this far up for chips that need a wide turn.
+const wide_shift = 8
+
+const sides = Side.all
+
+inline fn from_side(side: Side) -> u32 { u32(1) << Int(side) }
+
+// It's kept between moves, so that a small one needn't allocate. Slot 0 stands for a quiet tile.
+pub type Field {
+  stride: Size,
+  posts: List<Post>,
+  queue: Queue = Queue {},
+  closed: List<Size> = [],
+  pub readonly visits: List<Visit> = [
+    Visit { place: Place { column: -1, row: -1 }, terrain: 0, is_smooth: true },
+  ],
+  pub readonly tiles: List<Tile> = [[Half {}; 2]],
+  outflows: List<Outflow> = [no_outflow],
+}
+
+// The tiles that wait for a turn are `items[head..tail]`.
+type Queue { items: List<Size> = [], head: Size = 0, tail: Size = 0 }
+
+// The most tiles that one turn can wake.
+const most_woken = 5
+
+// Makes sure that a turn's worth of tiles can be added.
+inline fn Queue.make_room(edit self) {
+  if @tail + most_woken > @items.size { @compact() }
+}
+
+fn Queue.compact(edit self) {
+  waiting = @tail - @head
+  @items.copy_items(@head, 0, waiting)
+  (@head, @tail) = (0, waiting)
+  @items.grow_to(4 * waiting + 64, 0)
+}
+
+// Gives a tile news, which may be none. It has no branch, since none could be predicted.
+inline fn tell(edit posts: [Post], edit queue: [Size], edit tail: Size, at: Int, news: u32) {
+  before = posts[at].news
+  posts[at].news = before | news
+  queue[tail] = at
+  tail += Int((before == 0) & (news != 0))
+}
+
+pub fn Field.new(columns: Size, rows: Size) -> Field {
+  Field { stride: columns + 2, posts: List.filled((columns + 2) * (rows + 2), Post {}) }
+}
+
+inline fn Field.post_of(self, place: Place) -> Int { (place.row + 1) * @stride + place.column + 1 }
+
+// How far a neighbor's post is from a tile's own.
+inline fn step_to(side: Side, stride: Size) -> Int {
+  match side {
+    :north => -stride
+    :south => stride
+    :west => -1
+    :east => 1
+  }
+}
+
+table opposite(side: Side) -> Side {
+  :north => :south
+  :south => :north
+  :west  => :east
+  :east  => :west
+}
+
+inline fn Field.wake(edit self, at: Int, news: u32) {
+  @queue.make_room()
+  tell(edit @posts, edit @queue.items, edit @queue.tail, at, news)
+}
+
+pub fn Field.is_open(self, place: Place) -> Bool { @posts[@post_of(place)].slot != 0 }
+
+// Takes in a tile with the chips that rest on it, and the position of its terrain.
+pub inline fn Field.open(
+  edit self,
+  place: Place,
+  chips: Block,
+  terrains: [Terrain],
+  terrain: Size,
+) {
+  (ones, twos) = (lanes.split(chips[0]), lanes.split(chips[1]))
+  @posts[@post_of(place)].slot = u32(@visits.size)
+  @visits.push(Visit { place, terrain, is_smooth: ground.is_smooth(terrains[terrain]) })
+  @tiles.push([Half { ones: ones[0], twos: twos[0] }, Half { ones: ones[1], twos: twos[1] }])
+  @outflows.push(no_outflow)
+}
+
+// Answers `run` for a tile that has no floor.
+pub fn Field.close(edit self) {
+  @closed.push(@queue.items[@queue.head])
+  @queue.head += 1
+}
+
+// Adds chips to an open tile, before the move is run. They must be 0 wherever there's no floor.
+pub fn Field.pour(edit self, place: Place, color: Color, chips: [Plane]) {
+  at = @post_of(place)
+  slot = @posts[at].slot
+  edit half = @tiles[slot][color]
+  var counts: List<Plane> = [half.ones, half.twos]
+  lanes.add(edit counts, chips)
+  lanes.trim(edit counts, keep: 2)
+  (half.ones, half.twos) = (counts[0], counts[1])
+  if counts.size == 2 { return }
+
+  (counts[0], counts[1]) = (blank, blank)
+  lanes.add(edit @visits[slot].widened()[color].poured, counts)
+  @wake(at, own_throws << wide_shift)
+}
+
+fn Visit.widened(edit self) -> edit [Tall; 2] {
+  if @talls is none { @talls = Box.of([Tall {}, Tall {}]) }
+  edit talls = @talls else panic("it was just made")
+  talls.value
+}
+
+// Starts a move by toppling one cell of an open tile, whose four chips the caller has taken away.
+pub inline fn Field.spark(edit self, place: Place, x: Size, y: Size, terrains: [Terrain]) {
+  cell = lanes.only(x, y)
+  var sparks = [blank, blank]
+  for k in 0..lanes.words {
+    sparks[0][k] = if (x + y) % 2 == 0 { cell[k] } else { 0 }
+    sparks[1][k] = cell[k] ^ sparks[0][k]
+  }
+
+  @wake(@post_of(place), own_throws)
+  @run_narrow(terrains, sparks)
+}
+
+// Runs the move until it has settled, or needs a tile. The caller then opens or closes that, and
+// runs it again.
+pub inline fn Field.run(edit self, terrains: [Terrain]) -> Place? {
+  while @queue.head < @queue.tail {
+    at = @queue.items[@queue.head]
+    post = @posts[at]
+    if post.slot == 0 {
+      return Place { column: at % @stride - 1, row: at / @stride - 1 }
+    }
+
+    if post.news >> wide_shift == 0 {
+      @run_narrow(terrains, [blank, blank])
+    } else {
+      @run_wide(terrains)
+    }
+  }
+
+  none
+}
+
+// Runs narrow turns for as long as the next tile is ready for one.
+simd fn Field.run_narrow(edit self, terrains: [Terrain], first_sparks: [Plane; 2]) {
+  var sparks = copy first_sparks
+  stride = @stride
+  while @queue.head < @queue.tail {
+    at = @queue.items[@queue.head]
+    Post { slot, news } = @posts[at]
+    if slot == 0 or news >> wide_shift != 0 { return }
+    @queue.head += 1
+    @posts[at].news = 0
+
+    inflow = Inflow {
+      north: @outflows[@source(at, news, :north)],
+      south: @outflows[@source(at, news, :south)],
+      west: @outflows[@source(at, news, :west)],
+      east: @outflows[@source(at, news, :east)],
+    }
+
+    edit visit = @visits[slot]
+    edit tile = @tiles[slot]
+    terrain = terrains[visit.terrain]
+    outflow = if visit.is_smooth {
+      turns.narrow_turn(edit tile, inflow, sparks, terrain, true)
+    } else {
+      turns.narrow_turn(edit tile, inflow, sparks, terrain, false)
+    }
+
+    sparks = [blank, blank]
+    @outflows[slot] = outflow
+    carries = [tile[0].count(outflow[0]), tile[1].count(outflow[1])]
+    if not lanes.is_blank(lanes.either(carries[0], carries[1])) {
+      hint.cold_path()
+      widen_tally(edit tile, edit visit.widened(), carries)
+    }
+
+    news_here = if is_still(tile, visit.is_smooth) { 0 } else { own_throws }
+    @spread(at, stride, crossings(any_of(outflow[0]), any_of(outflow[1])), news_here)
+  }
+}
+
+// The slot whose outflow comes in from one side.
+inline fn Field.source(self, at: Int, news: u32, side: Side) -> u32 {
+  @posts[at + step_to(side, @stride)].slot *% ((news >> Int(side)) & 1)
+}
+
+// Whether no chips are in the air. Those of the first color have landed, unless a wall was there.
+inline fn is_still(tile: Tile, is_smooth: Bool) -> Bool {
+  var thrown = copy tile[1].thrown
+  for k in 0..lanes.words { thrown[k] |= tile[0].thrown[k] & (u32(is_smooth) -% 1) }
+  lanes.is_blank(thrown)
+}
+
+// Moves a tally that has overflowed into wider lanes.
+fn widen_tally(edit tile: Tile, edit talls: [Tall; 2], carries: [Plane; 2]) {
+  hint.no_inline()
+  for color, edit half in tile {
+    var tally = copy half.tally[..]
+    tally.push(carries[color])
+    lanes.add(edit talls[color].tally, tally)
+    half.tally = Half {}.tally
+  }
+}
+
+inline fn any_of(counts: [Plane]) -> Plane {
+  var cells = blank
+  for plane in counts { cells = lanes.either(cells, plane) }
+  cells
+}
+
+// A bit for each side of a tile that these cells touch.
+inline fn crossings(even: Plane, odd: Plane) -> u32 {
+  var ends = blank
+  for k in 0..lanes.words {
+    row = if k == 0 { lanes.upper_cells(0) } else { lanes.upper_cells(1) }
+    ends[k] = lanes.choose(row, even[k], odd[k])
+  }
+
+  (rows, cells) = (lanes.words_with(ends, u32.max_value()), lanes.either(even, odd))
+  ((rows & 1) << Int(Side.north))
+    | ((rows >> (lanes.words - 1)) << Int(Side.south))
+    | (u32(lanes.words_with(cells, 1) != 0) << Int(Side.west))
+    | (u32(lanes.words_with(cells, 1 << 31) != 0) << Int(Side.east))
+}
+
+// Wakes the neighbors that a turn threw into, and then the tile itself. `crossed` is like news, but
+// has the sides that chips are leaving by.
+inline fn Field.spread(edit self, at: Int, stride: Size, crossed: u32, news_here: u32) {
+  @queue.make_room()
+  var tail = @queue.tail
+  edit posts = @posts[..]
+  edit queue = @queue.items[..]
+  tell(edit posts, edit queue, edit tail, at - stride, arriving(crossed, :north))
+  tell(edit posts, edit queue, edit tail, at + stride, arriving(crossed, :south))
+  tell(edit posts, edit queue, edit tail, at - 1, arriving(crossed, :west))
+  tell(edit posts, edit queue, edit tail, at + 1, arriving(crossed, :east))
+  tell(edit posts, edit queue, edit tail, at, news_here)
+  @queue.tail = tail
+}
+
+// The news for the neighbor on one side.
+inline fn arriving(crossed: u32, side: Side) -> u32 {
+  ((crossed >> Int(side)) & (1 | (1 << wide_shift))) << Int(opposite(side))
+}
+
+// Runs a wide turn for the next tile.
+simd fn Field.run_wide(edit self, terrains: [Terrain]) {
+  at = @queue.items[@queue.head]
+  Post { slot, news } = @posts[at]
+  @queue.head += 1
+  @posts[at].news = 0
+
+  var talls = @visits[slot].talls.take() else Box.of([Tall {}, Tall {}])
+  for side in sides {
+    if news & from_side(side) == 0 { continue }
+    source = @posts[at + step_to(side, @stride)].slot
+    for color in 0..2 {
+      edit poured = talls.value[color].poured
+      if news & (from_side(side) << wide_shift) != 0 and @visits[source].talls is some(others) {
+        turns.receive(edit poured, color, side, others.value[1 - color].outflow)
+      } else {
+        turns.receive(edit poured, color, side, @outflows[source][1 - color])
+      }
+    }
+  }
+
+  edit visit = @visits[slot]
+  edit tile = @tiles[slot]
+  stays_wide =
+    turns.wide_turn(edit tile, edit talls.value, terrains[visit.terrain], visit.is_smooth)
+  for color, edit tall in talls.value {
+    tall.outflow.grow_to(3, blank)
+    @outflows[slot][color][..].copy_from(tall.outflow[..3])
+  }
+
+  (even, odd) = (talls.value[0].outflow[..], talls.value[1].outflow[..])
+  crossed = crossings(any_of(even), any_of(odd))
+    | (crossings(any_of(even[3..]), any_of(odd[3..])) << wide_shift)
+  news_here = if stays_wide {
+    own_throws << wide_shift
+  } else if is_still(tile, visit.is_smooth) {
+    0
+  } else {
+    own_throws
+  }
+
+  visit.talls = talls
+  @spread(at, @stride, crossed, news_here)
+}
+
+// A field keeps room for this many tiles between moves, which is about 6 MB.
+const kept_tiles = 4096
+
+// Forgets the move, whether or not it has settled.
+pub fn Field.clear(edit self) {
+  for visit in @visits[1..] { @posts[@post_of(visit.place)] = Post {} }
+  for at in @closed { @posts[at] = Post {} }
+  for at in @queue.items[@queue.head..@queue.tail] { @posts[at] = Post {} }
+  if @visits.size > kept_tiles {
+    self = Field { stride: @stride, posts: @posts.take() }
+    return
+  }
+
+  @visits.truncate(1)
+  @tiles.truncate(1)
+  @outflows.truncate(1)
+  @closed.clear()
+  (@queue.head, @queue.tail) = (0, 0)
+}
