@@ -3,20 +3,32 @@
 
 pub module
 
+import ./core/avalanche
 import ./core/layout
-import ./core/pile { Load, Patch, Pile }
+import ./core/move { Load }
+import ./core/pile { Patch, Pile }
 import ./core/plan
-import ./core/planes
-import ./core/tiling { Tiling }
+import ./core/field
+import ./core/turns
+import ./core/terrain
+
+pub type Masks = terrain.Masks
+
+pub type Half = turns.Half
+
+pub type Tall = turns.Tall
+
+pub type Place = field.Place
+
+pub type Visit = field.Visit
 
 pub type Ground = plan.Ground
 pub type Edge = layout.Edge
 pub type Layout = layout.Layout
 pub type LayoutProblem = layout.LayoutProblem
-pub type Avalanche = pile.Avalanche
-pub type Bounds = pile.Bounds
-
-pub data Drop { x: Int, y: Int, chips: Int }
+pub type Avalanche = avalanche.Avalanche
+pub type Bounds = avalanche.Bounds
+pub type Drop = move.Drop
 
 // Why a move was refused. The board is left as it was.
 pub type MoveProblem =
@@ -53,7 +65,7 @@ type PastMove { patch: Patch, added: Int, drained: Int }
 
 // A board with no chips.
 pub fn Board.new(take layout: Layout) -> Board {
-  pile = Pile.new(Frozen.of(Tiling.new(layout)))
+  pile = Pile.new(layout)
   Board { layout, pile, added: 0, drained: 0 }
 }
 
@@ -61,34 +73,23 @@ pub fn Board.new(take layout: Layout) -> Board {
 // to it. Its own chips count as added, and it has no moves to undo. The time that this takes grows
 // with the square of the number of cells.
 pub fn Board.identity(take layout: Layout) -> Board {
-  // Taking the settled form of 6 chips on every cell away from those 6 leaves a board that adds
-  // nothing. It has at least 3 chips on each cell, so what it settles to is recurring.
-  var pile = Pile.new(Frozen.of(Tiling.new(layout)))
-  _ = pile.settle(Load.everywhere(pile.tiling, 6))
-  pile.invert()
-  _ = pile.settle(Load.everywhere(pile.tiling, 3))
-  added = pile.chips
+  pile = Pile.identity(layout)
+  added = pile.grid.chips
   Board { layout, pile, added, drained: 0 }
 }
 
 // Whether this pattern can come back after more chips are dropped on every cell. The recurring
 // boards are the ones that turn up again and again in a long game of random drops.
-pub fn Board.is_recurring(self) -> Bool {
-  // This is Dhar's burning test: if each drain gives a chip back to each cell beside it, every cell
-  // of a recurring board topples once.
-  var pile = copy @pile
-  (avalanche, _) = pile.settle(Load.from_drains(pile.tiling))
-  avalanche.area == pile.tiling.floor_cells
-}
+pub fn Board.is_recurring(self) -> Bool { @pile.is_recurring() }
 
 // How many chips are on the board now.
-pub fn Board.chips(self) -> Int { @pile.chips }
+pub fn Board.chips(self) -> Int { @pile.grid.chips }
 
 // From 0 to 3. A wall, a drain or a place off the board has none.
 pub fn Board.chips_at(self, x: Int, y: Int) -> Int {
   claim 0 <= result <= 3
 
-  if @layout.has_cell(x, y) { @pile.chips_at(x, y) } else { 0 }
+  if @layout.has_cell(x, y) { @pile.grid.chips_at(x, y) } else { 0 }
 }
 
 // Draws a line for each row, with a digit for a floor cell's chips, o for a drain and # for a wall.
@@ -111,7 +112,7 @@ pub fn Board.drawing(self) -> Text {
 
 // Whether two boards have the same layout and the same chips in each cell, however they got there.
 pub fn Board.has_same_pattern(self, other: Board) -> Bool {
-  @layout == other.layout and @pile.has_same_chips(other.pile)
+  @layout == other.layout and @pile.grid == other.pile.grid
 }
 
 // Drops chips on one cell. Any that are dropped on a drain fall straight through.
@@ -126,7 +127,7 @@ pub fn Board.drop(edit self, x: Int, y: Int, chips: Int = 1) -> ignorable Avalan
 pub fn Board.drop_all(edit self, drops: [Drop]) -> ignorable Avalanche fails MoveProblem {
   claim if fails { identical(self, old self) } else { @is_balanced() }
 
-  var load = Load.new(), added = @added, fallen = 0
+  var added = @added, fallen = 0, hits_drain = false
   for drop in drops {
     Drop { x, y, chips } = drop
     if not @layout.has_cell(x, y) { fail :off_board(x, y) }
@@ -134,15 +135,14 @@ pub fn Board.drop_all(edit self, drops: [Drop]) -> ignorable Avalanche fails Mov
     added = added.checked_add(chips) else fail :too_many_chips
     match @layout.ground_at(x, y) {
       :wall => fail :on_wall(x, y)
-      :drain => fallen += chips
-      :floor => {
-        place = @pile.tiling.place_of(x, y)
-        planes.add_to_cell(edit load.counts(place.tile, place.color), place.row, place.lane, chips)
-      }
+      :drain => (fallen, hits_drain) = (fallen + chips, true)
+      :floor => {}
     }
   }
 
-  @play(load, added, fallen)
+  if not hits_drain { return @play(:drops(drops), added, 0) }
+  landing = drops.filter(drop => @layout.ground_at(drop.x, drop.y) == :floor)
+  @play(:drops(landing), added, fallen)
 }
 
 // Drops the same number of chips on every floor cell, as one move.
@@ -151,7 +151,7 @@ pub fn Board.drop_everywhere(edit self, chips: Int) -> ignorable Avalanche fails
 
   if chips < 0 { fail :negative_chips }
   added = Int.of(i128(chips) * @pile.tiling.floor_cells + @added) else fail :too_many_chips
-  @play(Load.everywhere(@pile.tiling, chips), added, 0)
+  @play(:everywhere(chips), added, 0)
 }
 
 // Adds the chips that are on another board, cell by cell, as one move.
@@ -160,7 +160,7 @@ pub fn Board.add(edit self, other: Board) -> ignorable Avalanche fails MoveProbl
 
   if other.layout != @layout { fail :different_layout }
   added = @added.checked_add(other.chips()) else fail :too_many_chips
-  @play(other.pile.as_load(), added, 0)
+  @play(:board(other.pile.grid), added, 0)
 }
 
 // Makes a move that brings the chips added up to `added`, of which `fallen` went straight down
@@ -177,11 +177,11 @@ fn Board.play(edit self, load: Load, added: Int, fallen: Int) -> Avalanche {
   @drained += avalanche.drained
 
   // The three are counted apart: on the cells, at the drains and from the caller's numbers.
-  if @pile.chips + @drained != @added { panic("an avalanche lost or made chips") }
+  if @pile.grid.chips + @drained != @added { panic("an avalanche lost or made chips") }
   avalanche
 }
 
-spec fn Board.is_balanced(self) -> Bool { @pile.chips + @drained == @added }
+spec fn Board.is_balanced(self) -> Bool { @pile.grid.chips + @drained == @added }
 
 // Takes back the last move and its whole avalanche. Returns false if there's none to take back.
 pub fn Board.undo(edit self) -> Bool {

@@ -6,15 +6,15 @@
 
 import hint
 import ./grid { Block }
-import ./lanes { Color, Plane, blank }
+import ./lanes { Color, Plane, any_of, blank }
 import ./terrain as ground { Terrain }
-import ./turns { Half, Inflow, Outflow, Side, Tall, Tile, no_outflow }
+import ./turns { Half, Inflow, Outflow, Tall, Throws, Tile, WideInflow, no_outflow }
 
 // A tile's column and row. A frame of tiles around the board counts too, so either may be -1.
 pub data Place { column: Int, row: Int }
 
 // A tile that the move has reached.
-pub data Visit { place: Place, terrain: Size, is_smooth: Bool, talls: Box<[Tall; 2]>? = none }
+pub data Visit { place: Place, terrain: Size, is_smooth: Bool, tall: Box<Tall>? = none }
 
 // What's known of every tile. `slot` is its position among the visits, or 0 if it isn't open. A
 // tile is in the queue if it has news, unless it's closed, which leaves it with news for good.
@@ -26,9 +26,7 @@ const own_throws: u32 = 1 << 4
 // The same five bits are repeated this far up for chips that need a wide turn.
 const wide_shift = 8
 
-const sides = Side.all
-
-inline fn from_side(side: Side) -> u32 { u32(1) << Int(side) }
+type Side = north | south | west | east
 
 // It's kept between moves, so that a small one needn't allocate. Slot 0 stands for a quiet tile.
 pub type Field {
@@ -41,6 +39,7 @@ pub type Field {
   ],
   pub readonly tiles: List<Tile> = [[Half {}; 2]],
   outflows: List<Outflow> = [no_outflow],
+  scratch: List<Throws> = [],
 }
 
 // The tiles that wait for a turn are `items[head..tail]`.
@@ -132,17 +131,17 @@ pub fn Field.pour(edit self, place: Place, color: Color, chips: [Plane]) {
   if counts.size == 2 { return }
 
   (counts[0], counts[1]) = (blank, blank)
-  lanes.add(edit @visits[slot].widened()[color].poured, counts)
+  lanes.add(edit @visits[slot].widened().poured[color], counts)
   @wake(at, own_throws << wide_shift)
 }
 
-fn Visit.widened(edit self) -> edit [Tall; 2] {
-  if @talls is none { @talls = Box.of([Tall {}, Tall {}]) }
-  edit talls = @talls else panic("it was just made")
-  talls.value
+fn Visit.widened(edit self) -> edit Tall {
+  if @tall is none { @tall = Box.of(Tall {}) }
+  edit tall = @tall else panic("it was just made")
+  tall.value
 }
 
-// Starts a move by toppling one cell of an open tile, whose four chips the caller has taken away.
+// Starts a move by dropping one chip on a cell of an open tile, which has three.
 pub inline fn Field.spark(edit self, place: Place, x: Size, y: Size, terrains: [Terrain]) {
   cell = lanes.only(x, y)
   var sparks = [blank, blank]
@@ -151,7 +150,13 @@ pub inline fn Field.spark(edit self, place: Place, x: Size, y: Size, terrains: [
     sparks[1][k] = cell[k] ^ sparks[0][k]
   }
 
-  @wake(@post_of(place), own_throws)
+  at = @post_of(place)
+  edit half = @tiles[@posts[at].slot][(x + y) % 2]
+  for k in 0..lanes.words {
+    (half.ones[k], half.twos[k]) = (half.ones[k] & ~cell[k], half.twos[k] & ~cell[k])
+  }
+
+  @wake(at, own_throws)
   @run_narrow(terrains, sparks)
 }
 
@@ -228,20 +233,14 @@ inline fn is_still(tile: Tile, is_smooth: Bool) -> Bool {
 }
 
 // Moves a tally that has overflowed into wider lanes.
-fn widen_tally(edit tile: Tile, edit talls: [Tall; 2], carries: [Plane; 2]) {
+fn widen_tally(edit tile: Tile, edit tall: Tall, carries: [Plane; 2]) {
   hint.no_inline()
   for color, edit half in tile {
     var tally = copy half.tally[..]
     tally.push(carries[color])
-    lanes.add(edit talls[color].tally, tally)
+    lanes.add(edit tall.tally[color], tally)
     half.tally = Half {}.tally
   }
-}
-
-inline fn any_of(counts: [Plane]) -> Plane {
-  var cells = blank
-  for plane in counts { cells = lanes.either(cells, plane) }
-  cells
 }
 
 // A bit for each side of a tile that these cells touch.
@@ -286,42 +285,50 @@ simd fn Field.run_wide(edit self, terrains: [Terrain]) {
   @queue.head += 1
   @posts[at].news = 0
 
-  var talls = @visits[slot].talls.take() else Box.of([Tall {}, Tall {}])
-  for side in sides {
-    if news & from_side(side) == 0 { continue }
-    source = @posts[at + step_to(side, @stride)].slot
-    for color in 0..2 {
-      edit poured = talls.value[color].poured
-      if news & (from_side(side) << wide_shift) != 0 and @visits[source].talls is some(others) {
-        turns.receive(edit poured, color, side, others.value[1 - color].outflow)
-      } else {
-        turns.receive(edit poured, color, side, @outflows[source][1 - color])
-      }
-    }
+  var tall = @visits[slot].tall.take() else Box.of(Tall {})
+  inflow = WideInflow {
+    north: wide_outflow(@visits, @outflows, @source(at, news, :north), news, :north),
+    south: wide_outflow(@visits, @outflows, @source(at, news, :south), news, :south),
+    west: wide_outflow(@visits, @outflows, @source(at, news, :west), news, :west),
+    east: wide_outflow(@visits, @outflows, @source(at, news, :east), news, :east),
   }
 
-  edit visit = @visits[slot]
+  Visit { terrain, is_smooth, .. } = @visits[slot]
   edit tile = @tiles[slot]
-  stays_wide =
-    turns.wide_turn(edit tile, edit talls.value, terrains[visit.terrain], visit.is_smooth)
-  for color, edit tall in talls.value {
-    tall.outflow.grow_to(3, blank)
-    @outflows[slot][color][..].copy_from(tall.outflow[..3])
+  turns.wide_turn(edit tile, edit tall.value, edit @scratch, inflow, terrains[terrain], is_smooth)
+  lowest = tall.outflow[0]
+  @outflows[slot] = lowest
+
+  var even = blank, odd = blank
+  for outflow in tall.outflow[1..] {
+    (even, odd) = (lanes.either(even, any_of(outflow[0])), lanes.either(odd, any_of(outflow[1])))
   }
 
-  (even, odd) = (talls.value[0].outflow[..], talls.value[1].outflow[..])
-  crossed = crossings(any_of(even), any_of(odd))
-    | (crossings(any_of(even[3..]), any_of(odd[3..])) << wide_shift)
-  news_here = if stays_wide {
+  wide = crossings(even, odd)
+  crossed = crossings(any_of(lowest[0]), any_of(lowest[1])) | wide | (wide << wide_shift)
+  news_here = if not tall.thrown.is_empty() {
     own_throws << wide_shift
-  } else if is_still(tile, visit.is_smooth) {
+  } else if is_still(tile, is_smooth) {
     0
   } else {
     own_throws
   }
 
-  visit.talls = talls
+  @visits[slot].tall = tall
   @spread(at, @stride, crossed, news_here)
+}
+
+// The planes of a slot's outflow that may have crossed into a tile from one side.
+inline fn wide_outflow(
+  visits: [Visit],
+  outflows: [Outflow],
+  slot: Size,
+  news: u32,
+  side: Side,
+) -> [Outflow] {
+  if (news >> (wide_shift + Int(side))) & 1 == 0 { return outflows[slot..slot + 1] }
+  tall = visits[slot].tall else panic("its last turn was wide")
+  tall.outflow
 }
 
 // A field keeps room for this many tiles between moves, which is about 6 MB.

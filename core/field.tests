@@ -30,12 +30,12 @@ test "a heap opens only the tiles that it reaches, and widens only its own" {
   var field = heap(0, 16, 30)
   field.settle()
   expect field.visits[1..].map(visit => visit.place) == [middle, Place { column: 0, row: 1 }]
-  expect field.visits[1..].map(visit => visit.talls is not none) == [true, true]
+  expect field.visits[1..].map(visit => visit.tall is not none) == [true, true]
   expect field.chips() == 30
 
   field = heap(12, 16, 1500)
   field.settle()
-  expect field.visits[1..].map(visit => visit.talls is not none) == [true, false]
+  expect field.visits[1..].map(visit => visit.tall is not none) == [true, false]
   expect field.chips() == 1500
 }
 

@@ -69,3 +69,19 @@ pub inline fn Grid.flip(edit self, column: Size, row: Size, flips: Block) {
 inline fn chips_in(ones: u32, twos: u32) -> i32 {
   i32(ones.count_ones()) + 2 * i32(twos.count_ones())
 }
+
+// The bits that differ between two blocks.
+pub inline fn difference(a: Block, b: Block) -> Block {
+  var ones = no_cells, twos = no_cells
+  for y in 0..side { (ones[y], twos[y]) = (a[0][y] ^ b[0][y], a[1][y] ^ b[1][y]) }
+  [ones, twos]
+}
+
+pub inline fn is_empty(block: Block) -> Bool {
+  var rows: u32 = 0
+  for y in 0..side {
+    rows |= if block[0][y] | block[1][y] != 0 { u32(1) << y } else { 0 }
+  }
+
+  rows == 0
+}

@@ -85,6 +85,13 @@ pub inline fn either(a: Plane, b: Plane) -> Plane {
   cells
 }
 
+// The cells whose count isn't 0.
+pub inline fn any_of(counts: [Plane]) -> Plane {
+  var cells = blank
+  for plane in counts { cells = either(cells, plane) }
+  cells
+}
+
 // A bit for each word that has any of the bits of `mask`.
 pub inline fn words_with(plane: Plane, mask: u32) -> u32 {
   var found: u32 = 0

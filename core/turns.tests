@@ -5,34 +5,52 @@ import ./terrain { open_floor }
 
 type Throw = Int where 0 <= it < 1 << 60
 
-test "a corner cell receives from two other tiles" (a: Throw, b: Throw) {
-  var chips = List<Plane>()
-  receive(edit chips, 0, :north, uniform(only(0, 31), a))
-  receive(edit chips, 0, :west, uniform(only(31, 0), b))
-  receive(edit chips, 0, :south, uniform(only(0, 31), b))  // That's the far edge.
-  expect count_at(chips, 0, 0) == a + b
-  expect chips.all(plane => plane == blank or plane == only(0, 0))
-}
+const no_inflow = WideInflow { north: [], south: [], west: [], east: [] }
 
-test "a cell gathers from its four neighbors" (a: Throw, b: Throw, c: Throw, d: Throw) {
-  var throws = List<Plane>()
-  for (x, y, chips) in [(4, 5, a), (6, 5, b), (5, 4, c), (5, 6, d)] {
-    lanes.add(edit throws, uniform(only(x, y), chips))
+// Throws of `chips` from each of some cells, from before the turn.
+fn thrown_from(cells: [(Int, Int, Int)]) -> List<Throws> {
+  var throws = List<Throws>.filled(60, [[blank; rounds + 1]; 2])
+  for (x, y, chips) in cells {
+    for at, plane in uniform(only(x, y), chips) {
+      edit before = throws[at][(x + y) % 2][0]
+      before = lanes.either(before, plane)
+    }
   }
 
-  var own: List<Plane> = [full, full, blank], other: List<Plane> = [blank, blank]
-  other.extend(throws)
-  own.grow_to(other.size, blank)
-  gather(edit own, other, 0, open_floor[0], true)
-  expect count_at(own, 5, 5) == 3 + a + b + c + d and count_at(own, 9, 9) == 3
+  throws
+}
+
+// The outflow of a cell that threw `chips` in one round.
+fn outflow_from(x: Int, y: Int, chips: Int) -> List<Outflow> {
+  uniform(only(x, y), chips).map(plane => {
+    var outflow = copy no_outflow
+    outflow[(x + y) % 2][0] = plane
+    outflow
+  })
+}
+
+// The whole count of a cell of the first color, after it has gathered for the first round.
+fn gathered(half: Half, throws: [Throws], x: Int, y: Int) -> i128 {
+  count_at([half.ones, half.twos], x, y) + 4 * count_at(throws.map(plane => plane[0][1]), x, y)
+}
+
+test "a corner cell gathers from its own tile and two others" (
+  a: Throw,
+  b: Throw,
+  c: Throw,
+  d: Throw,
+) {
+  var half = Half { ones: full, twos: full }, throws = thrown_from([(1, 0, a), (0, 1, b)])
+  (north, west) = (outflow_from(0, 31, c), outflow_from(31, 0, d))
+  gather(edit half, edit throws, 0, 0, WideInflow { ..no_inflow, north, west }, open_floor[0], true)
+  expect gathered(half, throws, 0, 0) == 3 + a + b + c + d and gathered(half, throws, 9, 9) == 3
 }
 
 test "what a cell threw at walls comes back" (chips: Throw) {
-  var own: List<Plane> = [blank, blank]
-  own.extend(uniform(only(5, 5), chips + 1))
+  var half = Half {}, throws = thrown_from([(5, 5, chips)])
   masks = Masks { floor: full, left_wall: full, partner_wall: full, outer_wall: full }
-  gather(edit own, [], 0, masks, false)
-  expect count_at(own, 5, 5) == 3 * (chips + 1)
+  gather(edit half, edit throws, 0, 0, no_inflow, masks, false)
+  expect gathered(half, throws, 5, 5) == 3 * chips
 }
 
 fn noise(edit rng: Rng) -> Plane { arrays.map(blank, _ => u32(rng.below(1 << 32))) }
@@ -45,17 +63,13 @@ test "a narrow turn agrees with a wide one" (seed: u32, is_smooth: Bool) {
   var rng = random.new(seed)
   floor = if is_smooth { full } else { noise(edit rng) }
   var narrow = [noisy_half(edit rng), noisy_half(edit rng)]
-  var wide = copy narrow, talls = [Tall {}, Tall {}]
+  var wide = copy narrow, tall = Tall {}, scratch = List<Throws>()
   terrain = [Masks { floor }; 2]
   still = Inflow { north: no_outflow, south: no_outflow, west: no_outflow, east: no_outflow }
   outflow = narrow_turn(edit narrow, still, [blank; 2], terrain, is_smooth)
-  expect not wide_turn(edit wide, edit talls, terrain, is_smooth)
-  for color, half in narrow {
-    expect lanes.both(half.ones, floor) == wide[color].ones
-    expect lanes.both(half.twos, floor) == wide[color].twos and half.thrown == wide[color].thrown
-    talls[color].outflow.grow_to(3, blank)
-    expect talls[color].outflow == outflow[color]
-  }
+  wide_turn(edit wide, edit tall, edit scratch, no_inflow, terrain, is_smooth)
+  expect wide == narrow and tall.outflow == [outflow] and tall.thrown.is_empty()
+  for color in 0..2 { expect tall.tally[color] == outflow[color][..] + [blank] }
 }
 
 test "a narrow turn takes in all of its inflow" {
