@@ -13,6 +13,10 @@ import ./turns { Half, Inflow, Outflow, Tall, Throws, Tile, WideInflow, no_outfl
 // A tile's column and row. A frame of tiles around the board counts too, so either may be -1.
 pub data Place { column: Int, row: Int }
 
+// The lines that a folded move is mirrored in, where they run through cells. They're the first
+// column, the first row, and the diagonal, right of which there are no tiles.
+pub data Mirrors { west: Bool = false, north: Bool = false, diagonal: Bool = false }
+
 // A tile that the move has reached.
 pub data Visit { place: Place, terrain: Size, is_smooth: Bool, tall: Box<Tall>? = none }
 

@@ -85,3 +85,80 @@ pub inline fn is_empty(block: Block) -> Bool {
 
   rows == 0
 }
+
+fn Grid.has_block(self, column: Int, row: Int) -> Bool {
+  0 <= column < @columns and 0 <= row < @rows
+}
+
+// The chips of the 32 by 32 cells that start at any x and y. There are none off the grid.
+pub simd fn Grid.block_from(self, x: Int, y: Int) -> Block {
+  (column, row) = (x.floor_div(side), y.floor_div(side))
+  (across, down) = (x.floor_mod(side), y.floor_mod(side))
+  var strip = [[u32(0); 2 * side]; 2], block = copy empty
+  for lower in 0..2 {
+    west = if @has_block(column, row + lower) { @block(column, row + lower) } else { empty }
+    east = if @has_block(column + 1, row + lower) { @block(column + 1, row + lower) } else { empty }
+    for bit in 0..2 {
+      for k in 0..side {
+        strip[bit][lower * side + k] =
+          (west[bit][k] >> across) | ((east[bit][k] <<% 1) <<% (31 - across))
+      }
+    }
+  }
+
+  for bit in 0..2 { block[bit][..].copy_from(strip[bit][down..down + side]) }
+  block
+}
+
+// Flips bits of the 32 by 32 cells that start at any x and y. None of them may be off the grid.
+pub simd fn Grid.flip_from(edit self, x: Int, y: Int, flips: Block) {
+  (column, row) = (x.floor_div(side), y.floor_div(side))
+  (across, down) = (x.floor_mod(side), y.floor_mod(side))
+  var strip = [[u32(0); 2 * side]; 2]
+  for bit in 0..2 { strip[bit][down..down + side].copy_from(flips[bit]) }
+  for lower in 0..2 {
+    var west = copy empty, east = copy empty
+    for bit in 0..2 {
+      for k in 0..side {
+        west[bit][k] = strip[bit][lower * side + k] <<% across
+        east[bit][k] = (strip[bit][lower * side + k] >> 1) >> (31 - across)
+      }
+    }
+
+    if not is_empty(west) { @flip(column, row + lower, west) }
+    if not is_empty(east) { @flip(column + 1, row + lower, east) }
+  }
+}
+
+// Swaps a block's left and right.
+pub simd fn mirror(edit block: Block) {
+  for edit cells in block {
+    for y in 0..side { cells[y] = cells[y].reverse_bits() }
+  }
+}
+
+// Swaps a block's top and bottom.
+pub simd fn upend(edit block: Block) {
+  for edit cells in block {
+    var rows = no_cells
+    for y in 0..side { rows[y] = cells[side - 1 - y] }
+    cells = rows
+  }
+}
+
+// Swaps a block's rows and columns.
+pub simd fn transpose(edit block: Block) {
+  for edit cells in block {
+    var columns = no_cells
+    for x in 0..side {
+      var column: u32 = 0
+      for y in 0..side {
+        column |= if cells[y] & (u32(1) << x) != 0 { u32(1) << y } else { 0 }
+      }
+
+      columns[x] = column
+    }
+
+    cells = columns
+  }
+}
