@@ -6,7 +6,7 @@ pub module
 import ./core/avalanche
 import ./core/layout
 import ./core/move { Load }
-import ./core/pile { Patch, Pile }
+import ./core/pile { Pile, Undo }
 import ./core/plan
 import ./core/field
 import ./core/turns
@@ -61,7 +61,7 @@ pub type Board {
 }
 
 // What it takes to undo a move. The totals are those from before it.
-type PastMove { patch: Patch, added: Int, drained: Int }
+type PastMove { undo: Undo, added: Int, drained: Int }
 
 // A board with no chips.
 pub fn Board.new(take layout: Layout) -> Board {
@@ -169,9 +169,9 @@ fn Board.play(edit self, load: Load, added: Int, fallen: Int) -> Avalanche {
   claim @is_balanced()
   claim @added == added and @drained == old @drained + result.drained
 
-  (settled, patch) = @pile.settle(load)
+  (settled, undo) = @pile.settle(load)
   avalanche = Avalanche { ..settled, drained: settled.drained + fallen }
-  @history.push_back(PastMove { patch, added: @added, drained: @drained })
+  @history.push_back(PastMove { undo, added: @added, drained: @drained })
   @forget_old_moves()
   @added = added
   @drained += avalanche.drained
@@ -186,7 +186,7 @@ spec fn Board.is_balanced(self) -> Bool { @pile.grid.chips + @drained == @added 
 // Takes back the last move and its whole avalanche. Returns false if there's none to take back.
 pub fn Board.undo(edit self) -> Bool {
   last = @history.pop_back() else return false
-  @pile.restore(last.patch)
+  @pile.restore(last.undo)
   @added = last.added
   @drained = last.drained
   true

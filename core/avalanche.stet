@@ -2,7 +2,7 @@
 
 import ./field { Visit }
 import ./grid { side }
-import ./lanes { Plane, blank, full, words }
+import ./lanes { Plane, blank, words }
 import ./terrain { Terrain }
 import ./turns { Tile, tally_width }
 
@@ -24,15 +24,27 @@ pub data Avalanche {
 // All four sides are included.
 pub data Bounds { left: Int, top: Int, right: Int, bottom: Int }
 
-// Adds what happened in one tile.
-pub inline fn Avalanche.include(edit self, visit: Visit, tile: Tile, terrain: Terrain) {
-  toppled = [toppled_cells(visit, tile, 0), toppled_cells(visit, tile, 1)]
+// Adds what happened in some cells of a tile.
+pub inline fn Avalanche.include(
+  edit self,
+  visit: Visit,
+  tile: Tile,
+  terrain: Terrain,
+  cells: [Plane; 2],
+) {
+  toppled = [
+    lanes.both(toppled_cells(visit, tile, 0), cells[0]),
+    lanes.both(toppled_cells(visit, tile, 1), cells[1]),
+  ]
   if lanes.is_blank(lanes.either(toppled[0], toppled[1])) { return }
   @area += lanes.count(toppled[0]) + lanes.count(toppled[1])
   @stretch(visit.place.column * side, visit.place.row * side, toppled)
-  @topplings += topplings_in(visit, tile, [full, full])
+  @topplings += topplings_in(visit, tile, cells)
   for bit in 0..3 {
-    beside_drains = [terrain[0].drains[bit], terrain[1].drains[bit]]
+    beside_drains = [
+      lanes.both(terrain[0].drains[bit], cells[0]),
+      lanes.both(terrain[1].drains[bit], cells[1]),
+    ]
     if lanes.is_blank(lanes.either(beside_drains[0], beside_drains[1])) { continue }
     @drained += Int(topplings_in(visit, tile, beside_drains)) << bit
   }

@@ -7,18 +7,24 @@
 import hint
 import ./grid { Block }
 import ./lanes { Color, Plane, any_of, blank }
+import ./mirror as mirrors { Mirror, Mirrors }
 import ./terrain as ground { Terrain }
 import ./turns { Half, Inflow, Outflow, Tall, Throws, Tile, WideInflow, no_outflow }
 
 // A tile's column and row. A frame of tiles around the board counts too, so either may be -1.
 pub data Place { column: Int, row: Int }
 
-// The lines that a folded move is mirrored in, where they run through cells. They're the first
-// column, the first row, and the diagonal, right of which there are no tiles.
-pub data Mirrors { west: Bool = false, north: Bool = false, diagonal: Bool = false }
-
 // A tile that the move has reached.
-pub data Visit { place: Place, terrain: Size, is_smooth: Bool, tall: Box<Tall>? = none }
+pub data Visit {
+  place: Place,
+  terrain: Size = 0,
+  is_smooth: Bool = true,
+
+  // Whether it's beside a mirror. Its image beyond that has a visit too, just for its outflow.
+  is_mirrored: Bool = false,
+  is_image: Bool = false,
+  tall: Box<Tall>? = none,
+}
 
 // What's known of every tile. `slot` is its position among the visits, or 0 if it isn't open. A
 // tile is in the queue if it has news, unless it's closed, which leaves it with news for good.
@@ -30,16 +36,22 @@ const own_throws: u32 = 1 << 4
 // The same five bits are repeated this far up for chips that need a wide turn.
 const wide_shift = 8
 
+const either_width: u32 = 1 | (1 << wide_shift)
+const echo_shift = 16
+
 type Side = north | south | west | east
+
+inline fn through(side: Side) -> u32 { either_width << Int(side) }
 
 // It's kept between moves, so that a small one needn't allocate. Slot 0 stands for a quiet tile.
 pub type Field {
   stride: Size,
   posts: List<Post>,
+  pub mirrors: Mirrors = Mirrors {},
   queue: Queue = Queue {},
   closed: List<Size> = [],
   pub readonly visits: List<Visit> = [
-    Visit { place: Place { column: -1, row: -1 }, terrain: 0, is_smooth: true },
+    Visit { place: Place { column: -1, row: -1 }, is_image: true },
   ],
   pub readonly tiles: List<Tile> = [[Half {}; 2]],
   outflows: List<Outflow> = [no_outflow],
@@ -100,7 +112,11 @@ inline fn Field.wake(edit self, at: Int, news: u32) {
   tell(edit @posts, edit @queue.items, edit @queue.tail, at, news)
 }
 
-pub fn Field.is_open(self, place: Place) -> Bool { @posts[@post_of(place)].slot != 0 }
+// A tile's visit, if it's open.
+pub fn Field.visit_at(self, place: Place) -> read Visit? {
+  slot = @posts[@post_of(place)].slot
+  if slot == 0 { none } else { @visits[slot] }
+}
 
 // Takes in a tile with the chips that rest on it, and the position of its terrain.
 pub inline fn Field.open(
@@ -111,16 +127,50 @@ pub inline fn Field.open(
   terrain: Size,
 ) {
   (ones, twos) = (lanes.split(chips[0]), lanes.split(chips[1]))
+  is_mirrored = @mirrors != Mirrors {} and @open_images(place)
   @posts[@post_of(place)].slot = u32(@visits.size)
-  @visits.push(Visit { place, terrain, is_smooth: ground.is_smooth(terrains[terrain]) })
+  @visits.push(Visit {
+    place,
+    terrain,
+    is_smooth: ground.is_smooth(terrains[terrain]),
+    is_mirrored,
+  })
+
   @tiles.push([Half { ones: ones[0], twos: twos[0] }, Half { ones: ones[1], twos: twos[1] }])
   @outflows.push(no_outflow)
 }
 
-// Answers `run` for a tile that has no floor.
-pub fn Field.close(edit self) {
-  @closed.push(@queue.items[@queue.head])
-  @queue.head += 1
+// Gives a slot to each of a tile's images that another tile is beside. Returns whether the tile is
+// beside a mirror.
+fn Field.open_images(edit self, place: Place) -> Bool {
+  images = Mirror.all.filter_map(mirror => @image_at(place, mirror))
+  for image in images {
+    @posts[@post_of(image)].slot = u32(@visits.size)
+    @visits.push(Visit { place: image, is_image: true })
+    @tiles.push([Half {}; 2])
+    @outflows.push(no_outflow)
+  }
+
+  not images.is_empty() or (@mirrors.diagonal and place.column == place.row)
+}
+
+// Where a tile's image in a mirror is, if any tile is beside that.
+inline fn Field.image_at(self, place: Place, mirror: Mirror) -> Place? {
+  Place { column, row } = place
+  match mirror {
+    :west if @mirrors.west and column == 0 => Place { column: -1, row }
+    :north if @mirrors.north and row == 0 => Place { column, row: -1 }
+    :diagonal if @mirrors.diagonal and row == column + 1 => Place { column: row, row: column }
+    else => none
+  }
+}
+
+// Leaves out a tile that has no floor. Chips that are thrown into it are gone.
+pub fn Field.close(edit self, place: Place) {
+  at = @post_of(place)
+  if @posts[at].news != 0 { @queue.head += 1 }  // It's the one that `run` asked for.
+  @posts[at].news = own_throws
+  @closed.push(at)
 }
 
 // Adds chips to an open tile, before the move is run. They must be 0 wherever there's no floor.
@@ -187,7 +237,6 @@ pub inline fn Field.run(edit self, terrains: [Terrain]) -> Place? {
 // Runs narrow turns for as long as the next tile is ready for one.
 simd fn Field.run_narrow(edit self, terrains: [Terrain], first_sparks: [Plane; 2]) {
   var sparks = copy first_sparks
-  stride = @stride
   while @queue.head < @queue.tail {
     at = @queue.items[@queue.head]
     Post { slot, news } = @posts[at]
@@ -219,8 +268,10 @@ simd fn Field.run_narrow(edit self, terrains: [Terrain], first_sparks: [Plane; 2
       widen_tally(edit tile, edit visit.widened(), carries)
     }
 
-    news_here = if is_still(tile, visit.is_smooth) { 0 } else { own_throws }
-    @spread(at, stride, crossings(any_of(outflow[0]), any_of(outflow[1])), news_here)
+    var crossed = crossings(any_of(outflow[0]), any_of(outflow[1]))
+    if not is_still(tile, visit.is_smooth) { crossed |= own_throws }
+    if visit.is_mirrored { crossed = @reflect(at, slot, crossed) }
+    @spread(at, crossed)
   }
 }
 
@@ -262,24 +313,61 @@ inline fn crossings(even: Plane, odd: Plane) -> u32 {
     | (u32(lanes.words_with(cells, 1 << 31) != 0) << Int(Side.east))
 }
 
+// Gives a tile's images the lowest plane of its outflow, and returns what's left for `spread`.
+inline fn Field.reflect(edit self, at: Int, slot: Size, crossed: u32) -> u32 {
+  var left = crossed
+  place = @visits[slot].place
+  if @image_at(place, :west) is not none {
+    image = mirrors.image(:west, @outflows[slot])
+    @outflows[@posts[at - 1].slot] = image
+    comes_back = lanes.words_with(lanes.either(any_of(image[0]), any_of(image[1])), 1 << 31) != 0
+    left = (left & ~through(:west)) | (u32(comes_back) << (Int(Side.west) + echo_shift))
+  }
+
+  if @image_at(place, :north) is not none {
+    image = mirrors.image(:north, @outflows[slot])
+    @outflows[@posts[at - @stride].slot] = image
+    comes_back = not lanes.is_blank(lanes.either(any_of(image[0]), any_of(image[1])))
+    left = (left & ~through(:north)) | (u32(comes_back) << (Int(Side.north) + echo_shift))
+  }
+
+  if @image_at(place, :diagonal) is not none {
+    // Each tile on the diagonal gets as much from the image as it does from the tile.
+    @outflows[@posts[at - @stride + 1].slot] = mirrors.image(:diagonal, @outflows[slot])
+    @wake(at - @stride, ((left >> Int(Side.north)) & either_width) << Int(Side.east))
+    @wake(at + 1, ((left >> Int(Side.east)) & either_width) << Int(Side.north))
+  } else if @mirrors.diagonal and place.column == place.row {
+    left &= ~(through(:north) | through(:east))
+  }
+
+  left
+}
+
 // Wakes the neighbors that a turn threw into, and then the tile itself. `crossed` is like news, but
-// has the sides that chips are leaving by.
-inline fn Field.spread(edit self, at: Int, stride: Size, crossed: u32, news_here: u32) {
+// has the sides that chips are leaving by, and then those that they come back by from a mirror.
+inline fn Field.spread(edit self, at: Int, crossed: u32) {
   @queue.make_room()
   var tail = @queue.tail
+  stride = @stride
   edit posts = @posts[..]
   edit queue = @queue.items[..]
   tell(edit posts, edit queue, edit tail, at - stride, arriving(crossed, :north))
   tell(edit posts, edit queue, edit tail, at + stride, arriving(crossed, :south))
   tell(edit posts, edit queue, edit tail, at - 1, arriving(crossed, :west))
   tell(edit posts, edit queue, edit tail, at + 1, arriving(crossed, :east))
-  tell(edit posts, edit queue, edit tail, at, news_here)
+  tell(
+    edit posts,
+    edit queue,
+    edit tail,
+    at,
+    (crossed & (own_throws * either_width)) | (crossed >> echo_shift),
+  )
   @queue.tail = tail
 }
 
 // The news for the neighbor on one side.
 inline fn arriving(crossed: u32, side: Side) -> u32 {
-  ((crossed >> Int(side)) & (1 | (1 << wide_shift))) << Int(opposite(side))
+  ((crossed >> Int(side)) & either_width) << Int(opposite(side))
 }
 
 // Runs a wide turn for the next tile.
@@ -309,17 +397,34 @@ simd fn Field.run_wide(edit self, terrains: [Terrain]) {
   }
 
   wide = crossings(even, odd)
-  crossed = crossings(any_of(lowest[0]), any_of(lowest[1])) | wide | (wide << wide_shift)
-  news_here = if not tall.thrown.is_empty() {
-    own_throws << wide_shift
-  } else if is_still(tile, is_smooth) {
-    0
-  } else {
-    own_throws
+  var crossed = crossings(any_of(lowest[0]), any_of(lowest[1])) | wide | (wide << wide_shift)
+  if not is_still(tile, is_smooth) { crossed |= own_throws }
+  if not tall.thrown.is_empty() { crossed |= own_throws << wide_shift }
+  if @visits[slot].is_mirrored {
+    crossed = @reflect(at, slot, crossed)
+    if tall.outflow.size > 1 { crossed |= @reflect_wide(slot, tall.outflow) }
   }
 
   @visits[slot].tall = tall
-  @spread(at, @stride, crossed, news_here)
+  @spread(at, crossed)
+}
+
+// Gives a tile's images the outflow of its wide turn. Returns more for `spread` to pass on.
+inline fn Field.reflect_wide(edit self, slot: Size, outflow: [Outflow]) -> u32 {
+  var crossed: u32 = 0
+  for mirror in Mirror.all {
+    place = @image_at(@visits[slot].place, mirror) else continue
+    edit tall = @visits[@posts[@post_of(place)].slot].widened()
+    tall.outflow.clear()
+    for plane in outflow { tall.outflow.push(mirrors.image(mirror, plane)) }
+    match mirror {
+      :west => crossed |= through(:west) << echo_shift
+      :north => crossed |= through(:north) << echo_shift
+      :diagonal => {}
+    }
+  }
+
+  crossed
 }
 
 // The planes of a slot's outflow that may have crossed into a tile from one side.
@@ -352,5 +457,6 @@ pub fn Field.clear(edit self) {
   @tiles.truncate(1)
   @outflows.truncate(1)
   @closed.clear()
+  @mirrors = Mirrors {}
   (@queue.head, @queue.tail) = (0, 0)
 }

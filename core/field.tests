@@ -10,7 +10,7 @@ fn Field.settle(edit self) {
     if 0 <= place.column < 3 and 0 <= place.row < 3 {
       @open(place, empty, [open_floor], 0)
     } else {
-      @close()
+      @close(place)
     }
   }
 }

@@ -4,9 +4,10 @@
 // diagonal mirror too, it has only the tiles whose column is no more than their row. Each tile
 // stands for four or eight images on the board.
 
-import ./field { Mirrors, Place }
+import ./field { Place }
 import ./grid { Bitmap, Block, Grid, side }
 import ./layout { Layout }
+import ./mirror { Mirrors }
 
 // Column x is mirrored in column `span_x - x`. So if a span is even, its mirror runs through a line
 // of cells, and if it's odd, between two. A diagonal needs spans that are both even or both odd.

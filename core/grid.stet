@@ -86,7 +86,7 @@ pub inline fn is_empty(block: Block) -> Bool {
   rows == 0
 }
 
-fn Grid.has_block(self, column: Int, row: Int) -> Bool {
+pub inline fn Grid.has_block(self, column: Int, row: Int) -> Bool {
   0 <= column < @columns and 0 <= row < @rows
 }
 

@@ -4,20 +4,26 @@ import ./avalanche { Avalanche }
 import ./field { Field }
 import ./grid { Grid, side }
 import ./layout { Layout }
-import ./move { Change, Load, Outcome, Start }
+import ./move { Load, Outcome, Patch, Start }
 import ./terrain { Tiling }
 
 // What it takes to undo a move.
-pub type Patch =
+pub type Undo =
   | one_chip(Size, Size)  // It landed at this x and y, and nothing toppled.
-  | flips(List<Change>)
+  | flips(Patch)
 
-pub type Pile { pub readonly tiling: Frozen<Tiling>, pub readonly grid: Grid, field: Field }
+pub type Pile {
+  pub readonly layout: Layout,
+  pub readonly tiling: Frozen<Tiling>,
+  pub readonly grid: Grid,
+  field: Field,
+}
 
-pub fn Pile.new(layout: Layout) -> Pile {
+pub fn Pile.new(take layout: Layout) -> Pile {
   grid = Grid.new(layout.width, layout.height)
   field = Field.new(grid.columns, grid.rows)
-  Pile { tiling: Frozen.of(Tiling.new(layout)), grid, field }
+  tiling = Frozen.of(Tiling.new(layout))
+  Pile { layout, tiling, grid, field }
 }
 
 // The one recurring pile that leaves every recurring pile unchanged when it's added to it.
@@ -41,13 +47,14 @@ pub fn Pile.identity(layout: Layout) -> Pile {
 // of a recurring pile topples once.
 pub fn Pile.is_recurring(self) -> Bool {
   var field = Field.new(@grid.columns, @grid.rows)
-  outcome = Start { tiling: @tiling.value, grid: @grid }.settle(edit field, :from_drains)
+  outcome =
+    Start { layout: @layout, tiling: @tiling.value, grid: @grid }.settle(edit field, :from_drains)
   outcome.avalanche.area == @tiling.floor_cells
 }
 
 // Pours in a load, and topples until no cell has four chips.
-pub fn Pile.settle(edit self, load: Load) -> (Avalanche, Patch) {
-  start = Start { tiling: @tiling.value, grid: @grid }
+pub fn Pile.settle(edit self, load: Load) -> (Avalanche, Undo) {
+  start = Start { layout: @layout, tiling: @tiling.value, grid: @grid }
   if load is :drops([drop]) and drop.chips == 1 {
     chips = @grid.chips_at(drop.x, drop.y)
     if chips == 3 { return @apply(start.spark(edit @field, drop.x, drop.y)) }
@@ -58,19 +65,15 @@ pub fn Pile.settle(edit self, load: Load) -> (Avalanche, Patch) {
   @apply(start.settle(edit @field, load))
 }
 
-fn Pile.apply(edit self, take outcome: Outcome) -> (Avalanche, Patch) {
-  @flip(outcome.changes)
-  (outcome.avalanche, :flips(outcome.changes))
+fn Pile.apply(edit self, take outcome: Outcome) -> (Avalanche, Undo) {
+  outcome.patch.flip(edit @grid)
+  (outcome.avalanche, :flips(outcome.patch))
 }
 
-simd fn Pile.flip(edit self, changes: [Change]) {
-  for change in changes { @grid.flip(change.column, change.row, change.flips) }
-}
-
-// Takes back the latest move that hasn't been taken back yet, given its patch.
-pub fn Pile.restore(edit self, patch: Patch) {
-  match patch {
+// Takes back the latest move that hasn't been taken back yet.
+pub fn Pile.restore(edit self, undo: Undo) {
+  match undo {
     :one_chip(x, y) => @grid.set(x, y, @grid.chips_at(x, y) - 1)
-    :flips(changes) => @flip(changes)
+    :flips(patch) => patch.flip(edit @grid)
   }
 }

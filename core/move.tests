@@ -1,0 +1,90 @@
+import random { Rng }
+import ./layout { Edge }
+
+// A number that's the same for all the images of a cell.
+fn scatter(fold: Fold, seed: Int, x: Int, y: Int) -> Int {
+  (across, down) = ((2 * x - fold.span_x).abs(), (2 * y - fold.span_y).abs())
+  (a, b) = if fold.has_diagonal { (min(across, down), max(across, down)) } else { (across, down) }
+  mixed = u64(a * 1000 + b + seed) *% 0x9e37_79b9_7f4a_7c15
+  Int(((mixed >> 20) *% 0x9e37_79b9_7f4a_7c15) >> 40)
+}
+
+// A board that's symmetric in a fold, and nearly full, so that a few chips reach all of its tiles.
+data Sample { fold: Fold, layout: Layout, tiling: Tiling, grid: Grid }
+
+fn Sample.new(edit rng: Rng, least_span: Size) -> Sample {
+  has_diagonal = rng.below(2) == 0
+  span_x = least_span + rng.below(10)
+  fold = Fold {
+    span_x,
+    span_y: if has_diagonal { span_x } else { 60 + rng.below(10) },
+    has_diagonal,
+  }
+
+  (seed, walls) = (rng.below(1000), rng.below(2) * 3)
+  layout = Layout.new(fold.span_x + 1, fold.span_y + 1, :drain, (x, y) => {
+    roll = scatter(fold, seed, x, y) % 100
+    if roll < walls { :wall } else if roll < 2 * walls { :drain } else { :floor }
+  }) catch _ {
+    return Sample.new(edit rng, least_span)
+  }
+
+  var grid = Grid.new(layout.width, layout.height)
+  for y in 0..layout.height {
+    for x in 0..layout.width {
+      if layout.ground_at(x, y) == :floor { grid.set(x, y, 2 + scatter(fold, seed + 1, x, y) % 2) }
+    }
+  }
+
+  Sample { fold, tiling: Tiling.new(layout), layout, grid }
+}
+
+// Makes a move, and returns its avalanche and the board that it leaves.
+fn Sample.after(self, load: Load, fold: Fold?) -> (Avalanche, Grid)? {
+  var field = Field.new(@grid.columns, @grid.rows), grid = copy @grid
+  outcome =
+    try Start { layout: @layout, tiling: @tiling, grid: @grid }.attempt(edit field, load, fold)
+  outcome.patch.flip(edit grid)
+  (outcome.avalanche, grid)
+}
+
+test "a folded move does what it does unfolded" (seed: u32) {
+  set_time_limit(120s)
+  var rng = random.new(seed)
+  sample = Sample.new(edit rng, [60, 126][rng.below(2)])
+  Fold { span_x, span_y, .. } = sample.fold
+  heap = [Drop { x: span_x / 2, y: span_y / 2, chips: 1 << rng.below(11) }]
+  has_middle = span_x % 2 == 0
+    and span_y % 2 == 0
+    and sample.layout.ground_at(span_x / 2, span_y / 2) == :floor
+
+  load: Load = match rng.below(4) {
+    0 | 1 if has_middle => :drops(heap)
+    2 if span_x < 100 => :board(sample.grid)
+    3 if span_x < 100 => :everywhere(rng.below(4))
+    else => :from_drains
+  }
+
+  expect sample.after(load, sample.fold) == sample.after(load, none)
+}
+
+test "a fold is given up if the move reaches a cell that breaks it, and not otherwise" {
+  (distance, is_wall) = (each(5, 33, 100), each(false, true))
+  layout = Layout.new(241, 241, :drain, (x, y) => {
+    if is_wall and (x, y) == (120 - distance, 118) { :wall } else { :floor }
+  })
+
+  var grid = Grid.new(241, 241)
+  for x in 80..=160 { grid.set(x, 120, 3) }
+  if not is_wall { grid.set(120 - distance, 118, 1) }
+  sample = Sample {
+    fold: Fold { span_x: 240, span_y: 240, has_diagonal: false },
+    tiling: Tiling.new(layout),
+    layout,
+    grid,
+  }
+
+  heap = [Drop { x: 120, y: 120, chips: 200 }]
+  folded = sample.after(:drops(heap), sample.fold)
+  expect folded == if distance == 100 { sample.after(:drops(heap), none) } else { none }
+}
