@@ -112,6 +112,9 @@ inline fn Field.wake(edit self, at: Int, news: u32) {
   tell(edit @posts, edit @queue.items, edit @queue.tail, at, news)
 }
 
+// Whether a tile is open or closed, before the move is run.
+pub fn Field.has_reached(self, place: Place) -> Bool { @posts[@post_of(place)] != Post {} }
+
 // A tile's visit, if it's open.
 pub fn Field.visit_at(self, place: Place) -> read Visit? {
   slot = @posts[@post_of(place)].slot
@@ -171,6 +174,26 @@ pub fn Field.close(edit self, place: Place) {
   if @posts[at].news != 0 { @queue.head += 1 }  // It's the one that `run` asked for.
   @posts[at].news = own_throws
   @closed.push(at)
+}
+
+// Takes all of an open tile's chips away, before the move is run.
+pub fn Field.empty(edit self, place: Place) {
+  slot = @posts[@post_of(place)].slot
+  @tiles[slot] = [Half {}; 2]
+  @visits[slot].tall = none
+}
+
+// For each color, how often each of a tile's cells has toppled.
+pub fn Field.tally_at(self, place: Place) -> [List<Plane>; 2] {
+  slot = @posts[@post_of(place)].slot
+  var counts = [List<Plane>(), List<Plane>()]
+  if @visits[slot].tall is some(tall) { counts = tall.tally }
+  for color, edit tally in counts {
+    lanes.add(edit tally, @tiles[slot][color].tally)
+    lanes.trim(edit tally)
+  }
+
+  counts
 }
 
 // Adds chips to an open tile, before the move is run. They must be 0 wherever there's no floor.

@@ -57,16 +57,22 @@ pub inline fn Grid.flip(edit self, column: Size, row: Size, flips: Block) {
   edit block = @blocks[row * @columns + column]
   var gain: i32 = 0
   for y in 0..side {
-    before = chips_in(block[0][y], block[1][y])
+    before = chips_in_row(block[0][y], block[1][y])
     block[0][y] ^= flips[0][y]
     block[1][y] ^= flips[1][y]
-    gain = gain +% (chips_in(block[0][y], block[1][y]) - before)
+    gain = gain +% (chips_in_row(block[0][y], block[1][y]) - before)
   }
 
   @chips += gain
 }
 
-inline fn chips_in(ones: u32, twos: u32) -> i32 {
+pub simd fn chips_in(block: Block) -> Int {
+  var chips: i32 = 0
+  for y in 0..side { chips = chips +% chips_in_row(block[0][y], block[1][y]) }
+  chips
+}
+
+inline fn chips_in_row(ones: u32, twos: u32) -> i32 {
   i32(ones.count_ones()) + 2 * i32(twos.count_ones())
 }
 

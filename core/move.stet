@@ -1,13 +1,16 @@
 // Works out what a move does, without changing the board.
 
 import ./avalanche { Avalanche, Bounds }
-import ./field { Field, Place }
+import ./field { Field, Place, Visit }
 import ./fold { Fold }
 import ./grid { Block, Grid, side }
+import ./guess { Guess }
 import ./lanes { Color, Plane, full }
 import ./layout { Layout }
+import ./mirror { Mirrors }
+import ./sketch { Count, Sketch }
 import ./terrain as ground { Masks, Terrain, Tiling }
-import ./turns { Tile }
+import ./turns { Half, Tall, Tile }
 
 pub data Drop { x: Int, y: Int, chips: Int }
 
@@ -17,6 +20,7 @@ pub type Load =
   | everywhere(Int)  // This many for each floor cell.
   | board(read Grid)
   | from_drains  // A chip for each floor cell from each drain beside it.
+  | identity     // Whatever turns an empty board into the identity. It needs a guess.
 
 // The bits that a move flips in one tile, which is a fold's if the move has one.
 pub data Change { place: Place, flips: Block }
@@ -38,50 +42,23 @@ pub data Outcome { avalanche: Avalanche, patch: Patch }
 // The board that a move starts from.
 pub data Start { layout: read Layout, tiling: read Tiling, grid: read Grid }
 
-// Pours in a load, and topples until no cell has four chips.
-pub fn Start.settle(self, edit field: Field, load: Load) -> Outcome {
-  for fold in @likely_folds(load) {
-    if @attempt(edit field, load, fold) is some(outcome) { return outcome }
-  }
-
-  @attempt(edit field, load, none) else panic("only a fold can fail")
-}
-
-// The same for one chip on a cell that has three, which needs no wide lanes.
+// Settles one chip that's dropped on a cell that has three, which needs no wide lanes.
 pub simd fn Start.spark(self, edit field: Field, x: Size, y: Size) -> Outcome {
   var move = Move { start: self, load: :drops([]), fold: none }
   place = Place { column: x / side, row: y / side }
   _ = move.open(edit field, place)
   field.spark(place, x, y, @tiling.terrains)
-  move.finish(edit field) else panic("only a fold can fail")
+  _ = move.run(edit field)
+  outcome = move.outcome(field, none)
+  field.clear()
+  outcome
 }
 
-// A smaller heap, or a board of fewer tiles, settles in about the time that it takes to fold it.
-const least_folded_heap = 2048
-const least_folded_tiles = 4
-
-// The folds that the load is symmetric in. Whether the board is too is found out along the way.
-fn Start.likely_folds(self, load: Load) -> List<Fold> {
-  match load {
-    :drops([drop]) if drop.chips >= least_folded_heap => Fold.all(2 * drop.x, 2 * drop.y)
-    :drops(_) => []
-    _ if @grid.columns * @grid.rows < least_folded_tiles => []
-    else => {
-      folds = Fold.all(@layout.width - 1, @layout.height - 1)
-      folds.filter(fold => fold.span_x == fold.span_y or not fold.has_diagonal)
-    }
-  }
-}
-
-// Settles a load, or returns none if the move reaches cells that don't have the fold's symmetry.
-simd fn Start.attempt(self, edit field: Field, load: Load, fold: Fold?) -> Outcome? {
+// Settles a load. Returns none if the move reaches cells that don't have the fold's symmetry, or if
+// its numbers are too large for a guess.
+pub fn Start.attempt(self, edit field: Field, load: Load, fold: Fold?, area: Bounds?) -> Outcome? {
   var move = Move { start: self, load, fold }
-  if fold is some(folded) {
-    field.mirrors = folded.mirrors()
-    move.terrains.push(ground.open_floor)
-  }
-
-  outcome = if move.pour(edit field) { move.finish(edit field) } else { none }
+  outcome = move.settle(edit field, area)
   field.clear()
   outcome
 }
@@ -91,6 +68,77 @@ data Move { start: Start, load: Load, fold: Fold?, terrains: List<Terrain> = [] 
 
 inline fn Move.terrain_list(self) -> [Terrain] {
   if @fold is none { @start.tiling.terrains } else { @terrains }
+}
+
+fn Move.settle(edit self, edit field: Field, area: Bounds?) -> Outcome? {
+  if not @pour(edit field) { return none }
+  guessed_area = area else return if @run(edit field) { @outcome(field, none) } else { none }
+  var guess = try @guess(guessed_area)
+  loop {
+    if not (guess.lower() and @pour_guess(edit field, edit guess) and @run(edit field)) {
+      return none
+    }
+
+    match guess.check(field) {
+      :exact(_) => return @outcome(field, guess)
+      :too_large => return none
+      :too_high => field.clear()
+    }
+
+    if not @pour(edit field) { return none }
+  }
+}
+
+// The board's x and y for the first cell of the field's first tile.
+inline fn Move.corner(self) -> (Int, Int) {
+  @fold.map(fold => fold.corner(Place { column: 0, row: 0 })) else (0, 0)
+}
+
+fn Move.ground_from(self, x: Int, y: Int) -> Block {
+  fold = @fold else return @start.layout.ground_from(x, y)
+  fold.ground_from(@start.layout, x, y)
+}
+
+// Sketches the tiles that an area of the board touches, with the load on them, and makes a guess.
+fn Move.guess(self, area: Bounds) -> Guess? {
+  (left, top) = @corner()
+  origin = Place { column: max(area.left - left, 0) / side, row: max(area.top - top, 0) / side }
+  (x, y) = (origin.column * side, origin.row * side)
+  (columns, rows) = ((area.right - left - x) / side + 1, (area.bottom - top - y) / side + 1)
+  mirrors = @fold.map(fold => fold.mirrors()) else Mirrors {}
+  var drawn = Sketch.new(columns, rows, mirrors, (dx, dy) => @ground_from(x + dx, y + dy))
+  for row in 0..rows {
+    for column in 0..columns {
+      (from_x, from_y) = (left + x + column * side, top + y + row * side)
+      drawn.add_block(column, row, @start.grid.block_from(from_x, from_y), 1)
+      if @load is :board(other) {
+        drawn.add_block(column, row, other.block_from(from_x, from_y), 1)
+      }
+
+      if @load is :everywhere(chips) {
+        floor = @start.layout.ground_from(from_x, from_y)[0]
+        drawn.add_block(column, row, [floor, grid.no_cells], Count(chips))
+      }
+    }
+  }
+
+  if @load is :drops(drops) {
+    for drop in drops { drawn.add(drop.x - left - x, drop.y - top - y, drop.chips) }
+  }
+
+  Guess.new(drawn, origin, @load is :identity)
+}
+
+// Makes the guessed topplings. Returns false if a tile that they reach isn't symmetric.
+fn Move.pour_guess(edit self, edit field: Field, edit guess: Guess) -> Bool {
+  for place in guess.places() {
+    if not guess.reaches(place) { continue }
+    if not field.has_reached(place) and not @open(edit field, place) { return false }
+    visit = field.visit_at(place) else continue
+    guess.pour(edit field, place, @terrain_list()[visit.terrain])
+  }
+
+  true
 }
 
 // Opens a tile, or closes it if it's off the board. Returns false if it isn't symmetric.
@@ -117,7 +165,7 @@ simd fn Move.open_folded(edit self, edit field: Field, place: Place, fold: Fold)
   chips = fold.read(place, (x, y) => grid.block_from(x, y)) else return false
   _ = fold.read(place, (x, y) => layout.ground_from(x, y)) else return false
   (left, top) = (place.column * side, place.row * side)
-  terrain = ground.survey((dx, dy) => fold.ground_from(layout, left + dx, top + dy))
+  terrain = ground.survey((dx, dy) => @ground_from(left + dx, top + dy))
   if not ground.has_floor(terrain) {
     field.close(place)
   } else if terrain == ground.open_floor {
@@ -131,13 +179,18 @@ simd fn Move.open_folded(edit self, edit field: Field, place: Place, fold: Fold)
 }
 
 // Pours in the load. Returns false if it, or a tile that it lands on, isn't symmetric.
-inline fn Move.pour(edit self, edit field: Field) -> Bool {
-  (left, top) = @fold.map(fold => fold.corner(Place { column: 0, row: 0 })) else (0, 0)
+simd fn Move.pour(edit self, edit field: Field) -> Bool {
+  if @fold is some(fold) {
+    field.mirrors = fold.mirrors()
+    @terrains = [ground.open_floor]
+  }
+
+  (left, top) = @corner()
   if @load is :drops(drops) {
     for drop in drops {
       (x, y) = (drop.x - left, drop.y - top)
       place = Place { column: x / side, row: y / side }
-      if field.visit_at(place) is none and not @open(edit field, place) { return false }
+      if not field.has_reached(place) and not @open(edit field, place) { return false }
       field.pour(place, (x + y) % 2, lanes.uniform(lanes.only(x, y), drop.chips))
     }
 
@@ -168,7 +221,7 @@ inline fn Move.pour_over(edit self, edit field: Field, place: Place) -> Bool {
   visit = field.visit_at(place) else return true
   for color, masks in @terrain_list()[visit.terrain] {
     match @load {
-      :drops(_) => {}
+      :drops(_) | :identity => {}
       :everywhere(chips) => field.pour(place, color, lanes.uniform(masks.floor, chips))
       :board(_) => field.pour(place, color, added.map(cells => lanes.split(cells)[color]))
       :from_drains => field.pour(place, color, masks.drains)
@@ -178,27 +231,33 @@ inline fn Move.pour_over(edit self, edit field: Field, place: Place) -> Bool {
   true
 }
 
-// Runs the move to its end, or returns none if it reaches a tile that isn't symmetric.
-simd fn Move.finish(edit self, edit field: Field) -> Outcome? {
+// Runs the move to its end. Returns false if it reaches a tile that isn't symmetric.
+simd fn Move.run(edit self, edit field: Field) -> Bool {
   while field.run(@terrain_list()) is some(place) {
-    if not @open(edit field, place) { return none }
+    if not @open(edit field, place) { return false }
   }
 
+  true
+}
+
+// Measures a move that has settled, and finds what it changed.
+simd fn Move.outcome(self, field: Field, guess: read Guess?) -> Outcome {
   var avalanche = Avalanche {}, changes = List<Change>()
   changes.reserve_exact(field.visits.size - 1)
   for slot, visit in field.visits {
     if visit.is_image { continue }
     (tile, terrain, place) = (field.tiles[slot], @terrain_list()[visit.terrain], visit.place)
+    if guess is some(made) and made.tally_at(place, terrain) is some(tally) {
+      @measure(edit avalanche, Visit { place, tall: Box.of(Tall { tally }) }, [Half {}; 2], terrain)
+    } else {
+      @measure(edit avalanche, visit, tile, terrain)
+    }
+
     var flips = resting(tile, terrain)
     if @fold is some(fold) {
-      for image in fold.images(place) {
-        avalanche.include(visit, tile, terrain, lanes.split(fold.cells_of(place, image)))
-      }
-
       (x, y) = fold.corner(place)
       flips = grid.difference(flips, @start.grid.block_from(x, y))
     } else {
-      avalanche.include(visit, tile, terrain, [full, full])
       flips = grid.difference(flips, @start.grid.block(place.column, place.row))
     }
 
@@ -210,8 +269,24 @@ simd fn Move.finish(edit self, edit field: Field) -> Outcome? {
   }
 
   changes.shrink_to_fit()
-  field.clear()
   Outcome { avalanche, patch: Patch { changes, fold: @fold } }
+}
+
+inline fn Move.measure(
+  self,
+  edit avalanche: Avalanche,
+  visit: Visit,
+  tile: Tile,
+  terrain: Terrain,
+) {
+  fold = @fold else {
+    avalanche.include(visit, tile, terrain, [full, full])
+    return
+  }
+
+  for image in fold.images(visit.place) {
+    avalanche.include(visit, tile, terrain, lanes.split(fold.cells_of(visit.place, image)))
+  }
 }
 
 // The chips on a tile that has settled.

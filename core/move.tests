@@ -40,10 +40,14 @@ fn Sample.new(edit rng: Rng, least_span: Size) -> Sample {
 }
 
 // Makes a move, and returns its avalanche and the board that it leaves.
-fn Sample.after(self, load: Load, fold: Fold?) -> (Avalanche, Grid)? {
+fn Sample.after(self, load: Load, fold: Fold?, area: Bounds? = none) -> (Avalanche, Grid)? {
   var field = Field.new(@grid.columns, @grid.rows), grid = copy @grid
-  outcome =
-    try Start { layout: @layout, tiling: @tiling, grid: @grid }.attempt(edit field, load, fold)
+  outcome = try Start { layout: @layout, tiling: @tiling, grid: @grid }.attempt(
+    edit field,
+    load,
+    fold,
+    area,
+  )
   outcome.patch.flip(edit grid)
   (outcome.avalanche, grid)
 }
@@ -87,4 +91,40 @@ test "a fold is given up if the move reaches a cell that breaks it, and not othe
   heap = [Drop { x: 120, y: 120, chips: 200 }]
   folded = sample.after(:drops(heap), sample.fold)
   expect folded == if distance == 100 { sample.after(:drops(heap), none) } else { none }
+}
+
+// Any rectangle around a cell. A guess has to be right even if the move goes far beyond it.
+fn Sample.area_around(self, edit rng: Rng, x: Int, y: Int) -> Bounds {
+  Bounds {
+    left: rng.below(x + 1),
+    top: rng.below(y + 1),
+    right: x + rng.below(@layout.width - x),
+    bottom: y + rng.below(@layout.height - y),
+  }
+}
+
+test "a guessed move does what it does without a guess, folded or not" (seed: u32) {
+  set_time_limit(120s)
+  var rng = random.new(seed)
+  sample = Sample.new(edit rng, 60)
+  quarter = Fold { ..sample.fold, has_diagonal: false }
+  var area = Bounds { left: 0, top: 0, right: quarter.span_x, bottom: quarter.span_y }
+  var fold: Fold? = if rng.below(2) == 0 { quarter } else { none }
+  (x, y) = if fold is none {
+    (rng.below(quarter.span_x), rng.below(quarter.span_y))
+  } else {
+    (quarter.span_x / 2, quarter.span_y / 2)
+  }
+
+  heap = [Drop { x, y, chips: rng.below(1 << (4 + rng.below(10))) }]
+  is_centered = quarter.span_x % 2 == 0 and quarter.span_y % 2 == 0
+  var load: Load = [Load.board(sample.grid), :everywhere(rng.below(5))][rng.below(2)]
+  if rng.below(3) > 0
+      and sample.layout.ground_at(x, y) == :floor
+      and (is_centered or fold is none) {
+    load = :drops(heap)
+    if rng.below(2) == 0 { area = sample.area_around(edit rng, x, y) }
+  }
+
+  expect sample.after(load, fold, area) == sample.after(load, none)
 }

@@ -5,6 +5,7 @@ import ./field { Field }
 import ./grid { Grid, side }
 import ./layout { Layout }
 import ./move { Load, Outcome, Patch, Start }
+import ./shortcuts
 import ./terrain { Tiling }
 
 // What it takes to undo a move.
@@ -28,28 +29,38 @@ pub fn Pile.new(take layout: Layout) -> Pile {
 
 // The one recurring pile that leaves every recurring pile unchanged when it's added to it.
 pub fn Pile.identity(layout: Layout) -> Pile {
-  // Taking the settled form of 6 chips on every cell away from those 6 leaves a pile that adds
-  // nothing. It has at least 3 chips on each cell, so what it settles to is recurring.
   var pile = Pile.new(layout)
-  _ = pile.settle(:everywhere(6))
-  for row in 0..pile.grid.rows {
-    for column in 0..pile.grid.columns {
-      floor = layout.ground_from(column * side, row * side)[0]
-      pile.grid.flip(column, row, [floor, floor])  // That leaves 3 less what was there.
+  start = Start { layout: pile.layout, tiling: pile.tiling.value, grid: pile.grid }
+  if shortcuts.find_identity(start, edit pile.field) is some(outcome) {
+    _ = pile.apply(outcome)
+    return pile
+  }
+
+  pile.settle_twice_to_identity()
+  pile
+}
+
+// The plain way to the identity, from an empty pile. Taking the settled form of 6 chips on every
+// cell away from those 6 leaves a pile that adds nothing. It has at least 3 chips on each cell, so
+// what it settles to is recurring.
+fn Pile.settle_twice_to_identity(edit self) {
+  _ = @settle(:everywhere(6))
+  for row in 0..@grid.rows {
+    for column in 0..@grid.columns {
+      floor = @layout.ground_from(column * side, row * side)[0]
+      @grid.flip(column, row, [floor, floor])  // That leaves 3 less what was there.
     }
   }
 
-  _ = pile.settle(:everywhere(3))
-  pile
+  _ = @settle(:everywhere(3))
 }
 
 // This is Dhar's burning test: if each drain gives a chip back to each cell beside it, every cell
 // of a recurring pile topples once.
 pub fn Pile.is_recurring(self) -> Bool {
   var field = Field.new(@grid.columns, @grid.rows)
-  outcome =
-    Start { layout: @layout, tiling: @tiling.value, grid: @grid }.settle(edit field, :from_drains)
-  outcome.avalanche.area == @tiling.floor_cells
+  start = Start { layout: @layout, tiling: @tiling.value, grid: @grid }
+  shortcuts.settle(start, edit field, :from_drains).avalanche.area == @tiling.floor_cells
 }
 
 // Pours in a load, and topples until no cell has four chips.
@@ -62,7 +73,7 @@ pub fn Pile.settle(edit self, load: Load) -> (Avalanche, Undo) {
     return (Avalanche {}, :one_chip(drop.x, drop.y))
   }
 
-  @apply(start.settle(edit @field, load))
+  @apply(shortcuts.settle(start, edit @field, load))
 }
 
 fn Pile.apply(edit self, take outcome: Outcome) -> (Avalanche, Undo) {

@@ -1,3 +1,4 @@
+import random
 import ./move { Drop }
 
 test "a move saves only the blocks that it changed" {
@@ -10,4 +11,40 @@ test "a move saves only the blocks that it changed" {
   pile = Pile.new(Layout.rectangle(128, 128))
   _ = pile.settle(:everywhere(3))
   expect pile.settle(:from_drains).1 is :flips(Patch { changes: [], .. })
+}
+
+// A layout of up to 3 by 2 tiles. Its thin walls are the kind that a halved sketch loses.
+fn any_layout(edit rng: random.Rng) -> Layout {
+  (width, height) = (1 + rng.below(70), 1 + rng.below(40))
+  (wall_x, door_y, drain_x) = (rng.below(2 * width), rng.below(height), rng.below(2 * width))
+  Layout.new(width, height, :drain, (x, y) => {
+    if x == wall_x and y != door_y {
+      :wall
+    } else if x == drain_x and y % 5 == 0 {
+      :drain
+    } else {
+      :floor
+    }
+  })
+}
+
+test "the guessed identity is the plain one" (seed: u32) {
+  set_time_limit(120s)
+  var rng = random.new(seed)
+  layout = any_layout(edit rng)
+  var plain = Pile.new(layout)
+  plain.settle_twice_to_identity()
+  expect Pile.identity(layout).grid == plain.grid
+}
+
+test "a heap that's too tall to guess still settles" {
+  set_time_limit(120s)
+  layout = Layout.new(40, 3, :wall, (x, y) => if x + y == 0 { :drain } else { :floor })
+  var whole = Pile.new(layout), parts = Pile.new(layout)
+  (avalanche, _) = whole.settle(:drops([Drop { x: 39, y: 1, chips: 1 << 26 }]))
+  (all, _) = parts.settle(:drops([Drop { x: 39, y: 1, chips: 1 << 27 }]))
+  expect whole.settle(:drops([Drop { x: 39, y: 1, chips: 1 << 26 }])).0.topplings
+      + avalanche.topplings
+    == all.topplings
+  expect whole.grid == parts.grid
 }

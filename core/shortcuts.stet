@@ -1,0 +1,126 @@
+// Chooses how to work out a move: whether to fold it, and whether to guess. The choice changes only
+// how long it takes.
+
+import ./avalanche { Bounds }
+import ./field { Field }
+import ./fold { Fold }
+import ./grid { side }
+import ./move { Drop, Load, Outcome, Start }
+import ./sketch
+
+// Pours in a load, and topples until no cell has four chips.
+pub fn settle(start: Start, edit field: Field, load: Load) -> Outcome {
+  if big_area(start, load) is some(area)
+      and try_folds(start, edit field, load, area) is some(outcome) {
+    return outcome
+  }
+
+  try_folds(start, edit field, load, none) else panic("a move with no fold and no guess can't fail")
+}
+
+// Turns an empty board into the identity, unless the numbers are too large for a guess. The
+// avalanche is the one that adding the identity sets off on any recurring board.
+pub fn find_identity(start: Start, edit field: Field) -> Outcome? {
+  try_folds(start, edit field, :identity, whole_area(start))
+}
+
+// Attempts a move in each fold that's likely, and then in none. It guesses in `area`, if there is
+// one.
+fn try_folds(start: Start, edit field: Field, load: Load, area: Bounds?) -> Outcome? {
+  for fold in likely_folds(start, load) {
+    // A guess isn't exactly symmetric in a diagonal.
+    if fold.has_diagonal and area is not none { continue }
+    if start.attempt(edit field, load, fold, area) is some(outcome) { return outcome }
+  }
+
+  start.attempt(edit field, load, none, area)
+}
+
+// A smaller heap, or a board of fewer tiles, settles in about the time that it takes to fold it.
+const least_folded_heap = 2048
+const least_folded_tiles = 4
+
+// The folds that the load is symmetric in. Whether the board is too is found out along the way.
+fn likely_folds(start: Start, load: Load) -> List<Fold> {
+  match load {
+    :drops([drop]) if drop.chips >= least_folded_heap => Fold.all(2 * drop.x, 2 * drop.y)
+    :drops(_) => []
+    _ if start.grid.columns * start.grid.rows < least_folded_tiles => []
+    else => {
+      folds = Fold.all(start.layout.width - 1, start.layout.height - 1)
+      folds.filter(fold => fold.span_x == fold.span_y or not fold.has_diagonal)
+    }
+  }
+}
+
+fn whole_area(start: Start) -> Bounds {
+  Bounds { left: 0, top: 0, right: start.layout.width - 1, bottom: start.layout.height - 1 }
+}
+
+// Fewer chips than this settle in about the time that it takes to guess.
+const least_guessed_chips = 1 << 15
+
+// The cells that a move is likely to reach, if it's worth a guess. That's so if it's big, and if
+// its own chips decide how it goes, since a halved sketch blurs the pattern of those already there.
+fn big_area(start: Start, load: Load) -> Bounds? {
+  floor_cells = start.tiling.floor_cells
+  chips = match load {
+    :drops(drops) => return area_around(start, drops)
+    :everywhere(each) if each <= sketch.most / 4 => each * floor_cells
+    :board(other) => other.chips
+    else => return none
+  }
+
+  is_dense = i128(start.grid.chips + chips) * 2 > i128(floor_cells) * 5
+  if chips >= least_guessed_chips and chips >= start.grid.chips / 4 and is_dense {
+    whole_area(start)
+  } else {
+    none
+  }
+}
+
+fn area_around(start: Start, drops: [Drop]) -> Bounds? {
+  chips = drops.sum(drop => drop.chips)
+  if not (least_guessed_chips <= chips <= sketch.most / 2) { return none }
+
+  // A heap spreads until there are about 2.3 chips on each cell of a disc.
+  near = within(start, drops, chips.isqrt() * 2 / 5)
+  if cells_in(near) > 2.0 * F64(chips) { return none }  // They're scattered.
+  density = min(density_in(start, near), 2.0)
+  radius = (F64(chips) / (2.3 - density) / 2.6).sqrt().to_int_clamped(0, sketch.most)
+  area = within(start, drops, radius)
+  if density_in(start, area) <= max(2.0, 4.0 * F64(chips) / cells_in(area)) { area } else { none }
+}
+
+fn cells_in(area: Bounds) -> F64 {
+  F64(area.right - area.left + 1) * F64(area.bottom - area.top + 1)
+}
+
+// The part of the board that's within some distance of a rectangle around the drops.
+fn within(start: Start, drops: [Drop], distance: Int) -> Bounds {
+  var area = Bounds { left: drops[0].x, top: drops[0].y, right: drops[0].x, bottom: drops[0].y }
+  for drop in drops {
+    (area.left, area.right) = (min(area.left, drop.x), max(area.right, drop.x))
+    (area.top, area.bottom) = (min(area.top, drop.y), max(area.bottom, drop.y))
+  }
+
+  Bounds {
+    left: max(area.left - distance, 0),
+    top: max(area.top - distance, 0),
+    right: min(area.right + distance, start.layout.width - 1),
+    bottom: min(area.bottom + distance, start.layout.height - 1),
+  }
+}
+
+// The mean chips for each cell, in the blocks that an area touches.
+fn density_in(start: Start, area: Bounds) -> F64 {
+  var chips = 0, blocks = 0
+  for row in area.top / side..=area.bottom / side {
+    for column in area.left / side..=area.right / side {
+      chips += grid.chips_in(start.grid.block(column, row))
+      blocks += 1
+    }
+  }
+
+  F64(chips) / F64(blocks * side * side)
+}
