@@ -5,7 +5,7 @@ pub module
 
 import ./core/avalanche
 import ./core/layout
-import ./core/move { Load }
+import ./core/move
 import ./core/pile { Pile, Undo }
 import ./core/plan
 import ./core/field
@@ -70,8 +70,7 @@ pub fn Board.new(take layout: Layout) -> Board {
 }
 
 // The identity: the one recurring board that leaves every recurring board unchanged when it's added
-// to it. Its own chips count as added, and it has no moves to undo. The time that this takes grows
-// with the square of the number of cells.
+// to it. Its own chips count as added, and it has no moves to undo.
 pub fn Board.identity(take layout: Layout) -> Board {
   pile = Pile.identity(layout)
   added = pile.grid.chips
@@ -140,9 +139,9 @@ pub fn Board.drop_all(edit self, drops: [Drop]) -> ignorable Avalanche fails Mov
     }
   }
 
-  if not hits_drain { return @play(:drops(drops), added, 0) }
+  if not hits_drain { return @record(@pile.settle(:drops(drops)), added, 0) }
   landing = drops.filter(drop => @layout.ground_at(drop.x, drop.y) == :floor)
-  @play(:drops(landing), added, fallen)
+  @record(@pile.settle(:drops(landing)), added, fallen)
 }
 
 // Drops the same number of chips on every floor cell, as one move.
@@ -151,7 +150,7 @@ pub fn Board.drop_everywhere(edit self, chips: Int) -> ignorable Avalanche fails
 
   if chips < 0 { fail :negative_chips }
   added = Int.of(i128(chips) * @pile.tiling.floor_cells + @added) else fail :too_many_chips
-  @play(:everywhere(chips), added, 0)
+  @record(@pile.settle(:everywhere(chips)), added, 0)
 }
 
 // Adds the chips that are on another board, cell by cell, as one move.
@@ -160,16 +159,16 @@ pub fn Board.add(edit self, other: Board) -> ignorable Avalanche fails MoveProbl
 
   if other.layout != @layout { fail :different_layout }
   added = @added.checked_add(other.chips()) else fail :too_many_chips
-  @play(:board(other.pile.grid), added, 0)
+  @record(@pile.add(other.pile), added, 0)
 }
 
-// Makes a move that brings the chips added up to `added`, of which `fallen` went straight down
+// Records a move that brings the chips added up to `added`, of which `fallen` went straight down
 // drains.
-fn Board.play(edit self, load: Load, added: Int, fallen: Int) -> Avalanche {
+fn Board.record(edit self, take made: (Avalanche, Undo), added: Int, fallen: Int) -> Avalanche {
   claim @is_balanced()
   claim @added == added and @drained == old @drained + result.drained
 
-  (settled, undo) = @pile.settle(load)
+  (settled, undo) = take made
   avalanche = Avalanche { ..settled, drained: settled.drained + fallen }
   @history.push_back(PastMove { undo, added: @added, drained: @drained })
   @forget_old_moves()
@@ -196,7 +195,7 @@ pub fn Board.undo(edit self) -> Bool {
 pub fn Board.undo_count(self) -> Size { @history.size }
 
 // Keeps only this many moves for undo, from now on. A new board has no limit. A move is kept as the
-// words that it changed, so a long simulation should set a limit.
+// blocks of 32 by 32 cells that it changed, so a long simulation should set a limit.
 pub fn Board.set_undo_limit(edit self, moves: Size?) {
   @undo_limit = moves
   @forget_old_moves()

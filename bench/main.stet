@@ -85,7 +85,13 @@ fn settles_billions() {
 fn finds_identity() {
   identity = Board.identity(Layout.rectangle(512, 512))
   var board = copy identity
-  board.add(identity)
+  var by_hand = copy identity, drops = List<Drop>()
+  for at in 0..512 * 512 {
+    drops.push(Drop { x: at % 512, y: at / 512, chips: identity.chips_at(at % 512, at / 512) })
+  }
+
+  check(board.add(identity) == by_hand.drop_all(drops), "adding it is like dropping its chips")
+  check(by_hand.has_same_pattern(identity), "its chips change nothing")
   check(identity.is_recurring() and board.has_same_pattern(identity), "it's the identity")
 }
 

@@ -18,6 +18,10 @@ pub type Pile {
   pub readonly tiling: Frozen<Tiling>,
   pub readonly grid: Grid,
   field: Field,
+
+  // If this was made as the identity and hasn't changed since, what adding it to a recurring pile
+  // sets off. That's the same for all of them, since the topplings have to take away its chips.
+  as_identity: Avalanche? = none,
 }
 
 pub fn Pile.new(take layout: Layout) -> Pile {
@@ -32,7 +36,8 @@ pub fn Pile.identity(layout: Layout) -> Pile {
   var pile = Pile.new(layout)
   start = Start { layout: pile.layout, tiling: pile.tiling.value, grid: pile.grid }
   if shortcuts.find_identity(start, edit pile.field) is some(outcome) {
-    _ = pile.apply(outcome)
+    outcome.patch.flip(edit pile.grid)
+    pile.as_identity = outcome.avalanche
     return pile
   }
 
@@ -65,6 +70,7 @@ pub fn Pile.is_recurring(self) -> Bool {
 
 // Pours in a load, and topples until no cell has four chips.
 pub fn Pile.settle(edit self, load: Load) -> (Avalanche, Undo) {
+  @as_identity = none
   start = Start { layout: @layout, tiling: @tiling.value, grid: @grid }
   if load is :drops([drop]) and drop.chips == 1 {
     chips = @grid.chips_at(drop.x, drop.y)
@@ -74,6 +80,15 @@ pub fn Pile.settle(edit self, load: Load) -> (Avalanche, Undo) {
   }
 
   @apply(shortcuts.settle(start, edit @field, load))
+}
+
+// Pours in the chips of another pile with the same layout.
+pub fn Pile.add(edit self, other: Pile) -> (Avalanche, Undo) {
+  if other.as_identity is some(avalanche) and @is_recurring() {
+    return (avalanche, :flips(Patch { changes: [], fold: none }))
+  }
+
+  @settle(:board(other.grid))
 }
 
 fn Pile.apply(edit self, take outcome: Outcome) -> (Avalanche, Undo) {

@@ -1,10 +1,14 @@
 import random
-import sandpile { Board, Layout }
+import sandpile { Board, Drop, Layout }
 import ./model { cells_of, drops_by_cell }
 import ./worlds { World }
 
 fn identity_cells(width: Int, height: Int) -> List<Int> {
   cells_of(Board.identity(Layout.rectangle(width, height)))
+}
+
+fn drops_of(board: Board) -> List<Drop> {
+  drops_by_cell(board.layout, (x, y) => board.chips_at(x, y))
 }
 
 // These are the published identities of the smallest squares.
@@ -30,8 +34,21 @@ test "the identity leaves a recurring board unchanged" (seed: u32) {
   board.drop_all(world.drops(edit rng, 8))
   expect board.is_recurring()
   before = board
-  expect board.add(identity).drained == identity.chips()
-  expect board.has_same_pattern(before)
+  var by_hand = copy board
+  avalanche = board.add(identity)
+  expect avalanche.drained == identity.chips() and board.has_same_pattern(before)
+
+  // `add` knows the answer without toppling, so the chips are dropped too.
+  expect by_hand.drop_all(drops_of(identity)) == avalanche and by_hand.has_same_pattern(before)
+  expect board.undo() and board.has_same_pattern(before) and board.added == before.added
+}
+
+test "an identity that has been played on is added like any other board" {
+  var played = Board.identity(Layout.rectangle(3, 3)), board = Board.new(played.layout)
+  board.drop_everywhere(3)
+  played.drop(1, 1)
+  board.add(played)
+  expect cells_of(board) == [1, 3, 1, 3, 0, 3, 1, 3, 1]
 }
 
 // Counts the recurring boards among all the settled ones, which is the number of ways to join every
@@ -44,8 +61,10 @@ fn count_recurring(layout: Layout) -> Int {
     var board = Board.new(layout)
     board.drop_all(drops)
     before = board
-    board.add(identity)
+    var by_hand = copy board
+    expect board.add(identity) == by_hand.drop_all(drops_of(identity))
     expect board.has_same_pattern(before) == before.is_recurring()
+    expect by_hand.has_same_pattern(board)
     if before.is_recurring() { count += 1 }
   }
 
