@@ -5,11 +5,12 @@
 // they always read its outflow before its next turn replaces that.
 
 import hint
+import ./calm
 import ./grid { Block }
 import ./lanes { Color, Plane, any_of, blank }
 import ./mirror as mirrors { Mirror, Mirrors }
 import ./terrain as ground { Terrain }
-import ./turns { Half, Inflow, Outflow, Tall, Throws, Tile, WideInflow, no_outflow }
+import ./turns { Half, Inflow, Outflow, Tall, Throws, Tile, WideInflow, no_outflow, tally_width }
 
 // A tile's column and row. A frame of tiles around the board counts too, so either may be -1.
 pub data Place { column: Int, row: Int }
@@ -56,6 +57,10 @@ pub type Field {
   pub readonly tiles: List<Tile> = [[Half {}; 2]],
   outflows: List<Outflow> = [no_outflow],
   scratch: List<Throws> = [],
+
+  // How many turns in a row have toppled no cell twice. After enough, the rest of the move is calm.
+  calm_turns: Size = 0,
+  is_calm: Bool = false,
 }
 
 // The tiles that wait for a turn are `items[head..tail]`.
@@ -219,22 +224,11 @@ fn Visit.widened(edit self) -> edit Tall {
 }
 
 // Starts a move by dropping one chip on a cell of an open tile, which has three.
-pub inline fn Field.spark(edit self, place: Place, x: Size, y: Size, terrains: [Terrain]) {
-  cell = lanes.only(x, y)
-  var sparks = [blank, blank]
-  for k in 0..lanes.words {
-    sparks[0][k] = if (x + y) % 2 == 0 { cell[k] } else { 0 }
-    sparks[1][k] = cell[k] ^ sparks[0][k]
-  }
-
+pub inline fn Field.spark(edit self, place: Place, x: Size, y: Size) {
   at = @post_of(place)
-  edit half = @tiles[@posts[at].slot][(x + y) % 2]
-  for k in 0..lanes.words {
-    (half.ones[k], half.twos[k]) = (half.ones[k] & ~cell[k], half.twos[k] & ~cell[k])
-  }
-
+  calm.add_fourth_chip(edit @tiles[@posts[at].slot], x, y)
+  @is_calm = true
   @wake(at, own_throws)
-  @run_narrow(terrains, sparks)
 }
 
 // Runs the move until it has settled, or needs a tile. The caller then opens or closes that, and
@@ -247,60 +241,103 @@ pub inline fn Field.run(edit self, terrains: [Terrain]) -> Place? {
       return Place { column: at % @stride - 1, row: at / @stride - 1 }
     }
 
-    if post.news >> wide_shift == 0 {
-      @run_narrow(terrains, [blank, blank])
-    } else {
+    if @is_calm {
+      @run_calm(terrains)
+    } else if post.news >> wide_shift != 0 {
       @run_wide(terrains)
+    } else if @is_calming() {
+      @become_calm(terrains)
+    } else {
+      @run_narrow(terrains)
     }
   }
 
   none
 }
 
-// Runs narrow turns for as long as the next tile is ready for one.
-simd fn Field.run_narrow(edit self, terrains: [Terrain], first_sparks: [Plane; 2]) {
-  var sparks = copy first_sparks
+// Whether no cell has toppled twice in a turn for so long that no outflow of such a turn is unread.
+inline fn Field.is_calming(self) -> Bool { @calm_turns > @visits.size + 16 }
+
+simd fn Field.become_calm(edit self, terrains: [Terrain]) {
+  for slot, visit in @visits { calm.land(edit @tiles[slot], terrains[visit.terrain]) }
+  @is_calm = true
+}
+
+// Runs calm turns for as long as the next tile is open.
+simd fn Field.run_calm(edit self, terrains: [Terrain]) {
   while @queue.head < @queue.tail {
+    at = @queue.items[@queue.head]
+    Post { slot, news } = @posts[at]
+    if slot == 0 { return }
+    @queue.head += 1
+    @posts[at].news = 0
+
+    inflow = inflow_from(@outflows, @sources(at, news))
+    edit visit = @visits[slot]
+    edit tile = @tiles[slot]
+    (even, odd) = calm.turn(edit tile, inflow, terrains[visit.terrain])
+    (@outflows[slot][0][0], @outflows[slot][1][0]) = (even, odd)
+    keep_carries(edit tile, edit visit, tile[0].count([even]), tile[1].count([odd]))
+    var crossed = crossings(even, odd)
+    if not is_still(tile, false) { crossed |= own_throws }
+    if visit.is_mirrored { crossed = @reflect<1>(at, slot, crossed) }
+    @spread(at, crossed)
+  }
+}
+
+// Runs narrow turns for as long as the next tile is ready for one.
+simd fn Field.run_narrow(edit self, terrains: [Terrain]) {
+  while @queue.head < @queue.tail and not @is_calming() {
     at = @queue.items[@queue.head]
     Post { slot, news } = @posts[at]
     if slot == 0 or news >> wide_shift != 0 { return }
     @queue.head += 1
     @posts[at].news = 0
 
-    inflow = Inflow {
-      north: @outflows[@source(at, news, :north)],
-      south: @outflows[@source(at, news, :south)],
-      west: @outflows[@source(at, news, :west)],
-      east: @outflows[@source(at, news, :east)],
-    }
-
+    inflow = inflow_from(@outflows, @sources(at, news))
     edit visit = @visits[slot]
     edit tile = @tiles[slot]
     terrain = terrains[visit.terrain]
     outflow = if visit.is_smooth {
-      turns.narrow_turn(edit tile, inflow, sparks, terrain, true)
+      turns.narrow_turn(edit tile, inflow, terrain, true)
     } else {
-      turns.narrow_turn(edit tile, inflow, sparks, terrain, false)
+      turns.narrow_turn(edit tile, inflow, terrain, false)
     }
 
-    sparks = [blank, blank]
     @outflows[slot] = outflow
-    carries = [tile[0].count(outflow[0]), tile[1].count(outflow[1])]
-    if not lanes.is_blank(lanes.either(carries[0], carries[1])) {
-      hint.cold_path()
-      widen_tally(edit tile, edit visit.widened(), carries)
-    }
-
+    keep_carries(edit tile, edit visit, tile[0].count(outflow[0]), tile[1].count(outflow[1]))
+    repeats = lanes.either(any_of(outflow[0][1..]), any_of(outflow[1][1..]))
+    @calm_turns = (@calm_turns + 1) * Int(lanes.is_blank(repeats))
     var crossed = crossings(any_of(outflow[0]), any_of(outflow[1]))
     if not is_still(tile, visit.is_smooth) { crossed |= own_throws }
-    if visit.is_mirrored { crossed = @reflect(at, slot, crossed) }
+    if visit.is_mirrored { crossed = @reflect<3>(at, slot, crossed) }
     @spread(at, crossed)
   }
 }
 
-// The slot whose outflow comes in from one side.
+// The slots whose outflows come in from each side, which is slot 0 where there's none.
+inline fn Field.sources(self, at: Int, news: u32) -> [u32; 4] {
+  [
+    @source(at, news, :north),
+    @source(at, news, :south),
+    @source(at, news, :west),
+    @source(at, news, :east),
+  ]
+}
+
 inline fn Field.source(self, at: Int, news: u32, side: Side) -> u32 {
   @posts[at + step_to(side, @stride)].slot *% ((news >> Int(side)) & 1)
+}
+
+inline fn inflow_from(outflows: [Outflow], slots: [u32; 4]) -> Inflow {
+  from outflows
+
+  Inflow {
+    north: outflows[slots[0]],
+    south: outflows[slots[1]],
+    west: outflows[slots[2]],
+    east: outflows[slots[3]],
+  }
 }
 
 // Whether no chips are in the air. Those of the first color have landed, unless a wall was there.
@@ -310,13 +347,23 @@ inline fn is_still(tile: Tile, is_smooth: Bool) -> Bool {
   lanes.is_blank(thrown)
 }
 
-// Moves a tally that has overflowed into wider lanes.
-fn widen_tally(edit tile: Tile, edit tall: Tall, carries: [Plane; 2]) {
+// Moves a tally into wider lanes if it has overflowed.
+inline fn keep_carries(edit tile: Tile, edit visit: Visit, even: Plane, odd: Plane) {
+  if not lanes.is_blank(lanes.either(even, odd)) {
+    hint.cold_path()
+    widen_tally(edit tile, edit visit.widened(), [even, odd])
+  }
+}
+
+simd fn widen_tally(edit tile: Tile, edit tall: Tall, carries: [Plane; 2]) {
   hint.no_inline()
   for color, edit half in tile {
-    var tally = copy half.tally[..]
-    tally.push(carries[color])
-    lanes.add(edit tall.tally[color], tally)
+    lanes.add_by(edit tall.tally[color], tally_width + 1, at => if at < tally_width {
+      half.tally[at]
+    } else {
+      carries[color]
+    })
+
     half.tally = Half {}.tally
   }
 }
@@ -336,27 +383,24 @@ inline fn crossings(even: Plane, odd: Plane) -> u32 {
     | (u32(lanes.words_with(cells, 1 << 31) != 0) << Int(Side.east))
 }
 
-// Gives a tile's images the lowest plane of its outflow, and returns what's left for `spread`.
-inline fn Field.reflect(edit self, at: Int, slot: Size, crossed: u32) -> u32 {
+// Gives a tile's images the lowest plane of its outflow, whose counts are `n` bits wide. Returns
+// what's left for `spread`.
+inline fn Field.reflect<n>(edit self, at: Int, slot: Size, crossed: u32) -> u32 {
   var left = crossed
   place = @visits[slot].place
   if @image_at(place, :west) is not none {
-    image = mirrors.image(:west, @outflows[slot])
-    @outflows[@posts[at - 1].slot] = image
-    comes_back = lanes.words_with(lanes.either(any_of(image[0]), any_of(image[1])), 1 << 31) != 0
+    comes_back = lanes.words_with(@copy_to_image<n>(slot, at - 1, :west), 1 << 31) != 0
     left = (left & ~through(:west)) | (u32(comes_back) << (Int(Side.west) + echo_shift))
   }
 
   if @image_at(place, :north) is not none {
-    image = mirrors.image(:north, @outflows[slot])
-    @outflows[@posts[at - @stride].slot] = image
-    comes_back = not lanes.is_blank(lanes.either(any_of(image[0]), any_of(image[1])))
+    comes_back = not lanes.is_blank(@copy_to_image<n>(slot, at - @stride, :north))
     left = (left & ~through(:north)) | (u32(comes_back) << (Int(Side.north) + echo_shift))
   }
 
   if @image_at(place, :diagonal) is not none {
     // Each tile on the diagonal gets as much from the image as it does from the tile.
-    @outflows[@posts[at - @stride + 1].slot] = mirrors.image(:diagonal, @outflows[slot])
+    _ = @copy_to_image<n>(slot, at - @stride + 1, :diagonal)
     @wake(at - @stride, ((left >> Int(Side.north)) & either_width) << Int(Side.east))
     @wake(at + 1, ((left >> Int(Side.east)) & either_width) << Int(Side.north))
   } else if @mirrors.diagonal and place.column == place.row {
@@ -364,6 +408,19 @@ inline fn Field.reflect(edit self, at: Int, slot: Size, crossed: u32) -> u32 {
   }
 
   left
+}
+
+// Returns the cells of either color that are set in the image.
+inline fn Field.copy_to_image<n>(edit self, slot: Size, image_at: Int, mirror: Mirror) -> Plane {
+  var cells = blank
+  image = @posts[image_at].slot
+  for bit in 0..n {
+    (even, odd) = mirrors.image_of(mirror, @outflows[slot][0][bit], @outflows[slot][1][bit])
+    (@outflows[image][0][bit], @outflows[image][1][bit]) = (even, odd)
+    cells = lanes.either(cells, lanes.either(even, odd))
+  }
+
+  cells
 }
 
 // Wakes the neighbors that a turn threw into, and then the tile itself. `crossed` is like news, but
@@ -400,6 +457,8 @@ simd fn Field.run_wide(edit self, terrains: [Terrain]) {
   @queue.head += 1
   @posts[at].news = 0
 
+  @calm_turns = 0
+
   var tall = @visits[slot].tall.take() else Box.of(Tall {})
   inflow = WideInflow {
     north: wide_outflow(@visits, @outflows, @source(at, news, :north), news, :north),
@@ -424,7 +483,7 @@ simd fn Field.run_wide(edit self, terrains: [Terrain]) {
   if not is_still(tile, is_smooth) { crossed |= own_throws }
   if not tall.thrown.is_empty() { crossed |= own_throws << wide_shift }
   if @visits[slot].is_mirrored {
-    crossed = @reflect(at, slot, crossed)
+    crossed = @reflect<3>(at, slot, crossed)
     if tall.outflow.size > 1 { crossed |= @reflect_wide(slot, tall.outflow) }
   }
 
@@ -480,6 +539,6 @@ pub fn Field.clear(edit self) {
   @tiles.truncate(1)
   @outflows.truncate(1)
   @closed.clear()
-  @mirrors = Mirrors {}
+  (@mirrors, @calm_turns, @is_calm) = (Mirrors {}, 0, false)
   (@queue.head, @queue.tail) = (0, 0)
 }

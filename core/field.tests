@@ -42,8 +42,10 @@ test "a heap opens only the tiles that it reaches, and widens only its own" {
 test "a spark topples its cell once" {
   var field = Field.new(3, 3)
   y = each(0, 1)
-  field.open(middle, empty, [open_floor], 0)
-  field.spark(middle, 31, y, [open_floor])
+  var three = copy empty
+  (three[0][y], three[1][y]) = (1 << 31, 1 << 31)
+  field.open(middle, three, [open_floor], 0)
+  field.spark(middle, 31, y)
   field.settle()
   expect count_at(field.tiles[1][(31 + y) % 2].tally, 31, y) == 1
   expect field.chips() == 4 and field.visits.size == 4 - y

@@ -21,7 +21,8 @@ pub inline fn image(mirror: Mirror, outflow: Outflow) -> Outflow {
   [[ones.0, twos.0, fours.0], [ones.1, twos.1, fours.1]]
 }
 
-inline fn image_of(mirror: Mirror, even: Plane, odd: Plane) -> (Plane, Plane) {
+// The same for one bit of the counts.
+pub inline fn image_of(mirror: Mirror, even: Plane, odd: Plane) -> (Plane, Plane) {
   match mirror {
     :west => (second_column_last(even), second_column_last(odd))
     :north => ([even[0]; words], [odd[0]; words])  // The last row is a copy of the second.

@@ -47,7 +47,7 @@ pub simd fn Start.spark(self, edit field: Field, x: Size, y: Size) -> Outcome {
   var move = Move { start: self, load: :drops([]), fold: none }
   place = Place { column: x / side, row: y / side }
   _ = move.open(edit field, place)
-  field.spark(place, x, y, @tiling.terrains)
+  field.spark(place, x, y)
   _ = move.run(edit field)
   outcome = move.outcome(field, none)
   field.clear()

@@ -20,6 +20,7 @@ pub data Half {
   twos: Plane = blank,
 
   // The cells that toppled in the last round, whose chips are still in the air inside the tile.
+  // Once a move is calm, it's the cells that have four chips more than their ones and twos.
   thrown: Plane = blank,
 
   // How often each cell has toppled, apart from what has been moved to a Tall.
@@ -37,10 +38,10 @@ pub const no_outflow: Outflow = [[blank; 3]; 2]
 pub data Inflow { north: read Outflow, south: read Outflow, west: read Outflow, east: read Outflow }
 
 // Which cells have a neighbor that's set, for each of their four neighbors.
-data Around { left: Plane, right: Plane, partner: Plane, outer: Plane }
+pub data Around { left: Plane, right: Plane, partner: Plane, outer: Plane }
 
 // Lines up the other color's planes, from a tile and the four around it, with the cells of `color`.
-inline fn around(
+pub inline fn around(
   color: Color,
   here: Plane,
   north: Plane,
@@ -67,7 +68,7 @@ inline fn around(
 }
 
 // A wall throws nothing, so its place is free for the cell's own last throw.
-inline fn Around.bounce(edit self, own: Plane, masks: Masks) {
+pub inline fn Around.bounce(edit self, own: Plane, masks: Masks) {
   for k in 0..words {
     @left[k] |= own[k] & masks.left_wall[k]
     @right[k] |= own[k] & masks.right_wall[k]
@@ -124,12 +125,11 @@ inline fn Narrow.round(
   (@thrown[0], @thrown[1])
 }
 
-// Runs a narrow turn, and returns its outflow, which it doesn't tally. The cells of `sparks` topple
-// in the first round, whatever they hold. Pass `is_smooth` as a literal, to get a loop for each.
+// Runs a narrow turn, and returns its outflow, which it doesn't tally. Pass `is_smooth` as a
+// literal, to get a loop for each.
 pub inline fn narrow_turn(
   edit tile: Tile,
   inflow: Inflow,
-  sparks: [Plane; 2],
   terrain: Terrain,
   is_smooth: Bool,
 ) -> Outflow {
@@ -141,11 +141,7 @@ pub inline fn narrow_turn(
 
   // A cell can take only one chip from each side in a round. So the inflow's ones come in the first
   // round, its twos in each of the next two, and its fours in each of the last four.
-  now.topple(0, inflow, 0, terrain, is_smooth)
-  now.thrown[0] = lanes.either(now.thrown[0], sparks[0])
-  now.topple(1, inflow, 0, terrain, is_smooth)
-  now.thrown[1] = lanes.either(now.thrown[1], sparks[1])
-  first = (now.thrown[0], now.thrown[1])
+  first = now.round(inflow, 0, terrain, is_smooth)
   second = now.round(inflow, 1, terrain, is_smooth)
   (ones_of_three, early_twos) = add_pairs(first, second, now.round(inflow, 1, terrain, is_smooth))
   fourth = now.round(inflow, 2, terrain, is_smooth)
@@ -172,14 +168,13 @@ inline fn add_pairs(
   ((even.0, odd.0), (even.1, odd.1))
 }
 
-// Adds a narrow turn's topplings to the tally, and returns the carry that doesn't fit in it.
-pub inline fn Half.count(edit self, topplings: [Plane; 3]) -> Plane {
+// Adds a turn's topplings to the tally, and returns the carry that doesn't fit in it.
+pub inline fn Half.count<n>(edit self, topplings: [Plane; n]) -> Plane {
   var carry = blank
-  for at in 0..3 {
-    (@tally[at], carry) = add_planes(@tally[at], topplings[at], carry)
+  for at in 0..tally_width {
+    (@tally[at], carry) = add_planes(@tally[at], if at < n { topplings[at] } else { blank }, carry)
   }
 
-  for at in 3..tally_width { (@tally[at], carry) = add_planes(@tally[at], blank, carry) }
   carry
 }
 

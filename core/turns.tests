@@ -66,7 +66,7 @@ test "a narrow turn agrees with a wide one" (seed: u32, is_smooth: Bool) {
   var wide = copy narrow, tall = Tall {}, scratch = List<Throws>()
   terrain = [Masks { floor }; 2]
   still = Inflow { north: no_outflow, south: no_outflow, west: no_outflow, east: no_outflow }
-  outflow = narrow_turn(edit narrow, still, [blank; 2], terrain, is_smooth)
+  outflow = narrow_turn(edit narrow, still, terrain, is_smooth)
   wide_turn(edit wide, edit tall, edit scratch, no_inflow, terrain, is_smooth)
   expect wide == narrow and tall.outflow == [outflow] and tall.thrown.is_empty()
   for color in 0..2 { expect tall.tally[color] == outflow[color][..] + [blank] }
@@ -77,7 +77,7 @@ test "a narrow turn takes in all of its inflow" {
   var tile = [Half {}; 2], east = copy no_outflow
   for at, plane in uniform(only(0, 9), chips) { east[1][at] = plane }
   inflow = Inflow { north: no_outflow, south: no_outflow, west: no_outflow, east }
-  outflow = narrow_turn(edit tile, inflow, [blank; 2], open_floor, true)
+  outflow = narrow_turn(edit tile, inflow, open_floor, true)
   expect count_at([tile[0].ones, tile[0].twos], 31, 9) == chips % 4
   expect count_at(outflow[0], 31, 9) == chips / 4
 }
