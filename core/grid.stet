@@ -1,5 +1,7 @@
 // Stores the chips of a settled board, at two bits for each cell, in blocks of 32 by 32.
 
+import arrays
+
 pub const side = 32
 
 // A bit for each cell of a block. It has a word for each row, whose lowest bit is on the left.
@@ -17,7 +19,10 @@ pub type Grid {
 
   // How many chips there are. It's counted from the bits that change.
   pub readonly chips: Int,
-  blocks: List<Block>,
+
+  // A word for each row of each block. A cell's two bits are side by side, so that it's quick to
+  // read. The even columns are in the low half, and the odd ones in the high half.
+  words: List<u64>,
 }
 
 Grid is Equal
@@ -25,55 +30,79 @@ Grid is Equal
 // An empty grid that has room for this many cells.
 pub fn Grid.new(width: Size, height: Size) -> Grid {
   (columns, rows) = (width.ceil_div(side), height.ceil_div(side))
-  Grid { columns, rows, chips: 0, blocks: List.filled(columns * rows, empty) }
+  Grid { columns, rows, chips: 0, words: List.filled(columns * rows * side, u64(0)) }
 }
 
-pub inline fn Grid.block(self, column: Size, row: Size) -> read Block {
-  @blocks[row * @columns + column]
+inline fn Grid.start_of(self, column: Size, row: Size) -> Int { (row * @columns + column) * side }
+
+const even_columns: u32 = 0x5555_5555
+
+inline fn packed(ones: u32, twos: u32) -> u64 {
+  even = (ones & even_columns) | ((twos <<% 1) & ~even_columns)
+  odd = ((ones >> 1) & even_columns) | (twos & ~even_columns)
+  u64(even) | (u64(odd) << 32)
+}
+
+// Where the lower of a column's two bits is in a word.
+inline fn position_of(x: Size) -> Int { x % side / 2 * 2 + x % 2 * 32 }
+
+// Multiplying by one of these moves a column's bits to the top of a word. That's quicker than a
+// shift by a variable, in a caller that's built for any x86-64.
+const lifts: [u64; side] = arrays.filled_by(x => u64(1) << (62 - position_of(x)))
+
+pub inline fn Grid.block(self, column: Size, row: Size) -> Block {
+  start = @start_of(column, row)
+  words = @words[start..start + side]
+  var even = no_cells, odd = no_cells, ones = no_cells, twos = no_cells
+  for y in 0..side {
+    (even[y], odd[y]) = (u32.wrap(words[y]), u32(words[y] >> 32))
+  }
+
+  for y in 0..side {
+    ones[y] = (even[y] & even_columns) | ((odd[y] <<% 1) & ~even_columns)
+    twos[y] = ((even[y] >> 1) & even_columns) | (odd[y] & ~even_columns)
+  }
+
+  [ones, twos]
 }
 
 pub inline fn Grid.chips_at(self, x: Size, y: Size) -> Int {
   claim 0 <= result <= 3
 
-  block = @block(x / side, y / side)
-  (ones, twos) = (block[0][y % side], block[1][y % side])
-  Int((ones >> (x % side)) & 1) + 2 * Int((twos >> (x % side)) & 1)
+  // The first line doesn't depend on x, so a caller's loop along a row does it once.
+  line = @words[@start_of(0, y / side) + y % side..]
+  Int((line[x & -side] *% lifts[x % side]) >> 62)
 }
 
 pub fn Grid.set(edit self, x: Size, y: Size, chips: Int) {
   require 0 <= chips <= 3
 
   before = @chips_at(x, y)
-  edit block = @blocks[y / side * @columns + x / side]
-  for bit in 0..2 {
-    block[bit][y % side] ^= u32(((before ^ chips) >> bit) & 1) << (x % side)
-  }
-
+  @words[@start_of(x / side, y / side) + y % side] ^= u64(before ^ chips) << position_of(x)
   @chips += chips - before
 }
 
 // Flips the given bits of one block. Doing that again takes it back.
 pub inline fn Grid.flip(edit self, column: Size, row: Size, flips: Block) {
-  edit block = @blocks[row * @columns + column]
-  var gain: i32 = 0
+  start = @start_of(column, row)
+  edit words = @words[start..start + side]
+  var gain: u64 = 0
   for y in 0..side {
-    before = chips_in_row(block[0][y], block[1][y])
-    block[0][y] ^= flips[0][y]
-    block[1][y] ^= flips[1][y]
-    gain = gain +% (chips_in_row(block[0][y], block[1][y]) - before)
+    before = words[y]
+    words[y] = before ^ packed(flips[0][y], flips[1][y])
+    gain = gain +% chips_in_word(words[y]) -% chips_in_word(before)
   }
 
-  @chips += gain
+  @chips += Int.wrap(gain)
 }
 
-pub simd fn chips_in(block: Block) -> Int {
-  var chips: i32 = 0
-  for y in 0..side { chips = chips +% chips_in_row(block[0][y], block[1][y]) }
-  chips
+inline fn chips_in_word(word: u64) -> u64 {
+  u64(word.count_ones()) + u64((word & 0xaaaa_aaaa_aaaa_aaaa).count_ones())
 }
 
-inline fn chips_in_row(ones: u32, twos: u32) -> i32 {
-  i32(ones.count_ones()) + 2 * i32(twos.count_ones())
+pub simd fn Grid.chips_in(self, column: Size, row: Size) -> Int {
+  start = @start_of(column, row)
+  Int(@words[start..start + side].sum(word => chips_in_word(word)))
 }
 
 // The bits that differ between two blocks.

@@ -117,7 +117,7 @@ fn density_in(start: Start, area: Bounds) -> F64 {
   var chips = 0, blocks = 0
   for row in area.top / side..=area.bottom / side {
     for column in area.left / side..=area.right / side {
-      chips += grid.chips_in(start.grid.block(column, row))
+      chips += start.grid.chips_in(column, row)
       blocks += 1
     }
   }
