@@ -25,7 +25,7 @@ pub type Guess {
   margin: Int,
 }
 
-// Makes a guess, unless the numbers are too large.
+// Makes a guess, unless the numbers are too large, or the halved sketch is too unlike this one.
 pub fn Guess.new(take sketch: Sketch, origin: Place, is_identity: Bool) -> Guess? {
   // allow(deep-input): each level halves the sketch.
   var margin = 1
@@ -34,8 +34,7 @@ pub fn Guess.new(take sketch: Sketch, origin: Place, is_identity: Bool) -> Guess
   } else {
     var half = try Guess.new(sketch.halved(), Place { column: 0, row: 0 }, is_identity)
     needed = try half.solve()
-    if not sketch.guess_from(half.sketch) { return none }
-    if not sketch.smooth() { sketch.guess_nothing() }
+    if not (sketch.guess_from(half.sketch) and sketch.smooth()) { return none }
 
     // Errors grow about as fast as the scale does.
     margin = max(needed, 0) * 5 / 2 + 2 * (sketch.columns + sketch.rows)

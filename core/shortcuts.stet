@@ -18,10 +18,11 @@ pub fn settle(start: Start, edit field: Field, load: Load) -> Outcome {
   try_folds(start, edit field, load, none) else panic("a move with no fold and no guess can't fail")
 }
 
-// Turns an empty board into the identity, unless the numbers are too large for a guess. The
-// avalanche is the one that adding the identity sets off on any recurring board.
+// Turns an empty board into the identity, if a guess is worth it and can be made. The avalanche is
+// the one that adding the identity sets off on any recurring board.
 pub fn find_identity(start: Start, edit field: Field) -> Outcome? {
-  try_folds(start, edit field, :identity, whole_area(start))
+  area = whole_area(start)
+  if is_narrow(area) { none } else { try_folds(start, edit field, :identity, area) }
 }
 
 // Attempts a move in each fold that's likely, and then in none. It guesses in `area`, if there is
@@ -60,23 +61,26 @@ fn whole_area(start: Start) -> Bounds {
 // Fewer chips than this settle in about the time that it takes to guess.
 const least_guessed_chips = 1 << 15
 
+// With more chips than this for each cell, a guess is too far out to mend.
+const most_guessed_density = 100
+
+// So little can pile up in a narrow area that a guess doesn't pay.
+fn is_narrow(area: Bounds) -> Bool { min(area.right - area.left, area.bottom - area.top) < side }
+
 // The cells that a move is likely to reach, if it's worth a guess. That's so if it's big, and if
 // its own chips decide how it goes, since a halved sketch blurs the pattern of those already there.
 fn big_area(start: Start, load: Load) -> Bounds? {
   floor_cells = start.tiling.floor_cells
   chips = match load {
     :drops(drops) => return area_around(start, drops)
-    :everywhere(each) if each <= sketch.most / 4 => each * floor_cells
+    :everywhere(each) if each <= most_guessed_density => each * floor_cells
     :board(other) => other.chips
     else => return none
   }
 
   is_dense = i128(start.grid.chips + chips) * 2 > i128(floor_cells) * 5
-  if chips >= least_guessed_chips and chips >= start.grid.chips / 4 and is_dense {
-    whole_area(start)
-  } else {
-    none
-  }
+  is_big = chips >= least_guessed_chips and chips >= start.grid.chips / 4 and is_dense
+  if is_big and not is_narrow(whole_area(start)) { whole_area(start) } else { none }
 }
 
 fn area_around(start: Start, drops: [Drop]) -> Bounds? {
@@ -89,7 +93,9 @@ fn area_around(start: Start, drops: [Drop]) -> Bounds? {
   density = min(density_in(start, near), 2.0)
   radius = (F64(chips) / (2.3 - density) / 2.6).sqrt().to_int_clamped(0, sketch.most)
   area = within(start, drops, radius)
-  if density_in(start, area) <= max(2.0, 4.0 * F64(chips) / cells_in(area)) { area } else { none }
+  added = F64(chips) / cells_in(area)
+  if is_narrow(area) or added > most_guessed_density { return none }
+  if density_in(start, area) <= max(2.0, 4.0 * added) { area } else { none }
 }
 
 fn cells_in(area: Bounds) -> F64 {
