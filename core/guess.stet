@@ -135,7 +135,8 @@ pub fn Guess.tally_at(self, place: Place, terrain: Terrain) -> [List<Plane>; 2]?
 // Turns the numbers of some cells, none of which is negative, into counts for each color.
 simd fn planes_of(numbers: Numbers, cells: Bitmap) -> [List<Plane>; 2] {
   var used: i32 = 0, counts = [List<Plane>(), List<Plane>()]
-  for y, line in numbers {
+  for y in 0..side {
+    line = numbers.chunk(y, side)
     for x in 0..side {
       used |= if (cells[y] >> x) & 1 == 1 { line[x] } else { 0 }
     }
@@ -143,7 +144,8 @@ simd fn planes_of(numbers: Numbers, cells: Bitmap) -> [List<Plane>; 2] {
 
   for bit in 0..u32(used).bit_width() {
     var bitmap = no_cells
-    for y, line in numbers {
+    for y in 0..side {
+      line = numbers.chunk(y, side)
       var row: u32 = 0
       for x in 0..side {
         row |= if u32.wrap(line[x]) & (u32(1) << bit) != 0 { u32(1) << x } else { 0 }
@@ -159,17 +161,23 @@ simd fn planes_of(numbers: Numbers, cells: Bitmap) -> [List<Plane>; 2] {
 }
 
 // The opposite of `planes_of`, or none if a count is `most` or more.
-simd fn numbers_of(counts: [List<Plane>; 2]) -> Numbers? {
-  var numbers = [[i32(0); side]; side]
-  for bit in 0..max(counts[0].size, counts[1].size) {
-    if 1 << bit >= most { return none }
-    bitmap = lanes.join(counts[0].get(bit) else lanes.blank, counts[1].get(bit) else lanes.blank)
-    for y, edit line in numbers {
-      for x in 0..side {
-        line[x] |= if bitmap[y] & (u32(1) << x) != 0 { i32(1) << bit } else { 0 }
-      }
-    }
+fn numbers_of(counts: [List<Plane>; 2]) -> Numbers? {
+  width = max(counts[0].size, counts[1].size)
+  if width >= u64(most).bit_width() { return none }
+  var numbers = [i32(0); side * side]
+  for bit in reverse 0..width {
+    shift_in(edit numbers, counts[0].get(bit) else lanes.blank, counts[1].get(bit) else lanes.blank)
   }
 
   numbers
+}
+
+// Gives each number one more bit, at the bottom.
+simd fn shift_in(edit numbers: Numbers, even: Plane, odd: Plane) {
+  for y, row in lanes.join(even, odd) {
+    edit line = numbers.chunk(y, side)
+    for x in 0..side {
+      line[x] = (line[x] <<% 1) | if row & (u32(1) << x) != 0 { 1 } else { 0 }
+    }
+  }
 }

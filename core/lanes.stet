@@ -118,14 +118,22 @@ pub simd fn add(edit counts: List<Plane>, more: [Plane]) {
 
 // The same, for counts that are `width` wide, and are worked out a plane at a time.
 pub inline fn add_by(edit counts: List<Plane>, width: Size, more: fn(Size) -> Plane) {
-  counts.grow_to(width, blank)
+  // Lanes seldom widen, and many tiles have them, so there's no room to spare.
+  if counts.size < width {
+    counts.reserve_exact(width - counts.size)
+    counts.grow_to(width, blank)
+  }
+
   var carry = blank
   for at in 0..width {
     (counts[at], carry) = add_planes(counts[at], more(at), carry)
   }
 
   for edit plane in counts[width..] { (plane, carry) = add_planes(plane, blank, carry) }
-  if not is_blank(carry) { counts.push(carry) }
+  if not is_blank(carry) {
+    counts.reserve_exact(1)
+    counts.push(carry)
+  }
 }
 
 // Narrows the lanes to fit the largest count, but to no less than `keep` planes.

@@ -14,8 +14,8 @@ pub const most = 1 << 27
 
 pub type Count = i32 where -most <= it <= most
 
-// A number for each cell of a tile.
-pub type Numbers = [[i32; side]; side]
+// A number for each cell of a tile, row by row.
+pub type Numbers = [i32; side * side]
 
 // Its lists have a frame of one cell around them. Beyond a mirror that has the image of the second
 // column or row.
@@ -90,8 +90,12 @@ simd fn Sketch.on(
   take ground: List<Ground>,
 ) -> Sketch {
   (stride, size) = (columns * side + 2, ground.size)
+
+  // Zeros that are never written take no memory.
   var walls_beside = List.filled(size, u8(0))
+  has_walls = ground.has(:wall)
   for step in [-stride, -1, 1, stride] {
+    if not has_walls { break }
     beside = ground[stride + step..size - stride + step]
     for at, edit walls in walls_beside[stride..size - stride] { walls += u8(beside[at] == :wall) }
   }
@@ -297,8 +301,9 @@ inline fn Sketch.arrivals(self, start: Int) -> [i32; side] {
 // The chips on each cell of a tile once the guessed topplings are made, where it has floor.
 pub simd fn Sketch.heights(edit self, column: Size, row: Size) -> Numbers {
   @reflect(column, row)
-  var heights = [[i32(0); side]; side]
-  for y, edit line in heights {
+  var heights = [i32(0); side * side]
+  for y in 0..side {
+    edit line = heights.chunk(y, side)
     start = @index(column * side, row * side + y)
     (sums, topplings) = (@arrivals(start), @topplings[start..start + side])
     for x in 0..side { line[x] = sums[x] - 4 * topplings[x] }
@@ -393,7 +398,8 @@ pub simd fn Sketch.topples_near(self, column: Size, row: Size) -> Bool {
 // The least of a tile's `numbers`, among the cells that topple. It's `most` if none does.
 pub simd fn Sketch.fewest_where_toppled(self, column: Size, row: Size, numbers: Numbers) -> Int {
   var fewest: i32 = most
-  for y, line in numbers {
+  for y in 0..side {
+    line = numbers.chunk(y, side)
     start = @index(column * side, row * side + y)
     topplings = @topplings[start..start + side]
     for x in 0..side {
@@ -406,7 +412,8 @@ pub simd fn Sketch.fewest_where_toppled(self, column: Size, row: Size, numbers: 
 
 // Adds to a tile's topplings. Returns false if they'd be too large.
 pub simd fn Sketch.topple(edit self, column: Size, row: Size, more: Numbers) -> Bool {
-  for y, line in more {
+  for y in 0..side {
+    line = more.chunk(y, side)
     start = @index(column * side, row * side + y)
     for x, edit count in @topplings[start..start + side] {
       count = Count.of(count + line[x]) else return false
@@ -418,8 +425,9 @@ pub simd fn Sketch.topple(edit self, column: Size, row: Size, more: Numbers) -> 
 
 // A tile's topplings, without their signs.
 pub simd fn Sketch.magnitudes(self, column: Size, row: Size) -> Numbers {
-  var numbers = [[i32(0); side]; side]
-  for y, edit line in numbers {
+  var numbers = [i32(0); side * side]
+  for y in 0..side {
+    edit line = numbers.chunk(y, side)
     start = @index(column * side, row * side + y)
     topplings = @topplings[start..start + side]
     for x in 0..side { line[x] = max(topplings[x], -topplings[x]) }

@@ -41,6 +41,6 @@ test "smoothing leaves no cell with less than no chips" (noise: [u8; 12]) {
 
   expect sketch.smooth()
   for tile in 0..4 {
-    expect sketch.heights(tile % 2, tile / 2).all(line => line.all(chips => chips >= 0))
+    expect sketch.heights(tile % 2, tile / 2).all(chips => chips >= 0)
   }
 }

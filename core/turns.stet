@@ -331,6 +331,7 @@ simd fn pour(edit half: Half, edit throws: [Throws], color: Color, chips: [Plane
 inline fn Tall.keep(edit self, throws: [Throws]) {
   @thrown.clear()
   @outflow.clear()
+  @outflow.reserve_exact(throws.size)
   var thrown_width = 1, outflow_width = 1
   for at, plane in throws {
     (even, odd) = (count_rounds(plane[0]), count_rounds(plane[1]))
