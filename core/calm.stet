@@ -4,6 +4,7 @@
 // chip has to be moved or counted until it has stopped. A cell may be left with up to seven chips.
 // A calm turn's outflow has only its lowest bit, and that's all that it reads of its inflow.
 
+import arrays
 import ./lanes { Color, Plane, add_planes, blank, words }
 import ./terrain { Masks, Terrain }
 import ./turns { Around, Half, Inflow, Tile, around }
@@ -11,16 +12,41 @@ import ./turns { Around, Half, Inflow, Tile, around }
 // A wave that has further to go waits for another turn, by when the next wave may have joined it.
 const most_rounds = 24
 
-inline fn around_with(color: Color, other: Plane, inflow: Inflow) -> Around {
-  around(
-    color,
-    other,
-    inflow.north[1 - color][0],
-    inflow.south[1 - color][0],
-    inflow.west[1 - color][0],
-    inflow.east[1 - color][0],
-  )
+// The inflow for one color. `ends` starts with the north's last word and ends with the south's
+// first.
+data Edges { ends: Plane, west: Plane, east: Plane }
+
+inline fn edges_for(color: Color, inflow: Inflow) -> Edges {
+  (north, south) = (inflow.north[1 - color][0], inflow.south[1 - color][0])
+  var ends = blank
+  for k in 0..words {
+    ends[k] = if k == 0 { north[words - 1] } else { south[0] }
+  }
+
+  Edges { ends, west: inflow.west[1 - color][0], east: inflow.east[1 - color][0] }
 }
+
+// Does what `turns.around` does, a cycle sooner, since each round waits for the last. It needs only
+// one slow shuffle, by treating the word that's in the same pair apart from the one that isn't.
+inline fn around_with(color: Color, here: Plane, edges: Edges) -> Around {
+  var far = blank, near = blank, left = blank, right = blank, outer = blank
+  for k in 0..words {
+    far[k] = if k == 0 or k == words - 1 { edges.ends[k] } else { here[((k + 1) ^ 1) - 1] }
+  }
+
+  for k in 0..words { near[k] = here[k ^ 1] }
+  for k in 0..words {
+    left[k] = (here[k] <<% 1) | (edges.west[k] >> 31)
+    right[k] = (here[k] >> 1) | (edges.east[k] <<% 31)
+    outer[k] = near[k] ^ ((far[k] ^ near[k]) & far_cells[color][k])
+  }
+
+  Around { left, right, partner: here, outer }
+}
+
+// For each color, the cells whose outer neighbor is in another pair of words.
+const far_cells: [Plane; 2] =
+  arrays.map([0, 1], color => arrays.filled_by(k => lanes.upper_cells((color + k) % 2)))
 
 // The floor cells that reach four chips, with one from each neighbor that has toppled.
 inline fn reaching_four(half: Half, floor: Plane, chips: Around) -> Plane {
@@ -38,10 +64,11 @@ inline fn reaching_four(half: Half, floor: Plane, chips: Around) -> Plane {
 
 // Runs a turn, and returns the cells of each color that toppled.
 pub inline fn turn(edit tile: Tile, inflow: Inflow, terrain: Terrain) -> (Plane, Plane) {
+  (for_even, for_odd) = (edges_for(0, inflow), edges_for(1, inflow))
   var even = blank, odd = copy tile[1].thrown
   for _ in 0..most_rounds {
-    even = reaching_four(tile[0], terrain[0].floor, around_with(0, odd, inflow))
-    grown = reaching_four(tile[1], terrain[1].floor, around_with(1, even, inflow))
+    even = reaching_four(tile[0], terrain[0].floor, around_with(0, odd, for_even))
+    grown = reaching_four(tile[1], terrain[1].floor, around_with(1, even, for_odd))
     var differ: u32 = 0
     for k in 0..words {
       differ |= if grown[k] != odd[k] { u32(1) << k } else { 0 }
@@ -51,8 +78,8 @@ pub inline fn turn(edit tile: Tile, inflow: Inflow, terrain: Terrain) -> (Plane,
     if differ == 0 { break }
   }
 
-  move_chips(edit tile[0], even, around_with(0, odd, inflow), terrain[0])
-  move_chips(edit tile[1], odd, around_with(1, even, inflow), terrain[1])
+  move_chips(edit tile[0], even, around_with(0, odd, for_even), terrain[0])
+  move_chips(edit tile[1], odd, around_with(1, even, for_odd), terrain[1])
   (even, odd)
 }
 

@@ -81,12 +81,19 @@ fn Queue.compact(edit self) {
   @items.grow_to(4 * waiting + 64, 0)
 }
 
-// Gives a tile news, which may be none. It has no branch, since none could be predicted.
-inline fn tell(edit posts: [Post], edit queue: [Size], edit tail: Size, at: Int, news: u32) {
+// Gives a tile news, if `has_news` is 1 and not 0. It has no branch, since none could be predicted.
+inline fn tell(
+  edit posts: [Post],
+  edit queue: [Size],
+  edit tail: Size,
+  at: Int,
+  news: u32,
+  has_news: u32,
+) {
   before = posts[at].news
   posts[at].news = before | news
   queue[tail] = at
-  tail += Int((before == 0) & (news != 0))
+  tail += Int(before < has_news)
 }
 
 pub fn Field.new(columns: Size, rows: Size) -> Field {
@@ -114,7 +121,7 @@ table opposite(side: Side) -> Side {
 
 inline fn Field.wake(edit self, at: Int, news: u32) {
   @queue.make_room()
-  tell(edit @posts, edit @queue.items, edit @queue.tail, at, news)
+  tell(edit @posts, edit @queue.items, edit @queue.tail, at, news, u32(news != 0))
 }
 
 // Whether a tile is open or closed, before the move is run.
@@ -276,6 +283,7 @@ simd fn Field.run_calm(edit self, terrains: [Terrain]) {
     edit visit = @visits[slot]
     edit tile = @tiles[slot]
     (even, odd) = calm.turn(edit tile, inflow, terrains[visit.terrain])
+    if lanes.is_blank(lanes.either(even, odd)) { continue }
     (@outflows[slot][0][0], @outflows[slot][1][0]) = (even, odd)
     keep_carries(edit tile, edit visit, tile[0].count([even]), tile[1].count([odd]))
     var crossed = crossings(even, odd)
@@ -431,17 +439,24 @@ inline fn Field.spread(edit self, at: Int, crossed: u32) {
   stride = @stride
   edit posts = @posts[..]
   edit queue = @queue.items[..]
-  tell(edit posts, edit queue, edit tail, at - stride, arriving(crossed, :north))
-  tell(edit posts, edit queue, edit tail, at + stride, arriving(crossed, :south))
-  tell(edit posts, edit queue, edit tail, at - 1, arriving(crossed, :west))
-  tell(edit posts, edit queue, edit tail, at + 1, arriving(crossed, :east))
-  tell(
-    edit posts,
-    edit queue,
-    edit tail,
-    at,
-    (crossed & (own_throws * either_width)) | (crossed >> echo_shift),
-  )
+  for (side, step) in [
+    (Side.north, -stride),
+    (Side.south, stride),
+    (Side.west, -1),
+    (Side.east, 1),
+  ] {
+    tell(
+      edit posts,
+      edit queue,
+      edit tail,
+      at + step,
+      arriving(crossed, side),
+      (crossed >> Int(side)) & 1,
+    )
+  }
+
+  news = (crossed & (own_throws * either_width)) | (crossed >> echo_shift)
+  tell(edit posts, edit queue, edit tail, at, news, u32(news != 0))
   @queue.tail = tail
 }
 

@@ -170,9 +170,15 @@ inline fn add_pairs(
 
 // Adds a turn's topplings to the tally, and returns the carry that doesn't fit in it.
 pub inline fn Half.count<n>(edit self, topplings: [Plane; n]) -> Plane {
-  var carry = blank
+  var carry = copy topplings[0]
   for at in 0..tally_width {
-    (@tally[at], carry) = add_planes(@tally[at], if at < n { topplings[at] } else { blank }, carry)
+    if 0 < at < n {
+      (@tally[at], carry) = add_planes(@tally[at], topplings[at], carry)
+    } else {
+      for k in 0..words {
+        (@tally[at][k], carry[k]) = (@tally[at][k] ^ carry[k], @tally[at][k] & carry[k])
+      }
+    }
   }
 
   carry
