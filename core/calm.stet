@@ -4,7 +4,6 @@
 // chip has to be moved or counted until it has stopped. A cell may be left with up to seven chips.
 // A calm turn's outflow has only its lowest bit, and that's all that it reads of its inflow.
 
-import arrays
 import ./lanes { Color, Plane, add_planes, blank, words }
 import ./terrain { Masks, Terrain }
 import ./turns { Around, Half, Inflow, Tile, around }
@@ -45,8 +44,13 @@ inline fn around_with(color: Color, here: Plane, edges: Edges) -> Around {
 }
 
 // For each color, the cells whose outer neighbor is in another pair of words.
-const far_cells: [Plane; 2] =
-  arrays.map([0, 1], color => arrays.filled_by(k => lanes.upper_cells((color + k) % 2)))
+const far_cells = [far_cells_of(0), far_cells_of(1)]
+
+fn far_cells_of(color: Color) -> Plane {
+  var cells = blank
+  for k, edit word in cells { word = lanes.upper_cells((color + k) % 2) }
+  cells
+}
 
 // The floor cells that reach four chips, with one from each neighbor that has toppled.
 inline fn reaching_four(half: Half, floor: Plane, chips: Around) -> Plane {

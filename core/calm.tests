@@ -1,11 +1,14 @@
-import arrays
 import random { Rng }
 import ./lanes { count_at, full }
 import ./turns { no_outflow }
 
 const still = Inflow { north: no_outflow, south: no_outflow, west: no_outflow, east: no_outflow }
 
-fn noise(edit rng: Rng) -> Plane { arrays.map(blank, _ => u32(rng.below(1 << 32))) }
+fn noise(edit rng: Rng) -> Plane {
+  var plane = blank
+  for edit word in plane { word = u32(rng.below(1 << 32)) }
+  plane
+}
 
 fn chips_at(tile: Tile, x: Int, y: Int) -> Int {
   half = tile[(x + y) % 2]
@@ -14,11 +17,11 @@ fn chips_at(tile: Tile, x: Int, y: Int) -> Int {
 
 test "a turn topples some cells that can, once each, and moves their chips" (seed: u32) {
   var rng = random.new(seed)
-  before = arrays.map([0, 1], _ => Half {
-    ones: noise(edit rng),
-    twos: noise(edit rng),
-    thrown: lanes.both(noise(edit rng), lanes.both(noise(edit rng), noise(edit rng))),
-  })
+  var before = [Half {}; 2]
+  for edit half in before {
+    (half.ones, half.twos) = (noise(edit rng), noise(edit rng))
+    half.thrown = lanes.both(noise(edit rng), lanes.both(noise(edit rng), noise(edit rng)))
+  }
 
   var tile = copy before
   (even, odd) = turn(edit tile, still, terrain.open_floor)

@@ -4,7 +4,6 @@
 // Tiles take turns in the order that they were woken. A tile wakes its neighbors before itself, so
 // they always read its outflow before its next turn replaces that.
 
-import hint
 import ./calm
 import ./grid { Block }
 import ./lanes { Color, Plane, any_of, blank }
@@ -358,13 +357,11 @@ inline fn is_still(tile: Tile, is_smooth: Bool) -> Bool {
 // Moves a tally into wider lanes if it has overflowed.
 inline fn keep_carries(edit tile: Tile, edit visit: Visit, even: Plane, odd: Plane) {
   if not lanes.is_blank(lanes.either(even, odd)) {
-    hint.cold_path()
     widen_tally(edit tile, edit visit.widened(), [even, odd])
   }
 }
 
 simd fn widen_tally(edit tile: Tile, edit tall: Tall, carries: [Plane; 2]) {
-  hint.no_inline()
   for color, edit half in tile {
     lanes.add_by(edit tall.tally[color], tally_width + 1, at => if at < tally_width {
       half.tally[at]

@@ -1,9 +1,12 @@
-import arrays
 import random
 
 fn noise(seed: Int) -> Block {
-  var rng = random.new(seed)
-  arrays.map(grid.empty, cells => arrays.map(cells, _ => u32(rng.below(1 << 32))))
+  var rng = random.new(seed), block = copy grid.empty
+  for edit cells in block {
+    for edit row in cells { row = u32(rng.below(1 << 32)) }
+  }
+
+  block
 }
 
 test "flipping a tile leaves a symmetric board, which reads back as that tile" (seed: u32) {

@@ -1,7 +1,5 @@
 // Stores the chips of a settled board, at two bits for each cell, in blocks of 32 by 32.
 
-import arrays
-
 pub const side = 32
 
 // A bit for each cell of a block. It has a word for each row, whose lowest bit is on the left.
@@ -48,7 +46,13 @@ inline fn position_of(x: Size) -> Int { x % side / 2 * 2 + x % 2 * 32 }
 
 // Multiplying by one of these moves a column's bits to the top of a word. That's quicker than a
 // shift by a variable, in a caller that's built for any x86-64.
-const lifts: [u64; side] = arrays.filled_by(x => u64(1) << (62 - position_of(x)))
+const lifts = all_lifts()
+
+fn all_lifts() -> [u64; side] {
+  var factors = [u64(0); side]
+  for x, edit factor in factors { factor = u64(1) << (62 - position_of(x)) }
+  factors
+}
 
 pub inline fn Grid.block(self, column: Size, row: Size) -> Block {
   start = @start_of(column, row)

@@ -27,11 +27,11 @@ pub type Guess {
 
 // Makes a guess, unless the numbers are too large, or the halved sketch is too unlike this one.
 pub fn Guess.new(take sketch: Sketch, origin: Place, is_identity: Bool) -> Guess? {
-  // allow(deep-input): each level halves the sketch.
   var margin = 1
   if sketch.columns * sketch.rows == 1 {
     sketch.guess_nothing()
   } else {
+    // allow(deep-input): each level halves the sketch.
     var half = try Guess.new(sketch.halved(), Place { column: 0, row: 0 }, is_identity)
     needed = try half.solve()
     if not (sketch.guess_from(half.sketch) and sketch.smooth()) { return none }

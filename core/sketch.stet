@@ -4,7 +4,6 @@
 // in each cell. So a guess is the answer for a sketch of half the size, enlarged. It may be wrong
 // in any way without making a move wrong, as guess.stet explains.
 
-import cpu/simd512
 import ./grid { Block, side }
 import ./mirror { Mirrors }
 import ./plan { Ground }
@@ -344,7 +343,6 @@ inline fn Sketch.sweep(edit self, column: Size, row: Size) -> Bool {
 // Mends the guess wherever it would leave a cell with less than no chips. Returns false if it's so
 // far out that this would take longer than it saves.
 pub simd fn Sketch.smooth(edit self) -> Bool {
-  simd512.enable()
   tiles = @columns * @rows
   var waiting = Deque.of(List.filled_by(tiles, tile => tile)), is_waiting = List.filled(tiles, true)
   for _ in 0..50 * tiles + 4000 {

@@ -1,11 +1,11 @@
-// The inner loops. A tile's turn is seven rounds, in each of which one color topples and then the
-// other. What it throws over its edges waits in its outflow for its neighbors' next turns.
+// The inner loops for a busy move, and calm.stet has the one for a calm move. A tile's turn is
+// seven rounds, in each of which one color topples and then the other. What it throws over its
+// edges waits in its outflow for its neighbors' next turns.
 //
 // A cell with n chips topples n / 4 times at once. So the low two bits of its count are what it
 // keeps, and the higher bits are what it throws to each neighbor. A turn is narrow if no throw is
 // more than 1, and then the whole tile stays in registers. Only a tall heap needs a wide one.
 
-import hint
 import ./lanes { Color, Plane, add_planes, blank, choose, upper_cells, words }
 import ./terrain { Masks, Terrain }
 
@@ -170,6 +170,8 @@ inline fn add_pairs(
 
 // Adds a turn's topplings to the tally, and returns the carry that doesn't fit in it.
 pub inline fn Half.count<n>(edit self, topplings: [Plane; n]) -> Plane {
+  require n >= 1
+
   var carry = copy topplings[0]
   for at in 0..tally_width {
     if 0 < at < n {
@@ -325,7 +327,6 @@ inline fn add_four(edit carries: [Plane; 3], chips: Around) -> Plane {
 
 // Adds chips to a color that has just gathered for the first round.
 simd fn pour(edit half: Half, edit throws: [Throws], color: Color, chips: [Plane]) {
-  hint.no_inline()
   var counts: List<Plane> = [half.ones, half.twos]
   for plane in throws { counts.push(plane[color][1]) }
   lanes.add(edit counts, chips)

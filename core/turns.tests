@@ -1,4 +1,3 @@
-import arrays
 import random { Rng }
 import ./lanes { count_at, full, only, uniform }
 import ./terrain { open_floor }
@@ -53,7 +52,11 @@ test "what a cell threw at walls comes back" (chips: Throw) {
   expect gathered(half, throws, 5, 5) == 3 * chips
 }
 
-fn noise(edit rng: Rng) -> Plane { arrays.map(blank, _ => u32(rng.below(1 << 32))) }
+fn noise(edit rng: Rng) -> Plane {
+  var plane = blank
+  for edit word in plane { word = u32(rng.below(1 << 32)) }
+  plane
+}
 
 fn noisy_half(edit rng: Rng) -> Half {
   Half { ones: noise(edit rng), twos: noise(edit rng), thrown: noise(edit rng) }
