@@ -95,13 +95,14 @@ fn finds_identity() {
   check(identity.is_recurring() and board.has_same_pattern(identity), "it's the identity")
 }
 
-// A move that so much as looked at each of these 131,072 tiles would show in the time.
+// A move that so much as looked at each of these million tiles would show in the time.
 fn skips_quiet_tiles() {
   var board = Board.new(Layout.rectangle(32_768, 32_768)), rng = random.new(1)
   for _ in 0..100_000 { board.drop(rng.below(32_768), rng.below(32_768), 20) }
   check(board.chips() + board.drained == 2_000_000, "every chip is somewhere")
   while board.undo() {}
   check(board.has_same_pattern(Board.new(board.layout)), "undo clears the board")
+  check(not board.is_recurring(), "an empty board isn't recurring")
 }
 
 fn timed<E>(name: Str, run: fn() fails E) fails E {

@@ -534,8 +534,8 @@ inline fn wide_outflow(
   tall.outflow
 }
 
-// A field keeps room for this many tiles between moves, which is about 6 MB.
-const kept_tiles = 4096
+// A field keeps room for this many tiles between moves, which is about 200 KB.
+const kept_tiles = 128
 
 // Forgets the move, whether or not it has settled.
 pub fn Field.clear(edit self) {

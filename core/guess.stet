@@ -31,7 +31,7 @@ pub fn Guess.new(take sketch: Sketch, origin: Place, is_identity: Bool) -> Guess
   if sketch.columns * sketch.rows == 1 {
     sketch.guess_nothing()
   } else {
-    // allow(deep-input): each level halves the sketch.
+    // allow(may-not-terminate): each level halves the sketch, down to one tile.
     var half = try Guess.new(sketch.halved(), Place { column: 0, row: 0 }, is_identity)
     needed = try half.solve()
     if not (sketch.guess_from(half.sketch) and sketch.smooth()) { return none }

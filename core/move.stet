@@ -206,7 +206,7 @@ simd fn Move.pour(edit self, edit field: Field) -> Bool {
   true
 }
 
-// Pours one tile's share of a load that covers the board.
+// Pours one tile's share of a load that covers the board, and leaves it unopened if it has none.
 inline fn Move.pour_over(edit self, edit field: Field, place: Place) -> Bool {
   if @fold is some(fold) and not fold.has_tile(place) { return true }
   var added = copy grid.empty
@@ -217,6 +217,14 @@ inline fn Move.pour_over(edit self, edit field: Field, place: Place) -> Bool {
     }
   }
 
+  is_dry = match @load {
+    :everywhere(chips) => chips == 0
+    :board(_) => grid.is_empty(added)
+    :from_drains => @fold is none and @start.tiling.position(place.column, place.row) == 0
+    else => false
+  }
+
+  if is_dry { return true }
   if not @open(edit field, place) { return false }
   visit = field.visit_at(place) else return true
   for color, masks in @terrain_list()[visit.terrain] {

@@ -45,7 +45,7 @@ const least_folded_tiles = 4
 fn likely_folds(start: Start, load: Load) -> List<Fold> {
   match load {
     :drops([drop]) if drop.chips >= least_folded_heap => Fold.all(2 * drop.x, 2 * drop.y)
-    :drops(_) => []
+    :drops(_) | :from_drains => []
     _ if start.grid.columns * start.grid.rows < least_folded_tiles => []
     else => {
       folds = Fold.all(start.layout.width - 1, start.layout.height - 1)

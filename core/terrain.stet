@@ -102,7 +102,7 @@ pub fn Tiling.new(layout: Layout) -> Tiling {
   Tiling { columns, floor_cells, terrains: known.keys(), positions }
 }
 
-// Where a tile's terrain is in `terrains`.
+// Where a tile's terrain is in `terrains`. It's 0 for `open_floor`.
 pub inline fn Tiling.position(self, column: Size, row: Size) -> Size {
   @positions[row * @columns + column]
 }
