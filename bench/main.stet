@@ -32,7 +32,7 @@ fn sweep(layout: Layout, edit cells: [Int]) -> Int {
   }
 }
 
-// A board of 4 by 4 tiles. Walls and drains are scattered over its right, and its left is open.
+// Walls and drains are scattered over this board's right, and its left is open.
 fn matches_plain_version(edge: sandpile.Edge) {
   var rng = random.new(7)
   layout = Layout.new(400, 200, edge, (x, y) => {
@@ -52,12 +52,44 @@ fn matches_plain_version(edge: sandpile.Edge) {
       if layout.ground_at(x, y) == :floor { drops.push(Drop { x, y, chips: rng.below(3 - round) }) }
     }
 
-    for drop in drops { cells[drop.y * 400 + drop.x] += drop.chips }
-    check(board.drop_all(drops).topplings == sweep(layout, edit cells), "the topplings match")
-    for at, chips in cells {
-      check(board.chips_at(at % 400, at / 400) == chips, "the cells match")
+    play_both(edit board, edit cells, drops)
+  }
+}
+
+// Makes a move on a board and on the plain version of its cells, and compares them.
+fn play_both(edit board: Board, edit cells: [Int], drops: [Drop]) {
+  width = board.layout.width
+  for drop in drops { cells[drop.y * width + drop.x] += drop.chips }
+  check(board.drop_all(drops).topplings == sweep(board.layout, edit cells), "the topplings match")
+  for at, chips in cells {
+    check(board.chips_at(at % width, at / width) == chips, "the cells match")
+  }
+}
+
+// Heaps in the middle of a round yard with four pillars, which are folded, and guessed if they're
+// tall. Then single chips break the symmetry, and there's one more heap.
+fn folds_and_guesses() {
+  layout = Layout.new(161, 161, :drain, (x, y) => {
+    (dx, dy) = ((x - 80).abs(), (y - 80).abs())
+    is_pillar = dx / 8 == 4 and dy / 8 == 4
+    if is_pillar { :wall } else if dx * dx + dy * dy > 80 * 80 { :drain } else { :floor }
+  })
+
+  var board = Board.new(layout), cells = List.filled(161 * 161, 0), rng = random.new(5)
+  for chips in [3000, 40_000, 5000, 5000] {
+    play_both(edit board, edit cells, [Drop { x: 80, y: 80, chips }])
+  }
+
+  for _ in 0..300 {
+    (x, y) = (rng.below(161), rng.below(161))
+    if layout.ground_at(x, y) == :floor {
+      play_both(edit board, edit cells, [Drop { x, y, chips: 1 }])
     }
   }
+
+  play_both(edit board, edit cells, [Drop { x: 80, y: 80, chips: 40_000 }])
+  while board.undo() {}
+  check(board.has_same_pattern(Board.new(layout)), "undo clears the board")
 }
 
 fn settles_billions() {
@@ -120,6 +152,7 @@ fn main() {
     "400 by 200 with a walled edge, beside the plain version",
     () => matches_plain_version(:wall),
   )
+  timed("a round yard, beside the plain version", () => folds_and_guesses())
   timed("2^20 chips on one cell", () => settles_billions())
   timed("the 512 by 512 identity", () => finds_identity())
   timed("100,000 small moves on a billion cells", () => skips_quiet_tiles())

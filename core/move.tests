@@ -128,3 +128,11 @@ test "a guessed move does what it does without a guess, folded or not" (seed: u3
 
   expect sample.after(load, fold, area) == sample.after(load, none)
 }
+
+test "a guess is given up if its numbers are too large" {
+  layout = Layout.new(40, 3, :wall, (x, y) => if x + y == 0 { :drain } else { :floor })
+  fold = Fold { span_x: 0, span_y: 0, has_diagonal: false }
+  sample = Sample { fold, tiling: Tiling.new(layout), layout, grid: Grid.new(40, 3) }
+  area = Bounds { left: 0, top: 0, right: 39, bottom: 2 }
+  expect sample.after(:drops([Drop { x: 39, y: 1, chips: 1 << 26 }]), none, area) is none
+}

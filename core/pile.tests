@@ -15,7 +15,7 @@ test "a move saves only the blocks that it changed" {
 
 // A layout of up to 3 by 2 tiles. Its thin walls are the kind that a halved sketch loses.
 fn any_layout(edit rng: random.Rng) -> Layout {
-  (width, height) = (1 + rng.below(70), 1 + rng.below(40))
+  (width, height) = (30 + rng.below(40), 30 + rng.below(20))
   (wall_x, door_y, drain_x) = (rng.below(2 * width), rng.below(height), rng.below(2 * width))
   Layout.new(width, height, :drain, (x, y) => {
     if x == wall_x and y != door_y {
@@ -37,7 +37,7 @@ test "the guessed identity is the plain one" (seed: u32) {
   expect Pile.identity(layout).grid == plain.grid
 }
 
-test "a heap that's too tall to guess still settles" {
+test "a tall heap settles the same in two halves" {
   set_time_limit(120s)
   layout = Layout.new(40, 3, :wall, (x, y) => if x + y == 0 { :drain } else { :floor })
   var whole = Pile.new(layout), parts = Pile.new(layout)

@@ -44,11 +44,18 @@ test "the identity leaves a recurring board unchanged" (seed: u32) {
 }
 
 test "an identity that has been played on is added like any other board" {
-  var played = Board.identity(Layout.rectangle(3, 3)), board = Board.new(played.layout)
+  var played = Board.identity(Layout.rectangle(40, 40)), board = Board.new(played.layout)
   board.drop_everywhere(3)
   played.drop(1, 1)
-  board.add(played)
-  expect cells_of(board) == [1, 3, 1, 3, 0, 3, 1, 3, 1]
+  var by_hand = copy board
+  expect board.add(played) == by_hand.drop_all(drops_of(played))
+  expect board.has_same_pattern(by_hand)
+}
+
+test "the identity is toppled in full on a board that isn't recurring" {
+  identity = Board.identity(Layout.rectangle(40, 40))
+  var board = Board.new(identity.layout)
+  expect board.add(identity).topplings == 0 and board.has_same_pattern(identity)
 }
 
 // Counts the recurring boards among all the settled ones, which is the number of ways to join every
