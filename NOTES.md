@@ -16,6 +16,7 @@
 6. A move that's refused changes nothing.
 7. Billions of topplings finish, and a small avalanche on a huge board costs only the tiles that it
    reaches.
+8. A shortcut changes only how long a move takes, and never its board or its measures.
 
 ## Other rules
 - Chips that are dropped on a drain count as added and as drained.
