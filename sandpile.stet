@@ -8,19 +8,6 @@ import ./core/layout
 import ./core/move
 import ./core/pile { Pile, Undo }
 import ./core/plan
-import ./core/field
-import ./core/turns
-import ./core/terrain
-
-pub type Masks = terrain.Masks
-
-pub type Half = turns.Half
-
-pub type Tall = turns.Tall
-
-pub type Place = field.Place
-
-pub type Visit = field.Visit
 
 pub type Ground = plan.Ground
 pub type Edge = layout.Edge

@@ -25,7 +25,7 @@ pub data Avalanche {
 pub data Bounds { left: Int, top: Int, right: Int, bottom: Int }
 
 // Adds what happened in some cells of a tile.
-pub inline fn Avalanche.include(
+internal inline fn Avalanche.include(
   edit self,
   visit: Visit,
   tile: Tile,
