@@ -44,8 +44,9 @@ pub fn Guess.new(take sketch: Sketch, origin: Place, is_identity: Bool) -> Guess
 }
 
 // Settles the sketch by itself, which leaves it with its true topplings. Returns the least margin
-// that would have done, or none if the numbers are too large.
+// that would have done, or none if the numbers are too large or it might never settle.
 fn Guess.solve(edit self) -> Int? {
+  if @sketch.has_trap() { return none }
   var field = Field.new(@sketch.columns, @sketch.rows)
   places = @places()
   terrains = places.map(place => {

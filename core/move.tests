@@ -136,3 +136,15 @@ test "a guess is given up if its numbers are too large" {
   area = Bounds { left: 0, top: 0, right: 39, bottom: 2 }
   expect sample.after(:drops([Drop { x: 39, y: 1, chips: 1 << 26 }]), none, area) is none
 }
+
+test "a guess is given up if the only drain is outside its fold" {
+  (x, y) = each((0, 0), (49, 99), (99, 49))
+  layout = Layout.new(101, 101, :wall, (at_x, at_y) => {
+    if (at_x, at_y) == (x, y) { :drain } else { :floor }
+  })
+
+  fold = Fold { span_x: 100, span_y: 100, has_diagonal: false }
+  sample = Sample { fold, tiling: Tiling.new(layout), layout, grid: Grid.new(101, 101) }
+  area = Bounds { left: 0, top: 0, right: 100, bottom: 100 }
+  expect sample.after(:drops([Drop { x: 50, y: 50, chips: 32_768 }]), fold, area) is none
+}

@@ -6,7 +6,7 @@
 
 import ./grid { Block, side }
 import ./mirror { Mirrors }
-import ./plan { Ground }
+import ./plan { Ground, Plan }
 
 // A guess only saves time, so there's none for a move whose numbers would be larger than this.
 pub const most = 1 << 27
@@ -149,6 +149,30 @@ pub simd fn Sketch.ground_from(self, x: Int, y: Int) -> Block {
   block
 }
 
+// Whether some of its floor is cut off from the drains. A board has no such trap, but a fold of it
+// does if its only drains are beyond the mirrors.
+pub fn Sketch.has_trap(self) -> Bool {
+  if not @ground.has(:wall) { return false }
+  (width, height) = (@columns * side, @rows * side)
+  var cells = copy @ground
+  for x in -1..=width {
+    close_frame(edit cells[@index(x, -1)], @mirrors.north)
+    close_frame(edit cells[@index(x, height)], false)
+  }
+
+  for y in -1..=height {
+    close_frame(edit cells[@index(-1, y)], @mirrors.west)
+    close_frame(edit cells[@index(width, y)], false)
+  }
+
+  Plan { stride: @stride(), cells }.first_trapped() is not none
+}
+
+// No chips get out through a mirror, and none come back from floor that's outside the sketch.
+fn close_frame(edit cell: Ground, is_beyond_mirror: Bool) {
+  cell = if is_beyond_mirror or cell == :wall { :wall } else { :drain }
+}
+
 // Where a cell is along one axis of the halved sketch: the cell that it's in, the next nearest, and
 // how many quarters of the way it is toward that one.
 data Between { own: Int, next: Int, toward: Int }
@@ -179,8 +203,8 @@ inline fn Sketch.unless_wall(self, at: Int, otherwise: Int) -> Int {
   if @ground[at] == :wall { otherwise } else { at }
 }
 
-// The same sketch at half the scale. It has no trap, since a cell is a drain if any of its four is,
-// and a wall only if all are.
+// The same sketch at half the scale. That adds no trap, since a cell is a drain if any of its four
+// is, and a wall only if all are.
 pub fn Sketch.halved(self) -> Sketch {
   (columns, rows) = (@columns.ceil_div(2), @rows.ceil_div(2))
   (width, height) = (@columns * side, @rows * side)

@@ -44,3 +44,10 @@ test "smoothing leaves no cell with less than no chips" (noise: [u8; 12]) {
     expect sketch.heights(tile % 2, tile / 2).all(chips => chips >= 0)
   }
 }
+
+test "a drain beyond a mirror is no way out" {
+  (drain_x, west) = (each(0, 1), each(false, true))
+  layout = Layout.new(65, 64, :wall, (x, y) => if (x, y) == (drain_x, 9) { :drain } else { :floor })
+  sketch = Sketch.new(2, 2, Mirrors { west }, (x, y) => layout.ground_from(x + 1, y))
+  expect sketch.has_trap() == (west and drain_x == 0)
+}
