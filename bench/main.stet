@@ -2,35 +2,7 @@
 
 import random
 import sandpile { Board, Drop, Layout }
-
-fn check(holds: Bool, what: Str) {
-  if not holds { panic("it isn't so that {what}") }
-}
-
-// The plain version. It sweeps the board in reading order until nothing topples, and returns how
-// many topplings there were.
-fn sweep(layout: Layout, edit cells: [Int]) -> Int {
-  var topplings = 0
-  loop {
-    before = topplings
-    for at in 0..cells.size {
-      times = cells[at] / 4
-      if times == 0 { continue }
-      cells[at] -= 4 * times
-      topplings += times
-      (x, y) = (at % layout.width, at / layout.width)
-      for (dx, dy) in [(-1, 0), (1, 0), (0, -1), (0, 1)] {
-        match layout.ground_at(x + dx, y + dy) {
-          :floor => cells[at + dy * layout.width + dx] += times
-          :wall => cells[at] += times
-          :drain => {}
-        }
-      }
-    }
-
-    if topplings == before { return topplings }
-  }
-}
+import ./plain { Plain, check }
 
 // Walls and drains are scattered over this board's right, and its left is open.
 fn matches_plain_version(edge: sandpile.Edge) {
@@ -44,25 +16,15 @@ fn matches_plain_version(edge: sandpile.Edge) {
     }
   })
 
-  var board = Board.new(layout), cells = List.filled(400 * 200, 0)
+  var board = Board.new(layout), model = Plain.of(board)
   for round in 0..3 {
     var drops: List<Drop> = [Drop { x: 127 + round * 100, y: 63, chips: 20_000 }]
-    for at in 0..cells.size {
+    for at in 0..400 * 200 {
       (x, y) = (at % 400, at / 400)
       if layout.ground_at(x, y) == :floor { drops.push(Drop { x, y, chips: rng.below(3 - round) }) }
     }
 
-    play_both(edit board, edit cells, drops)
-  }
-}
-
-// Makes a move on a board and on the plain version of its cells, and compares them.
-fn play_both(edit board: Board, edit cells: [Int], drops: [Drop]) {
-  width = board.layout.width
-  for drop in drops { cells[drop.y * width + drop.x] += drop.chips }
-  check(board.drop_all(drops).topplings == sweep(board.layout, edit cells), "the topplings match")
-  for at, chips in cells {
-    check(board.chips_at(at % width, at / width) == chips, "the cells match")
+    model.play_with(edit board, drops)
   }
 }
 
@@ -75,21 +37,45 @@ fn folds_and_guesses() {
     if is_pillar { :wall } else if dx * dx + dy * dy > 80 * 80 { :drain } else { :floor }
   })
 
-  var board = Board.new(layout), cells = List.filled(161 * 161, 0), rng = random.new(5)
+  var board = Board.new(layout), model = Plain.of(board), rng = random.new(5)
   for chips in [3000, 40_000, 5000, 5000] {
-    play_both(edit board, edit cells, [Drop { x: 80, y: 80, chips }])
+    model.play_with(edit board, [Drop { x: 80, y: 80, chips }])
   }
 
   for _ in 0..300 {
     (x, y) = (rng.below(161), rng.below(161))
-    if layout.ground_at(x, y) == :floor {
-      play_both(edit board, edit cells, [Drop { x, y, chips: 1 }])
-    }
+    if layout.ground_at(x, y) == :floor { model.play_with(edit board, [Drop { x, y, chips: 1 }]) }
   }
 
-  play_both(edit board, edit cells, [Drop { x: 80, y: 80, chips: 40_000 }])
+  model.play_with(edit board, [Drop { x: 80, y: 80, chips: 40_000 }])
   while board.undo() {}
   check(board.has_same_pattern(Board.new(layout)), "undo clears the board")
+}
+
+// Heaps on an open board, whose folds end in the first tile, beside the diagonal, and on it.
+fn folds_of_each_size() {
+  for chips in [2048, 11_000, 30_000] {
+    var board = Board.new(Layout.rectangle(150, 140)), model = Plain.of(board)
+    model.play_with(edit board, [Drop { x: 80, y: 70, chips }])
+  }
+}
+
+// A corridor carries a heap far beyond the area that's guessed.
+fn outruns_its_guess() {
+  layout = Layout.new(601, 41, :drain, (_, y) => if y % 40 == 0 { :wall } else { :floor })
+  for (x, y) in [(300, 20), (290, 7)] {
+    var board = Board.new(layout), model = Plain.of(board)
+    model.play_with(edit board, [Drop { x, y, chips: 40_000 }])
+  }
+}
+
+// A fold of this room leaves out its only drain, unless that's in the bottom right.
+fn drains_in_one_corner() {
+  for drain in [(0, 0), (66, 66)] {
+    layout = Layout.new(67, 67, :wall, (x, y) => if (x, y) == drain { :drain } else { :floor })
+    var board = Board.new(layout), model = Plain.of(board)
+    model.play_with(edit board, [Drop { x: 33, y: 33, chips: 32_768 }])
+  }
 }
 
 fn settles_billions() {
@@ -153,6 +139,9 @@ fn main() {
     () => matches_plain_version(:wall),
   )
   timed("a round yard, beside the plain version", () => folds_and_guesses())
+  timed("folds of each size, beside the plain version", () => folds_of_each_size())
+  timed("a corridor, beside the plain version", () => outruns_its_guess())
+  timed("a room with one drain, beside the plain version", () => drains_in_one_corner())
   timed("2^20 chips on one cell", () => settles_billions())
   timed("the 512 by 512 identity", () => finds_identity())
   timed("100,000 small moves on a billion cells", () => skips_quiet_tiles())

@@ -6,6 +6,6 @@ work=$(mktemp -d)
 trap 'rm -rf "$work"' EXIT
 
 stet build bench/main.stet -o "$work/wide"
-"$work/wide"
+timeout 300 "$work/wide"
 stet build bench/main.stet --no-avx512 -o "$work/narrow"
-"$work/narrow"
+timeout 300 "$work/narrow"

@@ -1,0 +1,199 @@
+// Plays generated games beside the plain version, on boards that are large enough to be folded and
+// guessed. Most are symmetric, or are so but for one flaw. Its arguments are the first seed and how
+// many to try.
+
+import random { Rng }
+import sandpile { Board, Drop, Edge, Ground, Layout }
+import ./plain { Plain, beside, check }
+
+// Column x is mirrored in column `span_x - x`, and row y in row `span_y - y`.
+data Symmetry { span_x: Int, span_y: Int, has_diagonal: Bool }
+
+// A number from 0 to 999 that's the same for all the images of a square of `grain` cells each way.
+fn Symmetry.roll(self, seed: Int, grain: Int, x: Int, y: Int) -> Int {
+  (across, down) = ((2 * x - @span_x).abs() / 2 / grain, (2 * y - @span_y).abs() / 2 / grain)
+  (a, b) = if @has_diagonal { (min(across, down), max(across, down)) } else { (across, down) }
+  var rng = random.new((seed * 1000 + a) * 1000 + b)
+  rng.below(1000)
+}
+
+data World { layout: Layout, symmetry: Symmetry }
+
+// It's often within a cell or two of a whole number of tiles, on the board or in its fold.
+fn any_side(edit rng: Rng, is_small: Bool) -> Int {
+  tiles = if is_small { 2 } else { 2 + rng.below(3) }
+  32 * tiles + if rng.below(2) == 0 { rng.below(5) - 2 } else { rng.below(40) - 30 }
+}
+
+// A column or a row, which is often on an edge, by a mirror, or where a fold's tiles meet.
+fn any_line(edit rng: Rng, size: Int, span: Int) -> Int {
+  match rng.below(4) {
+    0 => rng.below(size)
+    1 => rng.below(2) * (size - 1)
+    else => (span / 2 + 32 * (rng.below(5) - 2) + rng.below(3) - 1).clamp(0, size - 1)
+  }
+}
+
+fn World.new(edit rng: Rng) -> World {
+  (walls, drains) = ([0, 0, 30, 250][rng.below(4)], [0, 0, 3, 40][rng.below(4)])
+  edge = Edge.all[rng.below(2)]
+
+  // The plain version takes seconds to drain a larger room through a few holes.
+  is_small = edge == :wall and drains < 40
+  span_x = any_side(edit rng, is_small) - 1
+  span_y = if rng.below(2) == 0 { span_x } else { any_side(edit rng, is_small) - 1 }
+  symmetry = Symmetry { span_x, span_y, has_diagonal: rng.below(3) > 0 }
+
+  // A board that's cut short, or goes on further, isn't symmetric at its edge.
+  overhang = [0, 0, 0, 0, 0, 0, -1, 1, -9, 20]
+  (width, height) = (span_x + 1 + overhang[rng.below(10)], span_y + 1 + overhang[rng.below(10)])
+  (seed, grain) = (rng.below(1000), [1, 3, 8][rng.below(3)])
+  var cells = List.filled_by(width * height, at => {
+    roll = symmetry.roll(seed, grain, at % width, at / width)
+    if roll < walls { Ground.wall } else if roll < walls + drains { :drain } else { :floor }
+  })
+
+  if rng.below(2) == 0 {
+    (x, y) = (any_line(edit rng, width, span_x), any_line(edit rng, height, span_y))
+    cells[y * width + x] = Ground.all[(Int(cells[y * width + x]) + 1 + rng.below(2)) % 3]
+  }
+
+  // Each trap gets a drain in its first cell, so a walled room has just one, in a corner.
+  loop {
+    layout = Layout.new(width, height, edge, (x, y) => {
+      cells[y * width + x]
+    }) catch :no_way_out(x, y) {
+      cells[y * width + x] = :drain
+      continue
+    }
+
+    return World { layout, symmetry }
+  }
+}
+
+// A drop for each floor cell.
+fn World.cover(self, chips_at: fn(Int, Int) -> Int) -> List<Drop> {
+  var drops = List<Drop>()
+  for y in 0..@layout.height {
+    for x in 0..@layout.width {
+      if @layout.ground_at(x, y) == :floor { drops.push(Drop { x, y, chips: chips_at(x, y) }) }
+    }
+  }
+
+  drops
+}
+
+// One drop, or none if that cell is a wall.
+fn World.heap(self, x: Int, y: Int, chips: Int) -> List<Drop> {
+  if @layout.ground_at(x, y) == :wall { [] } else { [Drop { x, y, chips }] }
+}
+
+fn World.stray(self, edit rng: Rng, chips: Int) -> List<Drop> {
+  x = any_line(edit rng, @layout.width, @symmetry.span_x)
+  @heap(x, any_line(edit rng, @layout.height, @symmetry.span_y), chips)
+}
+
+// A symmetric pattern of chips, which may have a flaw.
+fn World.pattern(self, edit rng: Rng) -> List<Drop> {
+  (seed, grain, least) = (rng.below(1000), [1, 32][rng.below(2)], rng.below(4))
+  drops = @cover((x, y) => max(least, @symmetry.roll(seed, grain, x, y) % 4))
+  if rng.below(3) == 0 { drops + @stray(edit rng, 1) } else { drops }
+}
+
+// It's on either side of the least that's folded, or of the least that's guessed.
+fn any_heap(edit rng: Rng) -> Int {
+  [
+    2047,
+    2048 + rng.below(6000),
+    8000 + rng.below(8000),
+    32_768,
+    32_768 + rng.below(30_000),
+    200_000,
+  ][rng.below(6)]
+}
+
+type Step = middle_heap | stray_heaps | single_chips | everywhere | add | add_identity
+
+fn World.take_step(self, step: Step, edit rng: Rng, edit board: Board, edit model: Plain) {
+  match step {
+    :middle_heap => {
+      heap = @heap(@symmetry.span_x / 2, @symmetry.span_y / 2, any_heap(edit rng))
+      model.play_with(edit board, heap)
+    }
+    :stray_heaps => {
+      var heaps = List<Drop>()
+      for _ in 0..=rng.below(2) {
+        chips = any_heap(edit rng)
+        heaps += @stray(edit rng, chips)
+      }
+
+      model.play_with(edit board, heaps)
+    }
+    :single_chips => for _ in 0..=rng.below(8) { model.play_with(edit board, @stray(edit rng, 1)) }
+    :everywhere => {
+      chips = [1, 2, 3, 4, 6, 30][rng.below(6)]
+      check(board.drop_everywhere(chips) == model.drop_all(@cover((_, _) => chips)), "rain matches")
+    }
+    :add => {
+      var other = Board.new(@layout)
+      other.drop_all(@pattern(edit rng))
+      @add_to_both(edit board, edit model, other)
+    }
+    :add_identity => @add_to_both(edit board, edit model, @checked_identity())
+  }
+
+  model.check_same(board)
+  check(board.is_recurring() == @is_recurring(board), "it's known whether the board is recurring")
+}
+
+fn World.add_to_both(self, edit board: Board, edit model: Plain, other: Board) {
+  check(
+    board.add(other) == model.drop_all(@cover((x, y) => other.chips_at(x, y))),
+    "adding matches",
+  )
+}
+
+// Whether a chip from each drain topples every cell, in the plain version.
+fn World.is_recurring(self, board: Board) -> Bool {
+  var model = Plain.of(board)
+  drops = @cover((x, y) => beside(@layout, x, y, :drain))
+  model.drop_all(drops).area == drops.size
+}
+
+// The identity is the only recurring board that its own chips leave unchanged.
+fn World.checked_identity(self) -> Board {
+  identity = Board.identity(@layout)
+  var doubled = copy identity, model = Plain.of(identity)
+  @add_to_both(edit doubled, edit model, identity)
+  model.check_same(doubled)
+  check(@is_recurring(identity) and doubled.has_same_pattern(identity), "it's the identity")
+  identity
+}
+
+fn play(seed: Int) {
+  var rng = random.new(seed)
+  world = World.new(edit rng)
+  var board = Board.new(world.layout), model = Plain.of(board), past = List<(Size, Plain)>()
+  for _ in 0..4 {
+    step = if rng.below(4) == 0 { Step.middle_heap } else { Step.all[rng.below(Step.all.size)] }
+    Log.line("seed {seed}: {step}")
+    past.push((board.undo_count(), model))
+    world.take_step(step, edit rng, edit board, edit model)
+    if rng.below(4) == 0 { model = take_back(edit board, edit past) }
+  }
+
+  while not past.is_empty() { _ = take_back(edit board, edit past) }
+}
+
+// Undoes the last step's moves, and returns the plain version from before it.
+fn take_back(edit board: Board, edit past: List<(Size, Plain)>) -> Plain {
+  (moves, model) = past.pop() else panic("there's no step to take back")
+  while board.undo_count() > moves { check(board.undo(), "a move is undone") }
+  model.check_same(board)
+  model
+}
+
+fn main() {
+  [first, count] = Env.args().filter_map(arg => arg.to_int()) else panic("usage: games FIRST COUNT")
+  for seed in first..first + count { play(seed) }
+}

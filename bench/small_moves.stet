@@ -1,0 +1,82 @@
+// Fails if a small move costs much more on a huge board than on a small one. The huge ones have up
+// to a million tiles, so a move that so much as looked at each of them would show.
+
+import sandpile { Board, Drop, Layout }
+import ./plain { check }
+
+// The two take about as long as each other. Each time is the best of many, to leave out noise.
+const most_slowdown = 4
+const tries = 25
+
+// One for each way that a move can be worked out.
+table Kind     | repeats: Int {
+  quiet_chip   | 2000
+  spark        | 500
+  small_heap   | 100
+  far_apart    | 50
+  folded_heap  | 10
+  broken_fold  | 5
+  guessed_heap | 1
+  heaps_apart  | 1
+}
+
+// Makes a move, and any that it needs first, and takes them back.
+fn play(edit board: Board, kind: Kind) {
+  (middle, last) = (board.layout.width / 2, board.layout.width - 1)
+  match kind {
+    :quiet_chip => board.drop(middle, middle)
+    :spark => for _ in 0..4 { board.drop(middle, middle) }
+    :small_heap => board.drop(middle, middle, 20)
+    :far_apart => board.drop_all(in_corners(last, 20))
+    :folded_heap => board.drop(middle, middle, 2048)
+    :broken_fold => {
+      board.drop(middle - 1, middle)
+      board.drop(middle, middle, 2048)
+    }
+    :guessed_heap => board.drop(middle, middle, 32_768)
+    :heaps_apart => board.drop_all(in_corners(last, 16_384))
+  }
+
+  while board.undo() {}
+}
+
+fn in_corners(last: Int, chips: Int) -> List<Drop> {
+  [Drop { x: 0, y: 0, chips }, Drop { x: last, y: last, chips }]
+}
+
+fn time_of(edit board: Board, kind: Kind) -> Duration {
+  start = Clock.monotonic()
+  for _ in 0..kind.repeats { play(edit board, kind) }
+  Clock.monotonic() - start
+}
+
+fn compare(name: Str, take small: Board, take huge: Board) {
+  for kind in Kind.all {
+    var on_small = 1h, on_huge = 1h
+    for _ in 0..tries {
+      on_small = min(on_small, time_of(edit small, kind))
+      on_huge = min(on_huge, time_of(edit huge, kind))
+    }
+
+    Console.print("{name}, {kind}: {on_small} if it's small, and {on_huge} if it's huge")
+    check(on_huge < on_small * most_slowdown, "a small move costs only the tiles that it reaches")
+  }
+}
+
+// Unlike a rectangle, it keeps the ground of each cell.
+fn room(size: Int) -> Layout {
+  Layout.new(size, size, :wall, (x, y) => if x == y and (x == 1 or x == size - 2) {
+    :drain
+  } else {
+    :floor
+  })
+}
+
+fn main() {
+  compare(
+    "A rectangle",
+    Board.new(Layout.rectangle(512, 512)),
+    Board.new(Layout.rectangle(32_768, 32_768)),
+  )
+  compare("A room", Board.new(room(512)), Board.new(room(8192)))
+}

@@ -1,0 +1,42 @@
+import ./grid { Grid }
+import ./layout { Layout }
+import ./terrain { Tiling }
+
+data Choice { is_guessed: Bool, fold: Fold? }
+
+// How a load is worked out on an empty rectangle. A guess counts only if it isn't given up.
+fn choice(width: Int, height: Int, load: Load) -> Choice {
+  layout = Layout.rectangle(width, height)
+  (tiling, chips) = (Tiling.new(layout), Grid.new(layout.width, layout.height))
+  start = Start { layout, tiling, grid: chips }
+  var field = Field.new(chips.columns, chips.rows)
+  area = big_area(start, load)
+  outcome = try_folds(start, edit field, load, area) else panic("the guess was given up")
+  Choice { is_guessed: area is not none, fold: outcome.patch.fold }
+}
+
+// Without this, the games in bench/ could come to test no shortcut, and still pass.
+test "a heap is folded from 2^11 chips, and guessed from 2^15" {
+  set_time_limit(120s)
+  eighth = Fold { span_x: 70, span_y: 70, has_diagonal: true }
+  (chips, expected) = each(
+    (2047, Choice { is_guessed: false, fold: none }),
+    (2048, Choice { is_guessed: false, fold: eighth }),
+    (32_768, Choice { is_guessed: true, fold: Fold { ..eighth, has_diagonal: false } }),
+  )
+
+  expect choice(71, 71, :drops([Drop { x: 35, y: 35, chips }])) == expected
+}
+
+test "a load that covers the board is guessed if it's heavy" {
+  set_time_limit(120s)
+  expect choice(64, 64, :everywhere(8)).is_guessed
+  expect not choice(64, 64, :everywhere(3)).is_guessed
+}
+
+// Nothing topples here, so no tile beyond the eighth would be looked at.
+test "only a square board is folded in its diagonal" {
+  (width, height) = (each(64, 128), each(64, 128))
+  expect choice(width, height, :everywhere(1)).fold
+    == Fold { span_x: width - 1, span_y: height - 1, has_diagonal: width == height }
+}

@@ -1,0 +1,6 @@
+#!/bin/sh
+# Plays many more games than test/games.sh does, with and without AVX-512. Run it from the project's
+# top after a change to the engine.
+set -e
+test/games.sh 1000 600
+test/games.sh 2000 600 --no-avx512

@@ -1,0 +1,13 @@
+#!/bin/sh
+# Plays generated games, large enough to be folded and guessed, beside the plain version. A move
+# that never settles fails by the timeout. Its arguments are a first seed, a count and build flags.
+set -e
+work=$(mktemp -d)
+trap 'rm -rf "$work"' EXIT
+first=${1:-0} count=${2:-60}
+
+stet build bench/games.stet $3 -o "$work/games"
+if ! timeout $((60 + 3 * count)) "$work/games" "$first" "$count" 2> "$work/log"; then
+  tail -n 5 "$work/log"
+  exit 1
+fi
