@@ -1,5 +1,7 @@
 // Stores the chips of a settled board, at two bits for each cell, in blocks of 32 by 32.
 
+part proofs/grid
+
 pub const side = 32
 
 // A bit for each cell of a block. It has a word for each row, whose lowest bit is on the left.
@@ -10,6 +12,19 @@ pub type Block = [Bitmap; 2]
 
 pub const no_cells: Bitmap = [0; side]
 pub const empty: Block = [no_cells, no_cells]
+
+// One of a cell's two bits.
+pub spec data Bit { x: Int, y: Int, is_twos: Bool }
+
+// Whether a bitmap has a cell. It has none outside its 32 by 32.
+pub spec fn is_set(cells: Bitmap, x: Int, y: Int) -> Bool {
+  0 <= y < side and has_bit32(cells[y], x)
+}
+
+// Whether a block has a bit, if its first cell is at `left` and `top`.
+pub spec fn block_has(block: Block, left: Int, top: Int, bit: Bit) -> Bool {
+  is_set(if bit.is_twos { block[1] } else { block[0] }, bit.x - left, bit.y - top)
+}
 
 pub type Grid {
   pub readonly columns: Size,
@@ -22,11 +37,43 @@ pub type Grid {
   // read. The even columns are in the low half, and the odd ones in the high half.
   words: List<u64>,
 }
+  claim @words.size == @columns * @rows * side
+  claim @chips == @words.sum(word => row_total(word))
 
 Grid is Equal
 
+pub spec fn Grid.has_cell(self, x: Int, y: Int) -> Bool {
+  0 <= x < @columns * side and 0 <= y < @rows * side
+}
+
+pub spec fn Grid.has(self, bit: Bit) -> Bool {
+  @has_cell(bit.x, bit.y)
+    and row_has(@words.get(word_of(@columns, bit.x, bit.y)) else 0, bit.x % side, bit.is_twos)
+}
+
+// How many chips a cell has.
+pub spec fn Grid.cell(self, x: Int, y: Int) -> Int {
+  Int(@has(Bit { x, y, is_twos: false })) + 2 * Int(@has(Bit { x, y, is_twos: true }))
+}
+
+// Whether a block is a copy of the cells from `left` and `top` on.
+pub spec fn Grid.shows(self, block: Block, left: Int, top: Int) -> Bool {
+  every bit: Bit {
+    if 0 <= bit.x - left < side and 0 <= bit.y - top < side {
+      block_has(block, left, top, bit) == @has(bit)
+    }
+  }
+}
+
+pub spec fn Grid.has_size_of(self, other: Grid) -> Bool {
+  @columns == other.columns and @rows == other.rows
+}
+
 // An empty grid that has room for this many cells.
 pub fn Grid.new(width: Size, height: Size) -> Grid {
+  claim result.columns == width.ceil_div(side) and result.rows == height.ceil_div(side)
+  claim result.chips == 0 and every bit: Bit { not result.has(bit) }
+
   (columns, rows) = (width.ceil_div(side), height.ceil_div(side))
   Grid { columns, rows, chips: 0, words: List.filled(columns * rows * side, u64(0)) }
 }
@@ -36,6 +83,9 @@ inline fn Grid.start_of(self, column: Size, row: Size) -> Int { (row * @columns 
 const even_columns: u32 = 0x5555_5555
 
 inline fn packed(ones: u32, twos: u32) -> u64 {
+  claim every x in 0..side { row_has(result, x, false) == has_bit32(ones, x) }
+  claim every x in 0..side { row_has(result, x, true) == has_bit32(twos, x) }
+
   even = (ones & even_columns) | ((twos <<% 1) & ~even_columns)
   odd = ((ones >> 1) & even_columns) | (twos & ~even_columns)
   u64(even) | (u64(odd) << 32)
@@ -55,6 +105,9 @@ fn all_lifts() -> [u64; side] {
 }
 
 pub inline fn Grid.block(self, column: Size, row: Size) -> Block {
+  claim if @has_block(column, row) { @shows(result, column * side, row * side) }
+
+  proof block_has_its_own_words(@columns, @rows, column, row)
   start = @start_of(column, row)
   words = @words[start..start + side]
   var even = no_cells, odd = no_cells, ones = no_cells, twos = no_cells
@@ -67,11 +120,17 @@ pub inline fn Grid.block(self, column: Size, row: Size) -> Block {
     twos[y] = ((even[y] >> 1) & even_columns) | (odd[y] & ~even_columns)
   }
 
+  prove every y in 0..side { packed(ones[y], twos[y]) == words[y] }
   [ones, twos]
 }
 
 pub inline fn Grid.chips_at(self, x: Size, y: Size) -> Int {
   claim 0 <= result <= 3
+  claim if @has_cell(x, y) { result == @cell(x, y) }
+
+  proof place_leads_back(@columns, @rows, x, y)
+  proof lift_reads_a_cell(@words.get(word_of(@columns, x, y)) else 0, x % side)
+  prove x & -side == x / side * side
 
   // The first line doesn't depend on x, so a caller's loop along a row does it once.
   line = @words[@start_of(0, y / side) + y % side..]
@@ -79,19 +138,43 @@ pub inline fn Grid.chips_at(self, x: Size, y: Size) -> Int {
 }
 
 pub fn Grid.set(edit self, x: Size, y: Size, chips: Int) {
-  require 0 <= chips <= 3
+  require 0 <= chips <= 3, @has_block(x / side, y / side)
+  claim @has_size_of(old self) and @chips == old @chips + chips - (old self).cell(x, y)
+
+  // It sets that cell, and no other.
+  claim @cell(x, y) == chips
+  claim every bit: Bit {
+    (bit.x == x and bit.y == y) or @has(bit) == (old self).has(bit)
+  }
 
   before = @chips_at(x, y)
+  proof place_leads_back(@columns, @rows, x, y)
+  proof places_differ(@columns, @rows, x, y)
+  proof sets_one_cell(@words[word_of(@columns, x, y)], x % side, before, chips)
   @words[@start_of(x / side, y / side) + y % side] ^= u64(before ^ chips) << position_of(x)
   @chips += chips - before
 }
 
 // Flips the given bits of one block. Doing that again takes it back.
 pub inline fn Grid.flip(edit self, column: Size, row: Size, flips: Block) {
+  require @has_block(column, row)
+  claim @has_size_of(old self)
+  claim every bit: Bit {
+    @has(bit) == ((old self).has(bit) != block_has(flips, column * side, row * side, bit))
+  }
+
+  proof block_has_its_own_words(@columns, @rows, column, row)
   start = @start_of(column, row)
   edit words = @words[start..start + side]
+  spec was = (old @words)[start..start + side]
   var gain: u64 = 0
   for y in 0..side {
+    invariant every k in 0..y { words[k] == was[k] ^ packed(flips[0][k], flips[1][k]) }
+    invariant every k in y..side { words[k] == was[k] }
+    invariant -128 * y <= Int.wrap(gain) <= 128 * y
+    invariant words.sum(word => row_total(word))
+      == was.sum(word => row_total(word)) + Int.wrap(gain)
+
     before = words[y]
     words[y] = before ^ packed(flips[0][y], flips[1][y])
     gain = gain +% chips_in_word(words[y]) -% chips_in_word(before)
@@ -101,6 +184,8 @@ pub inline fn Grid.flip(edit self, column: Size, row: Size, flips: Block) {
 }
 
 inline fn chips_in_word(word: u64) -> u64 {
+  claim result == row_total(word)
+
   u64(word.count_ones()) + u64((word & 0xaaaa_aaaa_aaaa_aaaa).count_ones())
 }
 
