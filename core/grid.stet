@@ -196,14 +196,22 @@ pub simd fn Grid.chips_in(self, column: Size, row: Size) -> Int {
 
 // The bits that differ between two blocks.
 pub inline fn difference(a: Block, b: Block) -> Block {
+  claim every bit: Bit {
+    block_has(result, 0, 0, bit) == (block_has(a, 0, 0, bit) != block_has(b, 0, 0, bit))
+  }
+
   var ones = no_cells, twos = no_cells
   for y in 0..side { (ones[y], twos[y]) = (a[0][y] ^ b[0][y], a[1][y] ^ b[1][y]) }
   [ones, twos]
 }
 
 pub inline fn is_empty(block: Block) -> Bool {
+  claim result == every y in 0..side { block[0][y] == 0 and block[1][y] == 0 }
+
   var rows: u32 = 0
   for y in 0..side {
+    invariant (rows == 0) == every k in 0..y { block[0][k] == 0 and block[1][k] == 0 }
+
     rows |= if block[0][y] | block[1][y] != 0 { u32(1) << y } else { 0 }
   }
 
@@ -216,17 +224,24 @@ pub inline fn Grid.has_block(self, column: Int, row: Int) -> Bool {
 
 // The chips of the 32 by 32 cells that start at any x and y. There are none off the grid.
 pub simd fn Grid.block_from(self, x: Int, y: Int) -> Block {
+  claim @shows(result, x, y)
+
   (column, row) = (x.floor_div(side), y.floor_div(side))
   (across, down) = (x.floor_mod(side), y.floor_mod(side))
   var strip = [[u32(0); 2 * side]; 2], block = copy empty
   for lower in 0..2 {
+    invariant every bit: Bit {
+      if 0 <= bit.x - x < side and 0 <= bit.y - row * side < lower * side {
+        strip_has(strip, x, row * side, bit) == @has(bit)
+      }
+    }
+
     west = if @has_block(column, row + lower) { @block(column, row + lower) } else { empty }
     east = if @has_block(column + 1, row + lower) { @block(column + 1, row + lower) } else { empty }
+    prove @shows(west, column * side, (row + lower) * side)
+    prove @shows(east, (column + 1) * side, (row + lower) * side)
     for bit in 0..2 {
-      for k in 0..side {
-        strip[bit][lower * side + k] =
-          (west[bit][k] >> across) | ((east[bit][k] <<% 1) <<% (31 - across))
-      }
+      splice(edit strip[bit], lower * side, west[bit], east[bit], across)
     }
   }
 
@@ -234,19 +249,70 @@ pub simd fn Grid.block_from(self, x: Int, y: Int) -> Block {
   block
 }
 
+// One bit of each cell of two blocks, one above the other.
+type Strip = [u32; 2 * side]
+
+// Fills half of a strip with the cells that start `across` columns into two bitmaps side by side.
+inline fn splice(edit strip: Strip, top: Int, west: Bitmap, east: Bitmap, across: Int) {
+  require 0 <= top <= side, 0 <= across < side
+  claim every y in 0..2 * side {
+    if top <= y < top + side {
+      is_window(strip[y], west[y - top], east[y - top], across)
+    } else {
+      strip[y] == (old strip)[y]
+    }
+  }
+
+  for k in 0..side { strip[top + k] = window(west[k], east[k], across) }
+}
+
+inline fn window(west: u32, east: u32, across: Int) -> u32 {
+  require 0 <= across < side
+  claim is_window(result, west, east, across)
+
+  (west >> across) | ((east <<% 1) <<% (31 - across))
+}
+
 // Flips bits of the 32 by 32 cells that start at any x and y. None of them may be off the grid.
 pub simd fn Grid.flip_from(edit self, x: Int, y: Int, flips: Block) {
+  claim @has_size_of(old self)
+  claim every bit: Bit {
+    @has(bit) == ((old self).has(bit) != block_has(flips, x, y, bit))
+  }
+
   (column, row) = (x.floor_div(side), y.floor_div(side))
   (across, down) = (x.floor_mod(side), y.floor_mod(side))
   var strip = [[u32(0); 2 * side]; 2]
   for bit in 0..2 { strip[bit][down..down + side].copy_from(flips[bit]) }
+  prove every bit: Bit {
+    strip_has(strip, x, row * side, bit) == block_has(flips, x, y, bit)
+  }
+
   for lower in 0..2 {
+    invariant @has_size_of(old self)
+    invariant every bit: Bit {
+      is_done = bit.y < (row + lower) * side
+      @has(bit) == ((old self).has(bit) != (is_done and block_has(flips, x, y, bit)))
+    }
+
     var west = copy empty, east = copy empty
     for bit in 0..2 {
-      for k in 0..side {
-        west[bit][k] = strip[bit][lower * side + k] <<% across
-        east[bit][k] = (strip[bit][lower * side + k] >> 1) >> (31 - across)
-      }
+      cut(strip[bit], lower * side, edit west[bit], edit east[bit], across)
+    }
+
+    spec top = (row + lower) * side
+    prove every bit: Bit {
+      block_has(west, column * side, top, bit)
+        == (top <= bit.y < top + side
+          and bit.x < (column + 1) * side
+          and strip_has(strip, x, row * side, bit))
+    }
+
+    prove every bit: Bit {
+      block_has(east, (column + 1) * side, top, bit)
+        == (top <= bit.y < top + side
+          and bit.x >= (column + 1) * side
+          and strip_has(strip, x, row * side, bit))
     }
 
     if not is_empty(west) { @flip(column, row + lower, west) }
@@ -254,15 +320,49 @@ pub simd fn Grid.flip_from(edit self, x: Int, y: Int, flips: Block) {
   }
 }
 
+// The opposite of `splice`. The cells on either side of the strip are left clear.
+inline fn cut(strip: Strip, top: Int, edit west: Bitmap, edit east: Bitmap, across: Int) {
+  require 0 <= top <= side, 0 <= across < side
+  claim every y in 0..side {
+    is_shifted(west[y], strip[top + y], across)
+      and is_shifted(east[y], strip[top + y], across - side)
+  }
+
+  for k in 0..side { (west[k], east[k]) = straddle(strip[top + k], across) }
+}
+
+inline fn straddle(cells: u32, across: Int) -> (u32, u32) {
+  require 0 <= across < side
+  claim is_shifted(result.0, cells, across) and is_shifted(result.1, cells, across - side)
+
+  (cells <<% across, (cells >> 1) >> (31 - across))
+}
+
 // Swaps a block's left and right.
 pub simd fn mirror(edit block: Block) {
-  for edit cells in block {
-    for y in 0..side { cells[y] = cells[y].reverse_bits() }
+  claim every bit: Bit {
+    block_has(block, 0, 0, bit) == block_has(old block, 0, 0, Bit { ..bit, x: side - 1 - bit.x })
   }
+
+  for edit cells in block { cells = reversed_rows(cells) }
+}
+
+inline fn reversed_rows(cells: Bitmap) -> Bitmap {
+  claim every y in 0..side {
+    every x in 0..side { is_set(result, x, y) == is_set(cells, side - 1 - x, y) }
+  }
+
+  var rows = no_cells
+  for y in 0..side { rows[y] = cells[y].reverse_bits() }
+  rows
 }
 
 // Swaps a block's top and bottom.
 pub simd fn upend(edit block: Block) {
+  claim every bit: Bit {
+    block_has(block, 0, 0, bit) == block_has(old block, 0, 0, Bit { ..bit, y: side - 1 - bit.y })
+  }
+
   for edit cells in block {
     var rows = no_cells
     for y in 0..side { rows[y] = cells[side - 1 - y] }
@@ -272,17 +372,40 @@ pub simd fn upend(edit block: Block) {
 
 // Swaps a block's rows and columns.
 pub simd fn transpose(edit block: Block) {
-  for edit cells in block {
-    var columns = no_cells
-    for x in 0..side {
-      var column: u32 = 0
-      for y in 0..side {
-        column |= if cells[y] & (u32(1) << x) != 0 { u32(1) << y } else { 0 }
-      }
+  claim every bit: Bit {
+    block_has(block, 0, 0, bit) == block_has(old block, 0, 0, Bit { ..bit, x: bit.y, y: bit.x })
+  }
 
-      columns[x] = column
+  for edit cells in block { cells = columns_of(cells) }
+}
+
+inline fn columns_of(cells: Bitmap) -> Bitmap {
+  claim every y in 0..side {
+    every x in 0..side { is_set(result, x, y) == is_set(cells, y, x) }
+  }
+
+  var columns = no_cells
+  for x in 0..side {
+    invariant every k in 0..x {
+      every y in 0..side { is_set(columns, y, k) == is_set(cells, k, y) }
     }
 
-    cells = columns
+    columns[x] = column_of(cells, x)
   }
+
+  columns
+}
+
+inline fn column_of(cells: Bitmap, x: Int) -> u32 {
+  require 0 <= x < side
+  claim every y in 0..side { has_bit32(result, y) == is_set(cells, x, y) }
+
+  var column: u32 = 0
+  for y in 0..side {
+    invariant every k in 0..side { has_bit32(column, k) == (k < y and is_set(cells, x, k)) }
+
+    column |= if cells[y] & (u32(1) << x) != 0 { u32(1) << y } else { 0 }
+  }
+
+  column
 }

@@ -126,3 +126,20 @@ proof fn cells_fill_a_word(a: u64, b: u64) {
   require every x in 0..side { row_cell(a, x) == row_cell(b, x) }
   claim a == b
 }
+
+spec fn strip_has(strips: [Strip; 2], left: Int, top: Int, bit: Bit) -> Bool {
+  strip = if bit.is_twos { strips[1] } else { strips[0] }
+  0 <= bit.y - top < 2 * side and has_bit32(strip[bit.y - top], bit.x - left)
+}
+
+// Whether a row has the cells that start `across` columns into two rows side by side.
+spec fn is_window(cells: u32, west: u32, east: u32, across: Int) -> Bool {
+  every x in 0..side {
+    has_bit32(cells, x) == (has_bit32(west, x + across) or has_bit32(east, x + across - side))
+  }
+}
+
+// Whether a row is another one, moved to the right.
+spec fn is_shifted(moved: u32, cells: u32, distance: Int) -> Bool {
+  every x in 0..side { has_bit32(moved, x) == has_bit32(cells, x - distance) }
+}
