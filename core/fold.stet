@@ -4,14 +4,17 @@
 // diagonal mirror too, it has only the tiles whose column is no more than their row. Each tile
 // stands for four or eight images on the board.
 
+part proofs/fold
+
 import ./field { Place }
-import ./grid { Bitmap, Block, Grid, side }
+import ./grid { Bit, Bitmap, Block, Grid, block_has, is_set, side }
 import ./layout { Layout }
 import ./mirror { Mirrors }
 
 // Column x is mirrored in column `span_x - x`. So if a span is even, its mirror runs through a line
 // of cells, and if it's odd, between two. A diagonal needs spans that are both even or both odd.
 pub data Fold { span_x: Size, span_y: Size, has_diagonal: Bool }
+  where not has_diagonal or span_x % 2 == span_y % 2
 
 // One of the ways that a tile appears on the board.
 pub data Image { is_mirrored: Bool, is_upended: Bool, is_transposed: Bool }
@@ -21,6 +24,19 @@ const all_images: List<Image> = List.filled_by(8, n => Image {
   is_upended: n & 2 != 0,
   is_transposed: n & 4 != 0,
 })
+
+// Where one of the board's bits is in a tile, counting from the tile's corner. That's outside it
+// unless the bit is in one of its images.
+pub spec fn Fold.source(self, place: Place, bit: Bit) -> Bit {
+  (x, y) = (from_mirror(bit.x, @span_x), from_mirror(bit.y, @span_y))
+  if @has_diagonal and x / side > y / side {
+    Bit { ..bit, x: y - place.column * side, y: x - place.row * side }
+  } else {
+    Bit { ..bit, x: x - place.column * side, y: y - place.row * side }
+  }
+}
+
+spec fn from_mirror(at: Int, span: Int) -> Int { max(at, span - at) - (span + 1) / 2 }
 
 // The folds with these spans, of which the first saves the most.
 pub fn Fold.all(span_x: Size, span_y: Size) -> List<Fold> {
@@ -47,6 +63,9 @@ pub fn Fold.has_tile(self, place: Place) -> Bool {
 
 // A tile's images. One that's on the diagonal is its own transpose.
 pub fn Fold.images(self, place: Place) -> [Image] {
+  claim result.size == if @has_diagonal and place.column != place.row { 8 } else { 4 }
+  claim every at, image in result { image.number() == at }
+
   all_images[..if @has_diagonal and place.column != place.row { 8 } else { 4 }]
 }
 
@@ -56,6 +75,8 @@ fn Image.placed(self, place: Place) -> Place {
 
 // The board's x and y for the top left cell of an image.
 fn Fold.corner_of(self, place: Place, image: Image) -> (Int, Int) {
+  claim result.0 == @left_of(place, image) and result.1 == @top_of(place, image)
+
   (x, y) = @corner(image.placed(place))
   (
     if image.is_mirrored { @span_x - (x + side - 1) } else { x },
@@ -65,6 +86,10 @@ fn Fold.corner_of(self, place: Place, image: Image) -> (Int, Int) {
 
 // Turns a block, which is already transposed if the image is, to face as the image does.
 fn Image.facing(self, take block: Block) -> Block {
+  claim every bit: Bit {
+    block_has(result, 0, 0, bit) == block_has(block, 0, 0, @turned(bit))
+  }
+
   if @is_mirrored { grid.mirror(edit block) }
   if @is_upended { grid.upend(edit block) }
   block
@@ -92,6 +117,10 @@ pub fn Fold.read(self, place: Place, block_from: fn(Int, Int) -> Block) -> Block
 
 // The cells of a tile that an image stands for. Those on a mirror belong to the unmirrored one.
 pub fn Fold.cells_of(self, place: Place, image: Image) -> Bitmap {
+  claim every y in 0..side {
+    every x in 0..side { is_set(result, x, y) == @owns(place, image, x, y) }
+  }
+
   (across, down) = if image.is_transposed {
     (image.is_upended, image.is_mirrored)
   } else {
@@ -106,17 +135,64 @@ pub fn Fold.cells_of(self, place: Place, image: Image) -> Bitmap {
 
 // Flips the bits of a tile in each of its images.
 pub fn Fold.flip(self, edit board: Grid, place: Place, flips: Block) {
-  for image in @images(place) {
-    cells = @cells_of(place, image)
-    var own = copy flips
-    for edit bitmap in own {
-      for y in 0..side { bitmap[y] &= cells[y] }
+  require @has_tile(place)
+  claim board.has_size_of(old board)
+
+  // Each image of a cell is flipped just once, even on a mirror.
+  claim every bit: Bit {
+    board.has(bit) == ((old board).has(bit) != block_has(flips, 0, 0, @source(place, bit)))
+  }
+
+  for at, image in @images(place) {
+    invariant board.has_size_of(old board)
+    invariant every bit: Bit {
+      is_done = @image_of(bit).number() < at
+      board.has(bit)
+        == ((old board).has(bit) != (is_done and block_has(flips, 0, 0, @source(place, bit))))
     }
 
-    if image.is_transposed { grid.transpose(edit own) }
     (left, top) = @corner_of(place, image)
-    board.flip_from(left, top, image.facing(own))
+    board.flip_from(left, top, @as_image(place, image, flips))
   }
+}
+
+// The cells of a tile that an image stands for, as they appear on the board.
+inline fn Fold.as_image(self, place: Place, image: Image, block: Block) -> Block {
+  proved require @has_image(place, image)
+  claim every bit: Bit {
+    block_has(result, @left_of(place, image), @top_of(place, image), bit)
+      == (@image_of(bit) == image and block_has(block, 0, 0, @source(place, bit)))
+  }
+
+  var own = masked(block, @cells_of(place, image))
+  spec kept = own
+  if image.is_transposed { grid.transpose(edit own) }
+  shown = image.facing(own)
+  prove every bit: Bit {
+    block_has(shown, @left_of(place, image), @top_of(place, image), bit)
+      == (@image_of(bit) == image and block_has(block, 0, 0, @source(place, bit)))
+  } by {
+    inside = @inside(place, image, bit)
+    prove block_has(shown, @left_of(place, image), @top_of(place, image), bit)
+      == block_has(shown, 0, 0, inside)
+    prove block_has(shown, 0, 0, inside) == block_has(kept, 0, 0, image.undone(inside))
+    one_image_owns_each_bit(self, place, image, bit)
+  }
+
+  shown
+}
+
+inline fn masked(block: Block, cells: Bitmap) -> Block {
+  claim every bit: Bit {
+    block_has(result, 0, 0, bit) == (block_has(block, 0, 0, bit) and is_set(cells, bit.x, bit.y))
+  }
+
+  var ones = grid.no_cells, twos = grid.no_cells
+  for y in 0..side {
+    (ones[y], twos[y]) = (block[0][y] & cells[y], block[1][y] & cells[y])
+  }
+
+  [ones, twos]
 }
 
 // The floor and walls from any x and y of the fold. A mirror that's between cells is a wall, since

@@ -16,6 +16,8 @@ pub const empty: Block = [no_cells, no_cells]
 // One of a cell's two bits.
 pub spec data Bit { x: Int, y: Int, is_twos: Bool }
 
+pub spec fn Bit.is_in_tile(self) -> Bool { 0 <= @x < side and 0 <= @y < side }
+
 // Whether a bitmap has a cell. It has none outside its 32 by 32.
 pub spec fn is_set(cells: Bitmap, x: Int, y: Int) -> Bool {
   0 <= y < side and has_bit32(cells[y], x)

@@ -3,7 +3,7 @@
 import ./avalanche { Avalanche, Bounds }
 import ./field { Field, Place, Visit }
 import ./fold { Fold }
-import ./grid { Block, Grid, side }
+import ./grid { Bit, Block, Grid, block_has, side }
 import ./guess { Guess }
 import ./lanes { Color, Plane, full }
 import ./layout { Layout }
@@ -28,13 +28,44 @@ pub data Change { place: Place, flips: Block }
 // All that a move changes. Flipping it makes the move, and flipping it again takes that back.
 pub data Patch { changes: List<Change>, fold: Fold? }
 
+pub spec fn Patch.flips(self, bit: Bit) -> Bool { flip_odd_times(@changes, @fold, bit) }
+
+spec fn flip_odd_times(changes: [Change], fold: Fold?, bit: Bit) -> Bool {
+  last = changes.last() else return false
+  flip_odd_times(changes[..changes.size - 1], fold, bit) != last.has(fold, bit)
+}
+
+spec fn Change.has(self, fold: Fold?, bit: Bit) -> Bool {
+  match fold {
+    some(folded) => block_has(@flips, 0, 0, folded.source(@place, bit))
+    none => block_has(@flips, @place.column * side, @place.row * side, bit)
+  }
+}
+
 pub simd fn Patch.flip(self, edit board: Grid) {
-  for change in @changes {
+  claim board.has_size_of(old board)
+  claim every bit: Bit { board.has(bit) == ((old board).has(bit) != @flips(bit)) }
+
+  for at, change in @changes {
+    invariant board.has_size_of(old board)
+    invariant every bit: Bit {
+      board.has(bit) == ((old board).has(bit) != flip_odd_times(@changes[..at], @fold, bit))
+    }
+
     match @fold {
       some(fold) => fold.flip(edit board, change.place, change.flips)
       none => board.flip(change.place.column, change.place.row, change.flips)
     }
   }
+}
+
+// Flipping a patch twice gives back the board, folded or not. This is only here for its claim.
+pub fn Patch.flip_twice(self, edit board: Grid) {
+  claim identical(board, old board)
+
+  @flip(edit board)
+  @flip(edit board)
+  proof grid.cells_decide(board, old board)
 }
 
 pub data Outcome { avalanche: Avalanche, patch: Patch }
