@@ -1,7 +1,9 @@
 // The shape of a board: its size, its walls and its drains. Only a layout that can be played can be
 // built.
 
-import ./grid { Block, empty, side }
+part draft, proofs/layout
+
+import ./grid { Block, empty, is_set, side }
 import ./plan { Ground, Plan }
 
 // What lies beyond a board's outermost cells.
@@ -29,12 +31,76 @@ const max_cells = 1 << 48
 
 // A plain rectangle has no plan, so that a huge one takes no memory for each cell.
 pub type Layout { pub readonly width: Size, pub readonly height: Size, plan: Frozen<Plan>? }
-  claim if @plan is some(plan) { plan.has_no_trap() }
+  claim if @plan is some(plan) { is_framed(plan, @width, @height) and plan.has_no_trap() }
 
 Layout is Equal
 
+pub spec data Cell { x: Int, y: Int }
+
+// What `ground_at` returns.
+internal spec fn Layout.ground(self, x: Int, y: Int) -> Ground {
+  plan = @plan else return plain_ground(@width, @height, x, y)
+  ground_in(plan, @width, @height, x, y)
+}
+
+spec fn plain_ground(width: Int, height: Int, x: Int, y: Int) -> Ground {
+  if is_inside(width, height, x, y) { :floor } else { :drain }
+}
+
+spec fn Layout.has_outline(self, width: Int, height: Int, edge: Edge) -> Bool {
+  @width == width and @height == height and @ground(-1, -1) == edge_ground(edge)
+}
+
+spec fn is_inside(width: Int, height: Int, x: Int, y: Int) -> Bool {
+  0 <= x < width and 0 <= y < height
+}
+
+spec fn edge_ground(edge: Edge) -> Ground {
+  if edge == :drain { :drain } else { :wall }
+}
+
+spec fn is_good_size(width: Int, height: Int) -> Bool {
+  width >= 1 and height >= 1 and (width + 2) * (height + 2) <= 1 << 48
+}
+
+// Whether some cells are cut off from the drains: they're all floor, and each of their neighbors is
+// one of them or a wall.
+pub spec fn is_trap(region: [Cell], ground: fn(Int, Int) -> Ground) -> Bool {
+  every cell in region { is_shut_in(region, cell, ground) }
+}
+
+spec fn is_shut_in(region: [Cell], cell: Cell, ground: fn(Int, Int) -> Ground) -> Bool {
+  Cell { x, y } = cell
+  ground(x, y) == :floor
+    and (ground(x - 1, y) == :wall or region.has(Cell { x: x - 1, y }))
+    and (ground(x + 1, y) == :wall or region.has(Cell { x: x + 1, y }))
+    and (ground(x, y - 1) == :wall or region.has(Cell { x, y: y - 1 }))
+    and (ground(x, y + 1) == :wall or region.has(Cell { x, y: y + 1 }))
+}
+
+spec fn is_cut_off(cell: Cell, ground: fn(Int, Int) -> Ground) -> Bool {
+  any region: [Cell] { region.has(cell) and is_trap(region, ground) }
+}
+
+// No layout has a region that's cut off from the drains, however it was made.
+pub proof fn no_layout_has_a_trap(layout: Layout, region: [Cell]) {
+  require is_trap(region, (x, y) => layout.ground(x, y))
+  claim region.size == 0
+
+  if layout.plan is some(plan) {
+    trap_is_in_plan(plan, layout.width, layout.height, region)
+  } else if region.size > 0 {
+    rectangle_leaks(layout, region, region[0])
+  }
+}
+
 // A board that's all floor, where chips fall off the edge.
 pub fn Layout.rectangle(width: Int, height: Int) -> Layout fails LayoutProblem {
+  claim if is_good_size(width, height) { succeeds } else { fails :bad_size }
+  claim if succeeds {
+    result.width == width and result.height == height and result.plan is none
+  }
+
   check_size(width, height)
   Layout { width, height, plan: none }
 }
@@ -42,26 +108,66 @@ pub fn Layout.rectangle(width: Int, height: Int) -> Layout fails LayoutProblem {
 // A board of any shape. It calls `ground_at(x, y)` once for each cell.
 pub fn Layout.new(width: Int, height: Int, edge: Edge, ground_at: fn(Int, Int) -> Ground) -> Layout
     fails LayoutProblem {
-  check_size(width, height)
-  frame: Ground = if edge == :drain { :drain } else { :wall }
-  stride = width + 2
-  var cells = List.filled(stride * (height + 2), frame), is_plain = edge == :drain
-  for y in 0..height {
-    for x in 0..width {
-      ground = ground_at(x, y)
-      cells[(y + 1) * stride + x + 1] = ground
-      if ground != :floor { is_plain = false }
+  claim (fails :bad_size) == not is_good_size(width, height)
+
+  // It has the size, the edge and the ground that it was given.
+  claim if succeeds { result.has_outline(width, height, edge) }
+  claim if succeeds {
+    every ask(x, y, _) returned ground { result.ground(x, y) == ground }
+  }
+
+  claim if succeeds {
+    every y in 0..height {
+      every x in 0..width { ask(x, y, _) called }
     }
   }
 
-  if is_plain { return Layout.rectangle(width, height) }
-  plan = Plan { stride, cells }
-  if plan.first_trapped() is some(at) { fail :no_way_out(at % stride - 1, at / stride - 1) }
-  Layout { width, height, plan: Frozen.of(plan) }
+  var draft = Draft.new(width, height, edge)
+  for y in 0..height {
+    invariant draft.has_outline(width, height, edge)
+    invariant every ask(a, b, _) returned ground { b < y and draft.ground(a, b) == ground }
+    invariant every b in 0..y {
+      every a in 0..width { ask(a, b, _) called }
+    }
+
+    for x in 0..width {
+      invariant draft.has_outline(width, height, edge)
+      invariant every b in 0..y {
+        every a in 0..width { ask(a, b, _) called }
+      }
+
+      invariant every a in 0..x { ask(a, y, _) called }
+      invariant every ask(a, b, _) returned ground {
+        (b < y or (b == y and a < x)) and draft.ground(a, b) == ground
+      }
+
+      draft.set(x, y, ask(x, y, ground_at))
+    }
+  }
+
+  draft.finish()
 }
+
+// A claim can name this function's calls, and not a closure's.
+inline fn ask(x: Int, y: Int, ground_at: fn(Int, Int) -> Ground) -> Ground { ground_at(x, y) }
 
 // Reads a drawing with a line for each row, where . is floor, o is a drain and # is a wall.
 pub fn Layout.parse(drawing: Str, edge: Edge = :drain) -> Layout fails LayoutProblem {
+  claim if succeeds {
+    lines = drawing.lines()
+    result.height == lines.size and every y, line in lines {
+      line.size == result.width and every x in 0..line.size {
+        line[x] == match result.ground(x, y) {
+          :floor => '.'
+          :drain => 'o'
+          :wall => '#'
+        }
+      }
+    }
+  }
+
+  claim if succeeds { result.ground(-1, -1) == edge_ground(edge) }
+
   rows = drawing.lines()
   width = rows.first()?.size else 0
   for y, row in rows {
@@ -69,12 +175,26 @@ pub fn Layout.parse(drawing: Str, edge: Edge = :drain) -> Layout fails LayoutPro
     if row.size != width { fail :ragged_row(y) }
   }
 
-  Layout.new(
-    width,
-    rows.size,
-    edge,
-    (x, y) => ground_of(rows[y][x]) else panic("the marks were checked"),
-  )
+  var draft = Draft.new(width, rows.size, edge)
+  for y, row in rows {
+    invariant draft.has_outline(width, rows.size, edge)
+    invariant every b in 0..y {
+      every a in 0..width { ground_of(rows[b][a]) == draft.ground(a, b) }
+    }
+
+    for x in 0..width {
+      invariant draft.has_outline(width, rows.size, edge)
+      invariant every b in 0..y {
+        every a in 0..width { ground_of(rows[b][a]) == draft.ground(a, b) }
+      }
+
+      invariant every a in 0..x { ground_of(row[a]) == draft.ground(a, y) }
+
+      draft.set(x, y, ground_of(row[x]) else panic("the marks were checked"))
+    }
+  }
+
+  draft.finish()
 }
 
 table ground_of(mark: u8) -> Ground? {
@@ -85,6 +205,8 @@ table ground_of(mark: u8) -> Ground? {
 }
 
 fn check_size(width: Int, height: Int) fails LayoutProblem {
+  claim if is_good_size(width, height) { succeeds } else { fails :bad_size }
+
   if width < 1 or height < 1 or width > max_cells or height > max_cells { fail :bad_size }
   if i128(width + 2) * (height + 2) > max_cells { fail :bad_size }
 }
@@ -93,9 +215,11 @@ pub fn Layout.has_cell(self, x: Int, y: Int) -> Bool { 0 <= x < @width and 0 <= 
 
 // Anywhere off the board, the ground is that of its edge.
 pub fn Layout.ground_at(self, x: Int, y: Int) -> Ground {
-  is_inside = @has_cell(x, y)
-  plan = @plan else return if is_inside { :floor } else { :drain }
-  plan.cells[if is_inside { (y + 1) * plan.stride + x + 1 } else { 0 }]
+  claim result == @ground(x, y)
+
+  is_on_board = @has_cell(x, y)
+  plan = @plan else return if is_on_board { :floor } else { :drain }
+  plan.cells[if is_on_board { (y + 1) * plan.stride + x + 1 } else { 0 }]
 }
 
 // Whether a rectangle is on the board and has neither a wall nor a drain.

@@ -19,14 +19,16 @@ pub spec fn Plan.is_wall(self, at: Int) -> Bool {
 // marked too or a wall. Chips that are dropped in a trap can never reach a drain.
 pub spec fn Plan.is_trap(self, marked: [Bool]) -> Bool {
   marked.size == @cells.size and every at in 0..marked.size {
-    if marked[at] {
-      @is_floor(at)
-        and @holds_in(marked, at - 1)
-        and @holds_in(marked, at + 1)
-        and @holds_in(marked, at - @stride)
-        and @holds_in(marked, at + @stride)
-    }
+    if marked[at] { @is_shut_in(marked, at) }
   }
+}
+
+pub spec fn Plan.is_shut_in(self, marked: [Bool], at: Int) -> Bool {
+  @is_floor(at)
+    and @holds_in(marked, at - 1)
+    and @holds_in(marked, at + 1)
+    and @holds_in(marked, at - @stride)
+    and @holds_in(marked, at + @stride)
 }
 
 spec fn Plan.holds_in(self, marked: [Bool], at: Int) -> Bool {
