@@ -8,7 +8,7 @@
 //
 // A list of planes is a count for each cell, lowest bit first. Its size is the width of the lanes.
 
-import ./grid { Bitmap, no_cells, side }
+import ./grid { Bitmap, is_set, no_cells, side }
 
 pub const words = side / 2
 
@@ -18,8 +18,27 @@ pub type Color = Int where 0 <= it <= 1
 pub const blank: Plane = [0; words]
 pub const full: Plane = [u32.max_value(); words]
 
+// A tile's column or row.
+pub type Offset = Int where 0 <= it < side
+
+// A cell of a tile.
+pub data Spot { x: Offset, y: Offset }
+
+pub spec fn Spot.color(self) -> Color { (@x + @y) % 2 }
+
+// Whether a plane of this cell's color has it.
+pub spec fn Spot.is_in(self, plane: Plane) -> Bool { has_bit32(plane[@y / 2], @x) }
+
+pub spec fn Spot.bit(self, plane: Plane) -> Int { Int(@is_in(plane)) }
+
+pub spec fn Spot.count_in(self, counts: [Plane; 3]) -> Int {
+  @bit(counts[0]) + 2 * @bit(counts[1]) + 4 * @bit(counts[2])
+}
+
 // The bits of a word that are for cells in the upper of its two rows.
 pub inline fn upper_cells(color: Color) -> u32 {
+  claim every x in 0..side { has_bit32(result, x) == (x % 2 == color) }
+
   if color == 0 { 0x5555_5555 } else { 0xaaaa_aaaa }
 }
 
@@ -30,6 +49,10 @@ pub inline fn choose(mask: u32, chosen: u32, other: u32) -> u32 {
 
 // A plane for each color.
 pub inline fn split(cells: Bitmap) -> [Plane; 2] {
+  claim every spot: Spot {
+    spot.is_in(result[spot.color()]) == is_set(cells, spot.x, spot.y)
+  }
+
   var upper = blank, lower = blank, even = blank, odd = blank
   for k in 0..words { upper[k] = cells[2 * k] }
   for k in 0..words { lower[k] = cells[2 * k + 1] }
@@ -43,12 +66,28 @@ pub inline fn split(cells: Bitmap) -> [Plane; 2] {
 
 // The opposite of `split`.
 pub inline fn join(even: Plane, odd: Plane) -> Bitmap {
+  claim every spot: Spot {
+    is_set(result, spot.x, spot.y) == spot.is_in(if spot.color() == 0 { even } else { odd })
+  }
+
   var cells = no_cells
   for k in 0..words {
     cells[2 * k] = choose(upper_cells(0), even[k], odd[k])
     cells[2 * k + 1] = choose(upper_cells(1), even[k], odd[k])
   }
 
+  cells
+}
+
+// Takes the cells of one color that are in upper rows from one plane, and the rest from another.
+pub inline fn by_row(color: Color, upper: Plane, lower: Plane) -> Plane {
+  claim every spot: Spot {
+    spot.color() != color
+      or spot.is_in(result) == spot.is_in(if spot.y % 2 == 0 { upper } else { lower })
+  }
+
+  var cells = blank
+  for k in 0..words { cells[k] = choose(upper_cells(color), upper[k], lower[k]) }
   cells
 }
 
@@ -68,18 +107,26 @@ spec fn bit(word: u32, lane: Int) -> Int {
 }
 
 pub inline fn add_planes(a: Plane, b: Plane, c: Plane) -> (Plane, Plane) {
+  claim every spot: Spot {
+    spot.bit(a) + spot.bit(b) + spot.bit(c) == spot.bit(result.0) + 2 * spot.bit(result.1)
+  }
+
   var sums = blank, carries = blank
   for k in 0..words { (sums[k], carries[k]) = add_bits(a[k], b[k], c[k]) }
   (sums, carries)
 }
 
 pub inline fn both(a: Plane, b: Plane) -> Plane {
+  claim every spot: Spot { spot.is_in(result) == (spot.is_in(a) and spot.is_in(b)) }
+
   var cells = blank
   for k in 0..words { cells[k] = a[k] & b[k] }
   cells
 }
 
 pub inline fn either(a: Plane, b: Plane) -> Plane {
+  claim every spot: Spot { spot.is_in(result) == (spot.is_in(a) or spot.is_in(b)) }
+
   var cells = blank
   for k in 0..words { cells[k] = a[k] | b[k] }
   cells
@@ -94,15 +141,23 @@ pub inline fn any_of(counts: [Plane]) -> Plane {
 
 // A bit for each word that has any of the bits of `mask`.
 pub inline fn words_with(plane: Plane, mask: u32) -> u32 {
+  claim every k in 0..32 { has_bit32(result, k) == (k < words and plane[k] & mask != 0) }
+
   var found: u32 = 0
   for k in 0..words {
+    invariant every at in 0..32 { has_bit32(found, at) == (at < k and plane[at] & mask != 0) }
+
     found |= if plane[k] & mask != 0 { u32(1) << k } else { 0 }
   }
 
   found
 }
 
-pub inline fn is_blank(plane: Plane) -> Bool { words_with(plane, u32.max_value()) == 0 }
+pub inline fn is_blank(plane: Plane) -> Bool {
+  claim result == every k in 0..words { plane[k] == 0 }
+
+  words_with(plane, u32.max_value()) == 0
+}
 
 // Counts the cells that are set.
 pub inline fn count(plane: Plane) -> Int {

@@ -224,50 +224,100 @@ pub fn Layout.ground_at(self, x: Int, y: Int) -> Ground {
 
 // Whether a rectangle is on the board and has neither a wall nor a drain.
 internal fn Layout.is_all_floor(self, left: Int, top: Int, width: Size, height: Size) -> Bool {
+  claim if result {
+    every y in top..top + height {
+      every x in left..left + width { @ground(x, y) == :floor }
+    }
+  }
+
   if not (@has_cell(left, top) and @has_cell(left + width - 1, top + height - 1)) { return false }
   plan = @plan else return true
   for y in top..top + height {
+    invariant every row in top..y {
+      every x in left..left + width { @ground(x, row) == :floor }
+    }
+
     start = (y + 1) * plan.stride + left + 1
     if plan.cells[start..start + width].any(ground => ground != :floor) { return false }
+    prove every x in left..left + width {
+      plan.cells[start..start + width][x - left] == @ground(x, y)
+    }
   }
 
   true
 }
 
-// The ground of the block whose first cell is at `left` and `top`, which may be off the board. Its
-// first bitmap has the floor, and its second the walls.
+// Whether a block has this ground at x and y. Its first bitmap has the floor, and its second the
+// walls.
+pub spec fn has_ground(block: Block, x: Int, y: Int, ground: Ground) -> Bool {
+  is_set(block[0], x, y) == (ground == :floor) and is_set(block[1], x, y) == (ground == :wall)
+}
+
+// The ground of the block whose first cell is at `left` and `top`, which may be off the board.
 internal simd fn Layout.ground_from(self, left: Int, top: Int) -> Block {
+  claim every y in 0..side {
+    every x in 0..side { has_ground(result, x, y, @ground(left + x, top + y)) }
+  }
+
   var ground = empty
-  if @ground_at(-1, -1) == :wall { ground[1] = [u32.max_value(); side] }
+  edge = if @ground_at(-1, -1) == :wall { u32.max_value() } else { 0 }
+  ground[1] = [edge; side]
   (first, end) = (max(-left, 0), min(@width - left, side))
   if first >= end { return ground }
-  inside = (u32.max_value() >> (side - (end - first))) << first
   for row in max(-top, 0)..min(@height - top, side) {
-    plan = @plan else {
-      ground[0][row] = inside
-      continue
+    invariant every y in 0..side {
+      if max(-top, 0) <= y < row {
+        @has_row(ground[0][y], ground[1][y], left, top + y)
+      } else {
+        ground[0][y] == 0 and ground[1][y] == edge
+      }
     }
 
-    start = (top + row + 1) * plan.stride + left + 1
-    cells = plan.cells[start + first..start + end]
-    ground[0][row] = marks(cells, :floor) << first
-    ground[1][row] = (ground[1][row] & ~inside) | (marks(cells, :wall) << first)
+    (ground[0][row], ground[1][row]) = @row_from(left, top + row, first, end, edge)
   }
 
   ground
 }
 
+// The floor and the walls of a row of a block, whose columns `first..end` are on the board.
+inline fn Layout.row_from(self, left: Int, y: Int, first: Int, end: Int, edge: u32) -> (u32, u32) {
+  require 0 <= first < end <= side
+  proved require 0 <= y < @height and first == max(-left, 0) and end == min(@width - left, side)
+  proved require edge == if @ground(-1, -1) == :wall { u32.max_value() } else { 0 }
+  claim @has_row(result.0, result.1, left, y)
+
+  inside = (u32.max_value() >> (side - (end - first))) << first
+  prove every x in 0..side { has_bit32(inside, x) == (first <= x < end) }
+  plan = @plan else return (inside, 0)
+  start = (y + 1) * plan.stride + left + 1
+  cells = plan.cells[start + first..start + end]
+  prove every x in first..end { cells[x - first] == @ground(left + x, y) }
+  (floor, walls) = (marks(cells, :floor), marks(cells, :wall))
+  proof shift_moves_bits(floor, first)
+  proof shift_moves_bits(walls, first)
+  (floor <<% first, (edge & ~inside) | (walls <<% first))
+}
+
 // A bit for each of the cells that has this ground.
 inline fn marks(cells: [Ground], ground: Ground) -> u32 {
   require cells.size <= side
+  claim every x in 0..side {
+    has_bit32(result, x) == (x < cells.size and cells[x] == ground)
+  }
 
   var found: u32 = 0
   if cells.size == side {  // This case is one vector instruction.
     for k in 0..side {
+      invariant every x in 0..side { has_bit32(found, x) == (x < k and cells[x] == ground) }
+
       found |= if cells[k] == ground { u32(1) << k } else { 0 }
     }
   } else {
-    for k, cell in cells { found |= u32(cell == ground) << k }
+    for k, cell in cells {
+      invariant every x in 0..side { has_bit32(found, x) == (x < k and cells[x] == ground) }
+
+      found |= u32(cell == ground) << k
+    }
   }
 
   found

@@ -1,8 +1,9 @@
 // The ground under each tile, as the masks that the toppling loops use.
 
-import ./grid { Block, side }
-import ./lanes { Plane, blank, full }
+import ./grid { Block, is_set, side }
+import ./lanes { Color, Plane, Spot, blank, full }
 import ./layout { Layout }
+import ./plan { Ground }
 
 // The ground under the cells of one color.
 pub data Masks {
@@ -20,15 +21,81 @@ pub data Masks {
 
 pub type Terrain = [Masks; 2]
 
+// What a terrain says of one cell. Only a floor cell has walls or drains beside it.
+pub spec data Site {
+  is_floor: Bool,
+  left_wall: Bool,
+  right_wall: Bool,
+  partner_wall: Bool,
+  outer_wall: Bool,
+  drains: Int,
+}
+
+pub spec fn Masks.site(self, spot: Spot) -> Site {
+  Site {
+    is_floor: spot.is_in(@floor),
+    left_wall: spot.is_in(@left_wall),
+    right_wall: spot.is_in(@right_wall),
+    partner_wall: spot.is_in(@partner_wall),
+    outer_wall: spot.is_in(@outer_wall),
+    drains: spot.count_in(@drains),
+  }
+}
+
+// What a terrain should say of a cell. `ground(dx, dy)` is its own ground, or a neighbor's.
+pub spec fn site_on(spot: Spot, ground: fn(Int, Int) -> Ground) -> Site {
+  is_floor = ground(0, 0) == :floor
+  (left, right, above, below) = (ground(-1, 0), ground(1, 0), ground(0, -1), ground(0, 1))
+  (partner, outer) = if spot.y % 2 == 0 { (below, above) } else { (above, below) }
+  drains = Int(left == :drain) + Int(right == :drain) + Int(above == :drain) + Int(below == :drain)
+  Site {
+    is_floor,
+    left_wall: is_floor and left == :wall,
+    right_wall: is_floor and right == :wall,
+    partner_wall: is_floor and partner == :wall,
+    outer_wall: is_floor and outer == :wall,
+    drains: if is_floor { drains } else { 0 },
+  }
+}
+
+// Whether a terrain is that of the tile at `left` and `top`, given the ground at each x and y.
+pub spec fn is_terrain(
+  terrain: Terrain,
+  left: Int,
+  top: Int,
+  ground: fn(Int, Int) -> Ground,
+) -> Bool {
+  every spot: Spot {
+    terrain[spot.color()].site(spot)
+      == site_on(spot, (dx, dy) => ground(left + dx + spot.x, top + dy + spot.y))
+  }
+}
+
 // All floor, and all that's around it too.
 pub const open_floor: Terrain = [Masks { floor: full }; 2]
 
 pub inline fn has_floor(terrain: Terrain) -> Bool {
+  claim result or every spot: Spot { not spot.is_in(terrain[spot.color()].floor) }
+
   not lanes.is_blank(lanes.either(terrain[0].floor, terrain[1].floor))
+}
+
+pub spec fn Masks.is_smooth_at(self, spot: Spot) -> Bool {
+  spot.is_in(@floor) and @walls_beside(spot) == 0
+}
+
+pub spec fn Masks.walls_beside(self, spot: Spot) -> Int {
+  spot.bit(@left_wall) + spot.bit(@right_wall) + spot.bit(@partner_wall) + spot.bit(@outer_wall)
 }
 
 // Whether a tile is all floor and no chip bounces in it, so that it topples without masks.
 pub inline fn is_smooth(terrain: Terrain) -> Bool {
+  claim if result {
+    every spot: Spot {
+      terrain[0].is_smooth_at(spot) and terrain[1].is_smooth_at(spot)
+    }
+  }
+
   var flaws = blank
   for masks in terrain {
     for k in 0..lanes.words {
@@ -42,35 +109,87 @@ pub inline fn is_smooth(terrain: Terrain) -> Bool {
 
 // Works out a tile's terrain. `ground_at(dx, dy)` gives its floor and its walls, or those of the
 // block that's one cell over.
-pub simd fn survey(ground_at: fn(Int, Int) -> Block) -> Terrain {
-  floors = lanes.split(ground_at(0, 0)[0])
-  var terrain: Terrain = [Masks { floor: floors[0] }, Masks { floor: floors[1] }]
-  for (dx, dy) in [(-1, 0), (1, 0), (0, -1), (0, 1)] {
-    beside = ground_at(dx, dy)
-    (onto_floor, onto_walls) = (lanes.split(beside[0]), lanes.split(beside[1]))
-    for color, edit masks in terrain {
-      var drains = blank, walls = lanes.both(masks.floor, onto_walls[color])
-      for k in 0..lanes.words {
-        drains[k] = masks.floor[k] & ~walls[k] & ~onto_floor[color][k]
-      }
+pub inline fn survey(ground_at: fn(Int, Int) -> Block) -> Terrain {
+  Surroundings {
+    here: ground_at(0, 0),
+    left: ground_at(-1, 0),
+    right: ground_at(1, 0),
+    above: ground_at(0, -1),
+    below: ground_at(0, 1),
+  }.terrain()
+}
 
-      for edit plane in masks.drains { (plane, drains) = lanes.add_planes(plane, drains, blank) }
-      if dx < 0 {
-        masks.left_wall = walls
-      } else if dx > 0 {
-        masks.right_wall = walls
-      } else {
-        // The outer neighbor is above a cell in an upper row, and below one in a lower row.
-        outward = lanes.upper_cells(if dy < 0 { color } else { 1 - color })
-        for k in 0..lanes.words {
-          masks.outer_wall[k] |= walls[k] & outward
-          masks.partner_wall[k] |= walls[k] & ~outward
-        }
-      }
+// The floor and walls of a tile's cells, and of each one's four neighbors.
+data Surroundings { here: Block, left: Block, right: Block, above: Block, below: Block }
+
+spec fn ground_in(block: Block, spot: Spot) -> Ground {
+  if is_set(block[1], spot.x, spot.y) {
+    :wall
+  } else if is_set(block[0], spot.x, spot.y) {
+    :floor
+  } else {
+    :drain
+  }
+}
+
+spec fn Surroundings.site(self, spot: Spot) -> Site {
+  site_on(spot, (dx, dy) => match (dx, dy) {
+    (-1, 0) => ground_in(@left, spot)
+    (1, 0) => ground_in(@right, spot)
+    (0, -1) => ground_in(@above, spot)
+    (0, 1) => ground_in(@below, spot)
+    else => if is_set(@here[0], spot.x, spot.y) { Ground.floor } else { :drain }
+  })
+}
+
+simd fn Surroundings.terrain(self) -> Terrain {
+  claim every spot: Spot { result[spot.color()].site(spot) == @site(spot) }
+
+  [@masks(0), @masks(1)]
+}
+
+inline fn Surroundings.masks(self, color: Color) -> Masks {
+  claim every spot: Spot { spot.color() != color or result.site(spot) == @site(spot) }
+
+  floor = lanes.split(@here[0])[color]
+  (left, right) = (Beside.of(floor, @left, color), Beside.of(floor, @right, color))
+  (above, below) = (Beside.of(floor, @above, color), Beside.of(floor, @below, color))
+  (sum, first_carry) = lanes.add_planes(left.drains, right.drains, above.drains)
+  (ones, second_carry) = lanes.add_planes(sum, below.drains, blank)
+  (twos, fours) = lanes.add_planes(first_carry, second_carry, blank)
+  Masks {
+    floor,
+    left_wall: left.walls,
+    right_wall: right.walls,
+    partner_wall: lanes.by_row(color, below.walls, above.walls),
+    outer_wall: lanes.by_row(color, above.walls, below.walls),
+    drains: [ones, twos, fours],
+  }
+}
+
+// The floor cells of one color that have a wall on one side, and those that have a drain there.
+data Beside { walls: Plane, drains: Plane }
+
+inline fn Beside.of(floor: Plane, neighbors: Block, color: Color) -> Beside {
+  claim every spot: Spot {
+    if spot.color() == color {
+      spot.is_in(result.walls) == (spot.is_in(floor) and ground_in(neighbors, spot) == :wall)
+        and spot.is_in(result.drains)
+          == (spot.is_in(floor) and ground_in(neighbors, spot) == :drain)
     }
   }
 
-  terrain
+  (onto_floor, onto_walls) = (lanes.split(neighbors[0])[color], lanes.split(neighbors[1])[color])
+  var drains = blank
+  for k in 0..lanes.words { drains[k] = floor[k] & ~onto_walls[k] & ~onto_floor[k] }
+  Beside { walls: lanes.both(floor, onto_walls), drains }
+}
+
+// The terrain of a layout's tile that starts at `left` and `top`.
+fn survey_layout(layout: Layout, left: Int, top: Int) -> Terrain {
+  claim is_terrain(result, left, top, (x, y) => layout.ground(x, y))
+
+  survey((dx, dy) => layout.ground_from(left + dx, top + dy))
 }
 
 // The terrain of a whole layout.
@@ -93,7 +212,7 @@ pub fn Tiling.new(layout: Layout) -> Tiling {
         continue
       }
 
-      (terrain, next) = (survey((dx, dy) => layout.ground_from(x + dx, y + dy)), u32(known.size))
+      (terrain, next) = (survey_layout(layout, x, y), u32(known.size))
       floor_cells += terrain.sum(masks => lanes.count(masks.floor))
       positions[row * columns + column] = known.get_or_insert(terrain, next)
     }

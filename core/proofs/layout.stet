@@ -193,3 +193,17 @@ proof fn rectangle_leaks(layout: Layout, region: [Cell], cell: Cell) {
     rectangle_leaks(layout, region, Cell { ..cell, x: cell.x - 1 })
   }
 }
+
+spec fn Layout.has_row(self, floor: u32, walls: u32, left: Int, y: Int) -> Bool {
+  every x in 0..side {
+    has_bit32(floor, x) == (@ground(left + x, y) == :floor)
+      and has_bit32(walls, x) == (@ground(left + x, y) == :wall)
+  }
+}
+
+proof fn shift_moves_bits(word: u32, distance: Int) {
+  require 0 <= distance < side
+  claim every x in 0..side {
+    has_bit32(word <<% distance, x) == has_bit32(word, x - distance)
+  }
+}
