@@ -8,8 +8,10 @@ part proofs/fold
 
 import ./field { Place }
 import ./grid { Bit, Bitmap, Block, Grid, block_has, is_set, side }
-import ./layout { Layout }
+import ./layout { Layout, has_ground }
 import ./mirror { Mirrors }
+import ./plan { Ground }
+import ./terrain { Terrain, is_terrain, survey }
 
 // Column x is mirrored in column `span_x - x`. So if a span is even, its mirror runs through a line
 // of cells, and if it's odd, between two. A diagonal needs spans that are both even or both odd.
@@ -195,18 +197,48 @@ inline fn masked(block: Block, cells: Bitmap) -> Block {
   [ones, twos]
 }
 
-// The floor and walls from any x and y of the fold. A mirror that's between cells is a wall, since
-// each chip that's thrown through it is matched by one that comes back.
+// The ground at an x and y of the fold. A mirror that's between cells is a wall, since each chip
+// that's thrown through it is matched by one that comes back.
+pub spec fn Fold.ground(self, layout: Layout, x: Int, y: Int) -> Ground {
+  if (x == -1 and @span_x % 2 == 1) or (y == -1 and @span_y % 2 == 1) { return :wall }
+  layout.ground((@span_x + 1) / 2 + x, (@span_y + 1) / 2 + y)
+}
+
+// The floor and walls from an x and y of the fold.
 pub fn Fold.ground_from(self, layout: Layout, x: Int, y: Int) -> Block {
-  (left, top) = @corner(Place { column: 0, row: 0 })
-  var ground = layout.ground_from(left + x, top + y)
-  mirrors = @mirrors()
-  if x == -1 and not mirrors.west {
-    for row in 0..side {
-      (ground[0][row], ground[1][row]) = (ground[0][row] & ~1, ground[1][row] | 1)
+  require x >= -1, y >= -1
+  claim every down in 0..side {
+    every across in 0..side {
+      has_ground(result, across, down, @ground(layout, x + across, y + down))
     }
   }
 
+  (left, top) = @corner(Place { column: 0, row: 0 })
+  var ground = layout.ground_from(left + x, top + y)
+  mirrors = @mirrors()
+  if x == -1 and not mirrors.west { wall_off_first_column(edit ground) }
   if y == -1 and not mirrors.north { (ground[0][0], ground[1][0]) = (0, u32.max_value()) }
   ground
+}
+
+inline fn wall_off_first_column(edit ground: Block) {
+  claim every y in 0..side {
+    every x in 0..side {
+      is_set(ground[0], x, y) == (x > 0 and is_set((old ground)[0], x, y))
+        and is_set(ground[1], x, y) == (x == 0 or is_set((old ground)[1], x, y))
+    }
+  }
+
+  var floor = grid.no_cells, walls = grid.no_cells
+  for y in 0..side { (floor[y], walls[y]) = (ground[0][y] & ~1, ground[1][y] | 1) }
+  ground = [floor, walls]
+}
+
+// The masks for one of its tiles.
+pub fn Fold.terrain(self, layout: Layout, place: Place) -> Terrain {
+  require @has_tile(place)
+  claim is_terrain(result, place.column * side, place.row * side, (x, y) => @ground(layout, x, y))
+
+  (left, top) = (place.column * side, place.row * side)
+  survey((dx, dy) => @ground_from(layout, left + dx, top + dy))
 }

@@ -159,11 +159,43 @@ pub inline fn is_blank(plane: Plane) -> Bool {
   words_with(plane, u32.max_value()) == 0
 }
 
+// How many of a word's lowest bits are set.
+pub spec fn ones_below(word: u32, end: Int) -> Int {
+  if end <= 0 { 0 } else { ones_below(word, end - 1) + Int(has_bit32(word, end - 1)) }
+}
+
+// How many cells are set in a plane's first words.
+pub spec fn count_before(plane: Plane, end: Int) -> Int {
+  if end <= 0 or end > words {
+    0
+  } else {
+    count_before(plane, end - 1) + ones_below(plane[end - 1], 32)
+  }
+}
+
 // Counts the cells that are set.
 pub inline fn count(plane: Plane) -> Int {
+  claim result == count_before(plane, words)
+
   var total: u32 = 0
-  for k in 0..words { total = total +% u32(plane[k].count_ones()) }
+  for k in 0..words {
+    invariant total == count_before(plane, k) and total <= 64 * k
+
+    proof count_ones_counts(plane[k])
+    total = total +% u32(plane[k].count_ones())
+  }
+
   Int(total)
+}
+
+proof fn count_ones_counts(word: u32) {
+  claim word.count_ones() == ones_below(word, 32)
+
+  prove every end in 0..33 {
+    ones_below(word, end) == range_list(0, end).sum(k => Int(has_bit32(word, k)))
+  }
+
+  prove word.count_ones() == range_list(0, 32).sum(k => Int(has_bit32(word, k)))
 }
 
 // Adds `more` to each cell's count, and widens the lanes if they need it.

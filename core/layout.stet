@@ -43,6 +43,18 @@ internal spec fn Layout.ground(self, x: Int, y: Int) -> Ground {
   ground_in(plan, @width, @height, x, y)
 }
 
+internal spec fn Layout.floor_cells(self) -> Int { @floor_in(0, 0, @width, @height) }
+
+// How many floor cells a rectangle has. Its right and its bottom are left out.
+internal spec fn Layout.floor_in(self, left: Int, top: Int, right: Int, bottom: Int) -> Int {
+  opaque
+  range_list(top, bottom).sum(y => @floor_in_row(left, right, y))
+}
+
+internal spec fn Layout.floor_in_row(self, left: Int, right: Int, y: Int) -> Int {
+  range_list(left, right).sum(x => Int(@ground(x, y) == :floor))
+}
+
 spec fn plain_ground(width: Int, height: Int, x: Int, y: Int) -> Ground {
   if is_inside(width, height, x, y) { :floor } else { :drain }
 }

@@ -195,8 +195,7 @@ simd fn Move.open_folded(edit self, edit field: Field, place: Place, fold: Fold)
   Start { layout, grid, .. } = @start
   chips = fold.read(place, (x, y) => grid.block_from(x, y)) else return false
   _ = fold.read(place, (x, y) => layout.ground_from(x, y)) else return false
-  (left, top) = (place.column * side, place.row * side)
-  terrain = ground.survey((dx, dy) => @ground_from(left + dx, top + dy))
+  terrain = fold.terrain(layout, place)
   if not ground.has_floor(terrain) {
     field.close(place)
   } else if terrain == ground.open_floor {

@@ -1,5 +1,7 @@
 // The ground under each tile, as the masks that the toppling loops use.
 
+part proofs/terrain
+
 import ./grid { Block, is_set, side }
 import ./lanes { Color, Plane, Spot, blank, full }
 import ./layout { Layout }
@@ -200,28 +202,119 @@ pub type Tiling {
   positions: List<u32>,
 }
 
+// Whether each tile has the terrain of its part of a layout, and the floor is counted right.
+pub spec fn Tiling.is_of(self, layout: Layout) -> Bool {
+  opaque
+  @columns == layout.width.ceil_div(side)
+    and @floor_cells == layout.floor_cells()
+    and @positions.size == @columns * layout.height.ceil_div(side)
+    and every at, position in @positions {
+      is_tile_of(layout, @columns, at, @terrains.get(position))
+    }
+}
+
+// Whether this is the terrain of a layout's tile, counting in reading order.
+spec fn is_tile_of(layout: Layout, columns: Int, at: Int, terrain: Terrain?) -> Bool {
+  opaque
+  columns > 0
+    and terrain is some(masks)
+    and is_terrain(masks, at % columns * side, at / columns * side, (x, y) => layout.ground(x, y))
+}
+
 pub fn Tiling.new(layout: Layout) -> Tiling {
+  claim result.is_of(layout) and result.floor_cells == layout.floor_cells()
+
   (columns, rows) = (layout.width.ceil_div(side), layout.height.ceil_div(side))
-  var known = Map.of_pairs([(open_floor, u32(0))]), positions = List.filled(columns * rows, u32(0))
+  var known = Terrains.new(), positions = List.filled(columns * rows, u32(0))
   var floor_cells = 0
   for row in 0..rows {
+    invariant floor_cells == layout.floor_in(0, 0, columns * side, row * side)
+    invariant positions.size == columns * rows and row * columns <= positions.size
+    invariant every at in 0..row * columns {
+      positions[at] < known.list().size
+        and is_tile_of(layout, columns, at, known.list().get(positions[at]))
+    }
+
+    proof no_floor_in_nothing(layout, 0, row * side, (row + 1) * side)
     for column in 0..columns {
-      (x, y) = (column * side, row * side)
-      if layout.is_all_floor(x - 1, y - 1, side + 2, side + 2) {
-        floor_cells += side * side
-        continue
+      invariant floor_cells
+        == layout.floor_in(0, 0, columns * side, row * side)
+          + layout.floor_in(0, row * side, column * side, (row + 1) * side)
+      invariant positions.size == columns * rows and row * columns + column <= positions.size
+      invariant every at in 0..row * columns + column {
+        positions[at] < known.list().size
+          and is_tile_of(layout, columns, at, known.list().get(positions[at]))
       }
 
-      (terrain, next) = (survey_layout(layout, x, y), u32(known.size))
-      floor_cells += terrain.sum(masks => lanes.count(masks.floor))
-      positions[row * columns + column] = known.get_or_insert(terrain, next)
+      (position, floor) = known.add_tile(layout, column * side, row * side)
+      prove (row * columns + column) % columns == column
+        and (row * columns + column) / columns == row
+      prove is_tile_of(layout, columns, row * columns + column, known.list().get(position))
+      proof floor_side_by_side(
+        layout,
+        column * side,
+        (column + 1) * side,
+        row * side,
+        (row + 1) * side,
+      )
+      positions[row * columns + column] = position
+      floor_cells += floor
     }
+
+    proof floor_stacked(layout, columns * side, row * side, (row + 1) * side)
   }
 
-  Tiling { columns, floor_cells, terrains: known.keys(), positions }
+  proof no_floor_off_the_board(layout, columns * side, rows * side)
+  Tiling { columns, floor_cells, terrains: known.positions.keys(), positions }
+}
+
+// The different terrains that have been found so far, each with its position among them.
+type Terrains { positions: Map<Terrain, u32> }
+  claim @positions.size > 0 and @positions.entry_list()[0].key == open_floor
+  claim every at, entry in @positions.entry_list() { entry.value == at }
+
+spec fn Terrains.list(self) -> [Terrain] { @positions.entry_list().map(entry => entry.key) }
+
+fn Terrains.new() -> Terrains { Terrains { positions: Map.of_pairs([(open_floor, u32(0))]) } }
+
+// Surveys a tile. Returns the position of its terrain, and how many floor cells it has.
+inline fn Terrains.add_tile(edit self, layout: Layout, left: Size, top: Size) -> (u32, Int) {
+  claim (old self).list().is_prefix_of(@list())
+  claim @list().get(result.0) is some(terrain)
+    and is_terrain(terrain, left, top, (x, y) => layout.ground(x, y))
+  claim result.1 == layout.floor_in(left, top, left + side, top + side)
+
+  if layout.is_all_floor(left - 1, top - 1, side + 2, side + 2) {
+    proof open_floor_fits(layout, left, top)
+    proof terrain_counts_floor(layout, left, top, open_floor, lanes.words)
+    return (0, side * side)
+  }
+
+  (terrain, next) = (survey_layout(layout, left, top), u32(@positions.size))
+  proof terrain_counts_floor(layout, left, top, terrain, lanes.words)
+  (
+    @positions.get_or_insert(terrain, next),
+    lanes.count(terrain[0].floor) + lanes.count(terrain[1].floor),
+  )
 }
 
 // Where a tile's terrain is in `terrains`. It's 0 for `open_floor`.
 pub inline fn Tiling.position(self, column: Size, row: Size) -> Size {
   @positions[row * @columns + column]
+}
+
+// The terrain at a tile's position is its own.
+pub proof fn position_has_its_terrain(tiling: Tiling, layout: Layout, column: Size, row: Size) {
+  require tiling.is_of(layout),
+    column < layout.width.ceil_div(side),
+    row < layout.height.ceil_div(side)
+  claim tiling.terrains.get(tiling.position(column, row)) is some(terrain)
+    and is_terrain(terrain, column * side, row * side, (x, y) => layout.ground(x, y))
+
+  unfold tiling.is_of(layout)
+  at = row * tiling.columns + column
+  prove 0 <= at < tiling.positions.size
+    and at % tiling.columns == column
+    and at / tiling.columns == row
+  prove is_tile_of(layout, tiling.columns, at, tiling.terrains.get(tiling.positions[at]))
 }
