@@ -4,7 +4,9 @@
 pub module
 
 import ./core/avalanche
-import ./core/layout
+import ./core/grid { Grid }
+import ./core/history { History, PastMove, Snapshot, latest }
+import ./core/layout { floor_count }
 import ./core/move
 import ./core/pile { Pile, Undo }
 import ./core/plan
@@ -43,25 +45,48 @@ pub type Board {
   pile: Pile,
   pub readonly added: Int,
   pub readonly drained: Int,
-  history: Deque<PastMove> = Deque(),
-  undo_limit: Size? = none,
+  history: History,
+}
+  // Chips on the board plus chips drained equal chips added. After a move, that's only known
+  // because `play` checks it.
+  claim @pile.grid.chips + @drained == @added
+  claim @history.ends_with(@pile.grid)
+  claim identical(@pile.layout, @layout)
+  claim every method { identical(@layout, old @layout) }
+
+spec fn Board.now(self) -> Snapshot {
+  Snapshot { grid: @pile.grid, added: @added, drained: @drained }
 }
 
-// What it takes to undo a move. The totals are those from before it.
-type PastMove { undo: Undo, added: Int, drained: Int }
+// Whether this is another board after a move that added these chips, and set off this avalanche.
+spec fn Board.follows(self, before: Board, chips: Int, avalanche: Avalanche) -> Bool {
+  @added == before.added + chips
+    and @drained == before.drained + avalanche.drained
+    and @history.follows(before.history, before.now())
+}
 
 // A board with no chips.
 pub fn Board.new(take layout: Layout) -> Board {
+  claim result.chips() == 0
+    and result.added == 0
+    and result.drained == 0
+    and result.undo_count() == 0
+  claim every x: Int {
+    every y: Int { result.chips_at(x, y) == 0 }
+  }
+
   pile = Pile.new(layout)
-  Board { layout, pile, added: 0, drained: 0 }
+  Board { layout, pile, added: 0, drained: 0, history: History.new() }
 }
 
 // The identity: the one recurring board that leaves every recurring board unchanged when it's added
 // to it. Its own chips count as added, and it has no moves to undo.
 pub fn Board.identity(take layout: Layout) -> Board {
+  claim result.added == result.chips() and result.drained == 0 and result.undo_count() == 0
+
   pile = Pile.identity(layout)
   added = pile.grid.chips
-  Board { layout, pile, added, drained: 0 }
+  Board { layout, pile, added, drained: 0, history: History.new() }
 }
 
 // Whether this pattern can come back after more chips are dropped on every cell. The recurring
@@ -69,11 +94,16 @@ pub fn Board.identity(take layout: Layout) -> Board {
 pub fn Board.is_recurring(self) -> Bool { @pile.is_recurring() }
 
 // How many chips are on the board now.
-pub fn Board.chips(self) -> Int { @pile.grid.chips }
+pub fn Board.chips(self) -> Int {
+  claim result >= 0
+
+  @pile.grid.chips
+}
 
 // From 0 to 3. A wall, a drain or a place off the board has none.
 pub fn Board.chips_at(self, x: Int, y: Int) -> Int {
   claim 0 <= result <= 3
+  claim result == if @layout.has_cell(x, y) { @pile.grid.cell(x, y) } else { 0 }
 
   if @layout.has_cell(x, y) { @pile.grid.chips_at(x, y) } else { 0 }
 }
@@ -104,17 +134,39 @@ pub fn Board.has_same_pattern(self, other: Board) -> Bool {
 // Drops chips on one cell. Any that are dropped on a drain fall straight through.
 pub fn Board.drop(edit self, x: Int, y: Int, chips: Int = 1) -> ignorable Avalanche
     fails MoveProblem {
-  claim if fails { identical(self, old self) } else { @is_balanced() }
+  claim if fails { identical(self, old self) } else { @follows(old self, chips, result) }
+  claim if not @layout.has_cell(x, y) {
+    fails :off_board(x, y)
+  } else if chips < 0 {
+    fails :negative_chips
+  } else if old @added + chips > Int.max_value() {
+    fails :too_many_chips
+  } else if @layout.ground_at(x, y) == :wall {
+    fails :on_wall(x, y)
+  } else {
+    succeeds
+  }
 
   @drop_all([Drop { x, y, chips }])
 }
 
 // Makes several drops as one move, which is faster than making them in turn.
 pub fn Board.drop_all(edit self, drops: [Drop]) -> ignorable Avalanche fails MoveProblem {
-  claim if fails { identical(self, old self) } else { @is_balanced() }
+  spec total = drops.sum(drop => drop.chips)
+
+  claim if fails { identical(self, old self) } else { @follows(old self, total, result) }
+  claim succeeds
+    == (old @added + total <= Int.max_value() and every drop in drops { can_land(drop, @layout) })
 
   var added = @added, fallen = 0, hits_drain = false
-  for drop in drops {
+  for at, drop in drops {
+    invariant added == @added + drops[..at].sum(each => each.chips)
+    invariant every each in drops[..at] { can_land(each, @layout) }
+
+    prove if every each in drops { can_land(each, @layout) } {
+      drops[at + 1..].sum(each => each.chips) >= 0
+    }
+
     Drop { x, y, chips } = drop
     if not @layout.has_cell(x, y) { fail :off_board(x, y) }
     if chips < 0 { fail :negative_chips }
@@ -126,39 +178,71 @@ pub fn Board.drop_all(edit self, drops: [Drop]) -> ignorable Avalanche fails Mov
     }
   }
 
-  if not hits_drain { return @record(@pile.settle(:drops(drops)), added, 0) }
+  if not hits_drain {
+    return @play(added, 0, (edit pile) => pile.settle(:drops(drops)))
+  }
+
   landing = drops.filter(drop => @layout.ground_at(drop.x, drop.y) == :floor)
-  @record(@pile.settle(:drops(landing)), added, fallen)
+  @play(added, fallen, (edit pile) => pile.settle(:drops(landing)))
+}
+
+spec fn can_land(drop: Drop, layout: Layout) -> Bool {
+  layout.has_cell(drop.x, drop.y) and layout.ground_at(drop.x, drop.y) != :wall and drop.chips >= 0
 }
 
 // Drops the same number of chips on every floor cell, as one move.
 pub fn Board.drop_everywhere(edit self, chips: Int) -> ignorable Avalanche fails MoveProblem {
-  claim if fails { identical(self, old self) } else { @is_balanced() }
+  spec total = chips * floor_count(old @layout)
+
+  claim if fails { identical(self, old self) } else { @follows(old self, total, result) }
+  claim if chips < 0 {
+    fails :negative_chips
+  } else if old @added + total > Int.max_value() {
+    fails :too_many_chips
+  } else {
+    succeeds
+  }
 
   if chips < 0 { fail :negative_chips }
   added = Int.of(i128(chips) * @pile.tiling.floor_cells + @added) else fail :too_many_chips
-  @record(@pile.settle(:everywhere(chips)), added, 0)
+  @play(added, 0, (edit pile) => pile.settle(:everywhere(chips)))
 }
 
 // Adds the chips that are on another board, cell by cell, as one move.
 pub fn Board.add(edit self, other: Board) -> ignorable Avalanche fails MoveProblem {
-  claim if fails { identical(self, old self) } else { @is_balanced() }
+  claim if fails { identical(self, old self) } else { @follows(old self, other.chips(), result) }
+  claim if other.layout != @layout {
+    fails :different_layout
+  } else if old @added + other.chips() > Int.max_value() {
+    fails :too_many_chips
+  } else {
+    succeeds
+  }
 
   if other.layout != @layout { fail :different_layout }
   added = @added.checked_add(other.chips()) else fail :too_many_chips
-  @record(@pile.add(other.pile), added, 0)
+  @play(added, 0, (edit pile) => pile.add(other.pile))
 }
 
-// Records a move that brings the chips added up to `added`, of which `fallen` went straight down
+// Makes a move that brings the chips added up to `added`, of which `fallen` go straight down
 // drains.
-fn Board.record(edit self, take made: (Avalanche, Undo), added: Int, fallen: Int) -> Avalanche {
-  claim @is_balanced()
-  claim @added == added and @drained == old @drained + result.drained
-
-  (settled, undo) = take made
+inline fn Board.play(
+  edit self,
+  added: Int,
+  fallen: Int,
+  make: fn(edit Pile) -> (Avalanche, Undo),
+) -> Avalanche {
+  before: ProofOnly<Grid> = proof_only(@pile.grid)
+  (settled, undo) = make(edit @pile)
   avalanche = Avalanche { ..settled, drained: settled.drained + fallen }
-  @history.push_back(PastMove { undo, added: @added, drained: @drained })
-  @forget_old_moves()
+  @history.push(PastMove {
+    undo,
+    added: @added,
+    drained: @drained,
+    before,
+    after: proof_only(@pile.grid),
+  })
+
   @added = added
   @drained += avalanche.drained
 
@@ -167,28 +251,31 @@ fn Board.record(edit self, take made: (Avalanche, Undo), added: Int, fallen: Int
   avalanche
 }
 
-spec fn Board.is_balanced(self) -> Bool { @pile.grid.chips + @drained == @added }
-
 // Takes back the last move and its whole avalanche. Returns false if there's none to take back.
 pub fn Board.undo(edit self) -> Bool {
-  last = @history.pop_back() else return false
-  @pile.restore(last.undo)
+  // Each cell and both totals are as they were before that move.
+  claim result == ((old self).undo_count() > 0)
+  claim if result {
+    identical((old @history).past(), @history.past() + [@now()])
+  } else {
+    identical(self, old self)
+  }
+
+  last = @history.pop() else return false
+  @pile.restore(last.undo, last.before)
   @added = last.added
   @drained = last.drained
   true
 }
 
 // How many moves can be undone.
-pub fn Board.undo_count(self) -> Size { @history.size }
+pub fn Board.undo_count(self) -> Size { @history.size() }
 
 // Keeps only this many moves for undo, from now on. A new board has no limit. A move is kept as the
 // blocks of 32 by 32 cells that it changed, so a long simulation should set a limit.
 pub fn Board.set_undo_limit(edit self, moves: Size?) {
-  @undo_limit = moves
-  @forget_old_moves()
-}
+  claim identical(@now(), (old self).now())
+  claim @history.limit == moves and identical(@history.past(), latest((old @history).past(), moves))
 
-fn Board.forget_old_moves(edit self) {
-  limit = @undo_limit else return
-  while @history.size > limit { @history.pop_front() }
+  @history.set_limit(moves)
 }

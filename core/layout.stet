@@ -43,7 +43,11 @@ internal spec fn Layout.ground(self, x: Int, y: Int) -> Ground {
   ground_in(plan, @width, @height, x, y)
 }
 
-internal spec fn Layout.floor_cells(self) -> Int { @floor_in(0, 0, @width, @height) }
+pub spec fn floor_count(layout: Layout) -> Int {
+  claim result >= 0
+
+  layout.floor_in(0, 0, layout.width, layout.height)
+}
 
 // How many floor cells a rectangle has. Its right and its bottom are left out.
 internal spec fn Layout.floor_in(self, left: Int, top: Int, right: Int, bottom: Int) -> Int {
@@ -52,6 +56,8 @@ internal spec fn Layout.floor_in(self, left: Int, top: Int, right: Int, bottom: 
 }
 
 internal spec fn Layout.floor_in_row(self, left: Int, right: Int, y: Int) -> Int {
+  claim result >= 0
+
   range_list(left, right).sum(x => Int(@ground(x, y) == :floor))
 }
 

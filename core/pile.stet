@@ -2,8 +2,8 @@
 
 import ./avalanche { Avalanche }
 import ./field { Field }
-import ./grid { Grid, side }
-import ./layout { Layout }
+import ./grid { Bit, Grid, side }
+import ./layout { Layout, floor_count }
 import ./move { Load, Outcome, Patch, Start }
 import ./shortcuts
 import ./terrain { Tiling }
@@ -12,6 +12,16 @@ import ./terrain { Tiling }
 pub type Undo =
   | one_chip(Size, Size)  // It landed at this x and y, and nothing toppled.
   | flips(Patch)
+
+// Whether this is what it takes to get from one grid back to another.
+pub spec fn Undo.leads_back(self, after: Grid, before: Grid) -> Bool {
+  after.has_size_of(before) and match self {
+    :one_chip(x, y) => after.cell(x, y) == before.cell(x, y) + 1 and every bit: Bit {
+      (bit.x == x and bit.y == y) or after.has(bit) == before.has(bit)
+    }
+    :flips(patch) => every bit: Bit { after.has(bit) == (before.has(bit) != patch.flips(bit)) }
+  }
+}
 
 pub type Pile {
   pub readonly layout: Layout,
@@ -23,8 +33,14 @@ pub type Pile {
   // sets off. That's the same for all of them, since the topplings have to take away its chips.
   as_identity: Avalanche? = none,
 }
+  claim @tiling.is_of(@layout) and @tiling.floor_cells == floor_count(@layout)
+  claim @grid.columns == @layout.width.ceil_div(side)
+    and @grid.rows == @layout.height.ceil_div(side)
 
 pub fn Pile.new(take layout: Layout) -> Pile {
+  claim identical(result.layout, layout)
+  claim result.grid.chips == 0 and every bit: Bit { not result.grid.has(bit) }
+
   grid = Grid.new(layout.width, layout.height)
   field = Field.new(grid.columns, grid.rows)
   tiling = Frozen.of(Tiling.new(layout))
@@ -33,6 +49,8 @@ pub fn Pile.new(take layout: Layout) -> Pile {
 
 // The one recurring pile that leaves every recurring pile unchanged when it's added to it.
 pub fn Pile.identity(layout: Layout) -> Pile {
+  claim identical(result.layout, layout)
+
   var pile = Pile.new(layout)
   start = Start { layout: pile.layout, tiling: pile.tiling.value, grid: pile.grid }
   if shortcuts.find_identity(start, edit pile.field) is some(outcome) {
@@ -49,6 +67,8 @@ pub fn Pile.identity(layout: Layout) -> Pile {
 // cell away from those 6 leaves a pile that adds nothing. It has at least 3 chips on each cell, so
 // what it settles to is recurring.
 fn Pile.settle_twice_to_identity(edit self) {
+  claim identical(@layout, old @layout)
+
   _ = @settle(:everywhere(6))
   for row in 0..@grid.rows {
     for column in 0..@grid.columns {
@@ -70,6 +90,8 @@ pub fn Pile.is_recurring(self) -> Bool {
 
 // Pours in a load, and topples until no cell has four chips.
 pub fn Pile.settle(edit self, load: Load) -> (Avalanche, Undo) {
+  claim identical(@layout, old @layout) and result.1.leads_back(@grid, old @grid)
+
   @as_identity = none
   start = Start { layout: @layout, tiling: @tiling.value, grid: @grid }
   if load is :drops([drop]) and drop.chips == 1 {
@@ -84,6 +106,8 @@ pub fn Pile.settle(edit self, load: Load) -> (Avalanche, Undo) {
 
 // Pours in the chips of another pile with the same layout.
 pub fn Pile.add(edit self, other: Pile) -> (Avalanche, Undo) {
+  claim identical(@layout, old @layout) and result.1.leads_back(@grid, old @grid)
+
   if other.as_identity is some(avalanche) and @is_recurring() {
     return (avalanche, :flips(Patch { changes: [], fold: none }))
   }
@@ -92,14 +116,21 @@ pub fn Pile.add(edit self, other: Pile) -> (Avalanche, Undo) {
 }
 
 fn Pile.apply(edit self, take outcome: Outcome) -> (Avalanche, Undo) {
+  claim identical(@layout, old @layout) and result.1.leads_back(@grid, old @grid)
+
   outcome.patch.flip(edit @grid)
   (outcome.avalanche, :flips(outcome.patch))
 }
 
 // Takes back the latest move that hasn't been taken back yet.
-pub fn Pile.restore(edit self, undo: Undo) {
+pub fn Pile.restore(edit self, undo: Undo, before: ProofOnly<Grid>) {
+  proved require undo.leads_back(@grid, before)
+  claim identical(@layout, old @layout) and identical(@grid, before)
+
   match undo {
     :one_chip(x, y) => @grid.set(x, y, @grid.chips_at(x, y) - 1)
     :flips(patch) => patch.flip(edit @grid)
   }
+
+  proof grid.cells_decide(@grid, before)
 }

@@ -4,7 +4,7 @@ part proofs/terrain
 
 import ./grid { Block, is_set, side }
 import ./lanes { Color, Plane, Spot, blank, full }
-import ./layout { Layout }
+import ./layout { Layout, floor_count }
 import ./plan { Ground }
 
 // The ground under the cells of one color.
@@ -206,7 +206,7 @@ pub type Tiling {
 pub spec fn Tiling.is_of(self, layout: Layout) -> Bool {
   opaque
   @columns == layout.width.ceil_div(side)
-    and @floor_cells == layout.floor_cells()
+    and @floor_cells == floor_count(layout)
     and @positions.size == @columns * layout.height.ceil_div(side)
     and every at, position in @positions {
       is_tile_of(layout, @columns, at, @terrains.get(position))
@@ -222,7 +222,7 @@ spec fn is_tile_of(layout: Layout, columns: Int, at: Int, terrain: Terrain?) -> 
 }
 
 pub fn Tiling.new(layout: Layout) -> Tiling {
-  claim result.is_of(layout) and result.floor_cells == layout.floor_cells()
+  claim result.is_of(layout) and result.floor_cells == floor_count(layout)
 
   (columns, rows) = (layout.width.ceil_div(side), layout.height.ceil_div(side))
   var known = Terrains.new(), positions = List.filled(columns * rows, u32(0))

@@ -21,6 +21,9 @@ spec fn row_cell(word: u64, x: Int) -> Int {
 // The chips on the 32 cells of a word.
 spec fn row_total(word: u64) -> Int {
   opaque
+
+  claim result >= 0
+
   range_list(0, side).sum(x => row_cell(word, x))
 }
 
