@@ -35,6 +35,13 @@ pub spec fn Spot.count_in(self, counts: [Plane; 3]) -> Int {
   @bit(counts[0]) + 2 * @bit(counts[1]) + 4 * @bit(counts[2])
 }
 
+// This cell's count in the lowest planes of a list.
+pub spec fn Spot.value(self, counts: [Plane], width: Int) -> Int {
+  if width <= 0 { return 0 }
+  @value(counts, width - 1)
+    + if @is_in(counts.get(width - 1) else blank) { 1 << (width - 1) } else { 0 }
+}
+
 // The bits of a word that are for cells in the upper of its two rows.
 pub inline fn upper_cells(color: Color) -> u32 {
   claim every x in 0..side { has_bit32(result, x) == (x % 2 == color) }
@@ -113,6 +120,16 @@ pub inline fn add_planes(a: Plane, b: Plane, c: Plane) -> (Plane, Plane) {
 
   var sums = blank, carries = blank
   for k in 0..words { (sums[k], carries[k]) = add_bits(a[k], b[k], c[k]) }
+  (sums, carries)
+}
+
+pub inline fn add_two_planes(a: Plane, b: Plane) -> (Plane, Plane) {
+  claim every spot: Spot {
+    spot.bit(a) + spot.bit(b) == spot.bit(result.0) + 2 * spot.bit(result.1)
+  }
+
+  var sums = blank, carries = blank
+  for k in 0..words { (sums[k], carries[k]) = (a[k] ^ b[k], a[k] & b[k]) }
   (sums, carries)
 }
 

@@ -6,9 +6,10 @@
 // keeps, and the higher bits are what it throws to each neighbor. A turn is narrow if no throw is
 // more than 1, and then the whole tile stays in registers. Only a tall heap needs a wide one.
 
-part wide
+part wide, throwing
 
-import ./lanes { Color, Plane, add_planes, blank, choose, upper_cells, words }
+import ./grid { side }
+import ./lanes { Color, Plane, Spot, add_planes, blank, choose, upper_cells, words }
 import ./terrain { Masks, Terrain }
 
 // The most that three planes can count.
@@ -51,6 +52,10 @@ pub inline fn around(
   west: Plane,
   east: Plane,
 ) -> Around {
+  claim every spot: Spot {
+    spot.color() != color or result.lines_up(spot, Nearby { here, north, south, west, east })
+  }
+
   var left = blank, right = blank, above = blank, below = blank, outer = blank
   for k in 0..words {
     above[k] = if k == 0 { north[words - 1] } else { here[k - 1] }
@@ -61,16 +66,38 @@ pub inline fn around(
   }
 
   for k in 0..words {
-    left[k] = (here[k] <<% 1) | (west[k] >> 31)
-    right[k] = (here[k] >> 1) | (east[k] <<% 31)
+    left[k] = from_left(here[k], west[k])
+    right[k] = from_right(here[k], east[k])
     outer[k] = choose(upper_cells(color), above[k], below[k])
   }
 
   Around { left, right, partner: here, outer }
 }
 
+pub inline fn from_left(here: u32, west: u32) -> u32 {
+  claim every x in 0..side {
+    has_bit32(result, x) == if x == 0 { has_bit32(west, 31) } else { has_bit32(here, x - 1) }
+  }
+
+  (here <<% 1) | (west >> 31)
+}
+
+pub inline fn from_right(here: u32, east: u32) -> u32 {
+  claim every x in 0..side {
+    has_bit32(result, x) == if x == 31 { has_bit32(east, 0) } else { has_bit32(here, x + 1) }
+  }
+
+  (here >> 1) | (east <<% 31)
+}
+
 // A wall throws nothing, so its place is free for the cell's own last throw.
 pub inline fn Around.bounce(edit self, own: Plane, masks: Masks) {
+  claim every spot: Spot {
+    if (old self).avoids_walls(spot, masks) {
+      @total(spot) == (old self).total(spot) + bounced(spot, own, masks)
+    }
+  }
+
   for k in 0..words {
     @left[k] |= own[k] & masks.left_wall[k]
     @right[k] |= own[k] & masks.right_wall[k]
@@ -92,6 +119,22 @@ inline fn Narrow.topple(
   is_smooth: Bool,
 ) {
   require 0 <= plane < 3
+  spec is_valid =
+    (old self).is_on(terrain) and inflow.is_valid(terrain) and suits(terrain, is_smooth)
+  claim @ones[1 - color] == (old @ones)[1 - color]
+    and @twos[1 - color] == (old @twos)[1 - color]
+    and @thrown[1 - color] == (old @thrown)[1 - color]
+  claim if is_valid { @is_on(terrain) }
+
+  // So a cell topples exactly if it has reached four chips.
+  claim every spot: Spot {
+    if is_valid and spot.color() == color and spot.is_in(terrain[color].floor) {
+      @resting(spot) + 4 * spot.bit(@thrown[color])
+        == (old self).resting(spot)
+          + inflow.beside((old @thrown)[1 - color], 1 - color, plane).total(spot)
+          + bounced(spot, (old @thrown)[color], terrain[color])
+    }
+  }
 
   other = 1 - color
   var chips = around(
@@ -102,6 +145,15 @@ inline fn Narrow.topple(
     inflow.west[other][plane],
     inflow.east[other][plane],
   )
+
+  prove every spot: Spot {
+    if is_valid and spot.color() == color {
+      chips.avoids_walls(spot, terrain[color])
+        and chips.total(spot) == inflow.beside(@thrown[other], other, plane).total(spot)
+    }
+  } by {
+    nothing_comes_from_walls(terrain, inflow, plane, @thrown[other], spot, chips)
+  }
 
   if not is_smooth { chips.bounce(@thrown[color], terrain[color]) }
 
@@ -121,6 +173,17 @@ inline fn Narrow.round(
   is_smooth: Bool,
 ) -> (Plane, Plane) {
   require 0 <= plane < 3
+  spec is_valid =
+    (old self).is_on(terrain) and inflow.is_valid(terrain) and suits(terrain, is_smooth)
+  claim if is_valid { @is_on(terrain) }
+  claim every spot: Spot {
+    if is_valid and is_floor(terrain, spot) {
+      @held(spot, terrain)
+        == (old self).held(spot, terrain)
+          + inflow.onto(spot, plane)
+          + gain(spot, result.0, result.1, terrain)
+    }
+  }
 
   @topple(0, inflow, plane, terrain, is_smooth)
   @topple(1, inflow, plane, terrain, is_smooth)
@@ -135,6 +198,22 @@ pub inline fn narrow_turn(
   terrain: Terrain,
   is_smooth: Bool,
 ) -> Outflow {
+  spec is_valid =
+    Narrow.of(old tile).is_on(terrain) and inflow.is_valid(terrain) and suits(terrain, is_smooth)
+
+  claim if is_valid { Narrow.of(tile).is_on(terrain) }
+
+  // Each cell gets all of its inflow, and chips move just as the topplings in the outflow say.
+  claim every spot: Spot {
+    if is_valid and is_floor(terrain, spot) {
+      held(tile, spot, terrain) - held(old tile, spot, terrain)
+        == inflow.onto(spot, 0)
+          + gain(spot, result[0][0], result[1][0], terrain)
+          + 2 * (inflow.onto(spot, 1) + gain(spot, result[0][1], result[1][1], terrain))
+          + 4 * (inflow.onto(spot, 2) + gain(spot, result[0][2], result[1][2], terrain))
+    }
+  }
+
   var now = Narrow {
     ones: [tile[0].ones, tile[1].ones],
     twos: [tile[0].twos, tile[1].twos],
@@ -166,6 +245,17 @@ inline fn add_pairs(
   b: (Plane, Plane),
   c: (Plane, Plane),
 ) -> ((Plane, Plane), (Plane, Plane)) {
+  claim every terrain: Terrain {
+    every spot: Spot {
+      gain(spot, a.0, a.1, terrain) + gain(spot, b.0, b.1, terrain) + gain(spot, c.0, c.1, terrain)
+        == gain(spot, result.0.0, result.0.1, terrain)
+          + 2 * gain(spot, result.1.0, result.1.1, terrain)
+    }
+  } by {
+    neighbors_add_up(spot, a.0, b.0, c.0, result.0.0, result.1.0)
+    neighbors_add_up(spot, a.1, b.1, c.1, result.0.1, result.1.1)
+  }
+
   (even, odd) = (add_planes(a.0, b.0, c.0), add_planes(a.1, b.1, c.1))
   ((even.0, odd.0), (even.1, odd.1))
 }
@@ -173,15 +263,18 @@ inline fn add_pairs(
 // Adds a turn's topplings to the tally, and returns the carry that doesn't fit in it.
 pub inline fn Half.count<n>(edit self, topplings: [Plane; n]) -> Plane {
   require n >= 1
+  claim every spot: Spot {
+    n > tally_width
+      or spot.value(@tally, tally_width) + 32 * spot.bit(result)
+        == spot.value(old @tally, tally_width) + spot.value(topplings, n)
+  }
 
   var carry = copy topplings[0]
   for at in 0..tally_width {
     if 0 < at < n {
       (@tally[at], carry) = add_planes(@tally[at], topplings[at], carry)
     } else {
-      for k in 0..words {
-        (@tally[at][k], carry[k]) = (@tally[at][k] ^ carry[k], @tally[at][k] & carry[k])
-      }
+      (@tally[at], carry) = lanes.add_two_planes(@tally[at], carry)
     }
   }
 
