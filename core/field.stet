@@ -8,7 +8,7 @@ part running, reflecting
 
 import ./calm
 import ./grid { Block }
-import ./lanes { Color, Plane, any_of, blank }
+import ./lanes { Color, Plane, Spot, any_of, blank }
 import ./mirror as mirrors { Mirror, Mirrors }
 import ./terrain as ground { Terrain }
 import ./turns { Half, Inflow, Outflow, Tall, Throws, Tile, WideInflow, no_outflow, tally_width }

@@ -149,6 +149,14 @@ pub inline fn either(a: Plane, b: Plane) -> Plane {
   cells
 }
 
+pub inline fn without(a: Plane, b: Plane) -> Plane {
+  claim every spot: Spot { spot.is_in(result) == (spot.is_in(a) and not spot.is_in(b)) }
+
+  var cells = blank
+  for k in 0..words { cells[k] = a[k] & ~b[k] }
+  cells
+}
+
 // The cells whose count isn't 0.
 pub inline fn any_of(counts: [Plane]) -> Plane {
   var cells = blank

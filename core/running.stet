@@ -157,6 +157,16 @@ simd fn widen_tally(edit tile: Tile, edit tall: Tall, carries: [Plane; 2]) {
 
 // A bit for each side of a tile that these cells touch.
 inline fn crossings(even: Plane, odd: Plane) -> u32 {
+  // A neighbor is never left asleep if a cell beside it has toppled.
+  claim every spot: Spot {
+    if spot.is_in(if spot.color() == 0 { even } else { odd }) {
+      (spot.y > 0 or has_bit32(result, Int(Side.north)))
+        and (spot.y < 31 or has_bit32(result, Int(Side.south)))
+        and (spot.x > 0 or has_bit32(result, Int(Side.west)))
+        and (spot.x < 31 or has_bit32(result, Int(Side.east)))
+    }
+  }
+
   var ends = blank
   for k in 0..lanes.words {
     row = if k == 0 { lanes.upper_cells(0) } else { lanes.upper_cells(1) }
