@@ -8,6 +8,8 @@
 //
 // A list of planes is a count for each cell, lowest bit first. Its size is the width of the lanes.
 
+part proofs/lanes
+
 import ./grid { Bitmap, is_set, no_cells, side }
 
 pub const words = side / 2
@@ -38,8 +40,14 @@ pub spec fn Spot.count_in(self, counts: [Plane; 3]) -> Int {
 // This cell's count in the lowest planes of a list.
 pub spec fn Spot.value(self, counts: [Plane], width: Int) -> Int {
   if width <= 0 { return 0 }
-  @value(counts, width - 1)
-    + if @is_in(counts.get(width - 1) else blank) { 1 << (width - 1) } else { 0 }
+  @value(counts, width - 1) + @weight(counts.get(width - 1) else blank, width - 1)
+}
+
+pub spec fn Spot.total(self, counts: [Plane]) -> Int { @value(counts, counts.size) }
+
+// What a plane adds to this cell's count, if it's at this position among the planes.
+pub spec fn Spot.weight(self, plane: Plane, at: Int) -> Int {
+  if at >= 0 and @is_in(plane) { 1 << at } else { 0 }
 }
 
 // The bits of a word that are for cells in the upper of its two rows.
@@ -213,39 +221,92 @@ pub inline fn count(plane: Plane) -> Int {
   Int(total)
 }
 
-proof fn count_ones_counts(word: u32) {
-  claim word.count_ones() == ones_below(word, 32)
-
-  prove every end in 0..33 {
-    ones_below(word, end) == range_list(0, end).sum(k => Int(has_bit32(word, k)))
-  }
-
-  prove word.count_ones() == range_list(0, 32).sum(k => Int(has_bit32(word, k)))
-}
-
 // Adds `more` to each cell's count, and widens the lanes if they need it.
 pub simd fn add(edit counts: List<Plane>, more: [Plane]) {
-  add_by(edit counts, more.size, at => more[at])
+  claim every spot: Spot {
+    spot.total(counts) == spot.total(old counts) + spot.total(more)
+  }
+
+  widen(edit counts, more.size)
+  var carry = blank
+  for at, plane in more {
+    invariant counts.size >= more.size
+    invariant every spot: Spot {
+      spot.total(counts) + spot.weight(carry, at) == spot.total(old counts) + spot.value(more, at)
+    }
+
+    carry = add_into(edit counts, at, plane, carry)
+  }
+
+  carry_on(edit counts, more.size, carry)
 }
 
 // The same, for counts that are `width` wide, and are worked out a plane at a time.
 pub inline fn add_by(edit counts: List<Plane>, width: Size, more: fn(Size) -> Plane) {
+  widen(edit counts, width)
+  var carry = blank
+  for at in 0..width { carry = add_into(edit counts, at, more(at), carry) }
+
+  carry_on(edit counts, width, carry)
+}
+
+inline fn widen(edit counts: List<Plane>, width: Size) {
+  claim counts.size >= width
+  claim every spot: Spot { spot.total(counts) == spot.total(old counts) } by {
+    lowest_planes_decide(spot, counts, old counts, counts.size)
+    nothing_is_above(spot, old counts, counts.size)
+  }
+
   // Lanes seldom widen, and many tiles have them, so there's no room to spare.
   if counts.size < width {
     counts.reserve_exact(width - counts.size)
     counts.grow_to(width, blank)
   }
+}
 
-  var carry = blank
-  for at in 0..width {
-    (counts[at], carry) = add_planes(counts[at], more(at), carry)
+// Adds a carry into one plane and those above it.
+inline fn carry_on(edit counts: List<Plane>, from: Size, first: Plane) {
+  require from <= counts.size
+  claim every spot: Spot {
+    spot.total(counts) == spot.total(old counts) + spot.weight(first, from)
   }
 
-  for edit plane in counts[width..] { (plane, carry) = add_planes(plane, blank, carry) }
+  var carry = first
+  for at in from..counts.size {
+    invariant counts.size == old counts.size
+    invariant every spot: Spot {
+      spot.total(counts) + spot.weight(carry, at)
+        == spot.total(old counts) + spot.weight(first, from)
+    }
+
+    carry = add_into(edit counts, at, blank, carry)
+  }
+
   if not is_blank(carry) {
+    spec earlier = counts
     counts.reserve_exact(1)
     counts.push(carry)
+    prove every spot: Spot {
+      spot.total(counts) == spot.total(earlier) + spot.weight(carry, earlier.size)
+    } by {
+      lowest_planes_decide(spot, counts, earlier, earlier.size)
+    }
   }
+}
+
+// Adds two planes into one of the counts', and returns the carry for the next.
+inline fn add_into(edit counts: [Plane], at: Size, more: Plane, carry: Plane) -> Plane {
+  require at < counts.size
+  claim every spot: Spot {
+    spot.total(counts) + spot.weight(result, at + 1)
+      == spot.total(old counts) + spot.weight(more, at) + spot.weight(carry, at)
+  } by {
+    one_plane_differs(spot, counts, old counts, at, counts.size)
+  }
+
+  (sum, next) = add_planes(counts[at], more, carry)
+  counts[at] = sum
+  next
 }
 
 // Narrows the lanes to fit the largest count, but to no less than `keep` planes.

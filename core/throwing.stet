@@ -146,68 +146,74 @@ pub spec fn held(tile: Tile, spot: Spot, terrain: Terrain) -> Int {
   Narrow.of(tile).held(spot, terrain)
 }
 
-pub proof fn nothing_comes_from_walls(
-  terrain: Terrain,
-  inflow: Inflow,
-  digit: Digit,
-  here: Plane,
-  spot: Spot,
-  chips: Around,
-) {
-  spec nearby = inflow.beside(here, 1 - spot.color(), digit)
+// What lands on one color in one round of a wide turn.
+spec data Landing {
+  throws: List<Throws>,
+  round: Int,
+  color: Color,
+  inflow: WideInflow,
+  masks: Masks,
+  is_smooth: Bool,
+} where 0 <= round < rounds
 
-  require inflow.is_valid_in(terrain, digit), is_on_floor(here, 1 - spot.color(), terrain)
-  require chips.lines_up(spot, nearby)
-
-  claim chips.avoids_walls(spot, terrain[spot.color()]) and chips.total(spot) == nearby.total(spot)
-
-  other = 1 - spot.color()
-  prove inflow.beside(terrain[other].floor, other, digit).avoids_walls(spot, terrain[spot.color()])
-  neighbors_are_within(here, terrain[other].floor, spot)
+spec fn throws_in(throws: [Throws], at: Int) -> Throws {
+  throws.get(at) else [[blank; rounds + 1]; 2]
 }
 
-// If one plane has all that another does, that goes for each of a cell's neighbors.
-pub proof fn neighbors_are_within(fewer: Plane, more: Plane, spot: Spot) {
-  spec (x, y, few, many) = (spot.x, spot.y, Nearby.only(fewer), Nearby.only(more))
-
-  require every other: Spot {
-    if other.color() != spot.color() and other.is_in(fewer) { other.is_in(more) }
-  }
-
-  claim (many.has(x - 1, y) or not few.has(x - 1, y))
-    and (many.has(x + 1, y) or not few.has(x + 1, y))
-  claim (many.has(x, y - 1) or not few.has(x, y - 1))
-    and (many.has(x, y + 1) or not few.has(x, y + 1))
-
-  if x > 0 {
-    prove Spot { x: x - 1, y }.bit(fewer) <= Spot { x: x - 1, y }.bit(more)
-  }
-
-  if x < side - 1 {
-    prove Spot { x: x + 1, y }.bit(fewer) <= Spot { x: x + 1, y }.bit(more)
-  }
-
-  if y > 0 {
-    prove Spot { x, y: y - 1 }.bit(fewer) <= Spot { x, y: y - 1 }.bit(more)
-  }
-
-  if y < side - 1 {
-    prove Spot { x, y: y + 1 }.bit(fewer) <= Spot { x, y: y + 1 }.bit(more)
+// One plane of what the other color has thrown. Each digit of the inflow comes in as many rounds as
+// it's worth.
+spec fn Landing.nearby(self, at: Int) -> Nearby {
+  (other, digit) = (1 - @color, if @round == 0 { 0 } else if @round <= 2 { 1 } else { 2 })
+  Nearby {
+    here: throws_in(@throws, at)[other][@round + @color],
+    north: (@inflow.north.get(at) else no_outflow)[other][digit],
+    south: (@inflow.south.get(at) else no_outflow)[other][digit],
+    west: (@inflow.west.get(at) else no_outflow)[other][digit],
+    east: (@inflow.east.get(at) else no_outflow)[other][digit],
   }
 }
 
-proof fn neighbors_add_up(spot: Spot, a: Plane, b: Plane, c: Plane, sum: Plane, carry: Plane) {
-  require every other: Spot { adds_up(other, a, b, c, sum, carry) }
-  claim Nearby.only(a).total(spot) + Nearby.only(b).total(spot) + Nearby.only(c).total(spot)
-    == Nearby.only(sum).total(spot) + 2 * Nearby.only(carry).total(spot)
-
-  Spot { x, y } = spot
-  if x > 0 { prove adds_up(Spot { x: x - 1, y }, a, b, c, sum, carry) }
-  if x < side - 1 { prove adds_up(Spot { x: x + 1, y }, a, b, c, sum, carry) }
-  if y > 0 { prove adds_up(Spot { x, y: y - 1 }, a, b, c, sum, carry) }
-  if y < side - 1 { prove adds_up(Spot { x, y: y + 1 }, a, b, c, sum, carry) }
+spec fn Landing.in_plane(self, spot: Spot, at: Int) -> Int {
+  opaque
+  own = throws_in(@throws, at)[@color][@round]
+  @nearby(at).total(spot) + if @is_smooth { 0 } else { bounced(spot, own, @masks) }
 }
 
-spec fn adds_up(spot: Spot, a: Plane, b: Plane, c: Plane, sum: Plane, carry: Plane) -> Bool {
-  spot.bit(a) + spot.bit(b) + spot.bit(c) == spot.bit(sum) + 2 * spot.bit(carry)
+// How many chips land on a cell, from the lowest planes.
+spec fn Landing.onto(self, spot: Spot, width: Int) -> Int {
+  if width <= 0 { return 0 }
+  @onto(spot, width - 1) + @in_plane(spot, width - 1) * (1 << (width - 1))
+}
+
+// How often a cell topples in this round, by the lowest planes.
+spec fn Landing.thrown_from(self, spot: Spot, throws: [Throws], width: Int) -> Int {
+  if width <= 0 { return 0 }
+  @thrown_from(spot, throws, width - 1) + spot.weight(@made(throws, width - 1), width - 1)
+}
+
+spec fn Landing.made(self, throws: [Throws], at: Int) -> Plane {
+  throws_in(throws, at)[@color][@round + 1]
+}
+
+// Whether this is a floor cell of the right color, and no chips come to it out of a wall.
+spec fn Landing.is_valid_at(self, spot: Spot) -> Bool {
+  spot.color() == @color
+    and (@is_smooth
+      or (spot.is_in(@masks.floor)
+        and every at in 0..@throws.size { @nearby(at).avoids_walls(spot, @masks) }))
+}
+
+// Whether only this color's throws for this round have changed.
+spec fn Landing.leaves_the_rest(self, throws: [Throws]) -> Bool {
+  throws.size == @throws.size and every at in 0..throws.size {
+    throws[at][1 - @color] == @throws[at][1 - @color] and every other in 0..rounds + 1 {
+      other == @round + 1 or throws[at][@color][other] == @throws[at][@color][other]
+    }
+  }
+}
+
+spec fn Half.resting(self, spot: Spot) -> Int { spot.bit(@ones) + 2 * spot.bit(@twos) }
+
+spec fn carried(carries: [Plane; 3], spot: Spot) -> Int {
+  spot.bit(carries[0]) + spot.bit(carries[1]) + spot.bit(carries[2])
 }

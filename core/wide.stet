@@ -85,21 +85,53 @@ inline fn gather(
   masks: Masks,
   is_smooth: Bool,
 ) {
+  spec landing = Landing { throws: old throws, round, color, inflow, masks, is_smooth }
+
   require throws.size >= 2, 0 <= round < rounds
+  claim landing.leaves_the_rest(throws)
+
+  // A floor cell keeps what's left over from fours, and topples once for each four.
+  claim every spot: Spot {
+    if landing.is_valid_at(spot) {
+      half.resting(spot) + 4 * landing.thrown_from(spot, throws, throws.size)
+        == (old half).resting(spot) + landing.onto(spot, throws.size)
+    }
+  }
 
   // The resting chips come in as the adders' first carries: one for the ones, two for the twos.
   var carries = [half.ones, half.twos, half.twos]
   half.ones = add_four(edit carries, thrown_at(throws, 0, round, color, inflow, masks, is_smooth))
   half.twos = add_four(edit carries, thrown_at(throws, 1, round, color, inflow, masks, is_smooth))
   floor = if is_smooth { lanes.full } else { masks.floor }
-  for at in 2..throws.size {
-    sum = add_four(edit carries, thrown_at(throws, at, round, color, inflow, masks, is_smooth))
-    throws[at - 2][color][round + 1] = lanes.both(sum, floor)
+  proof lanes.full_has_every_cell()
+  prove every spot: Spot {
+    if landing.is_valid_at(spot) { spot.is_in(floor) }
   }
 
+  prove every spot: Spot {
+    if landing.is_valid_at(spot) {
+      half.resting(spot) + 4 * carried(carries, spot)
+        == (old half).resting(spot) + landing.in_plane(spot, 0) + 2 * landing.in_plane(spot, 1)
+    }
+  }
+
+  proof adds_first_planes(landing, old half, half, throws, carries)
+  for at in 2..throws.size {
+    invariant landing.leaves_the_rest(throws)
+    invariant landing.is_added_below(at, old half, half, throws, carries)
+
+    proof lands_the_same(landing, throws, at)
+    spec (earlier, carried_in) = (throws, carries)
+    sum = add_four(edit carries, thrown_at(throws, at, round, color, inflow, masks, is_smooth))
+    throws[at - 2][color][round + 1] = lanes.both(sum, floor)
+    proof adds_one_plane(landing, at, old half, half, earlier, carried_in, throws, carries)
+  }
+
+  spec earlier = throws
   (low, high) = add_planes(carries[0], carries[1], carries[2])
   throws[throws.size - 2][color][round + 1] = lanes.both(low, floor)
   throws[throws.size - 1][color][round + 1] = lanes.both(high, floor)
+  proof adds_last_carries(landing, old half, half, earlier, carries, throws)
 }
 
 // One plane of what lands on a color in a round.
@@ -112,7 +144,12 @@ inline fn thrown_at(
   masks: Masks,
   is_smooth: Bool,
 ) -> Around {
+  spec landing = Landing { throws, round, color, inflow, masks, is_smooth }
+
   require at < throws.size, 0 <= round < rounds
+  claim every spot: Spot {
+    if landing.is_valid_at(spot) { result.total(spot) == landing.in_plane(spot, at) }
+  }
 
   (other, part) = (1 - color, Int(round >= 1) + Int(round >= 3))
   var chips = around(
@@ -134,6 +171,10 @@ inline fn plane_of(outflow: [Outflow], at: Size) -> read Outflow {
 
 // Adds one plane of four numbers, and returns that plane of their sum.
 inline fn add_four(edit carries: [Plane; 3], chips: Around) -> Plane {
+  claim every spot: Spot {
+    spot.bit(result) + 2 * carried(carries, spot) == chips.total(spot) + carried(old carries, spot)
+  }
+
   (across, first) = add_planes(chips.left, chips.right, carries[0])
   (upright, second) = add_planes(chips.partner, chips.outer, carries[1])
   (sum, third) = add_planes(across, upright, carries[2])
