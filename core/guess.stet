@@ -1,17 +1,15 @@
 // Skips most of a big move's topplings, by making a guessed number of them all at once.
 //
 // The rest are then toppled in the usual way. If every cell that the guess toppled topples again,
-// the guess wasn't too high anywhere, and the result is exact. For take the cells where the total
-// is furthest above the true one. The first of them to finish toppling has since had a chip from
-// each neighbor among them, so it would have been left with four by the true topplings, which can't
-// be. A guess that fails this test is lowered and tried again.
+// the guess wasn't too high anywhere, and the result is exact. laws.stet proves that of the
+// toppling rule. A guess that fails this test is lowered and tried again.
 //
 // The identity is found the same way. It's what an empty board settles to if cells may also topple
 // a negative number of times, and it's the one such board on which every cell can topple.
 
 import ./field { Field, Place }
 import ./grid { Bitmap, no_cells, side }
-import ./lanes { Plane }
+import ./lanes { Plane, Spot }
 import ./sketch { Count, Numbers, Sketch, most }
 import ./terrain as ground { Terrain }
 
@@ -73,10 +71,11 @@ fn Guess.solve(edit self) -> Int? {
 // The field's places for the sketch's tiles.
 pub fn Guess.places(self) -> List<Place> {
   columns = @sketch.columns
-  List.filled_by(columns * @sketch.rows, at => Place {
-    column: @origin.column + at % columns,
-    row: @origin.row + at / columns,
-  })
+  List.filled_by(columns * @sketch.rows, at => @place_of(at % columns, at / columns))
+}
+
+fn Guess.place_of(self, column: Size, row: Size) -> Place {
+  Place { column: @origin.column + column, row: @origin.row + row }
 }
 
 // Lowers the guess for the next try. Returns false if its numbers would be too large.
@@ -107,12 +106,26 @@ pub type Verdict = exact(Int) | too_high | too_large
 
 // Tests the guess, once the field has settled. If it passes, the field's topplings are added to it.
 pub fn Guess.check(edit self, field: Field) -> Verdict {
+  // It only passes if every cell that it toppled has toppled again.
+  claim if result is :exact(_) {
+    every row in 0..old @sketch.rows {
+      every column in 0..old @sketch.columns { (old self).toppled_again(field, column, row) }
+    }
+  }
+
   var fewest = most
-  for place in @places() {
-    more = numbers_of(field.tally_at(place)) else return :too_large
-    (column, row) = (place.column - @origin.column, place.row - @origin.row)
-    fewest = min(fewest, @sketch.fewest_where_toppled(column, row, more))
-    if fewest == 0 { return :too_high }
+  for row in 0..@sketch.rows {
+    invariant every y in 0..row {
+      every x in 0..@sketch.columns { @toppled_again(field, x, y) }
+    }
+
+    for column in 0..@sketch.columns {
+      invariant every x in 0..column { @toppled_again(field, x, row) }
+
+      more = numbers_of(field.tally_at(@place_of(column, row))) else return :too_large
+      fewest = min(fewest, @sketch.fewest_where_toppled(column, row, more))
+      if fewest <= 0 { return :too_high }
+    }
   }
 
   for place in @places() {
@@ -123,6 +136,15 @@ pub fn Guess.check(edit self, field: Field) -> Verdict {
   }
 
   :exact(fewest - 1)
+}
+
+spec fn Guess.toppled_again(self, field: Field, column: Size, row: Size) -> Bool {
+  tally = field.tally_at(@place_of(column, row))
+  every spot: Spot {
+    if @sketch.topples(column, row, spot) {
+      any plane in tally[spot.color()] { spot.is_in(plane) }
+    }
+  }
 }
 
 // After the guess has passed, how often each cell toppled, if the tile is in the sketch. For the
@@ -163,22 +185,51 @@ simd fn planes_of(numbers: Numbers, cells: Bitmap) -> [List<Plane>; 2] {
 
 // The opposite of `planes_of`, or none if a count is `most` or more.
 fn numbers_of(counts: [List<Plane>; 2]) -> Numbers? {
+  claim if result is some(found) { has_only(found, counts) }
+
   width = max(counts[0].size, counts[1].size)
   if width >= u64(most).bit_width() { return none }
   var numbers = [i32(0); side * side]
   for bit in reverse 0..width {
+    invariant has_only(numbers, counts)
+
     shift_in(edit numbers, counts[0].get(bit) else lanes.blank, counts[1].get(bit) else lanes.blank)
   }
 
   numbers
 }
 
+// Whether each cell whose count is 0 has the number 0.
+spec fn has_only(numbers: Numbers, counts: [List<Plane>; 2]) -> Bool {
+  every spot: Spot {
+    numbers[spot.y * side + spot.x] == 0 or any plane in counts[spot.color()] { spot.is_in(plane) }
+  }
+}
+
 // Gives each number one more bit, at the bottom.
 simd fn shift_in(edit numbers: Numbers, even: Plane, odd: Plane) {
-  for y, row in lanes.join(even, odd) {
-    edit line = numbers.chunk(y, side)
-    for x in 0..side {
-      line[x] = (line[x] <<% 1) | if row & (u32(1) << x) != 0 { 1 } else { 0 }
+  claim every spot: Spot {
+    at = spot.y * side + spot.x
+    numbers[at] == 0
+      or (old numbers)[at] != 0
+      or spot.is_in(if spot.color() == 0 { even } else { odd })
+  }
+
+  cells = lanes.join(even, odd)
+  for y, row in cells {
+    invariant every at in 0..side * side {
+      numbers[at] == 0 or (old numbers)[at] != 0 or grid.is_set(cells, at % side, at / side)
     }
+
+    shift_into_line(edit numbers.chunk(y, side), row)
+  }
+}
+
+inline fn shift_into_line(edit line: [i32], row: u32) {
+  require line.size == side
+  claim every x in 0..side { line[x] == 0 or (old line)[x] != 0 or has_bit32(row, x) }
+
+  for x in 0..side {
+    line[x] = (line[x] <<% 1) | if row & (u32(1) << x) != 0 { 1 } else { 0 }
   }
 }

@@ -5,6 +5,7 @@
 // in any way without making a move wrong, as guess.stet explains.
 
 import ./grid { Block, side }
+import ./lanes { Spot }
 import ./mirror { Mirrors }
 import ./plan { Ground, Plan }
 
@@ -417,16 +418,38 @@ pub simd fn Sketch.topples_near(self, column: Size, row: Size) -> Bool {
   bits != 0
 }
 
+// Whether the guess topples a cell of the tile at this column and row.
+pub spec fn Sketch.topples(self, column: Int, row: Int, spot: Spot) -> Bool {
+  start = (row * side + spot.y + 1) * (@columns * side + 2) + column * side + 1
+  (@topplings.get(start + spot.x) else 0) != 0
+}
+
 // The least of a tile's `numbers`, among the cells that topple. It's `most` if none does.
 pub simd fn Sketch.fewest_where_toppled(self, column: Size, row: Size, numbers: Numbers) -> Int {
+  claim every spot: Spot {
+    if @topples(column, row, spot) { result <= numbers[spot.y * side + spot.x] }
+  }
+
   var fewest: i32 = most
   for y in 0..side {
-    line = numbers.chunk(y, side)
-    start = @index(column * side, row * side + y)
-    topplings = @topplings[start..start + side]
-    for x in 0..side {
-      fewest = min(fewest, if topplings[x] != 0 { line[x] } else { most })
+    invariant every spot: Spot {
+      if spot.y < y and @topples(column, row, spot) { fewest <= numbers[spot.y * side + spot.x] }
     }
+
+    start = @index(column * side, row * side + y)
+    fewest = fewest_in_line(numbers.chunk(y, side), @topplings[start..start + side], fewest)
+  }
+
+  fewest
+}
+
+inline fn fewest_in_line(line: [i32], topplings: [Count], so_far: i32) -> i32 {
+  require line.size == side, topplings.size == side
+  claim result <= so_far and every x in 0..side { topplings[x] == 0 or result <= line[x] }
+
+  var fewest = so_far
+  for x in 0..side {
+    fewest = min(fewest, if topplings[x] != 0 { line[x] } else { most })
   }
 
   fewest
