@@ -67,6 +67,7 @@ spec fn Board.follows(self, before: Board, chips: Int, avalanche: Avalanche) -> 
 
 // A board with no chips.
 pub fn Board.new(take layout: Layout) -> Board {
+  claim identical(result.layout, layout)
   claim result.chips() == 0
     and result.added == 0
     and result.drained == 0
@@ -82,6 +83,7 @@ pub fn Board.new(take layout: Layout) -> Board {
 // The identity: the one recurring board that leaves every recurring board unchanged when it's added
 // to it. Its own chips count as added, and it has no moves to undo.
 pub fn Board.identity(take layout: Layout) -> Board {
+  claim identical(result.layout, layout)
   claim result.added == result.chips() and result.drained == 0 and result.undo_count() == 0
 
   pile = Pile.identity(layout)

@@ -102,16 +102,72 @@ fn transposed(take block: Block) -> Block {
   block
 }
 
-// Reads a tile, or returns none if its images differ. `block_from` reads the board at an x and y.
-pub fn Fold.read(self, place: Place, block_from: fn(Int, Int) -> Block) -> Block? {
+// Two bits for each cell of the board: its chips, or whether it's floor and whether it's a wall.
+pub type Layer = chips(read Grid) | ground(read Layout)
+
+pub spec fn Layer.has(self, bit: Bit) -> Bool {
+  match self {
+    :chips(board) => board.has(bit)
+    :ground(layout) => layout.ground(bit.x, bit.y) == if bit.is_twos { Ground.wall } else { :floor }
+  }
+}
+
+inline fn Layer.block_from(self, left: Int, top: Int) -> Block {
+  claim every bit: Bit {
+    if 0 <= bit.x - left < side and 0 <= bit.y - top < side {
+      block_has(result, left, top, bit) == @has(bit)
+    }
+  }
+
+  match self {
+    :chips(board) => board.block_from(left, top)
+    :ground(layout) => layout.ground_from(left, top)
+  }
+}
+
+// Reads a tile, or returns none if its images differ.
+pub fn Fold.read(self, place: Place, layer: Layer) -> Block? {
+  require @has_tile(place)
+
+  // No flaw in the symmetry is missed, in any cell that the tile stands for.
+  claim if result is some(found) {
+    every bit: Bit {
+      if @source(place, bit).is_in_tile() {
+        layer.has(bit) == block_has(found, 0, 0, @source(place, bit))
+      }
+    }
+  }
+
+  claim if result is some(found) and @has_diagonal and place.column == place.row {
+    every bit: Bit {
+      block_has(found, 0, 0, bit) == block_has(found, 0, 0, Bit { ..bit, x: bit.y, y: bit.x })
+    }
+  }
+
   (x, y) = @corner(place)
-  block = block_from(x, y)
+  block = layer.block_from(x, y)
   crosswise = if @has_diagonal { transposed(block) } else { block }
   if @has_diagonal and place.column == place.row and crosswise != block { return none }
-  for image in @images(place)[1..] {
+  for at, image in @images(place)[1..] {
+    invariant every bit: Bit {
+      if @image_of(bit).number() <= at and @source(place, bit).is_in_tile() {
+        layer.has(bit) == block_has(block, 0, 0, @source(place, bit))
+      }
+    }
+
     (left, top) = @corner_of(place, image)
     expected = image.facing(if image.is_transposed { crosswise } else { block })
-    if block_from(left, top) != expected { return none }
+    if layer.block_from(left, top) != expected { return none }
+    prove every bit: Bit {
+      if @image_of(bit) == image and @source(place, bit).is_in_tile() {
+        layer.has(bit) == block_has(block, 0, 0, @source(place, bit))
+      }
+    } by {
+      one_image_owns_each_bit(self, place, image, bit)
+      inside = @inside(place, image, bit)
+      prove layer.has(bit) == block_has(expected, 0, 0, inside)
+      prove block_has(expected, 0, 0, inside) == block_has(block, 0, 0, image.undone(inside))
+    }
   }
 
   block

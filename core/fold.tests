@@ -15,7 +15,7 @@ test "flipping a tile leaves a symmetric board, which reads back as that tile" (
   for fold in Fold.all(span_x, span_y) {
     var board = Grid.new(span_x + 1, span_y + 1), rng = random.new(seed)
     fold.flip(edit board, place, noise(seed))
-    expect fold.read(place, (x, y) => board.block_from(x, y)) == noise(seed)
+    expect fold.read(place, :chips(board)) == noise(seed)
 
     (left, top) = fold.corner(Place { column: 0, row: 0 })
     (across, down) = (rng.below(side), side + rng.below(side))
@@ -25,7 +25,7 @@ test "flipping a tile leaves a symmetric board, which reads back as that tile" (
     if fold.has_diagonal { expect chips == board.chips_at(left + down, top + across) }
 
     board.set(span_x - x, span_y - y, 3 - chips)
-    expect fold.read(place, (from_x, from_y) => board.block_from(from_x, from_y)) is none
+    expect fold.read(place, :chips(board)) is none
   }
 }
 
@@ -33,7 +33,7 @@ test "a tile on the diagonal has to be its own transpose" {
   (fold, place) = (Fold { span_x: 64, span_y: 64, has_diagonal: true }, Place { column: 0, row: 0 })
   var board = Grid.new(65, 65)
   for (x, y) in [(30, 32), (34, 32)] { board.set(x, y, 1) }
-  expect fold.read(place, (x, y) => board.block_from(x, y)) is none
+  expect fold.read(place, :chips(board)) is none
   for (x, y) in [(32, 30), (32, 34)] { board.set(x, y, 1) }
-  expect fold.read(place, (x, y) => board.block_from(x, y)) is not none
+  expect fold.read(place, :chips(board)) is not none
 }

@@ -193,8 +193,8 @@ simd fn Move.open_folded(edit self, edit field: Field, place: Place, fold: Fold)
   }
 
   Start { layout, grid, .. } = @start
-  chips = fold.read(place, (x, y) => grid.block_from(x, y)) else return false
-  _ = fold.read(place, (x, y) => layout.ground_from(x, y)) else return false
+  chips = fold.read(place, :chips(grid)) else return false
+  _ = fold.read(place, :ground(layout)) else return false
   terrain = fold.terrain(layout, place)
   if not ground.has_floor(terrain) {
     field.close(place)
@@ -242,7 +242,7 @@ inline fn Move.pour_over(edit self, edit field: Field, place: Place) -> Bool {
   var added = copy grid.empty
   if @load is :board(other) {
     added = match @fold {
-      some(fold) => fold.read(place, (x, y) => other.block_from(x, y)) else return false
+      some(fold) => fold.read(place, :chips(other)) else return false
       none => other.block(place.column, place.row)
     }
   }

@@ -92,6 +92,18 @@ pub fn Pile.is_recurring(self) -> Bool {
 pub fn Pile.settle(edit self, load: Load) -> (Avalanche, Undo) {
   claim identical(@layout, old @layout) and result.1.leads_back(@grid, old @grid)
 
+  // A chip that topples nothing lands on its cell, and is counted.
+  claim if load is :drops([drop])
+      and drop.chips == 1
+      and (old @grid).has_cell(drop.x, drop.y)
+      and (old @grid).cell(drop.x, drop.y) < 3 {
+    result.1 is :one_chip(x, y)
+      and x == drop.x
+      and y == drop.y
+      and result.0 == Avalanche {}
+      and @grid.chips == old @grid.chips + 1
+  }
+
   @as_identity = none
   start = Start { layout: @layout, tiling: @tiling.value, grid: @grid }
   if load is :drops([drop]) and drop.chips == 1 {

@@ -10,7 +10,8 @@ part wide, throwing, proofs/turns
 
 import ./grid { side }
 import ./lanes { Color, Plane, Spot, add_planes, blank, choose, upper_cells, words }
-import ./terrain { Masks, Terrain }
+import ./layout { Layout }
+import ./terrain { Masks, Terrain, floor_is_marked, is_terrain }
 
 // The most that three planes can count.
 const rounds = 7

@@ -54,7 +54,7 @@ proof fn word_counts_floor(
   }
 }
 
-proof fn floor_is_marked(layout: Layout, left: Int, top: Int, terrain: Terrain, spot: Spot) {
+pub proof fn floor_is_marked(layout: Layout, left: Int, top: Int, terrain: Terrain, spot: Spot) {
   require is_terrain(terrain, left, top, (x, y) => layout.ground(x, y))
   claim spot.is_in(terrain[spot.color()].floor)
     == (layout.ground(left + spot.x, top + spot.y) == :floor)

@@ -214,3 +214,28 @@ proof fn adds_last_carries(
     cases carried(carries, spot)
   }
 }
+
+// The masks of any layout meet what a turn takes for granted of its own tile.
+pub proof fn real_terrain_is_valid(terrain: Terrain, layout: Layout, left: Int, top: Int) {
+  require is_terrain(terrain, left, top, (x, y) => layout.ground(x, y))
+  claim every spot: Spot {
+    Nearby.only(terrain[1 - spot.color()].floor).avoids_walls(spot, terrain[spot.color()])
+  } by {
+    Spot { x, y } = spot
+    if x > 0 {
+      floor_is_marked(layout, left, top, terrain, Spot { x: x - 1, y })
+    }
+
+    if x < side - 1 {
+      floor_is_marked(layout, left, top, terrain, Spot { x: x + 1, y })
+    }
+
+    if y > 0 {
+      floor_is_marked(layout, left, top, terrain, Spot { x, y: y - 1 })
+    }
+
+    if y < side - 1 {
+      floor_is_marked(layout, left, top, terrain, Spot { x, y: y + 1 })
+    }
+  }
+}
