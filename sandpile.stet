@@ -161,14 +161,7 @@ pub fn Board.drop_all(edit self, drops: [Drop]) -> ignorable Avalanche fails Mov
     == (old @added + total <= Int.max_value() and every drop in drops { can_land(drop, @layout) })
 
   var added = @added, fallen = 0, hits_drain = false
-  for at, drop in drops {
-    invariant added == @added + drops[..at].sum(each => each.chips)
-    invariant every each in drops[..at] { can_land(each, @layout) }
-
-    prove if every each in drops { can_land(each, @layout) } {
-      drops[at + 1..].sum(each => each.chips) >= 0
-    }
-
+  for drop in drops {
     Drop { x, y, chips } = drop
     if not @layout.has_cell(x, y) { fail :off_board(x, y) }
     if chips < 0 { fail :negative_chips }

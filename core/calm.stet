@@ -48,7 +48,7 @@ inline fn around_with(color: Color, here: Plane, edges: Edges) -> Around {
     outer[k] = near[k] ^ ((far[k] ^ near[k]) & far_cells[color][k])
   }
 
-  prove every k in 0..words { outer[k] == outer_word(color, here, edges, k) } by { cases k, color }
+  prove every k in 0..words { outer[k] == outer_word(color, here, edges, k) }
   prove every spot: Spot {
     if spot.color() == color {
       spot.is_in(outer) == has_bit32(outer_row(here, edges, spot.y / 2, spot.y % 2 == 0), spot.x)

@@ -27,23 +27,9 @@ fn Draft.new(width: Int, height: Int, edge: Edge) -> Draft fails LayoutProblem {
   frame: Ground = if edge == :drain { :drain } else { :wall }
   stride = width + 2
   var cells = List.filled(stride * (height + 2), frame)
-  proof positions_fit(width, height)
   for y in 0..height {
-    invariant cells.size == stride * (height + 2)
-    invariant every cell: Cell {
-      if is_in_frame(width, height, cell) {
-        cells.get(position(width, cell.x, cell.y))
-          == if is_inside(width, y, cell.x, cell.y) { Ground.floor } else { frame }
-      }
-    }
-
-    proof row_has_its_own_positions(width, height, y)
     start = (y + 1) * stride + 1
     cells[start..start + width].fill(:floor)
-  }
-
-  prove cells.get(position(width, -1, -1)) == frame by {
-    prove is_in_frame(width, height, Cell { x: -1, y: -1 })
   }
 
   Draft { width, height, plan: Plan { stride, cells }, is_plain: edge == :drain }
@@ -56,16 +42,6 @@ inline fn Draft.set(edit self, x: Int, y: Int, ground: Ground) {
   claim every a: Int {
     every b: Int {
       @ground(a, b) == if a == x and b == y { ground } else { (old self).ground(a, b) }
-    }
-  }
-
-  proof positions_fit(@width, @height)
-  proof positions_differ(@width, @height, x, y)
-  prove every a: Int {
-    every b: Int {
-      if is_inside(@width, @height, a, b) and position(@width, a, b) == position(@width, x, y) {
-        a == x and b == y
-      }
     }
   }
 

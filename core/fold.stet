@@ -166,7 +166,6 @@ pub fn Fold.read(self, place: Place, layer: Layer) -> Block? {
       one_image_owns_each_bit(self, place, image, bit)
       inside = @inside(place, image, bit)
       prove layer.has(bit) == block_has(expected, 0, 0, inside)
-      prove block_has(expected, 0, 0, inside) == block_has(block, 0, 0, image.undone(inside))
     }
   }
 
@@ -202,7 +201,6 @@ pub fn Fold.flip(self, edit board: Grid, place: Place, flips: Block) {
   }
 
   for at, image in @images(place) {
-    invariant board.has_size_of(old board)
     invariant every bit: Bit {
       is_done = @image_of(bit).number() < at
       board.has(bit)
@@ -223,17 +221,12 @@ inline fn Fold.as_image(self, place: Place, image: Image, block: Block) -> Block
   }
 
   var own = masked(block, @cells_of(place, image))
-  spec kept = own
   if image.is_transposed { grid.transpose(edit own) }
   shown = image.facing(own)
   prove every bit: Bit {
     block_has(shown, @left_of(place, image), @top_of(place, image), bit)
       == (@image_of(bit) == image and block_has(block, 0, 0, @source(place, bit)))
   } by {
-    inside = @inside(place, image, bit)
-    prove block_has(shown, @left_of(place, image), @top_of(place, image), bit)
-      == block_has(shown, 0, 0, inside)
-    prove block_has(shown, 0, 0, inside) == block_has(kept, 0, 0, image.undone(inside))
     one_image_owns_each_bit(self, place, image, bit)
   }
 

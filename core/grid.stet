@@ -109,7 +109,6 @@ fn all_lifts() -> [u64; side] {
 pub inline fn Grid.block(self, column: Size, row: Size) -> Block {
   claim if @has_block(column, row) { @shows(result, column * side, row * side) }
 
-  proof block_has_its_own_words(@columns, @rows, column, row)
   start = @start_of(column, row)
   words = @words[start..start + side]
   var even = no_cells, odd = no_cells, ones = no_cells, twos = no_cells
@@ -130,9 +129,7 @@ pub inline fn Grid.chips_at(self, x: Size, y: Size) -> Int {
   claim 0 <= result <= 3
   claim if @has_cell(x, y) { result == @cell(x, y) }
 
-  proof place_leads_back(@columns, @rows, x, y)
   proof lift_reads_a_cell(@words.get(word_of(@columns, x, y)) else 0, x % side)
-  prove x & -side == x / side * side
 
   // The first line doesn't depend on x, so a caller's loop along a row does it once.
   line = @words[@start_of(0, y / side) + y % side..]
@@ -172,10 +169,7 @@ pub inline fn Grid.flip(edit self, column: Size, row: Size, flips: Block) {
   var gain: u64 = 0
   for y in 0..side {
     invariant every k in 0..y { words[k] == was[k] ^ packed(flips[0][k], flips[1][k]) }
-    invariant every k in y..side { words[k] == was[k] }
     invariant -128 * y <= Int.wrap(gain) <= 128 * y
-    invariant words.sum(word => row_total(word))
-      == was.sum(word => row_total(word)) + Int.wrap(gain)
 
     before = words[y]
     words[y] = before ^ packed(flips[0][y], flips[1][y])
@@ -286,12 +280,8 @@ pub simd fn Grid.flip_from(edit self, x: Int, y: Int, flips: Block) {
   (across, down) = (x.floor_mod(side), y.floor_mod(side))
   var strip = [[u32(0); 2 * side]; 2]
   for bit in 0..2 { strip[bit][down..down + side].copy_from(flips[bit]) }
-  prove every bit: Bit {
-    strip_has(strip, x, row * side, bit) == block_has(flips, x, y, bit)
-  }
 
   for lower in 0..2 {
-    invariant @has_size_of(old self)
     invariant every bit: Bit {
       is_done = bit.y < (row + lower) * side
       @has(bit) == ((old self).has(bit) != (is_done and block_has(flips, x, y, bit)))
@@ -387,13 +377,7 @@ inline fn columns_of(cells: Bitmap) -> Bitmap {
   }
 
   var columns = no_cells
-  for x in 0..side {
-    invariant every k in 0..x {
-      every y in 0..side { is_set(columns, y, k) == is_set(cells, k, y) }
-    }
-
-    columns[x] = column_of(cells, x)
-  }
+  for x in 0..side { columns[x] = column_of(cells, x) }
 
   columns
 }
@@ -404,8 +388,6 @@ inline fn column_of(cells: Bitmap, x: Int) -> u32 {
 
   var column: u32 = 0
   for y in 0..side {
-    invariant every k in 0..side { has_bit32(column, k) == (k < y and is_set(cells, x, k)) }
-
     column |= if cells[y] & (u32(1) << x) != 0 { u32(1) << y } else { 0 }
   }
 

@@ -191,8 +191,6 @@ fn numbers_of(counts: [List<Plane>; 2]) -> Numbers? {
   if width >= u64(most).bit_width() { return none }
   var numbers = [i32(0); side * side]
   for bit in reverse 0..width {
-    invariant has_only(numbers, counts)
-
     shift_in(edit numbers, counts[0].get(bit) else lanes.blank, counts[1].get(bit) else lanes.blank)
   }
 
@@ -216,13 +214,7 @@ simd fn shift_in(edit numbers: Numbers, even: Plane, odd: Plane) {
   }
 
   cells = lanes.join(even, odd)
-  for y, row in cells {
-    invariant every at in 0..side * side {
-      numbers[at] == 0 or (old numbers)[at] != 0 or grid.is_set(cells, at % side, at / side)
-    }
-
-    shift_into_line(edit numbers.chunk(y, side), row)
-  }
+  for y, row in cells { shift_into_line(edit numbers.chunk(y, side), row) }
 }
 
 inline fn shift_into_line(edit line: [i32], row: u32) {

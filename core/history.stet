@@ -84,10 +84,5 @@ inline fn forget_old_moves(edit moves: Deque<PastMove>, limit: Size?) {
   claim identical(moves.items(), latest((old moves).items(), limit))
 
   most = limit else return
-  while moves.size > most {
-    invariant min(most, old moves.size) <= moves.size <= old moves.size
-    invariant identical(moves.items(), (old moves).items()[old moves.size - moves.size..])
-
-    moves.pop_front()
-  }
+  while moves.size > most { moves.pop_front() }
 }

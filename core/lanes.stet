@@ -178,8 +178,6 @@ pub inline fn words_with(plane: Plane, mask: u32) -> u32 {
 
   var found: u32 = 0
   for k in 0..words {
-    invariant every at in 0..32 { has_bit32(found, at) == (at < k and plane[at] & mask != 0) }
-
     found |= if plane[k] & mask != 0 { u32(1) << k } else { 0 }
   }
 
@@ -229,14 +227,7 @@ pub simd fn add(edit counts: List<Plane>, more: [Plane]) {
 
   widen(edit counts, more.size)
   var carry = blank
-  for at, plane in more {
-    invariant counts.size >= more.size
-    invariant every spot: Spot {
-      spot.total(counts) + spot.weight(carry, at) == spot.total(old counts) + spot.value(more, at)
-    }
-
-    carry = add_into(edit counts, at, plane, carry)
-  }
+  for at, plane in more { carry = add_into(edit counts, at, plane, carry) }
 
   carry_on(edit counts, more.size, carry)
 }
@@ -252,10 +243,7 @@ pub inline fn add_by(edit counts: List<Plane>, width: Size, more: fn(Size) -> Pl
 
 inline fn widen(edit counts: List<Plane>, width: Size) {
   claim counts.size >= width
-  claim every spot: Spot { spot.total(counts) == spot.total(old counts) } by {
-    lowest_planes_decide(spot, counts, old counts, counts.size)
-    nothing_is_above(spot, old counts, counts.size)
-  }
+  claim every spot: Spot { spot.total(counts) == spot.total(old counts) }
 
   // Lanes seldom widen, and many tiles have them, so there's no room to spare.
   if counts.size < width {
@@ -273,7 +261,6 @@ inline fn carry_on(edit counts: List<Plane>, from: Size, first: Plane) {
 
   var carry = first
   for at in from..counts.size {
-    invariant counts.size == old counts.size
     invariant every spot: Spot {
       spot.total(counts) + spot.weight(carry, at)
         == spot.total(old counts) + spot.weight(first, from)
@@ -288,8 +275,6 @@ inline fn carry_on(edit counts: List<Plane>, from: Size, first: Plane) {
     counts.push(carry)
     prove every spot: Spot {
       spot.total(counts) == spot.total(earlier) + spot.weight(carry, earlier.size)
-    } by {
-      lowest_planes_decide(spot, counts, earlier, earlier.size)
     }
   }
 }

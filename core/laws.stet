@@ -62,7 +62,6 @@ pub proof fn order_does_not_matter(layout: Layout, chips: [Cell], a: [Cell], b: 
 
   stays_within(layout, chips, a, b, 0, 0, a.size)
   stays_within(layout, chips, b, a, 0, 0, b.size)
-  each_within_the_other(layout, chips, a, b)
 }
 
 // Force any topplings at all, and settle what they leave. If each cell that was forced topples
@@ -82,7 +81,6 @@ pub proof fn a_guess_that_passes_is_exact(
 
   stays_within(layout, chips, truth, guess + rest, 0, 0, truth.size)
   has_no_excess(layout, chips, guess, rest, truth, guess.size + rest.size)
-  each_within_the_other(layout, chips, guess + rest, truth)
 }
 
 // Whether a settled board passes the burning test. `given` has a chip from each drain for each cell
@@ -121,24 +119,13 @@ pub proof fn the_identity_changes_nothing(
     }
   }
 
-  // The clearing is a guess that passes, once the drains have given their chips.
+  // The clearing is a guess that passes, once the drains have given their chips. So the run
+  // topples no cell less often than the clearing does.
   all = board + identity + given
   burns_after_clearing(layout, identity, clearing, board, given, burning)
-  prove every cell: Cell {
-    if is_floor(layout, cell) { chips_after(layout, all, run + burning, cell) <= 3 }
-  } by {
-    adds_up(layout, board + identity, run, given, burning, cell)
-  }
-
-  prove every cell in clearing { burning.has(cell) } by { count_of_positive(burning, cell) }
   has_no_excess(layout, all, clearing, burning, run + burning, clearing.size + burning.size)
 
-  prove every cell: Cell {
-    if is_floor(layout, cell) {
-      chips_after(layout, board + identity, clearing, cell) == board.count_of(cell)
-    }
-  }
-
+  // Nor more often, since the clearing leaves the board settled.
   stays_within(layout, board + identity, run, clearing, 0, 0, run.size)
   each_within_the_other(layout, board + identity, run, clearing)
 }

@@ -142,14 +142,7 @@ pub fn Layout.new(width: Int, height: Int, edge: Edge, ground_at: fn(Int, Int) -
 
   var draft = Draft.new(width, height, edge)
   for y in 0..height {
-    invariant draft.has_outline(width, height, edge)
-    invariant every ask(a, b, _) returned ground { b < y and draft.ground(a, b) == ground }
-    invariant every b in 0..y {
-      every a in 0..width { ask(a, b, _) called }
-    }
-
     for x in 0..width {
-      invariant draft.has_outline(width, height, edge)
       invariant every b in 0..y {
         every a in 0..width { ask(a, b, _) called }
       }
@@ -195,18 +188,10 @@ pub fn Layout.parse(drawing: Str, edge: Edge = :drain) -> Layout fails LayoutPro
 
   var draft = Draft.new(width, rows.size, edge)
   for y, row in rows {
-    invariant draft.has_outline(width, rows.size, edge)
-    invariant every b in 0..y {
-      every a in 0..width { ground_of(rows[b][a]) == draft.ground(a, b) }
-    }
-
     for x in 0..width {
-      invariant draft.has_outline(width, rows.size, edge)
       invariant every b in 0..y {
         every a in 0..width { ground_of(rows[b][a]) == draft.ground(a, b) }
       }
-
-      invariant every a in 0..x { ground_of(row[a]) == draft.ground(a, y) }
 
       draft.set(x, y, ground_of(row[x]) else panic("the marks were checked"))
     }
@@ -251,15 +236,8 @@ internal fn Layout.is_all_floor(self, left: Int, top: Int, width: Size, height: 
   if not (@has_cell(left, top) and @has_cell(left + width - 1, top + height - 1)) { return false }
   plan = @plan else return true
   for y in top..top + height {
-    invariant every row in top..y {
-      every x in left..left + width { @ground(x, row) == :floor }
-    }
-
     start = (y + 1) * plan.stride + left + 1
     if plan.cells[start..start + width].any(ground => ground != :floor) { return false }
-    prove every x in left..left + width {
-      plan.cells[start..start + width][x - left] == @ground(x, y)
-    }
   }
 
   true
@@ -305,14 +283,12 @@ inline fn Layout.row_from(self, left: Int, y: Int, first: Int, end: Int, edge: u
   claim @has_row(result.0, result.1, left, y)
 
   inside = (u32.max_value() >> (side - (end - first))) << first
-  prove every x in 0..side { has_bit32(inside, x) == (first <= x < end) }
   plan = @plan else return (inside, 0)
   start = (y + 1) * plan.stride + left + 1
   cells = plan.cells[start + first..start + end]
   prove every x in first..end { cells[x - first] == @ground(left + x, y) }
   (floor, walls) = (marks(cells, :floor), marks(cells, :wall))
   proof shift_moves_bits(floor, first)
-  proof shift_moves_bits(walls, first)
   (floor <<% first, (edge & ~inside) | (walls <<% first))
 }
 
@@ -326,16 +302,10 @@ inline fn marks(cells: [Ground], ground: Ground) -> u32 {
   var found: u32 = 0
   if cells.size == side {  // This case is one vector instruction.
     for k in 0..side {
-      invariant every x in 0..side { has_bit32(found, x) == (x < k and cells[x] == ground) }
-
       found |= if cells[k] == ground { u32(1) << k } else { 0 }
     }
   } else {
-    for k, cell in cells {
-      invariant every x in 0..side { has_bit32(found, x) == (x < k and cells[x] == ground) }
-
-      found |= u32(cell == ground) << k
-    }
+    for k, cell in cells { found |= u32(cell == ground) << k }
   }
 
   found

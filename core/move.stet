@@ -46,12 +46,7 @@ pub simd fn Patch.flip(self, edit board: Grid) {
   claim board.has_size_of(old board)
   claim every bit: Bit { board.has(bit) == ((old board).has(bit) != @flips(bit)) }
 
-  for at, change in @changes {
-    invariant board.has_size_of(old board)
-    invariant every bit: Bit {
-      board.has(bit) == ((old board).has(bit) != flip_odd_times(@changes[..at], @fold, bit))
-    }
-
+  for change in @changes {
     match @fold {
       some(fold) => fold.flip(edit board, change.place, change.flips)
       none => board.flip(change.place.column, change.place.row, change.flips)

@@ -229,27 +229,21 @@ pub fn Tiling.new(layout: Layout) -> Tiling {
   var floor_cells = 0
   for row in 0..rows {
     invariant floor_cells == layout.floor_in(0, 0, columns * side, row * side)
-    invariant positions.size == columns * rows and row * columns <= positions.size
     invariant every at in 0..row * columns {
       positions[at] < known.list().size
         and is_tile_of(layout, columns, at, known.list().get(positions[at]))
     }
 
-    proof no_floor_in_nothing(layout, 0, row * side, (row + 1) * side)
     for column in 0..columns {
       invariant floor_cells
         == layout.floor_in(0, 0, columns * side, row * side)
           + layout.floor_in(0, row * side, column * side, (row + 1) * side)
-      invariant positions.size == columns * rows and row * columns + column <= positions.size
       invariant every at in 0..row * columns + column {
         positions[at] < known.list().size
           and is_tile_of(layout, columns, at, known.list().get(positions[at]))
       }
 
       (position, floor) = known.add_tile(layout, column * side, row * side)
-      prove (row * columns + column) % columns == column
-        and (row * columns + column) / columns == row
-      prove is_tile_of(layout, columns, row * columns + column, known.list().get(position))
       proof floor_side_by_side(
         layout,
         column * side,
@@ -260,8 +254,6 @@ pub fn Tiling.new(layout: Layout) -> Tiling {
       positions[row * columns + column] = position
       floor_cells += floor
     }
-
-    proof floor_stacked(layout, columns * side, row * side, (row + 1) * side)
   }
 
   proof no_floor_off_the_board(layout, columns * side, rows * side)
@@ -285,13 +277,11 @@ inline fn Terrains.add_tile(edit self, layout: Layout, left: Size, top: Size) ->
   claim result.1 == layout.floor_in(left, top, left + side, top + side)
 
   if layout.is_all_floor(left - 1, top - 1, side + 2, side + 2) {
-    proof open_floor_fits(layout, left, top)
     proof terrain_counts_floor(layout, left, top, open_floor, lanes.words)
     return (0, side * side)
   }
 
   (terrain, next) = (survey_layout(layout, left, top), u32(@positions.size))
-  proof terrain_counts_floor(layout, left, top, terrain, lanes.words)
   (
     @positions.get_or_insert(terrain, next),
     lanes.count(terrain[0].floor) + lanes.count(terrain[1].floor),
@@ -310,11 +300,4 @@ pub proof fn position_has_its_terrain(tiling: Tiling, layout: Layout, column: Si
     row < layout.height.ceil_div(side)
   claim tiling.terrains.get(tiling.position(column, row)) is some(terrain)
     and is_terrain(terrain, column * side, row * side, (x, y) => layout.ground(x, y))
-
-  unfold tiling.is_of(layout)
-  at = row * tiling.columns + column
-  prove 0 <= at < tiling.positions.size
-    and at % tiling.columns == column
-    and at / tiling.columns == row
-  prove is_tile_of(layout, tiling.columns, at, tiling.terrains.get(tiling.positions[at]))
 }

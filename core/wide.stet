@@ -104,20 +104,8 @@ inline fn gather(
   half.twos = add_four(edit carries, thrown_at(throws, 1, round, color, inflow, masks, is_smooth))
   floor = if is_smooth { lanes.full } else { masks.floor }
   proof lanes.full_has_every_cell()
-  prove every spot: Spot {
-    if landing.is_valid_at(spot) { spot.is_in(floor) }
-  }
 
-  prove every spot: Spot {
-    if landing.is_valid_at(spot) {
-      half.resting(spot) + 4 * carried(carries, spot)
-        == (old half).resting(spot) + landing.in_plane(spot, 0) + 2 * landing.in_plane(spot, 1)
-    }
-  }
-
-  proof adds_first_planes(landing, old half, half, throws, carries)
   for at in 2..throws.size {
-    invariant landing.leaves_the_rest(throws)
     invariant landing.is_added_below(at, old half, half, throws, carries)
 
     proof lands_the_same(landing, throws, at)

@@ -72,7 +72,5 @@ proof fn one_image_owns_each_bit(fold: Fold, place: Place, image: Image, bit: Bi
 
   claim if is_owned or (fold.image_of(bit) == image and source.is_in_tile()) {
     is_owned and fold.image_of(bit) == image and cell == source
-  } by {
-    cases image.is_mirrored, image.is_upended, image.is_transposed
   }
 }

@@ -49,15 +49,12 @@ proof fn places_differ(columns: Int, rows: Int, x: Int, y: Int) {
       (word_of(columns, bit.x, bit.y) == word_of(columns, x, y))
         == (bit.x / side == x / side and bit.y == y)
     }
-  } by {
-    place_leads_back(columns, rows, x, y)
-    place_leads_back(columns, rows, bit.x, bit.y)
   }
 }
 
 proof fn lift_reads_a_cell(word: u64, x: Int) {
   require 0 <= x < side
-  claim (word *% lifts[x]) >> 62 == row_cell(word, x) by { cases x }
+  claim (word *% lifts[x]) >> 62 == row_cell(word, x)
 }
 
 proof fn sets_one_cell(word: u64, x: Int, before: Int, chips: Int) {
@@ -93,9 +90,6 @@ proof fn block_has_its_own_words(columns: Int, rows: Int, column: Int, row: Int)
           word < start or word >= start + side
         }
     }
-  } by {
-    place_leads_back(columns, rows, column * side, row * side)
-    place_leads_back(columns, rows, bit.x, bit.y)
   }
 }
 
@@ -105,7 +99,6 @@ pub proof fn cells_decide(a: Grid, b: Grid) {
   claim identical(a, b)
 
   prove every at in 0..a.words.size { a.words[at] == b.words[at] } by { word_is_decided(a, b, at) }
-  prove a.words == b.words
 }
 
 proof fn word_is_decided(a: Grid, b: Grid, at: Int) {
@@ -114,20 +107,9 @@ proof fn word_is_decided(a: Grid, b: Grid, at: Int) {
 
   (column, row) = (at / side % a.columns, at / side / a.columns)
   (left, y) = (column * side, row * side + at % side)
-  prove 0 <= row < a.rows and 0 <= column < a.columns
-  prove every x in 0..side { word_of(a.columns, left + x, y) == at }
   prove every x in 0..side { row_cell(a.words[at], x) == row_cell(b.words[at], x) } by {
     prove a.cell(left + x, y) == row_cell(a.words[at], x)
-    prove b.cell(left + x, y) == row_cell(b.words[at], x)
-    prove a.cell(left + x, y) == b.cell(left + x, y)
   }
-
-  cells_fill_a_word(a.words[at], b.words[at])
-}
-
-proof fn cells_fill_a_word(a: u64, b: u64) {
-  require every x in 0..side { row_cell(a, x) == row_cell(b, x) }
-  claim a == b
 }
 
 spec fn strip_has(strips: [Strip; 2], left: Int, top: Int, bit: Bit) -> Bool {

@@ -5,25 +5,7 @@ part of lanes
 proof fn count_ones_counts(word: u32) {
   claim word.count_ones() == ones_below(word, 32)
 
-  prove every end in 0..33 {
-    ones_below(word, end) == range_list(0, end).sum(k => Int(has_bit32(word, k)))
-  }
-
   prove word.count_ones() == range_list(0, 32).sum(k => Int(has_bit32(word, k)))
-}
-
-proof fn lowest_planes_decide(spot: Spot, a: [Plane], b: [Plane], width: Int) {
-  require every at in 0..width { (a.get(at) else blank) == (b.get(at) else blank) }
-  claim spot.value(a, width) == spot.value(b, width)
-
-  if width > 0 { lowest_planes_decide(spot, a, b, width - 1) }
-}
-
-proof fn nothing_is_above(spot: Spot, counts: [Plane], width: Int) {
-  require width >= counts.size
-  claim spot.value(counts, width) == spot.total(counts)
-
-  if width > counts.size { nothing_is_above(spot, counts, width - 1) }
 }
 
 proof fn one_plane_differs(spot: Spot, a: [Plane], b: [Plane], at: Int, width: Int) {

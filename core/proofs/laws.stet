@@ -27,24 +27,7 @@ proof fn stays_within(
   claim is_within(layout, run[..end], settled, excess)
 
   if end > forced {
-    (earlier, cell) = (run[..end - 1], run[end - 1])
     stays_within(layout, chips, run, settled, excess, forced, end - 1)
-    has_no_more_chips(layout, chips, earlier, settled, excess, cell)
-    prove run[..end] == earlier + [cell]
-  }
-}
-
-proof fn has_no_more_chips(
-  layout: Layout,
-  chips: [Cell],
-  run: [Cell],
-  other: [Cell],
-  excess: Int,
-  cell: Cell,
-) {
-  require is_within(layout, run, other, excess), excess >= 0
-  claim if run.count_of(cell) == other.count_of(cell) + excess {
-    chips_after(layout, chips, run, cell) <= chips_after(layout, chips, other, cell)
   }
 }
 
@@ -68,14 +51,11 @@ proof fn has_no_excess(
   claim is_within(layout, run, settled, 0)
 
   if excess > 0 {
+    // This is where the test of the guess is used.
     prove every cell: Cell {
       guess.count_of(cell) == 0 or guess.count_of(cell) < run.count_of(cell)
-    } by {
-      count_of_positive(guess, cell)
-      count_of_positive(rest, cell)
     }
 
-    prove run[..guess.size] == guess
     stays_within(layout, chips, run, settled, excess - 1, guess.size, run.size)
     has_no_excess(layout, chips, guess, rest, settled, excess - 1)
   }

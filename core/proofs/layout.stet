@@ -30,54 +30,12 @@ spec fn is_framed(plan: Plan, width: Int, height: Int) -> Bool {
     }
 }
 
-proof fn position_leads_back(width: Size, height: Size, cell: Cell) {
-  spec at = position(width, cell.x, cell.y)
-
-  require is_in_frame(width, height, cell)
-
-  claim 0 <= at < (width + 2) * (height + 2) and cell_at(width, at) == cell
-}
-
 proof fn cell_leads_back(width: Size, height: Size, at: Int) {
   spec cell = cell_at(width, at)
 
   require 0 <= at < (width + 2) * (height + 2)
 
   claim is_in_frame(width, height, cell) and position(width, cell.x, cell.y) == at
-}
-
-proof fn positions_fit(width: Size, height: Size) {
-  claim every cell: Cell {
-    if is_in_frame(width, height, cell) {
-      0 <= position(width, cell.x, cell.y) < (width + 2) * (height + 2)
-    }
-  } by {
-    position_leads_back(width, height, cell)
-  }
-}
-
-proof fn positions_differ(width: Size, height: Size, x: Int, y: Int) {
-  require is_inside(width, height, x, y)
-  claim every cell: Cell {
-    if is_in_frame(width, height, cell)
-        and position(width, cell.x, cell.y) == position(width, x, y) {
-      cell.x == x and cell.y == y
-    }
-  } by {
-    position_leads_back(width, height, cell)
-    position_leads_back(width, height, Cell { x, y })
-  }
-}
-
-proof fn row_has_its_own_positions(width: Size, height: Size, y: Int) {
-  claim every cell: Cell {
-    if is_in_frame(width, height, cell) {
-      (0 <= position(width, cell.x, cell.y) - position(width, 0, y) < width)
-        == (cell.y == y and 0 <= cell.x < width)
-    }
-  } by {
-    cases cell.y < y, cell.y > y
-  }
 }
 
 // Whether marks and a list of cells stand for the same region.
@@ -103,8 +61,6 @@ proof fn agree_on(
 
   claim 0 <= at < marked.size and marked[at] == region.has(Cell { x, y })
   claim plan.cells.get(at) == ground_in(plan, width, height, x, y)
-
-  position_leads_back(width, height, Cell { x, y })
 }
 
 // A trap on the board would be one in its plan.
@@ -114,7 +70,6 @@ proof fn trap_is_in_plan(plan: Plan, width: Size, height: Size, region: [Cell]) 
   claim region.size == 0
 
   marked = range_list(0, plan.cells.size).map(at => region.has(cell_at(width, at)))
-  prove are_alike(width, height, marked, region)
   prove every at in 0..marked.size {
     if marked[at] { plan.is_shut_in(marked, at) }
   } by {
@@ -127,8 +82,6 @@ proof fn trap_is_in_plan(plan: Plan, width: Size, height: Size, region: [Cell]) 
     agree_on(plan, width, height, marked, region, x, y + 1)
   }
 
-  prove plan.is_trap(marked)
-  prove not marked.has(true)
   if region.size > 0 {
     agree_on(plan, width, height, marked, region, region[0].x, region[0].y)
   }
@@ -159,15 +112,8 @@ proof fn trap_is_on_board(plan: Plan, width: Size, height: Size, marked: [Bool],
   prove every at in 0..marked.size {
     cell = cell_at(width, at)
     is_in_frame(width, height, cell) and position(width, cell.x, cell.y) == at
-  } by {
-    cell_leads_back(width, height, at)
   }
 
-  prove every cell in region {
-    is_in_frame(width, height, cell) and marked.get(position(width, cell.x, cell.y)) == true
-  }
-
-  prove are_alike(width, height, marked, region)
   prove every cell in region {
     is_shut_in(region, cell, (x, y) => ground_in(plan, width, height, x, y))
   } by {
@@ -178,9 +124,6 @@ proof fn trap_is_on_board(plan: Plan, width: Size, height: Size, marked: [Bool],
     agree_on(plan, width, height, marked, region, cell.x, cell.y - 1)
     agree_on(plan, width, height, marked, region, cell.x, cell.y + 1)
   }
-
-  prove is_trap(region, (x, y) => ground_in(plan, width, height, x, y))
-  prove region.has(cell_at(width, first))
 }
 
 // A trap in a rectangle would have to go on to the left for ever.

@@ -2,21 +2,6 @@
 
 part of terrain
 
-proof fn open_floor_fits(layout: Layout, left: Int, top: Int) {
-  require every y in top - 1..top + side + 1 {
-    every x in left - 1..left + side + 1 { layout.ground(x, y) == :floor }
-  }
-
-  claim is_terrain(open_floor, left, top, (x, y) => layout.ground(x, y))
-  claim lanes.count_before(open_floor[0].floor, lanes.words)
-      + lanes.count_before(open_floor[1].floor, lanes.words)
-    == side * side
-
-  prove every end in 0..33 { lanes.ones_below(u32.max_value(), end) == end }
-  prove every end in 0..17 { lanes.count_before(open_floor[0].floor, end) == 32 * end }
-  prove every end in 0..17 { lanes.count_before(open_floor[1].floor, end) == 32 * end }
-}
-
 // The first words of a terrain have the floor of twice as many rows.
 proof fn terrain_counts_floor(layout: Layout, left: Int, top: Int, terrain: Terrain, end: Int) {
   require is_terrain(terrain, left, top, (x, y) => layout.ground(x, y)), 0 <= end <= lanes.words
@@ -28,7 +13,6 @@ proof fn terrain_counts_floor(layout: Layout, left: Int, top: Int, terrain: Terr
     terrain_counts_floor(layout, left, top, terrain, end - 1)
     word_counts_floor(layout, left, top, terrain, end - 1, side)
     one_more_row(layout, left, top, left + side, top + 2 * end - 2)
-    one_more_row(layout, left, top, left + side, top + 2 * end - 1)
   }
 }
 
@@ -66,10 +50,6 @@ proof fn one_more_row(layout: Layout, left: Int, top: Int, right: Int, y: Int) {
     == layout.floor_in(left, top, right, y) + layout.floor_in_row(left, right, y)
 }
 
-proof fn no_floor_in_nothing(layout: Layout, x: Int, top: Int, bottom: Int) {
-  claim layout.floor_in(x, top, x, bottom) == 0
-}
-
 proof fn floor_side_by_side(layout: Layout, middle: Int, right: Int, top: Int, bottom: Int) {
   require 0 <= middle <= right, top <= bottom
   decreases bottom - top
@@ -77,12 +57,6 @@ proof fn floor_side_by_side(layout: Layout, middle: Int, right: Int, top: Int, b
     == layout.floor_in(0, top, middle, bottom) + layout.floor_in(middle, top, right, bottom)
 
   if top < bottom { floor_side_by_side(layout, middle, right, top, bottom - 1) }
-}
-
-proof fn floor_stacked(layout: Layout, right: Int, middle: Int, bottom: Int) {
-  require 0 <= middle <= bottom
-  claim layout.floor_in(0, 0, right, bottom)
-    == layout.floor_in(0, 0, right, middle) + layout.floor_in(0, middle, right, bottom)
 }
 
 proof fn no_floor_off_the_board(layout: Layout, right: Int, bottom: Int) {
@@ -95,9 +69,6 @@ proof fn no_floor_off_the_board(layout: Layout, right: Int, bottom: Int) {
     y = bottom - 1
     no_floor_off_the_board(layout, right, y)
     one_more_row(layout, 0, 0, right, y)
-    one_more_row(layout, 0, 0, layout.width, y)
     prove layout.floor_in_row(layout.width, right, y) == 0
-    prove layout.floor_in_row(0, right, y) == layout.floor_in_row(0, layout.width, y)
-    prove y < layout.height or layout.floor_in_row(0, layout.width, y) == 0
   }
 }

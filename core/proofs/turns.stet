@@ -18,7 +18,6 @@ pub proof fn nothing_comes_from_walls(
   claim chips.avoids_walls(spot, terrain[spot.color()]) and chips.total(spot) == nearby.total(spot)
 
   other = 1 - spot.color()
-  prove inflow.beside(terrain[other].floor, other, digit).avoids_walls(spot, terrain[spot.color()])
   neighbors_are_within(here, terrain[other].floor, spot)
 }
 
@@ -94,29 +93,6 @@ proof fn lowest_throws_decide(landing: Landing, spot: Spot, a: [Throws], b: [Thr
   if width > 0 { lowest_throws_decide(landing, spot, a, b, width - 1) }
 }
 
-proof fn adds_first_planes(
-  landing: Landing,
-  before: Half,
-  half: Half,
-  throws: [Throws],
-  carries: [Plane; 3],
-) {
-  require every spot: Spot {
-    if landing.is_valid_at(spot) {
-      half.resting(spot) + 4 * carried(carries, spot)
-        == before.resting(spot) + landing.in_plane(spot, 0) + 2 * landing.in_plane(spot, 1)
-    }
-  }
-
-  claim landing.is_added_below(2, before, half, throws, carries)
-
-  prove every spot: Spot {
-    landing.onto(spot, 2) == landing.in_plane(spot, 0) + 2 * landing.in_plane(spot, 1)
-  } by {
-    unfold landing.onto(spot, 2) 3
-  }
-}
-
 // A round doesn't read the throws that it writes.
 proof fn lands_the_same(landing: Landing, throws: [Throws], at: Int) {
   spec now = Landing { ..landing, throws }
@@ -128,8 +104,6 @@ proof fn lands_the_same(landing: Landing, throws: [Throws], at: Int) {
       now.is_valid_at(spot) and now.in_plane(spot, at) == landing.in_plane(spot, at)
     }
   }
-
-  prove every k in 0..throws.size { now.nearby(k) == landing.nearby(k) }
 }
 
 proof fn adds_one_plane(
@@ -152,35 +126,6 @@ proof fn adds_one_plane(
   }
 
   claim landing.is_added_below(at + 1, before, half, throws, carries)
-
-  prove every spot: Spot {
-    if landing.is_valid_at(spot) {
-      half.resting(spot)
-          + 4 * landing.thrown_from(spot, throws, at - 1)
-          + carried(carries, spot) * (1 << (at + 1))
-        == before.resting(spot) + landing.onto(spot, at + 1)
-    }
-  } by {
-    lowest_throws_decide(landing, spot, earlier, throws, at - 2)
-    scales(
-      at,
-      spot.is_in(landing.made(throws, at - 2)),
-      carried(carries, spot),
-      landing.in_plane(spot, at),
-      carried(carried_in, spot),
-    )
-  }
-}
-
-// One plane's sum, at what that plane is worth.
-proof fn scales(at: Int, is_set: Bool, carried_out: Int, landed: Int, carried_in: Int) {
-  require at >= 2, Int(is_set) + 2 * carried_out == landed + carried_in
-  claim 4 * (if is_set { 1 << (at - 2) } else { 0 }) + carried_out * (1 << (at + 1))
-    == landed * (1 << at) + carried_in * (1 << at)
-
-  prove 1 << (at - 1) == 2 * (1 << (at - 2))
-    and 1 << at == 2 * (1 << (at - 1))
-    and 1 << (at + 1) == 2 * (1 << at)
 }
 
 proof fn adds_last_carries(
@@ -210,8 +155,6 @@ proof fn adds_last_carries(
   } by {
     lowest_throws_decide(landing, spot, earlier, throws, width - 2)
     prove 1 << (width - 1) == 2 * (1 << (width - 2)) and 1 << width == 2 * (1 << (width - 1))
-    unfold landing.thrown_from(spot, throws, width) 2
-    cases carried(carries, spot)
   }
 }
 
