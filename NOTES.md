@@ -17,11 +17,14 @@
 7. Billions of topplings finish, and a small avalanche on a huge board costs only the tiles that it
    reaches.
 8. A shortcut changes only how long a move takes, and never its board or its measures.
+9. Callers can't name any of the engine's own types.
 
 ## Other rules
 - Chips that are dropped on a drain count as added and as drained.
 - A drop on a wall or off the board is refused, even of 0 chips, and it refuses the whole of a
   `drop_all`.
+- If a drop has several faults, it's refused for the first of these: off the board, negative chips,
+  too many chips, on a wall.
 - The chips ever added to a board must fit in an Int. A move that would pass that is refused.
 - Adding a board adds the chips that are on it now, and not those that it has drained.
 - Layouts are the same only if their size, edge and cells all are, even where walls hide the edge.
