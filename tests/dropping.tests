@@ -1,6 +1,6 @@
 import random
 import sandpile { Avalanche, Board, Bounds, Drop, Layout }
-import ./model { Model, cells_of, expect_same }
+import ./model { Model, cells_of, drops_by_cell, expect_same }
 import ./worlds { World }
 
 test "four chips topple once" {
@@ -29,6 +29,14 @@ test "a heap spreads across the corner of four tiles" {
   layout = Layout.rectangle(140, 76)
   var board = Board.new(layout), model = Model.new(layout)
   drops = [Drop { x: each(127, 128), y: each(63, 64), chips: 1500 }]
+  expect board.drop_all(drops) == model.drop_all(drops, 1)
+  expect_same(board, model)
+}
+
+test "heaps that touch, on both sides of a tile's border, lose no chips" {
+  layout = Layout.rectangle(34, 3)
+  var board = Board.new(layout), model = Model.new(layout)
+  drops = drops_by_cell(layout, (x, _) => if x < 31 { 0 } else if x == 31 { 33 } else { 63 })
   expect board.drop_all(drops) == model.drop_all(drops, 1)
   expect_same(board, model)
 }
