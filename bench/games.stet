@@ -100,6 +100,13 @@ fn World.pattern(self, edit rng: Rng) -> List<Drop> {
   if rng.below(3) == 0 { drops + @stray(edit rng, 1) } else { drops }
 }
 
+// Squares of tall heaps, like a picture's levels of gray. About half of them fill their lanes.
+fn World.plateaus(self, edit rng: Rng) -> List<Drop> {
+  (grain, tallest) = ([1, 32, 32][rng.below(3)], (8 << rng.below(8)) - 1)
+  heights = List.filled_by(25, _ => [tallest, rng.below(tallest)][rng.below(2)])
+  @cover((x, y) => heights[x / grain % 5 + y / grain % 5 * 5])
+}
+
 // It's on either side of the least that's folded, or of the least that's guessed.
 fn any_heap(edit rng: Rng) -> Int {
   [
@@ -112,7 +119,7 @@ fn any_heap(edit rng: Rng) -> Int {
   ][rng.below(6)]
 }
 
-type Step = middle_heap | stray_heaps | single_chips | everywhere | add | add_identity
+type Step = middle_heap | stray_heaps | plateaus | single_chips | everywhere | add | add_identity
 
 fn World.take_step(self, step: Step, edit rng: Rng, edit board: Board, edit model: Plain) {
   match step {
@@ -129,6 +136,7 @@ fn World.take_step(self, step: Step, edit rng: Rng, edit board: Board, edit mode
 
       model.play_with(edit board, heaps)
     }
+    :plateaus => model.play_with(edit board, @plateaus(edit rng))
     :single_chips => for _ in 0..=rng.below(8) { model.play_with(edit board, @stray(edit rng, 1)) }
     :everywhere => {
       chips = [1, 2, 3, 4, 6, 30][rng.below(6)]

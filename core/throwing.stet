@@ -212,6 +212,19 @@ spec fn Landing.leaves_the_rest(self, throws: [Throws]) -> Bool {
   }
 }
 
+// All that one color has gathered for a wide turn's first round: what rests, and what it throws.
+spec fn first_counts(half: Half, throws: [Throws], color: Color) -> [Plane] {
+  [half.ones, half.twos] + throws.map(plane => plane[color][1])
+}
+
+spec fn differ_only_in_first_round(a: [Throws], b: [Throws], color: Color) -> Bool {
+  every at in 0..max(a.size, b.size) {
+    throws_in(a, at)[1 - color] == throws_in(b, at)[1 - color] and every other in 0..rounds + 1 {
+      other == 1 or throws_in(a, at)[color][other] == throws_in(b, at)[color][other]
+    }
+  }
+}
+
 spec fn Half.resting(self, spot: Spot) -> Int { spot.bit(@ones) + 2 * spot.bit(@twos) }
 
 spec fn carried(carries: [Plane; 3], spot: Spot) -> Int {

@@ -172,6 +172,14 @@ inline fn add_four(edit carries: [Plane; 3], chips: Around) -> Plane {
 
 // Adds chips to a color that has just gathered for the first round.
 simd fn pour(edit half: Half, edit throws: [Throws], color: Color, chips: [Plane]) {
+  // Each cell gets all of its chips, however many it has already, and no other throw changes.
+  claim every spot: Spot {
+    spot.total(first_counts(half, throws, color))
+      == spot.total(first_counts(old half, old throws, color)) + spot.total(chips)
+  }
+
+  claim differ_only_in_first_round(throws, old throws, color)
+
   var counts: List<Plane> = [half.ones, half.twos]
   for plane in throws { counts.push(plane[color][1]) }
   lanes.add(edit counts, chips)

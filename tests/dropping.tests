@@ -86,3 +86,15 @@ test "tall heaps settle the same together as one by one, last first" (seed: u32)
   expect together.drop_all(drops).topplings == topplings
   expect cells_of(together) == cells_of(apart) and together.drained == apart.drained
 }
+
+// Lanes are likeliest to overflow where counts that nearly fill them lie side by side.
+test "plateaus of any height settle as the model does" (seed: u32) {
+  var rng = random.new(seed)
+  world = World.new(edit rng)
+  var board = Board.new(world.layout), model = Model.new(world.layout)
+  tallest = (4 << rng.below(12)) - 1
+  heights = List.filled_by(4, _ => [tallest, rng.below(tallest)][rng.below(2)])
+  drops = drops_by_cell(world.layout, (x, y) => heights[x / 32 % 2 + y / 32 % 2 * 2])
+  expect board.drop_all(drops) == model.drop_all(drops, seed)
+  expect_same(board, model)
+}
