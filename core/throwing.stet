@@ -156,9 +156,7 @@ spec data Landing {
   is_smooth: Bool,
 } where 0 <= round < rounds
 
-spec fn throws_in(throws: [Throws], at: Int) -> Throws {
-  throws.get(at) else [[blank; rounds + 1]; 2]
-}
+spec fn throws_in(throws: [Throws], at: Int) -> Throws { throws.get(at) else no_throws }
 
 // One plane of what the other color has thrown. Each digit of the inflow comes in as many rounds as
 // it's worth.

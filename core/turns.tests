@@ -8,7 +8,7 @@ const no_inflow = WideInflow { north: [], south: [], west: [], east: [] }
 
 // Throws of `chips` from each of some cells, from before the turn.
 fn thrown_from(cells: [(Int, Int, Int)]) -> List<Throws> {
-  var throws = List<Throws>.filled(60, [[blank; rounds + 1]; 2])
+  var throws = List<Throws>.filled(60, no_throws)
   for (x, y, chips) in cells {
     for at, plane in uniform(only(x, y), chips) {
       edit before = throws[at][(x + y) % 2][0]

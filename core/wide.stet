@@ -24,21 +24,23 @@ pub data WideInflow { north: [Outflow], south: [Outflow], west: [Outflow], east:
 // turn, and then those of each round.
 pub type Throws = [[Plane; rounds + 1]; 2]
 
-// Runs a wide turn, and tallies it. It works as a narrow one does, in each plane.
+const no_throws: Throws = [[blank; rounds + 1]; 2]
+
+// Runs a wide turn, and tallies it. It works as a narrow one does, in each plane. `throws` is only
+// scratch space.
 pub simd fn wide_turn(
   edit tile: Tile,
   edit tall: Tall,
-  edit scratch: List<Throws>,
+  edit throws: List<Throws>,
   inflow: WideInflow,
   terrain: Terrain,
   is_smooth: Bool,
 ) {
   // Four numbers of any width, plus 3, fit in two bits more. So only poured chips widen the throws.
   arriving = max(max(inflow.north.size, inflow.south.size), max(inflow.west.size, inflow.east.size))
-  poured = max(tall.poured[0].size, tall.poured[1].size)
-  width = max(max(2, arriving), max(tall.thrown.size + 1, poured - 2)) + Int(poured > 0)
-  while scratch.size < width { scratch.push([[blank; rounds + 1]; 2]) }
-  edit throws = scratch[..width]
+  width = max(max(2, arriving), tall.thrown.size + 1)
+  throws.truncate(width)
+  throws.grow_to(width, no_throws)
   for color in 0..2 {
     throws[0][color][0] = tile[color].thrown
     for at in 1..width {
@@ -52,14 +54,14 @@ pub simd fn wide_turn(
     wide_rounds(edit tile, edit throws, tall.poured, inflow, terrain, false)
   }
 
-  if poured > 0 { tall.poured = [[], []] }
+  tall.poured = [[], []]
   tall.keep(throws)
   (tile[0].thrown, tile[1].thrown) = (throws[0][0][rounds], throws[0][1][rounds])
 }
 
 inline fn wide_rounds(
   edit tile: Tile,
-  edit throws: [Throws],
+  edit throws: List<Throws>,
   poured: [List<Plane>; 2],
   inflow: WideInflow,
   terrain: Terrain,
@@ -170,8 +172,9 @@ inline fn add_four(edit carries: [Plane; 3], chips: Around) -> Plane {
   sum
 }
 
-// Adds chips to a color that has just gathered for the first round.
-simd fn pour(edit half: Half, edit throws: [Throws], color: Color, chips: [Plane]) {
+// Adds chips to a color that has just gathered for the first round, and widens the lanes if they
+// need it.
+simd fn pour(edit half: Half, edit throws: List<Throws>, color: Color, chips: [Plane]) {
   // Each cell gets all of its chips, however many it has already, and no other throw changes.
   claim every spot: Spot {
     spot.total(first_counts(half, throws, color))
@@ -184,6 +187,7 @@ simd fn pour(edit half: Half, edit throws: [Throws], color: Color, chips: [Plane
   for plane in throws { counts.push(plane[color][1]) }
   lanes.add(edit counts, chips)
   (half.ones, half.twos) = (counts[0], counts[1])
+  throws.grow_to(counts.size - 2, no_throws)
   for at, edit plane in throws { plane[color][1] = counts[at + 2] }
 }
 
