@@ -18,6 +18,7 @@ table Kind     | repeats: Int {
   broken_fold  | 5
   guessed_heap | 1
   heaps_apart  | 1
+  drained_heap | 1
 }
 
 // Makes a move, and any that it needs first, and takes them back.
@@ -35,6 +36,7 @@ fn play(edit board: Board, kind: Kind) {
     }
     :guessed_heap => board.drop(middle, middle, 32_768)
     :heaps_apart => board.drop_all(in_corners(last, 16_384))
+    :drained_heap => board.drop(0, last, 1 << 26)
   }
 
   while board.undo() {}
@@ -63,12 +65,11 @@ fn compare(name: Str, take small: Board, take huge: Board) {
   }
 }
 
-// Unlike a rectangle, it keeps the ground of each cell.
+// Unlike a rectangle, it keeps the ground of each cell. A gutter cuts off its bottom left corner.
 fn room(size: Int) -> Layout {
-  Layout.new(size, size, :wall, (x, y) => if x == y and (x == 1 or x == size - 2) {
-    :drain
-  } else {
-    :floor
+  Layout.new(size, size, :wall, (x, y) => {
+    is_gutter = max(x, size - 1 - y) == 20
+    if is_gutter or (x == y and (x == 1 or x == size - 2)) { :drain } else { :floor }
   })
 }
 
