@@ -1,3 +1,4 @@
+import random
 import ./grid { Grid }
 import ./layout { Layout }
 import ./terrain { Tiling }
@@ -39,4 +40,29 @@ test "only a square board is folded in its diagonal" {
   (width, height) = (each(64, 128), each(64, 128))
   expect choice(width, height, :everywhere(1)).fold
     == Fold { span_x: width - 1, span_y: height - 1, has_diagonal: width == height }
+}
+
+// A guess takes time and memory for all of its area, however soon the drains stop the avalanche.
+test "a guess's area is in proportion to the avalanche's" (seed: u32) {
+  set_time_limit(120s)
+  var rng = random.new(seed)
+  (shape, gap) = (rng.below(4), 2 + rng.below(40))
+  layout = Layout.new(300, 300, :drain, (x, y) => {
+    (on_column, on_row) = (x % gap == 0, y % gap == 0)
+    is_drain = [x + y < 290, on_column, on_column or on_row, on_column and on_row][shape]
+    if is_drain { :drain } else { :floor }
+  })
+
+  drops = List
+    .filled_by(1 + rng.below(3), _ => {
+      Drop { x: 140 + rng.below(20), y: 140 + rng.below(20), chips: 1 << (15 + rng.below(3)) }
+    })
+    .filter(drop => layout.ground_at(drop.x, drop.y) == :floor)
+
+  (tiling, chips) = (Tiling.new(layout), Grid.new(layout.width, layout.height))
+  start = Start { layout, tiling, grid: chips }
+  var field = Field.new(chips.columns, chips.rows)
+  if big_area(start, :drops(drops)) is some(area) {
+    expect cells_in(area) <= 64.0 * F64(settle(start, edit field, :drops(drops)).avalanche.area)
+  }
 }
