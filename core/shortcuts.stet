@@ -4,13 +4,14 @@
 import ./avalanche { Bounds }
 import ./field { Field }
 import ./fold { Fold }
-import ./grid { side }
+import ./grid { Grid, side }
 import ./move { Drop, Load, Outcome, Start }
 import ./sketch
 
 // Pours in a load, and topples until no cell has four chips.
+// allow(may-not-terminate): it recurs only on a sample, of at most a quarter of the chips.
 pub fn settle(start: Start, edit field: Field, load: Load) -> Outcome {
-  if big_area(start, load) is some(area)
+  if big_area(start, edit field, load) is some(area)
       and try_folds(start, edit field, load, area) is some(outcome) {
     return outcome
   }
@@ -69,10 +70,10 @@ fn is_narrow(area: Bounds) -> Bool { min(area.right - area.left, area.bottom - a
 
 // The cells that a move is likely to reach, if it's worth a guess. That's so if it's big, and if
 // its own chips decide how it goes, since a halved sketch blurs the pattern of those already there.
-fn big_area(start: Start, load: Load) -> Bounds? {
+fn big_area(start: Start, edit field: Field, load: Load) -> Bounds? {
   floor_cells = start.tiling.floor_cells
   chips = match load {
-    :drops(drops) => return area_around(start, drops)
+    :drops(drops) => return area_around(start, edit field, drops)
     :everywhere(each) if each <= most_guessed_density => each * floor_cells
     :board(other) => other.chips
     else => return none
@@ -83,19 +84,49 @@ fn big_area(start: Start, load: Load) -> Bounds? {
   if is_big and not is_narrow(whole_area(start)) { whole_area(start) } else { none }
 }
 
-fn area_around(start: Start, drops: [Drop]) -> Bounds? {
+fn area_around(start: Start, edit field: Field, drops: [Drop]) -> Bounds? {
   chips = drops.sum(drop => drop.chips)
   if not (least_guessed_chips <= chips <= sketch.most / 2) { return none }
 
   // A heap spreads until there are about 2.3 chips on each cell of a disc.
   near = within(start, drops, chips.isqrt() * 2 / 5)
   if cells_in(near) > 2.0 * F64(chips) { return none }  // They're scattered.
+  if not is_open(start, near) and drains_early(start, edit field, drops, near) { return none }
   density = min(density_in(start, near), 2.0)
   radius = (F64(chips) / (2.3 - density) / 2.6).sqrt().to_int_clamped(0, sketch.most)
   area = within(start, drops, radius)
   added = F64(chips) / cells_in(area)
   if is_narrow(area) or added > most_guessed_density { return none }
   if density_in(start, area) <= max(2.0, 4.0 * added) { area } else { none }
+}
+
+// Whether the tiles that an area touches have no wall or drain, in them or beside them.
+fn is_open(start: Start, area: Bounds) -> Bool {
+  for row in area.top / side..=area.bottom / side {
+    for column in area.left / side..=area.right / side {
+      if start.tiling.position(column, row) != 0 { return false }
+    }
+  }
+
+  true
+}
+
+// Whether drains keep the drops from most of an area, all of which a guess would pay for. It tries
+// a sample of them on an empty board: a chip for every 8 cells, so at most a quarter of their own.
+fn drains_early(start: Start, edit field: Field, drops: [Drop], area: Bounds) -> Bool {
+  share = cells_in(area) / 8.0 / F64(drops.sum(drop => drop.chips))
+  var sample = List<Drop>()
+  for drop in drops {
+    chips = (F64(drop.chips) * share).to_int() else panic("a share is less than the whole")
+    if chips > 0 { sample.push(Drop { ..drop, chips }) }
+  }
+
+  // Zeros that are never written take no memory.
+  empty = Grid.new(start.layout.width, start.layout.height)
+  drained = settle(Start { ..start, grid: empty }, edit field, :drops(sample)).avalanche.drained
+
+  // Beside an edge, this is about where a guess stops paying.
+  3 * drained > 2 * sample.sum(drop => drop.chips)
 }
 
 fn cells_in(area: Bounds) -> F64 {

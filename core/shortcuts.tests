@@ -1,5 +1,4 @@
 import random
-import ./grid { Grid }
 import ./layout { Layout }
 import ./terrain { Tiling }
 
@@ -11,7 +10,7 @@ fn choice(width: Int, height: Int, load: Load) -> Choice {
   (tiling, chips) = (Tiling.new(layout), Grid.new(layout.width, layout.height))
   start = Start { layout, tiling, grid: chips }
   var field = Field.new(chips.columns, chips.rows)
-  area = big_area(start, load)
+  area = big_area(start, edit field, load)
   outcome = try_folds(start, edit field, load, area) else panic("the guess was given up")
   Choice { is_guessed: area is not none, fold: outcome.patch.fold }
 }
@@ -62,7 +61,7 @@ test "a guess's area is in proportion to the avalanche's" (seed: u32) {
   (tiling, chips) = (Tiling.new(layout), Grid.new(layout.width, layout.height))
   start = Start { layout, tiling, grid: chips }
   var field = Field.new(chips.columns, chips.rows)
-  if big_area(start, :drops(drops)) is some(area) {
+  if big_area(start, edit field, :drops(drops)) is some(area) {
     expect cells_in(area) <= 64.0 * F64(settle(start, edit field, :drops(drops)).avalanche.area)
   }
 }
