@@ -97,7 +97,7 @@ pub fn Board.is_recurring(self) -> Bool { @pile.is_recurring() }
 
 // How many chips are on the board now.
 pub fn Board.chips(self) -> Int {
-  claim result >= 0
+  claim result >= 0 and result == @pile.grid.chips and result + @drained == @added
 
   @pile.grid.chips
 }
@@ -264,7 +264,11 @@ pub fn Board.undo(edit self) -> Bool {
 }
 
 // How many moves can be undone.
-pub fn Board.undo_count(self) -> Size { @history.size() }
+pub fn Board.undo_count(self) -> Size {
+  claim result == @history.past().size
+
+  @history.size()
+}
 
 // Keeps only this many moves for undo, from now on. A new board has no limit. A move is kept as the
 // blocks of 32 by 32 cells that it changed, so a long simulation should set a limit.

@@ -214,7 +214,11 @@ fn check_size(width: Int, height: Int) fails LayoutProblem {
   if i128(width + 2) * (height + 2) > max_cells { fail :bad_size }
 }
 
-pub fn Layout.has_cell(self, x: Int, y: Int) -> Bool { 0 <= x < @width and 0 <= y < @height }
+pub fn Layout.has_cell(self, x: Int, y: Int) -> Bool {
+  claim result == is_inside(@width, @height, x, y)
+
+  0 <= x < @width and 0 <= y < @height
+}
 
 // Anywhere off the board, the ground is that of its edge.
 pub fn Layout.ground_at(self, x: Int, y: Int) -> Ground {

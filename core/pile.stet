@@ -37,6 +37,11 @@ pub type Pile {
   claim @grid.columns == @layout.width.ceil_div(side)
     and @grid.rows == @layout.height.ceil_div(side)
 
+  // A pile whose chips have changed never passes for the identity.
+  claim every pub method {
+    @as_identity is none or (@as_identity == old @as_identity and identical(@grid, old @grid))
+  }
+
 pub fn Pile.new(take layout: Layout) -> Pile {
   claim identical(result.layout, layout)
   claim result.grid.chips == 0 and every bit: Bit { not result.grid.has(bit) }
@@ -139,6 +144,7 @@ pub fn Pile.restore(edit self, undo: Undo, before: ProofOnly<Grid>) {
   proved require undo.leads_back(@grid, before)
   claim identical(@layout, old @layout) and identical(@grid, before)
 
+  @as_identity = none
   match undo {
     :one_chip(x, y) => @grid.set(x, y, @grid.chips_at(x, y) - 1)
     :flips(patch) => patch.flip(edit @grid)

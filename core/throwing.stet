@@ -146,6 +146,11 @@ pub spec fn held(tile: Tile, spot: Spot, terrain: Terrain) -> Int {
   Narrow.of(tile).held(spot, terrain)
 }
 
+// Whether lanes of this width take in every plane of it.
+spec fn WideInflow.fits_in(self, width: Int) -> Bool {
+  @north.size <= width and @south.size <= width and @west.size <= width and @east.size <= width
+}
+
 // What lands on one color in one round of a wide turn.
 spec data Landing {
   throws: List<Throws>,

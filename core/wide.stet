@@ -68,6 +68,7 @@ inline fn wide_rounds(
   is_smooth: Bool,
 ) {
   require throws.size >= 2
+  proved require inflow.fits_in(throws.size)
 
   for round in 0..rounds {
     gather(edit tile[0], edit throws, round, 0, inflow, terrain[0], is_smooth)
@@ -90,6 +91,7 @@ inline fn gather(
   spec landing = Landing { throws: old throws, round, color, inflow, masks, is_smooth }
 
   require throws.size >= 2, 0 <= round < rounds
+  proved require inflow.fits_in(throws.size)
   claim landing.leaves_the_rest(throws)
 
   // A floor cell keeps what's left over from fours, and topples once for each four.
@@ -181,7 +183,7 @@ simd fn pour(edit half: Half, edit throws: List<Throws>, color: Color, chips: [P
       == spot.total(first_counts(old half, old throws, color)) + spot.total(chips)
   }
 
-  claim differ_only_in_first_round(throws, old throws, color)
+  claim throws.size >= old throws.size and differ_only_in_first_round(throws, old throws, color)
 
   var counts: List<Plane> = [half.ones, half.twos]
   for plane in throws { counts.push(plane[color][1]) }
