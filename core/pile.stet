@@ -60,6 +60,9 @@ pub fn Pile.identity(layout: Layout) -> Pile {
   start = Start { layout: pile.layout, tiling: pile.tiling.value, grid: pile.grid }
   if shortcuts.find_identity(start, edit pile.field) is some(outcome) {
     outcome.patch.flip(edit pile.grid)
+
+    // Adding it to a recurring pile changes nothing, so that has to drain just what it adds.
+    if outcome.avalanche.drained != pile.grid.chips { panic("the identity lost or made chips") }
     pile.as_identity = outcome.avalanche
     return pile
   }
@@ -74,7 +77,7 @@ pub fn Pile.identity(layout: Layout) -> Pile {
 fn Pile.settle_twice_to_identity(edit self) {
   claim identical(@layout, old @layout)
 
-  _ = @settle(:everywhere(6))
+  @rain_for_identity(6)
   for row in 0..@grid.rows {
     for column in 0..@grid.columns {
       floor = @layout.ground_from(column * side, row * side)[0]
@@ -82,7 +85,16 @@ fn Pile.settle_twice_to_identity(edit self) {
     }
   }
 
-  _ = @settle(:everywhere(3))
+  @rain_for_identity(3)
+}
+
+// Settles some chips on every cell, and checks the totals, as a Board does after each move.
+fn Pile.rain_for_identity(edit self, chips: Int) {
+  claim identical(@layout, old @layout)
+
+  total = @grid.chips + chips * @tiling.floor_cells
+  (avalanche, _) = @settle(:everywhere(chips))
+  if @grid.chips + avalanche.drained != total { panic("the identity lost or made chips") }
 }
 
 // This is Dhar's burning test: if each drain gives a chip back to each cell beside it, every cell
