@@ -5,6 +5,11 @@
   beside a wall still topples at four, and the chip that it throws at the wall bounces back to it.
   The other usual choice is to lower that cell's threshold, but the spec says four.
 - **Is the board's edge a drain?** It is, unless the caller makes it a wall.
+- **Should a board that's too large for memory be refused?** Today `:bad_size` is only for more than
+  2^48 cells, counting a frame of one cell. A smaller board that doesn't fit stops the program, as
+  any failed allocation does. The other choice is a limit that the caller passes in.
+- **Should a long move be stoppable?** Today each runs to its end, and a very tall heap in a maze
+  with one drain can take minutes. The other choice is a budget, past which the move is refused.
 
 ## Rules that must always hold
 1. The settled board is the same in whatever order cells topple, and so is the avalanche's size.
@@ -14,8 +19,8 @@
 4. Undo puts back exactly the board and the totals that there were before the move.
 5. Adding the identity leaves every recurring board unchanged.
 6. A move that's refused changes nothing.
-7. Billions of topplings finish, and a small avalanche on a huge board costs only the tiles that it
-   reaches.
+7. Billions of topplings finish, and a drop with a small avalanche costs only the tiles that it
+   reaches, however large the board or the heap.
 8. A shortcut changes only how long a move takes, and never its board or its measures.
 9. Callers can't name any of the engine's own types.
 
