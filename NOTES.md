@@ -1,15 +1,7 @@
 # Notes
 
 ## Open questions about the spec
-- **What cuts a region off from the drains?** The spec doesn't say, so a board may have walls. A cell
-  beside a wall still topples at four, and the chip that it throws at the wall bounces back to it.
-  The other usual choice is to lower that cell's threshold, but the spec says four.
-- **Is the board's edge a drain?** It is, unless the caller makes it a wall.
-- **Should a board that's too large for memory be refused?** Today `:bad_size` is only for more than
-  2^48 cells, counting a frame of one cell. A smaller board that doesn't fit stops the program, as
-  any failed allocation does. The other choice is a limit that the caller passes in.
-- **Should a long move be stoppable?** Today each runs to its end, and a very tall heap in a maze
-  with one drain can take minutes. The other choice is a budget, past which the move is refused.
+None.
 
 ## Rules that must always hold
 1. The settled board is the same in whatever order cells topple, and so is the avalanche's size.
@@ -19,12 +11,34 @@
 4. Undo puts back exactly the board and the totals that there were before the move.
 5. Adding the identity leaves every recurring board unchanged.
 6. A move that's refused changes nothing.
-7. Billions of topplings finish, and a drop with a small avalanche costs only the tiles that it
-   reaches, however large the board or the heap.
+7. Billions of topplings finish. A drop or an added board with a small avalanche costs only the
+   tiles that it reaches, counting those that hold the added chips, however large the board or the
+   heap. That goes for a watched one too, from its beginning to its finish or cancel.
 8. A shortcut changes only how long a move takes, and never its board or its measures.
 9. Callers can't name any of the engine's own types.
+10. However a watched move is advanced, finishing gives the board, totals and measures of one plain
+    move of all its chips.
+11. Between any two rounds of a watched move, chips on the board plus chips drained equal chips
+    added.
+12. A cancelled move leaves no trace.
+13. While a move is watched, no other move or undo is made on its board, and nothing takes its
+    half-settled pattern for a settled one.
+14. A round costs only the tiles where chips are moving, and finishing a big move takes about as
+    long as making it plainly.
 
 ## Other rules
+- A cell beside a wall still topples at four, and the chip that it throws at the wall bounces back.
+- In a round, each floor cell topples once for each whole four chips that it held when the round
+  began, all at the same moment. Only rounds in which something toppled count.
+- Chips that a watched move drops on a drain are drained at once. They're in the measures of the
+  whole move, and not in those of any advance.
+- While a move is watched, `:being_watched` comes before any other reason to refuse a move. With
+  none watched, `:not_watched` comes before any other reason to refuse an advance or more chips.
+- The undo limit can't be changed while a move is watched, since a cancel has to leave the moves
+  that could be undone before it.
+- Adding a board that's being watched adds the chips that it had before that move began.
+- A watched `add` has the chips that the other board held when it began, whatever happens to that.
+- A copy of a board that's being watched has a watched move of its own.
 - Chips that are dropped on a drain count as added and as drained.
 - A drop on a wall or off the board is refused, even of 0 chips, and it refuses the whole of a
   `drop_all`.
