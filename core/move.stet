@@ -65,8 +65,12 @@ pub fn Patch.flip_twice(self, edit board: Grid) {
 
 pub data Outcome { avalanche: Avalanche, patch: Patch }
 
-// The board that a move starts from.
+// The board that a move starts from. There are no chips beyond its grid.
 pub data Start { layout: read Layout, tiling: read Tiling, grid: read Grid }
+
+pub inline fn Start.block(self, column: Int, row: Int) -> Block {
+  if @grid.has_block(column, row) { @grid.block(column, row) } else { grid.empty }
+}
 
 // Settles one chip that's dropped on a cell that has three, which needs no wide lanes.
 pub simd fn Start.spark(self, edit field: Field, x: Size, y: Size) -> Outcome {
@@ -170,10 +174,10 @@ fn Move.pour_guess(edit self, edit field: Field, edit guess: Guess) -> Bool {
 // Opens a tile, or closes it if it's off the board. Returns false if it isn't symmetric.
 inline fn Move.open(edit self, edit field: Field, place: Place) -> Bool {
   if @fold is some(fold) { return @open_folded(edit field, place, fold) }
-  Start { grid, tiling, .. } = @start
+  Start { layout, tiling, .. } = @start
   Place { column, row } = place
-  if grid.has_block(column, row) {
-    field.open(place, grid.block(column, row), tiling.terrains, tiling.position(column, row))
+  if layout.has_cell(column * side, row * side) {
+    field.open(place, @start.block(column, row), tiling.terrains, tiling.position(column, row))
   } else {
     field.close(place)
   }
@@ -291,7 +295,7 @@ simd fn Move.outcome(self, field: Field, guess: read Guess?) -> Outcome {
       (x, y) = fold.corner(place)
       flips = grid.difference(flips, @start.grid.block_from(x, y))
     } else {
-      flips = grid.difference(flips, @start.grid.block(place.column, place.row))
+      flips = grid.difference(flips, @start.block(place.column, place.row))
     }
 
     if not grid.is_empty(flips) { changes.push(Change { place, flips }) }

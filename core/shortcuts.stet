@@ -121,8 +121,7 @@ fn drains_early(start: Start, edit field: Field, drops: [Drop], area: Bounds) ->
     if chips > 0 { sample.push(Drop { ..drop, chips }) }
   }
 
-  // Zeros that are never written take no memory.
-  empty = Grid.new(start.layout.width, start.layout.height)
+  empty = Grid.new(0, 0)  // One of the board's size might have to be cleared.
   drained = settle(Start { ..start, grid: empty }, edit field, :drops(sample)).avalanche.drained
 
   // Beside an edge, this is about where a guess stops paying.
@@ -154,7 +153,7 @@ fn density_in(start: Start, area: Bounds) -> F64 {
   var chips = 0, blocks = 0
   for row in area.top / side..=area.bottom / side {
     for column in area.left / side..=area.right / side {
-      chips += start.grid.chips_in(column, row)
+      if start.grid.has_block(column, row) { chips += start.grid.chips_in(column, row) }
       blocks += 1
     }
   }
