@@ -46,12 +46,16 @@ pub type Board {
   pub readonly added: Int,
   pub readonly drained: Int,
   history: History,
+
+  // The layout of the last board that was added. Copies of one layout are compared at a glance, and
+  // others cell by cell, so this saves doing that each time.
+  twin: Layout,
 }
   // Chips on the board plus chips drained equal chips added. After a move, that's only known
   // because `play` checks it.
   claim @pile.grid.chips + @drained == @added
   claim @history.ends_with(@pile.grid)
-  claim identical(@pile.layout, @layout)
+  claim identical(@pile.layout, @layout) and @twin == @layout
   claim every method { identical(@layout, old @layout) }
 
 spec fn Board.now(self) -> Snapshot {
@@ -77,7 +81,7 @@ pub fn Board.new(take layout: Layout) -> Board {
   }
 
   pile = Pile.new(layout)
-  Board { layout, pile, added: 0, drained: 0, history: History.new() }
+  Board { twin: layout, layout, pile, added: 0, drained: 0, history: History.new() }
 }
 
 // The identity: the one recurring board that leaves every recurring board unchanged when it's added
@@ -88,7 +92,7 @@ pub fn Board.identity(take layout: Layout) -> Board {
 
   pile = Pile.identity(layout)
   added = pile.grid.chips
-  Board { layout, pile, added, drained: 0, history: History.new() }
+  Board { twin: layout, layout, pile, added, drained: 0, history: History.new() }
 }
 
 // Whether this pattern can come back after more chips are dropped on every cell. The recurring
@@ -214,8 +218,9 @@ pub fn Board.add(edit self, other: Board) -> ignorable Avalanche fails MoveProbl
     succeeds
   }
 
-  if other.layout != @layout { fail :different_layout }
+  if other.layout != @twin { fail :different_layout }
   added = @added.checked_add(other.chips()) else fail :too_many_chips
+  @twin = other.layout
   @play(added, 0, (edit pile) => pile.add(other.pile))
 }
 

@@ -78,6 +78,21 @@ fn drains_in_one_corner() {
   }
 }
 
+// Few of this board's tiles have floor, so a board that's added is only guessed around them.
+fn adds_on_an_island() {
+  for left in [964, 100] {
+    layout = Layout.new(2048, 2048, :drain, (x, y) => {
+      if left <= x < left + 120 and 964 <= y < 1084 { :floor } else { :drain }
+    })
+
+    var board = Board.new(layout)
+    board.drop_everywhere(3)
+    var by_hand = copy board
+    check(board.add(board) == by_hand.drop_everywhere(3), "adding is like dropping")
+    check(board.has_same_pattern(by_hand), "the cells match")
+  }
+}
+
 fn settles_billions() {
   var board = Board.new(Layout.rectangle(1024, 1024))
   avalanche = board.drop(512, 512, 1 << 20)
@@ -142,6 +157,7 @@ fn main() {
   timed("folds of each size, beside the plain version", () => folds_of_each_size())
   timed("a corridor, beside the plain version", () => outruns_its_guess())
   timed("a room with one drain, beside the plain version", () => drains_in_one_corner())
+  timed("adding on an island", () => adds_on_an_island())
   timed("2^20 chips on one cell", () => settles_billions())
   timed("the 512 by 512 identity", () => finds_identity())
   timed("100,000 small moves on a billion cells", () => skips_quiet_tiles())

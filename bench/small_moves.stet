@@ -1,7 +1,7 @@
 // Fails if a small move costs much more on a huge board than on a small one. The huge ones have up
-// to a million tiles, so a move that so much as looked at each of them would show.
+// to four million tiles, so a move that so much as looked at each of them would show.
 
-import sandpile { Board, Drop, Layout }
+import sandpile { Board, Drop, Layout, MoveProblem }
 import ./plain { check }
 
 // The two take about as long as each other. Each time is the best of many, to leave out noise.
@@ -19,10 +19,11 @@ table Kind     | repeats: Int {
   guessed_heap | 1
   heaps_apart  | 1
   drained_heap | 1
+  added_chips  | 100
 }
 
 // Makes a move, and any that it needs first, and takes them back.
-fn play(edit board: Board, kind: Kind) {
+fn play(edit board: Board, other: Board, kind: Kind) {
   (middle, last) = (board.layout.width / 2, board.layout.width - 1)
   match kind {
     :quiet_chip => board.drop(middle, middle)
@@ -37,6 +38,7 @@ fn play(edit board: Board, kind: Kind) {
     :guessed_heap => board.drop(middle, middle, 32_768)
     :heaps_apart => board.drop_all(in_corners(last, 16_384))
     :drained_heap => board.drop(0, last, 1 << 26)
+    :added_chips => for _ in 0..2 { board.add(other) }
   }
 
   while board.undo() {}
@@ -46,18 +48,30 @@ fn in_corners(last: Int, chips: Int) -> List<Drop> {
   [Drop { x: 0, y: 0, chips }, Drop { x: last, y: last, chips }]
 }
 
-fn time_of(edit board: Board, kind: Kind) -> Duration {
+fn time_of(edit board: Board, other: Board, kind: Kind) -> Duration {
   start = Clock.monotonic()
-  for _ in 0..kind.repeats { play(edit board, kind) }
+  for _ in 0..kind.repeats { play(edit board, other, kind) }
   Clock.monotonic() - start
 }
 
-fn compare(name: Str, take small: Board, take huge: Board) {
+// A board to add. It has held chips all down its diagonal, and has just three now.
+fn three_chips(layout: Layout) -> Board {
+  var board = Board.new(layout)
+  for at in 0..layout.width by 32 { board.drop(at, at) }
+  while board.undo() {}
+  board.drop(9, 9, 3)
+  board
+}
+
+fn compare<E>(name: Str, huge_size: Int, layout_of: fn(Int) -> Layout fails E)
+    fails E | MoveProblem {
+  var small = Board.new(layout_of(512)), huge = Board.new(layout_of(huge_size))
+  (small_other, huge_other) = (three_chips(layout_of(512)), three_chips(layout_of(huge_size)))
   for kind in Kind.all {
     var on_small = 1h, on_huge = 1h
     for _ in 0..tries {
-      on_small = min(on_small, time_of(edit small, kind))
-      on_huge = min(on_huge, time_of(edit huge, kind))
+      on_small = min(on_small, time_of(edit small, small_other, kind))
+      on_huge = min(on_huge, time_of(edit huge, huge_other, kind))
     }
 
     Console.print("{name}, {kind}: {on_small} if it's small, and {on_huge} if it's huge")
@@ -74,10 +88,6 @@ fn room(size: Int) -> Layout {
 }
 
 fn main() {
-  compare(
-    "A rectangle",
-    Board.new(Layout.rectangle(512, 512)),
-    Board.new(Layout.rectangle(32_768, 32_768)),
-  )
-  compare("A room", Board.new(room(512)), Board.new(room(8192)))
+  compare("A rectangle", 65_536, size => Layout.rectangle(size, size))
+  compare("A room", 8192, size => room(size))
 }

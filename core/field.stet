@@ -16,6 +16,11 @@ import ./turns { Half, Inflow, Outflow, Tall, Throws, Tile, WideInflow, no_outfl
 // A tile's column and row. A frame of tiles around the board counts too, so either may be -1.
 pub data Place { column: Int, row: Int }
 
+// The tile that has a cell.
+pub inline fn Place.of(x: Size, y: Size) -> Place {
+  Place { column: x / grid.side, row: y / grid.side }
+}
+
 // A tile that the move has reached.
 pub data Visit {
   place: Place,

@@ -59,6 +59,19 @@ pub fn Fold.corner(self, place: Place) -> (Int, Int) {
   (@span_x.ceil_div(2) + place.column * side, @span_y.ceil_div(2) + place.row * side)
 }
 
+// The tile that stands for a cell of the board, and the cell's x and y in it.
+pub inline fn Fold.find(self, x: Size, y: Size) -> (Place, Size, Size) {
+  across = max(x, @span_x - x) - @span_x.ceil_div(2)
+  down = max(y, @span_y - y) - @span_y.ceil_div(2)
+  (a, b) = if @has_diagonal and across / side > down / side {
+    (down, across)
+  } else {
+    (across, down)
+  }
+
+  (Place { column: a / side, row: b / side }, a % side, b % side)
+}
+
 pub fn Fold.has_tile(self, place: Place) -> Bool {
   place.column >= 0 and place.row >= 0 and (place.column <= place.row or not @has_diagonal)
 }
@@ -76,7 +89,7 @@ fn Image.placed(self, place: Place) -> Place {
 }
 
 // The board's x and y for the top left cell of an image.
-fn Fold.corner_of(self, place: Place, image: Image) -> (Int, Int) {
+pub fn Fold.corner_of(self, place: Place, image: Image) -> (Int, Int) {
   claim result.0 == @left_of(place, image) and result.1 == @top_of(place, image)
 
   (x, y) = @corner(image.placed(place))

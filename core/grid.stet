@@ -190,6 +190,15 @@ pub simd fn Grid.chips_in(self, column: Size, row: Size) -> Int {
   Int(@words[start..start + side].sum(word => chips_in_word(word)))
 }
 
+pub inline fn Grid.has_chips_in(self, column: Size, row: Size) -> Bool {
+  start = @start_of(column, row)
+  words = @words[start..start + side]
+  if words[0] != 0 { return true }  // On a busy board, that's nearly always so.
+  var bits: u64 = 0
+  for y in 0..side { bits |= words[y] }
+  bits != 0
+}
+
 // The bits that differ between two blocks.
 pub inline fn difference(a: Block, b: Block) -> Block {
   claim every bit: Bit {

@@ -8,6 +8,7 @@ import ./guess { Guess }
 import ./lanes { Color, Plane, full }
 import ./layout { Layout }
 import ./mirror { Mirrors }
+import ./occupied { Occupied }
 import ./sketch { Count, Sketch }
 import ./terrain as ground { Masks, Terrain, Tiling }
 import ./turns { Half, Tall, Tile }
@@ -18,9 +19,12 @@ pub data Drop { x: Int, y: Int, chips: Int }
 pub type Load =
   | drops([Drop])    // Each has to be on the floor.
   | everywhere(Int)  // This many for each floor cell.
-  | board(read Grid)
+  | board(Addend)
   | from_drains  // A chip for each floor cell from each drain beside it.
   | identity     // Whatever turns an empty board into the identity. It needs a guess.
+
+// The chips of a board that's being added, with the tiles that hold them.
+pub data Addend { grid: read Grid, places: [Place] }
 
 // The bits that a move flips in one tile, which is a fold's if the move has one.
 pub data Change { place: Place, flips: Block }
@@ -54,6 +58,32 @@ pub simd fn Patch.flip(self, edit board: Grid) {
   }
 }
 
+// Brings the list of a board's tiles up to date, once the patch has been flipped on it.
+pub inline fn Patch.relist(self, board: Grid, edit occupied: Occupied) {
+  for change in @changes {
+    match @fold {
+      some(fold) => relist_images(fold, change.place, board, edit occupied)
+      none => occupied.update(board, change.place)
+    }
+  }
+}
+
+fn relist_images(fold: Fold, place: Place, board: Grid, edit occupied: Occupied) {
+  for image in fold.images(place) {
+    (left, top) = fold.corner_of(place, image)
+    for (x, y) in corners(left, top) {
+      (column, row) = (x.floor_div(side), y.floor_div(side))
+      if board.has_block(column, row) { occupied.update(board, Place { column, row }) }
+    }
+  }
+}
+
+// The corners of a block. Each tile that it overlaps, on the board or in a fold, has one of them.
+inline fn corners(left: Int, top: Int) -> [(Int, Int); 4] {
+  (right, bottom) = (left + side - 1, top + side - 1)
+  [(left, top), (right, top), (left, bottom), (right, bottom)]
+}
+
 // Flipping a patch twice gives back the board, folded or not. This is only here for its claim.
 pub fn Patch.flip_twice(self, edit board: Grid) {
   claim identical(board, old board)
@@ -75,7 +105,7 @@ pub inline fn Start.block(self, column: Int, row: Int) -> Block {
 // Settles one chip that's dropped on a cell that has three, which needs no wide lanes.
 pub simd fn Start.spark(self, edit field: Field, x: Size, y: Size) -> Outcome {
   var move = Move { start: self, load: :drops([]), fold: none }
-  place = Place { column: x / side, row: y / side }
+  place = Place.of(x, y)
   _ = move.open(edit field, place)
   field.spark(place, x, y)
   _ = move.run(edit field)
@@ -142,7 +172,7 @@ fn Move.guess(self, area: Bounds) -> Guess? {
       (from_x, from_y) = (left + x + column * side, top + y + row * side)
       drawn.add_block(column, row, @start.grid.block_from(from_x, from_y), 1)
       if @load is :board(other) {
-        drawn.add_block(column, row, other.block_from(from_x, from_y), 1)
+        drawn.add_block(column, row, other.grid.block_from(from_x, from_y), 1)
       }
 
       if @load is :everywhere(chips) {
@@ -218,9 +248,17 @@ simd fn Move.pour(edit self, edit field: Field) -> Bool {
   if @load is :drops(drops) {
     for drop in drops {
       (x, y) = (drop.x - left, drop.y - top)
-      place = Place { column: x / side, row: y / side }
+      place = Place.of(x, y)
       if not field.has_reached(place) and not @open(edit field, place) { return false }
       field.pour(place, (x + y) % 2, lanes.uniform(lanes.only(x, y), drop.chips))
+    }
+
+    return true
+  }
+
+  if @load is :board(other) {
+    for held in other.places {
+      if not @pour_held(edit field, held) { return false }
     }
 
     return true
@@ -235,14 +273,25 @@ simd fn Move.pour(edit self, edit field: Field) -> Bool {
   true
 }
 
+// Pours the chips that an added board holds in one of its tiles, unless that's been done.
+inline fn Move.pour_held(edit self, edit field: Field, held: Place) -> Bool {
+  fold = @fold else return @pour_over(edit field, held)
+  for (x, y) in corners(held.column * side, held.row * side) {
+    place = fold.find(min(x, @start.layout.width - 1), min(y, @start.layout.height - 1)).0
+    if not field.has_reached(place) and not @pour_over(edit field, place) { return false }
+  }
+
+  true
+}
+
 // Pours one tile's share of a load that covers the board, and leaves it unopened if it has none.
 inline fn Move.pour_over(edit self, edit field: Field, place: Place) -> Bool {
   if @fold is some(fold) and not fold.has_tile(place) { return true }
   var added = copy grid.empty
   if @load is :board(other) {
     added = match @fold {
-      some(fold) => fold.read(place, :chips(other)) else return false
-      none => other.block(place.column, place.row)
+      some(fold) => fold.read(place, :chips(other.grid)) else return false
+      none => other.grid.block(place.column, place.row)
     }
   }
 

@@ -10,7 +10,7 @@ fn scatter(fold: Fold, seed: Int, x: Int, y: Int) -> Int {
 }
 
 // A board that's symmetric in a fold, and nearly full, so that a few chips reach all of its tiles.
-data Sample { fold: Fold, layout: Layout, tiling: Tiling, grid: Grid }
+data Sample { fold: Fold, layout: Layout, tiling: Tiling, grid: Grid, places: List<Place> = [] }
 
 fn Sample.new(edit rng: Rng, least_span: Size) -> Sample {
   has_diagonal = rng.below(2) == 0
@@ -36,8 +36,16 @@ fn Sample.new(edit rng: Rng, least_span: Size) -> Sample {
     }
   }
 
-  Sample { fold, tiling: Tiling.new(layout), layout, grid }
+  places = List.filled_by(grid.columns * grid.rows, at => Place {
+    column: at % grid.columns,
+    row: at / grid.columns,
+  })
+
+  Sample { fold, tiling: Tiling.new(layout), layout, grid, places }
 }
+
+// Its own chips, to be added to it.
+fn Sample.addend(self) -> Addend { Addend { grid: @grid, places: @places } }
 
 // Makes a move, and returns its avalanche and the board that it leaves.
 fn Sample.after(self, load: Load, fold: Fold?, area: Bounds? = none) -> (Avalanche, Grid)? {
@@ -64,7 +72,7 @@ test "a folded move does what it does unfolded" (seed: u32) {
 
   load: Load = match rng.below(4) {
     0 | 1 if has_middle => :drops(heap)
-    2 if span_x < 100 => :board(sample.grid)
+    2 if span_x < 100 => :board(sample.addend())
     3 if span_x < 100 => :everywhere(rng.below(4))
     else => :from_drains
   }
@@ -118,7 +126,7 @@ test "a guessed move does what it does without a guess, folded or not" (seed: u3
 
   heap = [Drop { x, y, chips: rng.below(1 << (4 + rng.below(10))) }]
   is_centered = quarter.span_x % 2 == 0 and quarter.span_y % 2 == 0
-  var load: Load = [Load.board(sample.grid), :everywhere(rng.below(5))][rng.below(2)]
+  var load: Load = [Load.board(sample.addend()), :everywhere(rng.below(5))][rng.below(2)]
   if rng.below(3) > 0
       and sample.layout.ground_at(x, y) == :floor
       and (is_centered or fold is none) {

@@ -1,10 +1,11 @@
 // Holds a board's chips, and makes and takes back the moves on them.
 
 import ./avalanche { Avalanche }
-import ./field { Field }
+import ./field { Field, Place }
 import ./grid { Bit, Grid, side }
 import ./layout { Layout, floor_count }
-import ./move { Load, Outcome, Patch, Start }
+import ./move { Addend, Load, Outcome, Patch, Start }
+import ./occupied { Occupied }
 import ./shortcuts
 import ./terrain { Tiling }
 
@@ -27,6 +28,7 @@ pub type Pile {
   pub readonly layout: Layout,
   pub readonly tiling: Frozen<Tiling>,
   pub readonly grid: Grid,
+  occupied: Occupied,
   field: Field,
 
   // If this was made as the identity and hasn't changed since, what adding it to a recurring pile
@@ -49,7 +51,8 @@ pub fn Pile.new(take layout: Layout) -> Pile {
   grid = Grid.new(layout.width, layout.height)
   field = Field.new(grid.columns, grid.rows)
   tiling = Frozen.of(Tiling.new(layout))
-  Pile { layout, tiling, grid, field }
+  occupied = Occupied.new(grid.columns, grid.rows)
+  Pile { layout, tiling, grid, occupied, field }
 }
 
 // The one recurring pile that leaves every recurring pile unchanged when it's added to it.
@@ -60,6 +63,7 @@ pub fn Pile.identity(layout: Layout) -> Pile {
   start = Start { layout: pile.layout, tiling: pile.tiling.value, grid: pile.grid }
   if shortcuts.find_identity(start, edit pile.field) is some(outcome) {
     outcome.patch.flip(edit pile.grid)
+    outcome.patch.relist(pile.grid, edit pile.occupied)
 
     // Adding it to a recurring pile changes nothing, so that has to drain just what it adds.
     if outcome.avalanche.drained != pile.grid.chips { panic("the identity lost or made chips") }
@@ -82,6 +86,7 @@ fn Pile.settle_twice_to_identity(edit self) {
     for column in 0..@grid.columns {
       floor = @layout.ground_from(column * side, row * side)[0]
       @grid.flip(column, row, [floor, floor])  // That leaves 3 less what was there.
+      @occupied.update(@grid, Place { column, row })
     }
   }
 
@@ -127,6 +132,7 @@ pub fn Pile.settle(edit self, load: Load) -> (Avalanche, Undo) {
     chips = @grid.chips_at(drop.x, drop.y)
     if chips == 3 { return @apply(start.spark(edit @field, drop.x, drop.y)) }
     @grid.set(drop.x, drop.y, chips + 1)
+    if chips == 0 { @occupied.add(Place.of(drop.x, drop.y)) }
     return (Avalanche {}, :one_chip(drop.x, drop.y))
   }
 
@@ -137,17 +143,27 @@ pub fn Pile.settle(edit self, load: Load) -> (Avalanche, Undo) {
 pub fn Pile.add(edit self, other: Pile) -> (Avalanche, Undo) {
   claim identical(@layout, old @layout) and result.1.leads_back(@grid, old @grid)
 
-  if other.as_identity is some(avalanche) and @is_recurring() {
+  if other.as_identity is some(avalanche) and @can_skip(avalanche) {
     return (avalanche, :flips(Patch { changes: [], fold: none }))
   }
 
-  @settle(:board(other.grid))
+  @settle(:board(Addend { grid: other.grid, places: other.occupied.places }))
+}
+
+// The burning test looks at every tile, and each look takes about as long as this many topplings.
+const topplings_per_look = 1000
+
+// Whether adding the identity sets off the avalanche that it remembers, if that's worth finding
+// out.
+fn Pile.can_skip(self, avalanche: Avalanche) -> Bool {
+  avalanche.topplings >= @grid.columns * @grid.rows * topplings_per_look and @is_recurring()
 }
 
 fn Pile.apply(edit self, take outcome: Outcome) -> (Avalanche, Undo) {
   claim identical(@layout, old @layout) and result.1.leads_back(@grid, old @grid)
 
   outcome.patch.flip(edit @grid)
+  outcome.patch.relist(@grid, edit @occupied)
   (outcome.avalanche, :flips(outcome.patch))
 }
 
@@ -158,8 +174,15 @@ pub fn Pile.restore(edit self, undo: Undo, before: ProofOnly<Grid>) {
 
   @as_identity = none
   match undo {
-    :one_chip(x, y) => @grid.set(x, y, @grid.chips_at(x, y) - 1)
-    :flips(patch) => patch.flip(edit @grid)
+    :one_chip(x, y) => {
+      chips = @grid.chips_at(x, y) - 1
+      @grid.set(x, y, chips)
+      if chips == 0 { @occupied.update(@grid, Place.of(x, y)) }
+    }
+    :flips(patch) => {
+      patch.flip(edit @grid)
+      patch.relist(@grid, edit @occupied)
+    }
   }
 
   proof grid.cells_decide(@grid, before)

@@ -48,3 +48,36 @@ test "a tall heap settles the same in two halves" {
     == all.topplings
   expect whole.grid == parts.grid
 }
+
+fn Pile.expect_tiles_are_listed(self) {
+  var holding = List<(Int, Int)>()
+  for column in 0..@grid.columns {
+    for row in 0..@grid.rows {
+      if @grid.chips_in(column, row) > 0 { holding.push((column, row)) }
+    }
+  }
+
+  expect @occupied.places.map(place => (place.column, place.row)).sorted() == holding
+}
+
+test "just the tiles that hold chips are listed, after any moves and undos" (seed: u32) {
+  var rng = random.new(seed)
+  var pile = Pile.new(Layout.rectangle(97 + rng.below(40), 97 + rng.below(40)))
+  var past = List<(Undo, ProofOnly<Grid>)>()
+  for _ in 0..6 {
+    // The tallest heap is folded, so its images lie across the board's tiles.
+    chips = [1, 1, 4, 30, 2048][rng.below(5)]
+    drop = Drop { x: [0, 31, 32, 50, 96][rng.below(5)], y: rng.below(97), chips }
+    before: ProofOnly<Grid> = proof_only(pile.grid)
+    past.push((pile.settle(:drops([drop])).1, before))
+    pile.expect_tiles_are_listed()
+    while rng.below(3) == 0 and past.pop() is some((undo, earlier)) {
+      pile.restore(undo, earlier)
+      pile.expect_tiles_are_listed()
+    }
+  }
+}
+
+test "the identity's tiles are listed, whether it's guessed or not" {
+  Pile.identity(Layout.rectangle(70, each(3, 40))).expect_tiles_are_listed()
+}

@@ -2,7 +2,7 @@
 // how long it takes.
 
 import ./avalanche { Bounds }
-import ./field { Field }
+import ./field { Field, Place }
 import ./fold { Fold }
 import ./grid { Grid, side }
 import ./move { Drop, Load, Outcome, Start }
@@ -75,13 +75,29 @@ fn big_area(start: Start, edit field: Field, load: Load) -> Bounds? {
   chips = match load {
     :drops(drops) => return area_around(start, edit field, drops)
     :everywhere(each) if each <= most_guessed_density => each * floor_cells
-    :board(other) => other.chips
+    :board(other) => other.grid.chips
     else => return none
   }
 
   is_dense = i128(start.grid.chips + chips) * 2 > i128(floor_cells) * 5
   is_big = chips >= least_guessed_chips and chips >= start.grid.chips / 4 and is_dense
-  if is_big and not is_narrow(whole_area(start)) { whole_area(start) } else { none }
+  if not is_big { return none }
+  area = if load is :board(other) { try area_over(start, other.places) } else { whole_area(start) }
+  if is_narrow(area) { none } else { area }
+}
+
+// A guess pays for all of its area, so that has at most this many tiles for each that chips land
+// on.
+const most_guessed_spread = 64
+
+// Where to guess for chips that land on these tiles. They're only a small part of the board if the
+// rest has little floor.
+fn area_over(start: Start, places: [Place]) -> Bounds? {
+  most_tiles = places.size * most_guessed_spread
+  if start.grid.columns * start.grid.rows <= most_tiles { return whole_area(start) }
+  corners = places.map(place => Drop { x: place.column * side, y: place.row * side, chips: 0 })
+  area = within(start, corners, side)
+  if cells_in(area) <= F64(most_tiles * side * side) { area } else { none }
 }
 
 fn area_around(start: Start, edit field: Field, drops: [Drop]) -> Bounds? {

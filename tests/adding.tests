@@ -49,3 +49,23 @@ test "a whole-board move that's refused changes nothing" {
   expect board.drop_everywhere(-1) fails :negative_chips
   expect cells_of(board) == [0, 0, 0] and board.undo_count() == 1
 }
+
+// These boards are tried in a fold first, which has to find each of the added chips.
+test "a few chips are added to a large board, whether or not they're symmetric" (seed: u32) {
+  var rng = random.new(seed)
+  layout = Layout.rectangle([128, 129, 150][rng.below(3)], [128, 129, 150][rng.below(3)])
+  var other = Board.new(layout)
+  (x, y) = (rng.below(128), rng.below(128))
+  for (a, b) in [(x, y), (y, x)].first_items(1 + rng.below(2)) {
+    (far_a, far_b) = (layout.width - 1 - a, layout.height - 1 - b)
+    for (at_x, at_y) in [(a, b), (far_a, b), (a, far_b), (far_a, far_b)] {
+      other.drop(at_x, at_y, 3)
+    }
+  }
+
+  var board = copy other
+  if rng.below(2) == 0 { other.drop(rng.below(128), rng.below(128)) }
+  var by_hand = copy board
+  drops = drops_by_cell(layout, (a, b) => other.chips_at(a, b)).filter(drop => drop.chips > 0)
+  expect board.add(other) == by_hand.drop_all(drops) and board.has_same_pattern(by_hand)
+}
