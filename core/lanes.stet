@@ -316,12 +316,15 @@ pub fn uniform(cells: Plane, chips: Int) -> List<Plane> {
   List.filled_by(u64(chips).bit_width(), at => if (chips >> at) & 1 == 1 { cells } else { blank })
 }
 
+// 1 if a plane of this cell's color has it, and otherwise 0.
+pub inline fn bit_at(plane: Plane, x: Size, y: Size) -> Int {
+  Int((plane[y % side / 2] >> (x % side)) & 1)
+}
+
 // The count of one of a tile's cells, given the planes of its color.
 pub fn count_at(counts: [Plane], x: Size, y: Size) -> i128 {
   var total: i128 = 0
-  for plane in reverse counts {
-    total = 2 * total + ((plane[y % side / 2] >> (x % side)) & 1)
-  }
+  for plane in reverse counts { total = 2 * total + bit_at(plane, x, y) }
 
   total
 }

@@ -6,7 +6,7 @@
 // keeps, and the higher bits are what it throws to each neighbor. A turn is narrow if no throw is
 // more than 1, and then the whole tile stays in registers. Only a tall heap needs a wide one.
 
-part wide, throwing, proofs/turns
+part wide, lockstep, throwing, proofs/turns
 
 import ./grid { side }
 import ./lanes { Color, Plane, Spot, add_planes, blank, choose, upper_cells, words }

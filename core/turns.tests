@@ -90,3 +90,41 @@ test "a tally carries out what it can't hold" {
   for _ in 0..10 { carried += lanes.count(half.count([only(3, 3); 3])) }
   expect count_at(half.tally, 3, 3) + (carried << tally_width) == 70
 }
+
+test "in a round, each cell topples once for each four that it began with" (seed: u32) {
+  var rng = random.new(seed)
+  var tile = [noisy_half(edit rng), noisy_half(edit rng)], scratch = List<Throws>()
+  var higher = List.filled_by(rng.below(58), _ => [noise(edit rng), noise(edit rng)])
+  before = List.filled_by(side * side, at => chips_at(tile, higher, at % side, at / side))
+  wide_round(edit tile, edit higher, edit scratch, no_inflow, open_floor)
+  for at, chips in before {
+    (x, y) = (at % side, at / side)
+    beside = [(x - 1, y), (x + 1, y), (x, y - 1), (x, y + 1)]
+    thrown = beside.sum(((a, b)) => if 0 <= a < side and 0 <= b < side {
+      before[b * side + a] / 4
+    } else {
+      0
+    })
+
+    expect chips_at(tile, higher, x, y) == chips % 4 + thrown
+  }
+}
+
+test "a narrow round agrees with a wide one" (seed: u32, is_smooth: Bool) {
+  var rng = random.new(seed)
+  floor = if is_smooth { full } else { noise(edit rng) }
+  var narrow = [noisy_half(edit rng), noisy_half(edit rng)], east = copy no_outflow
+  var wide = copy narrow, higher = List<[Plane; 2]>(), scratch = List<Throws>()
+  (east[0][0], east[1][0]) = (noise(edit rng), noise(edit rng))
+  terrain = [Masks { floor }; 2]
+  inflow = Inflow { north: no_outflow, south: no_outflow, west: no_outflow, east }
+  narrow_round(edit narrow, inflow, terrain, is_smooth)
+  wide_round(
+    edit wide,
+    edit higher,
+    edit scratch,
+    WideInflow { ..no_inflow, east: [east] },
+    terrain,
+  )
+  expect wide == narrow and higher.is_empty()
+}
