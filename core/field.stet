@@ -4,7 +4,7 @@
 // Tiles take turns in the order that they were woken. A tile wakes its neighbors before itself, so
 // they always read its outflow before its next turn replaces that.
 
-part running, reflecting
+part running, rounds, reflecting
 
 import ./calm
 import ./grid { Block }
@@ -109,6 +109,10 @@ pub fn Field.new(columns: Size, rows: Size) -> Field {
 }
 
 inline fn Field.post_of(self, place: Place) -> Int { (place.row + 1) * @stride + place.column + 1 }
+
+inline fn Field.place_of(self, at: Int) -> Place {
+  Place { column: at % @stride - 1, row: at / @stride - 1 }
+}
 
 inline fn Field.wake(edit self, at: Int, news: u32) {
   @queue.make_room()

@@ -58,6 +58,20 @@ pub inline fn due_in(tile: Tile, higher: [[Plane; 2]], at: Size) -> [Plane; 2] {
   if at <= higher.size { higher[at - 1] } else { [blank, blank] }
 }
 
+// Adds a tile's poured chips, which are whole fours, to what it's due to topple.
+pub fn make_due(edit tile: Tile, edit tall: Tall) {
+  for color in 0..2 {
+    if tall.poured[color].is_empty() { continue }
+    var due = List.filled_by(tall.thrown.size + 1, at => due_in(tile, tall.thrown, at)[color])
+    lanes.add(edit due, tall.poured[color][2..])
+    tile[color].thrown = due[0]
+    tall.thrown.grow_to(due.size - 1, [blank, blank])
+    for at, edit planes in tall.thrown { planes[color] = due[at + 1] }
+  }
+
+  tall.poured = [[], []]
+}
+
 // The chips on one of a tile's floor cells, between rounds.
 pub inline fn chips_at(tile: Tile, higher: [[Plane; 2]], x: Size, y: Size) -> Int {
   color = (x + y) % 2

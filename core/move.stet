@@ -102,6 +102,22 @@ pub inline fn Start.block(self, column: Int, row: Int) -> Block {
   if @grid.has_block(column, row) { @grid.block(column, row) } else { grid.empty }
 }
 
+// Opens a tile of a move that isn't folded, or closes it if it's off the board.
+pub inline fn Start.open(self, edit field: Field, place: Place) {
+  Place { column, row } = place
+  if @layout.has_cell(column * side, row * side) {
+    field.open(place, @block(column, row), @tiling.terrains, @tiling.position(column, row))
+  } else {
+    field.close(place)
+  }
+}
+
+// Pours in a load with no fold, and topples nothing.
+pub fn Start.pour(self, edit field: Field, load: Load) {
+  var move = Move { start: self, load, fold: none }
+  if not move.pour(edit field) { panic("only a fold can be refused") }
+}
+
 // Settles one chip that's dropped on a cell that has three, which needs no wide lanes.
 pub simd fn Start.spark(self, edit field: Field, x: Size, y: Size) -> Outcome {
   var move = Move { start: self, load: :drops([]), fold: none }
@@ -204,14 +220,7 @@ fn Move.pour_guess(edit self, edit field: Field, edit guess: Guess) -> Bool {
 // Opens a tile, or closes it if it's off the board. Returns false if it isn't symmetric.
 inline fn Move.open(edit self, edit field: Field, place: Place) -> Bool {
   if @fold is some(fold) { return @open_folded(edit field, place, fold) }
-  Start { layout, tiling, .. } = @start
-  Place { column, row } = place
-  if layout.has_cell(column * side, row * side) {
-    field.open(place, @start.block(column, row), tiling.terrains, tiling.position(column, row))
-  } else {
-    field.close(place)
-  }
-
+  @start.open(edit field, place)
   true
 }
 

@@ -25,10 +25,7 @@ pub inline fn Field.run(edit self, terrains: [Terrain]) -> Place? {
   while @queue.head < @queue.tail {
     at = @queue.items[@queue.head]
     post = @posts[at]
-    if post.slot == 0 {
-      return Place { column: at % @stride - 1, row: at / @stride - 1 }
-    }
-
+    if post.slot == 0 { return @place_of(at) }
     if @is_calm {
       @run_calm(terrains)
     } else if post.news >> wide_shift != 0 {
@@ -223,13 +220,7 @@ simd fn Field.run_wide(edit self, terrains: [Terrain]) {
   @calm_turns = 0
 
   var tall = @visits[slot].tall.take() else Box.of(Tall {})
-  inflow = WideInflow {
-    north: wide_outflow(@visits, @outflows, @source(at, news, :north), news, :north),
-    south: wide_outflow(@visits, @outflows, @source(at, news, :south), news, :south),
-    west: wide_outflow(@visits, @outflows, @source(at, news, :west), news, :west),
-    east: wide_outflow(@visits, @outflows, @source(at, news, :east), news, :east),
-  }
-
+  inflow = wide_inflow(@visits, @outflows, @sources(at, news), news)
   Visit { terrain, is_smooth, .. } = @visits[slot]
   edit tile = @tiles[slot]
   turns.wide_turn(edit tile, edit tall.value, edit @scratch, inflow, terrains[terrain], is_smooth)
@@ -252,6 +243,22 @@ simd fn Field.run_wide(edit self, terrains: [Terrain]) {
 
   @visits[slot].tall = tall
   @spread(at, crossed)
+}
+
+inline fn wide_inflow(
+  visits: [Visit],
+  outflows: [Outflow],
+  slots: [u32; 4],
+  news: u32,
+) -> WideInflow {
+  from visits, outflows
+
+  WideInflow {
+    north: wide_outflow(visits, outflows, slots[0], news, :north),
+    south: wide_outflow(visits, outflows, slots[1], news, :south),
+    west: wide_outflow(visits, outflows, slots[2], news, :west),
+    east: wide_outflow(visits, outflows, slots[3], news, :east),
+  }
 }
 
 // The planes of a slot's outflow that may have crossed into a tile from one side.

@@ -1,0 +1,96 @@
+// How far a watched move has got. It's worked out beside the board, which it never changes.
+
+import ./avalanche { Avalanche }
+import ./field { Field, Place }
+import ./lanes { Plane, full }
+import ./move { Drop, Start }
+
+pub type Progress {
+  pub readonly rounds: Int = 0,
+
+  // The chips on the whole board. They're counted on the cells of each tile that changes.
+  pub readonly chips: Int,
+  field: Field,
+  due: List<Size> = [],  // The slots of the tiles where a cell has four chips.
+  records: List<Record> = [Record { chips: 0 }],  // There's one for each of the field's slots.
+}
+
+// What's known of a tile from before the advance that's being made.
+data Record { chips: Int, topplings: [List<Plane>; 2] = [[], []], has_changed: Bool = false }
+
+// A move with no chips yet. It needs a clear field, which `end` gives back.
+pub fn Progress.new(start: Start, take field: Field) -> Progress {
+  Progress { chips: start.grid.chips, field }
+}
+
+pub fn Progress.end(take self) -> Field {
+  var field = take @field
+  field.clear()
+  field
+}
+
+pub fn Progress.is_settled(self) -> Bool { @due.is_empty() }
+
+// Lands chips, and topples nothing. Each drop has to be on the floor.
+pub simd fn Progress.drop_all(edit self, start: Start, drops: [Drop]) {
+  start.pour(edit @field, :drops(drops))
+  @field.take_in_poured(edit @due)
+  @add_records(start)
+  for drop in drops {
+    @recount(start, @field.slot_at(Place.of(drop.x, drop.y)) else panic("it was poured into"))
+  }
+}
+
+// Makes a record for each tile that has been opened since the last was made.
+inline fn Progress.add_records(edit self, start: Start) {
+  for visit in @field.visits[@records.size..] {
+    @records.push(Record { chips: start.grid.chips_in(visit.place.column, visit.place.row) })
+  }
+}
+
+inline fn Progress.recount(edit self, start: Start, slot: Size) {
+  chips = @field.chips_in(start.tiling.terrains, slot)
+  @chips += chips - replace(edit @records[slot].chips, chips)
+}
+
+// Runs this many rounds, or fewer if it settles, and measures them.
+pub simd fn Progress.advance(edit self, start: Start, rounds: Int) -> Avalanche {
+  terrains = start.tiling.terrains
+  var changed = List<Size>()
+  for _ in 0..rounds {
+    if @due.is_empty() { break }
+    @rounds += 1
+    @field.throw(@due)
+    @due.clear()
+    while @field.land(terrains, (slot, is_due) => {
+      if is_due { @due.push(slot) }
+      if not replace(edit @records[slot].has_changed, true) { changed.push(slot) }
+    }) is some(place) {
+      start.open(edit @field, place)
+      @add_records(start)
+    }
+  }
+
+  var avalanche = Avalanche {}
+  for slot in changed {
+    visit = @field.visits[slot]
+    avalanche.include(visit, @field.tiles[slot], terrains[visit.terrain], [full, full])
+    @field.move_tally(slot, edit @records[slot].topplings)
+    @recount(start, slot)
+    @records[slot].has_changed = false
+  }
+
+  avalanche
+}
+
+// The chips on a cell of the board.
+pub inline fn Progress.chips_at(self, start: Start, x: Size, y: Size) -> Int {
+  slot = @field.slot_at(Place.of(x, y)) else return start.grid.chips_at(x, y)
+  @field.chips_at(start.tiling.terrains, slot, x, y)
+}
+
+// How often a cell of the board has toppled.
+pub fn Progress.topplings_at(self, x: Size, y: Size) -> i128 {
+  slot = @field.slot_at(Place.of(x, y)) else return 0
+  lanes.count_at(@records[slot].topplings[(x + y) % 2], x, y)
+}
