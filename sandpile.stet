@@ -3,13 +3,16 @@
 
 pub module
 
+part watching
+
 import ./core/avalanche
 import ./core/grid { Grid }
 import ./core/history { History, PastMove, Snapshot, latest }
 import ./core/layout { floor_count }
-import ./core/move
+import ./core/move { Start }
 import ./core/pile { Pile, Undo }
 import ./core/plan
+import ./core/progress { Progress }
 
 pub type Ground = plan.Ground
 pub type Edge = layout.Edge
@@ -19,13 +22,16 @@ pub type Avalanche = avalanche.Avalanche
 pub type Bounds = avalanche.Bounds
 pub type Drop = move.Drop
 
-// Why a move was refused. The board is left as it was.
+// Why a call was refused. The board, and any move that it's watching, are left as they were.
 pub type MoveProblem =
   | off_board(Int, Int)
   | on_wall(Int, Int)
   | negative_chips
   | different_layout
   | too_many_chips  // The chips that were ever added to a board have to fit in an Int.
+  | being_watched   // A watched move has to be finished or cancelled first.
+  | not_watched     // The call is for a watched move, and there's none.
+  | negative_rounds
 
 MoveProblem is Shown {
   fn text(self) -> Text {
@@ -35,11 +41,15 @@ MoveProblem is Shown {
       :negative_chips => "a number of chips can't be negative"
       :different_layout => "boards can only be added if they have the same layout"
       :too_many_chips => "a board can't be given more than 2^63 - 1 chips in all"
+      :being_watched => "the watched move has to be finished or cancelled first"
+      :not_watched => "no move is being watched"
+      :negative_rounds => "a number of rounds can't be negative"
     }
   }
 }
 
-// A board is always settled, since each move runs its avalanche to the end.
+// A board is always settled. A plain move runs its avalanche to the end, and a watched one doesn't
+// show on it until it's finished.
 pub type Board {
   pub readonly layout: Layout,
   pile: Pile,
@@ -50,6 +60,7 @@ pub type Board {
   // The layout of the last board that was added. Copies of one layout are compared at a glance, and
   // others cell by cell, so this saves doing that each time.
   twin: Layout,
+  watching: Box<Watching>? = none,
 }
   // Chips on the board plus chips drained equal chips added. After a move, that's only known
   // because `play` checks it.
@@ -141,7 +152,9 @@ pub fn Board.has_same_pattern(self, other: Board) -> Bool {
 pub fn Board.drop(edit self, x: Int, y: Int, chips: Int = 1) -> ignorable Avalanche
     fails MoveProblem {
   claim if fails { identical(self, old self) } else { @follows(old self, chips, result) }
-  claim if not @layout.has_cell(x, y) {
+  claim if old @watching is not none {
+    fails :being_watched
+  } else if not @layout.has_cell(x, y) {
     fails :off_board(x, y)
   } else if chips < 0 {
     fails :negative_chips
@@ -161,28 +174,49 @@ pub fn Board.drop_all(edit self, drops: [Drop]) -> ignorable Avalanche fails Mov
   spec total = drops.sum(drop => drop.chips)
 
   claim if fails { identical(self, old self) } else { @follows(old self, total, result) }
-  claim succeeds
-    == (old @added + total <= Int.max_value() and every drop in drops { can_land(drop, @layout) })
+  claim succeeds == (old @watching is none and can_drop(drops, @layout, old @added))
 
-  var added = @added, fallen = 0, hits_drain = false
+  @check_unwatched()
+  (added, fallen, hits_drain) = check_drops(@layout, @added, drops)
+  if not hits_drain {
+    return @play(added, 0, (edit pile) => pile.settle(:drops(drops)))
+  }
+
+  landing = on_floor(@layout, drops)
+  @play(added, fallen, (edit pile) => pile.settle(:drops(landing)))
+}
+
+inline fn Board.check_unwatched(self) fails MoveProblem {
+  if @watching is not none { fail :being_watched }
+}
+
+// Returns what the chips added come to with these drops, how many of them go straight down drains,
+// and whether any drop is on a drain.
+inline fn check_drops(layout: Layout, so_far: Int, drops: [Drop]) -> (Int, Int, Bool)
+    fails MoveProblem {
+  var added = so_far, fallen = 0, hits_drain = false
   for drop in drops {
     Drop { x, y, chips } = drop
-    if not @layout.has_cell(x, y) { fail :off_board(x, y) }
+    if not layout.has_cell(x, y) { fail :off_board(x, y) }
     if chips < 0 { fail :negative_chips }
     added = added.checked_add(chips) else fail :too_many_chips
-    match @layout.ground_at(x, y) {
+    match layout.ground_at(x, y) {
       :wall => fail :on_wall(x, y)
       :drain => (fallen, hits_drain) = (fallen + chips, true)
       :floor => {}
     }
   }
 
-  if not hits_drain {
-    return @play(added, 0, (edit pile) => pile.settle(:drops(drops)))
-  }
+  (added, fallen, hits_drain)
+}
 
-  landing = drops.filter(drop => @layout.ground_at(drop.x, drop.y) == :floor)
-  @play(added, fallen, (edit pile) => pile.settle(:drops(landing)))
+fn on_floor(layout: Layout, drops: [Drop]) -> List<Drop> {
+  drops.filter(drop => layout.ground_at(drop.x, drop.y) == :floor)
+}
+
+spec fn can_drop(drops: [Drop], layout: Layout, added: Int) -> Bool {
+  added + drops.sum(drop => drop.chips) <= Int.max_value()
+    and every drop in drops { can_land(drop, layout) }
 }
 
 spec fn can_land(drop: Drop, layout: Layout) -> Bool {
@@ -194,7 +228,9 @@ pub fn Board.drop_everywhere(edit self, chips: Int) -> ignorable Avalanche fails
   spec total = chips * floor_count(old @layout)
 
   claim if fails { identical(self, old self) } else { @follows(old self, total, result) }
-  claim if chips < 0 {
+  claim if old @watching is not none {
+    fails :being_watched
+  } else if chips < 0 {
     fails :negative_chips
   } else if old @added + total > Int.max_value() {
     fails :too_many_chips
@@ -202,6 +238,7 @@ pub fn Board.drop_everywhere(edit self, chips: Int) -> ignorable Avalanche fails
     succeeds
   }
 
+  @check_unwatched()
   if chips < 0 { fail :negative_chips }
   added = Int.of(i128(chips) * @pile.tiling.floor_cells + @added) else fail :too_many_chips
   @play(added, 0, (edit pile) => pile.settle(:everywhere(chips)))
@@ -210,7 +247,9 @@ pub fn Board.drop_everywhere(edit self, chips: Int) -> ignorable Avalanche fails
 // Adds the chips that are on another board, cell by cell, as one move.
 pub fn Board.add(edit self, other: Board) -> ignorable Avalanche fails MoveProblem {
   claim if fails { identical(self, old self) } else { @follows(old self, other.chips(), result) }
-  claim if other.layout != @layout {
+  claim if old @watching is not none {
+    fails :being_watched
+  } else if other.layout != @layout {
     fails :different_layout
   } else if old @added + other.chips() > Int.max_value() {
     fails :too_many_chips
@@ -218,6 +257,7 @@ pub fn Board.add(edit self, other: Board) -> ignorable Avalanche fails MoveProbl
     succeeds
   }
 
+  @check_unwatched()
   if other.layout != @twin { fail :different_layout }
   added = @added.checked_add(other.chips()) else fail :too_many_chips
   @twin = other.layout
@@ -252,15 +292,18 @@ inline fn Board.play(
 }
 
 // Takes back the last move and its whole avalanche. Returns false if there's none to take back.
-pub fn Board.undo(edit self) -> Bool {
+pub fn Board.undo(edit self) -> Bool fails MoveProblem {
+  claim if old @watching is none { succeeds } else { fails :being_watched }
+
   // Each cell and both totals are as they were before that move.
-  claim result == ((old self).undo_count() > 0)
-  claim if result {
+  claim if succeeds { result == ((old self).undo_count() > 0) }
+  claim if succeeds and result {
     identical((old @history).past(), @history.past() + [@now()])
   } else {
     identical(self, old self)
   }
 
+  @check_unwatched()
   last = @history.pop() else return false
   @pile.restore(last.undo, last.before)
   @added = last.added
@@ -277,9 +320,16 @@ pub fn Board.undo_count(self) -> Size {
 
 // Keeps only this many moves for undo, from now on. A new board has no limit. A move is kept as the
 // blocks of 32 by 32 cells that it changed, so a long simulation should set a limit.
-pub fn Board.set_undo_limit(edit self, moves: Size?) {
+pub fn Board.set_undo_limit(edit self, moves: Size?) fails MoveProblem {
+  claim if old @watching is none { succeeds } else { fails :being_watched }
   claim identical(@now(), (old self).now())
-  claim @history.limit == moves and identical(@history.past(), latest((old @history).past(), moves))
+  claim if succeeds {
+    @history.limit == moves and identical(@history.past(), latest((old @history).past(), moves))
+  } else {
+    identical(self, old self)
+  }
 
+  // A lower limit would forget moves that a cancel has to leave.
+  @check_unwatched()
   @history.set_limit(moves)
 }

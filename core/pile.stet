@@ -6,6 +6,7 @@ import ./grid { Bit, Grid, side }
 import ./layout { Layout, floor_count }
 import ./move { Addend, Load, Outcome, Patch, Start }
 import ./occupied { Occupied }
+import ./progress { Progress }
 import ./shortcuts
 import ./terrain { Tiling }
 
@@ -102,12 +103,15 @@ fn Pile.rain_for_identity(edit self, chips: Int) {
   if @grid.chips + avalanche.drained != total { panic("the identity lost or made chips") }
 }
 
+pub inline fn Pile.start(self) -> Start {
+  Start { layout: @layout, tiling: @tiling.value, grid: @grid }
+}
+
 // This is Dhar's burning test: if each drain gives a chip back to each cell beside it, every cell
 // of a recurring pile topples once.
 pub fn Pile.is_recurring(self) -> Bool {
   var field = Field.new(@grid.columns, @grid.rows)
-  start = Start { layout: @layout, tiling: @tiling.value, grid: @grid }
-  shortcuts.settle(start, edit field, :from_drains).avalanche.area == @tiling.floor_cells
+  shortcuts.settle(@start(), edit field, :from_drains).avalanche.area == @tiling.floor_cells
 }
 
 // Pours in a load, and topples until no cell has four chips.
@@ -166,6 +170,14 @@ fn Pile.apply(edit self, take outcome: Outcome) -> (Avalanche, Undo) {
   outcome.patch.relist(@grid, edit @occupied)
   (outcome.avalanche, :flips(outcome.patch))
 }
+
+// Begins a watched move. That has the pile's field, so no other can be made until it has ended.
+pub fn Pile.begin(edit self) -> Progress {
+  field = replace(edit @field, Field.new(0, 0))
+  Progress.new(@start(), field)
+}
+
+pub fn Pile.end(edit self, take progress: Progress) { @field = progress.end() }
 
 // Takes back the latest move that hasn't been taken back yet.
 pub fn Pile.restore(edit self, undo: Undo, before: ProofOnly<Grid>) {

@@ -40,7 +40,7 @@ pub fn Model.drop_all(edit self, drops: [Drop], seed: Int) -> Avalanche {
   avalanche
 }
 
-fn bounds_of(cells: [(Int, Int)]) -> Bounds? {
+pub fn bounds_of(cells: [(Int, Int)]) -> Bounds? {
   (xs, ys) = (cells.map(cell => cell.0), cells.map(cell => cell.1))
   Bounds { left: try xs.min(), top: try ys.min(), right: try xs.max(), bottom: try ys.max() }
 }

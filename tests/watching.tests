@@ -1,0 +1,155 @@
+import random
+import sandpile { Avalanche, Board, Bounds, Drop, Layout, Watch }
+import ./model { Model, cells_of, expect_same }
+import ./rounds { Rounds }
+import ./worlds { World }
+
+fn watch_of(board: Board) -> Watch { board.watched() else panic("no move is watched") }
+
+// A digit for each cell, with a slash between rows.
+fn rows_of(layout: Layout, digit_at: fn(Int, Int) -> i128) -> Text {
+  var rows = ""
+  for y in 0..layout.height {
+    if y > 0 { rows.push('/') }
+    for x in 0..layout.width { rows.add("{digit_at(x, y)}") }
+  }
+
+  rows
+}
+
+fn chips_of(board: Board) -> Text {
+  rows_of(board.layout, (x, y) => watch_of(board).chips_at(x, y))
+}
+
+fn totals_of(board: Board) -> (Int, Int, Int) {
+  watch = board.watched() else return (board.chips(), board.drained, board.added)
+  (watch.chips(), watch.drained, watch.added)
+}
+
+fn measures(topplings: i128, area: Int, drained: Int, sides: (Int, Int, Int, Int)) -> Avalanche {
+  (left, top, right, bottom) = sides
+  Avalanche { topplings, area, drained, bounds: Bounds { left, top, right, bottom } }
+}
+
+fn full_board(size: Int) -> Board {
+  var board = Board.new(Layout.rectangle(size, size))
+  board.drop_everywhere(3)
+  board
+}
+
+test "a heap spreads round by round, and only rounds that topple count" {
+  var board = Board.new(Layout.rectangle(5, 5))
+  board.watch_drop(2, 2, 16)
+  expect board.advance(0) == Avalanche {}
+  expect watch_of(board).chips_at(2, 2) == 16
+  expect watch_of(board).rounds == 0 and not watch_of(board).is_settled
+  expect board.advance(1) == measures(4, 1, 0, (2, 2, 2, 2))
+  expect chips_of(board) == "00000/00400/04040/00400/00000"
+  expect board.advance(1) == measures(4, 4, 0, (1, 1, 3, 3))
+  expect chips_of(board) == "00100/02020/10401/02020/00100"
+  expect board.advance(100) == measures(1, 1, 0, (2, 2, 2, 2))
+  expect watch_of(board).rounds == 3 and watch_of(board).is_settled
+  expect board.advance(each(1, Int.max_value())) == Avalanche {} and watch_of(board).rounds == 3
+}
+
+test "the totals balance after each round, and a cell counts once in an advance's area" {
+  var board = full_board(3)
+  board.watch_drop(1, 1)
+  for (chips, totals) in [
+    ("343/404/343", (28, 0, 28)),
+    ("505/040/505", (24, 4, 28)),
+    ("131/303/131", (16, 12, 28)),
+  ] {
+    board.advance()
+    expect chips_of(board) == chips and totals_of(board) == totals
+  }
+
+  board.cancel()
+  board.watch_drop(1, 1)
+  expect board.advance(3) == measures(10, 9, 12, (0, 0, 2, 2))
+}
+
+test "a cancel leaves the moves to undo, even at their limit" {
+  var board = Board.new(Layout.rectangle(3, 3))
+  board.set_undo_limit(1)
+  board.drop_everywhere(3)
+  board.watch_drop(1, 1)
+  board.advance(2)
+  expect board.advance(-1) fails :negative_rounds
+  expect chips_of(board) == "505/040/505"
+  board.cancel()
+  expect board.drawing() == "333\n333\n333\n" and totals_of(board) == (27, 0, 27)
+  expect board.undo() and board.has_same_pattern(Board.new(board.layout))
+}
+
+test "a watched drop is refused as a plain one is" {
+  var board = Board.new(Layout.parse("..#"))
+  good = Drop { x: 0, y: 0, chips: 7 }
+  expect board.watch_drop(3, 0, -1) fails :off_board(3, 0)
+  expect board.watch_drop(2, 0, -1) fails :negative_chips
+  expect board.watch_drop(2, 0, 0) fails :on_wall(2, 0)
+  expect board.watch_drop_all([good, Drop { ..good, chips: Int.max_value() }]) fails :too_many_chips
+  expect board.watched() is none
+  expect board.advance(-1) fails :not_watched
+  expect board.cancel() fails :not_watched
+  expect_same(board, Model.new(board.layout))
+}
+
+test "no other move or undo is made while one is watched, even once it has settled" {
+  var board = full_board(3)
+  other = full_board(3)
+  board.watch_drop(1, 1)
+  board.advance(each(0, 2, 9))
+  chips = chips_of(board)
+  expect board.drop(9, 9) fails :being_watched
+  expect board.drop_all([]) fails :being_watched
+  expect board.drop_everywhere(1) fails :being_watched
+  expect board.add(other) fails :being_watched
+  expect board.undo() fails :being_watched
+  expect board.set_undo_limit(0) fails :being_watched
+  expect board.watch_drop(0, 0) fails :being_watched
+  expect chips_of(board) == chips and board.undo_count() == 1
+}
+
+test "a half-settled pattern is never taken for the board's" {
+  var board = full_board(3), other = Board.new(board.layout)
+  board.watch_drop(1, 1)
+  board.advance(2)
+  expect board.has_same_pattern(full_board(3)) and board.is_recurring()
+  expect board.drawing() == "333\n333\n333\n" and board.chips() + board.drained == board.added
+  other.add(board)
+  expect other.has_same_pattern(full_board(3)) and other.added == 27
+}
+
+test "a copy of a board is watched by itself" {
+  var board = full_board(3)
+  board.watch_drop(1, 1)
+  var other = copy board
+  other.advance(2)
+  board.cancel()
+  expect chips_of(other) == "505/040/505" and board.drop(1, 1).topplings == 10
+}
+
+test "its rounds are the model's, and a cancel leaves no trace" (seed: u32) {
+  set_time_limit(120s)
+  var rng = random.new(seed)
+  world = World.new(edit rng)
+  var board = Board.new(world.layout), model = Model.new(world.layout)
+  earlier = world.drops(edit rng, 9)
+  expect board.drop_all(earlier) == model.drop_all(earlier, seed)
+
+  drops = world.drops(edit rng, [4, 10, 60][rng.below(3)])
+  var rounds = Rounds.new(model)
+  board.watch_drop_all(drops)
+  rounds.drop_all(drops)
+  for most in [1, 3, 3, 70] {
+    count = rng.below(most)
+    expect board.advance(count) == rounds.advance(count)
+    rounds.expect_same(board, world.left, world.top)
+  }
+
+  board.cancel()
+  expect_same(board, model)
+  expect board.undo_count() == 1 and board.drop_all(earlier) == model.drop_all(earlier, seed)
+  expect_same(board, model)
+}

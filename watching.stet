@@ -1,0 +1,91 @@
+// Watching a move, round by round.
+//
+// The move is worked out beside the board, whose cells, totals and history aren't touched until
+// it's finished. So a Board only ever shows a settled pattern, and a cancel has nothing to take
+// back.
+
+part of sandpile
+
+// The move that a board is watching, with the board's totals as they now stand.
+data Watching { progress: Progress, added: Int, drained: Int }
+
+// As after a plain move, the three totals are counted apart.
+fn Watching.check_totals(self) {
+  if @progress.chips + @drained != @added { panic("an avalanche lost or made chips") }
+}
+
+// Begins to watch `drop`. The chips land, and nothing topples yet.
+pub fn Board.watch_drop(edit self, x: Int, y: Int, chips: Int = 1) fails MoveProblem {
+  @watch_drop_all([Drop { x, y, chips }])
+}
+
+// Begins to watch `drop_all`.
+pub fn Board.watch_drop_all(edit self, drops: [Drop]) fails MoveProblem {
+  @check_unwatched()
+  (added, fallen, _) = check_drops(@layout, @added, drops)
+  var progress = @pile.begin()
+  progress.drop_all(@pile.start(), on_floor(@layout, drops))
+  watching = Watching { progress, added, drained: @drained + fallen }
+  watching.check_totals()
+  @watching = Box.of(watching)
+}
+
+// Runs this many rounds of the watched move, or fewer if it settles, and measures just those. In a
+// round, every floor cell topples once for each four chips that it began with, all at one moment.
+pub fn Board.advance(edit self, rounds: Int = 1) -> ignorable Avalanche fails MoveProblem {
+  edit watching = @watching else fail :not_watched
+  if rounds < 0 { fail :negative_rounds }
+  avalanche = watching.progress.advance(@pile.start(), rounds)
+  watching.drained += avalanche.drained
+  watching.check_totals()
+  avalanche
+}
+
+// Gives up the watched move, which leaves no trace.
+pub fn Board.cancel(edit self) fails MoveProblem {
+  if @watching is none { fail :not_watched }
+  watching = @watching.take() else panic("it was just there")
+  @pile.end(watching.value.progress)
+}
+
+// A watched move as it now stands. It borrows the board, so ask for it again after each change.
+pub type Watch {
+  // How many rounds have toppled something.
+  pub readonly rounds: Int,
+
+  // Whether no cell has four chips.
+  pub readonly is_settled: Bool,
+
+  // The board's totals. `chips()` and `drained` add up to `added`.
+  pub readonly added: Int,
+  pub readonly drained: Int,
+  start: Start,
+  progress: read Progress,
+}
+
+// The move that's being watched, if there is one. The board's own calls go on reading the settled
+// board from before it.
+pub fn Board.watched(self) -> Watch? {
+  watching = try @watching
+  Watch {
+    rounds: watching.progress.rounds,
+    is_settled: watching.progress.is_settled(),
+    added: watching.added,
+    drained: watching.drained,
+    start: @pile.start(),
+    progress: watching.progress,
+  }
+}
+
+// How many chips are on the board now.
+pub fn Watch.chips(self) -> Int { @progress.chips }
+
+// It may be far above 3. A wall, a drain or a place off the board has none.
+pub fn Watch.chips_at(self, x: Int, y: Int) -> Int {
+  if @start.layout.has_cell(x, y) { @progress.chips_at(@start, x, y) } else { 0 }
+}
+
+// How often a cell has toppled in this move. It's 0 for a wall, a drain or a place off the board.
+pub fn Watch.topplings_at(self, x: Int, y: Int) -> i128 {
+  if @start.layout.has_cell(x, y) { @progress.topplings_at(x, y) } else { 0 }
+}
