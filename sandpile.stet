@@ -13,6 +13,7 @@ import ./core/move { Start }
 import ./core/pile { Pile, Undo }
 import ./core/plan
 import ./core/progress { Progress }
+import ./core/tally { Tally }
 
 pub type Ground = plan.Ground
 pub type Edge = layout.Edge

@@ -6,8 +6,9 @@
 
 part of sandpile
 
-// The move that a board is watching, with the board's totals as they now stand.
-data Watching { progress: Progress, added: Int, drained: Int }
+// The move that a board is watching, with the board's totals as they now stand. Of its chips,
+// `fallen` were dropped straight down drains.
+data Watching { progress: Progress, added: Int, drained: Int, fallen: Int }
 
 // As after a plain move, the three totals are counted apart.
 fn Watching.check_totals(self) {
@@ -25,7 +26,7 @@ pub fn Board.watch_drop_all(edit self, drops: [Drop]) fails MoveProblem {
   (added, fallen, _) = check_drops(@layout, @added, drops)
   var progress = @pile.begin()
   progress.drop_all(@pile.start(), on_floor(@layout, drops))
-  watching = Watching { progress, added, drained: @drained + fallen }
+  watching = Watching { progress, added, drained: @drained + fallen, fallen }
   watching.check_totals()
   @watching = Box.of(watching)
 }
@@ -41,11 +42,28 @@ pub fn Board.advance(edit self, rounds: Int = 1) -> ignorable Avalanche fails Mo
   avalanche
 }
 
+// Settles the rest of the watched move, without counting rounds. It's then one move to undo.
+pub fn Board.finish(edit self) -> ignorable FinishedMove fails MoveProblem {
+  var watching = @stop_watching()
+  var tally: Frozen<Tally>? = none
+  avalanche = @play(watching.added, watching.fallen, (edit pile) => {
+    (settled, undo, counts) = pile.finish(edit watching.progress)
+    tally = counts
+    (settled, undo)
+  })
+
+  FinishedMove { avalanche, layout: @layout, tally: tally else panic("the move was made") }
+}
+
 // Gives up the watched move, which leaves no trace.
 pub fn Board.cancel(edit self) fails MoveProblem {
-  if @watching is none { fail :not_watched }
-  watching = @watching.take() else panic("it was just there")
-  @pile.end(watching.value.progress)
+  var watching = @stop_watching()
+  @pile.cancel(edit watching.progress)
+}
+
+inline fn Board.stop_watching(edit self) -> Watching fails MoveProblem {
+  watching = @watching.take() else fail :not_watched
+  watching.value
 }
 
 // A watched move as it now stands. It borrows the board, so ask for it again after each change.
@@ -88,4 +106,12 @@ pub fn Watch.chips_at(self, x: Int, y: Int) -> Int {
 // How often a cell has toppled in this move. It's 0 for a wall, a drain or a place off the board.
 pub fn Watch.topplings_at(self, x: Int, y: Int) -> i128 {
   if @start.layout.has_cell(x, y) { @progress.topplings_at(x, y) } else { 0 }
+}
+
+// What a watched move did in all. It's yours to keep, whatever the board does next.
+pub type FinishedMove { pub readonly avalanche: Avalanche, layout: Layout, tally: Frozen<Tally> }
+
+// How often a cell toppled in the whole move. It's 0 for a wall, a drain or a place off the board.
+pub fn FinishedMove.topplings_at(self, x: Int, y: Int) -> i128 {
+  if @layout.has_cell(x, y) { @tally.at(x, y) } else { 0 }
 }

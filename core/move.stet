@@ -10,6 +10,7 @@ import ./layout { Layout }
 import ./mirror { Mirrors }
 import ./occupied { Occupied }
 import ./sketch { Count, Sketch }
+import ./tally { Tally }
 import ./terrain as ground { Masks, Terrain, Tiling }
 import ./turns { Half, Tall, Tile }
 
@@ -93,10 +94,15 @@ pub fn Patch.flip_twice(self, edit board: Grid) {
   proof grid.cells_decide(board, old board)
 }
 
-pub data Outcome { avalanche: Avalanche, patch: Patch }
+pub data Outcome { avalanche: Avalanche, patch: Patch, tally: Frozen<Tally>? }
 
 // The board that a move starts from. There are no chips beyond its grid.
-pub data Start { layout: read Layout, tiling: read Tiling, grid: read Grid }
+pub data Start {
+  layout: read Layout,
+  tiling: read Tiling,
+  grid: read Grid,
+  is_tallied: Bool = false,  // Whether the outcome is to have a tally.
+}
 
 pub inline fn Start.block(self, column: Int, row: Int) -> Block {
   if @grid.has_block(column, row) { @grid.block(column, row) } else { grid.empty }
@@ -338,13 +344,16 @@ simd fn Move.run(edit self, edit field: Field) -> Bool {
 // Measures a move that has settled, and finds what it changed.
 simd fn Move.outcome(self, field: Field, guess: read Guess?) -> Outcome {
   var avalanche = Avalanche {}, changes = List<Change>()
+  var kept: Tally? = if @start.is_tallied { Tally { fold: @fold } } else { none }
   changes.reserve_exact(field.visits.size - 1)
   for slot, visit in field.visits {
     if visit.is_image { continue }
     (tile, terrain, place) = (field.tiles[slot], @terrain_list()[visit.terrain], visit.place)
     if guess is some(made) and made.tally_at(place, terrain) is some(tally) {
+      if edit kept is some(counts) { counts.tiles[place] = tally }
       @measure(edit avalanche, Visit { place, tall: Box.of(Tall { tally }) }, [Half {}; 2], terrain)
     } else {
+      if edit kept is some(counts) { counts.tiles[place] = field.tally_at(place) }
       @measure(edit avalanche, visit, tile, terrain)
     }
 
@@ -364,7 +373,12 @@ simd fn Move.outcome(self, field: Field, guess: read Guess?) -> Outcome {
   }
 
   changes.shrink_to_fit()
-  Outcome { avalanche, patch: Patch { changes, fold: @fold } }
+  tally: Frozen<Tally>? = match take kept {
+    some(counts) => Frozen.of(counts)
+    none => none
+  }
+
+  Outcome { avalanche, patch: Patch { changes, fold: @fold }, tally }
 }
 
 inline fn Move.measure(

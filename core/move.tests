@@ -47,17 +47,24 @@ fn Sample.new(edit rng: Rng, least_span: Size) -> Sample {
 // Its own chips, to be added to it.
 fn Sample.addend(self) -> Addend { Addend { grid: @grid, places: @places } }
 
-// Makes a move, and returns its avalanche and the board that it leaves.
-fn Sample.after(self, load: Load, fold: Fold?, area: Bounds? = none) -> (Avalanche, Grid)? {
+// Makes a move, and returns its avalanche, the board that it leaves and how often each cell
+// toppled.
+fn Sample.after(
+  self,
+  load: Load,
+  fold: Fold?,
+  area: Bounds? = none,
+) -> (Avalanche, Grid, List<i128>)? {
   var field = Field.new(@grid.columns, @grid.rows), grid = copy @grid
-  outcome = try Start { layout: @layout, tiling: @tiling, grid: @grid }.attempt(
-    edit field,
-    load,
-    fold,
-    area,
-  )
+  start = Start { layout: @layout, tiling: @tiling, grid: @grid, is_tallied: true }
+  outcome = try start.attempt(edit field, load, fold, area)
   outcome.patch.flip(edit grid)
-  (outcome.avalanche, grid)
+  (tally, width) = (outcome.tally else panic("it was asked for"), @layout.width)
+  (
+    outcome.avalanche,
+    grid,
+    List.filled_by(width * @layout.height, at => tally.at(at % width, at / width)),
+  )
 }
 
 test "a folded move does what it does unfolded" (seed: u32) {

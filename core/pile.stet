@@ -8,6 +8,7 @@ import ./move { Addend, Load, Outcome, Patch, Start }
 import ./occupied { Occupied }
 import ./progress { Progress }
 import ./shortcuts
+import ./tally { Tally }
 import ./terrain { Tiling }
 
 // What it takes to undo a move.
@@ -177,7 +178,17 @@ pub fn Pile.begin(edit self) -> Progress {
   Progress.new(@start(), field)
 }
 
-pub fn Pile.end(edit self, take progress: Progress) { @field = progress.end() }
+pub fn Pile.cancel(edit self, edit progress: Progress) { @field = progress.end() }
+
+// Makes the whole of a watched move.
+pub fn Pile.finish(edit self, edit progress: Progress) -> (Avalanche, Undo, Frozen<Tally>) {
+  var outcome = progress.replay(@start())
+  @field = progress.end()
+  @as_identity = none
+  tally = outcome.tally.take() else panic("a replay is tallied")
+  (avalanche, undo) = @apply(outcome)
+  (avalanche, undo, tally)
+}
 
 // Takes back the latest move that hasn't been taken back yet.
 pub fn Pile.restore(edit self, undo: Undo, before: ProofOnly<Grid>) {

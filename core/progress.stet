@@ -3,13 +3,15 @@
 import ./avalanche { Avalanche }
 import ./field { Field, Place }
 import ./lanes { Plane, full }
-import ./move { Drop, Start }
+import ./move { Drop, Outcome, Start }
+import ./shortcuts
 
 pub type Progress {
   pub readonly rounds: Int = 0,
 
   // The chips on the whole board. They're counted on the cells of each tile that changes.
   pub readonly chips: Int,
+  dropped: Map<(Int, Int), Int> = Map(),  // All that has been dropped on each x and y.
   field: Field,
   due: List<Size> = [],  // The slots of the tiles where a cell has four chips.
   records: List<Record> = [Record { chips: 0 }],  // There's one for each of the field's slots.
@@ -23,10 +25,22 @@ pub fn Progress.new(start: Start, take field: Field) -> Progress {
   Progress { chips: start.grid.chips, field }
 }
 
-pub fn Progress.end(take self) -> Field {
-  var field = take @field
-  field.clear()
-  field
+pub fn Progress.end(edit self) -> Field {
+  @field.clear()
+  replace(edit @field, Field.new(0, 0))
+}
+
+// Works out the whole move from its start, with a tally. Toppling order doesn't matter, and the
+// shortcuts that this allows save far more than the rounds so far could.
+pub fn Progress.replay(edit self, board: Start) -> Outcome {
+  @field.clear()
+  start = Start { ..board, is_tallied: true }
+  drops = @dropped.map(((x, y), chips) => Drop { x, y, chips })
+  if drops is [drop] and drop.chips == 1 and start.grid.chips_at(drop.x, drop.y) == 3 {
+    return start.spark(edit @field, drop.x, drop.y)
+  }
+
+  shortcuts.settle(start, edit @field, :drops(drops))
 }
 
 pub fn Progress.is_settled(self) -> Bool { @due.is_empty() }
@@ -37,6 +51,7 @@ pub simd fn Progress.drop_all(edit self, start: Start, drops: [Drop]) {
   @field.take_in_poured(edit @due)
   @add_records(start)
   for drop in drops {
+    if drop.chips > 0 { @dropped.get_or_insert((drop.x, drop.y), 0) += drop.chips }
     @recount(start, @field.slot_at(Place.of(drop.x, drop.y)) else panic("it was poured into"))
   }
 }

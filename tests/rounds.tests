@@ -62,11 +62,25 @@ pub fn Rounds.expect_same(self, board: Board, left: Int, top: Int) {
   expect watch.rounds == @rounds and watch.is_settled == @due().is_empty()
   expect watch.added == @model.added and watch.drained == @model.drained
   expect watch.chips() == @model.cells.sum() and watch.chips() + watch.drained == watch.added
-  for y in top - 1..=board.layout.height {
-    for x in left - 1..=board.layout.width {
-      is_on_board = board.layout.has_cell(x, y)
-      expect watch.chips_at(x, y) == if is_on_board { @model.cells[@index(x, y)] } else { 0 }
-      expect watch.topplings_at(x, y) == if is_on_board { @topplings[@index(x, y)] } else { 0 }
+  @expect_cells(left, top, (x, y) => watch.chips_at(x, y), at => @model.cells[at])
+  @expect_topplings(left, top, (x, y) => watch.topplings_at(x, y))
+}
+
+pub fn Rounds.expect_topplings(self, left: Int, top: Int, found: fn(Int, Int) -> i128) {
+  @expect_cells(left, top, found, at => @topplings[at])
+}
+
+fn Rounds.expect_cells(
+  self,
+  left: Int,
+  top: Int,
+  found: fn(Int, Int) -> i128,
+  expected: fn(Int) -> i128,
+) {
+  layout = @model.layout
+  for y in top - 1..=layout.height {
+    for x in left - 1..=layout.width {
+      expect found(x, y) == if layout.has_cell(x, y) { expected(@index(x, y)) } else { 0 }
     }
   }
 }

@@ -1,6 +1,6 @@
 import random
 import sandpile { Avalanche, Board, Bounds, Drop, Layout, Watch }
-import ./model { Model, cells_of, expect_same }
+import ./model { Model, drops_by_cell, expect_same }
 import ./rounds { Rounds }
 import ./worlds { World }
 
@@ -50,6 +50,12 @@ test "a heap spreads round by round, and only rounds that topple count" {
   expect board.advance(100) == measures(1, 1, 0, (2, 2, 2, 2))
   expect watch_of(board).rounds == 3 and watch_of(board).is_settled
   expect board.advance(each(1, Int.max_value())) == Avalanche {} and watch_of(board).rounds == 3
+
+  finished = board.finish()
+  expect finished.avalanche == measures(9, 5, 0, (1, 1, 3, 3))
+  expect rows_of(board.layout, (x, y) => finished.topplings_at(x, y))
+    == "00000/00100/01510/00100/00000"
+  expect board.watched() is none and board.chips() == 16 and board.undo_count() == 1
 }
 
 test "the totals balance after each round, and a cell counts once in an advance's area" {
@@ -91,6 +97,7 @@ test "a watched drop is refused as a plain one is" {
   expect board.watch_drop_all([good, Drop { ..good, chips: Int.max_value() }]) fails :too_many_chips
   expect board.watched() is none
   expect board.advance(-1) fails :not_watched
+  expect board.finish() fails :not_watched
   expect board.cancel() fails :not_watched
   expect_same(board, Model.new(board.layout))
 }
@@ -152,4 +159,28 @@ test "its rounds are the model's, and a cancel leaves no trace" (seed: u32) {
   expect_same(board, model)
   expect board.undo_count() == 1 and board.drop_all(earlier) == model.drop_all(earlier, seed)
   expect_same(board, model)
+}
+
+test "however it's advanced, finishing is one plain move" (seed: u32) {
+  set_time_limit(120s)
+  var rng = random.new(seed)
+  world = World.new(edit rng)
+  var board = Board.new(world.layout), model = Model.new(world.layout)
+  earlier = drops_by_cell(world.layout, (_, _) => 2 + rng.below(2))
+  expect board.drop_all(earlier) == model.drop_all(earlier, seed)
+
+  before = model
+  drops = world.drops(edit rng, [1, 4, 9][rng.below(3)])
+  var rounds = Rounds.new(model)
+  board.watch_drop_all(drops)
+  rounds.drop_all(drops)
+  for _ in 0..rng.below(3) { board.advance(rng.below(20)) }
+
+  finished = board.finish()
+  expect finished.avalanche == model.drop_all(drops, seed)
+  expect_same(board, model)
+  expect board.undo()
+  expect_same(board, before)
+  _ = rounds.advance(Int.max_value())
+  rounds.expect_topplings(world.left, world.top, (x, y) => finished.topplings_at(x, y))
 }
