@@ -8,11 +8,18 @@ part of sandpile
 
 // The move that a board is watching, with the board's totals as they now stand. Of its chips,
 // `fallen` were dropped straight down drains.
-data Watching { progress: Progress, added: Int, drained: Int, fallen: Int }
+data Watching { progress: Progress, added: Int, drained: Int, fallen: Int = 0 }
 
 // As after a plain move, the three totals are counted apart.
 fn Watching.check_totals(self) {
   if @progress.chips + @drained != @added { panic("an avalanche lost or made chips") }
+}
+
+// Lands drops that bring the chips added up to `added`, of which `fallen` go straight down drains.
+fn Watching.land(edit self, start: Start, drops: [Drop], added: Int, fallen: Int) {
+  @progress.drop_all(start, on_floor(start.layout, drops))
+  (@added, @drained, @fallen) = (added, @drained + fallen, @fallen + fallen)
+  @check_totals()
 }
 
 // Begins to watch `drop`. The chips land, and nothing topples yet.
@@ -24,11 +31,17 @@ pub fn Board.watch_drop(edit self, x: Int, y: Int, chips: Int = 1) fails MovePro
 pub fn Board.watch_drop_all(edit self, drops: [Drop]) fails MoveProblem {
   @check_unwatched()
   (added, fallen, _) = check_drops(@layout, @added, drops)
-  var progress = @pile.begin()
-  progress.drop_all(@pile.start(), on_floor(@layout, drops))
-  watching = Watching { progress, added, drained: @drained + fallen, fallen }
-  watching.check_totals()
+  var watching = Watching { progress: @pile.begin(), added: @added, drained: @drained }
+  watching.land(@pile.start(), drops, added, fallen)
   @watching = Box.of(watching)
+}
+
+// Drops more chips on a cell, as part of the watched move, even if that has settled.
+pub fn Board.drop_more(edit self, x: Int, y: Int, chips: Int = 1) fails MoveProblem {
+  edit watching = @watching else fail :not_watched
+  drops = [Drop { x, y, chips }]
+  (added, fallen, _) = check_drops(@layout, watching.added, drops)
+  watching.land(@pile.start(), drops, added, fallen)
 }
 
 // Runs this many rounds of the watched move, or fewer if it settles, and measures just those. In a

@@ -75,6 +75,54 @@ test "the totals balance after each round, and a cell counts once in an advance'
   expect board.advance(3) == measures(10, 9, 12, (0, 0, 2, 2))
 }
 
+test "more chips join the move, and those on a drain are drained at once" {
+  var board = Board.new(Layout.parse("..o", :wall))
+  board.watch_drop(0, 0, 9)
+  board.advance()
+  expect chips_of(board) == "720"
+  board.advance()
+  expect chips_of(board) == "630"
+  board.drop_more(1, 0, 2)
+  board.drop_more(2, 0, 5)
+  expect chips_of(board) == "650" and totals_of(board) == (11, 5, 16)
+
+  finished = board.finish()
+  expect finished.avalanche == measures(16, 2, 10, (0, 0, 1, 0)) and board.drawing() == "33o\n"
+  expect finished.topplings_at(0, 0) == 11 and finished.topplings_at(1, 0) == 5
+  expect board.undo() and board.drawing() == "00o\n" and totals_of(board) == (0, 0, 0)
+}
+
+test "the tallest heap is watched, and its topplings are counted exactly" {
+  var board = Board.new(Layout.parse("..o", :wall))
+  board.watch_drop(0, 0, Int.max_value())
+  board.advance()
+  expect watch_of(board).chips_at(0, 0) == 6917529027641081856
+  expect watch_of(board).chips_at(1, 0) == 2305843009213693951
+  expect board.drop_more(each(0, 2), 0) fails :too_many_chips
+
+  var to_the_end = copy board
+  to_the_end.advance(Int.max_value())
+  finished = board.finish()
+  expect finished.avalanche == measures(27670116110564327406, 2, 9223372036854775801, (0, 0, 1, 0))
+  expect finished.topplings_at(0, 0)
+    == 18446744073709551605
+    == watch_of(to_the_end).topplings_at(0, 0)
+  expect finished.topplings_at(1, 0)
+    == 9223372036854775801
+    == watch_of(to_the_end).topplings_at(1, 0)
+}
+
+test "more chips that are refused leave the move as it was, and others wake it once it has settled" {
+  var board = Board.new(Layout.parse("..#"))
+  board.watch_drop(0, 0, 7)
+  board.advance(9)
+  expect board.drop_more(2, 0, 0) fails :on_wall(2, 0)
+  expect board.drop_more(0, 0, -1) fails :negative_chips
+  expect chips_of(board) == "310" and totals_of(board) == (4, 3, 7) and watch_of(board).is_settled
+  board.drop_more(0, 0)
+  expect board.advance(9) == measures(1, 1, 3, (0, 0, 0, 0)) and watch_of(board).rounds == 2
+}
+
 test "a cancel leaves the moves to undo, even at their limit" {
   var board = Board.new(Layout.rectangle(3, 3))
   board.set_undo_limit(1)
@@ -82,6 +130,7 @@ test "a cancel leaves the moves to undo, even at their limit" {
   board.watch_drop(1, 1)
   board.advance(2)
   expect board.advance(-1) fails :negative_rounds
+  expect board.drop_more(3, 0) fails :off_board(3, 0)
   expect chips_of(board) == "505/040/505"
   board.cancel()
   expect board.drawing() == "333\n333\n333\n" and totals_of(board) == (27, 0, 27)
@@ -97,6 +146,7 @@ test "a watched drop is refused as a plain one is" {
   expect board.watch_drop_all([good, Drop { ..good, chips: Int.max_value() }]) fails :too_many_chips
   expect board.watched() is none
   expect board.advance(-1) fails :not_watched
+  expect board.drop_more(9, 9) fails :not_watched
   expect board.finish() fails :not_watched
   expect board.cancel() fails :not_watched
   expect_same(board, Model.new(board.layout))
@@ -137,6 +187,11 @@ test "a copy of a board is watched by itself" {
   expect chips_of(other) == "505/040/505" and board.drop(1, 1).topplings == 10
 }
 
+fn drop_more(edit board: Board, drops: [Drop]) -> List<Drop> {
+  for drop in drops { board.drop_more(drop.x, drop.y, drop.chips) }
+  drops
+}
+
 test "its rounds are the model's, and a cancel leaves no trace" (seed: u32) {
   set_time_limit(120s)
   var rng = random.new(seed)
@@ -152,6 +207,9 @@ test "its rounds are the model's, and a cancel leaves no trace" (seed: u32) {
   for most in [1, 3, 3, 70] {
     count = rng.below(most)
     expect board.advance(count) == rounds.advance(count)
+    rounds.drop_all(
+      drop_more(edit board, world.drops(edit rng, [2, 50][rng.below(2)]).first_items(rng.below(3)))
+    )
     rounds.expect_same(board, world.left, world.top)
   }
 
@@ -170,17 +228,21 @@ test "however it's advanced, finishing is one plain move" (seed: u32) {
   expect board.drop_all(earlier) == model.drop_all(earlier, seed)
 
   before = model
-  drops = world.drops(edit rng, [1, 4, 9][rng.below(3)])
-  var rounds = Rounds.new(model)
+  var drops = world.drops(edit rng, [1, 4, 9][rng.below(3)])
   board.watch_drop_all(drops)
-  rounds.drop_all(drops)
-  for _ in 0..rng.below(3) { board.advance(rng.below(20)) }
+  for _ in 0..rng.below(3) {
+    board.advance(rng.below(20))
+    drops += drop_more(edit board, world.drops(edit rng, 5).first_items(rng.below(3)))
+  }
 
   finished = board.finish()
   expect finished.avalanche == model.drop_all(drops, seed)
   expect_same(board, model)
   expect board.undo()
   expect_same(board, before)
+
+  var rounds = Rounds.new(before)
+  rounds.drop_all(drops)
   _ = rounds.advance(Int.max_value())
   rounds.expect_topplings(world.left, world.top, (x, y) => finished.topplings_at(x, y))
 }
