@@ -12,7 +12,7 @@ import ./core/layout { floor_count }
 import ./core/move { Start }
 import ./core/pile { Pile, Undo }
 import ./core/plan
-import ./core/progress { Progress }
+import ./core/progress { Cover, Progress }
 import ./core/tally { Tally }
 
 pub type Ground = plan.Ground
@@ -239,10 +239,15 @@ pub fn Board.drop_everywhere(edit self, chips: Int) -> ignorable Avalanche fails
     succeeds
   }
 
+  added = @check_everywhere(chips)
+  @play(added, 0, (edit pile) => pile.settle(:everywhere(chips)))
+}
+
+// Returns what the chips added come to with this many more on each floor cell.
+fn Board.check_everywhere(self, chips: Int) -> Int fails MoveProblem {
   @check_unwatched()
   if chips < 0 { fail :negative_chips }
-  added = Int.of(i128(chips) * @pile.tiling.floor_cells + @added) else fail :too_many_chips
-  @play(added, 0, (edit pile) => pile.settle(:everywhere(chips)))
+  Int.of(i128(chips) * @pile.tiling.floor_cells + @added) else fail :too_many_chips
 }
 
 // Adds the chips that are on another board, cell by cell, as one move.
@@ -258,11 +263,16 @@ pub fn Board.add(edit self, other: Board) -> ignorable Avalanche fails MoveProbl
     succeeds
   }
 
-  @check_unwatched()
-  if other.layout != @twin { fail :different_layout }
-  added = @added.checked_add(other.chips()) else fail :too_many_chips
+  added = @check_add(other)
   @twin = other.layout
   @play(added, 0, (edit pile) => pile.add(other.pile))
+}
+
+// Returns what the chips added come to with those of another board.
+fn Board.check_add(self, other: Board) -> Int fails MoveProblem {
+  @check_unwatched()
+  if other.layout != @twin { fail :different_layout }
+  @added.checked_add(other.chips()) else fail :too_many_chips
 }
 
 // Makes a move that brings the chips added up to `added`, of which `fallen` go straight down

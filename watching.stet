@@ -31,8 +31,27 @@ pub fn Board.watch_drop(edit self, x: Int, y: Int, chips: Int = 1) fails MovePro
 pub fn Board.watch_drop_all(edit self, drops: [Drop]) fails MoveProblem {
   @check_unwatched()
   (added, fallen, _) = check_drops(@layout, @added, drops)
-  var watching = Watching { progress: @pile.begin(), added: @added, drained: @drained }
+  var watching = Watching { progress: @pile.begin(none), added: @added, drained: @drained }
   watching.land(@pile.start(), drops, added, fallen)
+  @watching = Box.of(watching)
+}
+
+// Begins to watch `drop_everywhere`.
+pub fn Board.watch_drop_everywhere(edit self, chips: Int) fails MoveProblem {
+  added = @check_everywhere(chips)
+  @watch_cover(:everywhere(chips), added)
+}
+
+// Begins to watch `add`. The other board is free to be played on.
+pub fn Board.watch_add(edit self, other: Board) fails MoveProblem {
+  added = @check_add(other)
+  @twin = other.layout
+  @watch_cover(other.pile.as_cover(), added)
+}
+
+inline fn Board.watch_cover(edit self, take cover: Cover, added: Int) {
+  watching = Watching { progress: @pile.begin(cover), added, drained: @drained }
+  watching.check_totals()
   @watching = Box.of(watching)
 }
 

@@ -6,6 +6,7 @@
 
 part proofs/fold
 
+import ./blocks { Blocks }
 import ./field { Place }
 import ./grid { Bit, Bitmap, Block, Grid, block_has, is_set, side }
 import ./layout { Layout, has_ground }
@@ -116,16 +117,17 @@ fn transposed(take block: Block) -> Block {
 }
 
 // Two bits for each cell of the board: its chips, or whether it's floor and whether it's a wall.
-pub type Layer = chips(read Grid) | ground(read Layout)
+pub type Layer = chips(read Grid) | copied_chips(read Blocks) | ground(read Layout)
 
 pub spec fn Layer.has(self, bit: Bit) -> Bool {
   match self {
     :chips(board) => board.has(bit)
+    :copied_chips(blocks) => blocks.has(bit)
     :ground(layout) => layout.ground(bit.x, bit.y) == if bit.is_twos { Ground.wall } else { :floor }
   }
 }
 
-inline fn Layer.block_from(self, left: Int, top: Int) -> Block {
+pub inline fn Layer.block_from(self, left: Int, top: Int) -> Block {
   claim every bit: Bit {
     if 0 <= bit.x - left < side and 0 <= bit.y - top < side {
       block_has(result, left, top, bit) == @has(bit)
@@ -134,7 +136,17 @@ inline fn Layer.block_from(self, left: Int, top: Int) -> Block {
 
   match self {
     :chips(board) => board.block_from(left, top)
+    :copied_chips(blocks) => blocks.block_from(left, top)
     :ground(layout) => layout.ground_from(left, top)
+  }
+}
+
+// The same for one of the board's own tiles, which is quicker.
+pub inline fn Layer.block(self, place: Place) -> Block {
+  match self {
+    :chips(board) => board.block(place.column, place.row)
+    :copied_chips(blocks) => blocks.block(place.column, place.row)
+    :ground(layout) => layout.ground_from(place.column * side, place.row * side)
   }
 }
 

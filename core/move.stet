@@ -2,7 +2,7 @@
 
 import ./avalanche { Avalanche, Bounds }
 import ./field { Field, Place, Visit }
-import ./fold { Fold }
+import ./fold { Fold, Layer }
 import ./grid { Bit, Block, Grid, block_has, side }
 import ./guess { Guess }
 import ./lanes { Color, Plane, full }
@@ -24,8 +24,8 @@ pub type Load =
   | from_drains  // A chip for each floor cell from each drain beside it.
   | identity     // Whatever turns an empty board into the identity. It needs a guess.
 
-// The chips of a board that's being added, with the tiles that hold them.
-pub data Addend { grid: read Grid, places: [Place] }
+// A board that's being added, with how many chips it has and the tiles that hold them.
+pub data Addend { cells: Layer, chips: Int, places: [Place] }
 
 // The bits that a move flips in one tile, which is a fold's if the move has one.
 pub data Change { place: Place, flips: Block }
@@ -101,6 +101,7 @@ pub data Start {
   layout: read Layout,
   tiling: read Tiling,
   grid: read Grid,
+  dropped: [Drop] = [],      // Chips that land with a load that isn't drops. They allow no fold.
   is_tallied: Bool = false,  // Whether the outcome is to have a tally.
 }
 
@@ -194,7 +195,7 @@ fn Move.guess(self, area: Bounds) -> Guess? {
       (from_x, from_y) = (left + x + column * side, top + y + row * side)
       drawn.add_block(column, row, @start.grid.block_from(from_x, from_y), 1)
       if @load is :board(other) {
-        drawn.add_block(column, row, other.grid.block_from(from_x, from_y), 1)
+        drawn.add_block(column, row, other.cells.block_from(from_x, from_y), 1)
       }
 
       if @load is :everywhere(chips) {
@@ -204,8 +205,8 @@ fn Move.guess(self, area: Bounds) -> Guess? {
     }
   }
 
-  if @load is :drops(drops) {
-    for drop in drops { drawn.add(drop.x - left - x, drop.y - top - y, drop.chips) }
+  for drop in if @load is :drops(drops) { drops } else { @start.dropped } {
+    drawn.add(drop.x - left - x, drop.y - top - y, drop.chips)
   }
 
   Guess.new(drawn, origin, @load is :identity)
@@ -259,30 +260,31 @@ simd fn Move.pour(edit self, edit field: Field) -> Bool {
     @terrains = [ground.open_floor]
   }
 
-  (left, top) = @corner()
-  if @load is :drops(drops) {
-    for drop in drops {
-      (x, y) = (drop.x - left, drop.y - top)
-      place = Place.of(x, y)
-      if not field.has_reached(place) and not @open(edit field, place) { return false }
-      field.pour(place, (x + y) % 2, lanes.uniform(lanes.only(x, y), drop.chips))
-    }
-
-    return true
-  }
-
-  if @load is :board(other) {
-    for held in other.places {
+  match @load {
+    :drops(drops) => return @pour_drops(edit field, drops)
+    :board(other) => for held in other.places {
       if not @pour_held(edit field, held) { return false }
     }
-
-    return true
+    :everywhere(_) | :from_drains | :identity => {
+      (left, top) = @corner()
+      for row in 0..(@start.layout.height - top).ceil_div(side) {
+        for column in 0..(@start.layout.width - left).ceil_div(side) {
+          if not @pour_over(edit field, Place { column, row }) { return false }
+        }
+      }
+    }
   }
 
-  for row in 0..(@start.layout.height - top).ceil_div(side) {
-    for column in 0..(@start.layout.width - left).ceil_div(side) {
-      if not @pour_over(edit field, Place { column, row }) { return false }
-    }
+  @pour_drops(edit field, @start.dropped)
+}
+
+inline fn Move.pour_drops(edit self, edit field: Field, drops: [Drop]) -> Bool {
+  (left, top) = @corner()
+  for drop in drops {
+    (x, y) = (drop.x - left, drop.y - top)
+    place = Place.of(x, y)
+    if not field.has_reached(place) and not @open(edit field, place) { return false }
+    field.pour(place, (x + y) % 2, lanes.uniform(lanes.only(x, y), drop.chips))
   }
 
   true
@@ -305,8 +307,8 @@ inline fn Move.pour_over(edit self, edit field: Field, place: Place) -> Bool {
   var added = copy grid.empty
   if @load is :board(other) {
     added = match @fold {
-      some(fold) => fold.read(place, :chips(other.grid)) else return false
-      none => other.grid.block(place.column, place.row)
+      some(fold) => fold.read(place, other.cells) else return false
+      none => other.cells.block(place)
     }
   }
 

@@ -45,7 +45,9 @@ fn Sample.new(edit rng: Rng, least_span: Size) -> Sample {
 }
 
 // Its own chips, to be added to it.
-fn Sample.addend(self) -> Addend { Addend { grid: @grid, places: @places } }
+fn Sample.addend(self) -> Addend {
+  Addend { cells: :chips(@grid), chips: @grid.chips, places: @places }
+}
 
 // Makes a move, and returns its avalanche, the board that it leaves and how often each cell
 // toppled.

@@ -1,12 +1,13 @@
 // Holds a board's chips, and makes and takes back the moves on them.
 
 import ./avalanche { Avalanche }
+import ./blocks { Blocks }
 import ./field { Field, Place }
 import ./grid { Bit, Grid, side }
 import ./layout { Layout, floor_count }
 import ./move { Addend, Load, Outcome, Patch, Start }
 import ./occupied { Occupied }
-import ./progress { Progress }
+import ./progress { Cover, Progress }
 import ./shortcuts
 import ./tally { Tally }
 import ./terrain { Tiling }
@@ -152,8 +153,15 @@ pub fn Pile.add(edit self, other: Pile) -> (Avalanche, Undo) {
     return (avalanche, :flips(Patch { changes: [], fold: none }))
   }
 
-  @settle(:board(Addend { grid: other.grid, places: other.occupied.places }))
+  @settle(:board(Addend {
+    cells: :chips(other.grid),
+    chips: other.grid.chips,
+    places: other.occupied.places,
+  }))
 }
+
+// Its chips, for a watched move that adds them to another pile.
+pub fn Pile.as_cover(self) -> Cover { :board(Blocks.of(@grid, @occupied.places)) }
 
 // The burning test looks at every tile, and each look takes about as long as this many topplings.
 const topplings_per_look = 1000
@@ -173,9 +181,9 @@ fn Pile.apply(edit self, take outcome: Outcome) -> (Avalanche, Undo) {
 }
 
 // Begins a watched move. That has the pile's field, so no other can be made until it has ended.
-pub fn Pile.begin(edit self) -> Progress {
+pub fn Pile.begin(edit self, take cover: Cover?) -> Progress {
   field = replace(edit @field, Field.new(0, 0))
-  Progress.new(@start(), field)
+  Progress.new(@start(), field, cover)
 }
 
 pub fn Pile.cancel(edit self, edit progress: Progress) { @field = progress.end() }

@@ -1,16 +1,29 @@
 // How far a watched move has got. It's worked out beside the board, which it never changes.
 
 import ./avalanche { Avalanche }
+import ./blocks { Blocks }
 import ./field { Field, Place }
 import ./lanes { Plane, full }
-import ./move { Drop, Outcome, Start }
+import ./move { Addend, Drop, Load, Outcome, Start }
 import ./shortcuts
+
+// The chips that a move may begin with, other than drops.
+pub type Cover = everywhere(Int) | board(Blocks)
+
+fn Cover.load(self) -> Load {
+  match self {
+    :everywhere(chips) => :everywhere(chips)
+    :board(other) =>
+      :board(Addend { cells: :copied_chips(other), chips: other.chips, places: other.places })
+  }
+}
 
 pub type Progress {
   pub readonly rounds: Int = 0,
 
   // The chips on the whole board. They're counted on the cells of each tile that changes.
   pub readonly chips: Int,
+  cover: Cover? = none,
   dropped: Map<(Int, Int), Int> = Map(),  // All that has been dropped on each x and y.
   field: Field,
   due: List<Size> = [],  // The slots of the tiles where a cell has four chips.
@@ -20,9 +33,13 @@ pub type Progress {
 // What's known of a tile from before the advance that's being made.
 data Record { chips: Int, topplings: [List<Plane>; 2] = [[], []], has_changed: Bool = false }
 
-// A move with no chips yet. It needs a clear field, which `end` gives back.
-pub fn Progress.new(start: Start, take field: Field) -> Progress {
-  Progress { chips: start.grid.chips, field }
+// A move whose cover has landed, if it has one. It needs a clear field, which `end` gives back.
+pub simd fn Progress.new(start: Start, take field: Field, take cover: Cover? = none) -> Progress {
+  var progress = Progress { chips: start.grid.chips, field }
+  if cover is some(chips) { progress.pour(start, chips.load()) }
+  for slot in 1..progress.records.size { progress.recount(start, slot) }
+  progress.cover = cover
+  progress
 }
 
 pub fn Progress.end(edit self) -> Field {
@@ -36,6 +53,10 @@ pub fn Progress.replay(edit self, board: Start) -> Outcome {
   @field.clear()
   start = Start { ..board, is_tallied: true }
   drops = @dropped.map(((x, y), chips) => Drop { x, y, chips })
+  if @cover is some(cover) {
+    return shortcuts.settle(Start { ..start, dropped: drops }, edit @field, cover.load())
+  }
+
   if drops is [drop] and drop.chips == 1 and start.grid.chips_at(drop.x, drop.y) == 3 {
     return start.spark(edit @field, drop.x, drop.y)
   }
@@ -47,13 +68,17 @@ pub fn Progress.is_settled(self) -> Bool { @due.is_empty() }
 
 // Lands chips, and topples nothing. Each drop has to be on the floor.
 pub simd fn Progress.drop_all(edit self, start: Start, drops: [Drop]) {
-  start.pour(edit @field, :drops(drops))
-  @field.take_in_poured(edit @due)
-  @add_records(start)
+  @pour(start, :drops(drops))
   for drop in drops {
     if drop.chips > 0 { @dropped.get_or_insert((drop.x, drop.y), 0) += drop.chips }
     @recount(start, @field.slot_at(Place.of(drop.x, drop.y)) else panic("it was poured into"))
   }
+}
+
+fn Progress.pour(edit self, start: Start, load: Load) {
+  start.pour(edit @field, load)
+  @field.take_in_poured(edit @due)
+  @add_records(start)
 }
 
 // Makes a record for each tile that has been opened since the last was made.

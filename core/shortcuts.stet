@@ -47,6 +47,7 @@ fn likely_folds(start: Start, load: Load) -> List<Fold> {
   match load {
     :drops([drop]) if drop.chips >= least_folded_heap => Fold.all(2 * drop.x, 2 * drop.y)
     :drops(_) | :from_drains => []
+    _ if not start.dropped.is_empty() => []
     _ if start.grid.columns * start.grid.rows < least_folded_tiles => []
     else => {
       folds = Fold.all(start.layout.width - 1, start.layout.height - 1)
@@ -71,11 +72,12 @@ fn is_narrow(area: Bounds) -> Bool { min(area.right - area.left, area.bottom - a
 // The cells that a move is likely to reach, if it's worth a guess. That's so if it's big, and if
 // its own chips decide how it goes, since a halved sketch blurs the pattern of those already there.
 fn big_area(start: Start, edit field: Field, load: Load) -> Bounds? {
+  if not start.dropped.is_empty() { return none }
   floor_cells = start.tiling.floor_cells
   chips = match load {
     :drops(drops) => return area_around(start, edit field, drops)
     :everywhere(each) if each <= most_guessed_density => each * floor_cells
-    :board(other) => other.grid.chips
+    :board(other) => other.chips
     else => return none
   }
 

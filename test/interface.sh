@@ -12,7 +12,8 @@ Board Board.new Board.identity
 Board.is_recurring Board.chips Board.chips_at Board.drawing Board.has_same_pattern
 Board.drop Board.drop_all Board.drop_everywhere Board.add
 Board.undo Board.undo_count Board.set_undo_limit
-Board.watch_drop Board.watch_drop_all Board.advance Board.drop_more Board.finish Board.cancel Board.watched
+Board.watch_drop Board.watch_drop_all Board.watch_drop_everywhere Board.watch_add
+Board.advance Board.drop_more Board.finish Board.cancel Board.watched
 Watch Watch.chips Watch.chips_at Watch.topplings_at FinishedMove FinishedMove.topplings_at
 END
 

@@ -65,7 +65,10 @@ test "a few chips are added to a large board, whether or not they're symmetric" 
 
   var board = copy other
   if rng.below(2) == 0 { other.drop(rng.below(128), rng.below(128)) }
-  var by_hand = copy board
+  var by_hand = copy board, watched = copy board
   drops = drops_by_cell(layout, (a, b) => other.chips_at(a, b)).filter(drop => drop.chips > 0)
-  expect board.add(other) == by_hand.drop_all(drops) and board.has_same_pattern(by_hand)
+  avalanche = by_hand.drop_all(drops)
+  expect board.add(other) == avalanche and board.has_same_pattern(by_hand)
+  watched.watch_add(other)
+  expect watched.finish().avalanche == avalanche and watched.has_same_pattern(by_hand)
 }

@@ -137,6 +137,36 @@ test "a cancel leaves the moves to undo, even at their limit" {
   expect board.undo() and board.has_same_pattern(Board.new(board.layout))
 }
 
+test "the identity is watched as it's added" {
+  var board = full_board(5)
+  board.watch_add(Board.identity(board.layout))
+  expect chips_of(board) == "56565/65456/54345/65456/56565"
+  board.advance(1)
+  finished = board.finish()
+  expect finished.avalanche == measures(80, 25, 52, (0, 0, 4, 4))
+  expect board.has_same_pattern(full_board(5))
+  expect rows_of(board.layout, (x, y) => finished.topplings_at(x, y))
+    == "23332/34443/34443/34443/23332"
+}
+
+test "a board that's added may be played on before the move is finished" {
+  var board = Board.new(Layout.rectangle(3, 3)), other = full_board(3)
+  board.watch_add(other)
+  other.drop(1, 1)
+  expect board.finish().avalanche == Avalanche {} and board.has_same_pattern(full_board(3))
+}
+
+test "a watched move over the whole board is refused as a plain one is" {
+  var board = Board.new(Layout.parse("..o")), other = Board.new(board.layout)
+  other.drop(0, 0, 2)
+  board.drop(2, 0, Int.max_value() - 1)
+  expect board.watch_add(Board.new(Layout.parse("..#"))) fails :different_layout
+  expect board.watch_add(other) fails :too_many_chips
+  expect board.watch_drop_everywhere(1) fails :too_many_chips
+  expect board.watch_drop_everywhere(-1) fails :negative_chips
+  expect board.watched() is none and board.undo_count() == 1
+}
+
 test "a watched drop is refused as a plain one is" {
   var board = Board.new(Layout.parse("..#"))
   good = Drop { x: 0, y: 0, chips: 7 }
@@ -165,6 +195,8 @@ test "no other move or undo is made while one is watched, even once it has settl
   expect board.undo() fails :being_watched
   expect board.set_undo_limit(0) fails :being_watched
   expect board.watch_drop(0, 0) fails :being_watched
+  expect board.watch_drop_everywhere(1) fails :being_watched
+  expect board.watch_add(other) fails :being_watched
   expect chips_of(board) == chips and board.undo_count() == 1
 }
 
@@ -187,6 +219,33 @@ test "a copy of a board is watched by itself" {
   expect chips_of(other) == "505/040/505" and board.drop(1, 1).topplings == 10
 }
 
+// Begins a move of any kind, and returns its chips as drops.
+fn watch_any_move(
+  edit board: Board,
+  world: World,
+  edit rng: random.Rng,
+  max_bits: Int,
+) -> List<Drop> {
+  drops = world.drops(edit rng, max_bits)
+  match rng.below(4) {
+    0 => {
+      chips = rng.below(1 << max(max_bits - 8, 3))
+      board.watch_drop_everywhere(chips)
+      drops_by_cell(world.layout, (_, _) => chips)
+    }
+    1 => {
+      var other = Board.new(world.layout)
+      other.drop_all(drops)
+      board.watch_add(other)
+      drops_by_cell(world.layout, (x, y) => other.chips_at(x, y))
+    }
+    else => {
+      board.watch_drop_all(drops)
+      drops
+    }
+  }
+}
+
 fn drop_more(edit board: Board, drops: [Drop]) -> List<Drop> {
   for drop in drops { board.drop_more(drop.x, drop.y, drop.chips) }
   drops
@@ -200,10 +259,9 @@ test "its rounds are the model's, and a cancel leaves no trace" (seed: u32) {
   earlier = world.drops(edit rng, 9)
   expect board.drop_all(earlier) == model.drop_all(earlier, seed)
 
-  drops = world.drops(edit rng, [4, 10, 60][rng.below(3)])
   var rounds = Rounds.new(model)
-  board.watch_drop_all(drops)
-  rounds.drop_all(drops)
+  max_bits = [4, 10, 60][rng.below(3)]
+  rounds.drop_all(watch_any_move(edit board, world, edit rng, max_bits))
   for most in [1, 3, 3, 70] {
     count = rng.below(most)
     expect board.advance(count) == rounds.advance(count)
@@ -228,8 +286,8 @@ test "however it's advanced, finishing is one plain move" (seed: u32) {
   expect board.drop_all(earlier) == model.drop_all(earlier, seed)
 
   before = model
-  var drops = world.drops(edit rng, [1, 4, 9][rng.below(3)])
-  board.watch_drop_all(drops)
+  max_bits = [1, 4, 9][rng.below(3)]
+  var drops = watch_any_move(edit board, world, edit rng, max_bits)
   for _ in 0..rng.below(3) {
     board.advance(rng.below(20))
     drops += drop_more(edit board, world.drops(edit rng, 5).first_items(rng.below(3)))
