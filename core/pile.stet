@@ -9,7 +9,7 @@ import ./move { Addend, Load, Outcome, Patch, Start }
 import ./occupied { Occupied }
 import ./progress { Cover, Progress }
 import ./shortcuts
-import ./tally { Tally }
+import ./tally { Remembered, Tally }
 import ./terrain { Tiling }
 
 // What it takes to undo a move.
@@ -34,9 +34,8 @@ pub type Pile {
   occupied: Occupied,
   field: Field,
 
-  // If this was made as the identity and hasn't changed since, what adding it to a recurring pile
-  // sets off. That's the same for all of them, since the topplings have to take away its chips.
-  as_identity: Avalanche? = none,
+  // It's only here if this was made as the identity, and hasn't changed since.
+  as_identity: Remembered? = none,
 }
   claim @tiling.is_of(@layout) and @tiling.floor_cells == floor_count(@layout)
   claim @grid.columns == @layout.width.ceil_div(side)
@@ -44,7 +43,8 @@ pub type Pile {
 
   // A pile whose chips have changed never passes for the identity.
   claim every pub method {
-    @as_identity is none or (@as_identity == old @as_identity and identical(@grid, old @grid))
+    @as_identity is none
+      or (identical(@as_identity, old @as_identity) and identical(@grid, old @grid))
   }
 
 pub fn Pile.new(take layout: Layout) -> Pile {
@@ -63,14 +63,21 @@ pub fn Pile.identity(layout: Layout) -> Pile {
   claim identical(result.layout, layout)
 
   var pile = Pile.new(layout)
-  start = Start { layout: pile.layout, tiling: pile.tiling.value, grid: pile.grid }
+  start = Start {
+    layout: pile.layout,
+    tiling: pile.tiling.value,
+    grid: pile.grid,
+    is_tallied: true,
+  }
+
   if shortcuts.find_identity(start, edit pile.field) is some(outcome) {
     outcome.patch.flip(edit pile.grid)
     outcome.patch.relist(pile.grid, edit pile.occupied)
 
     // Adding it to a recurring pile changes nothing, so that has to drain just what it adds.
     if outcome.avalanche.drained != pile.grid.chips { panic("the identity lost or made chips") }
-    pile.as_identity = outcome.avalanche
+    tally = outcome.tally else panic("it was asked for")
+    pile.as_identity = Remembered { avalanche: outcome.avalanche, tally }
     return pile
   }
 
@@ -149,8 +156,8 @@ pub fn Pile.settle(edit self, load: Load) -> (Avalanche, Undo) {
 pub fn Pile.add(edit self, other: Pile) -> (Avalanche, Undo) {
   claim identical(@layout, old @layout) and result.1.leads_back(@grid, old @grid)
 
-  if other.as_identity is some(avalanche) and @can_skip(avalanche) {
-    return (avalanche, :flips(Patch { changes: [], fold: none }))
+  if other.as_identity is some(known) and @can_skip(known.avalanche) {
+    return (known.avalanche, :flips(Patch { changes: [], fold: none }))
   }
 
   @settle(:board(Addend {
@@ -161,7 +168,7 @@ pub fn Pile.add(edit self, other: Pile) -> (Avalanche, Undo) {
 }
 
 // Its chips, for a watched move that adds them to another pile.
-pub fn Pile.as_cover(self) -> Cover { :board(Blocks.of(@grid, @occupied.places)) }
+pub fn Pile.as_cover(self) -> Cover { :board(Blocks.of(@grid, @occupied.places), @as_identity) }
 
 // The burning test looks at every tile, and each look takes about as long as this many topplings.
 const topplings_per_look = 1000
@@ -190,6 +197,11 @@ pub fn Pile.cancel(edit self, edit progress: Progress) { @field = progress.end()
 
 // Makes the whole of a watched move.
 pub fn Pile.finish(edit self, edit progress: Progress) -> (Avalanche, Undo, Frozen<Tally>) {
+  if progress.only_identity() is some(known) and @can_skip(known.avalanche) {
+    @field = progress.end()
+    return (known.avalanche, :flips(Patch { changes: [], fold: none }), known.tally)
+  }
+
   var outcome = progress.replay(@start())
   @field = progress.end()
   @as_identity = none

@@ -6,14 +6,15 @@ import ./field { Field, Place }
 import ./lanes { Plane, full }
 import ./move { Addend, Drop, Load, Outcome, Start }
 import ./shortcuts
+import ./tally { Remembered }
 
 // The chips that a move may begin with, other than drops.
-pub type Cover = everywhere(Int) | board(Blocks)
+pub type Cover = everywhere(Int) | board(Blocks, Remembered?)
 
 fn Cover.load(self) -> Load {
   match self {
     :everywhere(chips) => :everywhere(chips)
-    :board(other) =>
+    :board(other, _) =>
       :board(Addend { cells: :copied_chips(other), chips: other.chips, places: other.places })
   }
 }
@@ -45,6 +46,11 @@ pub simd fn Progress.new(start: Start, take field: Field, take cover: Cover? = n
 pub fn Progress.end(edit self) -> Field {
   @field.clear()
   replace(edit @field, Field.new(0, 0))
+}
+
+// What the identity remembered, if its chips are all that this move adds.
+pub fn Progress.only_identity(self) -> Remembered? {
+  if @dropped.is_empty() and @cover is some(:board(_, known)) { known } else { none }
 }
 
 // Works out the whole move from its start, with a tally. Toppling order doesn't matter, and the

@@ -1,5 +1,6 @@
 // How often each cell toppled in a move that has ended.
 
+import ./avalanche { Avalanche }
 import ./field { Place }
 import ./fold { Fold }
 import ./lanes { Plane }
@@ -13,3 +14,7 @@ pub fn Tally.at(self, x: Size, y: Size) -> i128 {
   counts = @tiles.get(place) else return 0
   lanes.count_at(counts[(across + down) % 2], across, down)
 }
+
+// What adding the identity to a recurring board sets off. That's the same for all of them, since
+// the topplings have to take away its chips.
+pub data Remembered { avalanche: Avalanche, tally: Frozen<Tally> }

@@ -304,3 +304,23 @@ test "however it's advanced, finishing is one plain move" (seed: u32) {
   _ = rounds.advance(Int.max_value())
   rounds.expect_topplings(world.left, world.top, (x, y) => finished.topplings_at(x, y))
 }
+
+// This identity is large enough to remember what it sets off, which only holds in the first case.
+test "a watched identity topples each cell as its chips do" {
+  set_time_limit(120s)
+  identity = Board.identity(Layout.rectangle(40, each(40, 41)))
+  (chips, more) = each((3, 0), (3, 1), (1, 0))
+  var board = Board.new(identity.layout)
+  board.drop_everywhere(chips)
+  var by_hand = copy board
+  board.watch_add(identity)
+  by_hand.watch_drop_all(drops_by_cell(board.layout, (x, y) => identity.chips_at(x, y)))
+  board.drop_more(5, 9, more)
+  by_hand.drop_more(5, 9, more)
+
+  (found, expected) = (board.finish(), by_hand.finish())
+  expect found.avalanche == expected.avalanche and board.has_same_pattern(by_hand)
+  expect drops_by_cell(board.layout, (x, y) => Int(found.topplings_at(x, y)))
+    == drops_by_cell(board.layout, (x, y) => Int(expected.topplings_at(x, y)))
+  expect board.undo() and board.chips() == chips * 40 * board.layout.height
+}
