@@ -206,7 +206,10 @@ fn Move.guess(self, area: Bounds) -> Guess? {
   }
 
   for drop in if @load is :drops(drops) { drops } else { @start.dropped } {
-    drawn.add(drop.x - left - x, drop.y - top - y, drop.chips)
+    (across, down) = (drop.x - left - x, drop.y - top - y)
+    if 0 <= across < columns * side and 0 <= down < rows * side {
+      drawn.add(across, down, drop.chips)
+    }
   }
 
   Guess.new(drawn, origin, @load is :identity)

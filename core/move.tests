@@ -56,9 +56,10 @@ fn Sample.after(
   load: Load,
   fold: Fold?,
   area: Bounds? = none,
+  dropped: [Drop] = [],
 ) -> (Avalanche, Grid, List<i128>)? {
   var field = Field.new(@grid.columns, @grid.rows), grid = copy @grid
-  start = Start { layout: @layout, tiling: @tiling, grid: @grid, is_tallied: true }
+  start = Start { layout: @layout, tiling: @tiling, grid: @grid, dropped, is_tallied: true }
   outcome = try start.attempt(edit field, load, fold, area)
   outcome.patch.flip(edit grid)
   (tally, width) = (outcome.tally else panic("it was asked for"), @layout.width)
@@ -144,6 +145,20 @@ test "a guessed move does what it does without a guess, folded or not" (seed: u3
   }
 
   expect sample.after(load, fold, area) == sample.after(load, none)
+}
+
+test "drops may join any load, in a guess's area or outside it" (seed: u32) {
+  set_time_limit(120s)
+  var rng = random.new(seed)
+  sample = Sample.new(edit rng, 60)
+  drops = List
+    .filled_by(3, _ => Drop { x: rng.below(60), y: rng.below(60), chips: rng.below(1 << 11) })
+    .filter(drop => sample.layout.ground_at(drop.x, drop.y) == :floor)
+  (x, y) = (rng.below(60), rng.below(60))
+  area = sample.area_around(edit rng, x, y)
+  load = [Load.drops(drops), :board(sample.addend()), :everywhere(rng.below(3))][rng.below(3)]
+  dropped = drops.first_items(if load is :drops(_) { 0 } else { 3 })
+  expect sample.after(load, none, area, dropped) == sample.after(load, none, none, dropped)
 }
 
 test "a guess is given up if its numbers are too large" {

@@ -60,14 +60,14 @@ pub fn Progress.replay(edit self, board: Start) -> Outcome {
   start = Start { ..board, is_tallied: true }
   drops = @dropped.map(((x, y), chips) => Drop { x, y, chips })
   if @cover is some(cover) {
-    return shortcuts.settle(Start { ..start, dropped: drops }, edit @field, cover.load())
+    return shortcuts.settle_watched(Start { ..start, dropped: drops }, edit @field, cover.load())
   }
 
   if drops is [drop] and drop.chips == 1 and start.grid.chips_at(drop.x, drop.y) == 3 {
     return start.spark(edit @field, drop.x, drop.y)
   }
 
-  shortcuts.settle(start, edit @field, :drops(drops))
+  shortcuts.settle_watched(start, edit @field, :drops(drops))
 }
 
 pub fn Progress.is_settled(self) -> Bool { @due.is_empty() }

@@ -11,8 +11,30 @@ import ./sketch
 // Pours in a load, and topples until no cell has four chips.
 // allow(may-not-terminate): it recurs only on a sample, of at most a quarter of the chips.
 pub fn settle(start: Start, edit field: Field, load: Load) -> Outcome {
-  if big_area(start, edit field, load) is some(area)
-      and try_folds(start, edit field, load, area) is some(outcome) {
+  settle_with(start, edit field, load, big_area(start, edit field, load))
+}
+
+// The same for a watched move. A stray chip that joined it doesn't cost its heap the guess.
+pub fn settle_watched(start: Start, edit field: Field, load: Load) -> Outcome {
+  drops = if load is :drops(all) { all } else { start.dropped }
+  chips = drops.sum(drop => drop.chips)
+  if chips > most_guessed_heap { return settle_with(start, edit field, load, none) }
+  var area = big_area(start, edit field, load)
+  if area is none
+      and drops.size > 1
+      and drops.first_where(drop => drop.chips > chips / 2) is some(heap) {
+    area = match load {
+      :drops(_) => big_area(start, edit field, :drops([heap]))
+      else => big_area(Start { ..start, dropped: [heap] }, edit field, load)
+    }
+  }
+
+  settle_with(start, edit field, load, area)
+}
+
+// Guesses in `area`, if there is one and the guess can be made.
+fn settle_with(start: Start, edit field: Field, load: Load, area: Bounds?) -> Outcome {
+  if area is not none and try_folds(start, edit field, load, area) is some(outcome) {
     return outcome
   }
 
@@ -63,6 +85,9 @@ fn whole_area(start: Start) -> Bounds {
 // Fewer chips than this settle in about the time that it takes to guess.
 const least_guessed_chips = 1 << 15
 
+// A sketch's numbers have room for this many dropped chips, with all that a cell may have besides.
+const most_guessed_heap = sketch.most / 2
+
 // With more chips than this for each cell, a guess is too far out to mend.
 const most_guessed_density = 100
 
@@ -72,18 +97,22 @@ fn is_narrow(area: Bounds) -> Bool { min(area.right - area.left, area.bottom - a
 // The cells that a move is likely to reach, if it's worth a guess. That's so if it's big, and if
 // its own chips decide how it goes, since a halved sketch blurs the pattern of those already there.
 fn big_area(start: Start, edit field: Field, load: Load) -> Bounds? {
-  if not start.dropped.is_empty() { return none }
   floor_cells = start.tiling.floor_cells
-  chips = match load {
-    :drops(drops) => return area_around(start, edit field, drops)
+  covering = match load {
+    :drops(drops) => return area_around(start, edit field, drops, 0.0)
     :everywhere(each) if each <= most_guessed_density => each * floor_cells
     :board(other) => other.chips
     else => return none
   }
 
+  dropped = start.dropped.sum(drop => drop.chips)
+  chips = covering + dropped
   is_dense = i128(start.grid.chips + chips) * 2 > i128(floor_cells) * 5
   is_big = chips >= least_guessed_chips and chips >= start.grid.chips / 4 and is_dense
-  if not is_big { return none }
+  if not is_big or dropped > covering {
+    return area_around(start, edit field, start.dropped, F64(covering) / F64(floor_cells))
+  }
+
   area = if load is :board(other) { try area_over(start, other.places) } else { whole_area(start) }
   if is_narrow(area) { none } else { area }
 }
@@ -102,18 +131,19 @@ fn area_over(start: Start, places: [Place]) -> Bounds? {
   if cells_in(area) <= F64(most_tiles * side * side) { area } else { none }
 }
 
-fn area_around(start: Start, edit field: Field, drops: [Drop]) -> Bounds? {
+// The same for drops, which land with about `covering` more chips on each cell.
+fn area_around(start: Start, edit field: Field, drops: [Drop], covering: F64) -> Bounds? {
   chips = drops.sum(drop => drop.chips)
-  if not (least_guessed_chips <= chips <= sketch.most / 2) { return none }
+  if not (least_guessed_chips <= chips <= most_guessed_heap) { return none }
 
   // A heap spreads until there are about 2.3 chips on each cell of a disc.
   near = within(start, drops, chips.isqrt() * 2 / 5)
   if cells_in(near) > 2.0 * F64(chips) { return none }  // They're scattered.
   if not is_open(start, near) and drains_early(start, edit field, drops, near) { return none }
-  density = min(density_in(start, near), 2.0)
+  density = min(density_in(start, near) + covering, 2.0)
   radius = (F64(chips) / (2.3 - density) / 2.6).sqrt().to_int_clamped(0, sketch.most)
   area = within(start, drops, radius)
-  added = F64(chips) / cells_in(area)
+  added = F64(chips) / cells_in(area) + covering
   if is_narrow(area) or added > most_guessed_density { return none }
   if density_in(start, area) <= max(2.0, 4.0 * added) { area } else { none }
 }
@@ -140,7 +170,11 @@ fn drains_early(start: Start, edit field: Field, drops: [Drop], area: Bounds) ->
   }
 
   empty = Grid.new(0, 0)  // One of the board's size might have to be cleared.
-  drained = settle(Start { ..start, grid: empty }, edit field, :drops(sample)).avalanche.drained
+  drained = settle(
+    Start { layout: start.layout, tiling: start.tiling, grid: empty },
+    edit field,
+    :drops(sample),
+  ).avalanche.drained
 
   // Beside an edge, this is about where a guess stops paying.
   3 * drained > 2 * sample.sum(drop => drop.chips)
