@@ -38,7 +38,11 @@ data Record { chips: Int, topplings: [List<Plane>; 2] = [[], []], has_changed: B
 pub simd fn Progress.new(start: Start, take field: Field, take cover: Cover? = none) -> Progress {
   var progress = Progress { chips: start.grid.chips, field }
   if cover is some(chips) { progress.pour(start, chips.load()) }
-  for slot in 1..progress.records.size { progress.recount(start, slot) }
+  for slot in 1..progress.records.size {
+    gained = progress.recount(start, slot)
+    progress.chips += gained
+  }
+
   progress.cover = cover
   progress
 }
@@ -77,7 +81,9 @@ pub simd fn Progress.drop_all(edit self, start: Start, drops: [Drop]) {
   @pour(start, :drops(drops))
   for drop in drops {
     if drop.chips > 0 { @dropped.get_or_insert((drop.x, drop.y), 0) += drop.chips }
-    @recount(start, @field.slot_at(Place.of(drop.x, drop.y)) else panic("it was poured into"))
+    slot = @field.slot_at(Place.of(drop.x, drop.y)) else panic("it was poured into")
+    gained = @recount(start, slot)
+    @chips += gained
   }
 }
 
@@ -94,9 +100,10 @@ inline fn Progress.add_records(edit self, start: Start) {
   }
 }
 
-inline fn Progress.recount(edit self, start: Start, slot: Size) {
+// Counts a tile's chips again, and returns how many it has gained.
+inline fn Progress.recount(edit self, start: Start, slot: Size) -> Int {
   chips = @field.chips_in(start.tiling.terrains, slot)
-  @chips += chips - replace(edit @records[slot].chips, chips)
+  chips - replace(edit @records[slot].chips, chips)
 }
 
 // Runs this many rounds, or fewer if it settles, and measures them.
@@ -117,15 +124,17 @@ pub simd fn Progress.advance(edit self, start: Start, rounds: Int) -> Avalanche 
     }
   }
 
-  var avalanche = Avalanche {}
+  // The gains are added up apart, since chips that are counted in two tiles might not fit an Int.
+  var avalanche = Avalanche {}, gained = 0
   for slot in changed {
     visit = @field.visits[slot]
     avalanche.include(visit, @field.tiles[slot], terrains[visit.terrain], [full, full])
     @field.move_tally(slot, edit @records[slot].topplings)
-    @recount(start, slot)
+    gained += @recount(start, slot)
     @records[slot].has_changed = false
   }
 
+  @chips += gained
   avalanche
 }
 

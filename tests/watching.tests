@@ -112,6 +112,13 @@ test "the tallest heap is watched, and its topplings are counted exactly" {
     == watch_of(to_the_end).topplings_at(1, 0)
 }
 
+test "the tallest heap is counted as it spreads into other tiles" {
+  var board = Board.new(Layout.rectangle(64, 64))
+  board.watch_drop(32, 32, Int.max_value())
+  board.advance(each(1, 2))
+  expect totals_of(board) == (Int.max_value(), 0, Int.max_value())
+}
+
 test "more chips that are refused leave the move as it was, and others wake it once it has settled" {
   var board = Board.new(Layout.parse("..#"))
   board.watch_drop(0, 0, 7)
