@@ -201,7 +201,80 @@ fn take_back(edit board: Board, edit past: List<(Size, Plain)>) -> Plain {
   model
 }
 
+// Begins to watch a move of any kind, and returns its chips as drops.
+fn World.watch_any_move(self, edit rng: Rng, edit board: Board) -> List<Drop> {
+  step = Step.all[rng.below(Step.all.size)]
+  chips = any_heap(edit rng)
+  var drops = List<Drop>()
+  match step {
+    :middle_heap => drops = @heap(@symmetry.span_x / 2, @symmetry.span_y / 2, chips)
+    :stray_heaps => drops = @stray(edit rng, chips)
+    :plateaus => drops = @plateaus(edit rng)
+    :single_chips => drops = @stray(edit rng, 1)
+    :everywhere => {
+      level = [1, 2, 3, 4, 6, 30][rng.below(6)]
+      board.watch_drop_everywhere(level)
+      return @cover((_, _) => level)
+    }
+    :add | :add_identity => {
+      var other = if step == :add { Board.new(@layout) } else { Board.identity(@layout) }
+      if step == :add { other.drop_all(@pattern(edit rng)) }
+      board.watch_add(other)
+      return @cover((x, y) => other.chips_at(x, y))
+    }
+  }
+
+  board.watch_drop_all(drops)
+  drops
+}
+
+// Watches a move for a while, with more chips now and then, and finishes or cancels it.
+fn World.watch(self, edit rng: Rng, edit board: Board) {
+  before = Plain.of(board)
+  var model = copy before, drops = @watch_any_move(edit rng, edit board)
+  model.land(drops)
+  for _ in 0..rng.below(4) {
+    rounds = rng.below([2, 30, 2000][rng.below(3)])
+    check(board.advance(rounds) == model.advance(rounds), "an advance's measures match")
+    if rng.below(3) == 0 {
+      chips = if rng.below(2) == 0 { 1 } else { any_heap(edit rng) }
+      more = @stray(edit rng, chips)
+      for drop in more { board.drop_more(drop.x, drop.y, drop.chips) }
+      model.land(more)
+      drops += more
+    }
+
+    model.check_watched(board)
+  }
+
+  if rng.below(4) == 0 {
+    board.cancel()
+    before.check_same(board)
+    return
+  }
+
+  var whole = copy before
+  finished = board.finish()
+  check(finished.avalanche == whole.drop_all(drops), "finishing is one plain move")
+  whole.check_same(board)
+  whole.check_topplings((x, y) => finished.topplings_at(x, y))
+}
+
+fn play_watching(seed: Int) {
+  var rng = random.new(seed)
+  world = World.new(edit rng)
+  var board = Board.new(world.layout)
+  if rng.below(2) == 0 { board.drop_everywhere(3) }
+  for turn in 0..2 {
+    Log.line("seed {seed}: watched move {turn}")
+    world.watch(edit rng, edit board)
+  }
+}
+
 fn main() {
   [first, count] = Env.args().filter_map(arg => arg.to_int()) else panic("usage: games FIRST COUNT")
-  for seed in first..first + count { play(seed) }
+  for seed in first..first + count {
+    play(seed)
+    play_watching(seed)
+  }
 }

@@ -2,7 +2,7 @@
 
 import random
 import sandpile { Board, Drop, Layout }
-import ./plain { Plain, check }
+import ./plain { Plain, check, timed }
 
 // Walls and drains are scattered over this board's right, and its left is open.
 fn matches_plain_version(edge: sandpile.Edge) {
@@ -136,12 +136,6 @@ fn skips_quiet_tiles() {
   while board.undo() {}
   check(board.has_same_pattern(Board.new(board.layout)), "undo clears the board")
   check(not board.is_recurring(), "an empty board isn't recurring")
-}
-
-fn timed<E>(name: Str, run: fn() fails E) fails E {
-  start = Clock.monotonic()
-  run()
-  Console.print("{name}: {Clock.monotonic() - start}")
 }
 
 fn main() {

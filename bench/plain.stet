@@ -1,20 +1,41 @@
 // A plain sandpile that's quick enough for large boards. It has a number for each cell, and sweeps
 // the whole board until nothing topples. It shares no code with the engine.
 
-import sandpile { Avalanche, Board, Bounds, Drop, Ground, Layout }
+import sandpile { Avalanche, Board, Bounds, Drop, Ground, Layout, Watch }
 
 pub fn check(holds: Bool, what: Str) {
   if not holds { panic("it isn't so that {what}") }
 }
 
+pub fn timed<E>(name: Str, run: fn() fails E) fails E {
+  start = Clock.monotonic()
+  run()
+  Console.print("{name}: {Clock.monotonic() - start}")
+}
+
 // Its lists have a frame of one cell around them. All of its chips together have to fit in a u32.
-pub type Plain { layout: Layout, cells: List<u32>, added: Int = 0, drained: Int = 0 }
+pub type Plain {
+  layout: Layout,
+  cells: List<u32>,
+  added: Int,
+  drained: Int,
+
+  // These count from when it was made.
+  topplings: List<u64>,
+  rounds: Int = 0,
+}
 
 // Starts from the chips that a board has now.
 pub fn Plain.of(board: Board) -> Plain {
   layout = board.layout
   cells = each_cell(layout, (x, y) => board.chips_at(x, y))
-  Plain { layout, cells, added: board.added, drained: board.drained }
+  Plain {
+    layout,
+    topplings: List.filled(cells.size, u64(0)),
+    cells,
+    added: board.added,
+    drained: board.drained,
+  }
 }
 
 fn each_cell(layout: Layout, number: fn(Int, Int) -> Int) -> List<u32> {
@@ -29,19 +50,31 @@ pub fn beside(layout: Layout, x: Int, y: Int, ground: Ground) -> Int {
 }
 
 pub fn Plain.drop_all(edit self, drops: [Drop]) -> Avalanche {
-  var avalanche = Avalanche {}
+  drained = @drained
+  @land(drops)
+  avalanche = @advance(Int.max_value())
+  Avalanche { ..avalanche, drained: @drained - drained }
+}
+
+pub fn Plain.land(edit self, drops: [Drop]) {
   stride = @layout.width + 2
   for drop in drops {
     @added += drop.chips
     match @layout.ground_at(drop.x, drop.y) {
       :floor => @cells[(drop.y + 1) * stride + drop.x + 1] += u32(drop.chips)
-      :drain => avalanche.drained += drop.chips
+      :drain => @drained += drop.chips
       :wall => panic("a drop is on a wall")
     }
   }
+}
 
-  for at, times in @settle() {
+// Each sweep is a round.
+pub fn Plain.advance(edit self, rounds: Int) -> Avalanche {
+  var avalanche = Avalanche {}
+  stride = @layout.width + 2
+  for at, times in @sweep(rounds) {
     if times == 0 { continue }
+    @topplings[at] += times
     (x, y) = (at % stride - 1, at / stride - 1)
     avalanche.topplings += times
     avalanche.area += 1
@@ -56,13 +89,15 @@ pub fn Plain.drop_all(edit self, drops: [Drop]) -> Avalanche {
 }
 
 // Returns how often each cell toppled.
-fn Plain.settle(edit self) -> List<u64> {
+fn Plain.sweep(edit self, rounds: Int) -> List<u64> {
   check(@added - @drained <= u32.max_value(), "the chips fit, so no sum below wraps")
   (stride, size) = (@layout.width + 2, @cells.size)
   is_floor = each_cell(@layout, (x, y) => Int(@layout.ground_at(x, y) == :floor))
   walls = each_cell(@layout, (x, y) => beside(@layout, x, y, :wall))
   var tally = List.filled(size, u64(0)), times = List.filled(size, u32(0))
-  while count_topplings(@cells, edit times, edit tally) {
+  for _ in 0..rounds {
+    if not count_topplings(@cells, edit times, edit tally) { break }
+    @rounds += 1
     throw(edit @cells[stride..size - stride], times, walls[stride..], is_floor[stride..], stride)
   }
 
@@ -99,6 +134,26 @@ pub fn Plain.check_same(self, board: Board) {
   check(Plain.of(board).cells == @cells, "the cells match")
   check(board.added == @added and board.drained == @drained, "the totals match")
   check(board.chips() == @cells.sum(chips => Int(chips)), "the chips on the board are counted")
+}
+
+pub fn watch_of(board: Board) -> Watch { board.watched() else panic("no move is watched") }
+
+pub fn Plain.check_watched(self, board: Board) {
+  watch = watch_of(board)
+  check(each_cell(@layout, (x, y) => watch.chips_at(x, y)) == @cells, "the watched cells match")
+  check(watch.added == @added and watch.drained == @drained, "the watched totals match")
+  check(
+    watch.rounds == @rounds and watch.is_settled == @cells.all(chips => chips < 4),
+    "the rounds match",
+  )
+  @check_topplings((x, y) => watch.topplings_at(x, y))
+}
+
+pub fn Plain.check_topplings(self, topplings_at: fn(Int, Int) -> i128) {
+  stride = @layout.width + 2
+  for at, times in @topplings {
+    check(topplings_at(at % stride - 1, at / stride - 1) == times, "each cell's topplings match")
+  }
 }
 
 // Makes a move here and on a board, and compares them.

@@ -1,7 +1,7 @@
 // Fails if a small move costs much more on a huge board than on a small one. The huge ones have up
 // to four million tiles, so a move that so much as looked at each of them would show.
 
-import sandpile { Board, Drop, Layout, MoveProblem }
+import sandpile { Avalanche, Board, Bounds, Drop, Layout, MoveProblem }
 import ./plain { check }
 
 // The two take about as long as each other. Each time is the best of many, to leave out noise.
@@ -9,17 +9,27 @@ const most_slowdown = 4
 const tries = 25
 
 // One for each way that a move can be worked out.
-table Kind     | repeats: Int {
-  quiet_chip   | 2000
-  spark        | 500
-  small_heap   | 100
-  far_apart    | 50
-  folded_heap  | 10
-  broken_fold  | 5
-  guessed_heap | 1
-  heaps_apart  | 1
-  drained_heap | 1
-  added_chips  | 100
+table Kind       | repeats: Int {
+  quiet_chip     | 2000
+  spark          | 500
+  small_heap     | 100
+  far_apart      | 50
+  folded_heap    | 10
+  broken_fold    | 5
+  guessed_heap   | 1
+  heaps_apart    | 1
+  drained_heap   | 1
+  added_chips    | 100
+  watched_heap   | 50
+  cancelled_heap | 50
+  watched_add    | 50
+  cancelled_add  | 50
+}
+
+const one_toppling = Avalanche {
+  topplings: 1,
+  area: 1,
+  bounds: Bounds { left: 9, top: 9, right: 9, bottom: 9 },
 }
 
 // Makes a move, and any that it needs first, and takes them back.
@@ -38,7 +48,27 @@ fn play(edit board: Board, other: Board, kind: Kind) {
     :guessed_heap => board.drop(middle, middle, 32_768)
     :heaps_apart => board.drop_all(in_corners(last, 16_384))
     :drained_heap => board.drop(0, last, 1 << 26)
-    :added_chips => for _ in 0..2 { board.add(other) }
+    :added_chips => {
+      board.drop(9, 9, 3)
+      check(board.add(other) == one_toppling, "one cell topples")
+    }
+    :watched_heap | :cancelled_heap => {
+      board.watch_drop(middle, middle, 20)
+      board.advance(2)
+      board.drop_more(last, 0, 20)
+      board.advance(100)
+      if kind == :watched_heap { board.finish() } else { board.cancel() }
+    }
+    :watched_add | :cancelled_add => {
+      board.drop(9, 9, 3)
+      board.watch_add(other)
+      check(board.advance(9) == one_toppling, "one cell topples")
+      if kind == :watched_add {
+        check(board.finish().avalanche == one_toppling, "one cell topples")
+      } else {
+        board.cancel()
+      }
+    }
   }
 
   while board.undo() {}
