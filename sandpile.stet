@@ -70,6 +70,17 @@ pub type Board {
   claim identical(@pile.layout, @layout) and @twin == @layout
   claim every method { identical(@layout, old @layout) }
 
+  // They balance between a watched move's rounds too, which `check_totals` makes sure of.
+  claim if @watching is some(move) { move.is_balanced() }
+
+  // Only finishing lets a watched move change the cells, the totals or the moves to undo. So a
+  // cancelled one leaves no trace, whatever was called while it was watched.
+  claim every pub method except [finish] {
+    if old @watching is not none or @watching is not none {
+      identical(@now(), (old self).now()) and identical(@history, old @history)
+    }
+  }
+
 spec fn Board.now(self) -> Snapshot {
   Snapshot { grid: @pile.grid, added: @added, drained: @drained }
 }
@@ -175,6 +186,7 @@ pub fn Board.drop_all(edit self, drops: [Drop]) -> ignorable Avalanche fails Mov
   spec total = drops.sum(drop => drop.chips)
 
   claim if fails { identical(self, old self) } else { @follows(old self, total, result) }
+  claim if old @watching is not none { fails :being_watched }
   claim succeeds == (old @watching is none and can_drop(drops, @layout, old @added))
 
   @check_unwatched()

@@ -10,8 +10,17 @@ part of sandpile
 // `fallen` were dropped straight down drains.
 data Watching { progress: Progress, added: Int, drained: Int, fallen: Int = 0 }
 
+spec fn Watching.is_balanced(self) -> Bool { @progress.chips + @drained == @added }
+
+// Whether a move has just begun, and has added these chips to those of another board.
+spec fn Board.has_begun(self, before: Board, chips: Int) -> Bool {
+  @watching is some(move) and move.added == before.added + chips and move.progress.rounds == 0
+}
+
 // As after a plain move, the three totals are counted apart.
 fn Watching.check_totals(self) {
+  claim @is_balanced()
+
   if @progress.chips + @drained != @added { panic("an avalanche lost or made chips") }
 }
 
@@ -24,11 +33,32 @@ fn Watching.land(edit self, start: Start, drops: [Drop], added: Int, fallen: Int
 
 // Begins to watch `drop`. The chips land, and nothing topples yet.
 pub fn Board.watch_drop(edit self, x: Int, y: Int, chips: Int = 1) fails MoveProblem {
+  claim if fails { identical(self, old self) } else { @has_begun(old self, chips) }
+  claim if old @watching is not none {
+    fails :being_watched
+  } else if not @layout.has_cell(x, y) {
+    fails :off_board(x, y)
+  } else if chips < 0 {
+    fails :negative_chips
+  } else if old @added + chips > Int.max_value() {
+    fails :too_many_chips
+  } else if @layout.ground_at(x, y) == :wall {
+    fails :on_wall(x, y)
+  } else {
+    succeeds
+  }
+
   @watch_drop_all([Drop { x, y, chips }])
 }
 
 // Begins to watch `drop_all`.
 pub fn Board.watch_drop_all(edit self, drops: [Drop]) fails MoveProblem {
+  spec total = drops.sum(drop => drop.chips)
+
+  claim if fails { identical(self, old self) } else { @has_begun(old self, total) }
+  claim if old @watching is not none { fails :being_watched }
+  claim succeeds == (old @watching is none and can_drop(drops, @layout, old @added))
+
   @check_unwatched()
   (added, fallen, _) = check_drops(@layout, @added, drops)
   var watching = Watching { progress: @pile.begin(none), added: @added, drained: @drained }
@@ -38,12 +68,36 @@ pub fn Board.watch_drop_all(edit self, drops: [Drop]) fails MoveProblem {
 
 // Begins to watch `drop_everywhere`.
 pub fn Board.watch_drop_everywhere(edit self, chips: Int) fails MoveProblem {
+  spec total = chips * floor_count(old @layout)
+
+  claim if fails { identical(self, old self) } else { @has_begun(old self, total) }
+  claim if old @watching is not none {
+    fails :being_watched
+  } else if chips < 0 {
+    fails :negative_chips
+  } else if old @added + total > Int.max_value() {
+    fails :too_many_chips
+  } else {
+    succeeds
+  }
+
   added = @check_everywhere(chips)
   @watch_cover(:everywhere(chips), added)
 }
 
 // Begins to watch `add`. The other board is free to be played on.
 pub fn Board.watch_add(edit self, other: Board) fails MoveProblem {
+  claim if fails { identical(self, old self) } else { @has_begun(old self, other.chips()) }
+  claim if old @watching is not none {
+    fails :being_watched
+  } else if other.layout != @layout {
+    fails :different_layout
+  } else if old @added + other.chips() > Int.max_value() {
+    fails :too_many_chips
+  } else {
+    succeeds
+  }
+
   added = @check_add(other)
   @twin = other.layout
   @watch_cover(other.pile.as_cover(), added)
@@ -57,6 +111,17 @@ inline fn Board.watch_cover(edit self, take cover: Cover, added: Int) {
 
 // Drops more chips on a cell, as part of the watched move, even if that has settled.
 pub fn Board.drop_more(edit self, x: Int, y: Int, chips: Int = 1) fails MoveProblem {
+  claim if fails { identical(self, old self) }
+  claim if old @watching is some(before) {
+    succeeds == can_drop([Drop { x, y, chips }], @layout, before.added)
+      and (fails
+        or (@watching is some(move)
+          and move.added == before.added + chips
+          and move.progress.rounds == before.progress.rounds))
+  } else {
+    fails :not_watched
+  }
+
   edit watching = @watching else fail :not_watched
   drops = [Drop { x, y, chips }]
   (added, fallen, _) = check_drops(@layout, watching.added, drops)
@@ -66,6 +131,22 @@ pub fn Board.drop_more(edit self, x: Int, y: Int, chips: Int = 1) fails MoveProb
 // Runs this many rounds of the watched move, or fewer if it settles, and measures just those. In a
 // round, every floor cell topples once for each four chips that it began with, all at one moment.
 pub fn Board.advance(edit self, rounds: Int = 1) -> ignorable Avalanche fails MoveProblem {
+  claim if fails { identical(self, old self) }
+  claim if old @watching is none {
+    fails :not_watched
+  } else if rounds < 0 {
+    fails :negative_rounds
+  } else {
+    succeeds
+  }
+
+  claim if succeeds and old @watching is some(before) {
+    @watching is some(move)
+      and move.added == before.added
+      and move.drained == before.drained + result.drained
+      and move.progress.has_run(before.progress, rounds)
+  }
+
   edit watching = @watching else fail :not_watched
   if rounds < 0 { fail :negative_rounds }
   avalanche = watching.progress.advance(@pile.start(), rounds)
@@ -76,6 +157,12 @@ pub fn Board.advance(edit self, rounds: Int = 1) -> ignorable Avalanche fails Mo
 
 // Settles the rest of the watched move, without counting rounds. It's then one move to undo.
 pub fn Board.finish(edit self) -> ignorable FinishedMove fails MoveProblem {
+  claim if old @watching is some(move) {
+    succeeds and @watching is none and @follows(old self, move.added - old @added, result.avalanche)
+  } else {
+    fails :not_watched and identical(self, old self)
+  }
+
   var watching = @stop_watching()
   var tally: Frozen<Tally>? = none
   avalanche = @play(watching.added, watching.fallen, (edit pile) => {
@@ -89,6 +176,8 @@ pub fn Board.finish(edit self) -> ignorable FinishedMove fails MoveProblem {
 
 // Gives up the watched move, which leaves no trace.
 pub fn Board.cancel(edit self) fails MoveProblem {
+  claim @watching is none and if old @watching is none { fails :not_watched } else { succeeds }
+
   var watching = @stop_watching()
   @pile.cancel(edit watching.progress)
 }
@@ -112,10 +201,21 @@ pub type Watch {
   start: Start,
   progress: read Progress,
 }
+  claim @progress.chips + @drained == @added
 
 // The move that's being watched, if there is one. The board's own calls go on reading the settled
 // board from before it.
 pub fn Board.watched(self) -> Watch? {
+  claim if @watching is some(move) {
+    result is some(watch)
+      and watch.added == move.added
+      and watch.drained == move.drained
+      and watch.rounds == move.progress.rounds
+      and watch.is_settled == move.progress.is_settled()
+  } else {
+    result is none
+  }
+
   watching = try @watching
   Watch {
     rounds: watching.progress.rounds,
@@ -128,7 +228,11 @@ pub fn Board.watched(self) -> Watch? {
 }
 
 // How many chips are on the board now.
-pub fn Watch.chips(self) -> Int { @progress.chips }
+pub fn Watch.chips(self) -> Int {
+  claim result + @drained == @added
+
+  @progress.chips
+}
 
 // It may be far above 3. A wall, a drain or a place off the board has none.
 pub fn Watch.chips_at(self, x: Int, y: Int) -> Int {

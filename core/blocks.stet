@@ -29,11 +29,27 @@ pub spec fn Blocks.has(self, bit: Bit) -> Bool {
 
 // The chips of the 32 by 32 cells that start at any x and y.
 pub simd fn Blocks.block_from(self, x: Int, y: Int) -> Block {
+  claim every bit: Bit {
+    if 0 <= bit.x - x < side and 0 <= bit.y - y < side { block_has(result, x, y, bit) == @has(bit) }
+  }
+
   (column, row) = (x.floor_div(side), y.floor_div(side))
   var near = Grid.new(2 * side, 2 * side)
   near.flip(0, 0, @block(column, row))
   near.flip(1, 0, @block(column + 1, row))
   near.flip(0, 1, @block(column, row + 1))
   near.flip(1, 1, @block(column + 1, row + 1))
-  near.block_from(x.floor_mod(side), y.floor_mod(side))
+  block = near.block_from(x.floor_mod(side), y.floor_mod(side))
+  prove every bit: Bit {
+    if 0 <= bit.x - x < side and 0 <= bit.y - y < side { block_has(block, x, y, bit) == @has(bit) }
+  } by {
+    moved = Bit { ..bit, x: bit.x - column * side, y: bit.y - row * side }
+    prove block_has(block, x.floor_mod(side), y.floor_mod(side), moved) == near.has(moved)
+    prove near.has(moved) == @has(bit) by {
+      cases moved.x < side
+      cases moved.y < side
+    }
+  }
+
+  block
 }

@@ -62,6 +62,10 @@ pub fn Fold.corner(self, place: Place) -> (Int, Int) {
 
 // The tile that stands for a cell of the board, and the cell's x and y in it.
 pub inline fn Fold.find(self, x: Size, y: Size) -> (Place, Size, Size) {
+  claim @has_tile(result.0) and result.1 < side and result.2 < side
+  claim @source(result.0, Bit { x, y, is_twos: false })
+    == Bit { x: result.1, y: result.2, is_twos: false }
+
   across = max(x, @span_x - x) - @span_x.ceil_div(2)
   down = max(y, @span_y - y) - @span_y.ceil_div(2)
   (a, b) = if @has_diagonal and across / side > down / side {

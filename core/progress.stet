@@ -36,6 +36,8 @@ data Record { chips: Int, topplings: [List<Plane>; 2] = [[], []], has_changed: B
 
 // A move whose cover has landed, if it has one. It needs a clear field, which `end` gives back.
 pub simd fn Progress.new(start: Start, take field: Field, take cover: Cover? = none) -> Progress {
+  claim result.rounds == 0
+
   var progress = Progress { chips: start.grid.chips, field }
   if cover is some(chips) { progress.pour(start, chips.load()) }
   for slot in 1..progress.records.size {
@@ -106,8 +108,19 @@ inline fn Progress.recount(edit self, start: Start, slot: Size) -> Int {
   chips - replace(edit @records[slot].chips, chips)
 }
 
+// Whether this is an earlier one after this many more rounds, or after fewer if it has settled.
+pub spec fn Progress.has_run(self, earlier: Progress, rounds: Int) -> Bool {
+  made = @rounds - earlier.rounds
+  0 <= made <= rounds
+    and (made == rounds or @is_settled())
+    and (made == 0 or not earlier.is_settled())
+}
+
 // Runs this many rounds, or fewer if it settles, and measures them.
 pub simd fn Progress.advance(edit self, start: Start, rounds: Int) -> Avalanche {
+  require rounds >= 0
+  claim @has_run(old self, rounds)
+
   terrains = start.tiling.terrains
   var changed = List<Size>()
   for _ in 0..rounds {

@@ -233,3 +233,54 @@ spec fn Half.resting(self, spot: Spot) -> Int { spot.bit(@ones) + 2 * spot.bit(@
 spec fn carried(carries: [Plane; 3], spot: Spot) -> Int {
   spot.bit(carries[0]) + spot.bit(carries[1]) + spot.bit(carries[2])
 }
+
+// A tile as a watched move's wide round begins, with what's around it.
+spec data Round { tile: Tile, higher: List<[Plane; 2]>, inflow: WideInflow, terrain: Terrain }
+
+spec fn Round.width(self) -> Int {
+  WideInflow { north, south, west, east } = @inflow
+  max(max(2, @higher.size + 1), max(max(north.size, south.size), max(west.size, east.size)))
+}
+
+spec fn due_plane(tile: Tile, higher: [[Plane; 2]], color: Color, at: Int) -> Plane {
+  if at == 0 { tile[color].thrown } else { (higher.get(at - 1) else [blank, blank])[color] }
+}
+
+// How often a cell is due to topple, by the lowest planes.
+spec fn times_due(tile: Tile, higher: [[Plane; 2]], spot: Spot, width: Int) -> Int {
+  if width <= 0 { return 0 }
+  times_due(tile, higher, spot, width - 1)
+    + spot.weight(due_plane(tile, higher, spot.color(), width - 1), width - 1)
+}
+
+// One plane of what's due in the cells of a color, here and in the tiles around.
+spec fn Round.nearby(self, color: Color, at: Int) -> Nearby {
+  Nearby {
+    here: due_plane(@tile, @higher, color, at),
+    north: (@inflow.north.get(at) else no_outflow)[color][0],
+    south: (@inflow.south.get(at) else no_outflow)[color][0],
+    west: (@inflow.west.get(at) else no_outflow)[color][0],
+    east: (@inflow.east.get(at) else no_outflow)[color][0],
+  }
+}
+
+// How many chips land on a cell from the lowest planes, thrown by its neighbors or back from walls.
+spec fn Round.onto(self, spot: Spot, width: Int) -> Int {
+  if width <= 0 { return 0 }
+  (color, at) = (spot.color(), width - 1)
+  own = due_plane(@tile, @higher, color, at)
+  @onto(spot, at)
+    + (@nearby(1 - color, at).total(spot) + bounced(spot, own, @terrain[color])) * (1 << at)
+}
+
+// Whether this is a floor cell, and no chips come to it out of a wall.
+spec fn Round.is_valid_at(self, spot: Spot) -> Bool {
+  is_floor(@terrain, spot) and every at in 0..@width() {
+    @nearby(1 - spot.color(), at).avoids_walls(spot, @terrain[spot.color()])
+  }
+}
+
+// What `gather` is given for one color.
+spec fn Round.landing(self, throws: List<Throws>, color: Color) -> Landing {
+  Landing { throws, round: 0, color, inflow: @inflow, masks: @terrain[color], is_smooth: false }
+}

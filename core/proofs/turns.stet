@@ -182,3 +182,41 @@ pub proof fn real_terrain_is_valid(terrain: Terrain, layout: Layout, left: Int, 
     }
   }
 }
+
+// What `gather` lands in a turn's first round is what a watched round should, given these throws.
+proof fn lands_as_in_round(round: Round, landing: Landing, spot: Spot, width: Int) {
+  spec color = spot.color()
+
+  require not landing.is_smooth, landing.round == 0, landing.color == color
+  require landing.masks == round.terrain[color]
+  require every at in 0..width {
+    landing.nearby(at) == round.nearby(1 - color, at)
+      and throws_in(landing.throws, at)[color][0] == due_plane(round.tile, round.higher, color, at)
+  }
+
+  claim landing.onto(spot, width) == round.onto(spot, width)
+
+  if width > 0 {
+    lands_as_in_round(round, landing, spot, width - 1)
+    prove landing.nearby(width - 1) == round.nearby(1 - color, width - 1)
+  }
+}
+
+proof fn is_due_as_thrown(
+  landing: Landing,
+  throws: [Throws],
+  tile: Tile,
+  higher: [[Plane; 2]],
+  spot: Spot,
+  width: Int,
+) {
+  require every at in 0..width {
+    landing.made(throws, at) == due_plane(tile, higher, spot.color(), at)
+  }
+
+  claim landing.thrown_from(spot, throws, width) == times_due(tile, higher, spot, width)
+
+  if width > 0 {
+    is_due_as_thrown(landing, throws, tile, higher, spot, width - 1)
+  }
+}
