@@ -45,10 +45,6 @@ pub simd fn Blocks.block_from(self, x: Int, y: Int) -> Block {
   } by {
     moved = Bit { ..bit, x: bit.x - column * side, y: bit.y - row * side }
     prove block_has(block, x.floor_mod(side), y.floor_mod(side), moved) == near.has(moved)
-    prove near.has(moved) == @has(bit) by {
-      cases moved.x < side
-      cases moved.y < side
-    }
   }
 
   block

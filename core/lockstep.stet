@@ -124,7 +124,6 @@ inline fn keep_due(edit tile: Tile, edit higher: List<[Plane; 2]>, planes: [Thro
   var width = planes.size
   while width > 1
       and lanes.is_blank(lanes.either(planes[width - 1][0][1], planes[width - 1][1][1])) {
-    invariant 1 <= width <= planes.size
     invariant every at in width..planes.size {
       planes[at][0][1] == blank and planes[at][1][1] == blank
     }
