@@ -31,8 +31,42 @@ fn main() {
   _ = board.undo() and board.undo()
   Console.print("After two undos, the board is full again:\n{board.drawing()}")
 
+  watch_a_heap()
+
   _ = Layout.parse("o.#.", :wall) catch problem {
     Console.print("A board with a sealed corner is refused: {problem}")
     return
   }
+}
+
+// A game would advance once for each frame, and draw the chips in between.
+fn watch_a_heap() {
+  var board = Board.new(Layout.rectangle(5, 5))
+  board.watch_drop(2, 2, 16)
+  while board.watched() is some(watch) and not watch.is_settled {
+    Console.print("A heap, after {watch.rounds.with_noun("round", "rounds")}:")
+    print_cells((x, y) => watch.chips_at(x, y))
+    board.advance()
+  }
+
+  board.drop_more(2, 1, 3)
+  finished = board.finish()
+  Console.print(
+    "Three more chips join it, and its cells topple {finished.avalanche.topplings} times:"
+  )
+  print_cells((x, y) => finished.topplings_at(x, y))
+
+  before = board
+  board.watch_drop_everywhere(1000)
+  board.advance(10)
+  board.cancel()
+  Console.print("A move that's cancelled leaves no trace: {board.has_same_pattern(before)}\n")
+}
+
+fn print_cells(number_at: fn(Int, Int) -> i128) {
+  for y in 0..5 {
+    Console.print(List.filled_by(5, x => "{number_at(x, y)}".pad_start(3)).join(""))
+  }
+
+  Console.print("")
 }

@@ -7,5 +7,8 @@ test "the tour runs to its end" {
   expect code == 0
   expect printed.contains("Adding it changes nothing: true\n")
   expect printed.contains("full again:\n333333333\n333###333\n3333o3333\n333333333\n")
+  expect printed.contains("after 1 round:\n  0  0  0  0  0\n  0  0  4  0  0\n  0  4  0  4  0\n")
+  expect printed.contains("10 times:\n  0  0  0  0  0\n  0  0  2  0  0\n  0  1  5  1  0\n")
+  expect printed.contains("leaves no trace: true\n")
   expect printed.ends_with("chips at (3, 0) could never reach a drain\n")
 }
