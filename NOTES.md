@@ -1,7 +1,8 @@
 # Notes
 
 ## Open questions about the spec
-None.
+- **Should the undo limit be changeable while a move is watched?** It's refused, since a lower one
+  would forget moves that a cancel has to leave. The other choice is to let it forget them.
 
 ## Rules that must always hold
 1. The settled board is the same in whatever order cells topple, and so is the avalanche's size.
@@ -28,14 +29,12 @@ None.
 
 ## Other rules
 - A cell beside a wall still topples at four, and the chip that it throws at the wall bounces back.
-- In a round, each floor cell topples once for each whole four chips that it held when the round
-  began, all at the same moment. Only rounds in which something toppled count.
+- In a round, all cells topple at the same moment, so chips that arrive or bounce back wait for the
+  next. Only rounds in which something toppled count. A negative number of rounds is refused.
 - Chips that a watched move drops on a drain are drained at once. They're in the measures of the
   whole move, and not in those of any advance.
 - While a move is watched, `:being_watched` comes before any other reason to refuse a move. With
   none watched, `:not_watched` comes before any other reason to refuse an advance or more chips.
-- The undo limit can't be changed while a move is watched, since a cancel has to leave the moves
-  that could be undone before it.
 - Adding a board that's being watched adds the chips that it had before that move began.
 - A watched `add` has the chips that the other board held when it began, whatever happens to that.
 - A copy of a board that's being watched has a watched move of its own.
