@@ -117,7 +117,29 @@ fn room(size: Int) -> Layout {
   })
 }
 
+// Its floor is the same few tiles, however large it is.
+fn island(size: Int) -> Layout {
+  Layout.new(size, size, :drain, (x, y) => if x < 150 and y < 150 { :floor } else { :drain })
+}
+
+// Nothing topples when the identity is added to an empty board.
+fn time_of_identity(layout: Layout) -> Duration {
+  var board = Board.new(layout), best = 1h
+  identity = Board.identity(layout)
+  for _ in 0..tries {
+    start = Clock.monotonic()
+    board.add(identity)
+    best = min(best, Clock.monotonic() - start)
+    _ = board.undo()
+  }
+
+  best
+}
+
 fn main() {
   compare("A rectangle", 65_536, size => Layout.rectangle(size, size))
   compare("A room", 8192, size => room(size))
+  (on_small, on_huge) = (time_of_identity(island(512)), time_of_identity(island(4096)))
+  Console.print("An island's identity: {on_small} if it's small, and {on_huge} if it's huge")
+  check(on_huge < on_small * most_slowdown, "a small add costs only the tiles that it reaches")
 }

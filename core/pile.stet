@@ -176,7 +176,10 @@ const topplings_per_look = 1000
 // Whether adding the identity sets off the avalanche that it remembers, if that's worth finding
 // out.
 fn Pile.can_skip(self, avalanche: Avalanche) -> Bool {
-  avalanche.topplings >= @grid.columns * @grid.rows * topplings_per_look and @is_recurring()
+  // It drains its own chips. A pile with under half as many seldom recurs, and may topple little.
+  @grid.chips >= avalanche.drained / 2
+    and avalanche.topplings >= @grid.columns * @grid.rows * topplings_per_look
+    and @is_recurring()
 }
 
 fn Pile.apply(edit self, take outcome: Outcome) -> (Avalanche, Undo) {
