@@ -1,15 +1,16 @@
 # Notes
 
 ## Open questions about the spec
-- **Should the undo limit be changeable while a move is watched?** It's refused, since a lower one
-  would forget moves that a cancel has to leave. The other choice is to let it forget them.
+- **Should a change of ground be allowed to cut floor off from every drain?** The ticket lets any
+  cell take any ground, but rule 3 outranks it, since chips there would topple for ever. So such a
+  change is refused, and a game that moves its only drain has to dig the new one first.
 
 ## Rules that must always hold
 1. The settled board is the same in whatever order cells topple, and so is the avalanche's size.
 2. Chips on the board plus chips drained equal chips added.
-3. A board with a region that can't reach a drain is refused before play, and no other is refused
-   for its shape.
-4. Undo puts back exactly the board and the totals that there were before the move.
+3. A board with a region that can't reach a drain is refused before play, and so is a change of
+   ground that would leave one. No other is refused for its shape.
+4. Undo puts back exactly the ground, the chips and the totals that there were before the move.
 5. Adding the identity leaves every recurring board unchanged.
 6. A move that's refused changes nothing.
 7. Billions of topplings finish. A drop or an added board with a small avalanche costs only the
@@ -26,6 +27,10 @@
     half-settled pattern for a settled one.
 14. A round costs only the tiles where chips are moving, and finishing a big move takes about as
     long as making it plainly.
+15. After a change of ground, a board plays just as one would that was drawn with that ground and
+    given the same chips.
+16. A change of ground changes only its own board. Its copies, and other boards that were made from
+    the same layout, keep their ground.
 
 ## Other rules
 - A cell beside a wall still topples at four, and the chip that it throws at the wall bounces back.
@@ -35,6 +40,7 @@
   whole move, and not in those of any advance.
 - While a move is watched, `:being_watched` comes before any other reason to refuse a move. With
   none watched, `:not_watched` comes before any other reason to refuse an advance or more chips.
+- The undo limit can't be changed while a move is watched.
 - Adding a board that's being watched adds the chips that it had before that move began.
 - A watched `add` has the chips that the other board held when it began, whatever happens to that.
 - A copy of a board that's being watched has a watched move of its own.
@@ -43,11 +49,17 @@
   `drop_all`.
 - If a drop has several faults, it's refused for the first of these: off the board, negative chips,
   too many chips, on a wall.
+- A change of ground is one move, and topples nothing. The chips of a floor cell that becomes a
+  drain or a wall count as drained, and a cell that becomes floor has none.
+- Giving a cell the ground that it has leaves its chips alone, and is still a move to undo.
+- A change of ground off the board is refused, even to the ground that the edge already has.
 - The chips ever added to a board must fit in an Int. A move that would pass that is refused.
 - Adding a board adds the chips that are on it now, and not those that it has drained.
 - Layouts are the same only if their size, edge and cells all are, even where walls hide the edge.
+  It doesn't matter whether they were drawn that way or changed to it.
 - A move that adds no chips is still a move to undo. A refused one isn't.
 - The identity starts with its own chips as added, none drained, and nothing to undo.
 - `chips_at` is 0 on a wall, on a drain and off the board.
 - A layout with no floor is allowed. Its one board is recurring.
-- `:no_way_out` names the first trapped cell in reading order.
+- `:no_way_out` names the first trapped cell in reading order, which needn't be the one that a change
+  of ground was for.
