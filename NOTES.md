@@ -61,5 +61,4 @@
 - The identity starts with its own chips as added, none drained, and nothing to undo.
 - `chips_at` is 0 on a wall, on a drain and off the board.
 - A layout with no floor is allowed. Its one board is recurring.
-- `:no_way_out` names the first trapped cell in reading order, which needn't be the one that a change
-  of ground was for.
+- `:no_way_out` and `:would_trap` name the first trapped cell in reading order.

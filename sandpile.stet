@@ -8,7 +8,7 @@ part watching
 import ./core/avalanche
 import ./core/grid { Grid }
 import ./core/history { History, PastMove, Snapshot, latest }
-import ./core/layout { floor_count }
+import ./core/layout { floor_count, with_ground }
 import ./core/move { Start }
 import ./core/pile { Pile, Undo }
 import ./core/plan
@@ -33,6 +33,7 @@ pub type MoveProblem =
   | being_watched   // A watched move has to be finished or cancelled first.
   | not_watched     // The call is for a watched move, and there's none.
   | negative_rounds
+  | would_trap(Int, Int)  // With that ground, chips at this x and y could never reach a drain.
 
 MoveProblem is Shown {
   fn text(self) -> Text {
@@ -45,6 +46,7 @@ MoveProblem is Shown {
       :being_watched => "the watched move has to be finished or cancelled first"
       :not_watched => "no move is being watched"
       :negative_rounds => "a number of rounds can't be negative"
+      :would_trap(x, y) => "chips at ({x}, {y}) could no longer reach a drain"
     }
   }
 }
@@ -68,7 +70,7 @@ pub type Board {
   claim @pile.grid.chips + @drained == @added
   claim @history.ends_with(@pile.grid)
   claim identical(@pile.layout, @layout) and @twin == @layout
-  claim every method { identical(@layout, old @layout) }
+  claim every pub method except [set_ground, undo] { identical(@layout, old @layout) }
 
   // They balance between a watched move's rounds too, which `check_totals` makes sure of.
   claim if @watching is some(move) { move.is_balanced() }
@@ -287,6 +289,26 @@ fn Board.check_add(self, other: Board) -> Int fails MoveProblem {
   @added.checked_add(other.chips()) else fail :too_many_chips
 }
 
+// Makes one cell floor, a drain or a wall, as one move. If that's a change, any chips that it held
+// count as drained, and it takes as long as making the layout and the board anew.
+pub fn Board.set_ground(edit self, x: Int, y: Int, ground: Ground) -> ignorable Avalanche
+    fails MoveProblem {
+  @check_unwatched()
+  if not @layout.has_cell(x, y) { fail :off_board(x, y) }
+  if @layout.ground_at(x, y) == ground {
+    return @play(@added, 0, (edit _) => (Avalanche {}, Undo.nothing()))
+  }
+
+  changed = with_ground(@layout, x, y, ground) catch problem {
+    :no_way_out(a, b) = problem else panic("a board's own size is good")
+    fail :would_trap(a, b)
+  }
+
+  avalanche = @play(@added, 0, (edit pile) => pile.change_ground(changed, x, y))
+  (@layout, @twin) = (@pile.layout, @pile.layout)
+  avalanche
+}
+
 // Makes a move that brings the chips added up to `added`, of which `fallen` go straight down
 // drains.
 inline fn Board.play(
@@ -314,7 +336,8 @@ inline fn Board.play(
   avalanche
 }
 
-// Takes back the last move and its whole avalanche. Returns false if there's none to take back.
+// Takes back the last move, with its whole avalanche or its change of ground. Returns false if
+// there's none to take back.
 pub fn Board.undo(edit self) -> Bool fails MoveProblem {
   claim if old @watching is none { succeeds } else { fails :being_watched }
 
@@ -329,6 +352,7 @@ pub fn Board.undo(edit self) -> Bool fails MoveProblem {
   @check_unwatched()
   last = @history.pop() else return false
   @pile.restore(last.undo, last.before)
+  if last.undo is :ground(_) { (@layout, @twin) = (@pile.layout, @pile.layout) }
   @added = last.added
   @drained = last.drained
   true

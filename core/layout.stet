@@ -200,6 +200,17 @@ pub fn Layout.parse(drawing: Str, edge: Edge = :drain) -> Layout fails LayoutPro
   draft.finish()
 }
 
+// A layout that's like another but for one cell. It's drawn anew, so it equals any other that has
+// the same ground, even a plain rectangle. It isn't a method, since callers could then name it.
+pub fn with_ground(layout: Layout, x: Int, y: Int, ground: Ground) -> Layout fails LayoutProblem {
+  require layout.has_cell(x, y)
+
+  edge: Edge = if layout.ground_at(-1, -1) == :wall { :wall } else { :drain }
+  Layout.new(layout.width, layout.height, edge, (a, b) => {
+    if a == x and b == y { ground } else { layout.ground_at(a, b) }
+  })
+}
+
 table ground_of(mark: u8) -> Ground? {
   '.'  => :floor
   'o'  => :drain

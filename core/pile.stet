@@ -16,6 +16,13 @@ import ./terrain { Tiling }
 pub type Undo =
   | one_chip(Size, Size)  // It landed at this x and y, and nothing toppled.
   | flips(Patch)
+  | ground(Box<OldGround>)
+
+// The ground from before a cell's was changed, and the chips that the cell had.
+pub data OldGround { layout: Layout, tiling: Frozen<Tiling>, x: Size, y: Size, chips: Int }
+
+// For a move that changed no cell.
+pub fn Undo.nothing() -> Undo { :flips(Patch { changes: [], fold: none }) }
 
 // Whether this is what it takes to get from one grid back to another.
 pub spec fn Undo.leads_back(self, after: Grid, before: Grid) -> Bool {
@@ -24,6 +31,7 @@ pub spec fn Undo.leads_back(self, after: Grid, before: Grid) -> Bool {
       (bit.x == x and bit.y == y) or after.has(bit) == before.has(bit)
     }
     :flips(patch) => every bit: Bit { after.has(bit) == (before.has(bit) != patch.flips(bit)) }
+    :ground(_) => true
   }
 }
 
@@ -157,7 +165,7 @@ pub fn Pile.add(edit self, other: Pile) -> (Avalanche, Undo) {
   claim identical(@layout, old @layout) and result.1.leads_back(@grid, old @grid)
 
   if other.as_identity is some(known) and @can_skip(known.avalanche) {
-    return (known.avalanche, :flips(Patch { changes: [], fold: none }))
+    return (known.avalanche, Undo.nothing())
   }
 
   @settle(:board(Addend {
@@ -190,6 +198,22 @@ fn Pile.apply(edit self, take outcome: Outcome) -> (Avalanche, Undo) {
   (outcome.avalanche, :flips(outcome.patch))
 }
 
+// Moves onto a layout that has other ground at x and y, and only there. That cell's chips drain.
+pub fn Pile.change_ground(edit self, take layout: Layout, x: Size, y: Size) -> (Avalanche, Undo) {
+  chips = @grid.chips_at(x, y)
+  before = OldGround { layout: @layout, tiling: @tiling, x, y, chips }
+  @as_identity = none
+  @tiling = Frozen.of(Tiling.new(layout))
+  @layout = layout
+  @set_chips(x, y, 0)
+  (Avalanche { drained: chips }, :ground(Box.of(before)))
+}
+
+fn Pile.set_chips(edit self, x: Size, y: Size, chips: Int) {
+  @grid.set(x, y, chips)
+  @occupied.update(@grid, Place.of(x, y))
+}
+
 // Begins a watched move. That has the pile's field, so no other can be made until it has ended.
 pub fn Pile.begin(edit self, take cover: Cover?) -> Progress {
   field = replace(edit @field, Field.new(0, 0))
@@ -202,7 +226,7 @@ pub fn Pile.cancel(edit self, edit progress: Progress) { @field = progress.end()
 pub fn Pile.finish(edit self, edit progress: Progress) -> (Avalanche, Undo, Frozen<Tally>) {
   if progress.only_identity() is some(known) and @can_skip(known.avalanche) {
     @field = progress.end()
-    return (known.avalanche, :flips(Patch { changes: [], fold: none }), known.tally)
+    return (known.avalanche, Undo.nothing(), known.tally)
   }
 
   var outcome = progress.replay(@start())
@@ -228,6 +252,10 @@ pub fn Pile.restore(edit self, undo: Undo, before: ProofOnly<Grid>) {
     :flips(patch) => {
       patch.flip(edit @grid)
       patch.relist(@grid, edit @occupied)
+    }
+    :ground(past) => {
+      (@layout, @tiling) = (past.layout, past.tiling)
+      @set_chips(past.x, past.y, past.chips)
     }
   }
 

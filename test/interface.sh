@@ -10,7 +10,7 @@ Avalanche Bounds Drop Edge Ground LayoutProblem MoveProblem
 Layout Layout.rectangle Layout.new Layout.parse Layout.has_cell Layout.ground_at
 Board Board.new Board.identity
 Board.is_recurring Board.chips Board.chips_at Board.drawing Board.has_same_pattern
-Board.drop Board.drop_all Board.drop_everywhere Board.add
+Board.drop Board.drop_all Board.drop_everywhere Board.add Board.set_ground
 Board.undo Board.undo_count Board.set_undo_limit
 Board.watch_drop Board.watch_drop_all Board.watch_drop_everywhere Board.watch_add
 Board.advance Board.drop_more Board.finish Board.cancel Board.watched

@@ -1,6 +1,6 @@
 import random
-import sandpile { Avalanche, Board, Bounds, Drop, Layout, Watch }
-import ./model { Model, drops_by_cell, expect_same }
+import sandpile { Avalanche, Board, Drop, Layout, Watch }
+import ./model { Model, drops_by_cell, expect_same, measures }
 import ./rounds { Rounds }
 import ./worlds { World }
 
@@ -24,11 +24,6 @@ fn chips_of(board: Board) -> Text {
 fn totals_of(board: Board) -> (Int, Int, Int) {
   watch = board.watched() else return (board.chips(), board.drained, board.added)
   (watch.chips(), watch.drained, watch.added)
-}
-
-fn measures(topplings: i128, area: Int, drained: Int, sides: (Int, Int, Int, Int)) -> Avalanche {
-  (left, top, right, bottom) = sides
-  Avalanche { topplings, area, drained, bounds: Bounds { left, top, right, bottom } }
 }
 
 fn full_board(size: Int) -> Board {
@@ -199,6 +194,9 @@ test "no other move or undo is made while one is watched, even once it has settl
   expect board.drop_all([]) fails :being_watched
   expect board.drop_everywhere(1) fails :being_watched
   expect board.add(other) fails :being_watched
+  expect board.set_ground(9, 9, :wall) fails :being_watched
+  expect board.set_ground(1, 1, :wall) fails :being_watched
+  expect board.set_ground(1, 1, :floor) fails :being_watched
   expect board.undo() fails :being_watched
   expect board.set_undo_limit(0) fails :being_watched
   expect board.watch_drop(0, 0) fails :being_watched
