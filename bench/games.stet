@@ -1,6 +1,6 @@
 // Plays generated games beside the plain version, on boards that are large enough to be folded and
-// guessed. Most are symmetric, or are so but for one flaw. Its arguments are the first seed and how
-// many to try.
+// guessed. Most are symmetric, or are so but for one flaw. Its arguments are the first seed, how
+// many to try, and `building` for games in which the ground changes.
 
 import random { Rng }
 import sandpile { Board, Drop, Edge, Ground, Layout }
@@ -271,10 +271,62 @@ fn play_watching(seed: Int) {
   }
 }
 
+// Changes one cell's ground, or that of its mirror images too, so that the board may still fold.
+fn World.build(edit self, edit rng: Rng, edit board: Board, edit model: Plain) {
+  (width, height, Symmetry { span_x, span_y, .. }) = (@layout.width, @layout.height, @symmetry)
+  (x, y) = (any_line(edit rng, width, span_x), any_line(edit rng, height, span_y))
+  images = [(x, y), (span_x - x, y), (x, span_y - y), (span_x - x, span_y - y)]
+  ground = Ground.all[rng.below(3)]
+  edge = if @layout.ground_at(-1, 0) == :drain { Edge.drain } else { :wall }
+  for cell in images.first_items([1, 4][rng.below(2)]) {
+    if not @layout.has_cell(cell.0, cell.1) { continue }
+    drawn = Layout.new(width, height, edge, (a, b) => {
+      if (a, b) == cell { ground } else { @layout.ground_at(a, b) }
+    }) catch :no_way_out(a, b) {
+      _ = board.set_ground(cell.0, cell.1, ground) catch :would_trap(found_a, found_b) {
+        check((found_a, found_b) == (a, b), "the first trapped cell is named")
+        continue
+      }
+
+      panic("a change that leaves a trap was made")
+    }
+
+    check(board.set_ground(cell.0, cell.1, ground) == model.redraw(drawn), "a change matches")
+    @layout = drawn
+  }
+
+  model.check_same(board)
+}
+
+fn play_building(seed: Int) {
+  var rng = random.new(seed)
+  var world = World.new(edit rng)
+  var board = Board.new(world.layout), model = Plain.of(board), past = List<(Size, Plain)>()
+  for _ in 0..3 {
+    step = Step.all[rng.below(Step.all.size)]
+    Log.line("seed {seed}: a change of ground, and {step}")
+    past.push((board.undo_count(), model))
+    world.build(edit rng, edit board, edit model)
+    world.take_step(step, edit rng, edit board, edit model)
+    if rng.below(3) == 0 {
+      model = take_back(edit board, edit past)
+      world.layout = board.layout
+    }
+  }
+
+  while not past.is_empty() { _ = take_back(edit board, edit past) }
+}
+
 fn main() {
-  [first, count] = Env.args().filter_map(arg => arg.to_int()) else panic("usage: games FIRST COUNT")
+  [first, count] =
+    Env.args().filter_map(arg => arg.to_int()) else panic("usage: games FIRST COUNT [building]")
+  is_building = Env.args().any(arg => arg == "building")
   for seed in first..first + count {
-    play(seed)
-    play_watching(seed)
+    if is_building {
+      play_building(seed)
+    } else {
+      play(seed)
+      play_watching(seed)
+    }
   }
 }

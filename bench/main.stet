@@ -138,6 +138,22 @@ fn skips_quiet_tiles() {
   check(not board.is_recurring(), "an empty board isn't recurring")
 }
 
+// The wall is where four tiles meet, and the heap beside it reaches them all.
+fn builds_a_wall() {
+  layout = Layout.rectangle(8192, 8192)
+  var board = Board.new(layout)
+  board.drop(4096, 4096, 3)
+  check(board.set_ground(4096, 4096, :wall).drained == 3, "the cell's chips drain")
+  var drawn = Board.new(Layout.new(8192, 8192, :drain, (x, y) => {
+    if x == 4096 and y == 4096 { :wall } else { :floor }
+  }))
+
+  check(board.drop(4095, 4096, 5000) == drawn.drop(4095, 4096, 5000), "it plays as if drawn")
+  check(board.has_same_pattern(drawn), "the cells match")
+  check(board.undo() and board.undo() and board.layout == layout, "undo takes the wall away")
+  check(board.chips_at(4096, 4096) == 3 and board.drained == 0, "undo puts the chips back")
+}
+
 fn main() {
   timed(
     "400 by 200 with an open edge, beside the plain version",
@@ -155,4 +171,5 @@ fn main() {
   timed("2^20 chips on one cell", () => settles_billions())
   timed("the 512 by 512 identity", () => finds_identity())
   timed("100,000 small moves on a billion cells", () => skips_quiet_tiles())
+  timed("a new wall among 67 million cells", () => builds_a_wall())
 }

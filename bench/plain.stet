@@ -68,6 +68,18 @@ pub fn Plain.land(edit self, drops: [Drop]) {
   }
 }
 
+// Moves onto other ground. The chips of any cell that's no longer floor are drained.
+pub fn Plain.redraw(edit self, layout: Layout) -> Avalanche {
+  var drained = 0
+  for at, is_floor in each_cell(layout, (x, y) => Int(layout.ground_at(x, y) == :floor)) {
+    if is_floor == 0 { drained += replace(edit @cells[at], 0) }
+  }
+
+  @layout = layout
+  @drained += drained
+  Avalanche { drained }
+}
+
 // Each sweep is a round.
 pub fn Plain.advance(edit self, rounds: Int) -> Avalanche {
   var avalanche = Avalanche {}
@@ -131,6 +143,7 @@ simd fn throw(edit cells: [u32], times: [u32], walls: [u32], is_floor: [u32], st
 }
 
 pub fn Plain.check_same(self, board: Board) {
+  check(board.layout == @layout, "the ground matches")
   check(Plain.of(board).cells == @cells, "the cells match")
   check(board.added == @added and board.drained == @drained, "the totals match")
   check(board.chips() == @cells.sum(chips => Int(chips)), "the chips on the board are counted")

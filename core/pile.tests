@@ -78,6 +78,16 @@ test "just the tiles that hold chips are listed, after any moves and undos" (see
   }
 }
 
+test "a tile whose last chip is walled up leaves the list, until that's undone" {
+  var pile = Pile.new(Layout.rectangle(40, 3))
+  _ = pile.settle(:drops([Drop { x: 35, y: 1, chips: 2 }]))
+  before: ProofOnly<Grid> = proof_only(pile.grid)
+  (_, undo) = pile.change_ground(layout.with_ground(pile.layout, 35, 1, :wall), 35, 1)
+  pile.expect_tiles_are_listed()
+  pile.restore(undo, before)
+  pile.expect_tiles_are_listed()
+}
+
 test "the identity's tiles are listed, whether it's guessed or not" {
   Pile.identity(Layout.rectangle(70, each(3, 40))).expect_tiles_are_listed()
 }

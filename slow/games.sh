@@ -4,3 +4,5 @@
 set -e
 test/games.sh 1000 600
 test/games.sh 2000 600 --no-avx512
+test/games.sh 3000 300 "" building
+test/games.sh 4000 300 --no-avx512 building

@@ -1,5 +1,7 @@
+import random { Rng }
 import sandpile { Avalanche, Board, Ground, Layout }
-import ./model { drops_by_cell, measures }
+import ./model { Model, drops_by_cell, expect_same, measures }
+import ./worlds { World }
 
 fn filled(layout: Layout, chips: Int) -> Board {
   var board = Board.new(layout)
@@ -128,4 +130,70 @@ test "a change counts toward the undo limit, and stays once it's forgotten" {
   board.set_ground(2, 0, :drain)
   expect board.undo() and not board.undo()
   expect rows_of(board) == "#11" and totals_of(board) == (2, 1, 3)
+}
+
+// Changes a cell of the world's patch on both. Returns false if that's refused.
+fn change_both(edit board: Board, edit model: Model, world: World, edit rng: Rng) -> Bool {
+  x = world.left + rng.below(world.layout.width - world.left)
+  y = world.top + rng.below(world.layout.height - world.top)
+  ground = Ground.all[rng.below(3)]
+  expected = model.set_ground(x, y, ground) catch :no_way_out(a, b) {
+    expect board.set_ground(x, y, ground) fails :would_trap(a, b)
+    return false
+  }
+
+  expect board.set_ground(x, y, ground) == expected
+  true
+}
+
+// Makes a move of any other kind on both.
+fn play_both(edit board: Board, edit model: Model, world: World, edit rng: Rng) {
+  var drops = World { ..world, layout: model.layout }.drops(edit rng, 7)
+  avalanche = match rng.below(4) {
+    0 => board.drop_all(drops)
+    1 => {
+      board.watch_drop_all(drops)
+      board.advance(3)
+      board.finish().avalanche
+    }
+    2 => {
+      drops = drops_by_cell(model.layout, (_, _) => 2)
+      board.drop_everywhere(2)
+    }
+    else => {
+      drops = drops_by_cell(model.layout, (x, y) => board.chips_at(x, y))
+      board.add(board)
+    }
+  }
+
+  expect avalanche == model.drop_all(drops, rng.below(1000))
+}
+
+test "any mix of changes, moves and undos matches a stack of models" (seed: u32) {
+  set_time_limit(120s)
+  var rng = random.new(seed)
+  world = World.new(edit rng)
+  var board = Board.new(world.layout), model = Model.new(world.layout), past = List<Model>()
+  for _ in 0..12 {
+    before = model
+    match rng.below(5) {
+      0 => {
+        expect board.undo() == not past.is_empty()
+        if past.pop() is some(earlier) { model = earlier }
+      }
+      1 | 2 => if change_both(edit board, edit model, world, edit rng) { past.push(before) }
+      else => {
+        play_both(edit board, edit model, world, edit rng)
+        past.push(before)
+      }
+    }
+
+    expect_same(board, model)
+    expect board.undo_count() == past.size
+  }
+
+  while past.pop() is some(earlier) {
+    expect board.undo()
+    expect_same(board, earlier)
+  }
 }

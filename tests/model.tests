@@ -2,7 +2,7 @@
 // cell at a time, in an order that a seed picks.
 
 import random
-import sandpile { Avalanche, Board, Bounds, Drop, Layout }
+import sandpile { Avalanche, Board, Bounds, Drop, Edge, Ground, Layout }
 
 pub data Model { layout: Layout, cells: List<Int>, added: Int = 0, drained: Int = 0 }
 
@@ -38,6 +38,19 @@ pub fn Model.drop_all(edit self, drops: [Drop], seed: Int) -> Avalanche {
   avalanche.bounds = bounds_of(toppled.keys())
   @drained += avalanche.drained
   avalanche
+}
+
+// It fails, and changes nothing, if no board could be drawn with that ground.
+pub fn Model.set_ground(edit self, x: Int, y: Int, ground: Ground) -> Avalanche {
+  width = @layout.width
+  var cells = List.filled_by(@cells.size, at => @layout.ground_at(at % width, at / width))
+  cells[y * width + x] = ground
+  edge = if @layout.ground_at(-1, 0) == :drain { Edge.drain } else { :wall }
+  @layout = Layout.new(width, @layout.height, edge, (a, b) => cells[b * width + a])
+
+  drained = if ground == :floor { 0 } else { replace(edit @cells[y * width + x], 0) }
+  @drained += drained
+  Avalanche { drained }
 }
 
 pub fn bounds_of(cells: [(Int, Int)]) -> Bounds? {
@@ -92,7 +105,7 @@ pub fn cells_of(board: Board) -> List<Int> {
 
 pub fn expect_same(board: Board, model: Model) {
   cells = cells_of(board)
-  expect cells == model.cells
+  expect board.layout == model.layout and cells == model.cells
   expect board.added == model.added and board.drained == model.drained
   expect cells.sum() == board.chips() and board.chips() + board.drained == board.added
 }
