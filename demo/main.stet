@@ -31,12 +31,30 @@ fn main() {
   _ = board.undo() and board.undo()
   Console.print("After two undos, the board is full again:\n{board.drawing()}")
 
+  rebuild_the_room(edit board)
   watch_a_heap()
 
   _ = Layout.parse("o.#.", :wall) catch problem {
     Console.print("A board with a sealed corner is refused: {problem}")
     return
   }
+}
+
+fn rebuild_the_room(edit board: Board) {
+  _ = board.set_ground(4, 2, :wall) catch problem {
+    Console.print("The only drain can't be plugged: {problem}")
+  }
+
+  dug = board.set_ground(8, 3, :drain)
+  board.set_ground(4, 2, :wall)
+  board.set_ground(4, 1, :floor)
+  Console.print(
+    "A new drain takes {dug.drained} chips. Then the old one is plugged, and a wall comes down:"
+  )
+  Console.print(board.drawing())
+
+  for _ in 0..3 { _ = board.undo() }
+  Console.print("Undo brings back the old ground, and its chips:\n{board.drawing()}")
 }
 
 // A game would advance once for each frame, and draw the chips in between.
