@@ -6,11 +6,10 @@ pub module
 part watching
 
 import ./core/avalanche
-import ./core/grid { Grid }
 import ./core/history { History, PastMove, Snapshot, latest }
-import ./core/layout { floor_count, with_ground }
+import ./core/layout { floor_count, is_changed, with_ground, would_cut_off }
 import ./core/move { Start }
-import ./core/pile { Pile, Undo }
+import ./core/pile { Pile, Position, Undo, agree_but_for }
 import ./core/plan
 import ./core/progress { Cover, Progress }
 import ./core/tally { Tally }
@@ -68,7 +67,7 @@ pub type Board {
   // Chips on the board plus chips drained equal chips added. After a move, that's only known
   // because `play` checks it.
   claim @pile.grid.chips + @drained == @added
-  claim @history.ends_with(@pile.grid)
+  claim @history.ends_with(@pile.position())
   claim identical(@pile.layout, @layout) and @twin == @layout
   claim every pub method except [set_ground, undo] { identical(@layout, old @layout) }
 
@@ -84,7 +83,7 @@ pub type Board {
   }
 
 spec fn Board.now(self) -> Snapshot {
-  Snapshot { grid: @pile.grid, added: @added, drained: @drained }
+  Snapshot { position: @pile.position(), added: @added, drained: @drained }
 }
 
 // Whether this is another board after a move that added these chips, and set off this avalanche.
@@ -293,6 +292,25 @@ fn Board.check_add(self, other: Board) -> Int fails MoveProblem {
 // count as drained, and it takes as long as making the layout and the board anew.
 pub fn Board.set_ground(edit self, x: Int, y: Int, ground: Ground) -> ignorable Avalanche
     fails MoveProblem {
+  claim if fails { identical(self, old self) } else { @follows(old self, 0, result) }
+  claim if old @watching is not none {
+    fails :being_watched
+  } else if not (old @layout).has_cell(x, y) {
+    fails :off_board(x, y)
+  } else {
+    succeeds or (fails :would_trap(a, b) and would_cut_off(old @layout, x, y, ground, a, b))
+  }
+
+  // Only that cell changes, and any chips that it loses are the ones that drained.
+  claim if succeeds {
+    had = (old self).chips_at(x, y)
+    left = if (old @layout).ground_at(x, y) == ground { had } else { 0 }
+    is_changed(@layout, old @layout, x, y, ground)
+      and agree_but_for(@pile.grid, old @pile.grid, x, y)
+      and @chips_at(x, y) == left
+      and result == Avalanche { drained: had - left }
+  }
+
   @check_unwatched()
   if not @layout.has_cell(x, y) { fail :off_board(x, y) }
   if @layout.ground_at(x, y) == ground {
@@ -304,9 +322,7 @@ pub fn Board.set_ground(edit self, x: Int, y: Int, ground: Ground) -> ignorable 
     fail :would_trap(a, b)
   }
 
-  avalanche = @play(@added, 0, (edit pile) => pile.change_ground(changed, x, y))
-  (@layout, @twin) = (@pile.layout, @pile.layout)
-  avalanche
+  @play(@added, 0, (edit pile) => pile.change_ground(changed, x, y))
 }
 
 // Makes a move that brings the chips added up to `added`, of which `fallen` go straight down
@@ -317,15 +333,16 @@ inline fn Board.play(
   fallen: Int,
   make: fn(edit Pile) -> (Avalanche, Undo),
 ) -> Avalanche {
-  before: ProofOnly<Grid> = proof_only(@pile.grid)
+  before: ProofOnly<Position> = proof_only(@pile.position())
   (settled, undo) = make(edit @pile)
+  if undo is :ground(_) { (@layout, @twin) = (@pile.layout, @pile.layout) }
   avalanche = Avalanche { ..settled, drained: settled.drained + fallen }
   @history.push(PastMove {
     undo,
     added: @added,
     drained: @drained,
     before,
-    after: proof_only(@pile.grid),
+    after: proof_only(@pile.position()),
   })
 
   @added = added
@@ -341,7 +358,7 @@ inline fn Board.play(
 pub fn Board.undo(edit self) -> Bool fails MoveProblem {
   claim if old @watching is none { succeeds } else { fails :being_watched }
 
-  // Each cell and both totals are as they were before that move.
+  // The ground, each cell and both totals are as they were before that move.
   claim if succeeds { result == ((old self).undo_count() > 0) }
   claim if succeeds and result {
     identical((old @history).past(), @history.past() + [@now()])

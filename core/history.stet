@@ -1,26 +1,25 @@
 // The moves that can be undone.
 
-import ./grid { Grid }
-import ./pile { Undo }
+import ./pile { Position, Undo }
 
-// A board's cells and totals at one time.
-pub spec data Snapshot { grid: Grid, added: Int, drained: Int }
+// A board's ground, cells and totals at one time.
+pub spec data Snapshot { position: Position, added: Int, drained: Int }
 
 // What it takes to undo a move. The totals are those from before it.
 pub data PastMove {
   undo: Undo,
   added: Int,
   drained: Int,
-  before: ProofOnly<Grid>,
-  after: ProofOnly<Grid>,
+  before: ProofOnly<Position>,
+  after: ProofOnly<Position>,
 }
 
 spec fn PastMove.start(self) -> Snapshot {
-  Snapshot { grid: @before, added: @added, drained: @drained }
+  Snapshot { position: @before, added: @added, drained: @drained }
 }
 
 spec fn PastMove.is_sound(self) -> Bool {
-  @undo.leads_back(@after, @before) and @before.chips + @drained == @added
+  @undo.leads_back(@after, @before) and @before.grid.chips + @drained == @added
 }
 
 pub type History { moves: Deque<PastMove> = Deque(), pub readonly limit: Size? = none }
@@ -32,9 +31,9 @@ pub type History { moves: Deque<PastMove> = Deque(), pub readonly limit: Size? =
 // The boards that undo can go back to, oldest first.
 pub spec fn History.past(self) -> [Snapshot] { @moves.items().map(move => move.start()) }
 
-// Whether the last move left this grid.
-pub spec fn History.ends_with(self, grid: Grid) -> Bool {
-  if @moves.items().last() is some(move) { identical(move.after, grid) }
+// Whether the last move left this position.
+pub spec fn History.ends_with(self, position: Position) -> Bool {
+  if @moves.items().last() is some(move) { identical(move.after, position) }
 }
 
 // Whether this is another history, with one more board to go back to.

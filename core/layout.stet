@@ -200,15 +200,58 @@ pub fn Layout.parse(drawing: Str, edge: Edge = :drain) -> Layout fails LayoutPro
   draft.finish()
 }
 
+spec fn Layout.ground_with(self, changed: Cell, ground: Ground, x: Int, y: Int) -> Ground {
+  if x == changed.x and y == changed.y { ground } else { @ground(x, y) }
+}
+
+// Whether one layout is another with this ground at x and y, and the same size and edge.
+pub spec fn is_changed(after: Layout, before: Layout, x: Int, y: Int, ground: Ground) -> Bool {
+  after.width == before.width and after.height == before.height and every a: Int {
+    every b: Int {
+      after.ground(a, b) == before.ground_with(Cell { x, y }, ground, a, b)
+    }
+  }
+}
+
+// Whether this ground at x and y would cut the cell at a and b off from the drains.
+pub spec fn would_cut_off(layout: Layout, x: Int, y: Int, ground: Ground, a: Int, b: Int) -> Bool {
+  is_cut_off(Cell { x: a, y: b }, (c, d) => layout.ground_with(Cell { x, y }, ground, c, d))
+}
+
 // A layout that's like another but for one cell. It's drawn anew, so it equals any other that has
 // the same ground, even a plain rectangle. It isn't a method, since callers could then name it.
 pub fn with_ground(layout: Layout, x: Int, y: Int, ground: Ground) -> Layout fails LayoutProblem {
   require layout.has_cell(x, y)
+  claim if succeeds { is_changed(result, layout, x, y, ground) }
+  claim if fails :no_way_out(a, b) { would_cut_off(layout, x, y, ground, a, b) }
 
   edge: Edge = if layout.ground_at(-1, -1) == :wall { :wall } else { :drain }
-  Layout.new(layout.width, layout.height, edge, (a, b) => {
-    if a == x and b == y { ground } else { layout.ground_at(a, b) }
-  })
+  var draft = Draft.new(layout.width, layout.height, edge)
+  for b in 0..layout.height {
+    for a in 0..layout.width {
+      invariant every d in 0..b {
+        every c in 0..layout.width {
+          draft.ground(c, d) == layout.ground_with(Cell { x, y }, ground, c, d)
+        }
+      }
+
+      draft.set(a, b, if a == x and b == y { ground } else { layout.ground_at(a, b) })
+    }
+  }
+
+  prove every cell: Cell {
+    if is_cut_off(cell, (a, b) => ground_in(draft.plan, draft.width, draft.height, a, b)) {
+      would_cut_off(layout, x, y, ground, cell.x, cell.y)
+    }
+  } by {
+    is_cut_off_in_both(
+      cell,
+      (a, b) => ground_in(draft.plan, draft.width, draft.height, a, b),
+      (a, b) => layout.ground_with(Cell { x, y }, ground, a, b),
+    )
+  }
+
+  draft.finish()
 }
 
 table ground_of(mark: u8) -> Ground? {

@@ -19,19 +19,34 @@ pub type Undo =
   | ground(Box<OldGround>)
 
 // The ground from before a cell's was changed, and the chips that the cell had.
-pub data OldGround { layout: Layout, tiling: Frozen<Tiling>, x: Size, y: Size, chips: Int }
+pub type OldGround { layout: Layout, tiling: Frozen<Tiling>, x: Size, y: Size, chips: Int }
+  claim @tiling.is_of(@layout) and @tiling.floor_cells == floor_count(@layout)
 
 // For a move that changed no cell.
 pub fn Undo.nothing() -> Undo { :flips(Patch { changes: [], fold: none }) }
 
-// Whether this is what it takes to get from one grid back to another.
-pub spec fn Undo.leads_back(self, after: Grid, before: Grid) -> Bool {
-  after.has_size_of(before) and match self {
-    :one_chip(x, y) => after.cell(x, y) == before.cell(x, y) + 1 and every bit: Bit {
-      (bit.x == x and bit.y == y) or after.has(bit) == before.has(bit)
+// A pile's ground and chips at one time.
+pub spec data Position { layout: Layout, grid: Grid }
+
+// Whether two grids have the same chips, except perhaps in one cell.
+pub spec fn agree_but_for(a: Grid, b: Grid, x: Int, y: Int) -> Bool {
+  a.has_size_of(b) and every bit: Bit { (bit.x == x and bit.y == y) or a.has(bit) == b.has(bit) }
+}
+
+// Whether this is what it takes to get from one position back to another.
+pub spec fn Undo.leads_back(self, after: Position, before: Position) -> Bool {
+  after.grid.has_size_of(before.grid) and match self {
+    :one_chip(x, y) => identical(after.layout, before.layout)
+      and after.grid.cell(x, y) == before.grid.cell(x, y) + 1
+      and agree_but_for(after.grid, before.grid, x, y)
+    :flips(patch) => identical(after.layout, before.layout) and every bit: Bit {
+      after.grid.has(bit) == (before.grid.has(bit) != patch.flips(bit))
     }
-    :flips(patch) => every bit: Bit { after.has(bit) == (before.has(bit) != patch.flips(bit)) }
-    :ground(_) => true
+    :ground(past) => identical(past.layout, before.layout)
+      and after.layout.width == before.layout.width
+      and after.layout.height == before.layout.height
+      and past.chips == before.grid.cell(past.x, past.y)
+      and agree_but_for(after.grid, before.grid, past.x, past.y)
   }
 }
 
@@ -49,11 +64,14 @@ pub type Pile {
   claim @grid.columns == @layout.width.ceil_div(side)
     and @grid.rows == @layout.height.ceil_div(side)
 
-  // A pile whose chips have changed never passes for the identity.
+  // A pile whose chips or ground have changed never passes for the identity.
   claim every pub method {
     @as_identity is none
-      or (identical(@as_identity, old @as_identity) and identical(@grid, old @grid))
+      or (identical(@as_identity, old @as_identity)
+        and identical(@position(), (old self).position()))
   }
+
+pub spec fn Pile.position(self) -> Position { Position { layout: @layout, grid: @grid } }
 
 pub fn Pile.new(take layout: Layout) -> Pile {
   claim identical(result.layout, layout)
@@ -133,7 +151,7 @@ pub fn Pile.is_recurring(self) -> Bool {
 
 // Pours in a load, and topples until no cell has four chips.
 pub fn Pile.settle(edit self, load: Load) -> (Avalanche, Undo) {
-  claim identical(@layout, old @layout) and result.1.leads_back(@grid, old @grid)
+  claim identical(@layout, old @layout) and result.1.leads_back(@position(), (old self).position())
 
   // A chip that topples nothing lands on its cell, and is counted.
   claim if load is :drops([drop])
@@ -162,7 +180,7 @@ pub fn Pile.settle(edit self, load: Load) -> (Avalanche, Undo) {
 
 // Pours in the chips of another pile with the same layout.
 pub fn Pile.add(edit self, other: Pile) -> (Avalanche, Undo) {
-  claim identical(@layout, old @layout) and result.1.leads_back(@grid, old @grid)
+  claim identical(@layout, old @layout) and result.1.leads_back(@position(), (old self).position())
 
   if other.as_identity is some(known) and @can_skip(known.avalanche) {
     return (known.avalanche, Undo.nothing())
@@ -191,7 +209,7 @@ fn Pile.can_skip(self, avalanche: Avalanche) -> Bool {
 }
 
 fn Pile.apply(edit self, take outcome: Outcome) -> (Avalanche, Undo) {
-  claim identical(@layout, old @layout) and result.1.leads_back(@grid, old @grid)
+  claim identical(@layout, old @layout) and result.1.leads_back(@position(), (old self).position())
 
   outcome.patch.flip(edit @grid)
   outcome.patch.relist(@grid, edit @occupied)
@@ -200,6 +218,11 @@ fn Pile.apply(edit self, take outcome: Outcome) -> (Avalanche, Undo) {
 
 // Moves onto a layout that has other ground at x and y, and only there. That cell's chips drain.
 pub fn Pile.change_ground(edit self, take layout: Layout, x: Size, y: Size) -> (Avalanche, Undo) {
+  proved require layout.width == @layout.width and layout.height == @layout.height
+  claim identical(@layout, layout) and result.1.leads_back(@position(), (old self).position())
+  claim @grid.cell(x, y) == 0 and agree_but_for(@grid, old @grid, x, y)
+  claim result.0 == Avalanche { drained: (old @grid).cell(x, y) }
+
   chips = @grid.chips_at(x, y)
   before = OldGround { layout: @layout, tiling: @tiling, x, y, chips }
   @as_identity = none
@@ -238,9 +261,9 @@ pub fn Pile.finish(edit self, edit progress: Progress) -> (Avalanche, Undo, Froz
 }
 
 // Takes back the latest move that hasn't been taken back yet.
-pub fn Pile.restore(edit self, undo: Undo, before: ProofOnly<Grid>) {
-  proved require undo.leads_back(@grid, before)
-  claim identical(@layout, old @layout) and identical(@grid, before)
+pub fn Pile.restore(edit self, undo: Undo, before: ProofOnly<Position>) {
+  proved require undo.leads_back(@position(), before)
+  claim identical(@position(), before)
 
   @as_identity = none
   match undo {
@@ -259,5 +282,5 @@ pub fn Pile.restore(edit self, undo: Undo, before: ProofOnly<Grid>) {
     }
   }
 
-  proof grid.cells_decide(@grid, before)
+  proof grid.cells_decide(@grid, before.grid)
 }

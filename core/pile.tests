@@ -63,12 +63,12 @@ fn Pile.expect_tiles_are_listed(self) {
 test "just the tiles that hold chips are listed, after any moves and undos" (seed: u32) {
   var rng = random.new(seed)
   var pile = Pile.new(Layout.rectangle(97 + rng.below(40), 97 + rng.below(40)))
-  var past = List<(Undo, ProofOnly<Grid>)>()
+  var past = List<(Undo, ProofOnly<Position>)>()
   for _ in 0..6 {
     // The tallest heap is folded, so its images lie across the board's tiles.
     chips = [1, 1, 4, 30, 2048][rng.below(5)]
     drop = Drop { x: [0, 31, 32, 50, 96][rng.below(5)], y: rng.below(97), chips }
-    before: ProofOnly<Grid> = proof_only(pile.grid)
+    before: ProofOnly<Position> = proof_only(pile.position())
     past.push((pile.settle(:drops([drop])).1, before))
     pile.expect_tiles_are_listed()
     while rng.below(3) == 0 and past.pop() is some((undo, earlier)) {
@@ -81,7 +81,7 @@ test "just the tiles that hold chips are listed, after any moves and undos" (see
 test "a tile whose last chip is walled up leaves the list, until that's undone" {
   var pile = Pile.new(Layout.rectangle(40, 3))
   _ = pile.settle(:drops([Drop { x: 35, y: 1, chips: 2 }]))
-  before: ProofOnly<Grid> = proof_only(pile.grid)
+  before: ProofOnly<Position> = proof_only(pile.position())
   (_, undo) = pile.change_ground(layout.with_ground(pile.layout, 35, 1, :wall), 35, 1)
   pile.expect_tiles_are_listed()
   pile.restore(undo, before)

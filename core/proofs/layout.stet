@@ -126,6 +126,21 @@ proof fn trap_is_on_board(plan: Plan, width: Size, height: Size, marked: [Bool],
   }
 }
 
+// Whether a cell is cut off depends only on the ground.
+proof fn is_cut_off_in_both(
+  cell: Cell,
+  one: fn(Int, Int) -> Ground,
+  other: fn(Int, Int) -> Ground,
+) {
+  require every at: Cell { one(at.x, at.y) == other(at.x, at.y) }
+
+  claim if is_cut_off(cell, one) { is_cut_off(cell, other) }
+
+  prove every region: [Cell] {
+    if is_trap(region, one) { is_trap(region, other) }
+  }
+}
+
 // A trap in a rectangle would have to go on to the left for ever.
 proof fn rectangle_leaks(layout: Layout, region: [Cell], cell: Cell) {
   require layout.plan is none, is_trap(region, (x, y) => layout.ground(x, y))
