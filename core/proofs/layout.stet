@@ -135,10 +135,6 @@ proof fn is_cut_off_in_both(
   require every at: Cell { one(at.x, at.y) == other(at.x, at.y) }
 
   claim if is_cut_off(cell, one) { is_cut_off(cell, other) }
-
-  prove every region: [Cell] {
-    if is_trap(region, one) { is_trap(region, other) }
-  }
 }
 
 // A trap in a rectangle would have to go on to the left for ever.
