@@ -1,9 +1,7 @@
 # Notes
 
 ## Open questions about the spec
-- **Should a change of ground be allowed to cut floor off from every drain?** The ticket lets any
-  cell take any ground, but rule 3 outranks it, since chips there would topple for ever. So such a
-  change is refused, and a game that moves its only drain has to dig the new one first.
+None.
 
 ## Rules that must always hold
 1. The settled board is the same in whatever order cells topple, and so is the avalanche's size.
