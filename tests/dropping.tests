@@ -41,6 +41,22 @@ test "heaps that touch, on both sides of a tile's border, lose no chips" {
   expect_same(board, model)
 }
 
+test "two heaps that meet and a distant chip are one move" {
+  set_time_limit(120s)
+  var board = Board.new(Layout.rectangle(400, 300))
+  avalanche = board.drop_all([
+    Drop { x: 130, y: 150, chips: 40_000 },
+    Drop { x: 250, y: 150, chips: 40_000 },
+    Drop { x: 399, y: 0, chips: 1 },
+  ])
+
+  bounds = Bounds { left: 56, top: 76, right: 324, bottom: 224 }
+  expect avalanche == Avalanche { topplings: 65_251_267, area: 35_103, drained: 0, bounds }
+  expect board.chips_at(399, 0) == 1
+  expect board.undo() and board.has_same_pattern(Board.new(board.layout))
+  expect board.undo_count() == 0
+}
+
 test "the tallest heap that an Int can count settles" {
   layout = Layout.parse("....\n.#..\n...o", :wall)
   var board = Board.new(layout), model = Model.new(layout)

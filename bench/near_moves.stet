@@ -1,0 +1,78 @@
+// Fails if a big move takes much longer than nearly the same move does. Name jobs as arguments to
+// run only those.
+
+import sandpile { Avalanche, Board, Bounds, Drop, Layout }
+import ./plain { check }
+
+// Each time is the best of a few, to leave out noise.
+const most_slowdown = 5
+const tries = 4
+
+type Move = drops(List<Drop>)
+
+fn Move.make(self, edit board: Board) -> Avalanche {
+  match self {
+    :drops(drops) => board.drop_all(drops)
+  }
+}
+
+fn heap(x: Int, y: Int, chips: Int) -> List<Drop> { [Drop { x, y, chips }] }
+
+// `last` is the last move's avalanche.
+data Game { board: Board, last: Avalanche = Avalanche {}, topplings: i128 = 0, time: Duration = 0s }
+
+fn play(before: Board, moves: [Move]) -> Game {
+  var game = Game { board: before }
+  start = Clock.monotonic()
+  for move in moves {
+    game.last = move.make(edit game.board)
+    game.topplings += game.last.topplings
+  }
+
+  game.time = Clock.monotonic() - start
+  game
+}
+
+// Plays some moves, and the same chips in a way that's quick. Returns the first of those games.
+fn compare(name: Str, before: Board, moves: [Move], quick_way: [Move]) -> Game {
+  var time = 1h, quick_time = 1h
+  for _ in 0..tries {
+    (game, quick) = (play(before, moves), play(before, quick_way))
+    check(game.board.has_same_pattern(quick.board), "the cells match")
+    check(game.topplings == quick.topplings, "the topplings match")
+    (time, quick_time) = (min(time, game.time), min(quick_time, quick.time))
+    Console.print("{name}: {time}, and {quick_time} the quick way")
+    if time < quick_time * most_slowdown { return game }
+  }
+
+  panic("a move is far slower than nearly the same move")
+}
+
+fn check_measures(found: Avalanche, topplings: i128, area: Int, drained: Int, sides: [Int; 4]) {
+  bounds = Bounds { left: sides[0], top: sides[1], right: sides[2], bottom: sides[3] }
+  check(found == Avalanche { topplings, area, drained, bounds }, "the measures are right")
+}
+
+fn distant_chip() {
+  empty = Board.new(Layout.rectangle(4096, 4096))
+  for (chips, topplings, area, end) in [
+    (1, 303_512_942_214, 1_798_201, 1767),
+    (1 << 22, 607_025_884_428, 3_596_402, 3815),
+  ] {
+    (near, far) = (heap(1024, 1024, 1 << 22), heap(3072, 3072, chips))
+    game = compare(
+      "A heap, and {chips} far away",
+      empty,
+      [:drops(near + far)],
+      [:drops(near), :drops(far)],
+    )
+    check_measures(game.last, topplings, area, 0, [281, 281, end, end])
+    check(game.board.undo_count() == 1, "it's one move to undo")
+  }
+}
+
+fn is_chosen(job: Str) -> Bool { Env.args().is_empty() or Env.args().any(arg => arg == job) }
+
+fn main() {
+  if is_chosen("distant_chip") { distant_chip() }
+}
