@@ -1,6 +1,7 @@
 // Fails if a big move takes much longer than nearly the same move does. Name jobs as arguments to
 // run only those.
 
+import random { Rng }
 import sandpile { Avalanche, Board, Bounds, Drop, Layout }
 import ./plain { check }
 
@@ -71,8 +72,55 @@ fn distant_chip() {
   }
 }
 
+// An empty rectangle, or one with the same few chips on each cell.
+fn level_board(width: Int, height: Int, level: Int) -> Board {
+  var board = Board.new(Layout.rectangle(width, height))
+  board.drop_everywhere(level)
+  board
+}
+
+// About this many chips, as one drop, as many on one cell, or spread over a square.
+fn any_clump(edit rng: Rng, x: Int, y: Int, chips: Int) -> List<Drop> {
+  side = [1, 1, 60][rng.below(3)]
+  count = if side == 1 { [1, 1, 50][rng.below(3)] } else { side * side }
+  List.filled_by(count, at => Drop {
+    x: x + at % side,
+    y: y + at / side % side,
+    chips: chips / count,
+  })
+}
+
+// Single chips, up to some distance from a cell.
+fn any_strays(edit rng: Rng, x: Int, y: Int, distance: Int) -> List<Drop> {
+  List.filled_by([1, 3, 300][rng.below(3)], _ => Drop {
+    x: x - distance + rng.below(2 * distance),
+    y: y - distance + rng.below(2 * distance),
+    chips: 1,
+  })
+}
+
+// However a picture's heaps lie, one move of them all is never much slower than a move for each.
+fn drawn_pictures() {
+  for seed in 0..24 {
+    var rng = random.new(seed), parts = List<List<Drop>>()
+    level = rng.below(3)
+    spread = [500, 1500][rng.below(2)]
+    for _ in 0..[1, 1, 2, 3, 5][rng.below(5)] {
+      (x, y) = (2048 - spread + rng.below(2 * spread), 2048 - spread + rng.below(2 * spread))
+      chips = ((1 << 19) + rng.below(1 << 19)) >> (level * level / 2)
+      parts.push(any_clump(edit rng, x, y, chips))
+    }
+
+    parts.push(any_strays(edit rng, 2048, 2048, spread))
+    before = level_board(4096, 4096, level)
+    whole = parts.flat_map(part => part)
+    _ = compare("Picture {seed}", before, [:drops(whole)], parts.map(part => Move.drops(part)))
+  }
+}
+
 fn is_chosen(job: Str) -> Bool { Env.args().is_empty() or Env.args().any(arg => arg == job) }
 
 fn main() {
   if is_chosen("distant_chip") { distant_chip() }
+  if is_chosen("drawn_pictures") { drawn_pictures() }
 }
