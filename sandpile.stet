@@ -182,7 +182,7 @@ pub fn Board.drop(edit self, x: Int, y: Int, chips: Int = 1) -> ignorable Avalan
   @drop_all([Drop { x, y, chips }])
 }
 
-// Makes several drops as one move, which is faster than making them in turn.
+// Makes several drops as one move. Heaps whose piles merge settle faster this way than in turn.
 pub fn Board.drop_all(edit self, drops: [Drop]) -> ignorable Avalanche fails MoveProblem {
   spec total = drops.sum(drop => drop.chips)
 

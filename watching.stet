@@ -164,14 +164,14 @@ pub fn Board.finish(edit self) -> ignorable FinishedMove fails MoveProblem {
   }
 
   var watching = @stop_watching()
-  var tally: Frozen<Tally>? = none
+  var tallies = List<Frozen<Tally>>()
   avalanche = @play(watching.added, watching.fallen, (edit pile) => {
     (settled, undo, counts) = pile.finish(edit watching.progress)
-    tally = counts
+    tallies = counts
     (settled, undo)
   })
 
-  FinishedMove { avalanche, layout: @layout, tally: tally else panic("the move was made") }
+  FinishedMove { avalanche, layout: @layout, tallies }
 }
 
 // Gives up the watched move, which leaves no trace.
@@ -245,9 +245,13 @@ pub fn Watch.topplings_at(self, x: Int, y: Int) -> i128 {
 }
 
 // What a watched move did in all. It's yours to keep, whatever the board does next.
-pub type FinishedMove { pub readonly avalanche: Avalanche, layout: Layout, tally: Frozen<Tally> }
+pub type FinishedMove {
+  pub readonly avalanche: Avalanche,
+  layout: Layout,
+  tallies: List<Frozen<Tally>>,
+}
 
 // How often a cell toppled in the whole move. It's 0 for a wall, a drain or a place off the board.
 pub fn FinishedMove.topplings_at(self, x: Int, y: Int) -> i128 {
-  if @layout.has_cell(x, y) { @tally.at(x, y) } else { 0 }
+  if @layout.has_cell(x, y) { @tallies.sum(tally => tally.at(x, y)) } else { 0 }
 }

@@ -1,6 +1,7 @@
 // Plays generated games beside the plain version, on boards that are large enough to be folded and
 // guessed. Most are symmetric, or are so but for one flaw. Its arguments are the first seed, how
-// many to try, and `building` for games in which the ground changes.
+// many to try, and `building` for games in which the ground changes or `parts` for moves of several
+// heaps.
 
 import random { Rng }
 import sandpile { Board, Drop, Edge, Ground, Layout }
@@ -317,13 +318,61 @@ fn play_building(seed: Int) {
   while not past.is_empty() { _ = take_back(edit board, edit past) }
 }
 
+// A long board, which has room for heaps that are apart. It may have a few walls and drains.
+fn World.long(edit rng: Rng) -> World {
+  (long, short) = (330 + rng.below(120), 130 + rng.below(60))
+  (width, height) = if rng.below(2) == 0 { (long, short) } else { (short, long) }
+  flaws = [0, 0, 5][rng.below(3)]
+  layout = Layout.new(width, height, :drain, (_, _) => {
+    if rng.below(10_000) < flaws { [Ground.wall, :drain][rng.below(2)] } else { :floor }
+  })
+
+  World {
+    layout,
+    symmetry: Symmetry { span_x: width - 1, span_y: height - 1, has_diagonal: false },
+  }
+}
+
+// A move of a few heaps and stray chips, which is made in parts. Their avalanches may overlap.
+fn play_in_parts(seed: Int) {
+  var rng = random.new(seed), drops = List<Drop>()
+  Log.line("seed {seed}: a move in parts")
+  world = World.long(edit rng)
+  var board = Board.new(world.layout)
+  board.drop_everywhere([0, 0, 1, 2][rng.below(4)])
+  for _ in 0..=rng.below(3) {
+    (x, y) = (rng.below(world.layout.width), rng.below(world.layout.height))
+    drops += world.heap(x, y, 32_768 + rng.below(10_000))
+  }
+
+  for _ in 0..rng.below(4) {
+    chips = [0, 1, 1, 300, 5000][rng.below(5)]
+    drops += world.stray(edit rng, chips)
+  }
+
+  before = Plain.of(board)
+  var model = copy before, watched = copy board
+  avalanche = model.drop_all(drops)
+  check(board.drop_all(drops) == avalanche, "the avalanches match")
+  model.check_same(board)
+  check(board.undo(), "the move is undone")
+  before.check_same(board)
+
+  watched.watch_drop_all(drops)
+  finished = watched.finish()
+  check(finished.avalanche == avalanche, "finishing is one plain move")
+  model.check_same(watched)
+  model.check_topplings((x, y) => finished.topplings_at(x, y))
+}
+
 fn main() {
-  [first, count] =
-    Env.args().filter_map(arg => arg.to_int()) else panic("usage: games FIRST COUNT [building]")
-  is_building = Env.args().any(arg => arg == "building")
+  [first, count] = Env.args().filter_map(arg => arg.to_int())
+    else panic("usage: games FIRST COUNT [building | parts]")
   for seed in first..first + count {
-    if is_building {
+    if Env.args().any(arg => arg == "building") {
       play_building(seed)
+    } else if Env.args().any(arg => arg == "parts") {
+      play_in_parts(seed)
     } else {
       play(seed)
       play_watching(seed)

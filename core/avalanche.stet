@@ -24,6 +24,18 @@ pub data Avalanche {
 // All four sides are included.
 pub data Bounds { left: Int, top: Int, right: Int, bottom: Int }
 
+internal inline fn Bounds.has(self, x: Int, y: Int) -> Bool {
+  @left <= x <= @right and @top <= y <= @bottom
+}
+
+// Adds another's measures. A cell that toppled in both is counted twice in the area.
+internal fn Avalanche.add(edit self, other: Avalanche) {
+  @topplings += other.topplings
+  @area += other.area
+  @drained += other.drained
+  if other.bounds is some(bounds) { @cover(bounds) }
+}
+
 // Adds what happened in some cells of a tile.
 internal inline fn Avalanche.include(
   edit self,
@@ -90,7 +102,12 @@ inline fn Avalanche.stretch(edit self, x: Int, y: Int, cells: [Plane; 2]) {
 
   (left, right) = (x + columns.trailing_zeros(), x + columns.bit_width() - 1)
   (top, bottom) = (y + rows.trailing_zeros(), y + rows.bit_width() - 1)
-  so_far = @bounds else Bounds { left, top, right, bottom }
+  @cover(Bounds { left, top, right, bottom })
+}
+
+inline fn Avalanche.cover(edit self, bounds: Bounds) {
+  Bounds { left, top, right, bottom } = bounds
+  so_far = @bounds else bounds
   @bounds = Bounds {
     left: min(so_far.left, left),
     top: min(so_far.top, top),

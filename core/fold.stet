@@ -115,6 +115,11 @@ fn Image.facing(self, take block: Block) -> Block {
   block
 }
 
+// A tile's block as it appears in this image.
+pub fn Image.of(self, take block: Block) -> Block {
+  @facing(if @is_transposed { transposed(block) } else { block })
+}
+
 fn transposed(take block: Block) -> Block {
   grid.transpose(edit block)
   block

@@ -322,7 +322,7 @@ pub simd fn Grid.flip_from(edit self, x: Int, y: Int, flips: Block) {
 }
 
 // The opposite of `splice`. The cells on either side of the strip are left clear.
-inline fn cut(strip: Strip, top: Int, edit west: Bitmap, edit east: Bitmap, across: Int) {
+pub inline fn cut(strip: Strip, top: Int, edit west: Bitmap, edit east: Bitmap, across: Int) {
   require 0 <= top <= side, 0 <= across < side
   claim every y in 0..side {
     is_shifted(west[y], strip[top + y], across)

@@ -379,7 +379,7 @@ simd fn Move.outcome(self, field: Field, guess: read Guess?) -> Outcome {
 
   changes.shrink_to_fit()
   tally: Frozen<Tally>? = match take kept {
-    some(counts) => Frozen.of(counts)
+    some(counts) => Frozen.of(Tally { ..counts, bounds: avalanche.bounds })
     none => none
   }
 

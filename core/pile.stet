@@ -2,11 +2,13 @@
 
 import ./avalanche { Avalanche }
 import ./blocks { Blocks }
+import ./clusters
 import ./field { Field, Place }
 import ./grid { Bit, Grid, side }
 import ./layout { Layout, floor_count }
-import ./move { Addend, Load, Outcome, Patch, Start }
+import ./move { Addend, Drop, Load, Outcome, Patch, Start }
 import ./occupied { Occupied }
+import ./parts as in_parts { Parts, all_flip }
 import ./progress { Cover, Progress }
 import ./shortcuts
 import ./tally { Remembered, Tally }
@@ -16,6 +18,7 @@ import ./terrain { Tiling }
 pub type Undo =
   | one_chip(Size, Size)  // It landed at this x and y, and nothing toppled.
   | flips(Patch)
+  | in_turn(List<Patch>)  // The move was made in parts.
   | ground(Box<OldGround>)
 
 // The ground from before a cell's was changed, and the chips that the cell had.
@@ -41,6 +44,9 @@ pub spec fn Undo.leads_back(self, after: Position, before: Position) -> Bool {
       and agree_but_for(after.grid, before.grid, x, y)
     :flips(patch) => identical(after.layout, before.layout) and every bit: Bit {
       after.grid.has(bit) == (before.grid.has(bit) != patch.flips(bit))
+    }
+    :in_turn(patches) => identical(after.layout, before.layout) and every bit: Bit {
+      after.grid.has(bit) == (before.grid.has(bit) != all_flip(patches, bit))
     }
     :ground(past) => identical(past.layout, before.layout)
       and after.layout.width == before.layout.width
@@ -175,7 +181,33 @@ pub fn Pile.settle(edit self, load: Load) -> (Avalanche, Undo) {
     return (Avalanche {}, :one_chip(drop.x, drop.y))
   }
 
+  if load is :drops(drops) and drops.sum(drop => drop.chips) >= shortcuts.least_guessed_chips {
+    var parts = Parts {}
+    @drop_in_parts(edit parts, drops, false)
+    return (parts.avalanche(), :in_turn(parts.patches))
+  }
+
   @apply(shortcuts.settle(start, edit @field, load))
+}
+
+// Settles each cluster of drops as a part of a move.
+fn Pile.drop_in_parts(edit self, edit parts: Parts, drops: [Drop], needs_tally: Bool) {
+  all = clusters.split(
+    Start { layout: @layout, tiling: @tiling.value, grid: @grid },
+    edit @field,
+    drops,
+  )
+  is_tallied = needs_tally or all.size > 1
+  for cluster in all {
+    start = Start { layout: @layout, tiling: @tiling.value, grid: @grid, is_tallied }
+    outcome = if cluster is [drop] and drop.chips == 1 and @grid.chips_at(drop.x, drop.y) == 3 {
+      start.spark(edit @field, drop.x, drop.y)
+    } else {
+      shortcuts.settle(start, edit @field, :drops(cluster))
+    }
+
+    parts.make(edit @grid, edit @occupied, outcome)
+  }
 }
 
 // Pours in the chips of another pile with the same layout.
@@ -245,19 +277,33 @@ pub fn Pile.begin(edit self, take cover: Cover?) -> Progress {
 
 pub fn Pile.cancel(edit self, edit progress: Progress) { @field = progress.end() }
 
-// Makes the whole of a watched move.
-pub fn Pile.finish(edit self, edit progress: Progress) -> (Avalanche, Undo, Frozen<Tally>) {
+// Makes the whole of a watched move, from its start. Toppling order doesn't matter, and the
+// shortcuts that this allows save far more than the rounds so far could.
+pub fn Pile.finish(edit self, edit progress: Progress) -> (Avalanche, Undo, List<Frozen<Tally>>) {
+  @field = progress.end()
   if progress.only_identity() is some(known) and @can_skip(known.avalanche) {
-    @field = progress.end()
-    return (known.avalanche, Undo.nothing(), known.tally)
+    return (known.avalanche, Undo.nothing(), [known.tally])
   }
 
-  var outcome = progress.replay(@start())
-  @field = progress.end()
   @as_identity = none
-  tally = outcome.tally.take() else panic("a replay is tallied")
-  (avalanche, undo) = @apply(outcome)
-  (avalanche, undo, tally)
+  drops = progress.drops()
+  var parts = Parts {}
+  if progress.cover is some(cover) {
+    start = Start {
+      layout: @layout,
+      tiling: @tiling.value,
+      grid: @grid,
+      dropped: drops,
+      is_tallied: true,
+    }
+
+    outcome = shortcuts.settle_watched(start, edit @field, cover.load())
+    parts.make(edit @grid, edit @occupied, outcome)
+  } else {
+    @drop_in_parts(edit parts, drops, true)
+  }
+
+  (parts.avalanche(), :in_turn(parts.patches), parts.tallies)
 }
 
 // Takes back the latest move that hasn't been taken back yet.
@@ -276,6 +322,7 @@ pub fn Pile.restore(edit self, undo: Undo, before: ProofOnly<Position>) {
       patch.flip(edit @grid)
       patch.relist(@grid, edit @occupied)
     }
+    :in_turn(patches) => in_parts.flip_back(patches, edit @grid, edit @occupied)
     :ground(past) => {
       (@layout, @tiling) = (past.layout, past.tiling)
       @set_chips(past.x, past.y, past.chips)

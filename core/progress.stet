@@ -4,14 +4,13 @@ import ./avalanche { Avalanche }
 import ./blocks { Blocks }
 import ./field { Field, Place }
 import ./lanes { Plane, full }
-import ./move { Addend, Drop, Load, Outcome, Start }
-import ./shortcuts
+import ./move { Addend, Drop, Load, Start }
 import ./tally { Remembered }
 
 // The chips that a move may begin with, other than drops.
 pub type Cover = everywhere(Int) | board(Blocks, Remembered?)
 
-fn Cover.load(self) -> Load {
+pub fn Cover.load(self) -> Load {
   match self {
     :everywhere(chips) => :everywhere(chips)
     :board(other, _) =>
@@ -24,7 +23,7 @@ pub type Progress {
 
   // The chips on the whole board. They're counted on the cells of each tile that changes.
   pub readonly chips: Int,
-  cover: Cover? = none,
+  pub readonly cover: Cover? = none,
   dropped: Map<(Int, Int), Int> = Map(),  // All that has been dropped on each x and y.
   field: Field,
   due: List<Size> = [],  // The slots of the tiles where a cell has four chips.
@@ -59,22 +58,8 @@ pub fn Progress.only_identity(self) -> Remembered? {
   if @dropped.is_empty() and @cover is some(:board(_, known)) { known } else { none }
 }
 
-// Works out the whole move from its start, with a tally. Toppling order doesn't matter, and the
-// shortcuts that this allows save far more than the rounds so far could.
-pub fn Progress.replay(edit self, board: Start) -> Outcome {
-  @field.clear()
-  start = Start { ..board, is_tallied: true }
-  drops = @dropped.map(((x, y), chips) => Drop { x, y, chips })
-  if @cover is some(cover) {
-    return shortcuts.settle_watched(Start { ..start, dropped: drops }, edit @field, cover.load())
-  }
-
-  if drops is [drop] and drop.chips == 1 and start.grid.chips_at(drop.x, drop.y) == 3 {
-    return start.spark(edit @field, drop.x, drop.y)
-  }
-
-  shortcuts.settle_watched(start, edit @field, :drops(drops))
-}
+// All that has been dropped, with one drop for each cell.
+pub fn Progress.drops(self) -> List<Drop> { @dropped.map(((x, y), chips) => Drop { x, y, chips }) }
 
 pub fn Progress.is_settled(self) -> Bool { @due.is_empty() }
 

@@ -14,19 +14,16 @@ pub fn settle(start: Start, edit field: Field, load: Load) -> Outcome {
   settle_with(start, edit field, load, big_area(start, edit field, load))
 }
 
-// The same for a watched move. A stray chip that joined it doesn't cost its heap the guess.
+// The same for a cover that drops have joined. A stray chip doesn't cost their heap the guess.
 pub fn settle_watched(start: Start, edit field: Field, load: Load) -> Outcome {
-  drops = if load is :drops(all) { all } else { start.dropped }
+  drops = start.dropped
   chips = drops.sum(drop => drop.chips)
   if chips > most_guessed_heap { return settle_with(start, edit field, load, none) }
   var area = big_area(start, edit field, load)
   if area is none
       and drops.size > 1
       and drops.first_where(drop => drop.chips > chips / 2) is some(heap) {
-    area = match load {
-      :drops(_) => big_area(start, edit field, :drops([heap]))
-      else => big_area(Start { ..start, dropped: [heap] }, edit field, load)
-    }
+    area = big_area(Start { ..start, dropped: [heap] }, edit field, load)
   }
 
   settle_with(start, edit field, load, area)
@@ -83,7 +80,13 @@ fn whole_area(start: Start) -> Bounds {
 }
 
 // Fewer chips than this settle in about the time that it takes to guess.
-const least_guessed_chips = 1 << 15
+pub const least_guessed_chips = 1 << 15
+
+// This many chips cost a big load less if they topple its pile afterwards than if they spoil its
+// fold.
+pub fn most_strays(start: Start, load_chips: Int) -> Int {
+  min(load_chips / 64, start.tiling.floor_cells / 16)
+}
 
 // A sketch's numbers have room for this many dropped chips, with all that a cell may have besides.
 const most_guessed_heap = sketch.most / 2
@@ -96,7 +99,7 @@ fn is_narrow(area: Bounds) -> Bool { min(area.right - area.left, area.bottom - a
 
 // The cells that a move is likely to reach, if it's worth a guess. That's so if it's big, and if
 // its own chips decide how it goes, since a halved sketch blurs the pattern of those already there.
-fn big_area(start: Start, edit field: Field, load: Load) -> Bounds? {
+pub fn big_area(start: Start, edit field: Field, load: Load) -> Bounds? {
   floor_cells = start.tiling.floor_cells
   covering = match load {
     :drops(drops) => return area_around(start, edit field, drops, 0.0)
@@ -135,17 +138,29 @@ fn area_over(start: Start, places: [Place]) -> Bounds? {
 fn area_around(start: Start, edit field: Field, drops: [Drop], covering: F64) -> Bounds? {
   chips = drops.sum(drop => drop.chips)
   if not (least_guessed_chips <= chips <= most_guessed_heap) { return none }
-
-  // A heap spreads until there are about 2.3 chips on each cell of a disc.
-  near = within(start, drops, chips.isqrt() * 2 / 5)
-  if cells_in(near) > 2.0 * F64(chips) { return none }  // They're scattered.
+  if are_scattered(start, drops) { return none }
+  near = least_area(start, drops)
   if not is_open(start, near) and drains_early(start, edit field, drops, near) { return none }
-  density = min(density_in(start, near) + covering, 2.0)
-  radius = (F64(chips) / (2.3 - density) / 2.6).sqrt().to_int_clamped(0, sketch.most)
-  area = within(start, drops, radius)
+  area = within(start, drops, radius_of(chips, density_in(start, near) + covering))
   added = F64(chips) / cells_in(area) + covering
   if is_narrow(area) or added > most_guessed_density { return none }
   if density_in(start, area) <= max(2.0, 4.0 * added) { area } else { none }
+}
+
+// About the part of an empty board that drops spread over.
+fn least_area(start: Start, drops: [Drop]) -> Bounds {
+  within(start, drops, drops.sum(drop => drop.chips).isqrt() * 2 / 5)
+}
+
+// Whether they're too far apart for one guess.
+pub fn are_scattered(start: Start, drops: [Drop]) -> Bool {
+  cells_in(least_area(start, drops)) > 2.0 * F64(drops.sum(drop => drop.chips))
+}
+
+// A little more than the radius of a heap's pile, on a board with this many chips for each cell. It
+// spreads until there are about 2.3 on each.
+pub fn radius_of(chips: Int, density: F64) -> Int {
+  (F64(chips) / (2.3 - min(density, 2.0)) / 2.6).sqrt().to_int_clamped(0, sketch.most)
 }
 
 // Whether the tiles that an area touches have no wall or drain, in them or beside them.
@@ -184,14 +199,19 @@ fn cells_in(area: Bounds) -> F64 {
   F64(area.right - area.left + 1) * F64(area.bottom - area.top + 1)
 }
 
-// The part of the board that's within some distance of a rectangle around the drops.
-fn within(start: Start, drops: [Drop], distance: Int) -> Bounds {
+pub fn bounds_of(drops: [Drop]) -> Bounds {
   var area = Bounds { left: drops[0].x, top: drops[0].y, right: drops[0].x, bottom: drops[0].y }
   for drop in drops {
     (area.left, area.right) = (min(area.left, drop.x), max(area.right, drop.x))
     (area.top, area.bottom) = (min(area.top, drop.y), max(area.bottom, drop.y))
   }
 
+  area
+}
+
+// The part of the board that's within some distance of a rectangle around the drops.
+pub fn within(start: Start, drops: [Drop], distance: Int) -> Bounds {
+  area = bounds_of(drops)
   Bounds {
     left: max(area.left - distance, 0),
     top: max(area.top - distance, 0),
@@ -201,7 +221,7 @@ fn within(start: Start, drops: [Drop], distance: Int) -> Bounds {
 }
 
 // The mean chips for each cell, in the blocks that an area touches.
-fn density_in(start: Start, area: Bounds) -> F64 {
+pub fn density_in(start: Start, area: Bounds) -> F64 {
   var chips = 0, blocks = 0
   for row in area.top / side..=area.bottom / side {
     for column in area.left / side..=area.right / side {

@@ -1,7 +1,7 @@
 #!/bin/sh
 # Plays generated games, large enough to be folded and guessed, beside the plain version. A move
 # that never settles fails by the timeout. Its arguments are a first seed, a count, build flags,
-# and `building` for games in which the ground changes.
+# and `building` for games in which the ground changes or `parts` for moves of several heaps.
 set -e
 work=$(mktemp -d)
 trap 'rm -rf "$work"' EXIT

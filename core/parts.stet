@@ -1,0 +1,60 @@
+// A move that's made in parts, each on the board that the last one left. The order of topplings
+// doesn't matter, so together they do just what the whole move would.
+
+import ./avalanche { Avalanche }
+import ./grid { Bit, Grid }
+import ./move { Outcome, Patch }
+import ./occupied { Occupied }
+import ./tally { Tally, area_of }
+
+pub data Parts {
+  patches: List<Patch> = [],
+  tallies: List<Frozen<Tally>> = [],
+
+  // Its area counts a cell once for each part that toppled it.
+  sum: Avalanche = Avalanche {},
+}
+
+// Makes one more part. If any other part topples something, this one needs a tally.
+pub fn Parts.make(edit self, edit board: Grid, edit occupied: Occupied, take outcome: Outcome) {
+  claim board.has_size_of(old board)
+  claim every bit: Bit {
+    (board.has(bit) != all_flip(@patches, bit))
+      == ((old board).has(bit) != all_flip(old @patches, bit))
+  }
+
+  Outcome { avalanche, patch, tally } = take outcome
+  patch.flip(edit board)
+  patch.relist(board, edit occupied)
+  @patches.push(patch)
+  if take tally is some(counts) { @tallies.push(counts) }
+  @sum.add(avalanche)
+}
+
+pub fn Parts.avalanche(self) -> Avalanche {
+  if @tallies.size > 1 { Avalanche { ..@sum, area: area_of(@tallies) } } else { @sum }
+}
+
+// Whether a bit has changed once all of these patches have been flipped.
+pub spec fn all_flip(patches: [Patch], bit: Bit) -> Bool {
+  last = patches.last() else return false
+  all_flip(patches[..patches.size - 1], bit) != last.flips(bit)
+}
+
+// Takes back all the parts of a move.
+pub fn flip_back(patches: [Patch], edit board: Grid, edit occupied: Occupied) {
+  claim board.has_size_of(old board)
+  claim every bit: Bit {
+    board.has(bit) == ((old board).has(bit) != all_flip(patches, bit))
+  }
+
+  for at, patch in patches {
+    invariant board.has_size_of(old board)
+    invariant every bit: Bit {
+      board.has(bit) == ((old board).has(bit) != all_flip(patches[..at], bit))
+    }
+
+    patch.flip(edit board)
+    patch.relist(board, edit occupied)
+  }
+}
