@@ -54,6 +54,10 @@ fn check_measures(found: Avalanche, topplings: i128, area: Int, drained: Int, si
   check(found == Avalanche { topplings, area, drained, bounds }, "the measures are right")
 }
 
+fn check_totals(board: Board, totals: [Int; 3]) {
+  check([board.chips(), board.drained, board.added] == totals, "the totals are right")
+}
+
 fn distant_chip() {
   empty = Board.new(Layout.rectangle(4096, 4096))
   for (chips, topplings, area, end) in [
@@ -118,9 +122,17 @@ fn drawn_pictures() {
   }
 }
 
+fn taller_heap() {
+  (empty, half) = (level_board(1024, 1024, 0), Move.drops(heap(512, 512, 6_000_000)))
+  game = compare("A taller heap", empty, [:drops(heap(512, 512, 12_000_000))], [half, half])
+  check_measures(game.last, 842_525_305_976, 1_048_576, 9_624_536, [0, 0, 1023, 1023])
+  check_totals(game.board, [2_375_464, 9_624_536, 12_000_000])
+}
+
 fn is_chosen(job: Str) -> Bool { Env.args().is_empty() or Env.args().any(arg => arg == job) }
 
 fn main() {
   if is_chosen("distant_chip") { distant_chip() }
   if is_chosen("drawn_pictures") { drawn_pictures() }
+  if is_chosen("taller_heap") { taller_heap() }
 }
