@@ -1,6 +1,7 @@
 // Fails if a big move takes much longer than nearly the same move does. Name jobs as arguments to
 // run only those.
 
+import arrays
 import random { Rng }
 import sandpile { Avalanche, Board, Bounds, Drop, Layout }
 import ./plain { check }
@@ -9,11 +10,12 @@ import ./plain { check }
 const most_slowdown = 5
 const tries = 4
 
-type Move = drops(List<Drop>)
+type Move = drops(List<Drop>) | everywhere(Int)
 
 fn Move.make(self, edit board: Board) -> Avalanche {
   match self {
     :drops(drops) => board.drop_all(drops)
+    :everywhere(chips) => board.drop_everywhere(chips)
   }
 }
 
@@ -129,10 +131,33 @@ fn taller_heap() {
   check_totals(game.board, [2_375_464, 9_624_536, 12_000_000])
 }
 
+// However many chips a move has for each cell, it's never much slower than its two halves. Each
+// move here is a half of the next, so no height at which moves become slow can lie between them.
+fn drawn_heights() {
+  for seed in 0..4 {
+    var rng = random.new(seed)
+    is_heap = seed % 2 == 0
+    least_side = if is_heap { 800 } else { 1400 }
+    (width, height) = (least_side + rng.below(50) * 2, least_side + rng.below(50) * 2)
+    (x, y) = (width / 3 + rng.below(width / 3), height / 3 + rng.below(height / 3))
+    empty = level_board(width, height, 0)
+    var level = 4 + seed
+    while level < 30 {
+      [half, whole] = arrays.map([level, 2 * level], chips => {
+        if is_heap { Move.drops(heap(x, y, chips * width * height)) } else { :everywhere(chips) }
+      })
+
+      level *= 2
+      _ = compare("Height {seed}, with {level} chips for each cell", empty, [whole], [half, half])
+    }
+  }
+}
+
 fn is_chosen(job: Str) -> Bool { Env.args().is_empty() or Env.args().any(arg => arg == job) }
 
 fn main() {
   if is_chosen("distant_chip") { distant_chip() }
   if is_chosen("drawn_pictures") { drawn_pictures() }
   if is_chosen("taller_heap") { taller_heap() }
+  if is_chosen("drawn_heights") { drawn_heights() }
 }
