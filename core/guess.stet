@@ -32,7 +32,12 @@ pub fn Guess.new(take sketch: Sketch, origin: Place, is_identity: Bool) -> Guess
     // allow(may-not-terminate): each level halves the sketch, down to one tile.
     var half = try Guess.new(sketch.halved(), Place { column: 0, row: 0 }, is_identity)
     needed = try half.solve()
-    if not (sketch.guess_from(half.sketch) and sketch.smooth()) { return none }
+    if not sketch.guess_from(half.sketch) { return none }
+    if not sketch.smooth() {
+      if is_identity or not (sketch.guess_from(half.sketch) and sketch.smooth_inland()) {
+        return none
+      }
+    }
 
     // Errors grow about as fast as the scale does.
     margin = max(needed, 0) * 5 / 2 + 2 * (sketch.columns + sketch.rows)

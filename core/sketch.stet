@@ -367,10 +367,58 @@ inline fn Sketch.sweep(edit self, column: Size, row: Size) -> Bool {
 
 // Mends the guess wherever it would leave a cell with less than no chips. Returns false if it's so
 // far out that this would take longer than it saves.
-pub simd fn Sketch.smooth(edit self) -> Bool {
+pub fn Sketch.smooth(edit self) -> Bool { @smooth_within(50 * @columns * @rows + 4000) }
+
+// The same, for a move with many chips for each cell. Halving shifts each drain by up to a cell,
+// which puts such a guess far out all over, and mending that from the drains inward is slow. So
+// this leaves the cells beside them alone, and then lowers the whole guess by what they lack.
+pub fn Sketch.smooth_inland(edit self) -> Bool {
+  if @cells_where(is_thin).size > most_thin_cells { return false }
+  shore = @cells_where((ground, beside) => ground == :floor and beside.has(:drain))
+  for at in shore { @ground[at] = :drain }  // A sweep passes over drains.
+
+  // What's left to mend is around the heaps, and grows with their chips.
+  tiles = @columns * @rows
+  is_smooth = @smooth_within(10 * tiles + @chips.sum(chips => Int(chips)) / 512)
+  for at in shore { @ground[at] = :floor }
+  if not is_smooth { return false }
+
+  var lack = 0
+  for tile in 0..tiles {
+    for chips in @heights(tile % @columns, tile / @columns) { lack = max(lack, -Int(chips)) }
+  }
+
+  @lower(Count.of(lack) else return false, false)
+}
+
+// The indexes of the cells that pass a test, which is given the ground of each and then that to its
+// west, east, north and south.
+inline fn Sketch.cells_where(self, test: fn(Ground, [Ground; 4]) -> Bool) -> List<Int> {
+  var found = List<Int>()
+  stride = @stride()
+  for y in 0..@rows * side {
+    for at in @index(0, y)..@index(@columns * side, y) {
+      beside = [@ground[at - 1], @ground[at + 1], @ground[at - stride], @ground[at + stride]]
+      if test(@ground[at], beside) { found.push(at) }
+    }
+  }
+
+  found
+}
+
+// Halving loses a wall that has floor on both sides, and doubles such a drain.
+inline fn is_thin(ground: Ground, beside: [Ground; 4]) -> Bool {
+  ground != :floor and (beside is [:floor, :floor, _, _] or beside is [_, _, :floor, :floor])
+}
+
+// With more thin cells than this, they're what has put a guess out, and a second try is wasted.
+const most_thin_cells = 16
+
+// It gives up once it has looked at this many tiles.
+simd fn Sketch.smooth_within(edit self, most_looks: Int) -> Bool {
   tiles = @columns * @rows
   var waiting = Deque.of(List.filled_by(tiles, tile => tile)), is_waiting = List.filled(tiles, true)
-  for _ in 0..50 * tiles + 4000 {
+  for _ in 0..most_looks {
     tile = waiting.pop_front() else return true
 
     is_waiting[tile] = false

@@ -45,6 +45,32 @@ test "smoothing leaves no cell with less than no chips" (noise: [u8; 12]) {
   }
 }
 
+test "smoothing inland leaves no cell with less than no chips" (level: u16, noise: [u8; 12]) {
+  (drain_x, has_mirror) = (each(20, 99), each(false, true))
+  layout =
+    Layout.new(65, 64, :drain, (x, y) => if (x, y) == (drain_x, 9) { :drain } else { :floor })
+  var sketch =
+    Sketch.new(2, 2, Mirrors { west: has_mirror }, (x, y) => layout.ground_from(x + 1, y))
+  sketch.guess_nothing()
+  for y in 0..64 {
+    for x in 0..64 {
+      at = sketch.index(x, y)
+      if sketch.ground[at] == :floor {
+        (sketch.topplings[at], sketch.chips[at]) = (Count(level), 2)
+      }
+    }
+  }
+
+  for at, count in noise {
+    sketch.topplings[sketch.index(26 + at, 30 + at % 4)] += Count(count / 32)
+  }
+
+  expect sketch.smooth_inland()
+  for tile in 0..4 {
+    expect sketch.heights(tile % 2, tile / 2).all(chips => chips >= 0)
+  }
+}
+
 test "a drain beyond a mirror is no way out" {
   (drain_x, west) = (each(0, 1), each(false, true))
   layout = Layout.new(65, 64, :wall, (x, y) => if (x, y) == (drain_x, 9) { :drain } else { :floor })
