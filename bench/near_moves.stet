@@ -153,6 +153,16 @@ fn drawn_heights() {
   }
 }
 
+fn chip_already_there() {
+  (chip, tall) = (Move.drops(heap(2000, 1900, 1)), Move.drops(heap(2048, 2048, 1 << 21)))
+  _ = compare("A chip that's already there", level_board(4097, 4097, 2), [chip, tall], [tall, chip])
+
+  smaller = [Move.drops(heap(1000, 900, 1)), :drops(heap(1024, 1024, 1 << 19))]
+  game = play(level_board(2049, 2049, 2), smaller)
+  check_measures(game.last, 28_808_500_261, 1_221_025, 0, [472, 472, 1576, 1576])
+  check_totals(game.board, [8_921_091, 0, 8_921_091])
+}
+
 fn is_chosen(job: Str) -> Bool { Env.args().is_empty() or Env.args().any(arg => arg == job) }
 
 fn main() {
@@ -160,4 +170,5 @@ fn main() {
   if is_chosen("drawn_pictures") { drawn_pictures() }
   if is_chosen("taller_heap") { taller_heap() }
   if is_chosen("drawn_heights") { drawn_heights() }
+  if is_chosen("chip_already_there") { chip_already_there() }
 }
