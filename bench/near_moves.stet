@@ -163,6 +163,18 @@ fn chip_already_there() {
   check_totals(game.board, [8_921_091, 0, 8_921_091])
 }
 
+// A few chips cost a heap little, whether they land before it or after.
+fn drawn_specks() {
+  for seed in 0..12 {
+    var rng = random.new(seed)
+    level = 2 - seed % 3
+    (x, y) = (1100 + rng.below(800), 1100 + rng.below(800))
+    tall = Move.drops(heap(x, y, ((1 << 21) + rng.below(1 << 21)) >> level))
+    specks = Move.drops(any_strays(edit rng, x, y, [1, 100, 1000][rng.below(3)]))
+    _ = compare("Specks {seed}", level_board(3000, 3000, level), [specks, tall], [tall, specks])
+  }
+}
+
 fn is_chosen(job: Str) -> Bool { Env.args().is_empty() or Env.args().any(arg => arg == job) }
 
 fn main() {
@@ -171,4 +183,5 @@ fn main() {
   if is_chosen("taller_heap") { taller_heap() }
   if is_chosen("drawn_heights") { drawn_heights() }
   if is_chosen("chip_already_there") { chip_already_there() }
+  if is_chosen("drawn_specks") { drawn_specks() }
 }
