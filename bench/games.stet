@@ -333,13 +333,15 @@ fn World.long(edit rng: Rng) -> World {
   }
 }
 
-// A move of a few heaps and stray chips, which is made in parts. Their avalanches may overlap.
+// A move of a few heaps and stray chips, which is made in parts. Their avalanches may overlap, and
+// more strays may be on the board already.
 fn play_in_parts(seed: Int) {
   var rng = random.new(seed), drops = List<Drop>()
   Log.line("seed {seed}: a move in parts")
   world = World.long(edit rng)
   var board = Board.new(world.layout)
   board.drop_everywhere([0, 0, 1, 2][rng.below(4)])
+  for _ in 0..[0, 1, 30][rng.below(3)] { board.drop_all(world.stray(edit rng, 2)) }
   for _ in 0..=rng.below(3) {
     (x, y) = (rng.below(world.layout.width), rng.below(world.layout.height))
     drops += world.heap(x, y, 32_768 + rng.below(10_000))

@@ -1,6 +1,6 @@
 // Holds a board's chips, and makes and takes back the moves on them.
 
-import ./avalanche { Avalanche }
+import ./avalanche { Avalanche, Bounds }
 import ./blocks { Blocks }
 import ./clusters
 import ./field { Field, Place }
@@ -11,6 +11,7 @@ import ./occupied { Occupied }
 import ./parts as in_parts { Parts, all_flip }
 import ./progress { Cover, Progress }
 import ./shortcuts
+import ./strays
 import ./tally { Remembered, Tally }
 import ./terrain { Tiling }
 
@@ -197,17 +198,31 @@ fn Pile.drop_in_parts(edit self, edit parts: Parts, drops: [Drop], needs_tally: 
     edit @field,
     drops,
   )
-  is_tallied = needs_tally or all.size > 1
   for cluster in all {
-    start = Start { layout: @layout, tiling: @tiling.value, grid: @grid, is_tallied }
-    outcome = if cluster is [drop] and drop.chips == 1 and @grid.chips_at(drop.x, drop.y) == 3 {
-      start.spark(edit @field, drop.x, drop.y)
+    start = Start { layout: @layout, tiling: @tiling.value, grid: @grid }
+    area = shortcuts.big_area(start, edit @field, :drops(cluster))
+    if cluster is [heap]
+        and area is some(reach)
+        and strays.around(start, heap, reach) is some(found) {
+      parts.make(edit @grid, edit @occupied, found.lifting)
+      @drop_part(edit parts, cluster, area, true)
+      @drop_part(edit parts, found.drops, none, true)
     } else {
-      shortcuts.settle(start, edit @field, :drops(cluster))
+      @drop_part(edit parts, cluster, area, needs_tally or all.size > 1)
     }
-
-    parts.make(edit @grid, edit @occupied, outcome)
   }
+}
+
+// It guesses in `area`, if there is one.
+fn Pile.drop_part(edit self, edit parts: Parts, drops: [Drop], area: Bounds?, is_tallied: Bool) {
+  start = Start { layout: @layout, tiling: @tiling.value, grid: @grid, is_tallied }
+  outcome = if drops is [drop] and drop.chips == 1 and @grid.chips_at(drop.x, drop.y) == 3 {
+    start.spark(edit @field, drop.x, drop.y)
+  } else {
+    shortcuts.settle_with(start, edit @field, :drops(drops), area)
+  }
+
+  parts.make(edit @grid, edit @occupied, outcome)
 }
 
 // Pours in the chips of another pile with the same layout.

@@ -30,7 +30,7 @@ pub fn settle_watched(start: Start, edit field: Field, load: Load) -> Outcome {
 }
 
 // Guesses in `area`, if there is one and the guess can be made.
-fn settle_with(start: Start, edit field: Field, load: Load, area: Bounds?) -> Outcome {
+pub fn settle_with(start: Start, edit field: Field, load: Load, area: Bounds?) -> Outcome {
   if area is not none and try_folds(start, edit field, load, area) is some(outcome) {
     return outcome
   }
@@ -94,6 +94,10 @@ const most_guessed_heap = sketch.most / 2
 // With more chips than this for each cell, a guess is too far out to mend.
 const most_guessed_density = 100
 
+// A board with up to this many chips for each cell isn't yet busy, so a heap's avalanche stays near
+// it. A busy one has about 2.125, and a level one 2 at most, plus any strays.
+const most_quiet_density = 2.1
+
 // So little can pile up in a narrow area that a guess doesn't pay.
 fn is_narrow(area: Bounds) -> Bool { min(area.right - area.left, area.bottom - area.top) < side }
 
@@ -144,7 +148,7 @@ fn area_around(start: Start, edit field: Field, drops: [Drop], covering: F64) ->
   area = within(start, drops, radius_of(chips, density_in(start, near) + covering))
   added = F64(chips) / cells_in(area) + covering
   if is_narrow(area) or added > most_guessed_density { return none }
-  if density_in(start, area) <= max(2.0, 4.0 * added) { area } else { none }
+  if density_in(start, area) <= max(most_quiet_density, 4.0 * added) { area } else { none }
 }
 
 // About the part of an empty board that drops spread over.
