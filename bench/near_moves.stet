@@ -10,12 +10,31 @@ import ./plain { check }
 const most_slowdown = 5
 const tries = 4
 
-type Move = drops(List<Drop>) | everywhere(Int)
+type Move =
+  | drops(List<Drop>)
+  | everywhere(Int)
+  | add(Board)
+  | joined(Move, List<Drop>)  // It's watched, these chips join it, and it's finished.
 
 fn Move.make(self, edit board: Board) -> Avalanche {
   match self {
     :drops(drops) => board.drop_all(drops)
     :everywhere(chips) => board.drop_everywhere(chips)
+    :add(other) => board.add(other)
+    :joined(move, more) => {
+      move.watch(edit board)
+      for drop in more { board.drop_more(drop.x, drop.y, drop.chips) }
+      board.finish().avalanche
+    }
+  }
+}
+
+fn Move.watch(self, edit board: Board) {
+  match self {
+    :drops(drops) => board.watch_drop_all(drops)
+    :everywhere(chips) => board.watch_drop_everywhere(chips)
+    :add(other) => board.watch_add(other)
+    :joined(_, _) => panic("that move is watched already")
   }
 }
 
@@ -175,6 +194,15 @@ fn drawn_specks() {
   }
 }
 
+fn joined_identity() {
+  full = level_board(2048, 2048, 3)
+  (add, chip) = (Move.add(Board.identity(full.layout)), heap(5, 5, 1))
+  game = compare("The identity, and a chip", full, [:joined(add, chip)], [add, :drops(chip)])
+  check_measures(game.last, 1_445_549_310_928, 4_194_304, 9_766_224, [0, 0, 2047, 2047])
+  check_totals(game.board, [12_574_721, 9_766_224, 22_340_945])
+  check(game.board.undo_count() == 2, "finishing is one move to undo")
+}
+
 fn is_chosen(job: Str) -> Bool { Env.args().is_empty() or Env.args().any(arg => arg == job) }
 
 fn main() {
@@ -184,4 +212,5 @@ fn main() {
   if is_chosen("drawn_heights") { drawn_heights() }
   if is_chosen("chip_already_there") { chip_already_there() }
   if is_chosen("drawn_specks") { drawn_specks() }
+  if is_chosen("joined_identity") { joined_identity() }
 }

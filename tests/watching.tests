@@ -1,5 +1,5 @@
 import random
-import sandpile { Avalanche, Board, Drop, Layout, Watch }
+import sandpile { Avalanche, Board, Bounds, Drop, Layout, Watch }
 import ./model { Model, drops_by_cell, expect_same, measures }
 import ./rounds { Rounds }
 import ./worlds { World }
@@ -308,6 +308,18 @@ test "however it's advanced, finishing is one plain move" (seed: u32) {
   rounds.drop_all(drops)
   _ = rounds.advance(Int.max_value())
   rounds.expect_topplings(world.left, world.top, (x, y) => finished.topplings_at(x, y))
+}
+
+test "a chip joins the identity on a board that isn't recurring" {
+  set_time_limit(120s)
+  var board = Board.new(Layout.rectangle(129, 129))
+  board.drop_everywhere(1)
+  board.watch_add(Board.identity(board.layout))
+  board.drop_more(5, 5)
+  bounds = Bounds { left: 0, top: 0, right: 128, bottom: 128 }
+  expect board.finish().avalanche
+    == Avalanche { topplings: 7_373_626, area: 16_641, drained: 14_556, bounds }
+  expect (board.chips(), board.drained, board.added) == (40_142, 14_556, 54_698)
 }
 
 // This identity is large enough to remember what it sets off, which only holds in the first case.
