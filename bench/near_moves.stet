@@ -203,6 +203,25 @@ fn joined_identity() {
   check(game.board.undo_count() == 2, "finishing is one move to undo")
 }
 
+// A few chips cost any watched move little more if they join it than if they follow it.
+fn drawn_joins() {
+  for seed in 0..12 {
+    var rng = random.new(seed)
+    (width, height) = (900 + rng.below(200), 900 + rng.below(200))
+    identity = Board.identity(Layout.rectangle(width, height))
+    before = [identity, level_board(width, height, 3), level_board(width, height, 1)][seed % 3]
+    move = [
+      Move.add(identity),
+      :add(level_board(width, height, 1 + rng.below(3))),
+      :everywhere(1 + rng.below(8)),
+      :drops(heap(width / 2, height / 2, 1 << 20)),
+    ][seed / 3]
+
+    more = any_strays(edit rng, 450, 450, 450)
+    _ = compare("Join {seed}", before, [:joined(move, more)], [move, :drops(more)])
+  }
+}
+
 fn is_chosen(job: Str) -> Bool { Env.args().is_empty() or Env.args().any(arg => arg == job) }
 
 fn main() {
@@ -213,4 +232,5 @@ fn main() {
   if is_chosen("chip_already_there") { chip_already_there() }
   if is_chosen("drawn_specks") { drawn_specks() }
   if is_chosen("joined_identity") { joined_identity() }
+  if is_chosen("drawn_joins") { drawn_joins() }
 }
