@@ -27,6 +27,11 @@ pub fn Parts.make(edit self, edit board: Grid, edit occupied: Occupied, take out
   patch.flip(edit board)
   patch.relist(board, edit occupied)
   @patches.push(patch)
+  @add(avalanche, tally)
+}
+
+// Adds a part's measures, which is all that there is to one that changes no cell.
+pub fn Parts.add(edit self, avalanche: Avalanche, take tally: Frozen<Tally>?) {
   if take tally is some(counts) { @tallies.push(counts) }
   @sum.add(avalanche)
 }

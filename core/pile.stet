@@ -296,29 +296,36 @@ pub fn Pile.cancel(edit self, edit progress: Progress) { @field = progress.end()
 // shortcuts that this allows save far more than the rounds so far could.
 pub fn Pile.finish(edit self, edit progress: Progress) -> (Avalanche, Undo, List<Frozen<Tally>>) {
   @field = progress.end()
-  if progress.only_identity() is some(known) and @can_skip(known.avalanche) {
-    return (known.avalanche, Undo.nothing(), [known.tally])
-  }
-
-  @as_identity = none
-  drops = progress.drops()
-  var parts = Parts {}
-  if progress.cover is some(cover) {
-    start = Start {
-      layout: @layout,
-      tiling: @tiling.value,
-      grid: @grid,
-      dropped: drops,
-      is_tallied: true,
-    }
-
-    outcome = shortcuts.settle_watched(start, edit @field, cover.load())
-    parts.make(edit @grid, edit @occupied, outcome)
-  } else {
+  var parts = Parts {}, drops = progress.drops()
+  if progress.cover is some(cover) { @cover_part(edit parts, cover, edit drops) }
+  if not drops.is_empty() {
+    @as_identity = none
     @drop_in_parts(edit parts, drops, true)
   }
 
   (parts.avalanche(), :in_turn(parts.patches), parts.tallies)
+}
+
+// Settles a watched move's cover as the plain move would, or else along with the drops that joined
+// it. It then takes those from the list.
+fn Pile.cover_part(edit self, edit parts: Parts, cover: Cover, edit drops: List<Drop>) {
+  alone = Start { layout: @layout, tiling: @tiling.value, grid: @grid, is_tallied: true }
+  joined = Start { ..alone, dropped: drops }
+  area = shortcuts.joint_area(joined, edit @field, cover.load())
+  if area is none and cover is :board(_, some(known)) and @can_skip(known.avalanche) {
+    parts.add(known.avalanche, known.tally)
+    return
+  }
+
+  outcome = if area is none {
+    shortcuts.settle(alone, edit @field, cover.load())
+  } else {
+    shortcuts.settle_with(joined, edit @field, cover.load(), area)
+  }
+
+  if area is not none { drops.clear() }
+  @as_identity = none
+  parts.make(edit @grid, edit @occupied, outcome)
 }
 
 // Takes back the latest move that hasn't been taken back yet.

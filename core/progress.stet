@@ -53,11 +53,6 @@ pub fn Progress.end(edit self) -> Field {
   replace(edit @field, Field.new(0, 0))
 }
 
-// What the identity remembered, if its chips are all that this move adds.
-pub fn Progress.only_identity(self) -> Remembered? {
-  if @dropped.is_empty() and @cover is some(:board(_, known)) { known } else { none }
-}
-
 // All that has been dropped, with one drop for each cell.
 pub fn Progress.drops(self) -> List<Drop> { @dropped.map(((x, y), chips) => Drop { x, y, chips }) }
 

@@ -14,19 +14,22 @@ pub fn settle(start: Start, edit field: Field, load: Load) -> Outcome {
   settle_with(start, edit field, load, big_area(start, edit field, load))
 }
 
-// The same for a cover that drops have joined. A stray chip doesn't cost their heap the guess.
-pub fn settle_watched(start: Start, edit field: Field, load: Load) -> Outcome {
-  drops = start.dropped
-  chips = drops.sum(drop => drop.chips)
-  if chips > most_guessed_heap { return settle_with(start, edit field, load, none) }
-  var area = big_area(start, edit field, load)
-  if area is none
-      and drops.size > 1
-      and drops.first_where(drop => drop.chips > chips / 2) is some(heap) {
-    area = big_area(Start { ..start, dropped: [heap] }, edit field, load)
-  }
+// Where to guess a cover and the drops that joined it as one. It's none if they're quicker in turn,
+// as a few strays are, since they'd cost the cover its own shortcuts.
+pub fn joint_area(start: Start, edit field: Field, load: Load) -> Bounds? {
+  covering = try chips_over(start, load)
+  dropped = start.dropped.sum(drop => drop.chips)
+  is_joined = most_strays(start, covering) < dropped <= most_guessed_heap
+  if is_joined { big_area(start, edit field, load) } else { none }
+}
 
-  settle_with(start, edit field, load, area)
+// How many chips a load covers the board with, if it's a cover that may be guessed.
+fn chips_over(start: Start, load: Load) -> Int? {
+  match load {
+    :everywhere(each) if each <= most_guessed_density => each * start.tiling.floor_cells
+    :board(other) => other.chips
+    else => none
+  }
 }
 
 // Guesses in `area`, if there is one and the guess can be made.
@@ -104,14 +107,9 @@ fn is_narrow(area: Bounds) -> Bool { min(area.right - area.left, area.bottom - a
 // The cells that a move is likely to reach, if it's worth a guess. That's so if it's big, and if
 // its own chips decide how it goes, since a halved sketch blurs the pattern of those already there.
 pub fn big_area(start: Start, edit field: Field, load: Load) -> Bounds? {
+  if load is :drops(drops) { return area_around(start, edit field, drops, 0.0) }
   floor_cells = start.tiling.floor_cells
-  covering = match load {
-    :drops(drops) => return area_around(start, edit field, drops, 0.0)
-    :everywhere(each) if each <= most_guessed_density => each * floor_cells
-    :board(other) => other.chips
-    else => return none
-  }
-
+  covering = try chips_over(start, load)
   dropped = start.dropped.sum(drop => drop.chips)
   chips = covering + dropped
   is_dense = i128(start.grid.chips + chips) * 2 > i128(floor_cells) * 5
