@@ -136,7 +136,35 @@ fn time_of_identity(layout: Layout) -> Duration {
   best
 }
 
+// The best time for adding each of some boards once, after they've all been added before.
+fn time_of_adding(edit board: Board, others: [Board]) -> Duration {
+  var best = 1h
+  for other in others { board.add(other) }
+  for _ in 0..100 {
+    start = Clock.monotonic()
+    for other in others { board.add(other) }
+    best = min(best, Clock.monotonic() - start)
+  }
+
+  best
+}
+
+fn two_boards_in_turn() {
+  empty = Board.new(Layout.rectangle(8192, 8192))
+  var board = copy empty, second = copy empty, third = copy empty
+  board.set_ground(5, 5, :wall)
+  second.set_ground(5, 5, :wall)
+  third.set_ground(5, 5, :wall)
+  second.drop(100, 100)
+  third.drop(200, 200)
+  time = time_of_adding(edit board, [second, third])
+  check((board.chips(), board.drained, board.added) == (202, 0, 202), "the totals are right")
+  Console.print("Two boards in turn: {time}")
+  check(time < 100us, "adding two boards in turn takes microseconds")
+}
+
 fn main() {
+  two_boards_in_turn()
   compare("A rectangle", 65_536, size => Layout.rectangle(size, size))
   compare("A room", 8192, size => room(size))
   (on_small, on_huge) = (time_of_identity(island(512)), time_of_identity(island(4096)))

@@ -50,6 +50,20 @@ test "a whole-board move that's refused changes nothing" {
   expect cells_of(board) == [0, 0, 0] and board.undo_count() == 1
 }
 
+test "a board that was added is refused while its ground is different" {
+  var board = Board.new(Layout.rectangle(3, 3)), other = Board.new(Layout.rectangle(3, 3))
+  board.set_ground(1, 1, :wall)
+  other.set_ground(1, 1, :wall)
+  other.drop(0, 0)
+  board.add(other)
+  other.set_ground(2, 2, :wall)
+  expect board.add(other) fails :different_layout
+  expect other.undo()
+  board.add(other)
+  expect board.drawing() == "200\n0#0\n000\n"
+  expect (board.chips(), board.drained, board.added) == (2, 0, 2)
+}
+
 // These boards are tried in a fold first, which has to find each of the added chips.
 test "a few chips are added to a large board, whether or not they're symmetric" (seed: u32) {
   var rng = random.new(seed)
