@@ -1,6 +1,7 @@
 // Fails if a small move costs much more on a huge board than on a small one. The huge ones have up
 // to four million tiles, so a move that so much as looked at each of them would show.
 
+import random
 import sandpile { Avalanche, Board, Bounds, Drop, Layout, MoveProblem }
 import ./plain { check }
 
@@ -163,7 +164,52 @@ fn two_boards_in_turn() {
   check(time < 100us, "adding two boards in turn takes microseconds")
 }
 
+// The ways that boards come to have the same ground without sharing a layout.
+type Origin = drawn_rooms | drawn_islands | changed_rectangle | changed_maze
+
+// Its walls are too many for any short description of them.
+fn maze(size: Int) -> Layout {
+  var rng = random.new(1)
+  Layout.new(size, size, :drain, (x, y) => {
+    if x % 2 == 1 and y % 3 == 1 and rng.below(2) == 0 { :wall } else { :floor }
+  })
+}
+
+// Several boards with the same ground and one chip each. Each makes its changes in another order.
+fn boards_from(origin: Origin, size: Int) -> List<Board> {
+  first = if origin == :changed_maze { maze(size) } else { Layout.rectangle(size, size) }
+  var boards = List<Board>()
+  for at in 0..4 {
+    var board = Board.new(match origin {
+      :drawn_rooms => room(size)
+      :drawn_islands => island(size)
+      :changed_rectangle | :changed_maze => first
+    })
+
+    if origin is :changed_rectangle | :changed_maze {
+      for turn in at..at + 2 { board.set_ground(6 + turn % 2 * 90, 6, :drain) }
+    }
+
+    board.drop(60, 60 + 3 * at)
+    boards.push(board)
+  }
+
+  boards
+}
+
+// However boards came by their ground, adding them in turn costs only the tiles that they reach.
+fn many_boards_in_turn() {
+  for origin in Origin.all {
+    var small = boards_from(origin, 512), huge = boards_from(origin, 4096)
+    on_small = time_of_adding(edit small[0], small[1..])
+    on_huge = time_of_adding(edit huge[0], huge[1..])
+    Console.print("Boards in turn, {origin}: {on_small} if they're small, and {on_huge} if huge")
+    check(on_huge < on_small * most_slowdown, "a small add costs only the tiles that it reaches")
+  }
+}
+
 fn main() {
+  many_boards_in_turn()
   two_boards_in_turn()
   compare("A rectangle", 65_536, size => Layout.rectangle(size, size))
   compare("A room", 8192, size => room(size))
