@@ -60,7 +60,7 @@ pub type Board {
   history: History,
 
   // The layout of the last board that was added. Copies of one layout are compared at a glance, and
-  // others cell by cell, so this saves doing that each time.
+  // intricate ones that were drawn apart cell by cell, so this saves doing that each time.
   twin: Layout,
   watching: Box<Watching>? = none,
 }

@@ -49,7 +49,8 @@ inline fn Draft.set(edit self, x: Int, y: Int, ground: Ground) {
   if ground != :floor { @is_plain = false }
 }
 
-fn Draft.finish(take self) -> Layout fails LayoutProblem {
+// `base` is for its outline, if it was changed from another layout.
+fn Draft.finish(take self, base: Frozen<Plan>? = none) -> Layout fails LayoutProblem {
   // A shape is only refused for a cell that's really cut off.
   claim succeeds
     or (fails :no_way_out(x, y)
@@ -63,7 +64,8 @@ fn Draft.finish(take self) -> Layout fails LayoutProblem {
   Draft { width, height, plan, is_plain } = take self
   if is_plain { return Layout { width, height, plan: none } }
   if first_trapped(plan, width, height) is some((x, y)) { fail :no_way_out(x, y) }
-  Layout { width, height, plan: Frozen.of(plan) }
+  shared = Frozen.of(plan)
+  Layout { width, height, plan: shared, outline: Frozen.of(Outline.of(shared, base)) }
 }
 
 // The x and y of a plan's first cell that's in a trap.

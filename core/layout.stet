@@ -4,6 +4,7 @@
 part draft, proofs/layout
 
 import ./grid { Block, empty, is_set, side }
+import ./outline { Outline, outline_decides }
 import ./plan { Ground, Plan }
 
 // What lies beyond a board's outermost cells.
@@ -30,10 +31,32 @@ LayoutProblem is Shown {
 const max_cells = 1 << 48
 
 // A plain rectangle has no plan, so that a huge one takes no memory for each cell.
-pub type Layout { pub readonly width: Size, pub readonly height: Size, plan: Frozen<Plan>? }
+pub type Layout {
+  pub readonly width: Size,
+  pub readonly height: Size,
+  plan: Frozen<Plan>?,
+  outline: Frozen<Outline>? = none,
+}
   claim if @plan is some(plan) { is_framed(plan, @width, @height) and plan.has_no_trap() }
+  claim if @outline is some(outline) { @plan is some(plan) and outline.describes(plan.value) }
 
-Layout is Equal
+Layout is Equal {
+  fn equals(self, other: Self) -> Bool {
+    // The outlines only save time.
+    claim result == (@width == other.width and @height == other.height and @plan == other.plan)
+
+    if @width != other.width or @height != other.height { return false }
+    if @outline is some(outline) and @outline == other.outline {
+      proof if @plan is some(one) and other.plan is some(two) {
+        outline_decides(outline.value, one.value, two.value, one.cells.size)
+      }
+
+      return true
+    }
+
+    @plan == other.plan
+  }
+}
 
 pub spec data Cell { x: Int, y: Int }
 
@@ -251,7 +274,7 @@ pub fn with_ground(layout: Layout, x: Int, y: Int, ground: Ground) -> Layout fai
     )
   }
 
-  draft.finish()
+  draft.finish(if layout.outline is some(outline) { outline.base } else { none })
 }
 
 table ground_of(mark: u8) -> Ground? {

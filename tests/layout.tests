@@ -1,4 +1,5 @@
-import sandpile { Edge, Ground, Layout }
+import random
+import sandpile { Board, Edge, Ground, Layout }
 
 test "a drawing gives each cell its ground" {
   layout = Layout.parse(".o.\n#..\n", :wall)
@@ -61,6 +62,35 @@ test "every 3 by 2 board is refused exactly if some cell has no path to a drain"
       expect coded_layout(code, edge) fails :no_way_out(x, y)
     } else {
       expect coded_layout(code, edge).width == 3
+    }
+  }
+}
+
+// Open ground has few corners, and a field of posts has too many for an outline to list.
+test "layouts are equal exactly if their ground is, however they came by it" (seed: u32) {
+  var rng = random.new(seed), boards = List<Board>()
+  (post, gap) = ([Ground.wall, :drain][rng.below(2)], [2, 9, 99][rng.below(3)])
+  for _ in 0..6 {
+    if boards.is_empty() or rng.below(3) == 0 {
+      (first_drain, edge) = (rng.below(3), [Edge.drain, :drain, :wall][rng.below(3)])
+      boards.push(Board.new(Layout.new(40, 40, edge, (x, y) => {
+        if (x, y) == (39, 39) or (x, y) == (2 * first_drain, 0) { return :drain }
+        if x % gap == 1 and y % gap == 1 { post } else { :floor }
+      })))
+    } else {
+      var board = copy boards[rng.below(boards.size)]
+      for _ in 0..=rng.below(2) {
+        board.set_ground(2 * rng.below(3), 0, [Ground.floor, :drain][rng.below(2)])
+      }
+
+      boards.push(board)
+    }
+  }
+
+  grounds = boards.map(board => (board.drawing(), board.layout.ground_at(-1, 0)))
+  for a, one in boards {
+    for b, other in boards {
+      expect (one.layout == other.layout) == (grounds[a] == grounds[b])
     }
   }
 }
