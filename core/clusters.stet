@@ -12,7 +12,7 @@ import ./shortcuts { least_guessed_chips }
 pub fn split(start: Start, edit field: Field, drops: [Drop]) -> List<List<Drop>> {
   var pieces = List<List<Drop>>(), clusters = List<List<Drop>>(), rest = List<Drop>()
   cut_apart(start, copy drops, edit pieces)
-  if pieces is [whole] { return with_strays_last(start, whole) }
+  if pieces.size == 1 { return with_strays_last(start, pieces.remove(0)) }
 
   // What isn't guessed is quickest all at once.
   for piece in take pieces {
@@ -35,12 +35,23 @@ pub fn split(start: Start, edit field: Field, drops: [Drop]) -> List<List<Drop>>
 
 fn chips_of(drops: [Drop]) -> Int { drops.sum(drop => drop.chips) }
 
-// Cuts drops apart until each piece is too small to guess, or will make one pile.
+// Drops of fewer chips than this take about as long to sort as to settle.
+const least_sorted_drop = 16
+
+// Whether they're too few to guess, or are small and leave no gap to cut in.
+pub fn are_left_together(drops: [Drop]) -> Bool {
+  chips = chips_of(drops)
+  chips < least_guessed_chips
+    or (chips / drops.size < least_sorted_drop and widest_gap(drops)?.gap == 0)
+}
+
+// Cuts drops apart until each piece is left together, or will make one pile.
 // allow(may-not-terminate): each side of a cut has fewer drops.
 fn cut_apart(start: Start, take drops: List<Drop>, edit pieces: List<List<Drop>>) {
-  if chips_of(drops) >= least_guessed_chips and widest_gap(drops) is some(cut) {
+  if not are_left_together(drops) and widest_gap(drops) is some(cut) {
     (one, other) = (drops.filter(drop => cut.has(drop)), drops.filter(drop => not cut.has(drop)))
-    if shortcuts.are_scattered(start, drops) or not will_merge(start, one, other) {
+    is_scattered = shortcuts.dense_area(start, drops, chips_of(drops)) is none
+    if is_scattered or not will_merge(start, one, other) {
       cut_apart(start, one, edit pieces)
       cut_apart(start, other, edit pieces)
       return
@@ -50,8 +61,8 @@ fn cut_apart(start: Start, take drops: List<Drop>, edit pieces: List<List<Drop>>
   pieces.push(drops)
 }
 
-// The cells that are left of a column, or above a row.
-data Cut { is_upright: Bool, at: Int }
+// The cells that are left of a column, or above a row. The last `gap` of those have no drops.
+data Cut { is_upright: Bool, at: Int, gap: Int }
 
 fn Cut.has(self, drop: Drop) -> Bool {
   (if @is_upright { drop.x } else { drop.y }) < @at
@@ -64,9 +75,9 @@ fn widest_gap(drops: [Drop]) -> Cut? {
   (width, x) = gap_along(drops, left, right, drop => drop.x)
   (height, y) = gap_along(drops, top, bottom, drop => drop.y)
   if (width, right - left) >= (height, bottom - top) {
-    Cut { is_upright: true, at: x }
+    Cut { is_upright: true, at: x, gap: width }
   } else {
-    Cut { is_upright: false, at: y }
+    Cut { is_upright: false, at: y, gap: height }
   }
 }
 

@@ -182,7 +182,7 @@ pub fn Pile.settle(edit self, load: Load) -> (Avalanche, Undo) {
     return (Avalanche {}, :one_chip(drop.x, drop.y))
   }
 
-  if load is :drops(drops) and drops.sum(drop => drop.chips) >= shortcuts.least_guessed_chips {
+  if load is :drops(drops) and not clusters.are_left_together(drops) {
     var parts = Parts {}
     @drop_in_parts(edit parts, drops, false)
     return (parts.avalanche(), :in_turn(parts.patches))

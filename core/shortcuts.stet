@@ -19,9 +19,12 @@ pub fn settle(start: Start, edit field: Field, load: Load) -> Outcome {
 pub fn joint_area(start: Start, edit field: Field, load: Load) -> Bounds? {
   covering = try chips_over(start, load)
   dropped = start.dropped.sum(drop => drop.chips)
-  is_joined = most_strays(start, covering) < dropped <= most_guessed_heap
+  is_joined = covering / cover_per_stray < dropped <= most_guessed_heap
   if is_joined { big_area(start, edit field, load) } else { none }
 }
+
+// A cover leaves the whole board busy, so it can afford fewer strays after it than a heap can.
+const cover_per_stray = 1024
 
 // How many chips a load covers the board with, if it's a cover that may be guessed.
 fn chips_over(start: Start, load: Load) -> Int? {
@@ -85,10 +88,9 @@ fn whole_area(start: Start) -> Bounds {
 // Fewer chips than this settle in about the time that it takes to guess.
 pub const least_guessed_chips = 1 << 15
 
-// This many chips cost a big load less if they topple its pile afterwards than if they spoil its
-// fold.
-pub fn most_strays(start: Start, load_chips: Int) -> Int {
-  min(load_chips / 64, start.tiling.floor_cells / 16)
+// This many chips cost a heap less if they topple its pile afterwards than if they spoil its fold.
+pub fn most_strays(start: Start, heap_chips: Int) -> Int {
+  min(heap_chips / 64, start.tiling.floor_cells / 16)
 }
 
 // A sketch's numbers have room for this many dropped chips, with all that a cell may have besides.
@@ -96,10 +98,6 @@ const most_guessed_heap = sketch.most / 2
 
 // With more chips than this for each cell, a guess is too far out to mend.
 const most_guessed_density = 100
-
-// A board with up to this many chips for each cell isn't yet busy, so a heap's avalanche stays near
-// it. A busy one has about 2.125, and a level one 2 at most, plus any strays.
-const most_quiet_density = 2.1
 
 // So little can pile up in a narrow area that a guess doesn't pay.
 fn is_narrow(area: Bounds) -> Bool { min(area.right - area.left, area.bottom - area.top) < side }
@@ -140,23 +138,34 @@ fn area_over(start: Start, places: [Place]) -> Bounds? {
 fn area_around(start: Start, edit field: Field, drops: [Drop], covering: F64) -> Bounds? {
   chips = drops.sum(drop => drop.chips)
   if not (least_guessed_chips <= chips <= most_guessed_heap) { return none }
-  if are_scattered(start, drops) { return none }
-  near = least_area(start, drops)
+  near = dense_area(start, drops, chips) else return none
   if not is_open(start, near) and drains_early(start, edit field, drops, near) { return none }
   area = within(start, drops, radius_of(chips, density_in(start, near) + covering))
   added = F64(chips) / cells_in(area) + covering
   if is_narrow(area) or added > most_guessed_density { return none }
-  if density_in(start, area) <= max(most_quiet_density, 4.0 * added) { area } else { none }
+  is_light = density_in(start, area) <= max(2.0, 4.0 * added)
+  if is_light or is_nearly_level(start, area) { area } else { none }
 }
 
-// About the part of an empty board that drops spread over.
-fn least_area(start: Start, drops: [Drop]) -> Bounds {
-  within(start, drops, drops.sum(drop => drop.chips).isqrt() * 2 / 5)
+// Whether an area would have no more than 2 chips on any cell, but for a few that have 3. A busy
+// board has 3 on nearly half of its cells.
+fn is_nearly_level(start: Start, area: Bounds) -> Bool {
+  var threes = 0
+  for row in area.top / side..=area.bottom / side {
+    for column in area.left / side..=area.right / side {
+      [ones, twos] = start.block(column, row)
+      for y in 0..side { threes += (ones[y] & twos[y]).count_ones() }
+    }
+  }
+
+  F64(threes) <= cells_in(area) / 32.0
 }
 
-// Whether they're too far apart for one guess.
-pub fn are_scattered(start: Start, drops: [Drop]) -> Bool {
-  cells_in(least_area(start, drops)) > 2.0 * F64(drops.sum(drop => drop.chips))
+// About the part of an empty board that drops of this many chips in all spread over. It's none if
+// they're too scattered for one guess.
+pub fn dense_area(start: Start, drops: [Drop], chips: Int) -> Bounds? {
+  area = within(start, drops, chips.isqrt() * 2 / 5)
+  if cells_in(area) > 2.0 * F64(chips) { none } else { area }
 }
 
 // A little more than the radius of a heap's pile, on a board with this many chips for each cell. It

@@ -34,6 +34,21 @@ test "a load that covers the board is guessed if it's heavy" {
   expect not choice(64, 64, :everywhere(3)).is_guessed
 }
 
+test "a heap is guessed on a level board with a few strays, and not on a busy one" {
+  layout = Layout.rectangle(512, 512)
+  (gap, is_guessed) = each((1 << 20, true), (100, true), (3, false))
+  var chips = Grid.new(512, 512), field = Field.new(16, 16)
+  for at in 0..512 * 512 {
+    chips.set(at % 512, at / 512, if at % gap == 0 { 3 } else { 2 })
+  }
+
+  chips.set(250, 250, 3)
+  tiling = Tiling.new(layout)
+  heap = [Drop { x: 256, y: 256, chips: 1 << 15 }]
+  area = big_area(Start { layout, tiling, grid: chips }, edit field, :drops(heap))
+  expect (area is not none) == is_guessed
+}
+
 // Nothing topples here, so no tile beyond the eighth would be looked at.
 test "only a square board is folded in its diagonal" {
   (width, height) = (each(64, 128), each(64, 128))

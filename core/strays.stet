@@ -11,11 +11,12 @@ import ./shortcuts
 // `lifting` takes the chips off the board, and `drops` put them back.
 pub data Strays { lifting: Outcome, drops: List<Drop> }
 
-// The strays in the tiles that an area touches, if there are some, and few enough to be worth it.
+// The strays around the area that a heap will reach, if there are some, and few enough to be worth
+// it. A fold's tiles don't line up with the board's, so it may read one more on each side.
 pub fn around(start: Start, heap: Drop, area: Bounds) -> Strays? {
   var changes = List<Change>(), drops = List<Drop>(), chips = 0
-  for row in area.top / side..=area.bottom / side {
-    for column in area.left / side..=area.right / side {
+  for row in max(area.top / side - 1, 0)..min(area.bottom / side + 2, start.grid.rows) {
+    for column in max(area.left / side - 1, 0)..min(area.right / side + 2, start.grid.columns) {
       (place, block) = (Place { column, row }, start.grid.block(column, row))
       if grid.is_empty(block) { continue }
       kept = least_of_images(start, heap, place, block)
