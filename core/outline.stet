@@ -11,7 +11,7 @@ pub data Outline { marks: List<Mark>, base: Frozen<Plan>? }
 pub data Mark { at: Int, ground: Ground }
 
 // Without a base, a cell is expected to carry on any border that's above it or to its left.
-inline fn expected(plan: Plan, base: Frozen<Plan>?, at: Int) -> Ground? {
+inline fn expected(plan: Plan, base: Frozen<Plan>?, at: Size) -> Ground? {
   if base is some(drawn) { return drawn.cells.get(at) }
   above = plan.cells.get(at - plan.stride)
   if above == plan.cells.get(at - plan.stride - 1) { plan.cells.get(at - 1) } else { above }

@@ -15,13 +15,17 @@ pub data Parts {
   sum: Avalanche = Avalanche {},
 }
 
+// Whether all that has happened to a board since some earlier parts is in the patches since then.
+pub spec fn Parts.keep_up(self, board: Grid, earlier: Parts, before: Grid) -> Bool {
+  board.has_size_of(before) and every bit: Bit {
+    (board.has(bit) != all_flip(@patches, bit))
+      == (before.has(bit) != all_flip(earlier.patches, bit))
+  }
+}
+
 // Makes one more part. If any other part topples something, this one needs a tally.
 pub fn Parts.make(edit self, edit board: Grid, edit occupied: Occupied, take outcome: Outcome) {
-  claim board.has_size_of(old board)
-  claim every bit: Bit {
-    (board.has(bit) != all_flip(@patches, bit))
-      == ((old board).has(bit) != all_flip(old @patches, bit))
-  }
+  claim @keep_up(board, old self, old board)
 
   Outcome { avalanche, patch, tally } = take outcome
   patch.flip(edit board)

@@ -193,12 +193,16 @@ pub fn Pile.settle(edit self, load: Load) -> (Avalanche, Undo) {
 
 // Settles each cluster of drops as a part of a move.
 fn Pile.drop_in_parts(edit self, edit parts: Parts, drops: [Drop], needs_tally: Bool) {
+  claim identical(@layout, old @layout) and parts.keep_up(@grid, old parts, old @grid)
+
   all = clusters.split(
     Start { layout: @layout, tiling: @tiling.value, grid: @grid },
     edit @field,
     drops,
   )
   for cluster in all {
+    invariant identical(@layout, old @layout) and parts.keep_up(@grid, old parts, old @grid)
+
     start = Start { layout: @layout, tiling: @tiling.value, grid: @grid }
     area = shortcuts.big_area(start, edit @field, :drops(cluster))
     if cluster is [heap]
@@ -215,6 +219,8 @@ fn Pile.drop_in_parts(edit self, edit parts: Parts, drops: [Drop], needs_tally: 
 
 // It guesses in `area`, if there is one.
 fn Pile.drop_part(edit self, edit parts: Parts, drops: [Drop], area: Bounds?, is_tallied: Bool) {
+  claim identical(@layout, old @layout) and parts.keep_up(@grid, old parts, old @grid)
+
   start = Start { layout: @layout, tiling: @tiling.value, grid: @grid, is_tallied }
   outcome = if drops is [drop] and drop.chips == 1 and @grid.chips_at(drop.x, drop.y) == 3 {
     start.spark(edit @field, drop.x, drop.y)
@@ -295,6 +301,8 @@ pub fn Pile.cancel(edit self, edit progress: Progress) { @field = progress.end()
 // Makes the whole of a watched move, from its start. Toppling order doesn't matter, and the
 // shortcuts that this allows save far more than the rounds so far could.
 pub fn Pile.finish(edit self, edit progress: Progress) -> (Avalanche, Undo, List<Frozen<Tally>>) {
+  claim identical(@layout, old @layout) and result.1.leads_back(@position(), (old self).position())
+
   @field = progress.end()
   var parts = Parts {}, drops = progress.drops()
   if progress.cover is some(cover) { @cover_part(edit parts, cover, edit drops) }
@@ -309,6 +317,8 @@ pub fn Pile.finish(edit self, edit progress: Progress) -> (Avalanche, Undo, List
 // Settles a watched move's cover as the plain move would, or else along with the drops that joined
 // it. It then takes those from the list.
 fn Pile.cover_part(edit self, edit parts: Parts, cover: Cover, edit drops: List<Drop>) {
+  claim identical(@layout, old @layout) and parts.keep_up(@grid, old parts, old @grid)
+
   alone = Start { layout: @layout, tiling: @tiling.value, grid: @grid, is_tallied: true }
   joined = Start { ..alone, dropped: drops }
   area = shortcuts.joint_area(joined, edit @field, cover.load())
