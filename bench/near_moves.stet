@@ -161,7 +161,7 @@ fn drawn_heights() {
     (x, y) = (width / 3 + rng.below(width / 3), height / 3 + rng.below(height / 3))
     empty = level_board(width, height, 0)
     var level = 4 + seed
-    while level < 30 {
+    while level < if is_heap { 30 } else { 60 } {
       [half, whole] = arrays.map([level, 2 * level], chips => {
         if is_heap { Move.drops(heap(x, y, chips * width * height)) } else { :everywhere(chips) }
       })

@@ -29,7 +29,8 @@ const cover_per_stray = 1024
 // How many chips a load covers the board with, if it's a cover that may be guessed.
 fn chips_over(start: Start, load: Load) -> Int? {
   match load {
-    :everywhere(each) if each <= most_guessed_density => each * start.tiling.floor_cells
+    :everywhere(each) if each <= most_guessed_density(whole_area(start)) =>
+      each * start.tiling.floor_cells
     :board(other) => other.chips
     else => none
   }
@@ -96,8 +97,10 @@ pub fn most_strays(start: Start, heap_chips: Int) -> Int {
 // A sketch's numbers have room for this many dropped chips, with all that a cell may have besides.
 const most_guessed_heap = sketch.most / 2
 
-// With more chips than this for each cell, a guess is too far out to mend.
-const most_guessed_density = 100
+// With more chips than this for each cell of an area, a guess takes longer to mend than it saves.
+fn most_guessed_density(area: Bounds) -> Int {
+  max(100, (min(area.right - area.left, area.bottom - area.top) + 1) / 2)
+}
 
 // So little can pile up in a narrow area that a guess doesn't pay.
 fn is_narrow(area: Bounds) -> Bool { min(area.right - area.left, area.bottom - area.top) < side }
@@ -142,7 +145,7 @@ fn area_around(start: Start, edit field: Field, drops: [Drop], covering: F64) ->
   if not is_open(start, near) and drains_early(start, edit field, drops, near) { return none }
   area = within(start, drops, radius_of(chips, density_in(start, near) + covering))
   added = F64(chips) / cells_in(area) + covering
-  if is_narrow(area) or added > most_guessed_density { return none }
+  if is_narrow(area) or added > F64(most_guessed_density(area)) { return none }
   is_light = density_in(start, area) <= max(2.0, 4.0 * added)
   if is_light or is_nearly_level(start, area) { area } else { none }
 }
