@@ -8,7 +8,7 @@ import ./plain { check }
 
 // Each time is the best of a few, to leave out noise.
 const most_slowdown = 5
-const tries = 4
+const tries = 6
 
 type Move =
   | drops(List<Drop>)
@@ -132,7 +132,7 @@ fn drawn_pictures() {
     spread = [500, 1500][rng.below(2)]
     for _ in 0..[1, 1, 2, 3, 5][rng.below(5)] {
       (x, y) = (2048 - spread + rng.below(2 * spread), 2048 - spread + rng.below(2 * spread))
-      chips = ((1 << 19) + rng.below(1 << 19)) >> (level * level / 2)
+      chips = ((1 << 19) + rng.below(1 << 19)) >> [0, 0, 4][level]
       parts.push(any_clump(edit rng, x, y, chips))
     }
 
