@@ -38,11 +38,11 @@ fn chips_of(drops: [Drop]) -> Int { drops.sum(drop => drop.chips) }
 // Drops of fewer chips than this take about as long to sort as to settle.
 const least_sorted_drop = 16
 
-// Whether they're too few to guess, or are small and leave no gap to cut in.
+// Whether they're too few to guess, or are small and leave no wide gap to cut in.
 pub fn are_left_together(drops: [Drop]) -> Bool {
   chips = chips_of(drops)
   chips < least_guessed_chips
-    or (chips / drops.size < least_sorted_drop and widest_gap(drops)?.gap == 0)
+    or (chips / drops.size < least_sorted_drop and widest_gap(drops)?.is_wide == false)
 }
 
 // Cuts drops apart until each piece is left together, or will make one pile.
@@ -61,8 +61,9 @@ fn cut_apart(start: Start, take drops: List<Drop>, edit pieces: List<List<Drop>>
   pieces.push(drops)
 }
 
-// The cells that are left of a column, or above a row. The last `gap` of those have no drops.
-data Cut { is_upright: Bool, at: Int, gap: Int }
+// The cells that are left of a column, or above a row. It's wide if it's in a gap that takes up a
+// quarter of the way across the drops.
+data Cut { is_upright: Bool, at: Int, is_wide: Bool }
 
 fn Cut.has(self, drop: Drop) -> Bool {
   (if @is_upright { drop.x } else { drop.y }) < @at
@@ -75,9 +76,9 @@ fn widest_gap(drops: [Drop]) -> Cut? {
   (width, x) = gap_along(drops, left, right, drop => drop.x)
   (height, y) = gap_along(drops, top, bottom, drop => drop.y)
   if (width, right - left) >= (height, bottom - top) {
-    Cut { is_upright: true, at: x, gap: width }
+    Cut { is_upright: true, at: x, is_wide: 4 * width > right - left }
   } else {
-    Cut { is_upright: false, at: y, gap: height }
+    Cut { is_upright: false, at: y, is_wide: 4 * height > bottom - top }
   }
 }
 

@@ -29,6 +29,13 @@ test "drops that cover an area, or are all small, stay together" {
   expect split_on_empty(1100, drops).size == 1
 }
 
+test "stripes of small drops are left together, unless a chip is far from them" {
+  set_time_limit(120s)
+  stripes =
+    List.filled_by(4000, at => Drop { x: at % 50 / 10 * 100 + at % 10, y: at / 50, chips: 9 })
+  expect are_left_together(stripes) and not are_left_together(stripes + heap(900, 0, 1))
+}
+
 fn chips_by_cell(drops: [Drop]) -> Map<(Int, Int), Int> {
   var cells = Map<(Int, Int), Int>()
   for drop in drops { cells.get_or_insert((drop.x, drop.y), 0) += drop.chips }
