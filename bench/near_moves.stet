@@ -201,6 +201,9 @@ fn joined_identity() {
   check_measures(game.last, 1_445_549_310_928, 4_194_304, 9_766_224, [0, 0, 2047, 2047])
   check_totals(game.board, [12_574_721, 9_766_224, 22_340_945])
   check(game.board.undo_count() == 2, "finishing is one move to undo")
+
+  tall = heap(5, 5, 12_000)
+  _ = compare("The identity, and a heap", full, [:joined(add, tall)], [add, :drops(tall)])
 }
 
 // A few chips cost any watched move little more if they join it than if they follow it.

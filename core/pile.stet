@@ -319,14 +319,14 @@ pub fn Pile.finish(edit self, edit progress: Progress) -> (Avalanche, Undo, List
 fn Pile.cover_part(edit self, edit parts: Parts, cover: Cover, edit drops: List<Drop>) {
   claim identical(@layout, old @layout) and parts.keep_up(@grid, old parts, old @grid)
 
-  alone = Start { layout: @layout, tiling: @tiling.value, grid: @grid, is_tallied: true }
-  joined = Start { ..alone, dropped: drops }
-  area = shortcuts.joint_area(joined, edit @field, cover.load())
-  if area is none and cover is :board(_, some(known)) and @can_skip(known.avalanche) {
+  if cover is :board(_, some(known)) and @can_skip(known.avalanche) {
     parts.add(known.avalanche, known.tally)
     return
   }
 
+  alone = Start { layout: @layout, tiling: @tiling.value, grid: @grid, is_tallied: true }
+  joined = Start { ..alone, dropped: drops }
+  area = shortcuts.joint_area(joined, edit @field, cover.load())
   outcome = if area is none {
     shortcuts.settle(alone, edit @field, cover.load())
   } else {
