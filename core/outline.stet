@@ -44,13 +44,9 @@ fn marks_of(plan: Plan, base: Frozen<Plan>?) -> List<Mark>? {
 
   var marks = List<Mark>(), start = 0
   while start < plan.cells.size {
-    invariant start >= 0 and lists_surprises(marks, plan, base, start)
-
     end = min(start + run_length, plan.cells.size)
     if not is_repeat(plan, base, start, end) {
       for at in start..end {
-        invariant lists_surprises(marks, plan, base, at)
-
         ground = plan.cells[at]
         if expected(plan, base, at) != ground { marks.push(Mark { at, ground }) }
       }

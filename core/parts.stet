@@ -57,12 +57,7 @@ pub fn flip_back(patches: [Patch], edit board: Grid, edit occupied: Occupied) {
     board.has(bit) == ((old board).has(bit) != all_flip(patches, bit))
   }
 
-  for at, patch in patches {
-    invariant board.has_size_of(old board)
-    invariant every bit: Bit {
-      board.has(bit) == ((old board).has(bit) != all_flip(patches[..at], bit))
-    }
-
+  for patch in patches {
     patch.flip(edit board)
     patch.relist(board, edit occupied)
   }

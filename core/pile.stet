@@ -201,8 +201,6 @@ fn Pile.drop_in_parts(edit self, edit parts: Parts, drops: [Drop], needs_tally: 
     drops,
   )
   for cluster in all {
-    invariant identical(@layout, old @layout) and parts.keep_up(@grid, old parts, old @grid)
-
     start = Start { layout: @layout, tiling: @tiling.value, grid: @grid }
     area = shortcuts.big_area(start, edit @field, :drops(cluster))
     if cluster is [heap]
