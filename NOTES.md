@@ -29,6 +29,11 @@ None.
     given the same chips.
 16. A change of ground changes only its own board. Its copies, and other boards that were made from
     the same layout, keep their ground.
+17. A big move takes at most about five times as long as its heaps in turn, its two halves, or the
+    same move with a few stray chips dropped last. README.md gives each limit past which it doesn't,
+    in terms that a user can check beforehand.
+18. Boards can be added in any order at a small move's cost, unless their layouts are intricate and
+    were drawn apart.
 
 ## Other rules
 - A cell beside a wall still topples at four, and the chip that it throws at the wall bounces back.
