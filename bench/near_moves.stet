@@ -1,7 +1,6 @@
 // Fails if a big move takes much longer than nearly the same move does. Name jobs as arguments to
 // run only those.
 
-import arrays
 import random { Rng }
 import sandpile { Avalanche, Board, Bounds, Drop, Layout }
 import ./plain { check }
@@ -162,9 +161,12 @@ fn drawn_heights() {
     empty = level_board(width, height, 0)
     var level = 4 + seed
     while level < if is_heap { 30 } else { 60 } {
-      [half, whole] = arrays.map([level, 2 * level], chips => {
-        if is_heap { Move.drops(heap(x, y, chips * width * height)) } else { :everywhere(chips) }
-      })
+      (half, whole) = if is_heap {
+        chips = level * width * height
+        (Move.drops(heap(x, y, chips)), Move.drops(heap(x, y, 2 * chips)))
+      } else {
+        (Move.everywhere(level), Move.everywhere(2 * level))
+      }
 
       level *= 2
       _ = compare("Height {seed}, with {level} chips for each cell", empty, [whole], [half, half])
