@@ -1,5 +1,6 @@
 import random
 import sandpile { Board, Layout }
+import ./helpers { totals_of }
 import ./model { Model, cells_of, drops_by_cell, expect_same }
 import ./worlds { World }
 
@@ -61,7 +62,7 @@ test "a board that was added is refused while its ground is different" {
   expect other.undo()
   board.add(other)
   expect board.drawing() == "200\n0#0\n000\n"
-  expect (board.chips(), board.drained, board.added) == (2, 0, 2)
+  expect totals_of(board) == (2, 0, 2)
 }
 
 // These boards are tried in a fold first, which has to find each of the added chips.

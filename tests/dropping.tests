@@ -1,5 +1,6 @@
 import random
-import sandpile { Avalanche, Board, Bounds, Drop, Layout }
+import sandpile { Avalanche, Board, Drop, Layout }
+import ./helpers { measures }
 import ./model { Model, cells_of, drops_by_cell, expect_same }
 import ./worlds { World }
 
@@ -13,8 +14,7 @@ test "four chips topple once" {
 test "an avalanche is measured, and its board drawn" {
   var board = Board.new(Layout.parse("....\n....\n#..o"))
   board.drop(2, 1, 3)
-  bounds = Bounds { left: 1, top: 1, right: 2, bottom: 1 }
-  expect board.drop(1, 1, 7) == Avalanche { topplings: 3, area: 2, drained: 0, bounds }
+  expect board.drop(1, 1, 7) == measures(3, 2, 0, (1, 1, 2, 1))
   expect board.drawing() == "0210\n2011\n#21o\n"
 }
 
@@ -50,8 +50,7 @@ test "two heaps that meet and a distant chip are one move" {
     Drop { x: 399, y: 0, chips: 1 },
   ])
 
-  bounds = Bounds { left: 56, top: 76, right: 324, bottom: 224 }
-  expect avalanche == Avalanche { topplings: 65_251_267, area: 35_103, drained: 0, bounds }
+  expect avalanche == measures(65_251_267, 35_103, 0, (56, 76, 324, 224))
   expect board.chips_at(399, 0) == 1
   expect board.undo() and board.has_same_pattern(Board.new(board.layout))
   expect board.undo_count() == 0

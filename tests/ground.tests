@@ -1,18 +1,8 @@
 import random { Rng }
 import sandpile { Avalanche, Board, Ground, Layout }
-import ./model { Model, drops_by_cell, expect_same, measures }
+import ./helpers { filled, measures, rows_of, totals_of }
+import ./model { Model, drops_by_cell, expect_same }
 import ./worlds { World }
-
-fn filled(layout: Layout, chips: Int) -> Board {
-  var board = Board.new(layout)
-  board.drop_everywhere(chips)
-  board
-}
-
-// Its drawing, with a slash between rows.
-fn rows_of(board: Board) -> Text { board.drawing().lines().join("/") }
-
-fn totals_of(board: Board) -> (Int, Int, Int) { (board.chips(), board.drained, board.added) }
 
 test "a new wall drains its cell's chips and bounces others, until it's undone" {
   var board = filled(Layout.rectangle(3, 3), 3)

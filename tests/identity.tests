@@ -1,5 +1,6 @@
 import random
 import sandpile { Board, Drop, Layout }
+import ./helpers { filled, totals_of }
 import ./model { cells_of, drops_by_cell }
 import ./worlds { World }
 
@@ -18,7 +19,7 @@ expect identity_cells(4, 4) == [2, 3, 3, 2, 3, 2, 2, 3, 3, 2, 2, 3, 2, 3, 3, 2]
 
 test "the identity starts with its own chips, and nothing to undo" {
   var identity = Board.identity(Layout.rectangle(3, 3))
-  expect (identity.chips(), identity.added, identity.drained) == (12, 12, 0)
+  expect totals_of(identity) == (12, 0, 12)
   expect not identity.undo()
 }
 
@@ -29,8 +30,7 @@ test "the identity leaves a recurring board unchanged" (seed: u32) {
   expect identity.is_recurring() and identity.chips() == cells_of(identity).sum()
 
   // Whatever is dropped on a full board settles to a recurring one.
-  var board = Board.new(world.layout)
-  board.drop_everywhere(3)
+  var board = filled(world.layout, 3)
   board.drop_all(world.drops(edit rng, 8))
   expect board.is_recurring()
   before = board
@@ -44,8 +44,7 @@ test "the identity leaves a recurring board unchanged" (seed: u32) {
 }
 
 test "an identity that has been played on is added like any other board" {
-  var played = Board.identity(Layout.rectangle(40, 40)), board = Board.new(played.layout)
-  board.drop_everywhere(3)
+  var played = Board.identity(Layout.rectangle(40, 40)), board = filled(played.layout, 3)
   played.drop(1, 1)
   var by_hand = copy board
   expect board.add(played) == by_hand.drop_all(drops_of(played))

@@ -88,16 +88,6 @@ pub fn drops_by_cell(layout: Layout, chips_at: fn(Int, Int) -> Int) -> List<Drop
   drops
 }
 
-pub fn measures(
-  topplings: i128,
-  area: Int,
-  drained: Int,
-  sides: (Int, Int, Int, Int),
-) -> Avalanche {
-  (left, top, right, bottom) = sides
-  Avalanche { topplings, area, drained, bounds: Bounds { left, top, right, bottom } }
-}
-
 pub fn cells_of(board: Board) -> List<Int> {
   width = board.layout.width
   List.filled_by(width * board.layout.height, at => board.chips_at(at % width, at / width))

@@ -1,5 +1,6 @@
 import random
 import sandpile { Board, Layout }
+import ./helpers { totals_of }
 import ./model { Model, cells_of, expect_same }
 import ./worlds { World }
 
@@ -10,7 +11,7 @@ test "undo takes back a whole avalanche, with the chips that drained" {
   expect board.drop(1, 0, 100).drained > 0
   expect board.undo()
   expect cells_of(board) == [3, 0, 0]
-  expect (board.chips(), board.drained, board.added) == (3, 0, 3)
+  expect totals_of(board) == (3, 0, 3)
 }
 
 test "a refused move isn't one to undo" {

@@ -1,13 +1,12 @@
 import random
-import sandpile { Avalanche, Board, Bounds, Drop, Layout, Watch }
-import ./model { Model, drops_by_cell, expect_same, measures }
+import sandpile { Avalanche, Board, Drop, Layout }
+import ./helpers { filled, measures, totals_of, watch_of }
+import ./model { Model, drops_by_cell, expect_same }
 import ./rounds { Rounds }
 import ./worlds { World }
 
-fn watch_of(board: Board) -> Watch { board.watched() else panic("no move is watched") }
-
 // A digit for each cell, with a slash between rows.
-fn rows_of(layout: Layout, digit_at: fn(Int, Int) -> i128) -> Text {
+fn digits_of(layout: Layout, digit_at: fn(Int, Int) -> i128) -> Text {
   var rows = ""
   for y in 0..layout.height {
     if y > 0 { rows.push('/') }
@@ -18,18 +17,12 @@ fn rows_of(layout: Layout, digit_at: fn(Int, Int) -> i128) -> Text {
 }
 
 fn chips_of(board: Board) -> Text {
-  rows_of(board.layout, (x, y) => watch_of(board).chips_at(x, y))
+  digits_of(board.layout, (x, y) => watch_of(board).chips_at(x, y))
 }
 
-fn totals_of(board: Board) -> (Int, Int, Int) {
-  watch = board.watched() else return (board.chips(), board.drained, board.added)
+fn watched_totals_of(board: Board) -> (Int, Int, Int) {
+  watch = watch_of(board)
   (watch.chips(), watch.drained, watch.added)
-}
-
-fn full_board(size: Int) -> Board {
-  var board = Board.new(Layout.rectangle(size, size))
-  board.drop_everywhere(3)
-  board
 }
 
 test "a heap spreads round by round, and only rounds that topple count" {
@@ -48,13 +41,13 @@ test "a heap spreads round by round, and only rounds that topple count" {
 
   finished = board.finish()
   expect finished.avalanche == measures(9, 5, 0, (1, 1, 3, 3))
-  expect rows_of(board.layout, (x, y) => finished.topplings_at(x, y))
+  expect digits_of(board.layout, (x, y) => finished.topplings_at(x, y))
     == "00000/00100/01510/00100/00000"
   expect board.watched() is none and board.chips() == 16 and board.undo_count() == 1
 }
 
 test "the totals balance after each round, and a cell counts once in an advance's area" {
-  var board = full_board(3)
+  var board = filled(Layout.rectangle(3, 3), 3)
   board.watch_drop(1, 1)
   for (chips, totals) in [
     ("343/404/343", (28, 0, 28)),
@@ -62,7 +55,7 @@ test "the totals balance after each round, and a cell counts once in an advance'
     ("131/303/131", (16, 12, 28)),
   ] {
     board.advance()
-    expect chips_of(board) == chips and totals_of(board) == totals
+    expect chips_of(board) == chips and watched_totals_of(board) == totals
   }
 
   board.cancel()
@@ -79,7 +72,7 @@ test "more chips join the move, and those on a drain are drained at once" {
   expect chips_of(board) == "630"
   board.drop_more(1, 0, 2)
   board.drop_more(2, 0, 5)
-  expect chips_of(board) == "650" and totals_of(board) == (11, 5, 16)
+  expect chips_of(board) == "650" and watched_totals_of(board) == (11, 5, 16)
 
   finished = board.finish()
   expect finished.avalanche == measures(16, 2, 10, (0, 0, 1, 0)) and board.drawing() == "33o\n"
@@ -111,7 +104,7 @@ test "the tallest heap is counted as it spreads into other tiles" {
   var board = Board.new(Layout.rectangle(64, 64))
   board.watch_drop(32, 32, Int.max_value())
   board.advance(each(1, 2))
-  expect totals_of(board) == (Int.max_value(), 0, Int.max_value())
+  expect watched_totals_of(board) == (Int.max_value(), 0, Int.max_value())
 }
 
 test "more chips that are refused leave the move as it was, and others wake it once it has settled" {
@@ -120,7 +113,8 @@ test "more chips that are refused leave the move as it was, and others wake it o
   board.advance(9)
   expect board.drop_more(2, 0, 0) fails :on_wall(2, 0)
   expect board.drop_more(0, 0, -1) fails :negative_chips
-  expect chips_of(board) == "310" and totals_of(board) == (4, 3, 7) and watch_of(board).is_settled
+  expect chips_of(board) == "310" and watched_totals_of(board) == (4, 3, 7)
+  expect watch_of(board).is_settled
   board.drop_more(0, 0)
   expect board.advance(9) == measures(1, 1, 3, (0, 0, 0, 0)) and watch_of(board).rounds == 2
 }
@@ -140,22 +134,23 @@ test "a cancel leaves the moves to undo, even at their limit" {
 }
 
 test "the identity is watched as it's added" {
-  var board = full_board(5)
+  var board = filled(Layout.rectangle(5, 5), 3)
   board.watch_add(Board.identity(board.layout))
   expect chips_of(board) == "56565/65456/54345/65456/56565"
   board.advance(1)
   finished = board.finish()
   expect finished.avalanche == measures(80, 25, 52, (0, 0, 4, 4))
-  expect board.has_same_pattern(full_board(5))
-  expect rows_of(board.layout, (x, y) => finished.topplings_at(x, y))
+  expect board.has_same_pattern(filled(board.layout, 3))
+  expect digits_of(board.layout, (x, y) => finished.topplings_at(x, y))
     == "23332/34443/34443/34443/23332"
 }
 
 test "a board that's added may be played on before the move is finished" {
-  var board = Board.new(Layout.rectangle(3, 3)), other = full_board(3)
+  var board = Board.new(Layout.rectangle(3, 3)), other = filled(board.layout, 3)
   board.watch_add(other)
   other.drop(1, 1)
-  expect board.finish().avalanche == Avalanche {} and board.has_same_pattern(full_board(3))
+  expect board.finish().avalanche == Avalanche {}
+    and board.has_same_pattern(filled(board.layout, 3))
 }
 
 test "a watched move over the whole board is refused as a plain one is" {
@@ -185,8 +180,8 @@ test "a watched drop is refused as a plain one is" {
 }
 
 test "no other move or undo is made while one is watched, even once it has settled" {
-  var board = full_board(3)
-  other = full_board(3)
+  var board = filled(Layout.rectangle(3, 3), 3)
+  other = filled(board.layout, 3)
   board.watch_drop(1, 1)
   board.advance(each(0, 2, 9))
   chips = chips_of(board)
@@ -206,17 +201,17 @@ test "no other move or undo is made while one is watched, even once it has settl
 }
 
 test "a half-settled pattern is never taken for the board's" {
-  var board = full_board(3), other = Board.new(board.layout)
+  var board = filled(Layout.rectangle(3, 3), 3), other = Board.new(board.layout)
   board.watch_drop(1, 1)
   board.advance(2)
-  expect board.has_same_pattern(full_board(3)) and board.is_recurring()
+  expect board.has_same_pattern(filled(board.layout, 3)) and board.is_recurring()
   expect board.drawing() == "333\n333\n333\n" and board.chips() + board.drained == board.added
   other.add(board)
-  expect other.has_same_pattern(full_board(3)) and other.added == 27
+  expect other.has_same_pattern(filled(board.layout, 3)) and other.added == 27
 }
 
 test "a copy of a board is watched by itself" {
-  var board = full_board(3)
+  var board = filled(Layout.rectangle(3, 3), 3)
   board.watch_drop(1, 1)
   var other = copy board
   other.advance(2)
@@ -312,14 +307,11 @@ test "however it's advanced, finishing is one plain move" (seed: u32) {
 
 test "a chip joins the identity on a board that isn't recurring" {
   set_time_limit(120s)
-  var board = Board.new(Layout.rectangle(129, 129))
-  board.drop_everywhere(1)
+  var board = filled(Layout.rectangle(129, 129), 1)
   board.watch_add(Board.identity(board.layout))
   board.drop_more(5, 5)
-  bounds = Bounds { left: 0, top: 0, right: 128, bottom: 128 }
-  expect board.finish().avalanche
-    == Avalanche { topplings: 7_373_626, area: 16_641, drained: 14_556, bounds }
-  expect (board.chips(), board.drained, board.added) == (40_142, 14_556, 54_698)
+  expect board.finish().avalanche == measures(7_373_626, 16_641, 14_556, (0, 0, 128, 128))
+  expect totals_of(board) == (40_142, 14_556, 54_698)
 }
 
 // This identity is large enough to remember what it sets off, which only holds in the first case.
@@ -327,8 +319,7 @@ test "a watched identity topples each cell as its chips do" {
   set_time_limit(120s)
   identity = Board.identity(Layout.rectangle(40, each(40, 41)))
   (chips, more) = each((3, 0), (3, 1), (1, 0))
-  var board = Board.new(identity.layout)
-  board.drop_everywhere(chips)
+  var board = filled(identity.layout, chips)
   var by_hand = copy board
   board.watch_add(identity)
   by_hand.watch_drop_all(drops_by_cell(board.layout, (x, y) => identity.chips_at(x, y)))
