@@ -1,6 +1,6 @@
 import random
 import sandpile { Board, Layout }
-import ./helpers { totals_of }
+import ./helpers { refusal_of, totals_of }
 import ./model { Model, cells_of, drops_by_cell, expect_same }
 import ./worlds { World }
 
@@ -37,6 +37,15 @@ test "boards that differ by a chip or a wall don't have the same pattern" {
   expect not board.has_same_pattern(Board.new(Layout.parse(".#")))
   board.drop(1, 0)
   expect not board.has_same_pattern(Board.new(board.layout))
+}
+
+test "layouts whose edges differ aren't the same, even where walls hide the edge" {
+  drawing = "####\n#.o#\n####"
+  var board = Board.new(Layout.parse(drawing, :wall))
+  other = Board.new(Layout.parse(drawing, :drain))
+  expect not board.has_same_pattern(other)
+  expect refusal_of(() => board.add(other))
+    == "boards can only be added if they have the same layout"
 }
 
 test "a whole-board move that's refused changes nothing" {

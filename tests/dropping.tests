@@ -1,6 +1,6 @@
 import random
 import sandpile { Avalanche, Board, Drop, Layout }
-import ./helpers { measures }
+import ./helpers { filled, measures, refusal_of, totals_of }
 import ./model { Model, cells_of, drops_by_cell, expect_same }
 import ./worlds { World }
 
@@ -56,6 +56,19 @@ test "two heaps that meet and a distant chip are one move" {
   expect board.undo_count() == 0
 }
 
+test "a heap lands beside a stray chip, which is back in its place after an undo" {
+  set_time_limit(120s)
+  var board = filled(Layout.rectangle(301, 301), 1)
+  board.drop(140, 120)
+  expect board.drop(150, 150, 40_000) == measures(50_235_546, 29_473, 0, (56, 56, 244, 244))
+  expect totals_of(board) == (130_602, 0, 130_602)
+  expect board.chips_at(140, 120) == 2 and board.chips_at(160, 120) == 3
+
+  expect board.undo()
+  expect board.chips_at(140, 120) == 2 and board.chips_at(160, 120) == 1
+  expect totals_of(board) == (90_602, 0, 90_602) and board.undo_count() == 2
+}
+
 test "the tallest heap that an Int can count settles" {
   layout = Layout.parse("....\n.#..\n...o", :wall)
   var board = Board.new(layout), model = Model.new(layout)
@@ -75,6 +88,20 @@ test "a move that's refused changes nothing" {
   expect board.drop_all([good, Drop { x: 1, y: 0, chips: -1 }]) fails :negative_chips
   expect board.drop_all([good, Drop { x: 1, y: 0, chips: Int.max_value() }]) fails :too_many_chips
   expect_same(board, Model.new(board.layout))
+}
+
+test "a drop with several faults is refused for the first, in plain words" {
+  var board = Board.new(Layout.parse("..#"))
+  board.drop(0, 0)
+  (x, chips, words) = each(
+    (2, Int.max_value(), "a board can't be given more than 2^63 - 1 chips in all"),
+    (2, 1, "(2, 0) is a wall"),
+    (2, -1, "a number of chips can't be negative"),
+    (3, -1, "(3, 0) is off the board"),
+  )
+
+  expect refusal_of(() => board.drop(x, 0, chips)) == words
+  expect totals_of(board) == (1, 0, 1)
 }
 
 test "it settles as the model does, in whatever order the model topples" (seed: u32, order: u32) {

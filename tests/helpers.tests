@@ -1,6 +1,6 @@
 // Short ways for the tests to make a board, to read one and to write what they expect.
 
-import sandpile { Avalanche, Board, Bounds, Layout, Watch }
+import sandpile { Avalanche, Board, Bounds, Layout, MoveProblem, Watch }
 
 // A board that has had these chips dropped everywhere, as its one move.
 pub fn filled(layout: Layout, chips: Int) -> Board {
@@ -25,5 +25,11 @@ pub fn rows_of(board: Board) -> Text { board.drawing().lines().join("/") }
 
 // The chips on the board, those that drained and those that were added.
 pub fn totals_of(board: Board) -> (Int, Int, Int) { (board.chips(), board.drained, board.added) }
+
+// How a move's refusal reads, or none if it's made.
+pub fn refusal_of(make: fn() -> Avalanche fails MoveProblem) -> Text? {
+  _ = make() catch problem { return "{problem}" }
+  none
+}
 
 pub fn watch_of(board: Board) -> Watch { board.watched() else panic("no move is watched") }

@@ -1,6 +1,6 @@
 import random
-import sandpile { Board, Layout }
-import ./helpers { totals_of }
+import sandpile { Avalanche, Board, Layout }
+import ./helpers { rows_of, totals_of }
 import ./model { Model, cells_of, expect_same }
 import ./worlds { World }
 
@@ -33,6 +33,23 @@ test "a limit forgets the oldest moves" {
   board.set_undo_limit(0)
   board.drop(3, 0)
   expect not board.undo()
+}
+
+test "lifting the limit keeps later moves, and brings back none that were forgotten" {
+  var board = Board.new(Layout.rectangle(4, 1))
+  board.set_undo_limit(1)
+  for x in 0..2 { board.drop(x, 0) }
+  board.set_undo_limit(none)
+  for x in 2..4 { board.drop(x, 0) }
+  expect board.undo() and board.undo() and board.undo() and not board.undo()
+  expect rows_of(board) == "1000"
+}
+
+test "an empty list of drops is a move to undo" {
+  var board = Board.new(Layout.rectangle(3, 3))
+  board.drop(1, 1, 2)
+  expect board.drop_all([]) == Avalanche {} and board.undo_count() == 2
+  expect board.undo() and board.chips_at(1, 1) == 2
 }
 
 test "a copy of a board plays and undoes by itself" {

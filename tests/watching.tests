@@ -305,6 +305,36 @@ test "however it's advanced, finishing is one plain move" (seed: u32) {
   rounds.expect_topplings(world.left, world.top, (x, y) => finished.topplings_at(x, y))
 }
 
+test "a second heap and a few chips join a watched heap, as one move" {
+  set_time_limit(120s)
+  var board = Board.new(Layout.rectangle(400, 200))
+  board.watch_drop(100, 100, 40_000)
+  board.advance(10)
+  board.drop_more(300, 100, 33_000)
+  board.drop_more(100, 100)
+  board.drop_more(399, 199, 4)
+
+  finished = board.finish()
+  expect finished.avalanche == measures(48_374_080, 31_987, 2, (27, 27, 399, 199))
+  expect [(100, 100), (300, 100), (399, 199), (200, 100)].map(
+    ((x, y)) => finished.topplings_at(x, y)
+  ) == [34_692, 28_127, 1, 0]
+  expect board.undo() and board.has_same_pattern(Board.new(board.layout))
+  expect board.undo_count() == 0
+}
+
+test "a heap joins chips that are watched everywhere" {
+  set_time_limit(120s)
+  var board = Board.new(Layout.rectangle(129, 129))
+  board.watch_drop_everywhere(3)
+  board.drop_more(20, 30, 5000)
+
+  finished = board.finish()
+  expect finished.avalanche == measures(8_052_327, 16_641, 13_748, (0, 0, 128, 128))
+  expect totals_of(board) == (41_175, 13_748, 54_923)
+  expect finished.topplings_at(20, 30) == 4505 and finished.topplings_at(64, 64) == 875
+}
+
 test "a chip joins the identity on a board that isn't recurring" {
   set_time_limit(120s)
   var board = filled(Layout.rectangle(129, 129), 1)
