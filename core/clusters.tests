@@ -1,13 +1,11 @@
 import random
-import ./grid { Grid }
 import ./layout { Layout }
-import ./terrain { Tiling }
+import ./scenes { Scene }
 
 fn split_on_empty(size: Int, drops: [Drop]) -> List<List<Drop>> {
-  layout = Layout.rectangle(size, size)
-  (tiling, chips) = (Tiling.new(layout), Grid.new(size, size))
-  var field = Field.new(chips.columns, chips.rows)
-  split(Start { layout, tiling, grid: chips }, edit field, drops)
+  scene = Scene.empty(Layout.rectangle(size, size))
+  var field = scene.field()
+  split(scene.start(), edit field, drops)
 }
 
 fn heap(x: Int, y: Int, chips: Int) -> List<Drop> { [Drop { x, y, chips }] }

@@ -1,5 +1,5 @@
 import random { Rng }
-import ./layout { Edge }
+import ./scenes { Scene }
 
 // A number that's the same for all the images of a cell.
 fn scatter(fold: Fold, seed: Int, x: Int, y: Int) -> Int {
@@ -10,7 +10,7 @@ fn scatter(fold: Fold, seed: Int, x: Int, y: Int) -> Int {
 }
 
 // A board that's symmetric in a fold, and nearly full, so that a few chips reach all of its tiles.
-data Sample { fold: Fold, layout: Layout, tiling: Tiling, grid: Grid, places: List<Place> = [] }
+data Sample { fold: Fold, scene: Scene, places: List<Place> }
 
 fn Sample.new(edit rng: Rng, least_span: Size) -> Sample {
   has_diagonal = rng.below(2) == 0
@@ -29,37 +29,32 @@ fn Sample.new(edit rng: Rng, least_span: Size) -> Sample {
     return Sample.new(edit rng, least_span)
   }
 
-  var grid = Grid.new(layout.width, layout.height)
-  for y in 0..layout.height {
-    for x in 0..layout.width {
-      if layout.ground_at(x, y) == :floor { grid.set(x, y, 2 + scatter(fold, seed + 1, x, y) % 2) }
-    }
-  }
-
+  scene = Scene.new(layout, (x, y) => 2 + scatter(fold, seed + 1, x, y) % 2)
+  grid = scene.grid
   places = List.filled_by(grid.columns * grid.rows, at => Place {
     column: at % grid.columns,
     row: at / grid.columns,
   })
 
-  Sample { fold, tiling: Tiling.new(layout), layout, grid, places }
+  Sample { fold, scene, places }
 }
 
 // Its own chips, to be added to it.
 fn Sample.addend(self) -> Addend {
-  Addend { cells: :chips(@grid), chips: @grid.chips, places: @places }
+  Addend { cells: :chips(@scene.grid), chips: @scene.grid.chips, places: @places }
 }
 
 // Makes a move, and returns its avalanche, the board that it leaves and how often each cell
 // toppled.
-fn Sample.after(
+fn Scene.after(
   self,
   load: Load,
   fold: Fold?,
   area: Bounds? = none,
   dropped: [Drop] = [],
 ) -> (Avalanche, Grid, List<i128>)? {
-  var field = Field.new(@grid.columns, @grid.rows), grid = copy @grid
-  start = Start { layout: @layout, tiling: @tiling, grid: @grid, dropped, is_tallied: true }
+  var field = @field(), grid = copy @grid
+  start = Start { ..@start(), dropped, is_tallied: true }
   outcome = try start.attempt(edit field, load, fold, area)
   outcome.patch.flip(edit grid)
   (tally, width) = (outcome.tally else panic("it was asked for"), @layout.width)
@@ -74,11 +69,11 @@ test "a folded move does what it does unfolded" (seed: u32) {
   set_time_limit(120s)
   var rng = random.new(seed)
   sample = Sample.new(edit rng, [60, 126][rng.below(2)])
+  scene = sample.scene
   Fold { span_x, span_y, .. } = sample.fold
   heap = [Drop { x: span_x / 2, y: span_y / 2, chips: 1 << rng.below(11) }]
-  has_middle = span_x % 2 == 0
-    and span_y % 2 == 0
-    and sample.layout.ground_at(span_x / 2, span_y / 2) == :floor
+  has_middle =
+    span_x % 2 == 0 and span_y % 2 == 0 and scene.layout.ground_at(span_x / 2, span_y / 2) == :floor
 
   load: Load = match rng.below(4) {
     0 | 1 if has_middle => :drops(heap)
@@ -87,7 +82,7 @@ test "a folded move does what it does unfolded" (seed: u32) {
     else => :from_drains
   }
 
-  expect sample.after(load, sample.fold) == sample.after(load, none)
+  expect scene.after(load, sample.fold) == scene.after(load, none)
 }
 
 test "a fold is given up if the move reaches a cell that breaks it, and not otherwise" {
@@ -96,23 +91,16 @@ test "a fold is given up if the move reaches a cell that breaks it, and not othe
     if is_wall and (x, y) == (120 - distance, 118) { :wall } else { :floor }
   })
 
-  var grid = Grid.new(241, 241)
-  for x in 80..=160 { grid.set(x, 120, 3) }
-  if not is_wall { grid.set(120 - distance, 118, 1) }
-  sample = Sample {
-    fold: Fold { span_x: 240, span_y: 240, has_diagonal: false },
-    tiling: Tiling.new(layout),
-    layout,
-    grid,
-  }
-
+  var scene = Scene.empty(layout)
+  for x in 80..=160 { scene.grid.set(x, 120, 3) }
+  if not is_wall { scene.grid.set(120 - distance, 118, 1) }
   heap = [Drop { x: 120, y: 120, chips: 200 }]
-  folded = sample.after(:drops(heap), sample.fold)
-  expect folded == if distance == 100 { sample.after(:drops(heap), none) } else { none }
+  folded = scene.after(:drops(heap), Fold { span_x: 240, span_y: 240, has_diagonal: false })
+  expect folded == if distance == 100 { scene.after(:drops(heap), none) } else { none }
 }
 
 // Any rectangle around a cell. A guess has to be right even if the move goes far beyond it.
-fn Sample.area_around(self, edit rng: Rng, x: Int, y: Int) -> Bounds {
+fn Scene.area_around(self, edit rng: Rng, x: Int, y: Int) -> Bounds {
   Bounds {
     left: rng.below(x + 1),
     top: rng.below(y + 1),
@@ -125,6 +113,7 @@ test "a guessed move does what it does without a guess, folded or not" (seed: u3
   set_time_limit(120s)
   var rng = random.new(seed)
   sample = Sample.new(edit rng, 60)
+  scene = sample.scene
   quarter = Fold { ..sample.fold, has_diagonal: false }
   var area = Bounds { left: 0, top: 0, right: quarter.span_x, bottom: quarter.span_y }
   var fold: Fold? = if rng.below(2) == 0 { quarter } else { none }
@@ -137,36 +126,34 @@ test "a guessed move does what it does without a guess, folded or not" (seed: u3
   heap = [Drop { x, y, chips: rng.below(1 << (4 + rng.below(10))) }]
   is_centered = quarter.span_x % 2 == 0 and quarter.span_y % 2 == 0
   var load: Load = [Load.board(sample.addend()), :everywhere(rng.below(5))][rng.below(2)]
-  if rng.below(3) > 0
-      and sample.layout.ground_at(x, y) == :floor
-      and (is_centered or fold is none) {
+  if rng.below(3) > 0 and scene.layout.ground_at(x, y) == :floor and (is_centered or fold is none) {
     load = :drops(heap)
-    if rng.below(2) == 0 { area = sample.area_around(edit rng, x, y) }
+    if rng.below(2) == 0 { area = scene.area_around(edit rng, x, y) }
   }
 
-  expect sample.after(load, fold, area) == sample.after(load, none)
+  expect scene.after(load, fold, area) == scene.after(load, none)
 }
 
 test "drops may join any load, in a guess's area or outside it" (seed: u32) {
   set_time_limit(120s)
   var rng = random.new(seed)
   sample = Sample.new(edit rng, 60)
+  scene = sample.scene
   drops = List
     .filled_by(3, _ => Drop { x: rng.below(60), y: rng.below(60), chips: rng.below(1 << 11) })
-    .filter(drop => sample.layout.ground_at(drop.x, drop.y) == :floor)
+    .filter(drop => scene.layout.ground_at(drop.x, drop.y) == :floor)
   (x, y) = (rng.below(60), rng.below(60))
-  area = sample.area_around(edit rng, x, y)
+  area = scene.area_around(edit rng, x, y)
   load = [Load.drops(drops), :board(sample.addend()), :everywhere(rng.below(3))][rng.below(3)]
   dropped = drops.first_items(if load is :drops(_) { 0 } else { 3 })
-  expect sample.after(load, none, area, dropped) == sample.after(load, none, none, dropped)
+  expect scene.after(load, none, area, dropped) == scene.after(load, none, none, dropped)
 }
 
 test "a guess is given up if its numbers are too large" {
   layout = Layout.new(40, 3, :wall, (x, y) => if x + y == 0 { :drain } else { :floor })
-  fold = Fold { span_x: 0, span_y: 0, has_diagonal: false }
-  sample = Sample { fold, tiling: Tiling.new(layout), layout, grid: Grid.new(40, 3) }
+  scene = Scene.empty(layout)
   area = Bounds { left: 0, top: 0, right: 39, bottom: 2 }
-  expect sample.after(:drops([Drop { x: 39, y: 1, chips: 1 << 26 }]), none, area) is none
+  expect scene.after(:drops([Drop { x: 39, y: 1, chips: 1 << 26 }]), none, area) is none
 }
 
 test "a guess is given up if the only drain is outside its fold" {
@@ -176,7 +163,7 @@ test "a guess is given up if the only drain is outside its fold" {
   })
 
   fold = Fold { span_x: 100, span_y: 100, has_diagonal: false }
-  sample = Sample { fold, tiling: Tiling.new(layout), layout, grid: Grid.new(101, 101) }
+  scene = Scene.empty(layout)
   area = Bounds { left: 0, top: 0, right: 100, bottom: 100 }
-  expect sample.after(:drops([Drop { x: 50, y: 50, chips: 32_768 }]), fold, area) is none
+  expect scene.after(:drops([Drop { x: 50, y: 50, chips: 32_768 }]), fold, area) is none
 }

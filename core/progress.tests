@@ -1,12 +1,10 @@
-import ./grid { Grid }
 import ./layout { Layout }
-import ./terrain { Tiling }
+import ./scenes { Scene }
 
 test "a heap spreads across the corner of four tiles, a cell in each round" {
-  layout = Layout.rectangle(64, 64)
-  (tiling, grid) = (Tiling.new(layout), Grid.new(64, 64))
-  start = Start { layout, tiling, grid }
-  var progress = Progress.new(start, Field.new(2, 2))
+  scene = Scene.empty(Layout.rectangle(64, 64))
+  start = scene.start()
+  var progress = Progress.new(start, scene.field())
   (x, y, quarter) = (each(31, 32), each(31, 32), each(4, 1 << 40))
   progress.drop_all(start, [Drop { x, y, chips: 4 * quarter + 1 }])
   expect progress.chips_at(start, x, y) == 4 * quarter + 1 and progress.field.visits.size == 2
@@ -23,10 +21,9 @@ test "a heap spreads across the corner of four tiles, a cell in each round" {
 }
 
 test "a round leaves out the tiles that have settled" {
-  layout = Layout.rectangle(64, 32)
-  (tiling, grid) = (Tiling.new(layout), Grid.new(64, 32))
-  start = Start { layout, tiling, grid }
-  var progress = Progress.new(start, Field.new(2, 1))
+  scene = Scene.empty(Layout.rectangle(64, 32))
+  start = scene.start()
+  var progress = Progress.new(start, scene.field())
   progress.drop_all(start, [Drop { x: 9, y: 9, chips: 4 }, Drop { x: 48, y: 16, chips: 64 }])
   expect progress.due == [1, 2]
   _ = progress.advance(start, 1)

@@ -1,15 +1,14 @@
 import random
 import ./layout { Layout }
-import ./terrain { Tiling }
+import ./scenes { Scene }
 
 data Choice { is_guessed: Bool, fold: Fold? }
 
 // How a load is worked out on an empty rectangle. A guess counts only if it isn't given up.
 fn choice(width: Int, height: Int, load: Load) -> Choice {
-  layout = Layout.rectangle(width, height)
-  (tiling, chips) = (Tiling.new(layout), Grid.new(layout.width, layout.height))
-  start = Start { layout, tiling, grid: chips }
-  var field = Field.new(chips.columns, chips.rows)
+  scene = Scene.empty(Layout.rectangle(width, height))
+  start = scene.start()
+  var field = scene.field()
   area = big_area(start, edit field, load)
   outcome = try_folds(start, edit field, load, area) else panic("the guess was given up")
   Choice { is_guessed: area is not none, fold: outcome.patch.fold }
@@ -35,17 +34,15 @@ test "a load that covers the board is guessed if it's heavy" {
 }
 
 test "a heap is guessed on a level board with a few strays, and not on a busy one" {
-  layout = Layout.rectangle(512, 512)
   (gap, is_guessed) = each((1 << 20, true), (100, true), (3, false))
-  var chips = Grid.new(512, 512), field = Field.new(16, 16)
-  for at in 0..512 * 512 {
-    chips.set(at % 512, at / 512, if at % gap == 0 { 3 } else { 2 })
-  }
+  var scene = Scene.new(Layout.rectangle(512, 512), (x, y) => {
+    if (y * 512 + x) % gap == 0 { 3 } else { 2 }
+  })
 
-  chips.set(250, 250, 3)
-  tiling = Tiling.new(layout)
+  scene.grid.set(250, 250, 3)
+  var field = scene.field()
   heap = [Drop { x: 256, y: 256, chips: 1 << 15 }]
-  area = big_area(Start { layout, tiling, grid: chips }, edit field, :drops(heap))
+  area = big_area(scene.start(), edit field, :drops(heap))
   expect (area is not none) == is_guessed
 }
 
@@ -73,9 +70,9 @@ test "a guess's area is in proportion to the avalanche's" (seed: u32) {
     })
     .filter(drop => layout.ground_at(drop.x, drop.y) == :floor)
 
-  (tiling, chips) = (Tiling.new(layout), Grid.new(layout.width, layout.height))
-  start = Start { layout, tiling, grid: chips }
-  var field = Field.new(chips.columns, chips.rows)
+  scene = Scene.empty(layout)
+  start = scene.start()
+  var field = scene.field()
   if big_area(start, edit field, :drops(drops)) is some(area) {
     expect cells_in(area) <= 64.0 * F64(settle(start, edit field, :drops(drops)).avalanche.area)
   }

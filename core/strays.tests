@@ -1,25 +1,18 @@
 import random
-import ./grid { Grid }
 import ./layout { Layout }
-import ./terrain { Tiling }
+import ./scenes { Scene }
 
 test "lifting takes just the strays, and leaves each cell with the least of its images" (
   seed: u32,
 ) {
-  var rng = random.new(seed), chips = Grid.new(70, 70)
+  var rng = random.new(seed)
   layout = Layout.new(70, 70, :drain, (x, y) => if x == 9 and y < 40 { :wall } else { :floor })
-  is_floor_at = List.filled_by(70 * 70, at => layout.ground_at(at % 70, at / 70) == :floor)
   (level, heap) = (rng.below(4), Drop { x: rng.below(70), y: rng.below(70), chips: 1 << 15 })
-  for at, is_floor in is_floor_at {
-    if is_floor {
-      chips.set(at % 70, at / 70, if rng.below(300) == 0 { rng.below(4) } else { level })
-    }
-  }
-
-  tiling = Tiling.new(layout)
+  scene = Scene.new(layout, (_, _) => if rng.below(300) == 0 { rng.below(4) } else { level })
+  chips = scene.grid
   area = Bounds { left: 0, top: 0, right: 69, bottom: 69 }
   var lifted = copy chips, expected = List<(Int, Int, Int)>(), found = List<(Int, Int, Int)>()
-  if around(Start { layout, tiling, grid: chips }, heap, area) is some(strays) {
+  if around(scene.start(), heap, area) is some(strays) {
     strays.lifting.patch.flip(edit lifted)
     found = strays.drops.map(drop => (drop.y, drop.x, drop.chips))
   }
@@ -40,11 +33,8 @@ test "lifting takes just the strays, and leaves each cell with the least of its 
 }
 
 test "a busy board has too many strays to lift" {
-  layout = Layout.rectangle(64, 64)
-  var rng = random.new(1), chips = Grid.new(64, 64)
-  for at in 0..64 * 64 { chips.set(at % 64, at / 64, rng.below(4)) }
-  tiling = Tiling.new(layout)
+  var rng = random.new(1)
+  scene = Scene.new(Layout.rectangle(64, 64), (_, _) => rng.below(4))
   area = Bounds { left: 0, top: 0, right: 63, bottom: 63 }
-  expect around(Start { layout, tiling, grid: chips }, Drop { x: 32, y: 32, chips: 1 << 15 }, area)
-    is none
+  expect around(scene.start(), Drop { x: 32, y: 32, chips: 1 << 15 }, area) is none
 }
