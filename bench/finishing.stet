@@ -1,7 +1,7 @@
 // Fails if finishing a big watched move takes much longer than making all its chips one plain move.
 
 import sandpile { Avalanche, Board, Drop, Layout }
-import ./plain { check }
+import ./helpers { check }
 
 // The two take about as long as each other. Each time is the best of a few, to leave out noise.
 const most_slowdown = 3

@@ -5,7 +5,8 @@
 
 import random { Rng }
 import sandpile { Board, Drop, Edge, Ground, Layout }
-import ./plain { Plain, beside, check }
+import ./helpers { check }
+import ./plain { Plain, beside }
 
 // Column x is mirrored in column `span_x - x`, and row y in row `span_y - y`.
 data Symmetry { span_x: Int, span_y: Int, has_diagonal: Bool }

@@ -3,7 +3,7 @@
 
 import random { Rng }
 import sandpile { Avalanche, Board, Bounds, Drop, Layout }
-import ./plain { check }
+import ./helpers { check }
 
 // Each time is the best of a few, to leave out noise.
 const most_slowdown = 5

@@ -1,17 +1,8 @@
 // A plain sandpile that's quick enough for large boards. It has a number for each cell, and sweeps
 // the whole board until nothing topples. It shares no code with the engine.
 
-import sandpile { Avalanche, Board, Bounds, Drop, Ground, Layout, Watch }
-
-pub fn check(holds: Bool, what: Str) {
-  if not holds { panic("it isn't so that {what}") }
-}
-
-pub fn timed<E>(name: Str, run: fn() fails E) fails E {
-  start = Clock.monotonic()
-  run()
-  Console.print("{name}: {Clock.monotonic() - start}")
-}
+import sandpile { Avalanche, Board, Bounds, Drop, Ground, Layout }
+import ./helpers { check, watch_of }
 
 // Its lists have a frame of one cell around them. All of its chips together have to fit in a u32.
 pub type Plain {
@@ -148,8 +139,6 @@ pub fn Plain.check_same(self, board: Board) {
   check(board.added == @added and board.drained == @drained, "the totals match")
   check(board.chips() == @cells.sum(chips => Int(chips)), "the chips on the board are counted")
 }
-
-pub fn watch_of(board: Board) -> Watch { board.watched() else panic("no move is watched") }
 
 pub fn Plain.check_watched(self, board: Board) {
   watch = watch_of(board)

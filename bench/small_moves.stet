@@ -3,7 +3,7 @@
 
 import random
 import sandpile { Avalanche, Board, Bounds, Drop, Layout, MoveProblem }
-import ./plain { check }
+import ./helpers { check }
 
 // The two take about as long as each other. Each time is the best of many, to leave out noise.
 const most_slowdown = 4

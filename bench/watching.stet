@@ -2,7 +2,7 @@
 
 import random
 import sandpile { Avalanche, Board, Bounds, Layout }
-import ./plain { check, timed, watch_of }
+import ./helpers { check, timed, watch_of }
 
 // These numbers are the owner's, from a plain loop.
 fn finishes_at_any_time() {

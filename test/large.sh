@@ -5,7 +5,7 @@ set -e
 work=$(mktemp -d)
 trap 'rm -rf "$work"' EXIT
 
-stet build bench/main.stet -o "$work/wide"
+stet build bench/large.stet -o "$work/wide"
 timeout 300 "$work/wide"
-stet build bench/main.stet --no-avx512 -o "$work/narrow"
+stet build bench/large.stet --no-avx512 -o "$work/narrow"
 timeout 300 "$work/narrow"

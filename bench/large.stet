@@ -1,8 +1,10 @@
-// Runs the optimized code on boards that are too large for the other tests, and prints its times.
+// Checks the optimized code on boards that are too large for the other tests, and prints its times.
+// test/large.sh runs it.
 
 import random
 import sandpile { Board, Drop, Layout }
-import ./plain { Plain, check, timed }
+import ./helpers { check, timed }
+import ./plain { Plain }
 
 // Walls and drains are scattered over this board's right, and its left is open.
 fn matches_plain_version(edge: sandpile.Edge) {
