@@ -1,37 +1,21 @@
 // Fails if finishing a big watched move takes much longer than making all its chips one plain move.
 
-import sandpile { Avalanche, Board, Drop, Layout }
+import sandpile { Board, Drop, Layout }
 import ./helpers { check }
+import ./moves { Move, heap }
 
 // The two take about as long as each other. Each time is the best of a few, to leave out noise.
 const most_slowdown = 3
 const tries = 5
 
-type Move = drops(List<Drop>) | everywhere(Int) | add(Board)
-
-fn Move.make(self, edit board: Board) -> Avalanche {
-  match self {
-    :drops(drops) => board.drop_all(drops)
-    :everywhere(chips) => board.drop_everywhere(chips)
-    :add(other) => board.add(other)
-  }
-}
-
-fn Move.watch(self, edit board: Board) {
-  match self {
-    :drops(drops) => board.watch_drop_all(drops)
-    :everywhere(chips) => board.watch_drop_everywhere(chips)
-    :add(other) => board.watch_add(other)
-  }
-}
-
-// The one plain move that has its chips and some more.
-fn Move.joined_by(self, layout: Layout, more: [Drop]) -> Move {
-  if more.is_empty() { return self }
-  :drops(match self {
+// The one plain move that has the chips of another, and some more.
+fn all_at_once(move: Move, layout: Layout, more: [Drop]) -> Move {
+  if more.is_empty() { return move }
+  :drops(match move {
     :drops(drops) => drops + more
     :everywhere(chips) => cover(layout, (_, _) => chips) + more
     :add(other) => cover(layout, (x, y) => other.chips_at(x, y)) + more
+    :joined(_, _) => panic("that move is watched already")
   })
 }
 
@@ -45,7 +29,7 @@ fn cover(layout: Layout, chips_at: fn(Int, Int) -> Int) -> List<Drop> {
 // `reference` is the move to time it against, if that isn't the one with all its chips.
 fn compare(name: Str, before: Board, move: Move, more: [Drop] = [], reference: Move? = none) {
   var plainly = 1h, finishing = 1h
-  whole = reference else move.joined_by(before.layout, more)
+  whole = reference else all_at_once(move, before.layout, more)
   for _ in 0..tries {
     var plain = copy before, board = copy before
     var start = Clock.monotonic()
@@ -66,8 +50,6 @@ fn compare(name: Str, before: Board, move: Move, more: [Drop] = [], reference: M
   Console.print("{name}: {plainly} plainly, and {finishing} to finish")
   check(finishing < plainly * most_slowdown, "finishing takes about as long as the plain move")
 }
-
-fn heap(x: Int, y: Int, chips: Int) -> List<Drop> { [Drop { x, y, chips }] }
 
 fn after(take board: Board, move: Move) -> Board {
   _ = move.make(edit board)

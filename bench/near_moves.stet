@@ -4,40 +4,11 @@
 import random { Rng }
 import sandpile { Avalanche, Board, Bounds, Drop, Layout }
 import ./helpers { check }
+import ./moves { Move, heap }
 
 // Each time is the best of a few, to leave out noise.
 const most_slowdown = 5
 const tries = 6
-
-type Move =
-  | drops(List<Drop>)
-  | everywhere(Int)
-  | add(Board)
-  | joined(Move, List<Drop>)  // It's watched, these chips join it, and it's finished.
-
-fn Move.make(self, edit board: Board) -> Avalanche {
-  match self {
-    :drops(drops) => board.drop_all(drops)
-    :everywhere(chips) => board.drop_everywhere(chips)
-    :add(other) => board.add(other)
-    :joined(move, more) => {
-      move.watch(edit board)
-      for drop in more { board.drop_more(drop.x, drop.y, drop.chips) }
-      board.finish().avalanche
-    }
-  }
-}
-
-fn Move.watch(self, edit board: Board) {
-  match self {
-    :drops(drops) => board.watch_drop_all(drops)
-    :everywhere(chips) => board.watch_drop_everywhere(chips)
-    :add(other) => board.watch_add(other)
-    :joined(_, _) => panic("that move is watched already")
-  }
-}
-
-fn heap(x: Int, y: Int, chips: Int) -> List<Drop> { [Drop { x, y, chips }] }
 
 // `last` is the last move's avalanche.
 data Game { board: Board, last: Avalanche = Avalanche {}, topplings: i128 = 0, time: Duration = 0s }
