@@ -1,8 +1,10 @@
 // The work of an art program and a game, written as an ordinary caller would write it. Each job
-// prints a digest of its answers, and logs its time. Name jobs as arguments to run only those.
+// prints a digest of its answers, and logs its time. Its arguments choose the jobs to run, as
+// `chosen_jobs` says.
 
 import random
 import sandpile { Avalanche, Board, Layout }
+import ./helpers { chosen_jobs }
 
 fn mix(digest: u64, number: Int) -> u64 { (digest ^ u64.wrap(number)) *% 0x100_0000_01b3 }
 
@@ -85,20 +87,22 @@ fn game(layout: Layout) -> u64 {
   mix_board(digest, board)
 }
 
-fn job<E>(name: Str, run: fn() -> u64 fails E) fails E {
-  chosen = Env.args()
-  if not chosen.is_empty() and not chosen.any(arg => arg == name) { return }
-  start = Clock.monotonic()
-  Console.print("{name} {run().hex(16)}")
-  Log.line("{name} took {Clock.monotonic() - start}")
-}
+type Job = heap | animation | rectangle | yard | small | large | room
 
 fn main() {
-  job("heap", () => heap())
-  job("animation", () => animation())
-  job("rectangle", () => identity(Layout.rectangle(1024, 768)))
-  job("yard", () => identity(yard()))
-  job("small", () => game(Layout.rectangle(256, 256)))
-  job("large", () => game(Layout.rectangle(1024, 1024)))
-  job("room", () => game(room()))
+  for job in chosen_jobs(Job.all, job => job.name) {
+    start = Clock.monotonic()
+    digest = match job {
+      :heap => heap()
+      :animation => animation()
+      :rectangle => identity(Layout.rectangle(1024, 768))
+      :yard => identity(yard())
+      :small => game(Layout.rectangle(256, 256))
+      :large => game(Layout.rectangle(1024, 1024))
+      :room => game(room())
+    }
+
+    Console.print("{job} {digest.hex(16)}")
+    Log.line("{job} took {Clock.monotonic() - start}")
+  }
 }

@@ -1,9 +1,9 @@
-// Fails if a big move takes much longer than nearly the same move does. Name jobs as arguments to
-// run only those.
+// Fails if a big move takes much longer than nearly the same move does. Its arguments choose the
+// jobs to run, as `chosen_jobs` says.
 
 import random { Rng }
 import sandpile { Avalanche, Board, Bounds, Drop, Layout }
-import ./helpers { check }
+import ./helpers { check, chosen_jobs }
 import ./moves { Move, heap }
 
 // Each time is the best of a few, to leave out noise.
@@ -198,15 +198,27 @@ fn drawn_joins() {
   }
 }
 
-fn is_chosen(job: Str) -> Bool { Env.args().is_empty() or Env.args().any(arg => arg == job) }
+type Job =
+  | distant_chip
+  | drawn_pictures
+  | taller_heap
+  | drawn_heights
+  | chip_already_there
+  | drawn_specks
+  | joined_identity
+  | drawn_joins
 
 fn main() {
-  if is_chosen("distant_chip") { distant_chip() }
-  if is_chosen("drawn_pictures") { drawn_pictures() }
-  if is_chosen("taller_heap") { taller_heap() }
-  if is_chosen("drawn_heights") { drawn_heights() }
-  if is_chosen("chip_already_there") { chip_already_there() }
-  if is_chosen("drawn_specks") { drawn_specks() }
-  if is_chosen("joined_identity") { joined_identity() }
-  if is_chosen("drawn_joins") { drawn_joins() }
+  for job in chosen_jobs(Job.all, job => job.name) {
+    match job {
+      :distant_chip => distant_chip()
+      :drawn_pictures => drawn_pictures()
+      :taller_heap => taller_heap()
+      :drawn_heights => drawn_heights()
+      :chip_already_there => chip_already_there()
+      :drawn_specks => drawn_specks()
+      :joined_identity => joined_identity()
+      :drawn_joins => drawn_joins()
+    }
+  }
 }
