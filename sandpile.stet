@@ -8,10 +8,11 @@ part watching
 import ./core/avalanche
 import ./core/history { History, PastMove, Snapshot, latest }
 import ./core/layout { floor_count, is_changed, with_ground, would_cut_off }
+import ./core/load { KeptCover, Load }
 import ./core/move { Start }
 import ./core/pile { Pile, Position, Undo, agree_but_for }
 import ./core/plan
-import ./core/progress { Cover, Progress }
+import ./core/progress { Progress }
 import ./core/tally { Tally }
 
 pub type Ground = plan.Ground
@@ -20,7 +21,7 @@ pub type Layout = layout.Layout
 pub type LayoutProblem = layout.LayoutProblem
 pub type Avalanche = avalanche.Avalanche
 pub type Bounds = avalanche.Bounds
-pub type Drop = move.Drop
+pub type Drop = load.Drop
 
 // Why a call was refused. The board, and any move that it's watching, are left as they were.
 pub type MoveProblem =
@@ -193,11 +194,11 @@ pub fn Board.drop_all(edit self, drops: [Drop]) -> ignorable Avalanche fails Mov
   @check_unwatched()
   (added, fallen, hits_drain) = check_drops(@layout, @added, drops)
   if not hits_drain {
-    return @play(added, 0, (edit pile) => pile.settle(:drops(drops)))
+    return @play(added, 0, (edit pile) => pile.settle(Load { drops }))
   }
 
   landing = on_floor(@layout, drops)
-  @play(added, fallen, (edit pile) => pile.settle(:drops(landing)))
+  @play(added, fallen, (edit pile) => pile.settle(Load { drops: landing }))
 }
 
 inline fn Board.check_unwatched(self) fails MoveProblem {
@@ -253,7 +254,7 @@ pub fn Board.drop_everywhere(edit self, chips: Int) -> ignorable Avalanche fails
   }
 
   added = @check_everywhere(chips)
-  @play(added, 0, (edit pile) => pile.settle(:everywhere(chips)))
+  @play(added, 0, (edit pile) => pile.settle(Load { cover: :everywhere(chips) }))
 }
 
 // Returns what the chips added come to with this many more on each floor cell.

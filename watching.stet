@@ -103,7 +103,7 @@ pub fn Board.watch_add(edit self, other: Board) fails MoveProblem {
   @watch_cover(other.pile.as_cover(), added)
 }
 
-inline fn Board.watch_cover(edit self, take cover: Cover, added: Int) {
+inline fn Board.watch_cover(edit self, take cover: KeptCover, added: Int) {
   watching = Watching { progress: @pile.begin(cover), added, drained: @drained }
   watching.check_totals()
   @watching = Box.of(watching)

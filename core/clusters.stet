@@ -5,7 +5,8 @@
 import ./avalanche { Bounds }
 import ./field { Field }
 import ./grid { side }
-import ./move { Drop, Start }
+import ./load { Drop, Load, chips_of }
+import ./move { Start }
 import ./shortcuts { least_guessed_chips }
 
 // Returns all of the drops' chips, in the order to settle them.
@@ -16,7 +17,7 @@ pub fn split(start: Start, edit field: Field, drops: [Drop]) -> List<List<Drop>>
 
   // What isn't guessed is quickest all at once.
   for piece in take pieces {
-    if shortcuts.big_area(start, edit field, :drops(piece)) is none {
+    if shortcuts.big_area(start, edit field, Load { drops: piece }) is none {
       rest.extend(piece)
     } else {
       clusters.push(piece)
@@ -32,8 +33,6 @@ pub fn split(start: Start, edit field: Field, drops: [Drop]) -> List<List<Drop>>
 
   clusters.flat_map(cluster => with_strays_last(start, cluster))
 }
-
-fn chips_of(drops: [Drop]) -> Int { drops.sum(drop => drop.chips) }
 
 // Drops of fewer chips than this take about as long to sort as to settle.
 const least_sorted_drop = 16

@@ -7,25 +7,13 @@ import ./grid { Bit, Block, Grid, block_has, side }
 import ./guess { Guess }
 import ./lanes { Color, Plane, full }
 import ./layout { Layout }
+import ./load { Cover, Drop, Load }
 import ./mirror { Mirrors }
 import ./occupied { Occupied }
 import ./sketch { Count, Sketch }
 import ./tally { Tally }
 import ./terrain as ground { Masks, Terrain, Tiling }
 import ./turns { Half, Tall, Tile }
-
-pub data Drop { x: Int, y: Int, chips: Int }
-
-// The chips that a move pours in. With those on the board, they must fit in an Int.
-pub type Load =
-  | drops([Drop])    // Each has to be on the floor.
-  | everywhere(Int)  // This many for each floor cell.
-  | board(Addend)
-  | from_drains  // A chip for each floor cell from each drain beside it.
-  | identity     // Whatever turns an empty board into the identity. It needs a guess.
-
-// A board that's being added, with how many chips it has and the tiles that hold them.
-pub data Addend { cells: Layer, chips: Int, places: [Place] }
 
 // The bits that a move flips in one tile, which is a fold's if the move has one.
 pub data Change { place: Place, flips: Block }
@@ -96,14 +84,11 @@ pub fn Patch.flip_twice(self, edit board: Grid) {
 
 pub data Outcome { avalanche: Avalanche, patch: Patch, tally: Frozen<Tally>? }
 
+// What an outcome tells of the topplings. A tally takes time and memory for each tile.
+pub type Detail = measures_only | with_tally
+
 // The board that a move starts from. There are no chips beyond its grid.
-pub data Start {
-  layout: read Layout,
-  tiling: read Tiling,
-  grid: read Grid,
-  dropped: [Drop] = [],      // Chips that land with a load that isn't drops. They allow no fold.
-  is_tallied: Bool = false,  // Whether the outcome is to have a tally.
-}
+pub data Start { layout: read Layout, tiling: read Tiling, grid: read Grid }
 
 pub inline fn Start.block(self, column: Int, row: Int) -> Block {
   if @grid.has_block(column, row) { @grid.block(column, row) } else { grid.empty }
@@ -126,22 +111,29 @@ pub fn Start.pour(self, edit field: Field, load: Load) {
 }
 
 // Settles one chip that's dropped on a cell that has three, which needs no wide lanes.
-pub simd fn Start.spark(self, edit field: Field, x: Size, y: Size) -> Outcome {
-  var move = Move { start: self, load: :drops([]), fold: none }
+pub simd fn Start.spark(self, edit field: Field, x: Size, y: Size, detail: Detail) -> Outcome {
+  var move = Move { start: self, load: Load {}, fold: none }
   place = Place.of(x, y)
   _ = move.open(edit field, place)
   field.spark(place, x, y)
   _ = move.run(edit field)
-  outcome = move.outcome(field, none)
+  outcome = move.outcome(field, none, detail)
   field.clear()
   outcome
 }
 
 // Settles a load. Returns none if the move reaches cells that don't have the fold's symmetry, or if
 // its numbers are too large for a guess.
-pub fn Start.attempt(self, edit field: Field, load: Load, fold: Fold?, area: Bounds?) -> Outcome? {
+pub fn Start.attempt(
+  self,
+  edit field: Field,
+  load: Load,
+  fold: Fold?,
+  area: Bounds?,
+  detail: Detail,
+) -> Outcome? {
   var move = Move { start: self, load, fold }
-  outcome = move.settle(edit field, area)
+  outcome = move.settle(edit field, area, detail)
   field.clear()
   outcome
 }
@@ -153,9 +145,10 @@ inline fn Move.terrain_list(self) -> [Terrain] {
   if @fold is none { @start.tiling.terrains } else { @terrains }
 }
 
-fn Move.settle(edit self, edit field: Field, area: Bounds?) -> Outcome? {
+fn Move.settle(edit self, edit field: Field, area: Bounds?, detail: Detail) -> Outcome? {
   if not @pour(edit field) { return none }
-  guessed_area = area else return if @run(edit field) { @outcome(field, none) } else { none }
+  guessed_area = area
+    else return if @run(edit field) { @outcome(field, none, detail) } else { none }
   var guess = try @guess(guessed_area)
   loop {
     if not (guess.lower() and @pour_guess(edit field, edit guess) and @run(edit field)) {
@@ -163,7 +156,7 @@ fn Move.settle(edit self, edit field: Field, area: Bounds?) -> Outcome? {
     }
 
     match guess.check(field) {
-      :exact(_) => return @outcome(field, guess)
+      :exact(_) => return @outcome(field, guess, detail)
       :too_large => return none
       :too_high => field.clear()
     }
@@ -194,25 +187,25 @@ fn Move.guess(self, area: Bounds) -> Guess? {
     for column in 0..columns {
       (from_x, from_y) = (left + x + column * side, top + y + row * side)
       drawn.add_block(column, row, @start.grid.block_from(from_x, from_y), 1)
-      if @load is :board(other) {
+      if @load.cover is some(:board(other)) {
         drawn.add_block(column, row, other.cells.block_from(from_x, from_y), 1)
       }
 
-      if @load is :everywhere(chips) {
+      if @load.cover is some(:everywhere(chips)) {
         floor = @start.layout.ground_from(from_x, from_y)[0]
         drawn.add_block(column, row, [floor, grid.no_cells], Count(chips))
       }
     }
   }
 
-  for drop in if @load is :drops(drops) { drops } else { @start.dropped } {
+  for drop in @load.drops {
     (across, down) = (drop.x - left - x, drop.y - top - y)
     if 0 <= across < columns * side and 0 <= down < rows * side {
       drawn.add(across, down, drop.chips)
     }
   }
 
-  Guess.new(drawn, origin, @load is :identity)
+  Guess.new(drawn, origin, @load.cover is some(:identity))
 }
 
 // Makes the guessed topplings. Returns false if a tile that they reach isn't symmetric.
@@ -263,27 +256,31 @@ simd fn Move.pour(edit self, edit field: Field) -> Bool {
     @terrains = [ground.open_floor]
   }
 
-  match @load {
-    :drops(drops) => return @pour_drops(edit field, drops)
+  if @load.cover is some(cover) and not @pour_cover(edit field, cover) { return false }
+  @pour_drops(edit field)
+}
+
+inline fn Move.pour_cover(edit self, edit field: Field, cover: Cover) -> Bool {
+  match cover {
     :board(other) => for held in other.places {
-      if not @pour_held(edit field, held) { return false }
+      if not @pour_held(edit field, cover, held) { return false }
     }
     :everywhere(_) | :from_drains | :identity => {
       (left, top) = @corner()
       for row in 0..(@start.layout.height - top).ceil_div(side) {
         for column in 0..(@start.layout.width - left).ceil_div(side) {
-          if not @pour_over(edit field, Place { column, row }) { return false }
+          if not @pour_over(edit field, cover, Place { column, row }) { return false }
         }
       }
     }
   }
 
-  @pour_drops(edit field, @start.dropped)
+  true
 }
 
-inline fn Move.pour_drops(edit self, edit field: Field, drops: [Drop]) -> Bool {
+inline fn Move.pour_drops(edit self, edit field: Field) -> Bool {
   (left, top) = @corner()
-  for drop in drops {
+  for drop in @load.drops {
     (x, y) = (drop.x - left, drop.y - top)
     place = Place.of(x, y)
     if not field.has_reached(place) and not @open(edit field, place) { return false }
@@ -294,40 +291,40 @@ inline fn Move.pour_drops(edit self, edit field: Field, drops: [Drop]) -> Bool {
 }
 
 // Pours the chips that an added board holds in one of its tiles, unless that's been done.
-inline fn Move.pour_held(edit self, edit field: Field, held: Place) -> Bool {
-  fold = @fold else return @pour_over(edit field, held)
+inline fn Move.pour_held(edit self, edit field: Field, cover: Cover, held: Place) -> Bool {
+  fold = @fold else return @pour_over(edit field, cover, held)
   for (x, y) in corners(held.column * side, held.row * side) {
     place = fold.find(min(x, @start.layout.width - 1), min(y, @start.layout.height - 1)).0
-    if not field.has_reached(place) and not @pour_over(edit field, place) { return false }
+    if not field.has_reached(place) and not @pour_over(edit field, cover, place) { return false }
   }
 
   true
 }
 
-// Pours one tile's share of a load that covers the board, and leaves it unopened if it has none.
-inline fn Move.pour_over(edit self, edit field: Field, place: Place) -> Bool {
+// Pours one tile's share of a cover, and leaves it unopened if it has none.
+inline fn Move.pour_over(edit self, edit field: Field, cover: Cover, place: Place) -> Bool {
   if @fold is some(fold) and not fold.has_tile(place) { return true }
   var added = copy grid.empty
-  if @load is :board(other) {
+  if cover is :board(other) {
     added = match @fold {
       some(fold) => fold.read(place, other.cells) else return false
       none => other.cells.block(place)
     }
   }
 
-  is_dry = match @load {
+  is_dry = match cover {
     :everywhere(chips) => chips == 0
     :board(_) => grid.is_empty(added)
     :from_drains => @fold is none and @start.tiling.position(place.column, place.row) == 0
-    else => false
+    :identity => false
   }
 
   if is_dry { return true }
   if not @open(edit field, place) { return false }
   visit = field.visit_at(place) else return true
   for color, masks in @terrain_list()[visit.terrain] {
-    match @load {
-      :drops(_) | :identity => {}
+    match cover {
+      :identity => {}
       :everywhere(chips) => field.pour(place, color, lanes.uniform(masks.floor, chips))
       :board(_) => field.pour(place, color, added.map(cells => lanes.split(cells)[color]))
       :from_drains => field.pour(place, color, masks.drains)
@@ -347,9 +344,9 @@ simd fn Move.run(edit self, edit field: Field) -> Bool {
 }
 
 // Measures a move that has settled, and finds what it changed.
-simd fn Move.outcome(self, field: Field, guess: read Guess?) -> Outcome {
+simd fn Move.outcome(self, field: Field, guess: read Guess?, detail: Detail) -> Outcome {
   var avalanche = Avalanche {}, changes = List<Change>()
-  var kept: Tally? = if @start.is_tallied { Tally { fold: @fold } } else { none }
+  var kept: Tally? = if detail == :with_tally { Tally { fold: @fold } } else { none }
   changes.reserve_exact(field.visits.size - 1)
   for slot, visit in field.visits {
     if visit.is_image { continue }

@@ -1,4 +1,5 @@
 import random { Rng }
+import ./load { Addend }
 import ./scenes { Scene }
 
 // A number that's the same for all the images of a cell.
@@ -51,11 +52,9 @@ fn Scene.after(
   load: Load,
   fold: Fold?,
   area: Bounds? = none,
-  dropped: [Drop] = [],
 ) -> (Avalanche, Grid, List<i128>)? {
   var field = @field(), grid = copy @grid
-  start = Start { ..@start(), dropped, is_tallied: true }
-  outcome = try start.attempt(edit field, load, fold, area)
+  outcome = try @start().attempt(edit field, load, fold, area, :with_tally)
   outcome.patch.flip(edit grid)
   (tally, width) = (outcome.tally else panic("it was asked for"), @layout.width)
   (
@@ -75,11 +74,11 @@ test "a folded move does what it does unfolded" (seed: u32) {
   has_middle =
     span_x % 2 == 0 and span_y % 2 == 0 and scene.layout.ground_at(span_x / 2, span_y / 2) == :floor
 
-  load: Load = match rng.below(4) {
-    0 | 1 if has_middle => :drops(heap)
-    2 if span_x < 100 => :board(sample.addend())
-    3 if span_x < 100 => :everywhere(rng.below(4))
-    else => :from_drains
+  load = match rng.below(4) {
+    0 | 1 if has_middle => Load { drops: heap }
+    2 if span_x < 100 => Load { cover: :board(sample.addend()) }
+    3 if span_x < 100 => Load { cover: :everywhere(rng.below(4)) }
+    else => Load { cover: :from_drains }
   }
 
   expect scene.after(load, sample.fold) == scene.after(load, none)
@@ -95,8 +94,8 @@ test "a fold is given up if the move reaches a cell that breaks it, and not othe
   for x in 80..=160 { scene.grid.set(x, 120, 3) }
   if not is_wall { scene.grid.set(120 - distance, 118, 1) }
   heap = [Drop { x: 120, y: 120, chips: 200 }]
-  folded = scene.after(:drops(heap), Fold { span_x: 240, span_y: 240, has_diagonal: false })
-  expect folded == if distance == 100 { scene.after(:drops(heap), none) } else { none }
+  folded = scene.after(Load { drops: heap }, Fold { span_x: 240, span_y: 240, has_diagonal: false })
+  expect folded == if distance == 100 { scene.after(Load { drops: heap }, none) } else { none }
 }
 
 // Any rectangle around a cell. A guess has to be right even if the move goes far beyond it.
@@ -125,9 +124,12 @@ test "a guessed move does what it does without a guess, folded or not" (seed: u3
 
   heap = [Drop { x, y, chips: rng.below(1 << (4 + rng.below(10))) }]
   is_centered = quarter.span_x % 2 == 0 and quarter.span_y % 2 == 0
-  var load: Load = [Load.board(sample.addend()), :everywhere(rng.below(5))][rng.below(2)]
+  var load = [
+    Load { cover: :board(sample.addend()) },
+    Load { cover: :everywhere(rng.below(5)) },
+  ][rng.below(2)]
   if rng.below(3) > 0 and scene.layout.ground_at(x, y) == :floor and (is_centered or fold is none) {
-    load = :drops(heap)
+    load = Load { drops: heap }
     if rng.below(2) == 0 { area = scene.area_around(edit rng, x, y) }
   }
 
@@ -144,16 +146,16 @@ test "drops may join any load, in a guess's area or outside it" (seed: u32) {
     .filter(drop => scene.layout.ground_at(drop.x, drop.y) == :floor)
   (x, y) = (rng.below(60), rng.below(60))
   area = scene.area_around(edit rng, x, y)
-  load = [Load.drops(drops), :board(sample.addend()), :everywhere(rng.below(3))][rng.below(3)]
-  dropped = drops.first_items(if load is :drops(_) { 0 } else { 3 })
-  expect scene.after(load, none, area, dropped) == scene.after(load, none, none, dropped)
+  covers: [Cover?; 3] = [none, Cover.board(sample.addend()), Cover.everywhere(rng.below(3))]
+  load = Load { cover: covers[rng.below(3)], drops }
+  expect scene.after(load, none, area) == scene.after(load, none)
 }
 
 test "a guess is given up if its numbers are too large" {
   layout = Layout.new(40, 3, :wall, (x, y) => if x + y == 0 { :drain } else { :floor })
   scene = Scene.empty(layout)
   area = Bounds { left: 0, top: 0, right: 39, bottom: 2 }
-  expect scene.after(:drops([Drop { x: 39, y: 1, chips: 1 << 26 }]), none, area) is none
+  expect scene.after(Load { drops: [Drop { x: 39, y: 1, chips: 1 << 26 }] }, none, area) is none
 }
 
 test "a guess is given up if the only drain is outside its fold" {
@@ -165,5 +167,5 @@ test "a guess is given up if the only drain is outside its fold" {
   fold = Fold { span_x: 100, span_y: 100, has_diagonal: false }
   scene = Scene.empty(layout)
   area = Bounds { left: 0, top: 0, right: 100, bottom: 100 }
-  expect scene.after(:drops([Drop { x: 50, y: 50, chips: 32_768 }]), fold, area) is none
+  expect scene.after(Load { drops: [Drop { x: 50, y: 50, chips: 32_768 }] }, fold, area) is none
 }

@@ -6,10 +6,11 @@ import ./clusters
 import ./field { Field, Place }
 import ./grid { Bit, Grid, side }
 import ./layout { Layout, floor_count }
-import ./move { Addend, Drop, Load, Outcome, Patch, Start }
+import ./load { Addend, Drop, KeptCover, Load }
+import ./move { Detail, Outcome, Patch, Start }
 import ./occupied { Occupied }
 import ./parts as in_parts { Parts, all_flip }
-import ./progress { Cover, Progress }
+import ./progress { Progress }
 import ./shortcuts
 import ./strays
 import ./tally { Remembered, Tally }
@@ -96,13 +97,7 @@ pub fn Pile.identity(layout: Layout) -> Pile {
   claim identical(result.layout, layout)
 
   var pile = Pile.new(layout)
-  start = Start {
-    layout: pile.layout,
-    tiling: pile.tiling.value,
-    grid: pile.grid,
-    is_tallied: true,
-  }
-
+  start = Start { layout: pile.layout, tiling: pile.tiling.value, grid: pile.grid }
   if shortcuts.find_identity(start, edit pile.field) is some(outcome) {
     outcome.patch.flip(edit pile.grid)
     outcome.patch.relist(pile.grid, edit pile.occupied)
@@ -141,7 +136,7 @@ fn Pile.rain_for_identity(edit self, chips: Int) {
   claim identical(@layout, old @layout)
 
   total = @grid.chips + chips * @tiling.floor_cells
-  (avalanche, _) = @settle(:everywhere(chips))
+  (avalanche, _) = @settle(Load { cover: :everywhere(chips) })
   if @grid.chips + avalanche.drained != total { panic("the identity lost or made chips") }
 }
 
@@ -153,7 +148,8 @@ pub inline fn Pile.start(self) -> Start {
 // of a recurring pile topples once.
 pub fn Pile.is_recurring(self) -> Bool {
   var field = Field.new(@grid.columns, @grid.rows)
-  shortcuts.settle(@start(), edit field, :from_drains).avalanche.area == @tiling.floor_cells
+  shortcuts.settle(@start(), edit field, Load { cover: :from_drains }).avalanche.area
+    == @tiling.floor_cells
 }
 
 // Pours in a load, and topples until no cell has four chips.
@@ -161,7 +157,8 @@ pub fn Pile.settle(edit self, load: Load) -> (Avalanche, Undo) {
   claim identical(@layout, old @layout) and result.1.leads_back(@position(), (old self).position())
 
   // A chip that topples nothing lands on its cell, and is counted.
-  claim if load is :drops([drop])
+  claim if load.cover is none
+      and load.drops is [drop]
       and drop.chips == 1
       and (old @grid).has_cell(drop.x, drop.y)
       and (old @grid).cell(drop.x, drop.y) < 3 {
@@ -174,17 +171,20 @@ pub fn Pile.settle(edit self, load: Load) -> (Avalanche, Undo) {
 
   @as_identity = none
   start = Start { layout: @layout, tiling: @tiling.value, grid: @grid }
-  if load is :drops([drop]) and drop.chips == 1 {
+  if load.cover is none and load.drops is [drop] and drop.chips == 1 {
     chips = @grid.chips_at(drop.x, drop.y)
-    if chips == 3 { return @apply(start.spark(edit @field, drop.x, drop.y)) }
+    if chips == 3 {
+      return @apply(start.spark(edit @field, drop.x, drop.y, :measures_only))
+    }
+
     @grid.set(drop.x, drop.y, chips + 1)
     if chips == 0 { @occupied.add(Place.of(drop.x, drop.y)) }
     return (Avalanche {}, :one_chip(drop.x, drop.y))
   }
 
-  if load is :drops(drops) and not clusters.are_left_together(drops) {
+  if load.cover is none and not clusters.are_left_together(load.drops) {
     var parts = Parts {}
-    @drop_in_parts(edit parts, drops, false)
+    @drop_in_parts(edit parts, load.drops, :measures_only)
     return (parts.avalanche(), :in_turn(parts.patches))
   }
 
@@ -192,7 +192,7 @@ pub fn Pile.settle(edit self, load: Load) -> (Avalanche, Undo) {
 }
 
 // Settles each cluster of drops as a part of a move.
-fn Pile.drop_in_parts(edit self, edit parts: Parts, drops: [Drop], needs_tally: Bool) {
+fn Pile.drop_in_parts(edit self, edit parts: Parts, drops: [Drop], detail: Detail) {
   claim identical(@layout, old @layout) and parts.keep_up(@grid, old parts, old @grid)
 
   all = clusters.split(
@@ -202,28 +202,28 @@ fn Pile.drop_in_parts(edit self, edit parts: Parts, drops: [Drop], needs_tally: 
   )
   for cluster in all {
     start = Start { layout: @layout, tiling: @tiling.value, grid: @grid }
-    area = shortcuts.big_area(start, edit @field, :drops(cluster))
+    area = shortcuts.big_area(start, edit @field, Load { drops: cluster })
     if cluster is [heap]
         and area is some(reach)
         and strays.around(start, heap, reach) is some(found) {
       parts.make(edit @grid, edit @occupied, found.lifting)
-      @drop_part(edit parts, cluster, area, true)
-      @drop_part(edit parts, found.drops, none, true)
+      @drop_part(edit parts, cluster, area, :with_tally)
+      @drop_part(edit parts, found.drops, none, :with_tally)
     } else {
-      @drop_part(edit parts, cluster, area, needs_tally or all.size > 1)
+      @drop_part(edit parts, cluster, area, if all.size > 1 { :with_tally } else { detail })
     }
   }
 }
 
 // It guesses in `area`, if there is one.
-fn Pile.drop_part(edit self, edit parts: Parts, drops: [Drop], area: Bounds?, is_tallied: Bool) {
+fn Pile.drop_part(edit self, edit parts: Parts, drops: [Drop], area: Bounds?, detail: Detail) {
   claim identical(@layout, old @layout) and parts.keep_up(@grid, old parts, old @grid)
 
-  start = Start { layout: @layout, tiling: @tiling.value, grid: @grid, is_tallied }
+  start = Start { layout: @layout, tiling: @tiling.value, grid: @grid }
   outcome = if drops is [drop] and drop.chips == 1 and @grid.chips_at(drop.x, drop.y) == 3 {
-    start.spark(edit @field, drop.x, drop.y)
+    start.spark(edit @field, drop.x, drop.y, detail)
   } else {
-    shortcuts.settle_with(start, edit @field, :drops(drops), area)
+    shortcuts.settle_with(start, edit @field, Load { drops }, area, detail)
   }
 
   parts.make(edit @grid, edit @occupied, outcome)
@@ -237,15 +237,17 @@ pub fn Pile.add(edit self, other: Pile) -> (Avalanche, Undo) {
     return (known.avalanche, Undo.nothing())
   }
 
-  @settle(:board(Addend {
+  addend = Addend {
     cells: :chips(other.grid),
     chips: other.grid.chips,
     places: other.occupied.places,
-  }))
+  }
+
+  @settle(Load { cover: :board(addend) })
 }
 
 // Its chips, for a watched move that adds them to another pile.
-pub fn Pile.as_cover(self) -> Cover { :board(Blocks.of(@grid, @occupied.places), @as_identity) }
+pub fn Pile.as_cover(self) -> KeptCover { :board(Blocks.of(@grid, @occupied.places), @as_identity) }
 
 // The burning test looks at every tile, and each look takes about as long as this many topplings.
 const topplings_per_look = 1000
@@ -289,7 +291,7 @@ fn Pile.set_chips(edit self, x: Size, y: Size, chips: Int) {
 }
 
 // Begins a watched move. That has the pile's field, so no other can be made until it has ended.
-pub fn Pile.begin(edit self, take cover: Cover?) -> Progress {
+pub fn Pile.begin(edit self, take cover: KeptCover?) -> Progress {
   field = replace(edit @field, Field.new(0, 0))
   Progress.new(@start(), field, cover)
 }
@@ -306,7 +308,7 @@ pub fn Pile.finish(edit self, edit progress: Progress) -> (Avalanche, Undo, List
   if progress.cover is some(cover) { @cover_part(edit parts, cover, edit drops) }
   if not drops.is_empty() {
     @as_identity = none
-    @drop_in_parts(edit parts, drops, true)
+    @drop_in_parts(edit parts, drops, :with_tally)
   }
 
   (parts.avalanche(), :in_turn(parts.patches), parts.tallies)
@@ -314,7 +316,7 @@ pub fn Pile.finish(edit self, edit progress: Progress) -> (Avalanche, Undo, List
 
 // Settles a watched move's cover as the plain move would, or else along with the drops that joined
 // it. It then takes those from the list.
-fn Pile.cover_part(edit self, edit parts: Parts, cover: Cover, edit drops: List<Drop>) {
+fn Pile.cover_part(edit self, edit parts: Parts, cover: KeptCover, edit drops: List<Drop>) {
   claim identical(@layout, old @layout) and parts.keep_up(@grid, old parts, old @grid)
 
   if cover is :board(_, some(known)) and @can_skip(known.avalanche) {
@@ -322,13 +324,13 @@ fn Pile.cover_part(edit self, edit parts: Parts, cover: Cover, edit drops: List<
     return
   }
 
-  alone = Start { layout: @layout, tiling: @tiling.value, grid: @grid, is_tallied: true }
-  joined = Start { ..alone, dropped: drops }
-  area = shortcuts.joint_area(joined, edit @field, cover.load())
+  start = Start { layout: @layout, tiling: @tiling.value, grid: @grid }
+  joined = Load { cover: cover.borrowed(), drops }
+  area = shortcuts.joint_area(start, edit @field, joined)
   outcome = if area is none {
-    shortcuts.settle(alone, edit @field, cover.load())
+    shortcuts.settle(start, edit @field, Load { cover: joined.cover }, :with_tally)
   } else {
-    shortcuts.settle_with(joined, edit @field, cover.load(), area)
+    shortcuts.settle_with(start, edit @field, joined, area, :with_tally)
   }
 
   if area is not none { drops.clear() }

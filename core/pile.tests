@@ -1,16 +1,15 @@
 import random
-import ./move { Drop }
 
 test "a move saves only the blocks that it changed" {
   var pile = Pile.new(Layout.rectangle(512, 256))
-  expect pile.settle(:drops([Drop { x: 64, y: 40, chips: 1 }])).1 == :one_chip(64, 40)
-  expect pile.settle(:drops([Drop { x: 64, y: 40, chips: 3 }])).1
+  expect pile.settle(Load { drops: [Drop { x: 64, y: 40, chips: 1 }] }).1 == :one_chip(64, 40)
+  expect pile.settle(Load { drops: [Drop { x: 64, y: 40, chips: 3 }] }).1
     is :flips(Patch { changes: [_, _], .. })
 
   // The chips from the drains topple every cell of a full board, and leave it as it was.
   pile = Pile.new(Layout.rectangle(128, 128))
-  _ = pile.settle(:everywhere(3))
-  expect pile.settle(:from_drains).1 is :flips(Patch { changes: [], .. })
+  _ = pile.settle(Load { cover: :everywhere(3) })
+  expect pile.settle(Load { cover: :from_drains }).1 is :flips(Patch { changes: [], .. })
 }
 
 // A layout of up to 3 by 2 tiles. Its thin walls are the kind that a halved sketch loses.
@@ -41,9 +40,9 @@ test "a tall heap settles the same in two halves" {
   set_time_limit(120s)
   layout = Layout.new(40, 3, :wall, (x, y) => if x + y == 0 { :drain } else { :floor })
   var whole = Pile.new(layout), parts = Pile.new(layout)
-  (avalanche, _) = whole.settle(:drops([Drop { x: 39, y: 1, chips: 1 << 26 }]))
-  (all, _) = parts.settle(:drops([Drop { x: 39, y: 1, chips: 1 << 27 }]))
-  expect whole.settle(:drops([Drop { x: 39, y: 1, chips: 1 << 26 }])).0.topplings
+  (avalanche, _) = whole.settle(Load { drops: [Drop { x: 39, y: 1, chips: 1 << 26 }] })
+  (all, _) = parts.settle(Load { drops: [Drop { x: 39, y: 1, chips: 1 << 27 }] })
+  expect whole.settle(Load { drops: [Drop { x: 39, y: 1, chips: 1 << 26 }] }).0.topplings
       + avalanche.topplings
     == all.topplings
   expect whole.grid == parts.grid
@@ -69,7 +68,7 @@ test "just the tiles that hold chips are listed, after any moves and undos" (see
     chips = [1, 1, 4, 30, 2048][rng.below(5)]
     drop = Drop { x: [0, 31, 32, 50, 96][rng.below(5)], y: rng.below(97), chips }
     before: ProofOnly<Position> = proof_only(pile.position())
-    past.push((pile.settle(:drops([drop])).1, before))
+    past.push((pile.settle(Load { drops: [drop] }).1, before))
     pile.expect_tiles_are_listed()
     while rng.below(3) == 0 and past.pop() is some((undo, earlier)) {
       pile.restore(undo, earlier)
@@ -80,7 +79,7 @@ test "just the tiles that hold chips are listed, after any moves and undos" (see
 
 test "a tile whose last chip is walled up leaves the list, until that's undone" {
   var pile = Pile.new(Layout.rectangle(40, 3))
-  _ = pile.settle(:drops([Drop { x: 35, y: 1, chips: 2 }]))
+  _ = pile.settle(Load { drops: [Drop { x: 35, y: 1, chips: 2 }] })
   before: ProofOnly<Position> = proof_only(pile.position())
   (_, undo) = pile.change_ground(layout.with_ground(pile.layout, 35, 1, :wall), 35, 1)
   pile.expect_tiles_are_listed()

@@ -1,29 +1,17 @@
 // How far a watched move has got. It's worked out beside the board, which it never changes.
 
 import ./avalanche { Avalanche }
-import ./blocks { Blocks }
 import ./field { Field, Place }
 import ./lanes { Plane, full }
-import ./move { Addend, Drop, Load, Start }
-import ./tally { Remembered }
-
-// The chips that a move may begin with, other than drops.
-pub type Cover = everywhere(Int) | board(Blocks, Remembered?)
-
-pub fn Cover.load(self) -> Load {
-  match self {
-    :everywhere(chips) => :everywhere(chips)
-    :board(other, _) =>
-      :board(Addend { cells: :copied_chips(other), chips: other.chips, places: other.places })
-  }
-}
+import ./load { Drop, KeptCover, Load }
+import ./move { Start }
 
 pub type Progress {
   pub readonly rounds: Int = 0,
 
   // The chips on the whole board. They're counted on the cells of each tile that changes.
   pub readonly chips: Int,
-  pub readonly cover: Cover? = none,
+  pub readonly cover: KeptCover? = none,
   dropped: Map<(Int, Int), Int> = Map(),  // All that has been dropped on each x and y.
   field: Field,
   due: List<Size> = [],  // The slots of the tiles where a cell has four chips.
@@ -34,11 +22,15 @@ pub type Progress {
 data Record { chips: Int, topplings: [List<Plane>; 2] = [[], []], has_changed: Bool = false }
 
 // A move whose cover has landed, if it has one. It needs a clear field, which `end` gives back.
-pub simd fn Progress.new(start: Start, take field: Field, take cover: Cover? = none) -> Progress {
+pub simd fn Progress.new(
+  start: Start,
+  take field: Field,
+  take cover: KeptCover? = none,
+) -> Progress {
   claim result.rounds == 0
 
   var progress = Progress { chips: start.grid.chips, field }
-  if cover is some(chips) { progress.pour(start, chips.load()) }
+  if cover is some(kept) { progress.pour(start, Load { cover: kept.borrowed() }) }
   for slot in 1..progress.records.size {
     gained = progress.recount(start, slot)
     progress.chips += gained
@@ -60,7 +52,7 @@ pub fn Progress.is_settled(self) -> Bool { @due.is_empty() }
 
 // Lands chips, and topples nothing. Each drop has to be on the floor.
 pub simd fn Progress.drop_all(edit self, start: Start, drops: [Drop]) {
-  @pour(start, :drops(drops))
+  @pour(start, Load { drops })
   for drop in drops {
     if drop.chips > 0 { @dropped.get_or_insert((drop.x, drop.y), 0) += drop.chips }
     slot = @field.slot_at(Place.of(drop.x, drop.y)) else panic("it was poured into")

@@ -5,20 +5,26 @@ import ./avalanche { Bounds }
 import ./field { Field, Place }
 import ./fold { Fold }
 import ./grid { Grid, side }
-import ./move { Drop, Load, Outcome, Start }
+import ./load { Drop, Load, chips_of }
+import ./move { Detail, Outcome, Start }
 import ./sketch
 
 // Pours in a load, and topples until no cell has four chips.
 // allow(may-not-terminate): it recurs only on a sample, of at most a quarter of the chips.
-pub fn settle(start: Start, edit field: Field, load: Load) -> Outcome {
-  settle_with(start, edit field, load, big_area(start, edit field, load))
+pub fn settle(
+  start: Start,
+  edit field: Field,
+  load: Load,
+  detail: Detail = :measures_only,
+) -> Outcome {
+  settle_with(start, edit field, load, big_area(start, edit field, load), detail)
 }
 
 // Where to guess a cover and the drops that joined it as one. It's none if they're quicker in turn,
 // as a few strays are, since they'd cost the cover its own shortcuts.
 pub fn joint_area(start: Start, edit field: Field, load: Load) -> Bounds? {
   covering = try chips_over(start, load)
-  dropped = start.dropped.sum(drop => drop.chips)
+  dropped = chips_of(load.drops)
   is_joined = covering / cover_per_stray < dropped <= most_guessed_heap
   if is_joined { big_area(start, edit field, load) } else { none }
 }
@@ -26,9 +32,10 @@ pub fn joint_area(start: Start, edit field: Field, load: Load) -> Bounds? {
 // A cover leaves the whole board busy, so it can afford fewer strays after it than a heap can.
 const cover_per_stray = 1024
 
-// How many chips a load covers the board with, if it's a cover that may be guessed.
+// How many chips a load covers the board with, unless its cover is one that's never guessed.
 fn chips_over(start: Start, load: Load) -> Int? {
-  match load {
+  cover = load.cover else return 0
+  match cover {
     :everywhere(each) if each <= most_guessed_density(whole_area(start)) =>
       each * start.tiling.floor_cells
     :board(other) => other.chips
@@ -37,31 +44,48 @@ fn chips_over(start: Start, load: Load) -> Int? {
 }
 
 // Guesses in `area`, if there is one and the guess can be made.
-pub fn settle_with(start: Start, edit field: Field, load: Load, area: Bounds?) -> Outcome {
-  if area is not none and try_folds(start, edit field, load, area) is some(outcome) {
+pub fn settle_with(
+  start: Start,
+  edit field: Field,
+  load: Load,
+  area: Bounds?,
+  detail: Detail,
+) -> Outcome {
+  if area is not none and try_folds(start, edit field, load, area, detail) is some(outcome) {
     return outcome
   }
 
-  try_folds(start, edit field, load, none) else panic("a move with no fold and no guess can't fail")
+  try_folds(start, edit field, load, none, detail)
+    else panic("a move with no fold and no guess can't fail")
 }
 
 // Turns an empty board into the identity, if a guess is worth it and can be made. The avalanche is
 // the one that adding the identity sets off on any recurring board.
 pub fn find_identity(start: Start, edit field: Field) -> Outcome? {
   area = whole_area(start)
-  if is_narrow(area) { none } else { try_folds(start, edit field, :identity, area) }
+  if is_narrow(area) {
+    none
+  } else {
+    try_folds(start, edit field, Load { cover: :identity }, area, :with_tally)
+  }
 }
 
 // Attempts a move in each fold that's likely, and then in none. It guesses in `area`, if there is
 // one.
-fn try_folds(start: Start, edit field: Field, load: Load, area: Bounds?) -> Outcome? {
+fn try_folds(
+  start: Start,
+  edit field: Field,
+  load: Load,
+  area: Bounds?,
+  detail: Detail,
+) -> Outcome? {
   for fold in likely_folds(start, load) {
     // A guess isn't exactly symmetric in a diagonal.
     if fold.has_diagonal and area is not none { continue }
-    if start.attempt(edit field, load, fold, area) is some(outcome) { return outcome }
+    if start.attempt(edit field, load, fold, area, detail) is some(outcome) { return outcome }
   }
 
-  start.attempt(edit field, load, none, area)
+  start.attempt(edit field, load, none, area, detail)
 }
 
 // A smaller heap, or a board of fewer tiles, settles in about the time that it takes to fold it.
@@ -70,15 +94,14 @@ const least_folded_tiles = 4
 
 // The folds that the load is symmetric in. Whether the board is too is found out along the way.
 fn likely_folds(start: Start, load: Load) -> List<Fold> {
-  match load {
-    :drops([drop]) if drop.chips >= least_folded_heap => Fold.all(2 * drop.x, 2 * drop.y)
-    :drops(_) | :from_drains => []
-    _ if not start.dropped.is_empty() => []
-    _ if start.grid.columns * start.grid.rows < least_folded_tiles => []
-    else => {
+  tiles = start.grid.columns * start.grid.rows
+  match (load.cover, load.drops) {
+    (none, [drop]) if drop.chips >= least_folded_heap => Fold.all(2 * drop.x, 2 * drop.y)
+    (some(:everywhere(_) | :board(_) | :identity), []) if tiles >= least_folded_tiles => {
       folds = Fold.all(start.layout.width - 1, start.layout.height - 1)
       folds.filter(fold => fold.span_x == fold.span_y or not fold.has_diagonal)
     }
+    else => []
   }
 }
 
@@ -108,18 +131,22 @@ fn is_narrow(area: Bounds) -> Bool { min(area.right - area.left, area.bottom - a
 // The cells that a move is likely to reach, if it's worth a guess. That's so if it's big, and if
 // its own chips decide how it goes, since a halved sketch blurs the pattern of those already there.
 pub fn big_area(start: Start, edit field: Field, load: Load) -> Bounds? {
-  if load is :drops(drops) { return area_around(start, edit field, drops, 0.0) }
   floor_cells = start.tiling.floor_cells
   covering = try chips_over(start, load)
-  dropped = start.dropped.sum(drop => drop.chips)
+  dropped = chips_of(load.drops)
   chips = covering + dropped
   is_dense = i128(start.grid.chips + chips) * 2 > i128(floor_cells) * 5
   is_big = chips >= least_guessed_chips and chips >= start.grid.chips / 4 and is_dense
   if not is_big or dropped > covering {
-    return area_around(start, edit field, start.dropped, F64(covering) / F64(floor_cells))
+    return area_around(start, edit field, load.drops, F64(covering) / F64(floor_cells))
   }
 
-  area = if load is :board(other) { try area_over(start, other.places) } else { whole_area(start) }
+  area = if load.cover is some(:board(other)) {
+    try area_over(start, other.places)
+  } else {
+    whole_area(start)
+  }
+
   if is_narrow(area) { none } else { area }
 }
 
@@ -139,7 +166,7 @@ fn area_over(start: Start, places: [Place]) -> Bounds? {
 
 // The same for drops, which land with about `covering` more chips on each cell.
 fn area_around(start: Start, edit field: Field, drops: [Drop], covering: F64) -> Bounds? {
-  chips = drops.sum(drop => drop.chips)
+  chips = chips_of(drops)
   if not (least_guessed_chips <= chips <= most_guessed_heap) { return none }
   near = dense_area(start, drops, chips) else return none
   if not is_open(start, near) and drains_early(start, edit field, drops, near) { return none }
@@ -191,7 +218,7 @@ fn is_open(start: Start, area: Bounds) -> Bool {
 // Whether drains keep the drops from most of an area, all of which a guess would pay for. It tries
 // a sample of them on an empty board: a chip for every 8 cells, so at most a quarter of their own.
 fn drains_early(start: Start, edit field: Field, drops: [Drop], area: Bounds) -> Bool {
-  share = cells_in(area) / 8.0 / F64(drops.sum(drop => drop.chips))
+  share = cells_in(area) / 8.0 / F64(chips_of(drops))
   var sample = List<Drop>()
   for drop in drops {
     chips = (F64(drop.chips) * share).to_int() else panic("a share is less than the whole")
@@ -202,11 +229,11 @@ fn drains_early(start: Start, edit field: Field, drops: [Drop], area: Bounds) ->
   drained = settle(
     Start { layout: start.layout, tiling: start.tiling, grid: empty },
     edit field,
-    :drops(sample),
+    Load { drops: sample },
   ).avalanche.drained
 
   // Beside an edge, this is about where a guess stops paying.
-  3 * drained > 2 * sample.sum(drop => drop.chips)
+  3 * drained > 2 * chips_of(sample)
 }
 
 fn cells_in(area: Bounds) -> F64 {

@@ -10,7 +10,8 @@ fn choice(width: Int, height: Int, load: Load) -> Choice {
   start = scene.start()
   var field = scene.field()
   area = big_area(start, edit field, load)
-  outcome = try_folds(start, edit field, load, area) else panic("the guess was given up")
+  outcome =
+    try_folds(start, edit field, load, area, :measures_only) else panic("the guess was given up")
   Choice { is_guessed: area is not none, fold: outcome.patch.fold }
 }
 
@@ -24,13 +25,13 @@ test "a heap is folded from 2^11 chips, and guessed from 2^15" {
     (32_768, Choice { is_guessed: true, fold: Fold { ..eighth, has_diagonal: false } }),
   )
 
-  expect choice(71, 71, :drops([Drop { x: 35, y: 35, chips }])) == expected
+  expect choice(71, 71, Load { drops: [Drop { x: 35, y: 35, chips }] }) == expected
 }
 
 test "a load that covers the board is guessed if it's heavy" {
   set_time_limit(120s)
-  expect choice(64, 64, :everywhere(8)).is_guessed
-  expect not choice(64, 64, :everywhere(3)).is_guessed
+  expect choice(64, 64, Load { cover: :everywhere(8) }).is_guessed
+  expect not choice(64, 64, Load { cover: :everywhere(3) }).is_guessed
 }
 
 test "a heap is guessed on a level board with a few strays, and not on a busy one" {
@@ -42,14 +43,14 @@ test "a heap is guessed on a level board with a few strays, and not on a busy on
   scene.grid.set(250, 250, 3)
   var field = scene.field()
   heap = [Drop { x: 256, y: 256, chips: 1 << 15 }]
-  area = big_area(scene.start(), edit field, :drops(heap))
+  area = big_area(scene.start(), edit field, Load { drops: heap })
   expect (area is not none) == is_guessed
 }
 
 // Nothing topples here, so no tile beyond the eighth would be looked at.
 test "only a square board is folded in its diagonal" {
   (width, height) = (each(64, 128), each(64, 128))
-  expect choice(width, height, :everywhere(1)).fold
+  expect choice(width, height, Load { cover: :everywhere(1) }).fold
     == Fold { span_x: width - 1, span_y: height - 1, has_diagonal: width == height }
 }
 
@@ -73,7 +74,7 @@ test "a guess's area is in proportion to the avalanche's" (seed: u32) {
   scene = Scene.empty(layout)
   start = scene.start()
   var field = scene.field()
-  if big_area(start, edit field, :drops(drops)) is some(area) {
-    expect cells_in(area) <= 64.0 * F64(settle(start, edit field, :drops(drops)).avalanche.area)
+  if big_area(start, edit field, Load { drops }) is some(area) {
+    expect cells_in(area) <= 64.0 * F64(settle(start, edit field, Load { drops }).avalanche.area)
   }
 }

@@ -5,7 +5,8 @@ import ./avalanche { Avalanche, Bounds }
 import ./field { Place }
 import ./fold { Image }
 import ./grid { Bitmap, Block, side }
-import ./move { Change, Drop, Outcome, Patch, Start }
+import ./load { Drop, chips_of }
+import ./move { Change, Outcome, Patch, Start }
 import ./shortcuts
 
 // `lifting` takes the chips off the board, and `drops` put them back.
@@ -23,7 +24,7 @@ pub fn around(start: Start, heap: Drop, area: Bounds) -> Strays? {
       if kept == block { continue }
       changes.push(Change { place, flips: grid.difference(block, kept) })
       lifted = excess(place, block, kept)
-      chips += lifted.sum(drop => drop.chips)
+      chips += chips_of(lifted)
       if chips > shortcuts.most_strays(start, heap.chips) { return none }
       drops.extend(lifted)
     }
