@@ -4,6 +4,7 @@
 
 import ./avalanche { Bounds }
 import ./field { Field }
+import ./geometry { bounds_of, density_in, radius_of, within }
 import ./grid { side }
 import ./load { Drop, Load, chips_of }
 import ./move { Start }
@@ -70,7 +71,7 @@ fn Cut.has(self, drop: Drop) -> Bool {
 
 // A cut that has drops on both sides, unless they're all on one cell.
 fn widest_gap(drops: [Drop]) -> Cut? {
-  Bounds { left, top, right, bottom } = shortcuts.bounds_of(drops)
+  Bounds { left, top, right, bottom } = bounds_of(drops)
   if left == right and top == bottom { return none }
   (width, x) = gap_along(drops, left, right, drop => drop.x)
   (height, y) = gap_along(drops, top, bottom, drop => drop.y)
@@ -100,7 +101,7 @@ inline fn gap_along(drops: [Drop], first: Int, last: Int, along: fn(Drop) -> Int
 // Whether the piles that two sets of drops make will run well into each other. Those that only
 // touch are quicker in turn.
 fn will_merge(start: Start, one: [Drop], other: [Drop]) -> Bool {
-  (a, b) = (shortcuts.bounds_of(one), shortcuts.bounds_of(other))
+  (a, b) = (bounds_of(one), bounds_of(other))
   across = max(max(a.left - b.right, b.left - a.right), 0)
   down = max(max(a.top - b.bottom, b.top - a.bottom), 0)
   F64(across).hypot(F64(down)) < 0.7 * (overflow_of(start, one) + overflow_of(start, other))
@@ -109,9 +110,9 @@ fn will_merge(start: Start, one: [Drop], other: [Drop]) -> Bool {
 // About how far a pile will reach beyond its drops, if the board is all as it is by the first. It's
 // at least a tile, so that drops that cover an area stay together.
 fn overflow_of(start: Start, drops: [Drop]) -> F64 {
-  density = shortcuts.density_in(start, shortcuts.within(start, drops[..1], side))
-  diameter = 2.0 * F64(shortcuts.radius_of(chips_of(drops), density))
-  Bounds { left, top, right, bottom } = shortcuts.bounds_of(drops)
+  density = density_in(start, within(start, drops[..1], side))
+  diameter = 2.0 * F64(radius_of(chips_of(drops), density))
+  Bounds { left, top, right, bottom } = bounds_of(drops)
   (width, height) = (F64(right - left), F64(bottom - top))
 
   // A border this wide gives their rectangle the area of a square around one heap's pile.

@@ -4,6 +4,7 @@
 import ./avalanche { Bounds }
 import ./field { Field, Place }
 import ./fold { Fold }
+import ./geometry { cells_in, density_in, radius_of, shorter_side, whole_area, within }
 import ./grid { Grid, side }
 import ./load { Drop, Load, chips_of }
 import ./move { Detail, Outcome, Start }
@@ -105,10 +106,6 @@ fn likely_folds(start: Start, load: Load) -> List<Fold> {
   }
 }
 
-fn whole_area(start: Start) -> Bounds {
-  Bounds { left: 0, top: 0, right: start.layout.width - 1, bottom: start.layout.height - 1 }
-}
-
 // Fewer chips than this settle in about the time that it takes to guess.
 pub const least_guessed_chips = 1 << 15
 
@@ -121,12 +118,10 @@ pub fn most_strays(start: Start, heap_chips: Int) -> Int {
 const most_guessed_heap = sketch.most / 2
 
 // With more chips than this for each cell of an area, a guess takes longer to mend than it saves.
-fn most_guessed_density(area: Bounds) -> Int {
-  max(100, (min(area.right - area.left, area.bottom - area.top) + 1) / 2)
-}
+fn most_guessed_density(area: Bounds) -> Int { max(100, shorter_side(area) / 2) }
 
 // So little can pile up in a narrow area that a guess doesn't pay.
-fn is_narrow(area: Bounds) -> Bool { min(area.right - area.left, area.bottom - area.top) < side }
+fn is_narrow(area: Bounds) -> Bool { shorter_side(area) <= side }
 
 // The cells that a move is likely to reach, if it's worth a guess. That's so if it's big, and if
 // its own chips decide how it goes, since a halved sketch blurs the pattern of those already there.
@@ -159,8 +154,7 @@ const most_guessed_spread = 64
 fn area_over(start: Start, places: [Place]) -> Bounds? {
   most_tiles = places.size * most_guessed_spread
   if start.grid.columns * start.grid.rows <= most_tiles { return whole_area(start) }
-  corners = places.map(place => Drop { x: place.column * side, y: place.row * side, chips: 0 })
-  area = within(start, corners, side)
+  area = geometry.around_tiles(start, places)
   if cells_in(area) <= F64(most_tiles * side * side) { area } else { none }
 }
 
@@ -169,7 +163,10 @@ fn area_around(start: Start, edit field: Field, drops: [Drop], covering: F64) ->
   chips = chips_of(drops)
   if not (least_guessed_chips <= chips <= most_guessed_heap) { return none }
   near = dense_area(start, drops, chips) else return none
-  if not is_open(start, near) and drains_early(start, edit field, drops, near) { return none }
+  if not geometry.is_open(start, near) and drains_early(start, edit field, drops, near) {
+    return none
+  }
+
   area = within(start, drops, radius_of(chips, density_in(start, near) + covering))
   added = F64(chips) / cells_in(area) + covering
   if is_narrow(area) or added > F64(most_guessed_density(area)) { return none }
@@ -180,39 +177,14 @@ fn area_around(start: Start, edit field: Field, drops: [Drop], covering: F64) ->
 // Whether an area would have no more than 2 chips on any cell, but for a few that have 3. A busy
 // board has 3 on nearly half of its cells.
 fn is_nearly_level(start: Start, area: Bounds) -> Bool {
-  var threes = 0
-  for row in area.top / side..=area.bottom / side {
-    for column in area.left / side..=area.right / side {
-      [ones, twos] = start.block(column, row)
-      for y in 0..side { threes += (ones[y] & twos[y]).count_ones() }
-    }
-  }
-
-  F64(threes) <= cells_in(area) / 32.0
+  F64(geometry.threes_in(start, area)) <= cells_in(area) / 32.0
 }
 
 // About the part of an empty board that drops of this many chips in all spread over. It's none if
 // they're too scattered for one guess.
 pub fn dense_area(start: Start, drops: [Drop], chips: Int) -> Bounds? {
-  area = within(start, drops, chips.isqrt() * 2 / 5)
+  area = within(start, drops, geometry.least_radius_of(chips))
   if cells_in(area) > 2.0 * F64(chips) { none } else { area }
-}
-
-// A little more than the radius of a heap's pile, on a board with this many chips for each cell. It
-// spreads until there are about 2.3 on each.
-pub fn radius_of(chips: Int, density: F64) -> Int {
-  (F64(chips) / (2.3 - min(density, 2.0)) / 2.6).sqrt().to_int_clamped(0, sketch.most)
-}
-
-// Whether the tiles that an area touches have no wall or drain, in them or beside them.
-fn is_open(start: Start, area: Bounds) -> Bool {
-  for row in area.top / side..=area.bottom / side {
-    for column in area.left / side..=area.right / side {
-      if start.tiling.position(column, row) != 0 { return false }
-    }
-  }
-
-  true
 }
 
 // Whether drains keep the drops from most of an area, all of which a guess would pay for. It tries
@@ -234,42 +206,4 @@ fn drains_early(start: Start, edit field: Field, drops: [Drop], area: Bounds) ->
 
   // Beside an edge, this is about where a guess stops paying.
   3 * drained > 2 * chips_of(sample)
-}
-
-fn cells_in(area: Bounds) -> F64 {
-  F64(area.right - area.left + 1) * F64(area.bottom - area.top + 1)
-}
-
-pub fn bounds_of(drops: [Drop]) -> Bounds {
-  var area = Bounds { left: drops[0].x, top: drops[0].y, right: drops[0].x, bottom: drops[0].y }
-  for drop in drops {
-    (area.left, area.right) = (min(area.left, drop.x), max(area.right, drop.x))
-    (area.top, area.bottom) = (min(area.top, drop.y), max(area.bottom, drop.y))
-  }
-
-  area
-}
-
-// The part of the board that's within some distance of a rectangle around the drops.
-pub fn within(start: Start, drops: [Drop], distance: Int) -> Bounds {
-  area = bounds_of(drops)
-  Bounds {
-    left: max(area.left - distance, 0),
-    top: max(area.top - distance, 0),
-    right: min(area.right + distance, start.layout.width - 1),
-    bottom: min(area.bottom + distance, start.layout.height - 1),
-  }
-}
-
-// The mean chips for each cell, in the blocks that an area touches.
-pub fn density_in(start: Start, area: Bounds) -> F64 {
-  var chips = 0, blocks = 0
-  for row in area.top / side..=area.bottom / side {
-    for column in area.left / side..=area.right / side {
-      if start.grid.has_block(column, row) { chips += start.grid.chips_in(column, row) }
-      blocks += 1
-    }
-  }
-
-  F64(chips) / F64(blocks * side * side)
 }
