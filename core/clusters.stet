@@ -18,7 +18,7 @@ pub fn split(start: Start, edit field: Field, drops: [Drop]) -> List<List<Drop>>
 
   // What isn't guessed is quickest all at once.
   for piece in take pieces {
-    if shortcuts.big_area(start, edit field, Load { drops: piece }) is none {
+    if shortcuts.area_to_guess(start, edit field, Load { drops: piece }) is none {
       rest.extend(piece)
     } else {
       clusters.push(piece)
@@ -98,13 +98,17 @@ inline fn gap_along(drops: [Drop], first: Int, last: Int, along: fn(Drop) -> Int
   widest
 }
 
-// Whether the piles that two sets of drops make will run well into each other. Those that only
-// touch are quicker in turn.
+// Piles that only touch are quicker in turn. They merge if the gap between their drops is less than
+// this share of the distance that the two will spread.
+const merging_share = 0.7
+
+// Whether the piles that two sets of drops make will run well into each other.
 fn will_merge(start: Start, one: [Drop], other: [Drop]) -> Bool {
   (a, b) = (bounds_of(one), bounds_of(other))
   across = max(max(a.left - b.right, b.left - a.right), 0)
   down = max(max(a.top - b.bottom, b.top - a.bottom), 0)
-  F64(across).hypot(F64(down)) < 0.7 * (overflow_of(start, one) + overflow_of(start, other))
+  spread = overflow_of(start, one) + overflow_of(start, other)
+  F64(across).hypot(F64(down)) < merging_share * spread
 }
 
 // About how far a pile will reach beyond its drops, if the board is all as it is by the first. It's

@@ -202,7 +202,7 @@ fn Pile.drop_in_parts(edit self, edit parts: Parts, drops: [Drop], detail: Detai
   )
   for cluster in all {
     start = Start { layout: @layout, tiling: @tiling.value, grid: @grid }
-    area = shortcuts.big_area(start, edit @field, Load { drops: cluster })
+    area = shortcuts.area_to_guess(start, edit @field, Load { drops: cluster })
     if cluster is [heap]
         and area is some(reach)
         and strays.around(start, heap, reach) is some(found) {
@@ -326,7 +326,7 @@ fn Pile.cover_part(edit self, edit parts: Parts, cover: KeptCover, edit drops: L
 
   start = Start { layout: @layout, tiling: @tiling.value, grid: @grid }
   joined = Load { cover: cover.borrowed(), drops }
-  area = shortcuts.joint_area(start, edit @field, joined)
+  area = shortcuts.area_to_guess_together(start, edit @field, joined)
   outcome = if area is none {
     shortcuts.settle(start, edit @field, Load { cover: joined.cover }, :with_tally)
   } else {

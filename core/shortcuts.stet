@@ -18,30 +18,7 @@ pub fn settle(
   load: Load,
   detail: Detail = :measures_only,
 ) -> Outcome {
-  settle_with(start, edit field, load, big_area(start, edit field, load), detail)
-}
-
-// Where to guess a cover and the drops that joined it as one. It's none if they're quicker in turn,
-// as a few strays are, since they'd cost the cover its own shortcuts.
-pub fn joint_area(start: Start, edit field: Field, load: Load) -> Bounds? {
-  covering = try chips_over(start, load)
-  dropped = chips_of(load.drops)
-  is_joined = covering / cover_per_stray < dropped <= most_guessed_heap
-  if is_joined { big_area(start, edit field, load) } else { none }
-}
-
-// A cover leaves the whole board busy, so it can afford fewer strays after it than a heap can.
-const cover_per_stray = 1024
-
-// How many chips a load covers the board with, unless its cover is one that's never guessed.
-fn chips_over(start: Start, load: Load) -> Int? {
-  cover = load.cover else return 0
-  match cover {
-    :everywhere(each) if each <= most_guessed_density(whole_area(start)) =>
-      each * start.tiling.floor_cells
-    :board(other) => other.chips
-    else => none
-  }
+  settle_with(start, edit field, load, area_to_guess(start, edit field, load), detail)
 }
 
 // Guesses in `area`, if there is one and the guess can be made.
@@ -106,16 +83,42 @@ fn likely_folds(start: Start, load: Load) -> List<Fold> {
   }
 }
 
+// Strays are the few chips that are settled after a heap or a cover, so as not to spoil its fold.
+// They then topple its pile again, so it can afford one for this many of its own. A cover leaves
+// the whole board busy, and can afford fewer than a heap.
+const heap_per_stray = 64
+const cover_per_stray = 1024
+
+// However tall a heap is, it has at most one stray for this many cells of floor.
+const floor_per_stray = 16
+
+pub fn most_strays(start: Start, heap_chips: Int) -> Int {
+  min(heap_chips / heap_per_stray, start.tiling.floor_cells / floor_per_stray)
+}
+
+// Where to guess a cover and the drops that joined it as one. It's none if they're quicker in turn,
+// as they are if the drops are only strays.
+pub fn area_to_guess_together(start: Start, edit field: Field, load: Load) -> Bounds? {
+  covering = try chips_over(start, load)
+  is_joined = covering / cover_per_stray < chips_of(load.drops) <= most_guessed_heap
+  if is_joined { area_to_guess(start, edit field, load) } else { none }
+}
+
 // Fewer chips than this settle in about the time that it takes to guess.
 pub const least_guessed_chips = 1 << 15
 
-// This many chips cost a heap less if they topple its pile afterwards than if they spoil its fold.
-pub fn most_strays(start: Start, heap_chips: Int) -> Int {
-  min(heap_chips / 64, start.tiling.floor_cells / 16)
-}
-
 // A sketch's numbers have room for this many dropped chips, with all that a cell may have besides.
 const most_guessed_heap = sketch.most / 2
+
+// A halved sketch blurs the pattern of the chips that are already there. So a move's own have to
+// decide how it goes, and there may be at most this many resting chips for each of them.
+const most_resting_per_added = 4
+
+// With no more chips than this for each cell, there's little pattern to blur.
+const light_density = 2.0
+
+// A cover only topples enough for a guess if it brings each two cells to more chips than this.
+const dense_chips_per_pair = 5
 
 // With more chips than this for each cell of an area, a guess takes longer to mend than it saves.
 fn most_guessed_density(area: Bounds) -> Int { max(100, shorter_side(area) / 2) }
@@ -123,26 +126,38 @@ fn most_guessed_density(area: Bounds) -> Int { max(100, shorter_side(area) / 2) 
 // So little can pile up in a narrow area that a guess doesn't pay.
 fn is_narrow(area: Bounds) -> Bool { shorter_side(area) <= side }
 
-// The cells that a move is likely to reach, if it's worth a guess. That's so if it's big, and if
-// its own chips decide how it goes, since a halved sketch blurs the pattern of those already there.
-pub fn big_area(start: Start, edit field: Field, load: Load) -> Bounds? {
-  floor_cells = start.tiling.floor_cells
-  covering = try chips_over(start, load)
-  dropped = chips_of(load.drops)
+// Decides whether a move is worth a guess, and if so returns the cells that it's likely to reach.
+pub fn area_to_guess(start: Start, edit field: Field, load: Load) -> Bounds? {
+  (floor_cells, resting) = (start.tiling.floor_cells, start.grid.chips)
+  (covering, dropped) = (try chips_over(start, load), chips_of(load.drops))
   chips = covering + dropped
-  is_dense = i128(start.grid.chips + chips) * 2 > i128(floor_cells) * 5
-  is_big = chips >= least_guessed_chips and chips >= start.grid.chips / 4 and is_dense
-  if not is_big or dropped > covering {
-    return area_around(start, edit field, load.drops, F64(covering) / F64(floor_cells))
+  is_led_by_cover = covering >= dropped
+    and chips >= max(least_guessed_chips, resting / most_resting_per_added)
+    and i128(resting + chips) * 2 > i128(floor_cells) * dense_chips_per_pair
+
+  if is_led_by_cover {
+    area = if load.cover is some(:board(other)) {
+      try area_over(start, other.places)
+    } else {
+      whole_area(start)
+    }
+
+    return if is_narrow(area) { none } else { area }
   }
 
-  area = if load.cover is some(:board(other)) {
-    try area_over(start, other.places)
-  } else {
-    whole_area(start)
-  }
+  if not (least_guessed_chips <= dropped <= most_guessed_heap) { return none }
+  area_around(start, edit field, load.drops, dropped, F64(covering) / F64(floor_cells))
+}
 
-  if is_narrow(area) { none } else { area }
+// How many chips a load covers the board with, or none if its cover isn't one to guess.
+fn chips_over(start: Start, load: Load) -> Int? {
+  cover = load.cover else return 0
+  match cover {
+    :everywhere(each) if each <= most_guessed_density(whole_area(start)) =>
+      each * start.tiling.floor_cells
+    :board(other) => other.chips
+    else => none
+  }
 }
 
 // A guess pays for all of its area, so that has at most this many tiles for each that chips land
@@ -158,10 +173,14 @@ fn area_over(start: Start, places: [Place]) -> Bounds? {
   if cells_in(area) <= F64(most_tiles * side * side) { area } else { none }
 }
 
-// The same for drops, which land with about `covering` more chips on each cell.
-fn area_around(start: Start, edit field: Field, drops: [Drop], covering: F64) -> Bounds? {
-  chips = chips_of(drops)
-  if not (least_guessed_chips <= chips <= most_guessed_heap) { return none }
+// The same for drops of this many chips in all, which land with about `covering` more on each cell.
+fn area_around(
+  start: Start,
+  edit field: Field,
+  drops: [Drop],
+  chips: Int,
+  covering: F64,
+) -> Bounds? {
   near = dense_area(start, drops, chips) else return none
   if not geometry.is_open(start, near) and drains_early(start, edit field, drops, near) {
     return none
@@ -170,27 +189,35 @@ fn area_around(start: Start, edit field: Field, drops: [Drop], covering: F64) ->
   area = within(start, drops, radius_of(chips, density_in(start, near) + covering))
   added = F64(chips) / cells_in(area) + covering
   if is_narrow(area) or added > F64(most_guessed_density(area)) { return none }
-  is_light = density_in(start, area) <= max(2.0, 4.0 * added)
+  is_light = density_in(start, area) <= max(light_density, F64(most_resting_per_added) * added)
   if is_light or is_nearly_level(start, area) { area } else { none }
 }
 
-// Whether an area would have no more than 2 chips on any cell, but for a few that have 3. A busy
-// board has 3 on nearly half of its cells.
+// A busy board has 3 chips on nearly half of its cells. A nearly level one has them on at most one
+// cell in this many.
+const level_cells_per_three = 32.0
+
 fn is_nearly_level(start: Start, area: Bounds) -> Bool {
-  F64(geometry.threes_in(start, area)) <= cells_in(area) / 32.0
+  F64(geometry.threes_in(start, area)) <= cells_in(area) / level_cells_per_three
 }
 
-// About the part of an empty board that drops of this many chips in all spread over. It's none if
-// they're too scattered for one guess.
+// Drops that have more cells than this for each chip are too scattered for one guess.
+const most_cells_per_chip = 2.0
+
+// The least of the board that drops of this many chips in all spread over, or none if they're too
+// scattered.
 pub fn dense_area(start: Start, drops: [Drop], chips: Int) -> Bounds? {
   area = within(start, drops, geometry.least_radius_of(chips))
-  if cells_in(area) > 2.0 * F64(chips) { none } else { area }
+  if cells_in(area) > most_cells_per_chip * F64(chips) { none } else { area }
 }
 
+// A sample has a chip for this many cells of a dense area, so at most a quarter of the drops' own.
+const cells_per_sampled_chip = 8.0
+
 // Whether drains keep the drops from most of an area, all of which a guess would pay for. It tries
-// a sample of them on an empty board: a chip for every 8 cells, so at most a quarter of their own.
+// a sample of them on an empty board.
 fn drains_early(start: Start, edit field: Field, drops: [Drop], area: Bounds) -> Bool {
-  share = cells_in(area) / 8.0 / F64(chips_of(drops))
+  share = cells_in(area) / cells_per_sampled_chip / F64(chips_of(drops))
   var sample = List<Drop>()
   for drop in drops {
     chips = (F64(drop.chips) * share).to_int() else panic("a share is less than the whole")
@@ -198,12 +225,8 @@ fn drains_early(start: Start, edit field: Field, drops: [Drop], area: Bounds) ->
   }
 
   empty = Grid.new(0, 0)  // One of the board's size might have to be cleared.
-  drained = settle(
-    Start { layout: start.layout, tiling: start.tiling, grid: empty },
-    edit field,
-    Load { drops: sample },
-  ).avalanche.drained
+  outcome = settle(Start { ..start, grid: empty }, edit field, Load { drops: sample })
 
-  // Beside an edge, this is about where a guess stops paying.
-  3 * drained > 2 * chips_of(sample)
+  // Beside an edge, a guess stops paying when about two thirds of them drain.
+  3 * outcome.avalanche.drained > 2 * chips_of(sample)
 }

@@ -9,7 +9,7 @@ fn choice(width: Int, height: Int, load: Load) -> Choice {
   scene = Scene.empty(Layout.rectangle(width, height))
   start = scene.start()
   var field = scene.field()
-  area = big_area(start, edit field, load)
+  area = area_to_guess(start, edit field, load)
   outcome =
     try_folds(start, edit field, load, area, :measures_only) else panic("the guess was given up")
   Choice { is_guessed: area is not none, fold: outcome.patch.fold }
@@ -43,7 +43,7 @@ test "a heap is guessed on a level board with a few strays, and not on a busy on
   scene.grid.set(250, 250, 3)
   var field = scene.field()
   heap = [Drop { x: 256, y: 256, chips: 1 << 15 }]
-  area = big_area(scene.start(), edit field, Load { drops: heap })
+  area = area_to_guess(scene.start(), edit field, Load { drops: heap })
   expect (area is not none) == is_guessed
 }
 
@@ -74,7 +74,7 @@ test "a guess's area is in proportion to the avalanche's" (seed: u32) {
   scene = Scene.empty(layout)
   start = scene.start()
   var field = scene.field()
-  if big_area(start, edit field, Load { drops }) is some(area) {
+  if area_to_guess(start, edit field, Load { drops }) is some(area) {
     expect cells_in(area) <= 64.0 * F64(settle(start, edit field, Load { drops }).avalanche.area)
   }
 }
