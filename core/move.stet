@@ -35,6 +35,12 @@ spec fn Change.has(self, fold: Fold?, bit: Bit) -> Bool {
   }
 }
 
+// Whether a bit has changed once all of these patches have been flipped.
+pub spec fn all_flip(patches: [Patch], bit: Bit) -> Bool {
+  last = patches.last() else return false
+  all_flip(patches[..patches.size - 1], bit) != last.flips(bit)
+}
+
 pub simd fn Patch.flip(self, edit board: Grid) {
   claim board.has_size_of(old board)
   claim every bit: Bit { board.has(bit) == ((old board).has(bit) != @flips(bit)) }
@@ -47,8 +53,12 @@ pub simd fn Patch.flip(self, edit board: Grid) {
   }
 }
 
-// Brings the list of a board's tiles up to date, once the patch has been flipped on it.
-pub inline fn Patch.relist(self, board: Grid, edit occupied: Occupied) {
+// Flips it, and brings the list of the board's tiles up to date.
+pub inline fn Patch.apply(self, edit board: Grid, edit occupied: Occupied) {
+  claim board.has_size_of(old board)
+  claim every bit: Bit { board.has(bit) == ((old board).has(bit) != @flips(bit)) }
+
+  @flip(edit board)
   for change in @changes {
     match @fold {
       some(fold) => relist_images(fold, change.place, board, edit occupied)

@@ -3,7 +3,7 @@
 
 import ./avalanche { Avalanche }
 import ./grid { Bit, Grid }
-import ./move { Outcome, Patch }
+import ./move { Outcome, Patch, all_flip }
 import ./occupied { Occupied }
 import ./tally { Tally, area_of }
 
@@ -28,8 +28,7 @@ pub fn Parts.make(edit self, edit board: Grid, edit occupied: Occupied, take out
   claim @keep_up(board, old self, old board)
 
   Outcome { avalanche, patch, tally } = take outcome
-  patch.flip(edit board)
-  patch.relist(board, edit occupied)
+  patch.apply(edit board, edit occupied)
   @patches.push(patch)
   @add(avalanche, tally)
 }
@@ -42,23 +41,4 @@ pub fn Parts.add(edit self, avalanche: Avalanche, take tally: Frozen<Tally>?) {
 
 pub fn Parts.avalanche(self) -> Avalanche {
   if @tallies.size > 1 { Avalanche { ..@sum, area: area_of(@tallies) } } else { @sum }
-}
-
-// Whether a bit has changed once all of these patches have been flipped.
-pub spec fn all_flip(patches: [Patch], bit: Bit) -> Bool {
-  last = patches.last() else return false
-  all_flip(patches[..patches.size - 1], bit) != last.flips(bit)
-}
-
-// Takes back all the parts of a move.
-pub fn flip_back(patches: [Patch], edit board: Grid, edit occupied: Occupied) {
-  claim board.has_size_of(old board)
-  claim every bit: Bit {
-    board.has(bit) == ((old board).has(bit) != all_flip(patches, bit))
-  }
-
-  for patch in patches {
-    patch.flip(edit board)
-    patch.relist(board, edit occupied)
-  }
 }

@@ -7,9 +7,9 @@ import ./field { Field, Place }
 import ./grid { Bit, Grid, side }
 import ./layout { Layout, floor_count }
 import ./load { Addend, Drop, KeptCover, Load }
-import ./move { Detail, Outcome, Patch, Start }
+import ./move { Detail, Outcome, Patch, Start, all_flip }
 import ./occupied { Occupied }
-import ./parts as in_parts { Parts, all_flip }
+import ./parts { Parts }
 import ./progress { Progress }
 import ./shortcuts
 import ./strays
@@ -19,8 +19,7 @@ import ./terrain { Tiling }
 // What it takes to undo a move.
 pub type Undo =
   | one_chip(Size, Size)  // It landed at this x and y, and nothing toppled.
-  | flips(Patch)
-  | in_turn(List<Patch>)  // The move was made in parts.
+  | flips(List<Patch>)    // There's a patch for each part of the move.
   | ground(Box<OldGround>)
 
 // The ground from before a cell's was changed, and the chips that the cell had.
@@ -28,7 +27,7 @@ pub type OldGround { layout: Layout, tiling: Frozen<Tiling>, x: Size, y: Size, c
   claim @tiling.is_of(@layout) and @tiling.floor_cells == floor_count(@layout)
 
 // For a move that changed no cell.
-pub fn Undo.nothing() -> Undo { :flips(Patch { changes: [], fold: none }) }
+pub fn Undo.nothing() -> Undo { :flips([]) }
 
 // A pile's ground and chips at one time.
 pub spec data Position { layout: Layout, grid: Grid }
@@ -44,10 +43,7 @@ pub spec fn Undo.leads_back(self, after: Position, before: Position) -> Bool {
     :one_chip(x, y) => identical(after.layout, before.layout)
       and after.grid.cell(x, y) == before.grid.cell(x, y) + 1
       and agree_but_for(after.grid, before.grid, x, y)
-    :flips(patch) => identical(after.layout, before.layout) and every bit: Bit {
-      after.grid.has(bit) == (before.grid.has(bit) != patch.flips(bit))
-    }
-    :in_turn(patches) => identical(after.layout, before.layout) and every bit: Bit {
+    :flips(patches) => identical(after.layout, before.layout) and every bit: Bit {
       after.grid.has(bit) == (before.grid.has(bit) != all_flip(patches, bit))
     }
     :ground(past) => identical(past.layout, before.layout)
@@ -99,8 +95,7 @@ pub fn Pile.identity(layout: Layout) -> Pile {
   var pile = Pile.new(layout)
   start = Start { layout: pile.layout, tiling: pile.tiling.value, grid: pile.grid }
   if shortcuts.find_identity(start, edit pile.field) is some(outcome) {
-    outcome.patch.flip(edit pile.grid)
-    outcome.patch.relist(pile.grid, edit pile.occupied)
+    outcome.patch.apply(edit pile.grid, edit pile.occupied)
 
     // Adding it to a recurring pile changes nothing, so that has to drain just what it adds.
     if outcome.avalanche.drained != pile.grid.chips { panic("the identity lost or made chips") }
@@ -185,7 +180,7 @@ pub fn Pile.settle(edit self, load: Load) -> (Avalanche, Undo) {
   if load.cover is none and not clusters.are_left_together(load.drops) {
     var parts = Parts {}
     @drop_in_parts(edit parts, load.drops, :measures_only)
-    return (parts.avalanche(), :in_turn(parts.patches))
+    return (parts.avalanche(), :flips(parts.patches))
   }
 
   @apply(shortcuts.settle(start, edit @field, load))
@@ -264,9 +259,8 @@ fn Pile.can_skip(self, avalanche: Avalanche) -> Bool {
 fn Pile.apply(edit self, take outcome: Outcome) -> (Avalanche, Undo) {
   claim identical(@layout, old @layout) and result.1.leads_back(@position(), (old self).position())
 
-  outcome.patch.flip(edit @grid)
-  outcome.patch.relist(@grid, edit @occupied)
-  (outcome.avalanche, :flips(outcome.patch))
+  outcome.patch.apply(edit @grid, edit @occupied)
+  (outcome.avalanche, :flips([outcome.patch]))
 }
 
 // Moves onto a layout that has other ground at x and y, and only there. That cell's chips drain.
@@ -311,7 +305,7 @@ pub fn Pile.finish(edit self, edit progress: Progress) -> (Avalanche, Undo, List
     @drop_in_parts(edit parts, drops, :with_tally)
   }
 
-  (parts.avalanche(), :in_turn(parts.patches), parts.tallies)
+  (parts.avalanche(), :flips(parts.patches), parts.tallies)
 }
 
 // Settles a watched move's cover as the plain move would, or else along with the drops that joined
@@ -350,11 +344,7 @@ pub fn Pile.restore(edit self, undo: Undo, before: ProofOnly<Position>) {
       @grid.set(x, y, chips)
       if chips == 0 { @occupied.update(@grid, Place.of(x, y)) }
     }
-    :flips(patch) => {
-      patch.flip(edit @grid)
-      patch.relist(@grid, edit @occupied)
-    }
-    :in_turn(patches) => in_parts.flip_back(patches, edit @grid, edit @occupied)
+    :flips(patches) => for patch in patches { patch.apply(edit @grid, edit @occupied) }
     :ground(past) => {
       (@layout, @tiling) = (past.layout, past.tiling)
       @set_chips(past.x, past.y, past.chips)

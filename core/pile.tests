@@ -4,12 +4,12 @@ test "a move saves only the blocks that it changed" {
   var pile = Pile.new(Layout.rectangle(512, 256))
   expect pile.settle(Load { drops: [Drop { x: 64, y: 40, chips: 1 }] }).1 == :one_chip(64, 40)
   expect pile.settle(Load { drops: [Drop { x: 64, y: 40, chips: 3 }] }).1
-    is :flips(Patch { changes: [_, _], .. })
+    is :flips([Patch { changes: [_, _], .. }])
 
   // The chips from the drains topple every cell of a full board, and leave it as it was.
   pile = Pile.new(Layout.rectangle(128, 128))
   _ = pile.settle(Load { cover: :everywhere(3) })
-  expect pile.settle(Load { cover: :from_drains }).1 is :flips(Patch { changes: [], .. })
+  expect pile.settle(Load { cover: :from_drains }).1 is :flips([Patch { changes: [], .. }])
 }
 
 // A layout of up to 3 by 2 tiles. Its thin walls are the kind that a halved sketch loses.
