@@ -6,13 +6,16 @@ pub module
 part watching
 
 import ./core/avalanche
+import ./core/field { Field }
 import ./core/history { History, PastMove, Snapshot, latest }
+import ./core/identity
 import ./core/layout { floor_count, is_changed, with_ground, would_cut_off }
 import ./core/load { KeptCover, Load }
 import ./core/move { Start }
 import ./core/pile { Pile, Position, Undo, agree_but_for }
 import ./core/plan
 import ./core/progress { Progress }
+import ./core/routes
 import ./core/tally { Tally }
 
 pub type Ground = plan.Ground
@@ -56,6 +59,7 @@ MoveProblem is Shown {
 pub type Board {
   pub readonly layout: Layout,
   pile: Pile,
+  field: Field,  // Where its moves are worked out. A watched move has it until that ends.
   pub readonly added: Int,
   pub readonly drained: Int,
   history: History,
@@ -106,7 +110,8 @@ pub fn Board.new(take layout: Layout) -> Board {
   }
 
   pile = Pile.new(layout)
-  Board { twin: layout, layout, pile, added: 0, drained: 0, history: History.new() }
+  field = pile.new_field()
+  Board { twin: layout, layout, pile, field, added: 0, drained: 0, history: History.new() }
 }
 
 // The identity: the one recurring board that leaves every recurring board unchanged when it's added
@@ -115,14 +120,15 @@ pub fn Board.identity(take layout: Layout) -> Board {
   claim identical(result.layout, layout)
   claim result.added == result.chips() and result.drained == 0 and result.undo_count() == 0
 
-  pile = Pile.identity(layout)
+  pile = identity.find(layout)
   added = pile.grid.chips
-  Board { twin: layout, layout, pile, added, drained: 0, history: History.new() }
+  field = pile.new_field()
+  Board { twin: layout, layout, pile, field, added, drained: 0, history: History.new() }
 }
 
 // Whether this pattern can come back after more chips are dropped on every cell. The recurring
 // boards are the ones that turn up again and again in a long game of random drops.
-pub fn Board.is_recurring(self) -> Bool { @pile.is_recurring() }
+pub fn Board.is_recurring(self) -> Bool { identity.is_recurring(@pile) }
 
 // How many chips are on the board now.
 pub fn Board.chips(self) -> Int {
@@ -194,11 +200,11 @@ pub fn Board.drop_all(edit self, drops: [Drop]) -> ignorable Avalanche fails Mov
   @check_unwatched()
   (added, fallen, hits_drain) = check_drops(@layout, @added, drops)
   if not hits_drain {
-    return @play(added, 0, (edit pile) => pile.settle(Load { drops }))
+    return @play(added, 0, (edit pile, edit field) => routes.drop_all(edit pile, edit field, drops))
   }
 
   landing = on_floor(@layout, drops)
-  @play(added, fallen, (edit pile) => pile.settle(Load { drops: landing }))
+  @play(added, fallen, (edit pile, edit field) => routes.drop_all(edit pile, edit field, landing))
 }
 
 inline fn Board.check_unwatched(self) fails MoveProblem {
@@ -254,7 +260,7 @@ pub fn Board.drop_everywhere(edit self, chips: Int) -> ignorable Avalanche fails
   }
 
   added = @check_everywhere(chips)
-  @play(added, 0, (edit pile) => pile.settle(Load { cover: :everywhere(chips) }))
+  @play(added, 0, (edit pile, edit field) => routes.pour(edit pile, edit field, :everywhere(chips)))
 }
 
 // Returns what the chips added come to with this many more on each floor cell.
@@ -279,7 +285,11 @@ pub fn Board.add(edit self, other: Board) -> ignorable Avalanche fails MoveProbl
 
   added = @check_add(other)
   @twin = other.layout
-  @play(added, 0, (edit pile) => pile.add(other.pile))
+  @play(
+    added,
+    0,
+    (edit pile, edit field) => routes.pour(edit pile, edit field, other.pile.as_cover()),
+  )
 }
 
 // Returns what the chips added come to with those of another board.
@@ -315,7 +325,7 @@ pub fn Board.set_ground(edit self, x: Int, y: Int, ground: Ground) -> ignorable 
   @check_unwatched()
   if not @layout.has_cell(x, y) { fail :off_board(x, y) }
   if @layout.ground_at(x, y) == ground {
-    return @play(@added, 0, (edit _) => (Avalanche {}, Undo.nothing()))
+    return @play(@added, 0, (edit _, edit _) => (Avalanche {}, Undo.nothing()))
   }
 
   changed = with_ground(@layout, x, y, ground) catch problem {
@@ -323,7 +333,7 @@ pub fn Board.set_ground(edit self, x: Int, y: Int, ground: Ground) -> ignorable 
     fail :would_trap(a, b)
   }
 
-  @play(@added, 0, (edit pile) => pile.change_ground(changed, x, y))
+  @play(@added, 0, (edit pile, edit _) => pile.change_ground(changed, x, y))
 }
 
 // Makes a move that brings the chips added up to `added`, of which `fallen` go straight down
@@ -332,10 +342,10 @@ inline fn Board.play(
   edit self,
   added: Int,
   fallen: Int,
-  make: fn(edit Pile) -> (Avalanche, Undo),
+  make: fn(edit Pile, edit Field) -> (Avalanche, Undo),
 ) -> Avalanche {
   before: ProofOnly<Position> = proof_only(@pile.position())
-  (settled, undo) = make(edit @pile)
+  (settled, undo) = make(edit @pile, edit @field)
   if undo is :ground(_) { (@layout, @twin) = (@pile.layout, @pile.layout) }
   avalanche = Avalanche { ..settled, drained: settled.drained + fallen }
   @history.push(PastMove {

@@ -31,6 +31,12 @@ fn Watching.land(edit self, start: Start, drops: [Drop], added: Int, fallen: Int
   @check_totals()
 }
 
+// Hands the board's field to a watched move. `stop_watching` takes it back.
+inline fn Board.begin(edit self, take cover: KeptCover?) -> Progress {
+  field = replace(edit @field, Field.new(0, 0))
+  Progress.new(@pile.start(), field, cover)
+}
+
 // Begins to watch `drop`. The chips land, and nothing topples yet.
 pub fn Board.watch_drop(edit self, x: Int, y: Int, chips: Int = 1) fails MoveProblem {
   claim if fails { identical(self, old self) } else { @has_begun(old self, chips) }
@@ -61,7 +67,7 @@ pub fn Board.watch_drop_all(edit self, drops: [Drop]) fails MoveProblem {
 
   @check_unwatched()
   (added, fallen, _) = check_drops(@layout, @added, drops)
-  var watching = Watching { progress: @pile.begin(none), added: @added, drained: @drained }
+  var watching = Watching { progress: @begin(none), added: @added, drained: @drained }
   watching.land(@pile.start(), drops, added, fallen)
   @watching = Box.of(watching)
 }
@@ -100,11 +106,11 @@ pub fn Board.watch_add(edit self, other: Board) fails MoveProblem {
 
   added = @check_add(other)
   @twin = other.layout
-  @watch_cover(other.pile.as_cover(), added)
+  @watch_cover(other.pile.as_kept_cover(), added)
 }
 
 inline fn Board.watch_cover(edit self, take cover: KeptCover, added: Int) {
-  watching = Watching { progress: @pile.begin(cover), added, drained: @drained }
+  watching = Watching { progress: @begin(cover), added, drained: @drained }
   watching.check_totals()
   @watching = Box.of(watching)
 }
@@ -163,10 +169,12 @@ pub fn Board.finish(edit self) -> ignorable FinishedMove fails MoveProblem {
     fails :not_watched and identical(self, old self)
   }
 
-  var watching = @stop_watching()
+  watching = @stop_watching()
+  drops = watching.progress.drops()
+  whole = Load { cover: watching.progress.cover?.borrowed(), drops }
   var tallies = List<Frozen<Tally>>()
-  avalanche = @play(watching.added, watching.fallen, (edit pile) => {
-    (settled, undo, counts) = pile.finish(edit watching.progress)
+  avalanche = @play(watching.added, watching.fallen, (edit pile, edit field) => {
+    (settled, undo, counts) = routes.finish(edit pile, edit field, whole)
     tallies = counts
     (settled, undo)
   })
@@ -178,12 +186,12 @@ pub fn Board.finish(edit self) -> ignorable FinishedMove fails MoveProblem {
 pub fn Board.cancel(edit self) fails MoveProblem {
   claim @watching is none and if old @watching is none { fails :not_watched } else { succeeds }
 
-  var watching = @stop_watching()
-  @pile.cancel(edit watching.progress)
+  _ = @stop_watching()
 }
 
 inline fn Board.stop_watching(edit self) -> Watching fails MoveProblem {
-  watching = @watching.take() else fail :not_watched
+  var watching = @watching.take() else fail :not_watched
+  @field = watching.progress.end()
   watching.value
 }
 

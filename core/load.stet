@@ -20,8 +20,9 @@ pub type Cover =
   | from_drains  // A chip for each floor cell from each drain beside it.
   | identity     // Whatever turns an empty board into the identity. It needs a guess.
 
-// A board that's being added, with how many chips it has and the tiles that hold them.
-pub data Addend { cells: Layer, chips: Int, places: [Place] }
+// A board that's being added, with how many chips it has and the tiles that hold them. If it's
+// the identity, it may know what it sets off.
+pub data Addend { cells: Layer, chips: Int, places: [Place], as_identity: read Remembered? = none }
 
 // A watched move's cover. It has to outlast the call that began the move, so it owns a copy of an
 // added board's chips, which a `Cover` only borrows. The other two covers are never watched.
@@ -30,7 +31,11 @@ pub type KeptCover = everywhere(Int) | board(Blocks, Remembered?)
 pub fn KeptCover.borrowed(self) -> Cover {
   match self {
     :everywhere(chips) => :everywhere(chips)
-    :board(other, _) =>
-      :board(Addend { cells: :copied_chips(other), chips: other.chips, places: other.places })
+    :board(other, as_identity) => :board(Addend {
+      cells: :copied_chips(other),
+      chips: other.chips,
+      places: other.places,
+      as_identity,
+    })
   }
 }

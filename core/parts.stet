@@ -2,9 +2,9 @@
 // doesn't matter, so together they do just what the whole move would.
 
 import ./avalanche { Avalanche }
-import ./grid { Bit, Grid }
+import ./grid { Bit }
 import ./move { Outcome, Patch, all_flip }
-import ./occupied { Occupied }
+import ./pile { Pile }
 import ./tally { Tally, area_of }
 
 pub data Parts {
@@ -15,20 +15,27 @@ pub data Parts {
   sum: Avalanche = Avalanche {},
 }
 
-// Whether all that has happened to a board since some earlier parts is in the patches since then.
-pub spec fn Parts.keep_up(self, board: Grid, earlier: Parts, before: Grid) -> Bool {
-  board.has_size_of(before) and every bit: Bit {
-    (board.has(bit) != all_flip(@patches, bit))
-      == (before.has(bit) != all_flip(earlier.patches, bit))
+// Most moves have just one part. Its patch is kept for undo, so there's no room for more at first.
+pub inline fn Parts.new() -> Parts {
+  var parts = Parts {}
+  parts.patches.reserve_exact(1)
+  parts
+}
+
+// Whether all that has happened to a pile since some earlier parts is in the patches since then.
+pub spec fn Parts.keep_up(self, pile: Pile, earlier: Parts, before: Pile) -> Bool {
+  identical(pile.layout, before.layout) and pile.grid.has_size_of(before.grid) and every bit: Bit {
+    (pile.grid.has(bit) != all_flip(@patches, bit))
+      == (before.grid.has(bit) != all_flip(earlier.patches, bit))
   }
 }
 
 // Makes one more part. If any other part topples something, this one needs a tally.
-pub fn Parts.make(edit self, edit board: Grid, edit occupied: Occupied, take outcome: Outcome) {
-  claim @keep_up(board, old self, old board)
+pub fn Parts.make(edit self, edit pile: Pile, take outcome: Outcome) {
+  claim @keep_up(pile, old self, old pile)
 
   Outcome { avalanche, patch, tally } = take outcome
-  patch.apply(edit board, edit occupied)
+  pile.flip(patch)
   @patches.push(patch)
   @add(avalanche, tally)
 }

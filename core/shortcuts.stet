@@ -1,5 +1,5 @@
-// Chooses how to work out a move: whether to fold it, and whether to guess. The choice changes only
-// how long it takes.
+// Chooses how to work out a move, or one of the parts that routes.stet cuts it into: whether to
+// fold it, and whether to guess. The choice changes only how long it takes.
 
 import ./avalanche { Bounds }
 import ./field { Field, Place }
