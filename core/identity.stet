@@ -61,7 +61,7 @@ const topplings_per_look = 1000
 
 // What a cover sets off, if it's the identity and the pile is recurring, so that nothing need be
 // toppled. It's also none if that isn't worth finding out.
-pub fn known_result(pile: Pile, cover: Cover) -> read Remembered? {
+pub inline fn known_result(pile: Pile, cover: Cover) -> read Remembered? {
   :board(other) = cover else return none
   known = try other.as_identity
 

@@ -3,94 +3,17 @@
 import ./avalanche { Avalanche, Bounds }
 import ./field { Field, Place, Visit }
 import ./fold { Fold, Layer }
-import ./grid { Bit, Block, Grid, block_has, side }
+import ./grid { Block, Grid, side }
 import ./guess { Guess }
 import ./lanes { Color, Plane, full }
 import ./layout { Layout }
 import ./load { Cover, Drop, Load }
 import ./mirror { Mirrors }
-import ./occupied { Occupied }
+import ./patch { Change, Patch, corners }
 import ./sketch { Count, Sketch }
 import ./tally { Tally }
 import ./terrain as ground { Masks, Terrain, Tiling }
 import ./turns { Half, Tall, Tile }
-
-// The bits that a move flips in one tile, which is a fold's if the move has one.
-pub data Change { place: Place, flips: Block }
-
-// All that a move changes. Flipping it makes the move, and flipping it again takes that back.
-pub data Patch { changes: List<Change>, fold: Fold? }
-
-pub spec fn Patch.flips(self, bit: Bit) -> Bool { flip_odd_times(@changes, @fold, bit) }
-
-spec fn flip_odd_times(changes: [Change], fold: Fold?, bit: Bit) -> Bool {
-  last = changes.last() else return false
-  flip_odd_times(changes[..changes.size - 1], fold, bit) != last.has(fold, bit)
-}
-
-spec fn Change.has(self, fold: Fold?, bit: Bit) -> Bool {
-  match fold {
-    some(folded) => block_has(@flips, 0, 0, folded.source(@place, bit))
-    none => block_has(@flips, @place.column * side, @place.row * side, bit)
-  }
-}
-
-// Whether a bit has changed once all of these patches have been flipped.
-pub spec fn all_flip(patches: [Patch], bit: Bit) -> Bool {
-  last = patches.last() else return false
-  all_flip(patches[..patches.size - 1], bit) != last.flips(bit)
-}
-
-pub simd fn Patch.flip(self, edit board: Grid) {
-  claim board.has_size_of(old board)
-  claim every bit: Bit { board.has(bit) == ((old board).has(bit) != @flips(bit)) }
-
-  for change in @changes {
-    match @fold {
-      some(fold) => fold.flip(edit board, change.place, change.flips)
-      none => board.flip(change.place.column, change.place.row, change.flips)
-    }
-  }
-}
-
-// Flips it, and brings the list of the board's tiles up to date.
-pub inline fn Patch.apply(self, edit board: Grid, edit occupied: Occupied) {
-  claim board.has_size_of(old board)
-  claim every bit: Bit { board.has(bit) == ((old board).has(bit) != @flips(bit)) }
-
-  @flip(edit board)
-  for change in @changes {
-    match @fold {
-      some(fold) => relist_images(fold, change.place, board, edit occupied)
-      none => occupied.update(board, change.place)
-    }
-  }
-}
-
-fn relist_images(fold: Fold, place: Place, board: Grid, edit occupied: Occupied) {
-  for image in fold.images(place) {
-    (left, top) = fold.corner_of(place, image)
-    for (x, y) in corners(left, top) {
-      (column, row) = (x.floor_div(side), y.floor_div(side))
-      if board.has_block(column, row) { occupied.update(board, Place { column, row }) }
-    }
-  }
-}
-
-// The corners of a block. Each tile that it overlaps, on the board or in a fold, has one of them.
-inline fn corners(left: Int, top: Int) -> [(Int, Int); 4] {
-  (right, bottom) = (left + side - 1, top + side - 1)
-  [(left, top), (right, top), (left, bottom), (right, bottom)]
-}
-
-// Flipping a patch twice gives back the board, folded or not. This is only here for its claim.
-pub fn Patch.flip_twice(self, edit board: Grid) {
-  claim identical(board, old board)
-
-  @flip(edit board)
-  @flip(edit board)
-  proof grid.cells_decide(board, old board)
-}
 
 pub data Outcome { avalanche: Avalanche, patch: Patch, tally: Frozen<Tally>? }
 
@@ -390,7 +313,7 @@ simd fn Move.outcome(self, field: Field, guess: read Guess?, detail: Detail) -> 
     none => none
   }
 
-  Outcome { avalanche, patch: Patch { changes, fold: @fold }, tally }
+  Outcome { avalanche, patch: Patch.new(changes, @fold), tally }
 }
 
 inline fn Move.measure(

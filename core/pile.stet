@@ -6,15 +6,16 @@ import ./field { Field, Place }
 import ./grid { Bit, Grid, side }
 import ./layout { Layout, floor_count }
 import ./load { Addend, Cover, KeptCover }
-import ./move { Patch, Start, all_flip }
+import ./move { Start }
 import ./occupied { Occupied }
+import ./patch { Patch }
 import ./tally { Remembered }
 import ./terrain { Tiling }
 
 // What it takes to undo a move.
 pub type Undo =
   | one_chip(Size, Size)  // It landed at this x and y, and nothing toppled.
-  | flips(List<Patch>)    // There's a patch for each part of the move.
+  | flips(Patch)
   | ground(Box<OldGround>)
 
 // The ground from before a cell's was changed, and the chips that the cell had.
@@ -22,7 +23,7 @@ pub type OldGround { layout: Layout, tiling: Frozen<Tiling>, x: Size, y: Size, c
   claim @tiling.is_of(@layout) and @tiling.floor_cells == floor_count(@layout)
 
 // For a move that changed no cell.
-pub fn Undo.nothing() -> Undo { :flips([]) }
+pub fn Undo.nothing() -> Undo { :flips(Patch {}) }
 
 // A pile's ground and chips at one time.
 pub spec data Position { layout: Layout, grid: Grid }
@@ -38,8 +39,8 @@ pub spec fn Undo.leads_back(self, after: Position, before: Position) -> Bool {
     :one_chip(x, y) => identical(after.layout, before.layout)
       and after.grid.cell(x, y) == before.grid.cell(x, y) + 1
       and agree_but_for(after.grid, before.grid, x, y)
-    :flips(patches) => identical(after.layout, before.layout) and every bit: Bit {
-      after.grid.has(bit) == (before.grid.has(bit) != all_flip(patches, bit))
+    :flips(patch) => identical(after.layout, before.layout) and every bit: Bit {
+      after.grid.has(bit) == (before.grid.has(bit) != patch.flips(bit))
     }
     :ground(past) => identical(past.layout, before.layout)
       and after.layout.width == before.layout.width
@@ -97,7 +98,7 @@ pub inline fn Pile.start(self) -> Start {
 pub fn Pile.new_field(self) -> Field { Field.new(@grid.columns, @grid.rows) }
 
 // Its chips, for a move that adds them to another pile.
-pub fn Pile.as_cover(self) -> Cover {
+pub inline fn Pile.as_cover(self) -> Cover {
   :board(Addend {
     cells: :chips(@grid),
     chips: @grid.chips,
@@ -175,7 +176,7 @@ pub fn Pile.restore(edit self, undo: Undo, before: ProofOnly<Position>) {
       @grid.set(x, y, chips)
       if chips == 0 { @occupied.update(@grid, Place.of(x, y)) }
     }
-    :flips(patches) => for patch in patches { @flip(patch) }
+    :flips(patch) => @flip(patch)
     :ground(past) => {
       (@layout, @tiling) = (past.layout, past.tiling)
       @set_chips(past.x, past.y, past.chips)

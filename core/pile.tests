@@ -16,12 +16,13 @@ fn Pile.pour(edit self, cover: Cover) -> (Avalanche, Undo) {
 test "a move saves only the blocks that it changed" {
   var pile = Pile.new(Layout.rectangle(512, 256))
   expect pile.drop(Drop { x: 64, y: 40, chips: 1 }).1 == :one_chip(64, 40)
-  expect pile.drop(Drop { x: 64, y: 40, chips: 3 }).1 is :flips([Patch { changes: [_, _], .. }])
+  expect pile.drop(Drop { x: 64, y: 40, chips: 3 }).1
+    is :flips(Patch { changes: [_, _], folded: [] })
 
   // The chips from the drains topple every cell of a full board, and leave it as it was.
   pile = Pile.new(Layout.rectangle(128, 128))
   _ = pile.pour(:everywhere(3))
-  expect pile.pour(:from_drains).1 is :flips([Patch { changes: [], .. }])
+  expect pile.pour(:from_drains).1 is :flips(Patch { changes: [], folded: [] })
 }
 
 test "a tall heap settles the same in two halves" {

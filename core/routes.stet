@@ -41,9 +41,9 @@ pub fn drop_all(edit pile: Pile, edit field: Field, drops: [Drop]) -> (Avalanche
     return make_whole(edit pile, outcome)
   }
 
-  var parts = Parts.new()
+  var parts = Parts {}
   drop_in_parts(edit pile, edit field, edit parts, drops, :measures_only)
-  (parts.avalanche(), :flips(parts.patches))
+  (parts.avalanche(), :flips(parts.patch))
 }
 
 // The same for a cover.
@@ -52,7 +52,7 @@ pub fn pour(edit pile: Pile, edit field: Field, cover: Cover) -> (Avalanche, Und
   claim result.1.leads_back(pile.position(), (old pile).position())
 
   parts = make_parts(edit pile, edit field, Load { cover }, :measures_only)
-  (parts.avalanche(), :flips(parts.patches))
+  (parts.avalanche(), :flips(parts.patch))
 }
 
 // Makes the whole of a watched move, from its start. Toppling order doesn't matter, and the
@@ -66,7 +66,7 @@ pub fn finish(
   claim result.1.leads_back(pile.position(), (old pile).position())
 
   parts = make_parts(edit pile, edit field, load, :with_tally)
-  (parts.avalanche(), :flips(parts.patches), parts.tallies)
+  (parts.avalanche(), :flips(parts.patch), parts.tallies)
 }
 
 inline fn make_whole(edit pile: Pile, take outcome: Outcome) -> (Avalanche, Undo) {
@@ -74,12 +74,12 @@ inline fn make_whole(edit pile: Pile, take outcome: Outcome) -> (Avalanche, Undo
   claim result.1.leads_back(pile.position(), (old pile).position())
 
   pile.flip(outcome.patch)
-  (outcome.avalanche, :flips([outcome.patch]))
+  (outcome.avalanche, :flips(outcome.patch))
 }
 
 // Settles a load's cover and then its drops, unless they're quicker guessed as one.
 inline fn make_parts(edit pile: Pile, edit field: Field, load: Load, detail: Detail) -> Parts {
-  var parts = Parts.new()
+  var parts = Parts {}
   if load.cover is some(cover) {
     if identity.known_result(pile, cover) is some(known) {
       parts.add(known.avalanche, known.tally)
@@ -124,6 +124,8 @@ fn drop_in_parts(
       drop_part(edit pile, edit field, edit parts, cluster, area, needed)
     }
   }
+
+  parts.patch.changes.shrink_to_fit()  // Joining left spare room, which undo would keep.
 }
 
 fn drop_part(

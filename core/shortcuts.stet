@@ -98,7 +98,7 @@ pub fn most_strays(start: Start, heap_chips: Int) -> Int {
 
 // Where to guess a cover and the drops that joined it as one. It's none if they're quicker in turn,
 // as they are if the drops are only strays.
-pub fn area_to_guess_together(start: Start, edit field: Field, load: Load) -> Bounds? {
+pub inline fn area_to_guess_together(start: Start, edit field: Field, load: Load) -> Bounds? {
   covering = try chips_over(start, load)
   is_joined = covering / cover_per_stray < chips_of(load.drops) <= most_guessed_heap
   if is_joined { area_to_guess(start, edit field, load) } else { none }
@@ -127,12 +127,15 @@ fn most_guessed_density(area: Bounds) -> Int { max(100, shorter_side(area) / 2) 
 fn is_narrow(area: Bounds) -> Bool { shorter_side(area) <= side }
 
 // Decides whether a move is worth a guess, and if so returns the cells that it's likely to reach.
-pub fn area_to_guess(start: Start, edit field: Field, load: Load) -> Bounds? {
-  (floor_cells, resting) = (start.tiling.floor_cells, start.grid.chips)
+// It's inline so that a game's small drops, which are most moves, are turned down with no call.
+pub inline fn area_to_guess(start: Start, edit field: Field, load: Load) -> Bounds? {
   (covering, dropped) = (try chips_over(start, load), chips_of(load.drops))
   chips = covering + dropped
+  if chips < least_guessed_chips { return none }
+
+  (floor_cells, resting) = (start.tiling.floor_cells, start.grid.chips)
   is_led_by_cover = covering >= dropped
-    and chips >= max(least_guessed_chips, resting / most_resting_per_added)
+    and chips >= resting / most_resting_per_added
     and i128(resting + chips) * 2 > i128(floor_cells) * dense_chips_per_pair
 
   if is_led_by_cover {
@@ -150,7 +153,7 @@ pub fn area_to_guess(start: Start, edit field: Field, load: Load) -> Bounds? {
 }
 
 // How many chips a load covers the board with, or none if its cover isn't one to guess.
-fn chips_over(start: Start, load: Load) -> Int? {
+inline fn chips_over(start: Start, load: Load) -> Int? {
   cover = load.cover else return 0
   match cover {
     :everywhere(each) if each <= most_guessed_density(whole_area(start)) =>

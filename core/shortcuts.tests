@@ -12,7 +12,7 @@ fn choice(width: Int, height: Int, load: Load) -> Choice {
   area = area_to_guess(start, edit field, load)
   outcome =
     try_folds(start, edit field, load, area, :measures_only) else panic("the guess was given up")
-  Choice { is_guessed: area is not none, fold: outcome.patch.fold }
+  Choice { is_guessed: area is not none, fold: outcome.patch.folded.first()?.fold }
 }
 
 // Without this, the games in bench/ could come to test no shortcut, and still pass.

@@ -6,7 +6,8 @@ import ./field { Place }
 import ./fold { Image }
 import ./grid { Bitmap, Block, side }
 import ./load { Drop, chips_of }
-import ./move { Change, Outcome, Patch, Start }
+import ./move { Outcome, Start }
+import ./patch { Change, Patch }
 import ./shortcuts
 
 // `lifting` takes the chips off the board, and `drops` put them back.
@@ -31,7 +32,7 @@ pub fn around(start: Start, heap: Drop, area: Bounds) -> Strays? {
   }
 
   if drops.is_empty() { return none }
-  patch = Patch { changes, fold: none }
+  patch = Patch { changes }
   Strays { lifting: Outcome { avalanche: Avalanche {}, patch, tally: none }, drops }
 }
 
