@@ -4,7 +4,7 @@ import random
 import sandpile { Avalanche, Board, Bounds, Layout }
 import ./helpers { check, timed, watch_of }
 
-// These numbers are the owner's, from a plain loop.
+// These numbers were worked out by a plain loop, and not by this engine.
 fn finishes_at_any_time() {
   bounds = Bounds { left: 35, top: 35, right: 221, bottom: 221 }
   for advances in 0..3 {

@@ -14,14 +14,14 @@ type Draft { width: Size, height: Size, plan: Plan, is_plain: Bool }
 
 spec fn Draft.ground(self, x: Int, y: Int) -> Ground { ground_in(@plan, @width, @height, x, y) }
 
-spec fn Draft.has_outline(self, width: Int, height: Int, edge: Edge) -> Bool {
+spec fn Draft.has_size_and_edge(self, width: Int, height: Int, edge: Edge) -> Bool {
   @width == width and @height == height and @ground(-1, -1) == edge_ground(edge)
 }
 
 // A draft that's all floor.
 fn Draft.new(width: Int, height: Int, edge: Edge) -> Draft fails LayoutProblem {
   claim if is_good_size(width, height) { succeeds } else { fails :bad_size }
-  claim if succeeds { result.has_outline(width, height, edge) }
+  claim if succeeds { result.has_size_and_edge(width, height, edge) }
 
   check_size(width, height)
   frame: Ground = if edge == :drain { :drain } else { :wall }

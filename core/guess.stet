@@ -34,6 +34,8 @@ pub fn Guess.new(take sketch: Sketch, origin: Place, is_identity: Bool) -> Guess
     needed = try half.solve()
     if not sketch.guess_from(half.sketch) { return none }
     if not sketch.smooth() {
+      // The second try ends by lowering the guess, and stops each count at 0. That would wipe out
+      // the identity's guess, whose counts are negative.
       if is_identity or not (sketch.guess_from(half.sketch) and sketch.smooth_inland()) {
         return none
       }

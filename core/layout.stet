@@ -88,7 +88,7 @@ spec fn plain_ground(width: Int, height: Int, x: Int, y: Int) -> Ground {
   if is_inside(width, height, x, y) { :floor } else { :drain }
 }
 
-spec fn Layout.has_outline(self, width: Int, height: Int, edge: Edge) -> Bool {
+spec fn Layout.has_size_and_edge(self, width: Int, height: Int, edge: Edge) -> Bool {
   @width == width and @height == height and @ground(-1, -1) == edge_ground(edge)
 }
 
@@ -152,7 +152,7 @@ pub fn Layout.new(width: Int, height: Int, edge: Edge, ground_at: fn(Int, Int) -
   claim (fails :bad_size) == not is_good_size(width, height)
 
   // It has the size, the edge and the ground that it was given.
-  claim if succeeds { result.has_outline(width, height, edge) }
+  claim if succeeds { result.has_size_and_edge(width, height, edge) }
   claim if succeeds {
     every ask(x, y, _) returned ground { result.ground(x, y) == ground }
   }

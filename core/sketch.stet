@@ -342,7 +342,7 @@ const tallest_left = 15
 // Topples and untopples a tile's cells to fit their neighbors, one color at a time. Returns whether
 // all of them had from 0 to `tallest_left` chips, in which case none is below 0 now.
 inline fn Sketch.sweep(edit self, column: Size, row: Size) -> Bool {
-  var spread = [i32(0); side], strays: i32 = 0
+  var spread = [i32(0); side], out_of_range: i32 = 0
   for color in 0..2 {
     @reflect(column, row)
     for y in 0..side {
@@ -361,8 +361,8 @@ inline fn Sketch.sweep(edit self, column: Size, row: Size) -> Bool {
     }
   }
 
-  for x in 0..side { strays |= spread[x] & ~tallest_left }
-  strays == 0
+  for x in 0..side { out_of_range |= spread[x] & ~tallest_left }
+  out_of_range == 0
 }
 
 // Mends the guess wherever it would leave a cell with less than no chips. Returns false if it's so

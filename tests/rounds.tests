@@ -1,4 +1,5 @@
-// The plain version of a watched move, written from the ticket's words.
+// The plain version of a watched move. In a round, every floor cell topples once for each four
+// chips that it began the round with. It shares no code with the engine.
 
 import sandpile { Avalanche, Board, Drop }
 import ./model { Model, bounds_of, drops_by_cell }
