@@ -11,7 +11,6 @@ import ./move { Detail, Outcome, Start }
 import ./sketch
 
 // Pours in a load, and topples until no cell has four chips.
-// allow(may-not-terminate): it recurs only on a sample, of at most a quarter of the chips.
 pub fn settle(
   start: Start,
   edit field: Field,
@@ -177,6 +176,7 @@ fn area_over(start: Start, places: [Place]) -> Bounds? {
 }
 
 // The same for drops of this many chips in all, which land with about `covering` more on each cell.
+// allow(may-not-terminate): it recurs only on a sample, of at most a quarter of the chips.
 fn area_around(
   start: Start,
   edit field: Field,
